@@ -1,0 +1,144 @@
+// What a name in a drawing means, and where it ends and its side comment begins.
+import json
+import unicode
+
+pub type Kind =
+  | literal   // one path
+  | wildcard  // any number of paths, as in *.py
+  | omission  // dots, which stand for the rest of a folder
+
+pub data Name {
+  written: Text,  // as it's drawn, with any quotes and slashes
+  kind: Kind,
+  segments: List<Text>,  // its parts between slashes, so "." has none
+  is_quoted: Bool = false,
+}
+
+pub data Label {
+  name: Name,
+  gap: Text,      // the space between the two
+  comment: Text,  // with its marker, or empty
+}
+
+// What a comment begins with, even on a line of its own.
+const comment_markers: List<Text> = ["#", "//", "/* ", "<-", "<!--", "←", "-- ", "— "]
+
+// These begin a comment only when they follow a name.
+const side_markers: List<Text> = ["- ", ": ", "; ", "| ", "–", "—", "->", "=>", "→", "(", ".."]
+
+pub fn is_space(c: Char) -> Bool { c is ' ' | '\t' | '\u{a0}' | '\u{3000}' }
+
+pub fn is_comment(text: Str) -> Bool { comment_markers.any(marker => text.starts_with(marker)) }
+
+fn is_dot(c: Char) -> Bool { c is '.' | '…' | '⋮' | '⋯' }
+
+// Two dots aren't enough, since they name the folder above.
+pub fn is_ellipsis(text: Str) -> Bool { text.chars.all(is_dot) and text is not "" | "." | ".." }
+
+fn is_omission(written: Str) -> Bool {
+  text = written.trim_suffix("/")
+  inner = text.trim_chars(ascii_set("[]() "))
+  if not inner.is_empty() and inner.chars.all(c => is_dot(c) or c == ' ') { return true }
+
+  // This is a phrase, such as "... and more" or "etc...".
+  not text.has('/') and ["...", "…"].any(dots => text.starts_with(dots) or text.ends_with(dots))
+}
+
+fn encloses(text: Str, open: Ascii, close: Ascii) -> Bool {
+  text.cut(open).1 is some(rest) and rest.has(close)
+}
+
+// Square brackets alone don't count, since names such as [id].tsx are common.
+pub fn is_wildcard(segment: Str) -> Bool {
+  segment.has('*')
+    or segment.has('?')
+    or is_ellipsis(segment)
+    or encloses(segment, '{', '}')
+    or encloses(segment, '<', '>')
+}
+
+fn segments_of(path: Str) -> List<Text> {
+  var segments = List<Text>()
+  for part in path.split('/') {
+    if part is not "" | "." { segments.push(part) }
+  }
+
+  segments
+}
+
+// Returns the size of the quoted name that `text` begins with, including a slash after it.
+fn quoted_size(text: Str) -> Int? {
+  if not text.starts_with("\"") { return none }
+  var at = 1
+  while try text.get(at) != '"' {
+    at += if text[at] == '\\' { 2 } else { 1 }
+  }
+
+  if text.get(at + 1) == '/' { at + 2 } else { at + 1 }
+}
+
+fn unquoted(written: Str) -> Text? {
+  if quoted_size(written) != written.size { return none }
+  json.try_decode<Text>(written.trim_suffix("/"))
+}
+
+pub fn quoted(name: Str) -> Text { json.encode<Text>(name) }
+
+pub fn Name.read(written: Str) -> Name {
+  if unquoted(written) is some(path) {
+    return Name { written, kind: :literal, segments: segments_of(path), is_quoted: true }
+  }
+
+  if is_omission(written) { return Name { written, kind: :omission, segments: [] } }
+  segments = segments_of(written)
+  kind: Kind = if segments.any(segment => is_wildcard(segment)) { :wildcard } else { :literal }
+  Name { written, kind, segments }
+}
+
+// The top folder. Anywhere but on a drawing's first line, a single dot is an omission mark.
+pub fn top() -> Name { Name { written: ".", kind: :literal, segments: [] } }
+
+pub fn Name.has_slash(self) -> Bool { @written.ends_with("/") }
+
+pub fn has_extension(name: Str) -> Bool {
+  extension = name.cut_last('.').1 else return false
+  extension.bytes.any(byte => byte.is_letter())
+    and extension.bytes.all(byte => byte.is_letter() or byte.is_digit())
+}
+
+// Says whether a name is plainly a file's or a folder's, and not just a word.
+pub fn is_path_like(name: Str) -> Bool { name.ends_with("/") or has_extension(name) }
+
+fn begins_comment(before: Str, gap: Str, after: Str) -> Bool {
+  gap != " "
+    or is_path_like(before)
+    or is_comment(after)
+    or side_markers.any(marker => after.starts_with(marker))
+}
+
+// Splits `text` into the spaces that it begins with, and the rest.
+pub fn split_spaces(text: Str) -> (Str, Str) { unicode.split_prefix_where(text, is_space) }
+
+// Reads the text of a line, which has no spaces around it.
+pub fn Label.read(text: Str) -> Label {
+  var end = quoted_size(text) else 0
+  loop {
+    end += unicode.split_prefix_where(text[end..], c => not is_space(c)).0.size
+    (gap, after) = split_spaces(text[end..])
+    written = text[..end]
+    if after.is_empty() or written.ends_with("\"") or begins_comment(written, gap, after) {
+      return Label { name: Name.read(written), gap, comment: after }
+    }
+
+    end += gap.size
+  }
+}
+
+// Returns the label with the first word of its comment taken as part of the name, if only one space
+// divides them. "Artist - Song.mp3" can be read either way, and only the real folder can tell.
+pub fn Label.lengthened(self) -> Label? {
+  if @gap != " " or @name.is_quoted or @name.kind is :omission { return none }
+  (word, rest) = unicode.split_prefix_where(@comment, c => not is_space(c))
+  (gap, comment) = split_spaces(rest)
+  Label { name: Name.read("{@name.written} {word}"), gap, comment }
+}
