@@ -95,9 +95,6 @@ pub fn Name.read(written: Str) -> Name {
   Name { written, kind, segments }
 }
 
-// The top folder. Anywhere but on a drawing's first line, a single dot is an omission mark.
-pub fn top() -> Name { Name { written: ".", kind: :literal, segments: [] } }
-
 pub fn Name.has_slash(self) -> Bool { @written.ends_with("/") }
 
 pub fn has_extension(name: Str) -> Bool {

@@ -1,0 +1,145 @@
+// Reads the rows of one drawing as a tree of entries.
+import ./names { Label }
+import ./rows { Row }
+
+// No drawing indents by more than this, so text that's further in continues a comment.
+pub const max_indent = 8
+
+// A line that continues a side comment.
+pub data Continuation {
+  offset: Size,  // how far right of the comment's first line it begins
+  text: Text,
+}
+
+// A drawn name with all that the author wrote about it. A tree is a list of these from top to
+// bottom, in which an entry's parent is the nearest one before it that's less deep.
+pub data Entry {
+  label: Label,
+  depth: Size,
+  row: Size? = none,       // its position among the drawing's rows, or none if it's being added
+  above: List<Text> = [],  // the remarks before it, with an empty one for each spacer
+  below: List<Continuation> = [],
+}
+
+// Returns every line of the author's comments on this entry.
+pub fn Entry.comments(self) -> List<Text> {
+  lines = @above + [@label.comment] + @below.map(line => line.text)
+  lines.filter(line => not line.is_empty())
+}
+
+pub fn has_children(entries: [Entry], at: Size) -> Bool {
+  entries.get(at + 1) is some(next) and next.depth > entries[at].depth
+}
+
+pub fn comment_column(row: Row, label: Label) -> Int {
+  rows.width(" ".repeat(row.text_column) + label.name.written + label.gap)
+}
+
+// A row that later rows may be nested in.
+data Level {
+  column: Int,
+  has_branch: Bool,
+  has_more: Bool,    // its branch promises another below it
+  is_heading: Bool,  // branches may hang right under its first letter
+}
+
+fn Level.contains(self, row: Level) -> Bool {
+  // Branches that are one column apart were meant to line up.
+  if row.has_branch and @has_branch { return row.column >= @column + 2 }
+  if row.has_branch and @is_heading { return row.column >= @column }
+  row.column > @column
+}
+
+fn level_of(row: Row, is_mark: Bool, open: [Level], next: read Row?) -> Level {
+  // Dots that are drawn in place of a branch belong with the branches above or below them.
+  replaces_branch = is_mark
+    and (open.any(level => level.has_more and level.column == row.column)
+      or (next is some(below) and below.branch is not none and below.column == row.column))
+
+  Level {
+    column: row.column,
+    has_branch: row.branch is not none or replaces_branch,
+    has_more: if row.branch is some(branch) { not branch.is_corner() } else { replaces_branch },
+    is_heading: row.is_bare() and not is_mark,
+  }
+}
+
+// Returns, for each row, the next one below it that has a name.
+fn next_named_rows(drawn: [Row]) -> List<Size?> {
+  var nexts = List<Size?>.filled(drawn.size, none), next: Size? = none
+  for at, row in reverse drawn {
+    nexts[at] = next
+    if not row.is_spacer() and not row.is_remark() { next = at }
+  }
+
+  nexts
+}
+
+// Returns `row` as more of the comment on the entry just above it, if that's what it is.
+fn continuation(row: Row, owner: Row, label: Label, next: read Row?) -> Continuation? {
+  has_comment = not label.comment.is_empty()
+  offset = row.text_column - comment_column(owner, label)
+  is_under_comment = has_comment and offset >= 0
+  continues = if row.is_remark() {
+    is_under_comment or next is not some(below) or row.text_column > below.text_column
+  } else if row.branch is not none or not has_comment {
+    false
+  } else {
+    row.text_column > owner.text_column + max_indent
+      or (is_under_comment and owner.branch is not none and not names.is_ellipsis(row.text))
+  }
+
+  if not continues { return none }
+  Continuation { offset: if is_under_comment { offset } else { 0 }, text: row.text }
+}
+
+pub data Drawing {
+  rows: List<Row>,  // ending with the last one that belongs to an entry
+  entries: List<Entry>,
+}
+
+// Returns the row that an entry of this drawing was read from.
+pub fn Drawing.row_of(self, entry: Entry) -> read Row {
+  @rows[entry.row else panic("only an entry that's being added has no row")]
+}
+
+pub fn Drawing.has_branches(self) -> Bool {
+  @entries.any(entry => @row_of(entry).branch is not none)
+}
+
+pub fn Drawing.read(drawn: [Row]) -> Drawing {
+  var entries = List<Entry>(), open = List<Level>(), above = List<Text>(), used = 0
+  nexts = next_named_rows(drawn)
+  for at, row in drawn {
+    next = if nexts[at] is some(index) { drawn.get(index) } else { none }
+    if row.is_spacer() {
+      above.push("")
+      continue
+    }
+
+    if above.is_empty() and edit entries.last() is some(owner) and owner.row is some(index) {
+      if continuation(row, drawn[index], owner.label, next) is some(line) {
+        owner.below.push(line)
+        used = at + 1
+        continue
+      }
+    }
+
+    if row.is_remark() {
+      above.push(row.text)
+      continue
+    }
+
+    // Anywhere but at the top, a single dot is part of an upright ellipsis.
+    var label = Label.read(row.text)
+    if entries.is_empty() and label.name.written is "." | "./" { label.name.kind = :literal }
+
+    level = level_of(row, label.name.kind is :omission, open, next)
+    while open.last() is some(parent) and not parent.contains(level) { _ = open.pop() }
+    entries.push(Entry { label, depth: open.size, row: at, above: replace(edit above, []) })
+    open.push(level)
+    used = at + 1
+  }
+
+  Drawing { rows: copy drawn[..used], entries }
+}

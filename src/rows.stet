@@ -1,0 +1,93 @@
+// Takes one line of a drawing apart, into its indent, its branch and its text.
+import unicode
+import ./names
+
+const tab_width = 8
+
+// The mark before a name, as in "├── ".
+pub data Branch {
+  head: Char,
+  tail: Text,  // the dashes, and the spaces after them
+}
+
+pub data Row {
+  indent: Text,  // spaces and upright bars
+  branch: Branch?,
+  text: Text,
+  column: Int,  // where the branch begins, or the text if there's none
+  text_column: Int,
+}
+
+// Returns the column that a line has reached after `text`.
+pub fn width(text: Str) -> Int {
+  var column = 0, is_first = true
+  for part in text.split('\t') {
+    if not is_first { column = (column / tab_width + 1) * tab_width }
+    column += unicode.display_width(part)
+    is_first = false
+  }
+
+  column
+}
+
+pub fn is_bar(c: Char) -> Bool { c is '│' | '┃' | '║' | '|' }
+
+// A corner begins the last branch of a folder.
+pub fn Branch.is_corner(self) -> Bool { @head is '└' | '╰' | '┗' | '╚' | '`' | '\'' | '\\' }
+
+// Returns the branch that `text` begins with, and the rest.
+fn split_branch(text: Str) -> (Branch, Str)? {
+  var rest = text
+  head = try rest.next_char()
+  dash = rest.chars.first() else ' '
+  (dashes, after) =
+    unicode.split_prefix_where(rest, c => { c == dash and c is '─' | '━' | '═' | '-' | '_' })
+
+  (spaces, label) = names.split_spaces(after)
+  if not is_branch(head, dashes, is_spaced: not spaces.is_empty()) { return none }
+  (Branch { head, tail: "{dashes}{spaces}" }, label)
+}
+
+// ASCII marks have other uses, as in `--force` or |__init__.py, so they need more to count.
+fn is_branch(head: Char, dashes: Str, is_spaced: Bool) -> Bool {
+  match head {
+    '├' | '┣' | '╠' | '└' | '╰' | '┗' | '╚' => is_spaced or not dashes.has('_')
+    '`' | '\'' => is_spaced and not dashes.is_empty()
+    '|' | '│' | '+' | '\\' if is_spaced => not dashes.is_empty()
+    '|' | '│' | '+' | '\\' => dashes.size >= 2 and not dashes.has('_')
+    else => false
+  }
+}
+
+pub fn Row.read(line: Str) -> Row {
+  trimmed = unicode.split_suffix_where(line, names.is_space).0
+  var rest = trimmed
+  while split_branch(rest) is none and rest.chars.first() is some(c) {
+    if not (names.is_space(c) or is_bar(c)) { break }
+    _ = rest.next_char()
+  }
+
+  indent = trimmed[..trimmed.size - rest.size]
+  found = split_branch(rest)
+  text = found?.1 else rest
+  Row {
+    indent,
+    branch: found?.0,
+    text,
+    column: width(indent),
+    text_column: width(trimmed[..trimmed.size - text.size]),
+  }
+}
+
+pub fn Row.has_bars(self) -> Bool { @indent.chars.any(is_bar) }
+
+// A bare row has nothing but spaces before its text.
+pub fn Row.is_bare(self) -> Bool { @branch is none and not @has_bars() }
+
+// A spacer has no text, though it may have bars.
+pub fn Row.is_spacer(self) -> Bool { @text.is_empty() }
+
+// A remark is a comment on a line of its own. After a branch, #draft# is still a name.
+pub fn Row.is_remark(self) -> Bool {
+  names.is_comment(@text) and (@branch is none or @text.has(' '))
+}
