@@ -1,0 +1,233 @@
+// Finds the drawings in a document, and tells them from its prose, tables and code.
+import unicode
+import ./drawings { Drawing }
+import ./names { Label }
+import ./rows { Row }
+
+const byte_order_mark = "\u{feff}"
+
+// A fence with any other language holds code, unless it's drawn with branches.
+const plain_languages: List<Text> = [
+  "", "text", "txt", "plain", "plaintext", "none", "sh", "bash", "shell", "console",
+]
+
+pub data Found {
+  drawing: Drawing,
+  first_line: Int,  // counted from 1
+  start: Size,      // the offset of its first byte in the document
+  end: Size,        // the offset of its last line's ending
+  line_ending: Text,
+}
+
+data Line { text: Str, start: Size, ending: Str }
+
+// The lines of a code fence, or of a paragraph, which has no language.
+data Block { first: Size, end: Size, language: Text? }
+
+fn split_lines(document: Str) -> List<Line> {
+  body = document.trim_prefix(byte_order_mark)
+  var lines = List<Line>(), start = document.size - body.size
+  for whole in body.split_inclusive('\n') {
+    text = whole.trim_suffix("\n").trim_suffix("\r")
+    lines.push(Line { text, start, ending: whole[text.size..] })
+    start += whole.size
+  }
+
+  lines
+}
+
+// Returns the run of backticks or tildes that makes this line a fence, and the rest of it.
+fn split_fence(line: Str) -> (Str, Str)? {
+  text = line.trim()
+  rest = if text.starts_with("~") { text.trim_start_chars("~") } else { text.trim_start_chars("`") }
+  fence = text[..text.size - rest.size]
+  if fence.size < 3 or rest.has('`') { return none }
+  (fence, rest.trim())
+}
+
+fn fenced_block(lines: [Line], opening: Size) -> Block? {
+  (fence, info) = try split_fence(lines[opening].text)
+  first = opening + 1
+  size = lines[first..].find_where(line => {
+    split_fence(line.text) is some((closing, "")) and closing.starts_with(fence)
+  })
+
+  language = (info.words().first() else "").lower_ascii()
+  Block { first, end: first + (size else lines.size - first), language }
+}
+
+// A paragraph ends at a blank line, unless its branches go on below that.
+fn paragraph(lines: [Line], drawn: [Row], first: Size) -> Block {
+  var end = first + 1
+  for at in first + 1..lines.size {
+    if split_fence(lines[at].text) is not none { break }
+    if is_blank(drawn[at]) { continue }
+    if at > end and (drawn[end - 1].is_bare() or drawn[at].is_bare()) { break }
+    end = at + 1
+  }
+
+  Block { first, end, language: none }
+}
+
+fn is_blank(row: Row) -> Bool { row.is_spacer() and row.is_bare() }
+
+fn split_blocks(lines: [Line], drawn: [Row]) -> List<Block> {
+  var blocks = List<Block>(), at = 0
+  while at < lines.size {
+    if fenced_block(lines, at) is some(block) {
+      at = block.end + 1
+      blocks.push(block)
+    } else if is_blank(drawn[at]) {
+      at += 1
+    } else {
+      block = paragraph(lines, drawn, at)
+      at = block.end
+      blocks.push(block)
+    }
+  }
+
+  blocks
+}
+
+// Says whether a text with no branch before it would be taken for a path, and not for prose or
+// code.
+pub fn reads_as_path(text: Str) -> Bool {
+  label = Label.read(text)
+  name = label.name.written
+  if label.name.is_quoted { return true }
+
+  // A phrase that ends in dots may well be prose.
+  if label.name.kind is :omission { return not name.has(' ') or not starts_with_letter(name) }
+  is_code =
+    name.has('=') or [":", ";", ",", ".", `\`, ")", ">", "\{", "\""].any(end => name.ends_with(end))
+
+  is_prose = (name.has(' ') and not names.is_path_like(name))
+    or (label.gap == " " and starts_with_letter(label.comment))
+
+  has_substance(name) and not is_code and not is_prose
+}
+
+fn starts_with_letter(text: Str) -> Bool { text.chars.first() is some(c) and unicode.is_letter(c) }
+
+fn has_substance(text: Str) -> Bool {
+  text.chars.any(c => unicode.is_letter(c) or c.is_digit() or c is '*' | '.' | '…' | '/')
+}
+
+fn is_path_row(row: Row) -> Bool {
+  not row.is_spacer() and not row.is_remark() and (not row.is_bare() or reads_as_path(row.text))
+}
+
+// A command, a caption or a lone dot ends whatever was drawn above it in the same block.
+fn begins_part(row: Row, previous: Row, margin: Int) -> Bool {
+  if not row.is_bare() or row.column > margin or row.is_remark() { return false }
+  label = Label.read(row.text)
+  if label.name.written is "." | "./" {
+    return previous.is_bare() and previous.column <= margin and previous.text != "."
+  }
+
+  row.text.starts_with("$ ") or (label.comment.is_empty() and row.text.ends_with(":"))
+}
+
+fn split_parts(block: Block, drawn: [Row]) -> List<Block> {
+  margin = drawn[block.first..block.end].first_where(row => not row.is_spacer())?.column else 0
+  var parts = List<Block>(), first = block.first
+  for at in block.first + 1..block.end {
+    if begins_part(drawn[at], drawn[at - 1], margin) {
+      parts.push(Block { ..block, first, end: at })
+      first = at
+    }
+  }
+
+  parts.push(Block { ..block, first })
+  parts
+}
+
+// Leaves out the prose at each end, such as a caption or "3 directories, 5 files".
+fn trimmed(part: Block, drawn: [Row]) -> Block? {
+  var first = part.first + try drawn[part.first..part.end].find_where(is_path_row)
+  margin = drawn[first].column
+  size = 1 + try drawn[first..part.end].find_last_where(row => {
+    is_path_row(row) or (not row.is_spacer() and row.text_column > margin)
+  })
+
+  end = first + size
+
+  // Outside a fence, a line that begins with # is a heading.
+  while part.language is not none and first > part.first and drawn[first - 1].is_remark() {
+    first -= 1
+  }
+
+  Block { ..part, first, end }
+}
+
+// Tables and box diagrams are drawn with the same characters, but close on the right.
+fn is_box_edge(row: Row) -> Bool {
+  row.text.chars.first() is some('|' | '─'..='╿')
+    or row.text.starts_with("+-")
+    or row.text.chars.last() is some('|' | '│' | '┐' | '┘' | '┤')
+}
+
+type Likeness = none_at_all | flat_list | tree
+
+fn likeness(drawing: Drawing, language: Str?) -> Likeness {
+  if language == "tree" { return :tree }
+  branches = drawing.rows.filter(row => row.branch is not none)
+  if not branches.is_empty() {
+    is_tree = language != "diff"
+      and branches.any(row => has_substance(row.text))
+      and not branches.any(is_box_edge)
+
+    return if is_tree { :tree } else { :none_at_all }
+  }
+
+  if language is some(name) and not plain_languages.has(name) { return :none_at_all }
+  if drawing.rows.any(row => row.has_bars()) { return :none_at_all }
+  plain_likeness(drawing, is_fenced: language is not none)
+}
+
+// Much else is indented, so here nearly every line has to read as a path.
+fn plain_likeness(drawing: Drawing, is_fenced: Bool) -> Likeness {
+  entries = drawing.entries
+  odd_count = entries.count(entry => not reads_as_path(entry.label.name.written))
+  words = entries.map(entry => entry.label.name).filter(name => not name.written.has(' '))
+  if odd_count * 4 > entries.size or not words.any(name => names.is_path_like(name.written)) {
+    return :none_at_all
+  }
+
+  for at, entry in entries {
+    is_folder = not names.has_extension(entry.label.name.written)
+    if is_folder and drawings.has_children(entries, at) { return :tree }
+  }
+
+  is_list = is_fenced and entries.size >= 2 and words.any(name => name.has_slash())
+  if is_list { :flat_list } else { :none_at_all }
+}
+
+// A flat list of paths might be a .gitignore, so it only counts in a document that has no tree.
+pub fn find_drawings(document: Str) -> List<Found> {
+  lines = split_lines(document)
+  drawn = lines.map(line => Row.read(line.text))
+  var trees = List<Found>(), lists = List<Found>()
+  for part in split_blocks(lines, drawn).flat_map(block => split_parts(block, drawn)) {
+    block = trimmed(part, drawn) else continue
+    drawing = Drawing.read(drawn[block.first..block.end])
+    first = lines[block.first]
+    last = lines[block.first + drawing.rows.size - 1]
+    kind = likeness(drawing, block.language)
+    found = Found {
+      drawing,
+      first_line: block.first + 1,
+      start: first.start,
+      end: last.start + last.text.size,
+      line_ending: if first.ending == "\r\n" { "\r\n" } else { "\n" },
+    }
+
+    match kind {
+      :tree => trees.push(found)
+      :flat_list => lists.push(found)
+      :none_at_all => {}
+    }
+  }
+
+  if trees.is_empty() { lists } else { trees }
+}

@@ -1,0 +1,70 @@
+fn texts_found(document: Str) -> List<Text> {
+  find_drawings(document).map(found => copy document[found.start..found.end])
+}
+
+const branched = "app/\n├── src/\n│   └── a.py  # starts it\n└── b.md"
+const indented = "app/\n  src/\n    a.py  # starts it\n  b.md"
+
+test "a drawing is found whatever surrounds it" {
+  drawing = each(branched, indented)
+  (before, after) = each(
+    ("", ""),
+    ("\u{feff}", "\n"),
+    ("# Title\n\n```\n", "\n```\nThe end.\n"),
+    ("~~~~text\n", "\n~~~~\n"),
+    ("```console\n$ tree app\n", "\n\n2 directories, 2 files\n```\n"),
+    ("```\n", "\n"),
+    ("The layout:\n", "\nThat is all.\n"),
+    ("# Layout\n", "\n\nREADME.md\n"),
+    ("<pre>\n", "\n</pre>\n"),
+  )
+
+  expect texts_found("{before}{drawing}{after}") == [drawing]
+}
+
+test "an indented block is found with its margin" {
+  expect texts_found("Layout::\n\n    src/\n      a.py\n\nMore.\n") == ["    src/\n      a.py"]
+}
+
+test "blank lines don't end a fenced drawing, or one whose branches go on" {
+  groups = "# Code\nsrc/\n  a.py\n\nLICENSE"
+  expect texts_found("```\n{groups}\n```\n") == [groups]
+  expect texts_found(".\n├── a\n\n└── b\n\nc\n") == [".\n├── a\n\n└── b"]
+}
+
+test "a document or a fence may hold several drawings" {
+  document = "```\nBefore:\n{branched}\n\nAfter:\n{indented}\n```\n\n{branched}\n"
+  expect texts_found(document) == [branched, indented, branched]
+  expect find_drawings(document).map(found => found.first_line) == [3, 9, 15]
+}
+
+test "prose, tables, diagrams and code aren't drawings" {
+  document = each(
+    "",
+    "Run it with\n`--force` to skip a.txt\n",
+    "- docs/\n  - a.md\n",
+    "src/\n    the source code lives here\n",
+    "| file | use |\n|---|---|\n| a.py | b |\n",
+    "+------+\n| a.py |\n+------+\n",
+    "```\n┌──────┐\n│ a.py │\n├──────┤\n└──────┘\n```\n",
+    "```\ndef main():\n    x = a.b\n    print(x)\n```\n",
+    "```\nsteps:\n  run: a.sh\n  with: b.sh\n```\n",
+    "```sh\n./configure \\\n  --prefix=out/ \\\n  a.txt\n```\n",
+    "```python\nvalue\n  a.b\n```\n",
+    "```diff\n+-- a comment in SQL\n```\n",
+  )
+
+  expect texts_found(document) == []
+}
+
+test "a flat list counts if there's no tree, or if its fence says tree" {
+  list = "src/  # code\nb.md"
+  expect texts_found("```\n{list}\n```\n") == [list]
+  expect texts_found("```\n{list}\n```\n{branched}") == [branched]
+  expect texts_found("```tree\n{list}\n```\n{branched}") == [list, branched]
+}
+
+test "a drawing keeps its line ending" {
+  expect find_drawings("a/\r\n└── b\r\n").map(found => (found.end, found.line_ending))
+    == [("a/\r\n└── b".size, "\r\n")]
+}
