@@ -1,0 +1,70 @@
+import file_details
+import system { FakeDisk }
+import ./helpers { drawing_of, tree_of }
+
+with Fs, Disk, FileInfo, FileControl = FakeDisk.new()
+
+fn differences(text: Str, paths: [Text]) -> List<Text> { differences_from(tree_of(paths), text) }
+
+fn differences_from(take tree: Tree, text: Str) -> List<Text> {
+  comparison = compare(edit tree, drawing_of(text))
+  remarkable = comparison.checked.filter(item => item.status is not :present | :unchecked)
+  remarkable.map(item => "{item.status.name} {item.path}")
+    + comparison.unmentioned.map(item => "unmentioned {item.path}")
+}
+
+test "missing and unmentioned paths are found at every level" {
+  expect differences(".\n  a\n  src/\n    b\n    c", ["d", "src/b", "src/e/f"])
+    == ["missing a", "missing src/c", "unmentioned d", "unmentioned src/e"]
+  expect differences("a\nold/\n  b", ["a"]) == ["missing old", "in_missing old/b"]
+}
+
+test "a folder that's drawn without contents may hold anything" {
+  expect differences("src/\ndocs", ["src/a", "docs/b"]) == []
+}
+
+test "a file can't be drawn as a folder" {
+  expect differences("a/\nb\n  c", ["a", "b"]) == ["not_folder a", "not_folder b", "in_missing b/c"]
+}
+
+test "an omission mark covers its own folder, and not one that's drawn in full beside it" {
+  expect differences(".\n  src/\n    a\n  ...", ["b", "c/d", "src/a", "src/e"])
+    == ["unmentioned src/e"]
+}
+
+test "what's drawn under an omission mark isn't checked" {
+  expect differences(".\n  ...\n    deep.py", ["a"]) == []
+}
+
+test "a root is a title for the top folder, or a subfolder" {
+  paths: List<Text> = ["setup.py", "app/main.py"]
+  expect differences("my-project/\n  setup.py\n  app/", paths) == []
+  expect differences("app/\n  setup.py\n  app/", paths) == []
+  expect differences("app/\n  main.py", paths) == []
+  expect differences("my-project/app/\n  main.py\n  gone.py", paths) == ["missing app/gone.py"]
+}
+
+test "a path of several names doesn't claim to show the folders on its way" {
+  expect differences("a/b/\n  c\nd/e", ["a/x", "a/b/c", "a/b/y", "d/z"])
+    == ["missing d/e", "unmentioned d", "unmentioned a/b/y"]
+}
+
+test "a folder may be drawn in two places" {
+  expect differences("a/\n  b\na/\n  c", ["a/b", "a/c", "a/d"]) == ["unmentioned a/d"]
+}
+
+test "the real folder decides whether words are a name or a comment" {
+  expect differences("a - b.mp3\nc - a song\nd (1).txt", ["a - b.mp3", "c", "d (1).txt"]) == []
+}
+
+test "a drawing can't reach above the folder" {
+  Fs.files["secret"] = []
+  expect differences("a\n../secret", ["a"]) == ["missing ../secret"]
+}
+
+test "a link isn't followed" {
+  tree = tree_of(["real/a"])
+  file_details.make_symlink("real", "top/link")
+  expect differences_from(tree, "real/\nlink/\n  gone") == ["behind_link link"]
+  expect differences_from(Tree.open("top"), "real/\nlink -> real") == []
+}
