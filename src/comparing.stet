@@ -190,7 +190,7 @@ pub fn compare(edit tree: Tree, drawing: Drawing) -> Comparison {
         if is_rooted and at == 0 {
           (path, found) = find_root(edit tree, entries)
         } else {
-          (entry.label, found) = look_up(edit tree, scope, entry.label)
+          (entry.label, found) = look_up(edit tree, scope, drawn.label)
           path = drawn_path(parent, entry.label)
         }
 

@@ -1,0 +1,74 @@
+// These tests run the real main on a simulated machine.
+import server/scenarios { CommandResult, run_command, write_file }
+
+const readme = """
+  # Demo
+
+  ```
+  demo/
+  ├── src/
+  │   ├── main.py  # starts it
+  │   └── old.py   # parses dates
+  └── README.md
+  ```
+
+  """
+
+// Runs a scene on a machine that has demo/README.md, and these other files in demo/.
+fn with_project(document: Str, paths: [Text], scene: fn()) {
+  scenarios.run(main, autostart: false, files: [("demo/README.md", document.bytes)], () => {
+    for path in paths { write_file("demo/{path}", "") }
+    scene()
+  })
+}
+
+fn trouble(message: Str) -> CommandResult {
+  CommandResult { exit_code: 2, stderr: "treecheck: {message}\n" }
+}
+
+test "check is silent about a correct drawing" with scenarios {
+  with_project(readme, ["src/main.py", "src/old.py"], () => {
+    expect run_command("check demo/README.md") == CommandResult {}
+  })
+}
+
+test "check reports each difference at its line" with scenarios {
+  with_project(readme, ["src/main.py", "src/new.py", "docs/a.md"], () => {
+    stdout = """
+      demo/README.md:7: missing: src/old.py
+      demo/README.md:4: unmentioned: docs/
+      demo/README.md:5: unmentioned: src/new.py
+
+      """
+
+    expect run_command("check demo/README.md") == CommandResult { exit_code: 1, stdout }
+  })
+}
+
+test "another folder and one drawing can be chosen" with scenarios {
+  with_project(".\n└── README.md\n\n.\n└── a\n", ["other/a"], () => {
+    expect run_command("check demo/README.md --dir demo/other --drawing 2") == CommandResult {}
+    expect run_command("check demo/README.md --dir demo/other").exit_code == 1
+    expect run_command("check demo/README.md --drawing 3")
+      == trouble("demo/README.md: there's no drawing 3: it has 2 drawings")
+  })
+}
+
+test "what can't be read is trouble, and never a pass" with scenarios {
+  with_project(readme, ["empty.md"], () => {
+    write_file("latin.md", [0xe9])
+    expect run_command("check nothing.md") == trouble("nothing.md: no such file or folder")
+    expect run_command("check demo/README.md -d nowhere")
+      == trouble("nowhere: no such file or folder")
+    expect run_command("check latin.md").exit_code == 2
+    expect run_command("check demo/empty.md")
+      == trouble("demo/empty.md: {Trouble.no_drawing.message()}")
+  })
+}
+
+test "a name can't send control characters to the terminal" with scenarios {
+  with_project(".\n└── README.md", ["a\u{1b}[2J"], () => {
+    expect run_command("check demo/README.md").stdout
+      == "demo/README.md:1: unmentioned: a\u{fffd}[2J\n"
+  })
+}

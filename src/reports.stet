@@ -1,0 +1,52 @@
+// Words what was found for the user, one line for each thing.
+import printf
+import ./comparing { Checked, Comparison }
+import ./documents { Found }
+import ./drawings { Entry }
+
+pub data Message { line: Int, text: Text }
+
+fn line_of(found: Found, entry: Entry) -> Int {
+  found.first_line + (entry.row else panic("an entry that was compared was read from a row"))
+}
+
+fn shown_path(item: Checked) -> Text {
+  if item.entry.label.name.has_slash() { "{item.path}/" } else { item.path }
+}
+
+fn describe(item: Checked) -> Text? {
+  match item.status {
+    :missing => "missing: {shown_path(item)}"
+    :not_folder => "not a folder: {item.path}"
+    :behind_link => "note: {item.path} is a link, so what's drawn in it isn't checked"
+    :present | :in_missing | :unchecked => none
+  }
+}
+
+// An unmentioned path is reported at the line of the folder that it belongs in.
+pub fn differences(found: Found, comparison: Comparison) -> List<Message> {
+  var messages = List<Message>()
+  for item in comparison.checked {
+    text = describe(item) else continue
+    messages.push(Message { line: line_of(found, item.entry), text })
+  }
+
+  for item in comparison.unmentioned {
+    line = line_of(found, comparison.checked[item.parent else 0].entry)
+    slash = if item.is_folder { "/" } else { "" }
+    messages.push(Message { line, text: "unmentioned: {item.path}{slash}" })
+  }
+
+  messages
+}
+
+pub fn format(document_name: Str, messages: [Message]) -> Text {
+  var report = ""
+  for message in messages {
+    line = "{document_name}:{message.line}: {message.text}"
+    report.add(printf.replace_control_chars(line.replace("\t", " ")))
+    report.push('\n')
+  }
+
+  report
+}
