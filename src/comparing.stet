@@ -1,7 +1,7 @@
 // Compares a drawing with the real folder.
 import ./drawings { Drawing, Entry }
 import ./folders { Item, Tree }
-import ./names { Label }
+import ./names { Label, Name }
 
 pub type Status =
   | present
@@ -9,6 +9,7 @@ pub type Status =
   | not_folder   // it's drawn as a folder, but it's a file
   | in_missing   // what it's drawn in is missing, or is a file
   | behind_link  // it's a link, so what's drawn in it isn't checked
+  | unmatched    // it's a wildcard that matches nothing
   | unchecked
 
 pub data Checked {
@@ -37,7 +38,7 @@ pub fn Comparison.is_correct(self) -> Bool {
 type Scope =
   | within(List<Text>)  // these real folders
   | nowhere             // the entry is missing, or is a file
-  | unknown             // it's a link or an omission
+  | unknown             // it's a link, an omission or a wildcard that matches nothing
 
 data Parent { path: Text, scope: Scope }
 
@@ -123,7 +124,7 @@ fn find_root(edit tree: Tree, entries: [Entry]) -> (Text, List<Item>) {
   root = entries[0].label.name
   var best: (Text, List<Item>) = ("", []), best_count = -1
   for skipped in 0..=root.segments.size {
-    name = names.Name { ..root, segments: root.segments[skipped..] }
+    name = Name { ..root, segments: root.segments[skipped..] }
     found = tree.find([""], name).filter(item => item.kind is not :file)
     if found.is_empty() { continue }
     scope = folder_paths(found)
@@ -141,21 +142,24 @@ fn find_root(edit tree: Tree, entries: [Entry]) -> (Text, List<Item>) {
 }
 
 // Returns the status of an entry, given what its name matches.
-fn status_of(found: [Item], has_slash: Bool, has_children: Bool) -> Status {
-  if found.is_empty() { return :missing }
+fn status_of(name: Name, found: [Item], has_children: Bool) -> Status {
+  if found.is_empty() {
+    return if name.kind is :wildcard { :unmatched } else { :missing }
+  }
+
   if found.any(item => item.kind is :folder) { return :present }
   if found.any(item => item.kind is :link) {
     return if has_children { :behind_link } else { :present }
   }
 
-  if has_slash or has_children { :not_folder } else { :present }
+  if name.has_slash() or has_children { :not_folder } else { :present }
 }
 
 fn scope_below(status: Status, found: [Item]) -> Scope {
   match status {
     :present => :within(folder_paths(found))
     :missing | :not_folder | :in_missing => :nowhere
-    :behind_link | :unchecked => :unknown
+    :behind_link | :unmatched | :unchecked => :unknown
   }
 }
 
@@ -194,7 +198,13 @@ pub fn compare(edit tree: Tree, drawing: Drawing) -> Comparison {
           path = drawn_path(parent, entry.label)
         }
 
-        status_of(found, entry.label.name.has_slash(), has_children)
+        // A wildcard that's drawn as a folder covers no files.
+        name = entry.label.name
+        if name.kind is :wildcard and (name.has_slash() or has_children) {
+          found.retain(item => item.kind is not :file)
+        }
+
+        status_of(name, found, has_children)
       }
     }
 

@@ -68,3 +68,37 @@ test "a link isn't followed" {
   expect differences_from(tree, "real/\nlink/\n  gone") == ["behind_link link"]
   expect differences_from(Tree.open("top"), "real/\nlink -> real") == []
 }
+
+test "a wildcard covers what it matches in its own folder" {
+  expect differences("*.py\nsrc/\n  a.md", ["a.py", "b.txt", "src/a.md", "src/c.py"])
+    == ["unmentioned b.txt", "unmentioned src/c.py"]
+  expect differences("*/\nLICENSE", ["a/b", "c", "LICENSE"]) == ["unmentioned c"]
+}
+
+test "a wildcard that matches nothing doesn't make the drawing stale" {
+  var tree = tree_of(["a"])
+  comparison = compare(edit tree, drawing_of("a\n*.log\n<plugin>/\n  main.py"))
+  expect comparison.checked.map(item => item.status)
+    == [:present, :unmatched, :unmatched, :unchecked]
+  expect comparison.is_correct()
+}
+
+test "what's drawn in a wildcard folder has to be in one of its matches" {
+  expect differences(".\n  */\n    a\n    b", ["x/a", "x/other", "y/other"]) == ["missing */b"]
+  expect differences(".\n  */\n    ...\n  x/\n    a", ["x/a", "x/other"]) == []
+}
+
+test "two stars or dots in a path stand for any folders" {
+  name = each("src/**/*.py", "src/.../*.py", "src/**", "src/...")
+  expect differences("{name}\nsrc/\n  a.md", ["src/a.md", "src/b.py", "src/c/d/e.py"]) == []
+}
+
+test "square brackets are a wildcard only if nothing has that name" {
+  expect differences("[id].js\nlog[0-9]", ["[id].js", "i.js", "log1", "log2"])
+    == ["unmentioned i.js"]
+  expect differences("[id].js\na", ["a"]) == ["missing [id].js"]
+}
+
+test "a quoted name is never a wildcard" {
+  expect differences("\"*.py\"\n\"...\"", ["*.py", "...", "a.py"]) == ["unmentioned a.py"]
+}

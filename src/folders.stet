@@ -1,6 +1,7 @@
 // The real folder. It's only ever read, and only as deep as a drawing goes.
 import io
 import ./names { Name }
+import ./wildcards { Wildcard }
 
 // A link is never followed, so it may be drawn as a file or as a folder.
 pub type Kind = file | folder | link
@@ -41,27 +42,60 @@ pub fn Tree.list(edit self, folder: Str) -> List<(Text, Kind)> {
   @loaded(folder).map((name, kind) => (name, kind))
 }
 
-fn Tree.matches_in(edit self, folder: Str, segment: Str) -> List<Item> {
-  @load(folder)
-  kind = @loaded(folder).get(segment) else return []
-  [Item { path: join(folder, segment), kind }]
+fn Tree.items_in(edit self, folder: Str) -> List<Item> {
+  @list(folder).map(((name, kind)) => Item { path: join(folder, name), kind })
 }
 
-// Returns what a drawn name stands for in any of these folders. A path that leads through a link
-// ends at the link.
+// Returns all that's below a folder, at any depth.
+fn Tree.descendants(edit self, folder: Str) -> List<Item> {
+  var found = @items_in(folder), at = 0
+  while at < found.size {
+    if found[at].kind is :folder { found.append(@items_in(found[at].path)) }
+    at += 1
+  }
+
+  found
+}
+
+fn Tree.matches_in(edit self, folder: Str, segment: Str, is_quoted: Bool) -> List<Item> {
+  if not is_quoted and wildcards.spans_folders(segment) {
+    return [Item { path: folder, kind: :folder }] + @descendants(folder)
+  }
+
+  @load(folder)
+  if is_quoted or not names.is_wildcard(segment) {
+    if @loaded(folder).get(segment) is some(kind) {
+      return [Item { path: join(folder, segment), kind }]
+    }
+
+    // Square brackets are a wildcard only if nothing has that very name.
+    if is_quoted or not segment.has('[') { return [] }
+  }
+
+  wildcard = Wildcard.read(segment)
+  var found = List<Item>()
+  for name, kind in @loaded(folder) {
+    if wildcard.matches(name) { found.push(Item { path: join(folder, name), kind }) }
+  }
+
+  found
+}
+
+// Returns what a drawn name stands for in any of these folders. A literal path that leads through a
+// link ends at the link.
 pub fn Tree.find(edit self, folders: [Text], name: Name) -> List<Item> {
   var found = folders.map(path => Item { path, kind: :folder })
   for segment in name.segments {
-    var next = List<Item>()
+    var next = Set<Item>()
     for item in found {
       match item.kind {
-        :folder => next.append(@matches_in(item.path, segment))
-        :link => next.push(item)
-        :file => {}
+        :folder => next.extend(@matches_in(item.path, segment, name.is_quoted))
+        :link if name.kind is :literal => next.add(item)
+        :link | :file => {}
       }
     }
 
-    found = next
+    found = next.keys()
   }
 
   found

@@ -5,6 +5,7 @@ import ./comparing
 import ./documents { Found }
 import ./folders { Tree }
 import ./reports { Message }
+import ./wildcards
 
 // Compares the folder trees that are drawn in a document with the real folder.
 type Command =
@@ -76,6 +77,8 @@ fn main() -> u8 {
   check(document, choices) catch e {
     message = match e {
       Trouble(trouble) => "{document.text()}: {trouble.message()}"
+      wildcards.Unreadable(wildcard) =>
+        "{document.text()}: can't read the wildcard {wildcard.segment}"
       io.Error(error) => error.unquoted()
     }
 

@@ -19,6 +19,7 @@ fn describe(item: Checked) -> Text? {
     :missing => "missing: {shown_path(item)}"
     :not_folder => "not a folder: {item.path}"
     :behind_link => "note: {item.path} is a link, so what's drawn in it isn't checked"
+    :unmatched => "note: {shown_path(item)} matches nothing"
     :present | :in_missing | :unchecked => none
   }
 }

@@ -1,0 +1,54 @@
+// Matches one segment of a drawn name against the names in a folder.
+import glob
+import system
+import ./names
+
+// Braces multiply, so a short line could otherwise use up the memory.
+const max_alternatives = 1000
+
+const options = glob.Options { max_pattern_bytes: system.no_limit }
+
+pub data Unreadable { segment: Text }
+
+pub type Wildcard { segment: Text, alternatives: List<Text> }
+
+// ** and dots stand for any number of folders, as in src/**/*.py and src/.../Main.java.
+pub fn spans_folders(segment: Str) -> Bool { segment == "**" or names.is_ellipsis(segment) }
+
+// Turns each placeholder, such as <name>, {name} or {1..9}, into a star.
+fn with_stars(segment: Str) -> Text {
+  var pattern = "", rest = segment
+  while rest.find_in(ascii_set("<\{")) is some(open) {
+    after = rest[open + 1..]
+    (inside, closed) = if rest[open] == '<' { after.cut('>') } else { after.cut('}') }
+    if closed is some(tail) and not inside.has(',') {
+      pattern.add("{rest[..open]}*")
+      rest = if inside.starts_with("\{") { tail.trim_prefix("}") } else { tail }
+    } else {
+      pattern.add(rest[..open + 1])
+      rest = after
+    }
+  }
+
+  pattern + rest
+}
+
+pub fn Wildcard.read(segment: Str) -> Wildcard {
+  pattern = with_stars(segment).replace(", ", ",")
+  alternatives = glob.expand_braces(pattern, max_alternatives) else fail Unreadable { segment }
+  Wildcard { segment, alternatives }
+}
+
+// Unlike a shell's, a star here also matches a hidden name.
+pub fn Wildcard.matches(self, name: Str) -> Bool {
+  if name == @segment { return true }
+  for pattern in @alternatives {
+    is_match = glob.fnmatch(pattern, name, options) catch _ {
+      fail Unreadable { segment: @segment }
+    }
+
+    if is_match { return true }
+  }
+
+  false
+}
