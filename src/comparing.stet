@@ -50,12 +50,14 @@ data Coverage {
 }
 
 // To mention a/b/c is to mention a/b and a.
-fn Coverage.mention(edit self, path: Str) {
-  var rest = path
-  while not @mentioned.has(rest) {
-    @mentioned.add(rest)
-    (folder, some(_)) = rest.cut_last('/') else break
-    rest = folder
+fn Coverage.mention(edit self, items: [Item]) {
+  for item in items {
+    var rest = item.path[..]
+    while not @mentioned.has(rest) {
+      @mentioned.add(rest)
+      (folder, some(_)) = rest.cut_last('/') else break
+      rest = folder
+    }
   }
 }
 
@@ -171,22 +173,70 @@ fn drawn_path(parent: Parent, label: Label) -> Text {
   )
 }
 
+// Dots with no branch that hang under a file mean more files beside it, so they're moved out to its
+// level. `found` is what the entry at `at` matches.
+fn lift_marks(edit entries: List<Entry>, at: Size, found: [Item], drawing: Drawing) {
+  name = entries[at].label.name
+  is_file = if found.is_empty() {
+    names.has_extension(name.written)
+  } else {
+    not name.has_slash() and found.all(item => item.kind is :file)
+  }
+
+  marks = children(entries, at)
+  are_loose_marks = marks.all(mark => {
+    entries[mark].label.name.kind is :omission
+      and drawing.row_of(entries[mark]).branch is none
+      and not drawings.has_children(entries, mark)
+  })
+
+  if is_file and are_loose_marks {
+    for mark in marks { entries[mark].depth = entries[at].depth }
+  }
+}
+
+// Even if docs/*.md matches nothing, it mentions docs.
+fn find_before_wildcard(edit tree: Tree, scope: [Text], name: Name) -> List<Item> {
+  size = name.segments.find_where(segment => names.is_wildcard(segment))
+    else panic("a wildcard name has a wildcard segment")
+
+  tree.find(scope, Name { ..name, segments: name.segments[..size] })
+}
+
+// Looks for the entry at `at`, and settles what only the real folder can tell about how it reads.
+fn find_entry(
+  edit tree: Tree,
+  scope: [Text],
+  edit entries: List<Entry>,
+  at: Size,
+  drawing: Drawing,
+) -> List<Item> {
+  var found = List<Item>()
+  (entries[at].label, found) = look_up(edit tree, scope, drawing.entries[at].label)
+  lift_marks(edit entries, at, found, drawing)
+
+  // A wildcard that's drawn as a folder covers no files.
+  name = entries[at].label.name
+  if name.kind is :wildcard and (name.has_slash() or drawings.has_children(entries, at)) {
+    found.retain(item => item.kind is not :file)
+  }
+
+  found
+}
+
 pub fn compare(edit tree: Tree, drawing: Drawing) -> Comparison {
-  entries = drawing.entries
-  is_rooted = has_root(entries)
-  var checked = List<Checked>(), coverage = Coverage {}
+  var entries = copy drawing.entries, checked = List<Checked>(), coverage = Coverage {}
   var parents: List<Parent> = [Parent { path: "", scope: :within([""]) }]
+  is_rooted = has_root(entries)
   if not is_rooted { coverage.listed[""] = none }
-  for at, drawn in entries {
-    var entry = drawn
-    parents.truncate(entry.depth + 1)
-    parent = parents[entry.depth]
-    has_children = drawings.has_children(entries, at)
-    var path = drawn_path(parent, entry.label), found = List<Item>()
+  for at in 0..entries.size {
+    parents.truncate(entries[at].depth + 1)
+    parent = parents[entries[at].depth]
+    var path = drawn_path(parent, entries[at].label), found = List<Item>()
     status: Status = match parent.scope {
       :nowhere => :in_missing
       :unknown => :unchecked
-      :within(scope) if entry.label.name.kind is :omission => {
+      :within(scope) if entries[at].label.name.kind is :omission => {
         coverage.omitted.extend(scope)
         :unchecked
       }
@@ -194,30 +244,28 @@ pub fn compare(edit tree: Tree, drawing: Drawing) -> Comparison {
         if is_rooted and at == 0 {
           (path, found) = find_root(edit tree, entries)
         } else {
-          (entry.label, found) = look_up(edit tree, scope, drawn.label)
-          path = drawn_path(parent, entry.label)
+          found = find_entry(edit tree, scope, edit entries, at, drawing)
+          path = drawn_path(parent, entries[at].label)
         }
 
-        // A wildcard that's drawn as a folder covers no files.
-        name = entry.label.name
-        if name.kind is :wildcard and (name.has_slash() or has_children) {
-          found.retain(item => item.kind is not :file)
+        name = entries[at].label.name
+        if name.kind is :wildcard {
+          coverage.mention(find_before_wildcard(edit tree, scope, name))
         }
 
-        status_of(name, found, has_children)
+        coverage.mention(found)
+        status_of(name, found, drawings.has_children(entries, at))
       }
     }
 
-    for item in found { coverage.mention(item.path) }
-
-    // A folder that's drawn without contents doesn't claim to show them.
-    is_folder = found.any(item => item.kind is :folder)
-    if has_children and found is [item] and is_folder and item.path == path {
+    // A folder that's drawn without contents doesn't claim to show them, and nor does a wildcard.
+    is_folder = found is [item] and item.kind is :folder and item.path == path
+    if is_folder and drawings.has_children(entries, at) {
       _ = coverage.listed.get_or_insert(path, at)
     }
 
     parents.push(Parent { path, scope: scope_below(status, found) })
-    checked.push(Checked { entry, path, status, is_folder })
+    checked.push(Checked { entry: entries[at], path, status, is_folder })
   }
 
   var unmentioned = List<Unmentioned>()

@@ -102,3 +102,14 @@ test "square brackets are a wildcard only if nothing has that name" {
 test "a quoted name is never a wildcard" {
   expect differences("\"*.py\"\n\"...\"", ["*.py", "...", "a.py"]) == ["unmentioned a.py"]
 }
+
+test "a wildcard that matches nothing still mentions the folders before it" {
+  expect differences("a\ndocs/*.md", ["a", "docs/b.txt"]) == ["unmatched docs/*.md"]
+}
+
+test "dots that hang under a file cover the files beside it" {
+  drawn = ".\n├── 1.png\n│   ...\n└── 9.png"
+  expect differences(drawn, ["1.png", "5.png", "9.png"]) == []
+  expect differences(drawn, ["5.png", "9.png"]) == ["missing 1.png"]
+  expect differences(".\n├── a\n│   ...\n└── b", ["a/x", "b", "c"]) == ["unmentioned c"]
+}
