@@ -270,7 +270,7 @@ pub fn compare(edit tree: Tree, drawing: Drawing) -> Comparison {
 
   var unmentioned = List<Unmentioned>()
   for folder, parent in coverage.listed {
-    unmentioned.append(coverage.unmentioned_in(folder, parent, tree.list(folder)))
+    unmentioned.append(coverage.unmentioned_in(folder, parent, tree.names_to_draw(folder)))
   }
 
   Comparison { checked, unmentioned }

@@ -1,4 +1,6 @@
 // The real folder. It's only ever read, and only as deep as a drawing goes.
+import file_trees
+import glob
 import io
 import ./names { Name }
 import ./wildcards { Wildcard }
@@ -9,9 +11,16 @@ pub type Kind = file | folder | link
 // Paths are relative to the top folder, whose own path is empty.
 pub data Item { path: Text, kind: Kind }
 
-pub type Tree { top: io.Folder, listings: Map<Text, Map<Text, Kind>> }
+pub type Tree {
+  top: io.Folder,
+  shows_all: Bool,  // whether hidden and ignored names have to be drawn too
+  listings: Map<Text, Map<Text, Kind>> = Map(),
+  ignored: glob.GitignoreTree = glob.GitignoreTree.new(),
+}
 
-pub fn Tree.open(path: Path) -> Tree { Tree { top: io.Folder.open_to_read(path), listings: Map() } }
+pub fn Tree.open(path: Path, shows_all: Bool = false) -> Tree {
+  Tree { top: io.Folder.open_to_read(path), shows_all }
+}
 
 pub fn join(folder: Str, name: Str) -> Text {
   if folder.is_empty() { name } else { "{folder}/{name}" }
@@ -29,6 +38,11 @@ fn Tree.load(edit self, folder: Str) {
     }
   }
 
+  if not @shows_all and listing.get(".gitignore") is some(:file) {
+    rules = @top.read(join(folder, ".gitignore")).utf8_lossy()
+    @ignored.add(folder, glob.parse_gitignore(rules))
+  }
+
   @listings[folder] = listing
 }
 
@@ -36,14 +50,21 @@ fn Tree.loaded(self, folder: Str) -> read Map<Text, Kind> {
   @listings.get(folder) else panic("a folder is loaded before it's read")
 }
 
-// Returns the names in a folder, sorted.
-pub fn Tree.list(edit self, folder: Str) -> List<(Text, Kind)> {
+fn Tree.is_worth_drawing(self, folder: Str, name: Str, kind: Kind) -> Bool {
+  if @shows_all { return name != ".git" and not file_trees.is_unfinished(name) }
+  not name.starts_with(".") and not @ignored.ignores(join(folder, name), kind is :folder)
+}
+
+// Returns the names in a folder that a full drawing of it would show, sorted.
+pub fn Tree.names_to_draw(edit self, folder: Str) -> List<(Text, Kind)> {
   @load(folder)
-  @loaded(folder).map((name, kind) => (name, kind))
+  all: List<(Text, Kind)> = @loaded(folder).map((name, kind) => (name, kind))
+  all.filter(((name, kind)) => @is_worth_drawing(folder, name, kind))
 }
 
 fn Tree.items_in(edit self, folder: Str) -> List<Item> {
-  @list(folder).map(((name, kind)) => Item { path: join(folder, name), kind })
+  @load(folder)
+  @loaded(folder).map((name, kind) => Item { path: join(folder, name), kind })
 }
 
 // Returns all that's below a folder, at any depth.

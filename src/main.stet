@@ -16,10 +16,14 @@ type Ordinal = Int where it >= 1
 data Choices {
   dir: cli.File?,          // the real folder, if it isn't the one that the document is in
   drawing: List<Ordinal>,  // use only the Nth drawing (may be repeated)
+  all: Bool,               // expect hidden and git-ignored names to be drawn too
 }
 
 Command is cli.Cli
-Choices is cli.Cli { dir as "-d --dir DIR", drawing as "--drawing N" }
+
+Choices is cli.Cli {
+  dir as "-d --dir DIR", drawing as "--drawing N", all as "-a --all"
+}
 
 const exit_correct: u8 = 0
 const exit_stale: u8 = 1
@@ -53,9 +57,8 @@ fn chosen_drawings(text: Str, numbers: [Ordinal]) -> List<Found> {
 }
 
 fn open_tree(document: cli.File, choices: Choices) -> Tree {
-  Tree.open(
-    if choices.dir is some(dir) { dir.path() } else { "{document.setting().parent_folder()}" }
-  )
+  beside: Path = "{document.setting().parent_folder()}"
+  Tree.open(choices.dir?.path() else beside, shows_all: choices.all)
 }
 
 fn check(document: cli.File, choices: Choices) -> u8 {

@@ -72,3 +72,24 @@ test "a name can't send control characters to the terminal" with scenarios {
       == "demo/README.md:1: unmentioned: a\u{fffd}[2J\n"
   })
 }
+
+test "hidden and ignored names needn't be drawn, unless --all is given" with scenarios {
+  paths: List<Text> = [".env", ".git/HEAD", "out/a", "src/main.py", "src/old.py", "src/main.pyc"]
+  with_project(readme, paths, () => {
+    write_file("demo/.gitignore", "out/\n")
+    write_file("demo/src/.gitignore", "*.pyc\n")
+    expect run_command("check demo/README.md") == CommandResult {}
+    expect run_command("check demo/README.md --all").stdout
+        .lines()
+        .map(line => line.cut_last(' ').1)
+      == [".env", ".gitignore", "out/", "src/.gitignore", "src/main.pyc"]
+  })
+}
+
+test "a hidden or ignored name that's drawn is checked like any other" with scenarios {
+  with_project(".\n├── .env\n├── .gone\n└── out/\n", ["out/a"], () => {
+    write_file("demo/.env", "")
+    write_file("demo/.gitignore", "out/\nREADME.md\n")
+    expect run_command("check demo/README.md").stdout == "demo/README.md:3: missing: .gone\n"
+  })
+}
