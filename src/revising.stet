@@ -1,0 +1,110 @@
+// Takes the missing entries out of a tree, and puts the unmentioned ones in.
+import unicode
+import ./comparing { Checked, Comparison, Unmentioned }
+import ./documents
+import ./drawings { Entry }
+import ./names { Label, Name }
+import ./rows { Row }
+
+// The ways that people sort a folder, in the order that they're tried.
+table Order           | folder_rank: Int | ignores_case: Bool {
+  folders_first       | -1               | true
+  alphabetical        | 0                | true
+  folders_first_bytes | -1               | false
+  bytes               | 0                | false
+  files_first         | 1                | true
+}
+
+fn Order.key(self, name: Str, is_folder: Bool) -> (Int, Text) {
+  (if is_folder { @folder_rank } else { 0 }, if @ignores_case { unicode.lower(name) } else { name })
+}
+
+fn Order.keys(self, checked: [Checked], siblings: [Size]) -> List<(Int, Text)> {
+  siblings.map(at => @key(checked[at].entry.label.name.segments.join("/"), checked[at].is_folder))
+}
+
+// Says whether a name would be read back as itself, wherever in a drawing it stood.
+fn is_safe_unquoted(written: Str, path: Str) -> Bool {
+  row = Row.read(written)
+  name = Label.read(written).name
+  row.text == written
+    and not row.is_remark()
+    and name.kind is :literal
+    and name.written == written
+    and name.segments.join("/") == path
+    and documents.reads_as_path(written)
+    and not ["`", "~", "$ ", "\"", "+-"].any(start => written.starts_with(start))
+    and not written.chars.any(c => c.is_unsafe_to_print() or c is '|' | '─'..='╿')
+}
+
+fn name_for(path: Str, has_slash: Bool) -> Name {
+  slash = if has_slash { "/" } else { "" }
+  written = "{path}{slash}"
+  Name.read(if is_safe_unquoted(written, path) { written } else { names.quoted(path) + slash })
+}
+
+// A new folder gets a slash, unless the author draws folders and never gives them one.
+fn uses_slashes(checked: [Checked]) -> Bool {
+  folders = checked.filter(item => item.is_folder and not item.path.is_empty())
+  folders.is_empty() or folders.any(item => item.entry.label.name.has_slash())
+}
+
+pub fn is_kept(item: Checked) -> Bool { item.status is not :missing | :in_missing }
+
+fn kept_entry(item: Checked) -> Entry {
+  name = item.entry.label.name
+  if item.status is not :not_folder or not name.has_slash() { return item.entry }
+  label = Label { ..item.entry.label, name: name_for(name.segments.join("/"), has_slash: false) }
+  Entry { ..item.entry, label }
+}
+
+// Returns the new entries of one folder, each with the position of the entry that it goes before.
+// They go where the author's order puts them, or last if no order fits.
+fn place(
+  checked: [Checked],
+  entries: [Entry],
+  group: [Unmentioned],
+  has_slashes: Bool,
+) -> List<(Size, Entry)> {
+  parent = group[0].parent
+  (first, depth) = if parent is some(at) { (at + 1, entries[at].depth + 1) } else { (0, 0) }
+  end = first
+    + (entries[first..].find_where(entry => entry.depth < depth) else entries.size - first)
+  siblings = comparing.children(entries, parent).filter(at => is_kept(checked[at]))
+  usual = Order.all.first_where(order => order.keys(checked, siblings).is_sorted())
+  order: Order = usual else :folders_first
+  keys = order.keys(checked, siblings)
+  group.sorted_by(item => order.key(item.name, item.is_folder)).map(item => {
+    key = order.key(item.name, item.is_folder)
+    rank = if usual is none { keys.size } else { keys.partition_point(other => other <= key) }
+    name = name_for(item.name, has_slash: item.is_folder and has_slashes)
+    (siblings.get(rank) else end, Entry { label: Label { name, gap: "", comment: "" }, depth })
+  })
+}
+
+// Returns the new entries that go before each drawn one, and then those that go at the end.
+fn additions(comparison: Comparison) -> List<List<Entry>> {
+  checked = comparison.checked
+  entries = checked.map(item => item.entry)
+  has_slashes = uses_slashes(checked)
+  var before = List.filled_by(checked.size + 1, _ => List<Entry>())
+  for group in comparison.unmentioned.chunks_by(item => item.parent) {
+    for (at, entry) in place(checked, entries, group, has_slashes) { before[at].push(entry) }
+  }
+
+  // Where folders end at the same line, the innermost has to be finished first.
+  for edit added in before { added.sort_by(entry => -entry.depth) }
+  before
+}
+
+pub fn revise(comparison: Comparison) -> List<Entry> {
+  added = additions(comparison)
+  var revised = List<Entry>()
+  for at, item in comparison.checked {
+    revised.extend(added[at])
+    if is_kept(item) { revised.push(kept_entry(item)) }
+  }
+
+  revised.extend(added[comparison.checked.size])
+  revised
+}
