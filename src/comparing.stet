@@ -26,12 +26,19 @@ pub data Unmentioned {
   is_folder: Bool,
 }
 
-pub data Comparison { checked: List<Checked>, unmentioned: List<Unmentioned> }
+pub data Comparison { checked: List<Checked>, unmentioned: List<Unmentioned>, has_root: Bool }
 
 pub fn Checked.is_stale(self) -> Bool { @status is :missing | :not_folder | :in_missing }
 
 pub fn Comparison.is_correct(self) -> Bool {
   @unmentioned.is_empty() and not @checked.any(item => item.is_stale())
+}
+
+// Returns the entries that say which folder is drawn: the top level, and what's directly in a root.
+// A root that's only a title says nothing.
+pub fn Comparison.outermost(self) -> List<Checked> {
+  depth = if @has_root { 1 } else { 0 }
+  @checked.filter(item => item.entry.depth <= depth and not item.path.is_empty())
 }
 
 // Where the children of an entry are looked for.
@@ -273,5 +280,5 @@ pub fn compare(edit tree: Tree, drawing: Drawing) -> Comparison {
     unmentioned.append(coverage.unmentioned_in(folder, parent, tree.names_to_draw(folder)))
   }
 
-  Comparison { checked, unmentioned }
+  Comparison { checked, unmentioned, has_root: is_rooted }
 }

@@ -1,25 +1,35 @@
 import cli
+import file_changes
 import io
 import system
 import ./comparing
 import ./documents { Found }
 import ./folders { Tree }
-import ./reports { Message }
+import ./reports
+import ./updating { Compared }
 import ./wildcards
 
 // Compares the folder trees that are drawn in a document with the real folder.
 type Command =
-  | check(document: cli.File, Choices)  // report what's missing or unmentioned
+  | check(document: cli.File, Choices)                  // report what's missing or unmentioned
+  | update(document: cli.File, Choices, UpdateChoices)  // redraw what's out of date, in place
 
 type Ordinal = Int where it >= 1
 
 data Choices {
   dir: cli.File?,          // the real folder, if it isn't the one that the document is in
-  drawing: List<Ordinal>,  // use only the Nth drawing (may be repeated)
+  drawing: List<Ordinal>,  // use only the Nth drawing
   all: Bool,               // expect hidden and git-ignored names to be drawn too
 }
 
+data UpdateChoices {
+  tidy: Bool,     // correct branches and align comments even if no path has changed
+  force: Bool,    // redraw even if the drawing seems to show some other folder
+  dry_run: Bool,  // print the new document, and don't save it
+}
+
 Command is cli.Cli
+UpdateChoices is cli.Cli { dry_run as "-n --dry-run" }
 
 Choices is cli.Cli {
   dir as "-d --dir DIR", drawing as "--drawing N", all as "-a --all"
@@ -61,23 +71,62 @@ fn open_tree(document: cli.File, choices: Choices) -> Tree {
   Tree.open(choices.dir?.path() else beside, shows_all: choices.all)
 }
 
-fn check(document: cli.File, choices: Choices) -> u8 {
-  chosen = chosen_drawings(io.read_text(document.path()), choices.drawing)
-  var tree = open_tree(document, choices), messages = List<Message>(), is_correct = true
-  for found in chosen {
+fn compare_all(edit tree: Tree, take chosen: List<Found>) -> List<Compared> {
+  var all = List<Compared>()
+  for found in take chosen {
     comparison = comparing.compare(edit tree, found.drawing)
-    messages.append(reports.differences(found, comparison))
-    is_correct = is_correct and comparison.is_correct()
+    all.push(Compared { found, comparison })
   }
 
+  all
+}
+
+fn check(document: cli.File, choices: Choices) -> u8 {
+  chosen = chosen_drawings(io.read_text(document.path()), choices.drawing)
+  var tree = open_tree(document, choices)
+  all = compare_all(edit tree, chosen)
+  messages = all.flat_map(compared => reports.differences(compared.found, compared.comparison))
   io.write_stdout(reports.format(document.text(), messages))
-  if is_correct { exit_correct } else { exit_stale }
+  if all.all(compared => compared.comparison.is_correct()) { exit_correct } else { exit_stale }
+}
+
+fn update(document: cli.File, choices: Choices, how: UpdateChoices) -> u8 {
+  path = document.path()
+  seen = file_changes.snapshot(path)
+  bytes = seen.bytes else fail io.error(path, :missing)
+  text = bytes.utf8() else fail io.error(path, :not_utf8)
+  chosen = chosen_drawings(text, choices.drawing)
+  var tree = open_tree(document, choices)
+  all = compare_all(edit tree, chosen)
+  updated =
+    updating.update(edit tree, text, all, updating.Options { tidy: how.tidy, force: how.force })
+  report = reports.format(document.text(), updated.messages)
+  if how.dry_run {
+    if not report.is_empty() { io.print_error(report.trim_suffix("\n")) }
+    io.write_stdout(updated.text)
+  } else {
+    // The report has the comments that are being dropped, so it has to get out first.
+    io.write_stdout(report)
+    if updated.text != text {
+      seen.replace_if_unchanged(path, updated.text)
+      io.write_stdout(reports.saved(document.text()))
+    }
+  }
+
+  if updated.is_complete { exit_correct } else { exit_stale }
+}
+
+fn run(command: Command) -> u8 {
+  match command {
+    :check(document, choices) => check(document, choices)
+    :update(document, choices, how) => update(document, choices, how)
+  }
 }
 
 fn main() -> u8 {
   command = cli.read<Command>("treecheck") catch e { return cli.report(e) }
-  :check(document, choices) = command
-  check(document, choices) catch e {
+  (:check(document, _) | :update(document, _, _)) = command
+  run(command) catch e {
     message = match e {
       Trouble(trouble) => "{document.text()}: {trouble.message()}"
       wildcards.Unreadable(wildcard) =>

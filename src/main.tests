@@ -1,5 +1,5 @@
 // These tests run the real main on a simulated machine.
-import server/scenarios { CommandResult, run_command, write_file }
+import server/scenarios { CommandResult, read_file, run_command, write_file }
 
 const readme = """
   # Demo
@@ -91,5 +91,88 @@ test "a hidden or ignored name that's drawn is checked like any other" with scen
     write_file("demo/.env", "")
     write_file("demo/.gitignore", "out/\nREADME.md\n")
     expect run_command("check demo/README.md").stdout == "demo/README.md:3: missing: .gone\n"
+  })
+}
+
+const stale_paths: List<Text> = ["src/main.py", "src/dates/parse.py"]
+
+const updated_readme = """
+  # Demo
+
+  ```
+  demo/
+  ├── src/
+  │   ├── dates/
+  │   └── main.py  # starts it
+  └── README.md
+  ```
+
+  """
+
+const stale_report = """
+  demo/README.md:7: missing: src/old.py
+  demo/README.md:5: unmentioned: src/dates/
+  demo/README.md:7: dropped the comment on src/old.py: # parses dates
+
+  """
+
+test "update redraws the tree, and shows the comments that it drops" with scenarios {
+  with_project(readme, stale_paths, () => {
+    expect run_command("update demo/README.md")
+      == CommandResult { stdout: "{stale_report}demo/README.md: updated\n" }
+    expect read_file("demo/README.md") == updated_readme
+    expect run_command("check demo/README.md") == CommandResult {}
+    expect run_command("update demo/README.md --tidy") == CommandResult {}
+  })
+}
+
+test "a dry run prints the new document and saves nothing" with scenarios {
+  with_project(readme, stale_paths, () => {
+    expect run_command("update -n demo/README.md")
+      == CommandResult { stdout: updated_readme, stderr: stale_report }
+    expect read_file("demo/README.md") == readme
+  })
+}
+
+test "a ragged drawing with the right paths changes only with --tidy" with scenarios {
+  ragged = "\u{feff}.  \r\n└── a # one\r\n├── README.md    # two"
+  with_project(ragged, ["a"], () => {
+    expect run_command("update demo/README.md") == CommandResult {}
+    expect read_file("demo/README.md") == ragged
+    expect run_command("update demo/README.md --tidy").exit_code == 0
+    expect read_file("demo/README.md")
+      == "\u{feff}.\r\n├── a          # one\r\n└── README.md  # two"
+  })
+}
+
+test "a drawing of some other folder is left alone, unless it's forced" with scenarios {
+  other = "app/\n└── b  # precious\n"
+  with_project(other, [], () => {
+    result = run_command("update demo/README.md")
+    expect result.exit_code == 1 and result.stdout.contains(":1: left alone: it seems to show")
+    expect read_file("demo/README.md") == other
+    expect run_command("update demo/README.md --force").exit_code == 0
+    expect read_file("demo/README.md") == "app/\n└── README.md\n"
+  })
+}
+
+test "among several drawings, one that shares a name by chance is left alone" with scenarios {
+  template = "new-app/\n├── README.md\n├── b\n└── c\n"
+  with_project("{template}\n.\n└── README.md\n", ["z"], () => {
+    expect run_command("update demo/README.md").exit_code == 1
+    expect read_file("demo/README.md") == "{template}\n.\n├── README.md\n└── z\n"
+  })
+}
+
+test "a drawing is never wiped out" with scenarios {
+  with_project("src/\n└── gone\n", ["src/.keep"], () => {
+    result = run_command("update demo/README.md --force")
+    expect result.exit_code == 1 and result.stdout.ends_with("nothing would be left of it\n")
+  })
+}
+
+test "update doesn't create a document" with scenarios {
+  with_project(readme, [], () => {
+    expect run_command("update nothing.md") == trouble("nothing.md: no such file or folder")
   })
 }

@@ -3,6 +3,7 @@ import printf
 import ./comparing { Checked, Comparison }
 import ./documents { Found }
 import ./drawings { Entry }
+import ./revising
 
 pub data Message { line: Int, text: Text }
 
@@ -41,6 +42,15 @@ pub fn differences(found: Found, comparison: Comparison) -> List<Message> {
   messages
 }
 
+pub fn dropped_comments(found: Found, comparison: Comparison) -> List<Message> {
+  comparison.checked.filter(item => not revising.is_kept(item)).flat_map(item => {
+    item.entry.comments().map(comment => Message {
+      line: line_of(found, item.entry),
+      text: "dropped the comment on {shown_path(item)}: {comment}",
+    })
+  })
+}
+
 pub fn format(document_name: Str, messages: [Message]) -> Text {
   var report = ""
   for message in messages {
@@ -50,4 +60,8 @@ pub fn format(document_name: Str, messages: [Message]) -> Text {
   }
 
   report
+}
+
+pub fn saved(document_name: Str) -> Text {
+  printf.replace_control_chars(document_name) + ": updated\n"
 }
