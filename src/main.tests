@@ -137,7 +137,8 @@ test "a dry run prints the new document and saves nothing" with scenarios {
 test "a ragged drawing with the right paths changes only with --tidy" with scenarios {
   ragged = "\u{feff}.  \r\n└── a # one\r\n├── README.md    # two"
   with_project(ragged, ["a"], () => {
-    expect run_command("update demo/README.md") == CommandResult {}
+    note = "demo/README.md:1: note: the paths are right, but --tidy would straighten the layout\n"
+    expect run_command("update demo/README.md") == CommandResult { stdout: note }
     expect read_file("demo/README.md") == ragged
     expect run_command("update demo/README.md --tidy").exit_code == 0
     expect read_file("demo/README.md")

@@ -19,6 +19,8 @@ pub data Update {
   is_complete: Bool,  // false if a drawing that needed work was left alone
 }
 
+const ragged_note = "note: the paths are right, but --tidy would straighten the layout"
+
 table Refusal   | reason: Str {
   other_folder  | "it seems to show some other folder (see --dir, --drawing and --force)"
   nothing_left  | "nothing would be left of it"
@@ -56,13 +58,26 @@ fn redraw(edit tree: Tree, compared: Compared, is_alone: Bool, options: Options)
   lines.join(found.line_ending)
 }
 
+fn is_tidy(document: Str, compared: Compared) -> Bool {
+  Compared { found, comparison } = compared
+  lines = redrawing.draw(revising.revise(comparison), Style.of(found.drawing))
+  lines.join(found.line_ending) == document[found.start..found.end]
+}
+
 // `chosen` are some of those in `document`, in order.
 pub fn update(edit tree: Tree, document: Str, chosen: [Compared], options: Options) -> Update {
   var text = "", copied: Size = 0, messages = List<Message>(), is_complete = true
   for compared in chosen {
     Compared { found, comparison } = compared
     messages.append(reports.differences(found, comparison))
-    if comparison.is_correct() and not options.tidy { continue }
+    if comparison.is_correct() and not options.tidy {
+      if not is_tidy(document, compared) {
+        messages.push(Message { line: found.first_line, text: ragged_note })
+      }
+
+      continue
+    }
+
     redrawn = redraw(edit tree, compared, chosen.size == 1, options) catch Refusal(refusal) {
       messages.push(Message { line: found.first_line, text: "left alone: {refusal.reason}" })
       is_complete = false
