@@ -1,0 +1,187 @@
+// Tries the whole of a check and an update on generated projects, against a model that works on
+// plain paths and has its own simple way of drawing and reading a tree.
+import system { FakeDisk }
+import unicode
+import ./documents
+import ./helpers { tree_of }
+
+with Fs, Disk, FileInfo, FileControl = FakeDisk.new()
+
+table Folder | path: Str {
+  top        | ""
+  src        | "src/"
+  deep       | "src/deep/"
+  docs       | "docs/"
+}
+
+table Leaf | text: Str {
+  script   | "a.py"
+  other    | "b.py"
+  notes    | "My Notes.md"
+  license  | "LICENSE"
+  wildcard | "*.py"
+  dots     | "..."
+}
+
+table Look | tee: Str | corner: Str | bar: Str {
+  unicode  | "├── "   | "└── "      | "│   "
+  ascii    | "|-- "   | "`-- "      | "|   "
+  plain    | "    "   | "    "      | "    "
+}
+
+type Place = drawn | real | both
+
+data Thing { folder: Folder, leaf: Leaf, place: Place }
+
+fn parent_of(path: Str) -> Text {
+  (folder, name) = path.trim_suffix("/").cut_last('/')
+  if name is none { "" } else { "{folder}/" }
+}
+
+fn is_cover(path: Str) -> Bool { path.ends_with("*.py") or path.ends_with("...") }
+
+// Returns the paths that are drawn or real, and the folders above them, which end in a slash.
+fn paths_in(things: [Thing], place: Place) -> List<Text> {
+  var paths: List<Text> = ["README.md"]
+  for thing in things {
+    var path = "{thing.folder.path}{thing.leaf.text}"
+    if thing.place != place and thing.place != :both { continue }
+    if place == :real and is_cover(path) { path = parent_of(path) }
+    while not path.is_empty() {
+      paths.push_unique(path)
+      path = parent_of(path)
+    }
+  }
+
+  paths
+}
+
+// Each line's comment names the path that it's about.
+fn model_draw(paths: [Text], folder: Str, guide: Str, look: Look) -> Text {
+  var text = ""
+  inside = paths.filter(path => parent_of(path) == folder)
+  for at, path in inside {
+    (branch, bar) = if at == inside.size - 1 { (look.corner, "    ") } else { (look.tee, look.bar) }
+    text.add("{guide}{branch}{path[folder.size..]} # on {path}\n")
+    if path.ends_with("/") { text.add(model_draw(paths, path, guide + bar, look)) }
+  }
+
+  text
+}
+
+// Returns each line's path, and the path that its comment names.
+fn model_read(text: Str) -> List<(Text, Text?)> {
+  var open = List<Text>(), lines = List<(Text, Text?)>()
+  for line in text.lines() {
+    (left, comment) = line.cut_text("# on ")
+    (lead, name) = unicode.split_prefix_where(left, c => " │├└─|`-".char_list().has(c))
+    open.truncate(lead.char_count() / 4 - 1)
+    open.push(name.trim())
+    lines.push((open.join(""), comment))
+  }
+
+  lines
+}
+
+fn model_unmentioned(drawn: [Text], real: [Text]) -> List<Text> {
+  real.filter(path => {
+    folder = parent_of(path)
+    is_covered = drawn.has("{folder}...") or (path.ends_with(".py") and drawn.has("{folder}*.py"))
+    drawn.any(other => parent_of(other) == folder) and not drawn.has(path) and not is_covered
+  })
+}
+
+fn updated(document: Str, real: [Text], options: Options) -> Update {
+  var tree = tree_of(real), chosen = List<Compared>()
+  for found in documents.find_drawings(document) {
+    chosen.push(Compared { found, comparison: comparing.compare(edit tree, found.drawing) })
+  }
+
+  update(edit tree, document, chosen, options)
+}
+
+fn reported(result: Update, kind: Str) -> List<Text> {
+  paths: List<Text> =
+    result.messages.filter_map(message => copy try message.text.strip_prefix(kind))
+  paths.sorted()
+}
+
+const before = "Some *prose*.  \n\n```\nproject/\n"
+const after = "```\n\tMore prose."
+
+test "a check and an update agree with the model" (things: List<Thing>, look: Look, tidy: Bool) {
+  drawn = paths_in(things, :drawn)
+  real = paths_in(things, :real)
+  gone = drawn
+    .filter(path => not real.has(if is_cover(path) { parent_of(path) } else { path }))
+    .filter(path => not (is_cover(path) and parent_of(path) == ""))
+  missing = gone.filter(path => not gone.has(parent_of(path)))
+  unmentioned = model_unmentioned(drawn, real)
+
+  document = before + model_draw(drawn, "", "", look) + after
+  result = updated(document, real, Options { tidy })
+  expect result.is_complete
+  expect reported(result, "missing: ") == missing.sorted()
+  expect reported(result, "unmentioned: ") == unmentioned.sorted()
+  expect reported(result, "dropped the comment on ")
+    == gone.map(path => "{path}: # on {path}").sorted()
+  if missing.is_empty() and unmentioned.is_empty() and not tidy { expect result.text == document }
+
+  expect result.text.starts_with(before) and result.text.ends_with(after)
+  lines = model_read(result.text[before.size..result.text.size - after.size])
+  kept = drawn.filter(path => not gone.has(path))
+  expect lines.map(line => line.0).sorted() == (kept + unmentioned).sorted()
+  for (path, about) in lines {
+    expect about == if kept.has(path) { path } else { none }
+  }
+
+  again = updated(result.text, real, Options { tidy })
+  expect again.text == result.text
+  expect reported(again, "missing: ").is_empty() and reported(again, "unmentioned: ").is_empty()
+}
+
+table Lead | text: Str {
+  flush    | ""
+  two      | "  "
+  tab      | "\t"
+  bar      | "│   "
+  tee      | "├── "
+  corner   | "└─"
+  ascii    | "|-- "
+  nested   | "│   └── "
+  far      | "                    "
+}
+
+table Words | text: Str {
+  nothing   | ""
+  folder    | "src/"
+  bare      | "src"
+  file      | "a.py"
+  gone      | "gone.py"
+  path      | "src/a.py"
+  star      | "*"
+  stars     | "**/*.md"
+  dots      | "..."
+  dot       | "."
+  prose     | "some words"
+  caption   | "Layout:"
+  fence     | "```"
+}
+
+table Aside | text: Str {
+  nothing   | ""
+  marked    | " # remark"
+  spaced    | "   remark"
+  windows   | "\r"
+}
+
+test "however a document is jumbled, no remark vanishes unreported" (
+  lines: List<(Lead, Words, Aside)>,
+  options: Options,
+) {
+  document = lines.map(((lead, words, aside)) => "{lead.text}{words.text}{aside.text}\n").join("")
+  result = updated(document, ["a.py", "b.md", "src/a.py", "src/c.md"], options)
+  shown = result.messages.filter(message => message.text.starts_with("dropped the comment"))
+  expect result.text.count("# remark") + shown.sum(message => message.text.count("# remark"))
+    == document.count("# remark")
+}
