@@ -1,5 +1,8 @@
 // These tests run the real main on a simulated machine.
-import server/scenarios { CommandResult, read_file, run_command, write_file }
+import server/scenarios {
+  CommandResult, check_all_or_nothing, check_concurrent, read_file, run_command, start_command,
+  write_file,
+}
 
 const readme = """
   # Demo
@@ -175,5 +178,43 @@ test "a drawing is never wiped out" with scenarios {
 test "update doesn't create a document" with scenarios {
   with_project(readme, [], () => {
     expect run_command("update nothing.md") == trouble("nothing.md: no such file or folder")
+  })
+}
+
+// An update that finds nothing to do doesn't touch the disk, even to sync it. So after a failed
+// sync, a power cut may still bring back the old document, whole, which the next check reports.
+test "whatever fails, the document is the old one or the new one" with scenarios {
+  with_project(readme, stale_paths, () => {
+    check_all_or_nothing("update demo/README.md", second_run_lasts: false)
+  })
+}
+
+table Concurrent | arguments: Str {
+  check          | "check demo/README.md --all"
+  update         | "update demo/README.md"
+  update_all     | "update demo/README.md --all"
+}
+
+test "two commands at once act as if one ran after the other" with scenarios {
+  first = each(Concurrent.all)
+  second = each(Concurrent.all)
+  with_project(readme, stale_paths + [".env"], () => {
+    check_concurrent(first.arguments, second.arguments, busy: ["changed"])
+  })
+}
+
+test "nothing is saved if the dropped comments can't be shown" with scenarios {
+  with_project(readme, stale_paths, () => {
+    process = start_command("update demo/README.md")
+    process.close_output()
+    expect process.wait_for_exit(1m) == 2
+    expect read_file("demo/README.md") == readme
+  })
+}
+
+test "a wildcard that can't be read is trouble" with scenarios {
+  with_project(".\n└── *[[:odd:]]\n", [], () => {
+    expect run_command("update demo/README.md")
+      == trouble("demo/README.md: can't read the wildcard *[[:odd:]]")
   })
 }

@@ -1,0 +1,18 @@
+#!/bin/sh
+# Updates a drawing of 50,000 lines, in which every folder has lost a file and gained one.
+set -eu
+
+mkdir big
+echo 'big/' > tree.txt
+for folder in $(seq 100 599); do
+  mkdir "big/d$folder"
+  (cd "big/d$folder" && touch $(seq -f 'f%g.py' 101 200))
+  echo "├── d$folder/"
+  seq -f '│   ├── f%g.py # a comment' 100 199
+done >> tree.txt
+
+timeout 60 "$PROGRAM" update tree.txt --dir big > out
+[ "$(grep -c ': missing: ' out)" = 500 ]
+[ "$(grep -c ': unmentioned: ' out)" = 500 ]
+[ "$(grep -c '# a comment' tree.txt)" = 49500 ]
+timeout 60 "$PROGRAM" check tree.txt --dir big
