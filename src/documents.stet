@@ -89,6 +89,13 @@ fn split_blocks(lines: [Line], drawn: [Row]) -> List<Block> {
   blocks
 }
 
+fn is_code(name: Str) -> Bool {
+  name.has('=')
+    or name.contains("://")
+    or name.starts_with("$ ")
+    or [":", ";", ",", ".", `\`, ")", ">", "\{", "\""].any(end => name.ends_with(end))
+}
+
 // Says whether a text with no branch before it would be taken for a path, and not for prose or
 // code.
 pub fn reads_as_path(text: Str) -> Bool {
@@ -98,13 +105,10 @@ pub fn reads_as_path(text: Str) -> Bool {
 
   // A phrase that ends in dots may well be prose.
   if label.name.kind is :omission { return not name.has(' ') or not starts_with_letter(name) }
-  is_code =
-    name.has('=') or [":", ";", ",", ".", `\`, ")", ">", "\{", "\""].any(end => name.ends_with(end))
-
   is_prose = (name.has(' ') and not names.is_path_like(name))
     or (label.gap == " " and starts_with_letter(label.comment))
 
-  has_substance(name) and not is_code and not is_prose
+  has_substance(name) and not is_code(name) and not is_prose
 }
 
 fn starts_with_letter(text: Str) -> Bool { text.chars.first() is some(c) and unicode.is_letter(c) }
@@ -163,6 +167,7 @@ fn trimmed(part: Block, drawn: [Row]) -> Block? {
 // Tables and box diagrams are drawn with the same characters, but close on the right.
 fn is_box_edge(row: Row) -> Bool {
   row.text.chars.first() is some('|' | '─'..='╿')
+    or row.text == "+"
     or row.text.starts_with("+-")
     or row.text.chars.last() is some('|' | '│' | '┐' | '┘' | '┤')
 }
@@ -174,6 +179,7 @@ fn likeness(drawing: Drawing, language: Str?) -> Likeness {
   branches = drawing.rows.filter(row => row.branch is not none)
   if not branches.is_empty() {
     is_tree = language != "diff"
+      and (language is not none or drawing.entries.size >= 2)
       and branches.any(row => has_substance(row.text))
       and not branches.any(is_box_edge)
 
@@ -185,10 +191,15 @@ fn likeness(drawing: Drawing, language: Str?) -> Likeness {
   plain_likeness(drawing, is_fenced: language is not none)
 }
 
+// An assignment or a continued shell line looks like a name with a comment.
+fn is_odd(label: Label) -> Bool {
+  not reads_as_path(label.name.written) or label.comment.starts_with("= ") or label.comment == `\`
+}
+
 // Much else is indented, so here nearly every line has to read as a path.
 fn plain_likeness(drawing: Drawing, is_fenced: Bool) -> Likeness {
   entries = drawing.entries
-  odd_count = entries.count(entry => not reads_as_path(entry.label.name.written))
+  odd_count = entries.count(entry => is_odd(entry.label))
   words = entries.map(entry => entry.label.name).filter(name => not name.written.has(' '))
   if odd_count * 4 > entries.size or not words.any(name => names.is_path_like(name.written)) {
     return :none_at_all

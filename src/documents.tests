@@ -50,6 +50,11 @@ test "prose, tables, diagrams and code aren't drawings" {
     "```\ndef main():\n    x = a.b\n    print(x)\n```\n",
     "```\nsteps:\n  run: a.sh\n  with: b.sh\n```\n",
     "```sh\n./configure \\\n  --prefix=out/ \\\n  a.txt\n```\n",
+    "```sh\ngrep  \\\n  -n  \\\n  a.txt\n```\n",
+    "[realm]\n    example.com = EXAMPLE\n",
+    "+------+\n| top  |\n| ...  |\n",
+    "* Use the old client with\n  \\--use-http1\n",
+    "\\__ \\/a\n\\__ \\/b\n",
     "```python\nvalue\n  a.b\n```\n",
     "```diff\n+-- a comment in SQL\n```\n",
   )

@@ -33,7 +33,7 @@ fn is_safe_unquoted(written: Str, path: Str) -> Bool {
     and name.written == written
     and name.segments.join("/") == path
     and documents.reads_as_path(written)
-    and not ["`", "~", "$ ", "\"", "+-"].any(start => written.starts_with(start))
+    and not ["`", "~", "\"", "+-"].any(start => written.starts_with(start))
     and not written.chars.any(c => c.is_unsafe_to_print() or c is '|' | '─'..='╿')
 }
 

@@ -52,9 +52,10 @@ fn split_branch(text: Str) -> (Branch, Str)? {
 fn is_branch(head: Char, dashes: Str, is_spaced: Bool) -> Bool {
   match head {
     '├' | '┣' | '╠' | '└' | '╰' | '┗' | '╚' => is_spaced or not dashes.has('_')
-    '`' | '\'' => is_spaced and not dashes.is_empty()
-    '|' | '│' | '+' | '\\' if is_spaced => not dashes.is_empty()
-    '|' | '│' | '+' | '\\' => dashes.size >= 2 and not dashes.has('_')
+    '|' | '│' if is_spaced => not dashes.is_empty()
+    _ if dashes.has('_') => false
+    '`' | '\'' | '+' | '\\' if is_spaced => not dashes.is_empty()
+    '|' | '│' | '+' | '\\' => dashes.size >= 2
     else => false
   }
 }
