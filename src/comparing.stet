@@ -218,8 +218,9 @@ fn find_entry(
   at: Size,
   drawing: Drawing,
 ) -> List<Item> {
-  var found = List<Item>()
-  (entries[at].label, found) = look_up(edit tree, scope, drawing.entries[at].label)
+  (label, matches) = look_up(edit tree, scope, drawing.entries[at].label)
+  entries[at].relabel(label)
+  var found = matches
   lift_marks(edit entries, at, found, drawing)
 
   // A wildcard that's drawn as a folder covers no files.

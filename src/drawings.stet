@@ -27,6 +27,13 @@ pub fn Entry.comments(self) -> List<Text> {
   lines.filter(line => not line.is_empty())
 }
 
+// Takes another reading of the same text, in which the comment may begin further right.
+pub fn Entry.relabel(edit self, take label: Label) {
+  shift = rows.width(label.name.written + label.gap) - rows.width(@label.name.written + @label.gap)
+  for edit line in @below { line.offset = max(line.offset - shift, 0) }
+  @label = label
+}
+
 pub fn has_children(entries: [Entry], at: Size) -> Bool {
   entries.get(at + 1) is some(next) and next.depth > entries[at].depth
 }

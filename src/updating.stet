@@ -11,6 +11,14 @@ import ./styles { Style }
 
 pub data Compared { found: Found, comparison: Comparison }
 
+// It takes the real folder to settle where each comment begins.
+fn Compared.style(self) -> Style {
+  Style.of(Drawing {
+    rows: @found.drawing.rows,
+    entries: @comparison.checked.map(item => item.entry),
+  })
+}
+
 pub data Options { tidy: Bool = false, force: Bool = false }
 
 pub data Update {
@@ -53,14 +61,14 @@ fn redraw(edit tree: Tree, compared: Compared, is_alone: Bool, options: Options)
   if not options.force and shows_other_folder(comparison, is_alone) { fail Refusal.other_folder }
   entries = revising.revise(comparison)
   if entries.size <= (if comparison.has_root { 1 } else { 0 }) { fail Refusal.nothing_left }
-  lines = redrawing.draw(entries, Style.of(found.drawing))
+  lines = redrawing.draw(entries, compared.style())
   if not reads_back(edit tree, lines, comparison) { fail Refusal.reads_wrongly }
   lines.join(found.line_ending)
 }
 
 fn is_tidy(document: Str, compared: Compared) -> Bool {
   Compared { found, comparison } = compared
-  lines = redrawing.draw(revising.revise(comparison), Style.of(found.drawing))
+  lines = redrawing.draw(revising.revise(comparison), compared.style())
   lines.join(found.line_ending) == document[found.start..found.end]
 }
 

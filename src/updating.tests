@@ -185,3 +185,8 @@ test "however a document is jumbled, no remark vanishes unreported" (
   expect result.text.count("# remark") + shown.sum(message => message.text.count("# remark"))
     == document.count("# remark")
 }
+
+test "a comment stays in line after a name that looks as if it had one" {
+  document = "├── a - b.mp3    # a song\n│                # to sing\n└── c\n"
+  expect updated(document, ["a - b.mp3", "c"], Options { tidy: true }).text == document
+}
