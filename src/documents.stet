@@ -146,9 +146,17 @@ fn split_parts(block: Block, drawn: [Row]) -> List<Block> {
   parts
 }
 
+// Words such as "My Project" are a name after all if something hangs from them.
+fn is_parent(row: Row, next: Row) -> Bool {
+  has_child = next.column > row.column or (next.column == row.column and not next.is_bare())
+  has_child and not row.is_spacer() and not is_code(Label.read(row.text).name.written)
+}
+
 // Leaves out the prose at each end, such as a caption or "3 directories, 5 files".
 fn trimmed(part: Block, drawn: [Row]) -> Block? {
   var first = part.first + try drawn[part.first..part.end].find_where(is_path_row)
+  is_fenced = part.language is not none
+  if is_fenced and first > part.first and is_parent(drawn[first - 1], drawn[first]) { first -= 1 }
   margin = drawn[first].column
   size = 1 + try drawn[first..part.end].find_last_where(row => {
     is_path_row(row) or (not row.is_spacer() and row.text_column > margin)
@@ -157,9 +165,7 @@ fn trimmed(part: Block, drawn: [Row]) -> Block? {
   end = first + size
 
   // Outside a fence, a line that begins with # is a heading.
-  while part.language is not none and first > part.first and drawn[first - 1].is_remark() {
-    first -= 1
-  }
+  while is_fenced and first > part.first and drawn[first - 1].is_remark() { first -= 1 }
 
   Block { ..part, first, end }
 }
@@ -196,12 +202,12 @@ fn is_odd(label: Label) -> Bool {
   not reads_as_path(label.name.written) or label.comment.starts_with("= ") or label.comment == `\`
 }
 
-// Much else is indented, so here nearly every line has to read as a path.
+// Much else is indented, so here most lines have to read as a path.
 fn plain_likeness(drawing: Drawing, is_fenced: Bool) -> Likeness {
   entries = drawing.entries
   odd_count = entries.count(entry => is_odd(entry.label))
   words = entries.map(entry => entry.label.name).filter(name => not name.written.has(' '))
-  if odd_count * 4 > entries.size or not words.any(name => names.is_path_like(name.written)) {
+  if odd_count * 3 > entries.size or not words.any(name => names.is_path_like(name.written)) {
     return :none_at_all
   }
 
@@ -210,8 +216,7 @@ fn plain_likeness(drawing: Drawing, is_fenced: Bool) -> Likeness {
     if is_folder and drawings.has_children(entries, at) { return :tree }
   }
 
-  is_list = is_fenced and entries.size >= 2 and words.any(name => name.has_slash())
-  if is_list { :flat_list } else { :none_at_all }
+  if is_fenced and entries.size >= 2 and odd_count == 0 { :flat_list } else { :none_at_all }
 }
 
 // A flat list of paths might be a .gitignore, so it only counts in a document that has no tree.

@@ -73,3 +73,8 @@ test "a drawing keeps its line ending" {
   expect find_drawings("a/\r\n└── b\r\n").map(found => (found.end, found.line_ending))
     == [("a/\r\n└── b".size, "\r\n")]
 }
+
+test "in a fence, words that a tree hangs from are part of it" {
+  drawing = each("My Project\n└── a.py\nb.md", "My Project\n  src/\n    a.py", "a.py\nb.md")
+  expect texts_found("```\n{drawing}\n```") == [drawing]
+}
