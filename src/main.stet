@@ -39,6 +39,9 @@ const exit_correct: u8 = 0
 const exit_stale: u8 = 1
 const exit_trouble: u8 = 2
 
+const reads_wrongly = "once redrawn, this wouldn't read back as the same tree, so nothing was saved"
+  + " (it may help to begin its fence with ```tree)"
+
 type Trouble = no_drawing | no_such_drawing(number: Int, count: Int)
 
 fn Trouble.message(self) -> Text {
@@ -131,6 +134,7 @@ fn main() -> u8 {
       Trouble(trouble) => "{document.text()}: {trouble.message()}"
       wildcards.Unreadable(wildcard) =>
         "{document.text()}: can't read the wildcard {wildcard.segment}"
+      updating.ReadsWrongly(wrong) => "{document.text()}:{wrong.line}: {reads_wrongly}"
       io.Error(error) => error.unquoted()
     }
 

@@ -218,3 +218,14 @@ test "a wildcard that can't be read is trouble" with scenarios {
       == trouble("demo/README.md: can't read the wildcard *[[:odd:]]")
   })
 }
+
+test "nothing is saved if the new drawing couldn't be found again" with scenarios {
+  document = "README.md\nold/\n  a.py\n"
+  with_project(document, [], () => {
+    expect run_command("update demo/README.md") == trouble("demo/README.md:1: {reads_wrongly}")
+    expect read_file("demo/README.md") == document
+    write_file("demo/README.md", "```tree\n{document}```\n")
+    expect run_command("update demo/README.md").exit_code == 0
+    expect read_file("demo/README.md") == "```tree\nREADME.md\n```\n"
+  })
+}

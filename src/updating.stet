@@ -6,7 +6,6 @@ import ./folders { Tree }
 import ./redrawing
 import ./reports { Message }
 import ./revising
-import ./rows { Row }
 import ./styles { Style }
 
 pub data Compared { found: Found, comparison: Comparison }
@@ -29,10 +28,9 @@ pub data Update {
 
 const ragged_note = "note: the paths are right, but --tidy would straighten the layout"
 
-table Refusal   | reason: Str {
-  other_folder  | "it seems to show some other folder (see --dir, --drawing and --force)"
-  nothing_left  | "nothing would be left of it"
-  reads_wrongly | "once redrawn, it wouldn't read as it was meant to"
+table Refusal  | reason: Str {
+  other_folder | "it seems to show some other folder (see --dir, --drawing and --force)"
+  nothing_left | "nothing would be left of it"
 }
 
 // Redrawing the wrong folder would wipe out the author's work. More evidence is asked for when
@@ -50,20 +48,33 @@ fn comments_by_path(checked: [Checked]) -> List<(Text, List<Text>)> {
   commented.map(item => (item.path, item.entry.comments()))
 }
 
-// Drawings have no grammar, so the new one is read again to be sure that it says what was meant.
-fn reads_back(edit tree: Tree, lines: [Text], comparison: Comparison) -> Bool {
-  again = comparing.compare(edit tree, Drawing.read(lines.map(line => Row.read(line))))
-  again.is_correct() and comments_by_path(again.checked) == comments_by_path(comparison.checked)
-}
-
-fn redraw(edit tree: Tree, compared: Compared, is_alone: Bool, options: Options) -> Text {
+fn redraw(compared: Compared, is_alone: Bool, options: Options) -> Text {
   Compared { found, comparison } = compared
   if not options.force and shows_other_folder(comparison, is_alone) { fail Refusal.other_folder }
   entries = revising.revise(comparison)
   if entries.size <= (if comparison.has_root { 1 } else { 0 }) { fail Refusal.nothing_left }
-  lines = redrawing.draw(entries, compared.style())
-  if not reads_back(edit tree, lines, comparison) { fail Refusal.reads_wrongly }
-  lines.join(found.line_ending)
+  redrawing.draw(entries, compared.style()).join(found.line_ending)
+}
+
+// Where a redrawn drawing lies in the new text, and which of the chosen ones it was.
+data Redrawn { start: Size, end: Size, position: Size }
+
+pub data ReadsWrongly { line: Int }
+
+// Drawings have no grammar, so the new text is read again to be sure that it says what was meant.
+fn confirm(edit tree: Tree, text: Str, all_redrawn: [Redrawn], chosen: [Compared]) {
+  all_found = documents.find_drawings(text)
+  for redrawn in all_redrawn {
+    was = chosen[redrawn.position]
+    failure = ReadsWrongly { line: was.found.first_line }
+    found = all_found.get(all_found.partition_point(other => other.start < redrawn.start))
+      else fail failure
+
+    if found.start != redrawn.start or found.end != redrawn.end { fail failure }
+    again = comparing.compare(edit tree, found.drawing)
+    keeps_comments = comments_by_path(again.checked) == comments_by_path(was.comparison.checked)
+    if not (again.is_correct() and keeps_comments) { fail failure }
+  }
 }
 
 fn is_tidy(document: Str, compared: Compared) -> Bool {
@@ -75,7 +86,8 @@ fn is_tidy(document: Str, compared: Compared) -> Bool {
 // `chosen` are some of those in `document`, in order.
 pub fn update(edit tree: Tree, document: Str, chosen: [Compared], options: Options) -> Update {
   var text = "", copied: Size = 0, messages = List<Message>(), is_complete = true
-  for compared in chosen {
+  var all_redrawn = List<Redrawn>()
+  for position, compared in chosen {
     Compared { found, comparison } = compared
     messages.append(reports.differences(found, comparison))
     if comparison.is_correct() and not options.tidy {
@@ -86,7 +98,7 @@ pub fn update(edit tree: Tree, document: Str, chosen: [Compared], options: Optio
       continue
     }
 
-    redrawn = redraw(edit tree, compared, chosen.size == 1, options) catch Refusal(refusal) {
+    redrawn = redraw(compared, chosen.size == 1, options) catch Refusal(refusal) {
       messages.push(Message { line: found.first_line, text: "left alone: {refusal.reason}" })
       is_complete = false
       continue
@@ -94,10 +106,12 @@ pub fn update(edit tree: Tree, document: Str, chosen: [Compared], options: Optio
 
     messages.append(reports.dropped_comments(found, comparison))
     text.add(document[copied..found.start])
+    all_redrawn.push(Redrawn { start: text.size, end: text.size + redrawn.size, position })
     text.add(redrawn)
     copied = found.end
   }
 
   text.add(document[copied..])
+  confirm(edit tree, text, all_redrawn, chosen)
   Update { text, messages, is_complete }
 }

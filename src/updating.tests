@@ -180,7 +180,14 @@ test "however a document is jumbled, no remark vanishes unreported" (
   options: Options,
 ) {
   document = lines.map(((lead, words, aside)) => "{lead.text}{words.text}{aside.text}\n").join("")
-  result = updated(document, ["a.py", "b.md", "src/a.py", "src/c.md"], options)
+  result = updated(
+    document,
+    ["a.py", "b.md", "src/a.py", "src/c.md"],
+    options,
+  ) catch ReadsWrongly(_) {
+    return  // Nothing is saved, so nothing can vanish.
+  }
+
   shown = result.messages.filter(message => message.text.starts_with("dropped the comment"))
   expect result.text.count("# remark") + shown.sum(message => message.text.count("# remark"))
     == document.count("# remark")
