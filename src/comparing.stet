@@ -31,6 +31,11 @@ pub data Comparison { checked: List<Checked>, unmentioned: List<Unmentioned>, ha
 pub fn Checked.is_stale(self) -> Bool { @status is :missing | :not_folder | :in_missing }
 
 pub fn Comparison.is_correct(self) -> Bool {
+  claim result
+    == (@unmentioned.is_empty() and every item in @checked {
+      item.status is :present | :behind_link | :unmatched | :unchecked
+    })
+
   @unmentioned.is_empty() and not @checked.any(item => item.is_stale())
 }
 
@@ -74,6 +79,15 @@ fn Coverage.unmentioned_in(
   parent: Size?,
   listing: [(Text, folders.Kind)],
 ) -> List<Unmentioned> {
+  // Nothing that's covered is reported, and all else is.
+  claim if @omitted.has(folder) { result.is_empty() }
+  claim every item in result { not @mentioned.has(item.path) }
+  claim every listed in listing {
+    @omitted.has(folder)
+      or @mentioned.has(folders.join(folder, listed.0))
+      or result.any(item => item.name == listed.0)
+  }
+
   var unmentioned = List<Unmentioned>()
   if @omitted.has(folder) { return unmentioned }
   for (name, kind) in listing {
@@ -152,6 +166,9 @@ fn find_root(edit tree: Tree, entries: [Entry]) -> (Text, List<Item>) {
 
 // Returns the status of an entry, given what its name matches.
 fn status_of(name: Name, found: [Item], has_children: Bool) -> Status {
+  // Neither a wildcard nor a name that matched something is ever called missing.
+  claim (result is :missing) == (found.is_empty() and name.kind is not :wildcard)
+
   if found.is_empty() {
     return if name.kind is :wildcard { :unmatched } else { :missing }
   }

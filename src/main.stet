@@ -9,6 +9,9 @@ import ./reports
 import ./updating { Compared }
 import ./wildcards
 
+// The one save in `update` is the only way in which this program can change a file.
+claim never uses files except [files.read, file_changes.Snapshot.replace_if_unchanged]
+
 // Compares the folder trees that are drawn in a document with the real folder.
 type Command =
   | check(document: cli.File, Choices)                  // report what's missing or unmentioned
@@ -85,6 +88,8 @@ fn compare_all(edit tree: Tree, take chosen: List<Found>) -> List<Compared> {
 }
 
 fn check(document: cli.File, choices: Choices) -> u8 {
+  claim never uses files except [files.read]
+
   chosen = chosen_drawings(io.read_text(document.path()), choices.drawing)
   var tree = open_tree(document, choices)
   all = compare_all(edit tree, chosen)
@@ -94,6 +99,16 @@ fn check(document: cli.File, choices: Choices) -> u8 {
 }
 
 fn update(document: cli.File, choices: Choices, how: UpdateChoices) -> u8 {
+  claim if how.dry_run { file_changes.Snapshot.replace_if_unchanged never called }
+  claim before file_changes.Snapshot.replace_if_unchanged(old_file, saved_path, saved, _) {
+    saved_path.bytes == document.path().bytes
+      and old_file.bytes is some(old_bytes)
+      and old_bytes != saved
+      and any updating.update(_, given, _, _) returned outcome {
+        given.bytes == old_bytes and outcome.text.bytes == saved
+      }
+  }
+
   path = document.path()
   seen = file_changes.snapshot(path)
   bytes = seen.bytes else fail io.error(path, :missing)

@@ -97,7 +97,27 @@ fn additions(comparison: Comparison) -> List<List<Entry>> {
   before
 }
 
+// Says whether two entries are the same line of a drawing, with the same comments.
+spec fn has_same_comments(a: Entry, b: Entry) -> Bool {
+  a.row == b.row
+    and a.depth == b.depth
+    and a.above == b.above
+    and a.label.comment == b.label.comment
+    and a.below == b.below
+}
+
 pub fn revise(comparison: Comparison) -> List<Entry> {
+  // Unless it or its folder is missing, an entry stays, and has the comments that it had.
+  claim every item in comparison.checked {
+    item.status is :missing | :in_missing
+      or result.any(entry => has_same_comments(entry, item.entry))
+  }
+
+  // Only the name of a folder that became a file is rewritten, to lose its slash.
+  claim every item in comparison.checked {
+    item.status is :missing | :in_missing | :not_folder or result.has(item.entry)
+  }
+
   added = additions(comparison)
   var revised = List<Entry>()
   for at, item in comparison.checked {

@@ -85,6 +85,11 @@ fn is_tidy(document: Str, compared: Compared) -> Bool {
 
 // `chosen` are some of those in `document`, in order.
 pub fn update(edit tree: Tree, document: Str, chosen: [Compared], options: Options) -> Update {
+  // Updating drawings that are already correct changes no bytes.
+  claim if succeeds and not options.tidy and chosen.all(each => each.comparison.is_correct()) {
+    result.text == document and result.is_complete
+  }
+
   var text = "", copied: Size = 0, messages = List<Message>(), is_complete = true
   var all_redrawn = List<Redrawn>()
   for position, compared in chosen {
