@@ -1,2 +1,65 @@
 # treecheck
-Compares the folder trees that are drawn in a document with the real folder, and redraws them.
+Compares the folder trees that are drawn in a document with the real folder, and redraws them. Your comments, wildcards and omission marks are kept.
+
+## Running it
+Build it with `stet release -o out/treecheck`, and then:
+
+```sh
+out/treecheck check README.md          # report what's missing or unmentioned
+out/treecheck update README.md         # redraw what's out of date, in place
+out/treecheck update -n README.md      # print the new document, and save nothing
+out/treecheck update --tidy README.md  # fix branches and align comments, even if no path changed
+```
+
+Those work on this project's own tree:
+
+```
+treecheck/
+├── src/
+│   ├── comparing.stet  # what's missing, and what's unmentioned
+│   ├── documents.stet  # finds the drawings in a document
+│   ├── drawings.stet   # reads one as a tree
+│   ├── main.stet       # the command, and the only save
+│   ├── redrawing.stet  # branches and comment columns
+│   ├── updating.stet   # decides what to redraw, and reads it back
+│   └── ...
+├── test/               # scripts that run the built program
+├── *.md
+└── package.stet
+```
+
+If you renamed main.stet to cli.stet and added a LICENSE, `check` would print this. The dots cover cli.stet.
+
+```
+README.md:22: missing: src/main.stet
+README.md:17: unmentioned: LICENSE
+```
+
+| Option | Meaning |
+|-|-|
+| `-d`, `--dir DIR` | The real folder. By default it's the one that the document is in. |
+| `--drawing N` | Use only the Nth drawing, and not all of them. It may be repeated. |
+| `-a`, `--all` | Expect hidden and git-ignored names to be drawn too. |
+| `--force` | Redraw a tree even though it seems to show some other folder. |
+
+The exit code is 0 if all is well, 1 if `check` found a difference or `update` left a drawing alone, and 2 for any other trouble.
+
+## How a drawing is read
+- It may use branches (`├──`, `|--`, `+---` and the like) or plain indentation, in a code fence or outside one. If yours isn't found, give its fence the language `tree`.
+- A comment follows `#`, `//`, `<-` or a similar marker, or two spaces. It may go on over more lines, or stand above its entry.
+- `...` or `…` stands for the rest of its folder. A folder that's drawn without contents may hold anything.
+- Wildcards are `*`, `?`, `[0-9]`, `{a,b}`, `**` and placeholders such as `<name>`. A name in double quotes is literal.
+- The root line may be `.`, a title such as `my-app/`, or a subfolder such as `src/`.
+
+`update` removes what's missing, prints the comments that go with it, and adds what's unmentioned in your drawing's own style and order. NOTES.md has the finer rules.
+
+## What's proved and what's tested
+**Proved:**
+- `check` and a dry run change no file. `update` changes files only by saving the document that you named, and only with bytes that differ from those it read.
+- If the comparison finds nothing missing or unmentioned, an update without `--tidy` gives back the same bytes.
+- When the list of entries is revised, each one stays, with its comments, unless it or the folder that it's drawn in is gone.
+- Of a folder's names, just those that weren't recorded as covered are picked as unmentioned. Working out what's covered, what's hidden or ignored, and which folders to look in is only tested.
+
+**Checked on every update, before it saves:** the new document is read again. Each redrawn tree has to pass the check, and each comment that was kept has to be on the same path as before.
+
+**Only tested:** finding and reading drawings, matching names and wildcards, the layout, leaving the text around a drawing as it was, and printing dropped comments. Those are tried on examples and against a model on generated projects. Saving is tried under crashes, failing disks and simultaneous runs.
