@@ -41,6 +41,7 @@ fn is_omission(written: Str) -> Bool {
   if not inner.is_empty() and inner.chars.all(c => is_dot(c) or c == ' ') { return true }
 
   // This is a phrase, such as "... and more" or "etc...".
+  if text.cut(' ') is (first_word, some(_)) and is_ellipsis(first_word) { return true }
   not text.has('/') and ["...", "…"].any(dots => text.starts_with(dots) or text.ends_with(dots))
 }
 

@@ -24,6 +24,8 @@ test "dots are an omission mark" {
   expect split("{mark} # the rest") == (mark, "# the rest")
 }
 
+expect Label.read("... more in src/ and lib/").name.kind == :omission
+
 test "wildcards are told from literal names" {
   expect Name.read(each("*.py", "v?", `*.{js,ts}`, "<name>/", "a/.../b", "a/...")).kind == :wildcard
   expect Name.read(each("[id].tsx", "[...slug]", ".env", "a..b")).kind == :literal
