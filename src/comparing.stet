@@ -81,7 +81,10 @@ fn Coverage.unmentioned_in(
 ) -> List<Unmentioned> {
   // Nothing that's covered is reported, and all else is.
   claim if @omitted.has(folder) { result.is_empty() }
-  claim every item in result { not @mentioned.has(item.path) }
+  claim every item in result {
+    item.path == folders.join(folder, item.name) and not @mentioned.has(item.path)
+  }
+
   claim every listed in listing {
     @omitted.has(folder)
       or @mentioned.has(folders.join(folder, listed.0))
