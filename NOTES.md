@@ -1,10 +1,7 @@
 # Notes
 
 ## Open questions
-- **The document usually lies in the folder that it draws.** "The real directory is never altered" is taken to mean that nothing is written but the document, and only by `update`.
-- **Should a comment follow a file that moved?** The spec says that it stays with the *path*, and a move can only be guessed, so it doesn't follow. It leaves with the missing path, and `update` prints it.
-- **Is a drawing "already correct" if its paths are right but its layout is ragged?** It's taken to be, so `update` changes no bytes. `update --tidy` redraws it anyway.
-- **Is a wildcard that matches nothing "missing"?** It's taken as the author's omission: it's kept, and gets a note that doesn't fail the check.
+None.
 
 ## Rules that must always hold
 1. My folder is never altered. Only `update` writes, and only to the document that I named.
@@ -15,6 +12,10 @@
 6. After an update, the drawing passes the check.
 
 ## Other rules
+- The document usually lies in the folder that it draws, so "never altered" means that nothing is written but the document.
+- A comment doesn't follow a file that moved. It leaves with the missing path, and `update` prints it.
+- A drawing with the right paths is "already correct" even if its layout is ragged. Only `update --tidy` redraws it.
+- A wildcard that matches nothing is the author's omission: it's kept, and gets a note that doesn't fail the check.
 - Names are compared byte for byte, and a document has to be UTF-8.
 - Links aren't followed. One may be drawn as a file or a folder, and what's drawn in it gets a note and isn't checked.
 - Only the .gitignore files in the real folder and below it count. `.git` is never unmentioned, even with `--all`. A hidden or ignored name that's drawn has to exist.
