@@ -229,3 +229,58 @@ test "nothing is saved if the new drawing couldn't be found again" with scenario
     expect read_file("demo/README.md") == "```tree\nREADME.md\n```\n"
   })
 }
+
+fn fenced(drawing: Str) -> Text { "```\n{drawing}\n```\n" }
+
+// Expects `check` to be silent, and `update` to change no bytes.
+fn expect_correct(document: Str, paths: [Text]) {
+  with_project(document, paths, () => {
+    expect run_command("check demo/README.md") == CommandResult {}
+    expect run_command("update demo/README.md").exit_code == 0
+    expect read_file("demo/README.md") == document
+  })
+}
+
+const with_colons = """
+  .
+  ├── src/: the code
+  │   ├── main.py: starts the server
+  │   └── util.py: shared helpers
+  ├── README.md
+  └── setup.py
+  """
+
+test "a drawing with comments after colons is correct" with scenarios {
+  expect_correct(fenced(with_colons), ["src/main.py", "src/util.py", "setup.py"])
+}
+
+test "a comment after a colon stays against its name, or is shown without it" with scenarios {
+  with_project(fenced(with_colons), ["src/main.py", "src/web.py", "setup.py"], () => {
+    stdout = """
+      demo/README.md:5: missing: src/util.py
+      demo/README.md:3: unmentioned: src/web.py
+      demo/README.md:5: dropped the comment on src/util.py: shared helpers
+      demo/README.md: updated
+
+      """
+
+    expect run_command("update demo/README.md") == CommandResult { stdout }
+    expect run_command("update -n --tidy demo/README.md")
+      == CommandResult { stdout: fenced(with_colons.replace("util.py: shared helpers", "web.py")) }
+  })
+}
+
+test "a plainly indented drawing may have comments after colons" with scenarios {
+  drawing = """
+    project/
+      src/: the code
+        main.py: starts the server
+      README.md
+      setup.py: packaging
+    """
+
+  with_project(fenced(drawing), ["src/main.py", "src/web.py", "setup.py"], () => {
+    expect run_command("check demo/README.md")
+      == CommandResult { exit_code: 1, stdout: "demo/README.md:3: unmentioned: src/web.py\n" }
+  })
+}
