@@ -56,17 +56,25 @@ fn paths_in(things: [Thing], place: Place) -> List<Text> {
   paths
 }
 
-// Each line's comment names the path that it's about.
-fn model_draw(paths: [Text], folder: Str, guide: Str, look: Look) -> Text {
-  var text = ""
+// Returns each path from top to bottom, with what's drawn to the left of it.
+fn model_leads(paths: [Text], folder: Str, guide: Str, look: Look) -> List<(Text, Text)> {
+  var leads = List<(Text, Text)>()
   inside = paths.filter(path => parent_of(path) == folder)
   for at, path in inside {
     (branch, bar) = if at == inside.size - 1 { (look.corner, "    ") } else { (look.tee, look.bar) }
-    text.add("{guide}{branch}{path[folder.size..]} # on {path}\n")
-    if path.ends_with("/") { text.add(model_draw(paths, path, guide + bar, look)) }
+    leads.push((path, guide + branch))
+    if path.ends_with("/") { leads.append(model_leads(paths, path, guide + bar, look)) }
   }
 
-  text
+  leads
+}
+
+fn name_of(path: Str) -> Text { path[parent_of(path).size..] }
+
+// Each line's comment names the path that it's about.
+fn model_draw(paths: [Text], look: Look) -> Text {
+  leads = model_leads(paths, "", "", look)
+  leads.map(((path, lead)) => "{lead}{name_of(path)} # on {path}\n").join("")
 }
 
 // Returns each line's path, and the path that its comment names.
@@ -81,6 +89,12 @@ fn model_read(text: Str) -> List<(Text, Text?)> {
   }
 
   lines
+}
+
+fn model_gone(drawn: [Text], real: [Text]) -> List<Text> {
+  drawn
+    .filter(path => not real.has(if is_cover(path) { parent_of(path) } else { path }))
+    .filter(path => not (is_cover(path) and parent_of(path) == ""))
 }
 
 fn model_unmentioned(drawn: [Text], real: [Text]) -> List<Text> {
@@ -112,13 +126,11 @@ const after = "```\n\tMore prose."
 test "a check and an update agree with the model" (things: List<Thing>, look: Look, tidy: Bool) {
   drawn = paths_in(things, :drawn)
   real = paths_in(things, :real)
-  gone = drawn
-    .filter(path => not real.has(if is_cover(path) { parent_of(path) } else { path }))
-    .filter(path => not (is_cover(path) and parent_of(path) == ""))
+  gone = model_gone(drawn, real)
   missing = gone.filter(path => not gone.has(parent_of(path)))
   unmentioned = model_unmentioned(drawn, real)
 
-  document = before + model_draw(drawn, "", "", look) + after
+  document = before + model_draw(drawn, look) + after
   result = updated(document, real, Options { tidy })
   expect result.is_complete
   expect reported(result, "missing: ") == missing.sorted()
@@ -138,6 +150,93 @@ test "a check and an update agree with the model" (things: List<Thing>, look: Lo
   again = updated(result.text, real, Options { tidy })
   expect again.text == result.text
   expect reported(again, "missing: ").is_empty() and reported(again, "unmentioned: ").is_empty()
+}
+
+// What may come between a name and its comment.
+table Divider | text: Str {
+  marker      | " # "
+  dash        | " - "
+  wide        | "   "
+  colon       | ": "
+  wide_colon  | ":   "
+}
+
+data Manner { divider: Divider, has_slash: Bool }
+
+type Manners = List<Manner> where it.size > 0
+
+// `text` is all of the line but its `lead`.
+data Written { path: Text, lead: Text, text: Text, comment: Text }
+
+fn model_write(paths: [Text], look: Look, manners: Manners) -> List<Written> {
+  var lines = List<Written>()
+  for at, (path, lead) in model_leads(paths, "", "", look) {
+    manner = manners[at % manners.size]
+    name = if manner.has_slash { name_of(path) } else { name_of(path).trim_suffix("/") }
+    comment = "is number {at} here"
+    lines.push(Written { path, lead, text: "{name}{manner.divider.text}{comment}", comment })
+  }
+
+  lines
+}
+
+// A redrawing may change the width of a gap, but not that of one after a colon.
+fn squeezed(text: Str) -> Text {
+  if text.has(':') { text } else { text.words().list().join(" ") }
+}
+
+// Returns the path of each line of a redrawing, which is either as it was written or a bare name.
+fn model_paths(text: Str, written: [Written]) -> List<Text> {
+  var open: List<Text> = [""], paths = List<Text>()
+  for line in text.lines() {
+    (lead, rest) = unicode.split_prefix_where(line, c => " │├└─|`-".char_list().has(c))
+    open.truncate(lead.char_count() / 4)
+    was = written.first_where(old_line => squeezed(old_line.text) == squeezed(rest))
+    path = open[open.size - 1] + if was is some(old_line) { name_of(old_line.path) } else { rest }
+    open.push(path)
+    paths.push(path)
+  }
+
+  paths
+}
+
+fn without_slashes(paths: [Text]) -> List<Text> {
+  trimmed: List<Text> = paths.map(path => copy path.trim_suffix("/"))
+  trimmed.sorted()
+}
+
+test "a drawing means the same however its lines are written" (
+  things: List<Thing>,
+  look: Look,
+  manners: Manners,
+  tidy: Bool,
+) {
+  drawn = paths_in(things, :drawn)
+  real = paths_in(things, :real)
+  gone = model_gone(drawn, real)
+  unmentioned = model_unmentioned(drawn, real)
+  written = model_write(drawn, look, manners)
+  top = "```tree\nproject/\n"
+  document = top + written.map(line => "{line.lead}{line.text}\n").join("") + after
+  result = updated(document, real, Options { tidy })
+  expect result.is_complete
+  expect reported(result, "unmentioned: ") == unmentioned.sorted()
+  if gone.is_empty() and unmentioned.is_empty() and not tidy { expect result.text == document }
+
+  // A line stays, with its comment, unless its path is gone, and then the comment is shown.
+  for at, line in written {
+    said = result.messages.filter(message => message.line == at + 3).map(message => message.text)
+    is_gone = gone.has(line.path)
+    expect said.any(text => text.starts_with("missing: "))
+      == (is_gone and not gone.has(parent_of(line.path)))
+    expect said.any(text => text.contains(line.comment)) == is_gone
+    expect result.text.contains(line.comment) == not is_gone
+  }
+
+  paths = model_paths(result.text[top.size..result.text.size - after.size], written)
+  kept = drawn.filter(path => not gone.has(path))
+  expect without_slashes(paths) == without_slashes(kept + unmentioned)
+  expect updated(result.text, real, Options { tidy }).text == result.text
 }
 
 table Lead | text: Str {
