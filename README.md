@@ -47,6 +47,7 @@ The exit code is 0 if all is well, 1 if `check` found a difference or `update` l
 ## How a drawing is read
 - It may use branches (`├──`, `|--`, `+---` and the like) or plain indentation, in a code fence or outside one. If yours isn't found, give its fence the language `tree`.
 - A comment follows `#`, `//`, `<-` or a similar marker, or two spaces. It may go on over more lines, or stand above its entry.
+- A colon right after a name begins a comment too, as in `src/: the code`, if a space follows it or it ends a line that has a branch. Such a comment stays against its name in a redrawing.
 - `...` or `…` stands for the rest of its folder. A folder that's drawn without contents may hold anything.
 - Wildcards are `*`, `?`, `[0-9]`, `{a,b}`, `**` and placeholders such as `<name>`. A name in double quotes is literal.
 - The root line may be `.`, a title such as `my-app/`, or a subfolder such as `src/`.

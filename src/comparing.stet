@@ -2,6 +2,8 @@
 import ./drawings { Drawing, Entry }
 import ./folders { Item, Tree }
 import ./names { Label, Name }
+import ./rows { Row }
+import ./wildcards
 
 pub type Status =
   | present
@@ -103,17 +105,28 @@ fn Coverage.unmentioned_in(
   unmentioned
 }
 
-// Returns the longest reading of a label that names something real, and what it names.
-fn look_up(edit tree: Tree, scope: [Text], label: Label) -> (Label, List<Item>) {
-  var best = (label, tree.find(scope, label.name)), reading = label
-  while reading.lengthened() is some(longer) {
-    reading = longer
-    if reading.name.kind is not :literal { break }
-    found = tree.find(scope, reading.name)
-    if not found.is_empty() { best = (reading, found) }
+// Returns what has this name, which takes in words that look like a comment. It has to be there as
+// it's written, so a star is just a star, and nothing counts that's behind a link.
+fn find_longer(edit tree: Tree, scope: [Text], name: Name) -> List<Item> {
+  last = name.segments.last() else return []
+  exact = Name { ..name, is_quoted: name.kind is :wildcard }
+  found = tree.find(scope, exact) catch wildcards.Unreadable(_) { return [] }
+  found.filter(item => item.kind is not :link or item.path.ends_with(last))
+}
+
+// Returns the longest reading of a row that names something real, and what it names. `label` is how
+// the row reads by its text alone.
+fn look_up(edit tree: Tree, scope: [Text], row: Row, label: Label) -> (Label, List<Item>) {
+  if not label.name.is_quoted {
+    for end in names.name_ends(row.text, has_branch: row.branch is not none) {
+      if end <= label.name.written.size { break }
+      longer = Label.cut(row.text, end)
+      found = find_longer(edit tree, scope, longer.name)
+      if not found.is_empty() { return (longer, found) }
+    }
   }
 
-  best
+  (label, tree.find(scope, label.name))
 }
 
 fn folder_paths(items: [Item]) -> List<Text> {
@@ -146,25 +159,31 @@ fn has_root(entries: [Entry]) -> Bool {
 
 // A root may be a subfolder, as src/ is, or a title for the top folder, as my-app/ is, or both, as
 // my-app/src/ is. It's taken as whichever holds the most of its children.
-fn find_root(edit tree: Tree, entries: [Entry]) -> (Text, List<Item>) {
-  root = entries[0].label.name
-  var best: (Text, List<Item>) = ("", []), best_count = -1
-  for skipped in 0..=root.segments.size {
-    name = Name { ..root, segments: root.segments[skipped..] }
+fn find_root(edit tree: Tree, edit entries: List<Entry>, drawing: Drawing) -> (Text, List<Item>) {
+  root = drawing.entries[0]
+  real = look_up(edit tree, [""], drawing.row_of(root), root.label).0
+  var best: (Label, Text, List<Item>) = (root.label, "", []), best_count = -1
+  for skipped in 0..=root.label.name.segments.size {
+    label = if skipped == 0 { real } else { root.label }
+    name = Name { ..label.name, segments: label.name.segments[skipped..] }
     found = tree.find([""], name).filter(item => item.kind is not :file)
     if found.is_empty() { continue }
     scope = folder_paths(found)
     var count = 0
     for at in named_children(entries, 0) {
-      if not look_up(edit tree, scope, entries[at].label).1.is_empty() { count += 1 }
+      child = entries[at]
+      if not look_up(edit tree, scope, drawing.row_of(child), child.label).1.is_empty() {
+        count += 1
+      }
     }
 
     if count > best_count {
-      (best, best_count) = ((name.segments.join("/"), found), count)
+      (best, best_count) = ((label, name.segments.join("/"), found), count)
     }
   }
 
-  best
+  entries[0].relabel(best.0)
+  (best.1, best.2)
 }
 
 // Returns the status of an entry, given what its name matches.
@@ -238,7 +257,8 @@ fn find_entry(
   at: Size,
   drawing: Drawing,
 ) -> List<Item> {
-  (label, matches) = look_up(edit tree, scope, drawing.entries[at].label)
+  entry = drawing.entries[at]
+  (label, matches) = look_up(edit tree, scope, drawing.row_of(entry), entry.label)
   entries[at].relabel(label)
   var found = matches
   lift_marks(edit entries, at, found, drawing)
@@ -270,7 +290,7 @@ pub fn compare(edit tree: Tree, drawing: Drawing) -> Comparison {
       }
       :within(scope) => {
         if is_rooted and at == 0 {
-          (path, found) = find_root(edit tree, entries)
+          (path, found) = find_root(edit tree, edit entries, drawing)
         } else {
           found = find_entry(edit tree, scope, edit entries, at, drawing)
           path = drawn_path(parent, entries[at].label)

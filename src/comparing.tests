@@ -113,3 +113,18 @@ test "dots that hang under a file cover the files beside it" {
   expect differences(drawn, ["5.png", "9.png"]) == ["missing 1.png"]
   expect differences(".\n├── a\n│   ...\n└── b", ["a/x", "b", "c"]) == ["unmentioned c"]
 }
+
+test "a real name wins over a comment after a colon" {
+  name = each("a: b.txt", "a:", "a: why?", "a - b: c")
+  comment = each("", ": about it", "  # about it")
+  expect differences(".\n├── a\n└── {name}{comment}", ["a", name]) == []
+  expect differences("{name}{comment}\n└── x", ["{name}/x", "y"]) == []
+}
+
+test "a comment isn't taken for a wildcard, or for a path behind a link" {
+  expect differences("a: see [[:alpha:]] or [[:odd:]]\nb: *", ["a", "b", "b: c"])
+    == ["unmentioned b: c"]
+  tree = tree_of(["real/a"])
+  file_details.make_symlink("real", "top/link")
+  expect differences_from(tree, "real/\nlink/: the same\n  a") == ["behind_link link"]
+}

@@ -101,6 +101,12 @@ fn is_code(name: Str) -> Bool {
 pub fn reads_as_path(text: Str) -> Bool {
   label = Label.read(text)
   name = label.name.written
+
+  // Prose and settings have colons too, as in "Note: it's big".
+  if label.has_colon() and label.name.kind is not :omission {
+    return names.is_path_like(name) and not name.has(' ') and not is_code(name)
+  }
+
   if label.name.is_quoted { return true }
 
   // A phrase that ends in dots may well be prose.
@@ -129,7 +135,8 @@ fn begins_part(row: Row, previous: Row, margin: Int) -> Bool {
     return previous.is_bare() and previous.column <= margin and previous.text != "."
   }
 
-  row.text.starts_with("$ ") or (label.comment.is_empty() and row.text.ends_with(":"))
+  is_sentence = label.comment.is_empty() or (label.has_colon() and not reads_as_path(row.text))
+  row.text.starts_with("$ ") or (is_sentence and row.text.ends_with(":"))
 }
 
 fn split_parts(block: Block, drawn: [Row]) -> List<Block> {
@@ -149,7 +156,9 @@ fn split_parts(block: Block, drawn: [Row]) -> List<Block> {
 // Words such as "My Project" are a name after all if something hangs from them.
 fn is_parent(row: Row, next: Row) -> Bool {
   has_child = next.column > row.column or (next.column == row.column and not next.is_bare())
-  has_child and not row.is_spacer() and not is_code(Label.read(row.text).name.written)
+  label = row.label()
+  words = if label.has_colon() { row.text } else { label.name.written }
+  has_child and not row.is_spacer() and not is_code(words)
 }
 
 // Leaves out the prose at each end, such as a caption or "3 directories, 5 files".

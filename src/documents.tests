@@ -78,3 +78,15 @@ test "in a fence, words that a tree hangs from are part of it" {
   drawing = each("My Project\n└── a.py\nb.md", "My Project\n  src/\n    a.py", "a.py\nb.md")
   expect texts_found("```\n{drawing}\n```") == [drawing]
 }
+
+test "a caption or a note with a colon isn't part of a drawing" {
+  drawing = each(branched, indented, "app/\n  src/: the code\n    a.py: starts it")
+  caption = each("Layout:", "Note: the layout is:", "Note: it's big.", "See a.md: it has more")
+  fence = each("", "```\n")
+  expect texts_found("{fence}{caption}\n{drawing}\n{caption}\n{fence}") == [drawing]
+}
+
+test "settings with colons aren't drawings" {
+  code = each("name: app\nmain: src/a.py", "app: \{\n  a.b\n}", "\"a.py\": 1,\n\"b.py\": 2")
+  expect texts_found("```\n{code}\n```\n") == []
+}

@@ -29,7 +29,7 @@ pub fn Entry.comments(self) -> List<Text> {
 
 // Takes another reading of the same text, in which the comment may begin further right.
 pub fn Entry.relabel(edit self, take label: Label) {
-  shift = rows.width(label.name.written + label.gap) - rows.width(@label.name.written + @label.gap)
+  shift = rows.width(label.before_comment()) - rows.width(@label.before_comment())
   for edit line in @below { line.offset = max(line.offset - shift, 0) }
   @label = label
 }
@@ -39,7 +39,7 @@ pub fn has_children(entries: [Entry], at: Size) -> Bool {
 }
 
 pub fn comment_column(row: Row, label: Label) -> Int {
-  rows.width(" ".repeat(row.text_column) + label.name.written + label.gap)
+  rows.width(" ".repeat(row.text_column) + label.before_comment())
 }
 
 // A row that later rows may be nested in.
@@ -88,7 +88,10 @@ fn continuation(row: Row, owner: Row, label: Label, next: read Row?) -> Continua
   offset = row.text_column - comment_column(owner, label)
   is_under_comment = has_comment and offset >= 0
   continues = if row.is_remark() {
-    is_under_comment or next is not some(below) or row.text_column > below.text_column
+    // After a colon, a comment may be no further in than the next name, and that name's remarks.
+    (is_under_comment and not label.has_colon())
+      or next is not some(below)
+      or row.text_column > below.text_column
   } else if row.branch is not none or not has_comment {
     false
   } else {
@@ -138,7 +141,7 @@ pub fn Drawing.read(drawn: [Row]) -> Drawing {
     }
 
     // Anywhere but at the top, a single dot is part of an upright ellipsis.
-    var label = Label.read(row.text)
+    var label = row.label()
     if entries.is_empty() and label.name.written is "." | "./" { label.name.kind = :literal }
 
     level = level_of(row, label.name.kind is :omission, open, next)

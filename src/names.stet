@@ -16,9 +16,13 @@ pub data Name {
 
 pub data Label {
   name: Name,
-  gap: Text,      // the space between the two
+  gap: Text,      // the spaces between the two, and any colon that's right after the name
   comment: Text,  // with its marker, or empty
 }
+
+pub fn Label.has_colon(self) -> Bool { @gap.starts_with(":") }
+
+pub fn Label.before_comment(self) -> Text { @name.written + @gap }
 
 // What a comment begins with, even on a line of its own.
 const comment_markers: List<Text> = ["#", "//", "/* ", "<-", "<!--", "←", "-- ", "— "]
@@ -117,26 +121,49 @@ fn begins_comment(before: Str, gap: Str, after: Str) -> Bool {
 // Splits `text` into the spaces that it begins with, and the rest.
 pub fn split_spaces(text: Str) -> (Str, Str) { unicode.split_prefix_where(text, is_space) }
 
-// Reads the text of a line, which has no spaces around it.
-pub fn Label.read(text: Str) -> Label {
+// Returns the label whose name is `text[..end]`.
+pub fn Label.cut(text: Str, end: Size) -> Label {
+  rest = text[end..]
+  comment = split_spaces(rest.trim_prefix(":")).1
+  Label { name: Name.read(text[..end]), gap: rest[..rest.size - comment.size], comment }
+}
+
+fn word_end(text: Str, from: Size) -> Size {
+  from + unicode.split_prefix_where(text[from..], c => not is_space(c)).0.size
+}
+
+// Says whether the word that ends at `end` closes with a colon that can begin a comment. At the end
+// of a line that has no branch, a colon makes a caption.
+fn closes_with_colon(text: Str, end: Size, has_branch: Bool) -> Bool {
+  name = text[..end].strip_suffix(":") else return false
+  name.chars.last() is some(c) and not is_space(c) and (end < text.size or has_branch)
+}
+
+// Reads the text of a line, which has no spaces around it, as well as the text alone allows.
+pub fn Label.read(text: Str, has_branch: Bool = false) -> Label {
   var end = quoted_size(text) else 0
   loop {
-    end += unicode.split_prefix_where(text[end..], c => not is_space(c)).0.size
+    end = word_end(text, end)
+    if closes_with_colon(text, end, has_branch) { return Label.cut(text, end - 1) }
     (gap, after) = split_spaces(text[end..])
     written = text[..end]
     if after.is_empty() or written.ends_with("\"") or begins_comment(written, gap, after) {
-      return Label { name: Name.read(written), gap, comment: after }
+      return Label.cut(text, end)
     }
 
     end += gap.size
   }
 }
 
-// Returns the label with the first word of its comment taken as part of the name, if only one space
-// divides them. "Artist - Song.mp3" can be read either way, and only the real folder can tell.
-pub fn Label.lengthened(self) -> Label? {
-  if @gap != " " or @name.is_quoted or @name.kind is :omission { return none }
-  (word, rest) = unicode.split_prefix_where(@comment, c => not is_space(c))
-  (gap, comment) = split_spaces(rest)
-  Label { name: Name.read("{@name.written} {word}"), gap, comment }
+// Returns each place where the name in `text` could end, from the last to the first. A name may go
+// on past colons and single spaces, so only the real folder can tell what "Artist - Song.mp3" is.
+pub fn name_ends(text: Str, has_branch: Bool) -> List<Size> {
+  var ends = List<Size>(), end = 0
+  loop {
+    end = word_end(text, end)
+    if closes_with_colon(text, end, has_branch) { ends.push(end - 1) }
+    ends.push(end)
+    if split_spaces(text[end..]).0 != " " { return ends.reversed() }
+    end += 1
+  }
 }

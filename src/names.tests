@@ -40,11 +40,24 @@ test "a quoted name is literal, whatever it holds" (name: Text, is_folder: Bool)
   expect label.comment == "# kept"
 }
 
-test "a name is lengthened only across single spaces" {
-  once = Label.read("a - b.mp3  # song").lengthened() else panic("it has a longer reading")
-  twice = once.lengthened() else panic("it has a longer reading")
-  expect twice.name.written == "a - b.mp3" and twice.comment == "# song"
-  expect twice.lengthened() is none
+test "a colon right after a name begins a comment" {
+  name = each("src", "src/", "My Notes.txt", "*.py", "...", "\"a: b\"", "a:b")
+  expect split("{name}: the code: all of it") == (name, "the code: all of it")
+  expect Label.read("{name}:", has_branch: true).name.written == name
+}
+
+expect split("Layout:") == ("Layout:", "")
+expect split("src : the code") == ("src", ": the code")
+expect split("src # note: old") == ("src", "# note: old")
+
+fn possible_names(text: Str) -> List<Text> {
+  name_ends(text, has_branch: false).map(end => Label.cut(text, end).name.written)
+}
+
+test "a name is lengthened only across colons and single spaces" {
+  expect possible_names("a - b.mp3  # song") == ["a - b.mp3", "a -", "a"]
+  expect possible_names("a: b:  c") == ["a: b:", "a: b", "a:", "a"]
+  expect Label.cut("a - b.mp3  # song", 9).comment == "# song"
 }
 
 test "a label loses none of its text" (text: Text) {

@@ -62,6 +62,7 @@ fn comment_column(entries: [Entry], leads: [Leads], style: Style) -> Int {
   var column = style.comment_column
   for at, entry in entries {
     if entry.label.comment.is_empty() and entry.below.is_empty() { continue }
+    if entry.label.has_colon() { continue }
     column = max(column, rows.width(leads[at].name + entry.label.name.written) + comment_gap)
     if entry.below.any(line => not names.is_comment(line.text)) {
       column = max(column, rows.width(leads[at].name) + drawings.max_indent + 1)
@@ -97,9 +98,21 @@ pub fn draw(entries: [Entry], style: Style) -> List<Text> {
       }
     }
 
-    lines.push(line_with(lead.name + entry.label.name.written, column, entry.label.comment))
-    for line in entry.below {
-      lines.push(line_with(lead.below, column + line.offset, line.text))
+    label = entry.label
+    if label.has_colon() {
+      start = lead.name + label.before_comment()
+      lines.push(start + label.comment)
+
+      // Further lines stay under the comment, but have to be further in than the next name.
+      least = if leads.get(at + 1) is some(next) { rows.width(next.name) + 1 } else { 0 }
+      for line in entry.below {
+        lines.push(line_with(lead.below, max(rows.width(start) + line.offset, least), line.text))
+      }
+    } else {
+      lines.push(line_with(lead.name + label.name.written, column, label.comment))
+      for line in entry.below {
+        lines.push(line_with(lead.below, column + line.offset, line.text))
+      }
     }
   }
 

@@ -54,3 +54,15 @@ test "a comment's further lines move with it, and the bars beside them are corre
 
   expect redrawn(before) == after and redrawn(after) == after
 }
+
+test "a comment after a colon stays against its name, and doesn't move the others" {
+  text = each(
+    "├── src/:\n│   └── a-long-name.py:   starts it\n├── b  # one\n└── c  # two",
+    "├── a: one\n├── b: two\n└── c      # three",
+    "├── a.py: starts it,\n│         and stops it\n└── b        # other",
+    "src/: the code\n      # all of it\n    # Entry\n    a.py          # starts it",
+    "a/: the code\n    # Entry\n    a.py  # starts it",
+  )
+
+  expect redrawn(text) == text
+}

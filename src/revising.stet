@@ -102,6 +102,7 @@ spec fn has_same_comments(a: Entry, b: Entry) -> Bool {
   a.row == b.row
     and a.depth == b.depth
     and a.above == b.above
+    and a.label.gap == b.label.gap
     and a.label.comment == b.label.comment
     and a.below == b.below
 }

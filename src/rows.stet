@@ -1,6 +1,6 @@
 // Takes one line of a drawing apart, into its indent, its branch and its text.
 import unicode
-import ./names
+import ./names { Label }
 
 const tab_width = 8
 
@@ -79,6 +79,8 @@ pub fn Row.read(line: Str) -> Row {
     text_column: width(trimmed[..trimmed.size - text.size]),
   }
 }
+
+pub fn Row.label(self) -> Label { Label.read(@text, has_branch: @branch is not none) }
 
 pub fn Row.has_bars(self) -> Bool { @indent.chars.any(is_bar) }
 

@@ -104,7 +104,7 @@ fn learn_indent(drawing: Drawing, has_branches: Bool) -> Text {
 fn usual_comment_column(drawing: Drawing) -> Int {
   var counts = Map<Int, Int>()
   for entry in drawing.entries {
-    if entry.label.comment.is_empty() { continue }
+    if entry.label.comment.is_empty() or entry.label.has_colon() { continue }
     counts.increment(drawings.comment_column(drawing.row_of(entry), entry.label))
   }
 
