@@ -52,6 +52,10 @@ The exit code is 0 if all is well, 1 if `check` found a difference or `update` l
 - Wildcards are `*`, `?`, `[0-9]`, `{a,b}`, `**` and placeholders such as `<name>`. A name in double quotes is literal.
 - The root line may be `.`, a title such as `my-app/`, or a subfolder such as `src/`.
 
+The text can't always settle how a line reads. A name that really exists wins, such as `a: b.txt`. Otherwise these limits apply:
+- A line with no branch that ends in a colon, such as `Layout:`, is a caption.
+- At the very start or end of a drawing, an unindented line such as `Makefile: builds it` could be prose. It counts if the name exists, or if it's right next to a plainly indented drawing whose other outermost lines have colons too. So set off a `Note: ...` from such a drawing by a blank line. If neither holds, the line is left as it is, and isn't reported.
+
 `update` removes what's missing, prints the comments that go with it, and adds what's unmentioned in your drawing's own style and order. NOTES.md has the finer rules.
 
 ## What's proved and what's tested

@@ -153,25 +153,101 @@ fn split_parts(block: Block, drawn: [Row]) -> List<Block> {
   parts
 }
 
+fn has_child(row: Row, next: Row) -> Bool {
+  next.column > row.column or (next.column == row.column and not next.is_bare())
+}
+
 // Words such as "My Project" are a name after all if something hangs from them.
 fn is_parent(row: Row, next: Row) -> Bool {
-  has_child = next.column > row.column or (next.column == row.column and not next.is_bare())
   label = row.label()
   words = if label.has_colon() { row.text } else { label.name.written }
-  has_child and not row.is_spacer() and not is_code(words)
+  has_child(row, next) and not row.is_spacer() and not is_code(words)
+}
+
+// Returns the name at the top of the real folder that a row begins with, unless it's a caption.
+fn real_name(row: Row, top: Set<Text>) -> Text? {
+  if row.is_remark() or row.text.ends_with(":") { return none }
+  for end in names.name_ends(row.text, has_branch: false) {
+    name = Label.cut(row.text, end).name
+    if name.segments.first() is some(first) and top.has(first) { return first }
+  }
+
+  none
+}
+
+// "Makefile: builds it" has the form of an entry, but so has "Note: it's big".
+fn resembles_entry(row: Row) -> Bool {
+  label = row.label()
+  label.has_colon() and reads_as_path(label.name.written) and not is_code(row.text)
+}
+
+// Returns the first and the last of a part's rows that are surely in a drawing.
+fn sure_span(drawn: [Row], language: Str?, top: Set<Text>) -> (Size, Size)? {
+  var sure = List<Bool>()
+  for at, row in drawn {
+    is_folder = drawn.get(at + 1) is some(next) and has_child(row, next)
+    sure.push(
+      is_path_row(row)
+        or (is_folder and language is not none and resembles_entry(row))
+        or (is_folder and real_name(row, top) is not none)
+    )
+  }
+
+  if language == "tree" and not sure.has(true) {
+    sure = drawn.map(row => real_name(row, top) is not none)
+  }
+
+  (try sure.find(true), try sure.find_last_where(is_sure => is_sure))
+}
+
+// Returns how many of the rows that lead `away` from one end of `drawing` are more of it, though
+// they could be prose. Such a row is written like the lines beside it, or draws a real name.
+fn reach(away: [Row], drawing: [Row], top: Set<Text>) -> Size {
+  named = drawing.filter(row => not row.is_spacer() and not row.is_remark())
+  margin = named.map(row => row.column).min() else panic("a drawing begins with a name")
+  outer = named.filter(row => row.column == margin and row.is_bare())
+  is_plain = named.all(row => row.branch is none)
+  var size = 0, is_adjacent = true
+  for at, row in away {
+    if row.is_spacer() { is_adjacent = false }
+    if row.is_spacer() or row.is_remark() or row.column > margin { continue }
+    if row.column < margin { break }
+    is_alike = is_plain and resembles_entry(row) and outer.any(other => other.label().has_colon())
+    if not (is_alike and is_adjacent) and not draws_more(row, drawing, outer, top) { break }
+    (size, is_adjacent) = (at + 1, true)
+  }
+
+  size
+}
+
+// Says whether `row` draws a real name that `drawing` doesn't, and can stand beside its `outer`
+// rows. If there's just one, it may be the root, and nothing stands beside a title.
+fn draws_more(row: Row, drawing: [Row], outer: [Row], top: Set<Text>) -> Bool {
+  name = real_name(row, top) else return false
+  match outer {
+    [] => false
+    [root] => row.label().has_colon()
+      and real_name(root, top) is not none
+      and drawing.all(other => real_name(other, top) != name)
+    else => outer.all(other => real_name(other, top) != name)
+  }
 }
 
 // Leaves out the prose at each end, such as a caption or "3 directories, 5 files".
-fn trimmed(part: Block, drawn: [Row]) -> Block? {
-  var first = part.first + try drawn[part.first..part.end].find_where(is_path_row)
+fn trimmed(part: Block, drawn: [Row], top: Set<Text>) -> Block? {
+  inside = drawn[part.first..part.end]
+  (first_sure, last_sure) = try sure_span(inside, part.language, top)
+  sure = inside[first_sure..last_sure + 1]
+  var first = part.first + first_sure - reach(inside[..first_sure].reversed(), sure, top)
+  last = part.first + last_sure + reach(inside[last_sure + 1..], sure, top)
   is_fenced = part.language is not none
   if is_fenced and first > part.first and is_parent(drawn[first - 1], drawn[first]) { first -= 1 }
   margin = drawn[first].column
-  size = 1 + try drawn[first..part.end].find_last_where(row => {
-    is_path_row(row) or (not row.is_spacer() and row.text_column > margin)
+  further_in = drawn[last..part.end].find_last_where(row => {
+    not row.is_spacer() and row.text_column > margin
   })
 
-  end = first + size
+  end = last + (further_in else 0) + 1
 
   // Outside a fence, a line that begins with # is a heading.
   while is_fenced and first > part.first and drawn[first - 1].is_remark() { first -= 1 }
@@ -229,12 +305,13 @@ fn plain_likeness(drawing: Drawing, is_fenced: Bool) -> Likeness {
 }
 
 // A flat list of paths might be a .gitignore, so it only counts in a document that has no tree.
-pub fn find_drawings(document: Str) -> List<Found> {
+// `top` has the names at the top of the real folder, which tell some entries from prose.
+pub fn find_drawings(document: Str, top: Set<Text> = Set()) -> List<Found> {
   lines = split_lines(document)
   drawn = lines.map(line => Row.read(line.text))
   var trees = List<Found>(), lists = List<Found>()
   for part in split_blocks(lines, drawn).flat_map(block => split_parts(block, drawn)) {
-    block = trimmed(part, drawn) else continue
+    block = trimmed(part, drawn, top) else continue
     drawing = Drawing.read(drawn[block.first..block.end])
     first = lines[block.first]
     last = lines[block.first + drawing.rows.size - 1]

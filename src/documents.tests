@@ -1,5 +1,5 @@
-fn texts_found(document: Str) -> List<Text> {
-  find_drawings(document).map(found => copy document[found.start..found.end])
+fn texts_found(document: Str, top: [Text] = []) -> List<Text> {
+  find_drawings(document, Set.of(top)).map(found => copy document[found.start..found.end])
 }
 
 const branched = "app/\n├── src/\n│   └── a.py  # starts it\n└── b.md"
@@ -89,4 +89,34 @@ test "a caption or a note with a colon isn't part of a drawing" {
 test "settings with colons aren't drawings" {
   code = each("name: app\nmain: src/a.py", "app: \{\n  a.b\n}", "\"a.py\": 1,\n\"b.py\": 2")
   expect texts_found("```\n{code}\n```\n") == []
+}
+
+test "an outermost line with a colon is drawn if its neighbors have colons too" {
+  drawing = each(
+    "LICENSE: the terms\nsrc/: the code\n  a.py\nMakefile: builds it",
+    "src: the code\n  lib: helpers\n    a.py\nMakefile: builds it",
+    "src/: the code\nMakefile: builds it",
+  )
+
+  expect texts_found("```\n{drawing}\n\nNote: there is more\n```") == [drawing]
+}
+
+test "an outermost line with a colon is drawn if it has a real name" {
+  drawing = each(
+    "LICENSE: the terms.\nsrc/\n  a.py\nb.md\nMakefile: builds it",
+    "src: the code\n└── a.py\nMakefile: builds it",
+    "src/\n  a.py\na: b.txt",
+  )
+
+  top: List<Text> = ["LICENSE", "Makefile", "a: b.txt", "b.md", "src"]
+  expect texts_found("Note: see below\n{drawing}\nNote: there is more\n", top) == [drawing]
+  expect texts_found("```tree\nsrc: the code\nold: gone\n```", top) == ["src: the code\nold: gone"]
+}
+
+test "a note is left out if its name is drawn already, or the drawing has a title" {
+  drawing =
+    each(branched, indented, "src/\n  a.py\nb.md", "My App\n  src/: the code\n  b.md: notes")
+  note = each("src: start here", "Note: it's big")
+  expect texts_found("```\n{drawing}\n{note}\n```", ["app", "b.md", "src"]) == [drawing]
+  expect texts_found("```\n{branched}\nMakefile: run it\n```", ["Makefile"]) == [branched]
 }

@@ -50,6 +50,11 @@ fn Tree.loaded(self, folder: Str) -> read Map<Text, Kind> {
   @listings.get(folder) else panic("a folder is loaded before it's read")
 }
 
+pub fn Tree.top_names(edit self) -> Set<Text> {
+  @load("")
+  Set.of(@loaded("").keys())
+}
+
 fn Tree.is_worth_drawing(self, folder: Str, name: Str, kind: Kind) -> Bool {
   if @shows_all { return name != ".git" and not file_trees.is_unfinished(name) }
   not name.starts_with(".") and not @ignored.ignores(join(folder, name), kind is :folder)

@@ -57,8 +57,8 @@ fn Trouble.message(self) -> Text {
   }
 }
 
-fn chosen_drawings(text: Str, numbers: [Ordinal]) -> List<Found> {
-  all = documents.find_drawings(text)
+fn chosen_drawings(edit tree: Tree, text: Str, numbers: [Ordinal]) -> List<Found> {
+  all = documents.find_drawings(text, tree.top_names())
   if all.is_empty() { fail Trouble.no_drawing }
   if numbers.max() is some(number) and number > all.size {
     fail Trouble.no_such_drawing(number, all.size)
@@ -90,8 +90,9 @@ fn compare_all(edit tree: Tree, take chosen: List<Found>) -> List<Compared> {
 fn check(document: cli.File, choices: Choices) -> u8 {
   claim never uses files except [files.read]
 
-  chosen = chosen_drawings(io.read_text(document.path()), choices.drawing)
+  text = io.read_text(document.path())
   var tree = open_tree(document, choices)
+  chosen = chosen_drawings(edit tree, text, choices.drawing)
   all = compare_all(edit tree, chosen)
   messages = all.flat_map(compared => reports.differences(compared.found, compared.comparison))
   io.write_stdout(reports.format(document.text(), messages))
@@ -113,8 +114,8 @@ fn update(document: cli.File, choices: Choices, how: UpdateChoices) -> u8 {
   seen = file_changes.snapshot(path)
   bytes = seen.bytes else fail io.error(path, :missing)
   text = bytes.utf8() else fail io.error(path, :not_utf8)
-  chosen = chosen_drawings(text, choices.drawing)
   var tree = open_tree(document, choices)
+  chosen = chosen_drawings(edit tree, text, choices.drawing)
   all = compare_all(edit tree, chosen)
   updated =
     updating.update(edit tree, text, all, updating.Options { tidy: how.tidy, force: how.force })

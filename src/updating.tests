@@ -107,7 +107,7 @@ fn model_unmentioned(drawn: [Text], real: [Text]) -> List<Text> {
 
 fn updated(document: Str, real: [Text], options: Options) -> Update {
   var tree = tree_of(real), chosen = List<Compared>()
-  for found in documents.find_drawings(document) {
+  for found in documents.find_drawings(document, tree.top_names()) {
     chosen.push(Compared { found, comparison: comparing.compare(edit tree, found.drawing) })
   }
 
@@ -237,6 +237,17 @@ test "a drawing means the same however its lines are written" (
   kept = drawn.filter(path => not gone.has(path))
   expect without_slashes(paths) == without_slashes(kept + unmentioned)
   expect updated(result.text, real, Options { tidy }).text == result.text
+}
+
+test "a correct drawing with no root is read from its first line to its last" (
+  things: List<Thing>,
+  manners: Manners,
+) {
+  real = paths_in(things, :real) + ["Makefile", "setup.py"]
+  written = model_write(real.sorted(), :plain, manners)
+  document = "```tree\n" + written.map(line => "{line.lead}{line.text}\n").join("") + after
+  expect updated(document, real, Options {}).text == document
+  expect reported(updated(document, real + ["new"], Options {}), "unmentioned: ") == ["new"]
 }
 
 table Lead | text: Str {
