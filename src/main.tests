@@ -284,3 +284,26 @@ test "a plainly indented drawing may have comments after colons" with scenarios 
       == CommandResult { exit_code: 1, stdout: "demo/README.md:3: unmentioned: src/web.py\n" }
   })
 }
+
+const with_close_comments = """
+  .
+  ├── docs
+  ├── docs old
+  ├── src the code
+  │   └── main.py starts the server
+  ├── Makefile builds it
+  └── README.md
+  """
+
+const close_paths: List<Text> = ["docs/a.md", "src/main.py", "Makefile"]
+
+test "a drawing with comments one space from their names is correct" with scenarios {
+  expect_correct(fenced(with_close_comments), close_paths + ["docs old/a.md"])
+}
+
+test "a line isn't shortened to a name that another line draws" with scenarios {
+  with_project(fenced(with_close_comments), close_paths, () => {
+    expect run_command("check demo/README.md")
+      == CommandResult { exit_code: 1, stdout: "demo/README.md:4: missing: docs old\n" }
+  })
+}
