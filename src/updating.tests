@@ -159,6 +159,7 @@ table Divider | text: Str {
   wide        | "   "
   colon       | ": "
   wide_colon  | ":   "
+  close       | " "
 }
 
 data Manner { divider: Divider, has_slash: Bool }
