@@ -105,28 +105,51 @@ fn Coverage.unmentioned_in(
   unmentioned
 }
 
+// Returns what a name stands for, though the text doesn't suggest it and it may be no name at all.
+fn find_guess(edit tree: Tree, scope: [Text], name: Name) -> List<Item> {
+  if name.segments.is_empty() { return [] }
+  tree.find(scope, name) catch wildcards.Unreadable(_) { [] }
+}
+
 // Returns what has this name, which takes in words that look like a comment. It has to be there as
 // it's written, so a star is just a star, and nothing counts that's behind a link.
 fn find_longer(edit tree: Tree, scope: [Text], name: Name) -> List<Item> {
-  last = name.segments.last() else return []
-  exact = Name { ..name, is_quoted: name.kind is :wildcard }
-  found = tree.find(scope, exact) catch wildcards.Unreadable(_) { return [] }
-  found.filter(item => item.kind is not :link or item.path.ends_with(last))
+  found = find_guess(edit tree, scope, Name { ..name, is_quoted: name.kind is :wildcard })
+  found.filter(item => {
+    item.kind is not :link or (name.segments.last() is some(last) and item.path.ends_with(last))
+  })
 }
 
-// Returns the longest reading of a row that names something real, and what it names. `label` is how
-// the row reads by its text alone.
-fn look_up(edit tree: Tree, scope: [Text], row: Row, label: Label) -> (Label, List<Item>) {
-  if not label.name.is_quoted {
-    for end in names.name_ends(row.text, has_branch: row.branch is not none) {
-      if end <= label.name.written.size { break }
-      longer = Label.cut(row.text, end)
-      found = find_longer(edit tree, scope, longer.name)
-      if not found.is_empty() { return (longer, found) }
-    }
+// Returns the longest reading of a row that names something real, and what it names. If there's
+// none, the row reads as `label`, which is what its text suggests.
+fn look_up(
+  edit tree: Tree,
+  scope: [Text],
+  row: Row,
+  label: Label,
+  may_shorten: fn(Label) -> Bool,
+) -> (Label, List<Item>) {
+  if label.name.is_quoted or label.name.segments.is_empty() {
+    return (label, tree.find(scope, label.name))
   }
 
-  (label, tree.find(scope, label.name))
+  suggested = label.name.written.size
+  for end in names.name_ends(row.text, has_branch: row.branch is not none) {
+    reading = Label.cut(row.text, end)
+    found: List<Item> = if end > suggested {
+      find_longer(edit tree, scope, reading.name)
+    } else if end == suggested {
+      tree.find(scope, reading.name)
+    } else if may_shorten(reading) {
+      find_guess(edit tree, scope, reading.name)
+    } else {
+      []
+    }
+
+    if not found.is_empty() { return (reading, found) }
+  }
+
+  (label, [])
 }
 
 fn folder_paths(items: [Item]) -> List<Text> {
@@ -161,7 +184,7 @@ fn has_root(entries: [Entry]) -> Bool {
 // my-app/src/ is. It's taken as whichever holds the most of its children.
 fn find_root(edit tree: Tree, edit entries: List<Entry>, drawing: Drawing) -> (Text, List<Item>) {
   root = drawing.entries[0]
-  real = look_up(edit tree, [""], drawing.row_of(root), root.label).0
+  real = look_up(edit tree, [""], drawing.row_of(root), root.label, _ => true).0
   var best: (Label, Text, List<Item>) = (root.label, "", []), best_count = -1
   for skipped in 0..=root.label.name.segments.size {
     label = if skipped == 0 { real } else { root.label }
@@ -172,9 +195,8 @@ fn find_root(edit tree: Tree, edit entries: List<Entry>, drawing: Drawing) -> (T
     var count = 0
     for at in named_children(entries, 0) {
       child = entries[at]
-      if not look_up(edit tree, scope, drawing.row_of(child), child.label).1.is_empty() {
-        count += 1
-      }
+      matches = look_up(edit tree, scope, drawing.row_of(child), child.label, _ => true).1
+      if not matches.is_empty() { count += 1 }
     }
 
     if count > best_count {
@@ -256,9 +278,10 @@ fn find_entry(
   edit entries: List<Entry>,
   at: Size,
   drawing: Drawing,
+  may_shorten: fn(Label) -> Bool,
 ) -> List<Item> {
   entry = drawing.entries[at]
-  (label, matches) = look_up(edit tree, scope, drawing.row_of(entry), entry.label)
+  (label, matches) = look_up(edit tree, scope, drawing.row_of(entry), entry.label, may_shorten)
   entries[at].relabel(label)
   var found = matches
   lift_marks(edit entries, at, found, drawing)
@@ -272,7 +295,8 @@ fn find_entry(
   found
 }
 
-pub fn compare(edit tree: Tree, drawing: Drawing) -> Comparison {
+// A line may be shortened to any path but one that `owners` gives to another row.
+fn compare_with(edit tree: Tree, drawing: Drawing, owners: Map<Text, Size?>) -> Comparison {
   var entries = copy drawing.entries, checked = List<Checked>(), coverage = Coverage {}
   var parents: List<Parent> = [Parent { path: "", scope: :within([""]) }]
   is_rooted = has_root(entries)
@@ -292,7 +316,11 @@ pub fn compare(edit tree: Tree, drawing: Drawing) -> Comparison {
         if is_rooted and at == 0 {
           (path, found) = find_root(edit tree, edit entries, drawing)
         } else {
-          found = find_entry(edit tree, scope, edit entries, at, drawing)
+          found = find_entry(edit tree, scope, edit entries, at, drawing, shorter => {
+            owners.get(drawn_path(parent, shorter)) is not some(row)
+              or row == drawing.entries[at].row
+          })
+
           path = drawn_path(parent, entries[at].label)
         }
 
@@ -322,4 +350,26 @@ pub fn compare(edit tree: Tree, drawing: Drawing) -> Comparison {
   }
 
   Comparison { checked, unmentioned, has_root: is_rooted }
+}
+
+// No line is shortened to a path that another draws, as "docs old" would be to docs once it's gone.
+// That other line may come later, or be shortened itself, so a first comparison has to find it.
+pub fn compare(edit tree: Tree, drawing: Drawing) -> Comparison {
+  draft = compare_with(edit tree, drawing, Map())
+  is_shortened = List.filled_by(drawing.entries.size, at => {
+    draft.checked[at].entry.label.comment.size > drawing.entries[at].label.comment.size
+  })
+
+  if not is_shortened.has(true) { return draft }
+
+  // A path goes to a line that draws it in full, or else one with contents, or else the first.
+  var owners = Map<Text, Size?>()
+  positions = List<Size>.filled_by(drawing.entries.size, at => at)
+  for at in positions.sorted_by(
+    at => (is_shortened[at], not drawings.has_children(drawing.entries, at))
+  ) {
+    _ = owners.get_or_insert(draft.checked[at].path, drawing.entries[at].row)
+  }
+
+  compare_with(edit tree, drawing, owners)
 }

@@ -128,3 +128,25 @@ test "a comment isn't taken for a wildcard, or for a path behind a link" {
   file_details.make_symlink("real", "top/link")
   expect differences_from(tree, "real/\nlink/: the same\n  a") == ["behind_link link"]
 }
+
+test "the longest name that exists wins, though the text suggests a longer one" {
+  comment = each("builds it", "builds main.c", "builds a/b and *.o", "or not?", "builds it: fast")
+  expect differences("Makefile {comment}\nb", ["Makefile", "b"]) == []
+  expect differences("a b c d\nb", ["a", "a b", "b"]) == ["unmentioned a"]
+  expect differences("test_* the tests\nb", ["test_a", "b"]) == []
+  expect differences("src the code\n└── a", ["src/a", "src/c", "b"]) == ["unmentioned src/c"]
+  expect differences("gone for good\nb", ["b"]) == ["missing gone for good"]
+}
+
+test "a line isn't shortened to a name that another line of its folder draws" {
+  docs = each("docs", "docs/", "docs # new", "docs: new", "\"docs\"", "docs the manual\n  a")
+  drawn = each("b\n{docs}\ndocs old", "b\ndocs old\n{docs}")
+  expect differences(drawn, ["b", "docs/a"]) == ["missing docs old"]
+}
+
+test "the lines of a folder are those that are drawn in it, wherever that is" {
+  expect differences("a/\n  b old\na/\n  b", ["a/b"]) == ["missing a/b old"]
+  expect differences("a/\n  b is here\nb", ["a/b", "b"]) == []
+  expect differences("a the code\na/b\n*", ["a/b"]) == []
+  expect differences("a first\na second", ["a"]) == ["missing a second"]
+}

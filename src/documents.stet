@@ -202,7 +202,7 @@ fn sure_span(drawn: [Row], language: Str?, top: Set<Text>) -> (Size, Size)? {
 
 // Returns how many of the rows that lead `away` from one end of `drawing` are more of it, though
 // they could be prose. Such a row is written like the lines beside it, or draws a real name.
-fn reach(away: [Row], drawing: [Row], top: Set<Text>) -> Size {
+fn reach(away: [Row], drawing: [Row], language: Str?, top: Set<Text>) -> Size {
   named = drawing.filter(row => not row.is_spacer() and not row.is_remark())
   margin = named.map(row => row.column).min() else panic("a drawing begins with a name")
   outer = named.filter(row => row.column == margin and row.is_bare())
@@ -213,7 +213,10 @@ fn reach(away: [Row], drawing: [Row], top: Set<Text>) -> Size {
     if row.is_spacer() or row.is_remark() or row.column > margin { continue }
     if row.column < margin { break }
     is_alike = is_plain and resembles_entry(row) and outer.any(other => other.label().has_colon())
-    if not (is_alike and is_adjacent) and not draws_more(row, drawing, outer, top) { break }
+    if not (is_alike and is_adjacent) and not draws_more(row, drawing, outer, language, top) {
+      break
+    }
+
     (size, is_adjacent) = (at + 1, true)
   }
 
@@ -221,12 +224,13 @@ fn reach(away: [Row], drawing: [Row], top: Set<Text>) -> Size {
 }
 
 // Says whether `row` draws a real name that `drawing` doesn't, and can stand beside its `outer`
-// rows. If there's just one, it may be the root, and nothing stands beside a title.
-fn draws_more(row: Row, drawing: [Row], outer: [Row], top: Set<Text>) -> Bool {
+// rows. If there's just one, it may be the root. Nothing stands beside a title, and beside a
+// subfolder it takes some sign that the row isn't a sentence about the drawing.
+fn draws_more(row: Row, drawing: [Row], outer: [Row], language: Str?, top: Set<Text>) -> Bool {
   name = real_name(row, top) else return false
   match outer {
     [] => false
-    [root] => row.label().has_colon()
+    [root] => (row.label().has_colon() or language == "tree" or not is_path_row(root))
       and real_name(root, top) is not none
       and drawing.all(other => real_name(other, top) != name)
     else => outer.all(other => real_name(other, top) != name)
@@ -238,8 +242,9 @@ fn trimmed(part: Block, drawn: [Row], top: Set<Text>) -> Block? {
   inside = drawn[part.first..part.end]
   (first_sure, last_sure) = try sure_span(inside, part.language, top)
   sure = inside[first_sure..last_sure + 1]
-  var first = part.first + first_sure - reach(inside[..first_sure].reversed(), sure, top)
-  last = part.first + last_sure + reach(inside[last_sure + 1..], sure, top)
+  var first =
+    part.first + first_sure - reach(inside[..first_sure].reversed(), sure, part.language, top)
+  last = part.first + last_sure + reach(inside[last_sure + 1..], sure, part.language, top)
   is_fenced = part.language is not none
   if is_fenced and first > part.first and is_parent(drawn[first - 1], drawn[first]) { first -= 1 }
   margin = drawn[first].column

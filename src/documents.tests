@@ -120,3 +120,12 @@ test "a note is left out if its name is drawn already, or the drawing has a titl
   expect texts_found("```\n{drawing}\n{note}\n```", ["app", "b.md", "src"]) == [drawing]
   expect texts_found("```\n{branched}\nMakefile: run it\n```", ["Makefile"]) == [branched]
 }
+
+test "an outermost line that reads like a sentence is drawn if it has a real name" {
+  top: List<Text> = ["Makefile", "b.md", "setup.py", "src"]
+  drawing = "setup.py packs it\nsrc/\n  a.py\nb.md\n\nMakefile builds it"
+  expect texts_found("```\n{drawing}\nb.md says more\n```", top) == [drawing]
+  expect texts_found("src the code\n└── a.py\n", top) == ["src the code\n└── a.py"]
+  expect texts_found("src/\n└── a.py\nb.md says more\n", top) == ["src/\n└── a.py"]
+  expect texts_found("```sh\n./setup.py\nMakefile all\n```", top) == []
+}

@@ -307,3 +307,17 @@ test "a line isn't shortened to a name that another line draws" with scenarios {
       == CommandResult { exit_code: 1, stdout: "demo/README.md:4: missing: docs old\n" }
   })
 }
+
+test "a line that may hold a comment is shown when it leaves with its folder" with scenarios {
+  drawing = ".\n├── old/\n│   ├── Makefile builds it\n│   └── My Notes.txt\n└── README.md"
+  with_project(drawing, [], () => {
+    stdout = """
+      demo/README.md:2: missing: old/
+      demo/README.md:3: dropped with its folder: old/Makefile builds it
+      demo/README.md: updated
+
+      """
+
+    expect run_command("update demo/README.md") == CommandResult { stdout }
+  })
+}

@@ -1,8 +1,10 @@
 // Words what was found for the user, one line for each thing.
 import printf
+import unicode
 import ./comparing { Checked, Comparison }
 import ./documents { Found }
 import ./drawings { Entry }
+import ./names
 import ./revising
 
 pub data Message { line: Int, text: Text }
@@ -42,13 +44,31 @@ pub fn differences(found: Found, comparison: Comparison) -> List<Message> {
   messages
 }
 
+// With its folder gone, nothing can tell where the name in "Makefile builds it" ends. Two words
+// that end as a path does, as in "My Notes.txt", are taken to be all name.
+fn may_hide_comment(item: Checked) -> Bool {
+  name = item.entry.label.name
+  item.status is :in_missing
+    and name.written.chars.any(unicode.is_letter)
+    and not name.is_quoted
+    and name.written.count(" ") > (if names.is_path_like(name.written) { 1 } else { 0 })
+}
+
 pub fn dropped_comments(found: Found, comparison: Comparison) -> List<Message> {
-  comparison.checked.filter(item => not revising.is_kept(item)).flat_map(item => {
-    item.entry.comments().map(comment => Message {
-      line: line_of(found, item.entry),
-      text: "dropped the comment on {shown_path(item)}: {comment}",
-    })
-  })
+  var messages = List<Message>()
+  for item in comparison.checked {
+    if revising.is_kept(item) { continue }
+    line = line_of(found, item.entry)
+    if may_hide_comment(item) {
+      messages.push(Message { line, text: "dropped with its folder: {shown_path(item)}" })
+    }
+
+    for comment in item.entry.comments() {
+      messages.push(Message { line, text: "dropped the comment on {shown_path(item)}: {comment}" })
+    }
+  }
+
+  messages
 }
 
 pub fn format(document_name: Str, messages: [Message]) -> Text {
