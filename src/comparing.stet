@@ -363,13 +363,19 @@ pub fn compare(edit tree: Tree, drawing: Drawing) -> Comparison {
   if not is_shortened.has(true) { return draft }
 
   // A path goes to a line that draws it in full, or else one with contents, or else the first.
-  var owners = Map<Text, Size?>()
-  positions = List<Size>.filled_by(drawing.entries.size, at => at)
-  for at in positions.sorted_by(
-    at => (is_shortened[at], not drawings.has_children(drawing.entries, at))
-  ) {
+  var owners = Map<Text, Size?>(), ranked = List<Size>.filled_by(drawing.entries.size, at => at)
+  ranked.sort_by(at => (is_shortened[at], not drawings.has_children(drawing.entries, at)))
+  for at in ranked {
     _ = owners.get_or_insert(draft.checked[at].path, drawing.entries[at].row)
   }
 
-  compare_with(edit tree, drawing, owners)
+  // The rows are read again, since those below a shortened line may go on with its comment.
+  var settled = Map<Size?, Label>()
+  for at, item in draft.checked {
+    if is_shortened[at] and owners.get(item.path) == some(item.entry.row) {
+      settled[item.entry.row] = item.entry.label
+    }
+  }
+
+  compare_with(edit tree, Drawing.read(drawing.rows, settled), owners)
 }

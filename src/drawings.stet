@@ -117,7 +117,8 @@ pub fn Drawing.has_branches(self) -> Bool {
   @entries.any(entry => @row_of(entry).branch is not none)
 }
 
-pub fn Drawing.read(drawn: [Row]) -> Drawing {
+// `settled` has the labels that only the real folder could show to have a comment, by row.
+pub fn Drawing.read(drawn: [Row], settled: Map<Size?, Label> = Map()) -> Drawing {
   var entries = List<Entry>(), open = List<Level>(), above = List<Text>(), used = 0
   nexts = next_named_rows(drawn)
   for at, row in drawn {
@@ -141,7 +142,7 @@ pub fn Drawing.read(drawn: [Row]) -> Drawing {
     }
 
     // Anywhere but at the top, a single dot is part of an upright ellipsis.
-    var label = row.label()
+    var label = settled.get(at) else row.label()
     if entries.is_empty() and label.name.written is "." | "./" { label.name.kind = :literal }
 
     level = level_of(row, label.name.kind is :omission, open, next)

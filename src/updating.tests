@@ -308,3 +308,10 @@ test "a comment stays in line after a name that looks as if it had one" {
   document = "├── a - b.mp3    # a song\n│                # to sing\n└── c\n"
   expect updated(document, ["a - b.mp3", "c"], Options { tidy: true }).text == document
 }
+
+test "a comment that's one space from a bare name may go on below" {
+  document = "├── Makefile builds it\n│            and tests it\n└── a\n"
+  expect updated(document, ["Makefile", "a"], Options {}).text == document
+  expect updated(document, ["Makefile", "a"], Options { tidy: true }).text
+    == "├── Makefile  builds it\n│             and tests it\n└── a\n"
+}
