@@ -270,7 +270,7 @@ fn is_box_edge(row: Row) -> Bool {
 
 type Likeness = none_at_all | flat_list | tree
 
-fn likeness(drawing: Drawing, language: Str?) -> Likeness {
+fn likeness(drawing: Drawing, language: Str?, top: Set<Text>) -> Likeness {
   if language == "tree" { return :tree }
   branches = drawing.rows.filter(row => row.branch is not none)
   if not branches.is_empty() {
@@ -284,7 +284,7 @@ fn likeness(drawing: Drawing, language: Str?) -> Likeness {
 
   if language is some(name) and not plain_languages.has(name) { return :none_at_all }
   if drawing.rows.any(row => row.has_bars()) { return :none_at_all }
-  plain_likeness(drawing, is_fenced: language is not none)
+  plain_likeness(drawing, is_fenced: language is not none, top)
 }
 
 // An assignment or a continued shell line looks like a name with a comment.
@@ -292,10 +292,15 @@ fn is_odd(label: Label) -> Bool {
   not reads_as_path(label.name.written) or label.comment.starts_with("= ") or label.comment == `\`
 }
 
-// Much else is indented, so here most lines have to read as a path.
-fn plain_likeness(drawing: Drawing, is_fenced: Bool) -> Likeness {
+// Much else is indented, so here most lines have to read as a path. In a fence, words such as
+// "Makefile builds it" do if they begin with a real name.
+fn plain_likeness(drawing: Drawing, is_fenced: Bool, top: Set<Text>) -> Likeness {
   entries = drawing.entries
-  odd_count = entries.count(entry => is_odd(entry.label))
+  odd_count = entries.count(entry => {
+    row = drawing.row_of(entry)
+    is_odd(entry.label) and (not is_fenced or is_code(row.text) or real_name(row, top) is none)
+  })
+
   words = entries.map(entry => entry.label.name).filter(name => not name.written.has(' '))
   if odd_count * 3 > entries.size or not words.any(name => names.is_path_like(name.written)) {
     return :none_at_all
@@ -320,7 +325,7 @@ pub fn find_drawings(document: Str, top: Set<Text> = Set()) -> List<Found> {
     drawing = Drawing.read(drawn[block.first..block.end])
     first = lines[block.first]
     last = lines[block.first + drawing.rows.size - 1]
-    kind = likeness(drawing, block.language)
+    kind = likeness(drawing, block.language, top)
     found = Found {
       drawing,
       first_line: block.first + 1,

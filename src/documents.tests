@@ -129,3 +129,14 @@ test "an outermost line that reads like a sentence is drawn if it has a real nam
   expect texts_found("src/\n└── a.py\nb.md says more\n", top) == ["src/\n└── a.py"]
   expect texts_found("```sh\n./setup.py\nMakefile all\n```", top) == []
 }
+
+test "in a fence, words that begin with real names make a plainly indented drawing" {
+  drawing = each(
+    "app/\n  src the code\n    a.py starts it\n  Makefile builds it",
+    "src the code\n  a.py starts it\nMakefile builds it",
+    "a.py\nb.md\nMakefile builds it",
+  )
+
+  expect texts_found("```\n{drawing}\n```", ["Makefile", "src"]) == [drawing]
+  expect texts_found("src is all in\n  a.py\n", ["src"]) == []
+}
