@@ -212,7 +212,7 @@ fn reach(away: [Row], drawing: [Row], language: Str?, top: Set<Text>) -> Size {
     if row.is_spacer() { is_adjacent = false }
     if row.is_spacer() or row.is_remark() or row.column > margin { continue }
     if row.column < margin { break }
-    is_alike = is_plain and resembles_entry(row) and outer.any(other => other.label().has_colon())
+    is_alike = is_plain and is_written_like(row, outer, top)
     if not (is_alike and is_adjacent) and not draws_more(row, drawing, outer, language, top) {
       break
     }
@@ -221,6 +221,13 @@ fn reach(away: [Row], drawing: [Row], language: Str?, top: Set<Text>) -> Size {
   }
 
   size
+}
+
+// Says whether `row` is written like one of a drawing's `outer` rows, which aren't just a title.
+fn is_written_like(row: Row, outer: [Row], top: Set<Text>) -> Bool {
+  resembles_entry(row)
+    and outer.any(other => other.label().has_colon())
+    and (outer is not [root] or real_name(root, top) is not none or real_name(row, top) is not none)
 }
 
 // Says whether `row` draws a real name that `drawing` doesn't, and can stand beside its `outer`

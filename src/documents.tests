@@ -98,7 +98,7 @@ test "an outermost line with a colon is drawn if its neighbors have colons too" 
     "src/: the code\nMakefile: builds it",
   )
 
-  expect texts_found("```\n{drawing}\n\nNote: there is more\n```") == [drawing]
+  expect texts_found("```\n{drawing}\n\nNote: there is more\n```", ["src"]) == [drawing]
 }
 
 test "an outermost line with a colon is drawn if it has a real name" {
@@ -128,6 +128,11 @@ test "an outermost line that reads like a sentence is drawn if it has a real nam
   expect texts_found("src the code\n└── a.py\n", top) == ["src the code\n└── a.py"]
   expect texts_found("src/\n└── a.py\nb.md says more\n", top) == ["src/\n└── a.py"]
   expect texts_found("```sh\n./setup.py\nMakefile all\n```", top) == []
+}
+
+test "a note doesn't stand beside a title that has a colon too" {
+  drawing = "app/: my project\n  a.py: starts it"
+  expect texts_found("```\n{drawing}\nNote: it's small\n```", ["a.py"]) == [drawing]
 }
 
 test "in a fence, words that begin with real names make a plainly indented drawing" {
