@@ -121,27 +121,30 @@ fn find_longer(edit tree: Tree, scope: [Text], name: Name) -> List<Item> {
 }
 
 // Returns the longest reading of a row that names something real, and what it names. If there's
-// none, the row reads as `label`, which is what its text suggests.
+// none, the row reads as `label`, which is what its text suggests. `skipped` is the number of
+// segments that are only a title.
 fn look_up(
   edit tree: Tree,
   scope: [Text],
   row: Row,
   label: Label,
   may_shorten: fn(Label) -> Bool,
+  skipped: Size = 0,
 ) -> (Label, List<Item>) {
-  if label.name.is_quoted or label.name.segments.is_empty() {
-    return (label, tree.find(scope, label.name))
+  if label.name.is_quoted or label.name.segments.size == skipped {
+    return (label, tree.find(scope, label.name.skipping(skipped)))
   }
 
   suggested = label.name.written.size
   for end in names.name_ends(row.text, has_branch: row.branch is not none) {
     reading = Label.cut(row.text, end)
+    name = reading.name.skipping(skipped)
     found: List<Item> = if end > suggested {
-      find_longer(edit tree, scope, reading.name)
+      find_longer(edit tree, scope, name)
     } else if end == suggested {
-      tree.find(scope, reading.name)
+      tree.find(scope, name)
     } else if may_shorten(reading) {
-      find_guess(edit tree, scope, reading.name)
+      find_guess(edit tree, scope, name)
     } else {
       []
     }
@@ -184,12 +187,10 @@ fn has_root(entries: [Entry]) -> Bool {
 // my-app/src/ is. It's taken as whichever holds the most of its children.
 fn find_root(edit tree: Tree, edit entries: List<Entry>, drawing: Drawing) -> (Text, List<Item>) {
   root = drawing.entries[0]
-  real = look_up(edit tree, [""], drawing.row_of(root), root.label, _ => true).0
   var best: (Label, Text, List<Item>) = (root.label, "", []), best_count = -1
   for skipped in 0..=root.label.name.segments.size {
-    label = if skipped == 0 { real } else { root.label }
-    name = Name { ..label.name, segments: label.name.segments[skipped..] }
-    found = tree.find([""], name).filter(item => item.kind is not :file)
+    (label, items) = look_up(edit tree, [""], drawing.row_of(root), root.label, _ => true, skipped)
+    found = items.filter(item => item.kind is not :file)
     if found.is_empty() { continue }
     scope = folder_paths(found)
     var count = 0
@@ -200,7 +201,7 @@ fn find_root(edit tree: Tree, edit entries: List<Entry>, drawing: Drawing) -> (T
     }
 
     if count > best_count {
-      (best, best_count) = ((label, name.segments.join("/"), found), count)
+      (best, best_count) = ((label, label.name.skipping(skipped).segments.join("/"), found), count)
     }
   }
 

@@ -150,3 +150,8 @@ test "the lines of a folder are those that are drawn in it, wherever that is" {
   expect differences("a the code\na/b\n*", ["a/b"]) == []
   expect differences("a first\na second", ["a"]) == ["missing a second"]
 }
+
+test "a root that's a title and a subfolder may have a comment after one space" {
+  expect differences("app/src the code\n└── a", ["src/a", "src/c", "b"]) == ["unmentioned src/c"]
+  expect differences("src and the rest\n├── src\n└── b", ["src/a", "b"]) == []
+}

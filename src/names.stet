@@ -100,6 +100,11 @@ pub fn Name.read(written: Str) -> Name {
   Name { written, kind, segments }
 }
 
+// Returns the name without its first `count` segments, or with none if it has fewer.
+pub fn Name.skipping(self, count: Size) -> Name {
+  Name { ..self, segments: @segments[min(count, @segments.size)..] }
+}
+
 pub fn Name.has_slash(self) -> Bool { @written.ends_with("/") }
 
 pub fn has_extension(name: Str) -> Bool {
