@@ -321,3 +321,34 @@ test "a line that may hold a comment is shown when it leaves with its folder" wi
     expect run_command("update demo/README.md") == CommandResult { stdout }
   })
 }
+
+const with_icons = """
+  📦 project
+  ├── 📂 src
+  │   ├── 📄 a.py   # A
+  │   ├── 📄 c.py   # C
+  │   └── 📜d.py    # D
+  └── README.md
+  """
+
+test "a drawing with icons is correct" with scenarios {
+  expect_correct(fenced(with_icons), ["src/a.py", "src/c.py", "src/d.py"])
+}
+
+test "an icon stays on its line, and is no part of its path" with scenarios {
+  with_project(fenced(with_icons), ["src/a.py", "src/b.py", "src/d.py"], () => {
+    stderr = """
+      demo/README.md:5: missing: src/c.py
+      demo/README.md:3: unmentioned: src/b.py
+      demo/README.md:5: dropped the comment on src/c.py: # C
+
+      """
+
+    expect run_command("update -n demo/README.md")
+      == CommandResult { stdout: fenced(with_icons.replace("📄 c.py   # C", "b.py")), stderr }
+  })
+}
+
+test "a real name wins over a colon or an icon" with scenarios {
+  expect_correct(fenced(".\n├── a: b.txt\n├── README.md\n└── 📁 x"), ["a: b.txt", "📁 x"])
+}
