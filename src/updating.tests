@@ -162,7 +162,17 @@ table Divider | text: Str {
   close       | " "
 }
 
-data Manner { divider: Divider, has_slash: Bool }
+table Icon | text: Str {
+  nothing  | ""
+  spaced   | "📂 "
+  close    | "📜"
+  selected | "⚙\u{fe0f}  "
+  joined   | "👩🏽\u{200d}💻 "
+  flag     | "🇯🇵"
+  keycap   | "#\u{fe0f}\u{20e3} "
+}
+
+data Manner { icon: Icon, divider: Divider, has_slash: Bool }
 
 type Manners = List<Manner> where it.size > 0
 
@@ -175,7 +185,8 @@ fn model_write(paths: [Text], look: Look, manners: Manners) -> List<Written> {
     manner = manners[at % manners.size]
     name = if manner.has_slash { name_of(path) } else { name_of(path).trim_suffix("/") }
     comment = "is number {at} here"
-    lines.push(Written { path, lead, text: "{name}{manner.divider.text}{comment}", comment })
+    text = "{manner.icon.text}{name}{manner.divider.text}{comment}"
+    lines.push(Written { path, lead, text, comment })
   }
 
   lines
