@@ -26,11 +26,12 @@ None.
 - A wildcard that's malformed, or whose braces give more than 1,000 alternatives, ends the run with 2.
 - Dots with no branch that hang under a file stand for more files beside it.
 - Where single spaces or colons leave it unclear whether words are a name or a comment, as in `a - b.mp3`, the longest name that exists wins. A wildcard exists if it matches something. A phrase that begins or ends with dots is an omission mark, and is never shortened.
+- An icon is one grapheme that Unicode counts as an emoji, with all the spaces after it. An emoji that's alone, or followed just by a slash, a colon or a marked comment, is a name.
 - A comment on its own line belongs to the entry above if it's under that entry's comment, or further in than the next name. Otherwise it belongs to the next entry. After a colon, only being further in counts.
 - A file that's drawn as a folder is reported as "not a folder". It keeps its comment, and loses its slash and contents.
 - A new folder is drawn without its contents. New names go last if the author's order isn't a usual one, and are quoted, as JSON strings, if they'd be misread.
 - Comments stay in the column that most of them had, or move right until each is two spaces from its name. One that follows a colon takes no part in that, and is printed without the colon if it's dropped.
-- A caption, a `$ tree` line or a "3 directories, 5 files" line isn't part of the drawing, and is never updated. Drawings in block quotes, and icons before names, aren't understood.
+- A caption, a `$ tree` line or a "3 directories, 5 files" line isn't part of the drawing, and is never updated. Drawings in block quotes aren't understood.
 - After a drawing of just one subfolder, a real name with a comment one space from it is taken for prose, unless the subfolder's line is written that way too, or the fence is marked `tree`.
 - A plainly indented drawing is only looked for outside fences, and in those that are unmarked or marked as text or shell. A flat list counts only in a fence, and only if the document has no tree. A fence marked `tree` lifts these limits.
 - `update` leaves a drawing alone if none of its outermost names exists, or, when several drawings are being updated, if more are missing than exist. `--force` overrides that. It also leaves alone one that would end up empty.

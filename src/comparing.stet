@@ -111,7 +111,7 @@ fn find_guess(edit tree: Tree, scope: [Text], name: Name) -> List<Item> {
   tree.find(scope, name) catch wildcards.Unreadable(_) { [] }
 }
 
-// Returns what has this name, which takes in words that look like a comment. It has to be there as
+// Returns what has this name, which takes in a seeming icon or comment. It has to be there as
 // it's written, so a star is just a star, and nothing counts that's behind a link.
 fn find_longer(edit tree: Tree, scope: [Text], name: Name) -> List<Item> {
   found = find_guess(edit tree, scope, Name { ..name, is_quoted: name.kind is :wildcard })
@@ -135,18 +135,17 @@ fn look_up(
     return (label, tree.find(scope, label.name.skipping(skipped)))
   }
 
-  suggested = label.name.written.size
-  for end in names.name_ends(row.text, has_branch: row.branch is not none) {
-    reading = Label.cut(row.text, end)
+  suggested = label.span()
+  for span in names.possible_spans(row.text, has_branch: row.branch is not none) {
+    reading = Label.cut(row.text, span)
+    if span.end < suggested.end and not may_shorten(reading) { continue }
     name = reading.name.skipping(skipped)
-    found: List<Item> = if end > suggested {
-      find_longer(edit tree, scope, name)
-    } else if end == suggested {
+    found = if span == suggested {
       tree.find(scope, name)
-    } else if may_shorten(reading) {
-      find_guess(edit tree, scope, name)
+    } else if span.start < suggested.start or span.end > suggested.end {
+      find_longer(edit tree, scope, name)
     } else {
-      []
+      find_guess(edit tree, scope, name)
     }
 
     if not found.is_empty() { return (reading, found) }

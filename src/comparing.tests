@@ -155,3 +155,11 @@ test "a root that's a title and a subfolder may have a comment after one space" 
   expect differences("app/src the code\n└── a", ["src/a", "src/c", "b"]) == ["unmentioned src/c"]
   expect differences("src and the rest\n├── src\n└── b", ["src/a", "b"]) == []
 }
+
+test "a real name wins over an icon" {
+  name = each("📁 x", "📁x", "📁 x?", "📁")
+  comment = each("", ": about it", " about it", "  about it")
+  expect differences(".\n├── x\n└── {name}{comment}", ["x", name]) == []
+  expect differences("{name}{comment}\n└── a", ["{name}/a", "x/a"]) == []
+  expect differences(".\n└── 📂 {name}{comment}", [name]) == []
+}

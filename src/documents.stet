@@ -111,7 +111,7 @@ pub fn reads_as_path(text: Str) -> Bool {
 
   // A phrase that ends in dots may well be prose.
   if label.name.kind is :omission { return not name.has(' ') or not starts_with_letter(name) }
-  is_prose = (name.has(' ') and not names.is_path_like(name))
+  is_prose = (label.icon_and_name().has(' ') and not names.is_path_like(name))
     or (label.gap == " " and starts_with_letter(label.comment))
 
   has_substance(name) and not is_code(name) and not is_prose
@@ -157,28 +157,37 @@ fn has_child(row: Row, next: Row) -> Bool {
   next.column > row.column or (next.column == row.column and not next.is_bare())
 }
 
+fn is_code_row(row: Row) -> Bool {
+  label = row.label()
+  is_code(if label.has_colon() { row.text } else { label.name.written })
+}
+
 // Words such as "My Project" are a name after all if something hangs from them.
 fn is_parent(row: Row, next: Row) -> Bool {
-  label = row.label()
-  words = if label.has_colon() { row.text } else { label.name.written }
-  has_child(row, next) and not row.is_spacer() and not is_code(words)
+  has_child(row, next) and not row.is_spacer() and not is_code_row(row)
 }
 
 // Returns the name at the top of the real folder that a row begins with, unless it's a caption.
 fn real_name(row: Row, top: Set<Text>) -> Text? {
   if row.is_remark() or row.text.ends_with(":") { return none }
-  for end in names.name_ends(row.text, has_branch: false) {
-    name = Label.cut(row.text, end).name
+  for span in names.possible_spans(row.text, has_branch: false) {
+    name = Label.cut(row.text, span).name
     if name.segments.first() is some(first) and top.has(first) { return first }
   }
 
   none
 }
 
-// "Makefile: builds it" has the form of an entry, but so has "Note: it's big".
+fn has_icon(row: Row) -> Bool { not row.label().icon.is_empty() }
+
+fn has_colon(row: Row) -> Bool { row.label().has_colon() }
+
+// "Makefile: builds it" and "📂 src" have the form of an entry, but so have "Note: it's big" and
+// "🎉 Enjoy".
 fn resembles_entry(row: Row) -> Bool {
-  label = row.label()
-  label.has_colon() and reads_as_path(label.name.written) and not is_code(row.text)
+  (has_colon(row) or has_icon(row))
+    and reads_as_path(row.label().name.written)
+    and not is_code_row(row)
 }
 
 // Returns the first and the last of a part's rows that are surely in a drawing.
@@ -188,7 +197,7 @@ fn sure_span(drawn: [Row], language: Str?, top: Set<Text>) -> (Size, Size)? {
     is_folder = drawn.get(at + 1) is some(next) and has_child(row, next)
     sure.push(
       is_path_row(row)
-        or (is_folder and language is not none and resembles_entry(row))
+        or (is_folder and (language is not none or has_icon(row)) and resembles_entry(row))
         or (is_folder and real_name(row, top) is not none)
     )
   }
@@ -226,7 +235,9 @@ fn reach(away: [Row], drawing: [Row], language: Str?, top: Set<Text>) -> Size {
 // Says whether `row` is written like one of a drawing's `outer` rows, which aren't just a title.
 fn is_written_like(row: Row, outer: [Row], top: Set<Text>) -> Bool {
   resembles_entry(row)
-    and outer.any(other => other.label().has_colon())
+    and outer.any(
+      other => (has_colon(row) and has_colon(other)) or (has_icon(row) and has_icon(other))
+    )
     and (outer is not [root] or real_name(root, top) is not none or real_name(row, top) is not none)
 }
 
@@ -237,7 +248,7 @@ fn draws_more(row: Row, drawing: [Row], outer: [Row], language: Str?, top: Set<T
   name = real_name(row, top) else return false
   match outer {
     [] => false
-    [root] => (row.label().has_colon() or language == "tree" or not is_path_row(root))
+    [root] => (has_colon(row) or has_icon(row) or language == "tree" or not is_path_row(root))
       and real_name(root, top) is not none
       and drawing.all(other => real_name(other, top) != name)
     else => outer.all(other => real_name(other, top) != name)

@@ -145,3 +145,16 @@ test "in a fence, words that begin with real names make a plainly indented drawi
   expect texts_found("```\n{drawing}\n```", ["Makefile", "src"]) == [drawing]
   expect texts_found("src is all in\n  a.py\n", ["src"]) == []
 }
+
+test "a plainly indented drawing may have icons" {
+  drawing =
+    each("📦 app\n  📂 src\n    📄 a.py\n  📄 LICENSE", "📂 docs\n📂 src\n  📄 a.py\n📄 LICENSE")
+  fence = each("", "```\n")
+  expect texts_found("{fence}{drawing}\n{fence}", ["src"]) == [drawing]
+}
+
+test "a caption or a note with an emoji isn't part of a drawing" {
+  drawing = each(branched, indented, "📦 app\n└── 📄 a.py", "📦 app\n  📄 a.py")
+  caption = each("📁 Layout", "📁 Layout:", "🎉 That is all")
+  expect texts_found("```\n{caption}\n{drawing}\n{caption}\n```") == [drawing]
+}

@@ -15,6 +15,7 @@ pub data Name {
 }
 
 pub data Label {
+  icon: Text = "",  // an emoji before the name, with the spaces after it
   name: Name,
   gap: Text,      // the spaces between the two, and any colon that's right after the name
   comment: Text,  // with its marker, or empty
@@ -22,7 +23,9 @@ pub data Label {
 
 pub fn Label.has_colon(self) -> Bool { @gap.starts_with(":") }
 
-pub fn Label.before_comment(self) -> Text { @name.written + @gap }
+pub fn Label.icon_and_name(self) -> Text { @icon + @name.written }
+
+pub fn Label.before_comment(self) -> Text { @icon_and_name() + @gap }
 
 // What a comment begins with, even on a line of its own.
 const comment_markers: List<Text> = ["#", "//", "/* ", "<-", "<!--", "←", "-- ", "— "]
@@ -32,7 +35,10 @@ const side_markers: List<Text> = ["- ", ": ", "; ", "| ", "–", "—", "->", "=
 
 pub fn is_space(c: Char) -> Bool { c is ' ' | '\t' | '\u{a0}' | '\u{3000}' }
 
-pub fn is_comment(text: Str) -> Bool { comment_markers.any(marker => text.starts_with(marker)) }
+pub fn is_comment(text: Str) -> Bool {
+  comment_markers.any(marker => text.starts_with(marker))
+    and not is_emoji(unicode.first_graphemes(text, 1))
+}
 
 fn is_dot(c: Char) -> Bool { c is '.' | '…' | '⋮' | '⋯' }
 
@@ -126,11 +132,43 @@ fn begins_comment(before: Str, gap: Str, after: Str) -> Bool {
 // Splits `text` into the spaces that it begins with, and the rest.
 pub fn split_spaces(text: Str) -> (Str, Str) { unicode.split_prefix_where(text, is_space) }
 
-// Returns the label whose name is `text[..end]`.
-pub fn Label.cut(text: Str, end: Size) -> Label {
-  rest = text[end..]
+// The first and last code point of each range, in order.
+const emoji_ranges: List<Int> = unicode.property_ranges("Emoji") else panic("it's a property")
+
+// Digits, # and * have the Emoji property too, but only make one in a keycap.
+fn is_emoji(grapheme: Str) -> Bool {
+  first = Int(grapheme.chars.first() else return false)
+  if first < 0x80 { return grapheme.ends_with("\u{20e3}") }
+  emoji_ranges.chunks(2).any(range => range[0] <= first <= range[1])
+}
+
+// Returns the size of the icon that `text` begins with, or 0. An emoji that has no name after it is
+// a name itself.
+fn icon_size(text: Str) -> Size {
+  emoji = unicode.first_graphemes(text, 1)
+  if not is_emoji(emoji) { return 0 }
+  after = text[emoji.size..]
+  rest = split_spaces(after).1
+  is_name = rest.is_empty() or after[0] is ':' | '/' or (is_comment(rest) and rest.has(' '))
+  if is_name { 0 } else { text.size - rest.size }
+}
+
+// Where a name lies in the text of its line.
+pub data Span { start: Size, end: Size }
+
+pub fn Label.span(self) -> Span {
+  Span { start: @icon.size, end: @icon.size + @name.written.size }
+}
+
+pub fn Label.cut(text: Str, span: Span) -> Label {
+  rest = text[span.end..]
   comment = split_spaces(rest.trim_prefix(":")).1
-  Label { name: Name.read(text[..end]), gap: rest[..rest.size - comment.size], comment }
+  Label {
+    icon: text[..span.start],
+    name: Name.read(text[span.start..span.end]),
+    gap: rest[..rest.size - comment.size],
+    comment,
+  }
 }
 
 fn word_end(text: Str, from: Size) -> Size {
@@ -146,29 +184,43 @@ fn closes_with_colon(text: Str, end: Size, has_branch: Bool) -> Bool {
 
 // Reads the text of a line, which has no spaces around it, as well as the text alone allows.
 pub fn Label.read(text: Str, has_branch: Bool = false) -> Label {
-  var end = quoted_size(text) else 0
+  start = icon_size(text)
+  var end = start + (quoted_size(text[start..]) else 0)
   loop {
     end = word_end(text, end)
-    if closes_with_colon(text, end, has_branch) { return Label.cut(text, end - 1) }
+    if closes_with_colon(text, end, has_branch) {
+      return Label.cut(text, Span { start, end: end - 1 })
+    }
+
     (gap, after) = split_spaces(text[end..])
-    written = text[..end]
+    written = text[start..end]
     if after.is_empty() or written.ends_with("\"") or begins_comment(written, gap, after) {
-      return Label.cut(text, end)
+      return Label.cut(text, Span { start, end })
     }
 
     end += gap.size
   }
 }
 
-// Returns each place where the name in `text` could end, from the last to the first. A name may go
-// on past colons and single spaces, so only the real folder can tell what "Artist - Song.mp3" is.
-pub fn name_ends(text: Str, has_branch: Bool) -> List<Size> {
-  var ends = List<Size>(), end = 0
+// A name may go on past colons and single spaces, so only the real folder can tell what
+// "Artist - Song.mp3" is.
+fn spans_from(text: Str, start: Size, has_branch: Bool) -> List<Span> {
+  var spans = List<Span>(), end = start
   loop {
     end = word_end(text, end)
-    if closes_with_colon(text, end, has_branch) { ends.push(end - 1) }
-    ends.push(end)
-    if split_spaces(text[end..]).0 != " " { return ends.reversed() }
+    if closes_with_colon(text, end, has_branch) { spans.push(Span { start, end: end - 1 }) }
+    spans.push(Span { start, end })
+    if split_spaces(text[end..]).0 != " " { return spans }
     end += 1
   }
+}
+
+// Returns each place where the name in `text` could lie, from the longest to the shortest. An icon
+// could be part of it.
+pub fn possible_spans(text: Str, has_branch: Bool) -> List<Span> {
+  var spans = spans_from(text, 0, has_branch)
+  start = icon_size(text)
+  if start > 0 { spans.append(spans_from(text, start, has_branch)) }
+  spans.sort_by(span => (-span.end, span.start))
+  spans
 }

@@ -51,16 +51,30 @@ expect split("src : the code") == ("src", ": the code")
 expect split("src # note: old") == ("src", "# note: old")
 
 fn possible_names(text: Str) -> List<Text> {
-  name_ends(text, has_branch: false).map(end => Label.cut(text, end).name.written)
+  possible_spans(text, has_branch: false).map(span => Label.cut(text, span).name.written)
 }
 
 test "a name is lengthened only across colons and single spaces" {
   expect possible_names("a - b.mp3  # song") == ["a - b.mp3", "a -", "a"]
   expect possible_names("a: b:  c") == ["a: b:", "a: b", "a:", "a"]
-  expect Label.cut("a - b.mp3  # song", 9).comment == "# song"
+  expect Label.cut("a - b.mp3  # song", Span { start: 0, end: 9 }).comment == "# song"
 }
+
+test "one emoji before a name is an icon" {
+  icon = each("📂 ", "📜", "🗂 ", "⚙\u{fe0f}  ", "👩🏽\u{200d}💻 ", "🇯🇵 ", "1\u{fe0f}\u{20e3} ")
+  name = each("src", "(auth)/", "*.py", "...", ".env", "\"a  b\"", "📁 x")
+  label = Label.read("{icon}{name}  # kept")
+  expect (label.icon, label.name.written, label.comment) == (icon, name, "# kept")
+}
+
+test "digits, other signs and an emoji with no name after it aren't icons" {
+  text = each("1 a.txt", "*.py", "日 a.txt", "€ a.txt", "📁", "📁/", "📁  # kept", "📁: kept")
+  expect Label.read(text).icon == ""
+}
+
+expect possible_names("📁 x y") == ["📁 x y", "x y", "📁 x", "x", "📁"]
 
 test "a label loses none of its text" (text: Text) {
   label = Label.read(text)
-  expect "{label.name.written}{label.gap}{label.comment}" == text
+  expect "{label.icon}{label.name.written}{label.gap}{label.comment}" == text
 }

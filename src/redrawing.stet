@@ -40,7 +40,7 @@ fn all_leads(entries: [Entry], style: Style) -> List<Leads> {
       branch = if is_last[at] { branches.corner } else { branches.tee }
       lead = Leads {
         above: "{guide}{branches.bar}",
-        name: guide + branch_before(entry.label.name.written, branch),
+        name: guide + branch_before(entry.label.icon_and_name(), branch),
         below: guide + if is_last[at] { branches.past_corner } else { branches.past_tee },
       }
     }
@@ -63,7 +63,7 @@ fn comment_column(entries: [Entry], leads: [Leads], style: Style) -> Int {
   for at, entry in entries {
     if entry.label.comment.is_empty() and entry.below.is_empty() { continue }
     if entry.label.has_colon() { continue }
-    column = max(column, rows.width(leads[at].name + entry.label.name.written) + comment_gap)
+    column = max(column, rows.width(leads[at].name + entry.label.icon_and_name()) + comment_gap)
     if entry.below.any(line => not names.is_comment(line.text)) {
       column = max(column, rows.width(leads[at].name) + drawings.max_indent + 1)
     }
@@ -109,7 +109,7 @@ pub fn draw(entries: [Entry], style: Style) -> List<Text> {
         lines.push(line_with(lead.below, max(rows.width(start) + line.offset, least), line.text))
       }
     } else {
-      lines.push(line_with(lead.name + label.name.written, column, label.comment))
+      lines.push(line_with(lead.name + label.icon_and_name(), column, label.comment))
       for line in entry.below {
         lines.push(line_with(lead.below, column + line.offset, line.text))
       }

@@ -97,11 +97,12 @@ fn additions(comparison: Comparison) -> List<List<Entry>> {
   before
 }
 
-// Says whether two entries are the same line of a drawing, with the same comments.
+// Says whether two entries are the same line of a drawing, with the same icon and comments.
 spec fn has_same_comments(a: Entry, b: Entry) -> Bool {
   a.row == b.row
     and a.depth == b.depth
     and a.above == b.above
+    and a.label.icon == b.label.icon
     and a.label.gap == b.label.gap
     and a.label.comment == b.label.comment
     and a.below == b.below

@@ -53,3 +53,8 @@ test "any name is read back as itself" (name: Text, has_slash: Bool, branch: Boo
   expect not row.is_remark() and label.comment == ""
   expect label.name.kind == :literal and label.name.segments == [name]
 }
+
+test "icons take no part in the order, and a new name that seems to have one is quoted" {
+  expect revised("📜 a\n📄 c\n📂 e", ["a", "b", "c", "d", "e"]) == "a b c d e"
+  expect revised("a\nc", ["a", "b: x.txt", "c", "📁 x.txt"]) == `a "b: x.txt" c "📁 x.txt"`
+}
