@@ -138,8 +138,8 @@ const emoji_ranges: List<Int> = unicode.property_ranges("Emoji") else panic("it'
 // Digits, # and * have the Emoji property too, but only make one in a keycap.
 fn is_emoji(grapheme: Str) -> Bool {
   first = Int(grapheme.chars.first() else return false)
-  if first < 0x80 { return grapheme.ends_with("\u{20e3}") }
-  emoji_ranges.chunks(2).any(range => range[0] <= first <= range[1])
+  (first >= 0x80 or grapheme.ends_with("\u{20e3}"))
+    and emoji_ranges.chunks(2).any(range => range[0] <= first <= range[1])
 }
 
 // Returns the size of the icon that `text` begins with, or 0. An emoji that has no name after it is

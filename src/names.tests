@@ -72,6 +72,7 @@ test "digits, other signs and an emoji with no name after it aren't icons" {
   expect Label.read(text).icon == ""
 }
 
+expect Label.read(quoted("\u{20e3}")).name.segments == ["\u{20e3}"]
 expect possible_names("📁 x y") == ["📁 x y", "x y", "📁 x", "x", "📁"]
 
 test "a label loses none of its text" (text: Text) {
