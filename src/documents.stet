@@ -102,9 +102,10 @@ pub fn reads_as_path(text: Str) -> Bool {
   label = Label.read(text)
   name = label.name.written
 
-  // Prose and settings have colons too, as in "Note: it's big".
+  // Prose, settings and errors have colons too, as in "Note: it's big" and "net.Timeout: no reply".
   if label.has_colon() and label.name.kind is not :omission {
-    return names.is_path_like(name) and not name.has(' ') and not is_code(name)
+    is_type = name.cut_last('.').1 is some(ending) and ending != ending.lower_ascii()
+    return names.is_path_like(name) and not (name.has(' ') or is_code(name) or is_type)
   }
 
   if label.name.is_quoted { return true }

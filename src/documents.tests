@@ -158,3 +158,9 @@ test "a caption or a note with an emoji isn't part of a drawing" {
   caption = each("📁 Layout", "📁 Layout:", "🎉 That is all")
   expect texts_found("```\n{caption}\n{drawing}\n{caption}\n```") == [drawing]
 }
+
+test "a traceback isn't a drawing" {
+  fence = each("", "```\n")
+  traceback = "Traceback (most recent call last):\n  ...\nnet.Timeout: no reply"
+  expect texts_found("{fence}{traceback}\n{fence}") == []
+}
