@@ -191,28 +191,31 @@ fn resembles_entry(row: Row) -> Bool {
     and not is_code_row(row)
 }
 
+// Says whether the row at `at` is a path, or is a likely name that something hangs from.
+fn is_sure(drawn: [Row], at: Size, is_fenced: Bool, top: Set<Text>) -> Bool {
+  row = drawn[at]
+  if is_path_row(row) { return true }
+  if drawn.get(at + 1) is not some(next) or not has_child(row, next) { return false }
+  ((is_fenced or has_icon(row)) and resembles_entry(row)) or real_name(row, top) is not none
+}
+
 // Returns the first and the last of a part's rows that are surely in a drawing.
 fn sure_span(drawn: [Row], language: Str?, top: Set<Text>) -> (Size, Size)? {
-  var sure = List<Bool>()
-  for at, row in drawn {
-    is_folder = drawn.get(at + 1) is some(next) and has_child(row, next)
-    sure.push(
-      is_path_row(row)
-        or (is_folder and (language is not none or has_icon(row)) and resembles_entry(row))
-        or (is_folder and real_name(row, top) is not none)
-    )
+  is_fenced = language is not none
+  positions = List<Size>.filled_by(drawn.size, at => at)
+  if positions.find_where(at => is_sure(drawn, at, is_fenced, top)) is some(first) {
+    return (first, try positions.find_last_where(at => is_sure(drawn, at, is_fenced, top)))
   }
 
-  if language == "tree" and not sure.has(true) {
-    sure = drawn.map(row => real_name(row, top) is not none)
-  }
-
-  (try sure.find(true), try sure.find_last_where(is_sure => is_sure))
+  if language != "tree" { return none }
+  first_real = try drawn.find_where(row => real_name(row, top) is not none)
+  (first_real, try drawn.find_last_where(row => real_name(row, top) is not none))
 }
 
 // Returns how many of the rows that lead `away` from one end of `drawing` are more of it, though
 // they could be prose. Such a row is written like the lines beside it, or draws a real name.
 fn reach(away: [Row], drawing: [Row], language: Str?, top: Set<Text>) -> Size {
+  if away.is_empty() { return 0 }
   named = drawing.filter(row => not row.is_spacer() and not row.is_remark())
   margin = named.map(row => row.column).min() else panic("a drawing begins with a name")
   outer = named.filter(row => row.column == margin and row.is_bare())
