@@ -196,7 +196,8 @@ fn is_sure(drawn: [Row], at: Size, is_fenced: Bool, top: Set<Text>) -> Bool {
   row = drawn[at]
   if is_path_row(row) { return true }
   if drawn.get(at + 1) is not some(next) or not has_child(row, next) { return false }
-  ((is_fenced or has_icon(row)) and resembles_entry(row)) or real_name(row, top) is not none
+  is_unlike_caption = is_fenced or has_icon(row) or has_colon(next)
+  (is_unlike_caption and resembles_entry(row)) or real_name(row, top) is not none
 }
 
 // Returns the first and the last of a part's rows that are surely in a drawing.
@@ -220,17 +221,18 @@ fn reach(away: [Row], drawing: [Row], language: Str?, top: Set<Text>) -> Size {
   margin = named.map(row => row.column).min() else panic("a drawing begins with a name")
   outer = named.filter(row => row.column == margin and row.is_bare())
   is_plain = named.all(row => row.branch is none)
-  var size = 0, is_adjacent = true
+  var size = 0, is_adjacent = true, beside = copy outer
   for at, row in away {
     if row.is_spacer() { is_adjacent = false }
     if row.is_spacer() or row.is_remark() or row.column > margin { continue }
     if row.column < margin { break }
     is_alike = is_plain and is_written_like(row, outer, top)
-    if not (is_alike and is_adjacent) and not draws_more(row, drawing, outer, language, top) {
+    if not (is_alike and is_adjacent) and not draws_more(row, drawing, beside, language, top) {
       break
     }
 
     (size, is_adjacent) = (at + 1, true)
+    beside.push(row)
   }
 
   size

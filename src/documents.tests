@@ -164,3 +164,14 @@ test "a traceback isn't a drawing" {
   traceback = "Traceback (most recent call last):\n  ...\nnet.Timeout: no reply"
   expect texts_found("{fence}{traceback}\n{fence}") == []
 }
+
+test "outside a fence, a title with a colon is a root if the line under it has one too" {
+  drawing = "app: my project\n  a.py: starts it"
+  expect texts_found(drawing) == [drawing]
+  expect texts_found("Note: see below\n  src/\n    a.py") == ["  src/\n    a.py"]
+}
+
+test "a name that's drawn in the only subfolder may be drawn beside it too" {
+  drawing = "LICENSE: ours\nMakefile: builds it\nsrc/\n  LICENSE"
+  expect texts_found("```\n{drawing}\n```", ["LICENSE", "Makefile", "src"]) == [drawing]
+}

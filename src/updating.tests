@@ -288,12 +288,16 @@ table Words | text: Str {
   prose     | "some words"
   caption   | "Layout:"
   fence     | "```"
+  icon      | "📂 src"
+  colon     | "src/:"
+  close     | "src the code"
 }
 
 table Aside | text: Str {
   nothing   | ""
   marked    | " # remark"
   spaced    | "   remark"
+  colon     | ": # remark"
   windows   | "\r"
 }
 
