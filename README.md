@@ -59,7 +59,7 @@ The text can't always settle how a line reads. A name that really exists wins, s
 - A line with no branch that ends in a colon, such as `Layout:`, is a caption.
 - If `docs old` is gone and `docs` exists, the line reads as `docs` with a comment, unless another line of that folder draws `docs`. Of several lines that could be shortened to one name, only one is: the first that has contents, or else the first.
 - If no reading of `Makefile builds it` exists, all of it is reported as missing. If its folder is gone too, `update` prints the whole line, unless that's two words that end as a path does, such as `My Notes.txt`.
-- At the very start or end of a drawing, an unindented line such as `Makefile: builds it`, `Makefile builds it` or `📄 Makefile` could be prose. It counts if the name exists, isn't drawn already, and wouldn't stand beside a title. One with a colon or an icon also counts right next to a plainly indented drawing whose other outermost lines have the same, so set off a `Note: ...` from that by a blank line. Otherwise the line is left as it is, and isn't reported.
+- At the very start or end of a drawing, an unindented line such as `Makefile: builds it`, `Makefile builds it` or `📄 Makefile` could be prose. It counts if the name exists, isn't drawn already, and wouldn't stand beside a title. One with a colon or an icon also counts right next to a plainly indented drawing whose other lines have the same, so set off a `Note: ...` from that by a blank line. Otherwise the line is left as it is, and isn't reported.
 
 `update` removes what's missing, prints the comments that go with it, and adds what's unmentioned in your drawing's own style and order. NOTES.md has the finer rules.
 

@@ -196,8 +196,10 @@ fn is_sure(drawn: [Row], at: Size, is_fenced: Bool, top: Set<Text>) -> Bool {
   row = drawn[at]
   if is_path_row(row) { return true }
   if drawn.get(at + 1) is not some(next) or not has_child(row, next) { return false }
-  is_unlike_caption = is_fenced or has_icon(row) or has_colon(next)
-  (is_unlike_caption and resembles_entry(row)) or real_name(row, top) is not none
+  if real_name(row, top) is not none { return true }
+  resembles_entry(row)
+    and (is_path_row(next) or resembles_entry(next))
+    and (is_fenced or has_icon(row) or has_colon(next))
 }
 
 // Returns the first and the last of a part's rows that are surely in a drawing.
@@ -226,7 +228,7 @@ fn reach(away: [Row], drawing: [Row], language: Str?, top: Set<Text>) -> Size {
     if row.is_spacer() { is_adjacent = false }
     if row.is_spacer() or row.is_remark() or row.column > margin { continue }
     if row.column < margin { break }
-    is_alike = is_plain and is_written_like(row, outer, top)
+    is_alike = is_plain and is_written_like(row, named, outer, top)
     if not (is_alike and is_adjacent) and not draws_more(row, drawing, beside, language, top) {
       break
     }
@@ -238,13 +240,16 @@ fn reach(away: [Row], drawing: [Row], language: Str?, top: Set<Text>) -> Size {
   size
 }
 
-// Says whether `row` is written like one of a drawing's `outer` rows, which aren't just a title.
-fn is_written_like(row: Row, outer: [Row], top: Set<Text>) -> Bool {
-  resembles_entry(row)
-    and outer.any(
-      other => (has_colon(row) and has_colon(other)) or (has_icon(row) and has_icon(other))
-    )
-    and (outer is not [root] or real_name(root, top) is not none or real_name(row, top) is not none)
+fn are_alike(row: Row, other: Row) -> Bool {
+  (has_colon(row) and has_colon(other)) or (has_icon(row) and has_icon(other))
+}
+
+// Says whether `row` is written like a line of `drawing`. If that has just one `outer` row, it has
+// to be like that one, which mustn't seem to be a title.
+fn is_written_like(row: Row, drawing: [Row], outer: [Row], top: Set<Text>) -> Bool {
+  if not resembles_entry(row) { return false }
+  [root] = outer else return drawing.any(other => are_alike(row, other))
+  are_alike(row, root) and (real_name(root, top) is not none or real_name(row, top) is not none)
 }
 
 // Says whether `row` draws a real name that `drawing` doesn't, and can stand beside its `outer`

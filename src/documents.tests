@@ -96,6 +96,7 @@ test "an outermost line with a colon is drawn if its neighbors have colons too" 
     "LICENSE: the terms\nsrc/: the code\n  a.py\nMakefile: builds it",
     "src: the code\n  lib: helpers\n    a.py\nMakefile: builds it",
     "src/: the code\nMakefile: builds it",
+    "src/\n  a.py: starts it\nb.md\nMakefile: builds it",
   )
 
   expect texts_found("```\n{drawing}\n\nNote: there is more\n```", ["src"]) == [drawing]
@@ -174,4 +175,8 @@ test "outside a fence, a title with a colon is a root if the line under it has o
 test "a name that's drawn in the only subfolder may be drawn beside it too" {
   drawing = "LICENSE: ours\nMakefile: builds it\nsrc/\n  LICENSE"
   expect texts_found("```\n{drawing}\n```", ["LICENSE", "Makefile", "src"]) == [drawing]
+}
+
+test "a note that goes on over two lines isn't a folder" {
+  expect texts_found("```\nNote: this is\n  the whole tree\n\n{branched}\n```") == [branched]
 }
