@@ -16,3 +16,18 @@ timeout 60 "$PROGRAM" update tree.txt --dir big > out
 [ "$(grep -c ': unmentioned: ' out)" = 500 ]
 [ "$(grep -c '# a comment' tree.txt)" = 49500 ]
 timeout 60 "$PROGRAM" check tree.txt --dir big
+
+# The same size again, with icons, and comments that only the folder can tell from their names.
+mkdir bare
+echo '📦 bare' > close.txt
+for folder in $(seq 100 599); do
+  mkdir "bare/d$folder"
+  (cd "bare/d$folder" && touch $(seq -f 'f%g' 101 200))
+  echo "├── 📂 d$folder: a folder"
+  seq -f '│   ├── 📄 f%g has a comment' 100 199
+done >> close.txt
+
+timeout 60 "$PROGRAM" update close.txt --dir bare > out
+[ "$(grep -c ': missing: ' out)" = 500 ]
+[ "$(grep -c '📄 f[0-9]*  has a comment' close.txt)" = 49500 ]
+timeout 60 "$PROGRAM" check close.txt --dir bare
