@@ -1,11 +1,11 @@
 # Notes
 
 ## Open questions
-None.
+- **What's shown of `Makefile builds it` when its whole folder is gone?** Nothing can tell where the name ends, and such a line used to leave silently, against rule 3. It's now printed whole, as `dropped with its folder: old/Makefile builds it`. Two words that end as a path does, such as `My Notes.txt`, are taken to be all name, and aren't printed.
 
 ## Rules that must always hold
 1. My folder is never altered. Only `update` writes, and only to the document that I named.
-2. Updating a drawing that's already correct changes no bytes.
+2. Updating a drawing that's already correct changes no bytes, however its comments and icons are written.
 3. Each comment stays with the path that it described. If the path is gone, I'm shown the comment.
 4. A file that a wildcard or an omission mark covers is never reported as unmentioned, and my wildcards and marks are kept.
 5. The text around a drawing is never changed.
@@ -32,7 +32,6 @@ None.
 - A new folder is drawn without its contents. New names go last if the author's order isn't a usual one, and are quoted, as JSON strings, if they'd be misread.
 - Comments stay in the column that most of them had, or move right until each is two spaces from its name. One that follows a colon takes no part in that, and is printed without the colon if it's dropped.
 - A caption, a `$ tree` line or a "3 directories, 5 files" line isn't part of the drawing, and is never updated. Drawings in block quotes aren't understood.
-- After a drawing of just one subfolder, a real name with a comment one space from it is taken for prose, unless the subfolder's line is written that way too, or the fence is marked `tree`.
 - A plainly indented drawing is only looked for outside fences, and in those that are unmarked or marked as text or shell. A flat list counts only in a fence, and only if the document has no tree. A fence marked `tree` lifts these limits.
 - `update` leaves a drawing alone if none of its outermost names exists, or, when several drawings are being updated, if more are missing than exist. `--force` overrides that. It also leaves alone one that would end up empty.
 - If a redrawn tree wouldn't read back the same, or the document changed meanwhile, nothing is saved and the exit code is 2.
