@@ -158,20 +158,8 @@ fn folder_paths(items: [Item]) -> List<Text> {
   items.filter(item => item.kind is :folder).map(item => item.path)
 }
 
-// Returns the entries that are directly in the one at `parent`, or at the top level.
-pub fn children(entries: [Entry], parent: Size?) -> List<Size> {
-  (first, depth) = if parent is some(at) { (at + 1, entries[at].depth + 1) } else { (0, 0) }
-  var found = List<Size>()
-  for at in first..entries.size {
-    if entries[at].depth < depth { break }
-    if entries[at].depth == depth { found.push(at) }
-  }
-
-  found
-}
-
 fn named_children(entries: [Entry], parent: Size?) -> List<Size> {
-  children(entries, parent).filter(at => entries[at].label.name.kind is not :omission)
+  drawings.children(entries, parent).filter(at => entries[at].label.name.kind is not :omission)
 }
 
 // A drawing has a root if all of it hangs from its first entry.
@@ -251,7 +239,7 @@ fn lift_marks(edit entries: List<Entry>, at: Size, found: [Item], drawing: Drawi
     not name.has_slash() and found.all(item => item.kind is :file)
   }
 
-  marks = children(entries, at)
+  marks = drawings.children(entries, at)
   are_loose_marks = marks.all(mark => {
     entries[mark].label.name.kind is :omission
       and drawing.row_of(entries[mark]).branch is none

@@ -1,6 +1,7 @@
 // Finds the drawings in a document, and tells them from its prose, tables and code.
 import unicode
 import ./drawings { Drawing }
+import ./folders { Tree }
 import ./names { Label }
 import ./rows { Row }
 
@@ -112,8 +113,8 @@ pub fn reads_as_path(text: Str) -> Bool {
 
   // A phrase that ends in dots may well be prose.
   if label.name.kind is :omission { return not name.has(' ') or not starts_with_letter(name) }
-  is_prose = (label.icon_and_name().has(' ') and not names.is_path_like(name))
-    or (label.gap == " " and starts_with_letter(label.comment))
+  is_prose =
+    (label.icon_and_name().has(' ') and not names.is_path_like(name)) or has_close_words(label)
 
   has_substance(name) and not is_code(name) and not is_prose
 }
@@ -299,7 +300,7 @@ fn is_box_edge(row: Row) -> Bool {
 
 type Likeness = none_at_all | flat_list | tree
 
-fn likeness(drawing: Drawing, language: Str?, top: Set<Text>) -> Likeness {
+fn likeness(edit tree: Tree, drawing: Drawing, language: Str?, top: Set<Text>) -> Likeness {
   if language == "tree" { return :tree }
   branches = drawing.rows.filter(row => row.branch is not none)
   if not branches.is_empty() {
@@ -313,7 +314,7 @@ fn likeness(drawing: Drawing, language: Str?, top: Set<Text>) -> Likeness {
 
   if language is some(name) and not plain_languages.has(name) { return :none_at_all }
   if drawing.rows.any(row => row.has_bars()) { return :none_at_all }
-  plain_likeness(drawing, is_fenced: language is not none, top)
+  plain_likeness(edit tree, drawing, is_fenced: language is not none, top)
 }
 
 // An assignment or a continued shell line looks like a name with a comment.
@@ -321,9 +322,48 @@ fn is_odd(label: Label) -> Bool {
   not reads_as_path(label.name.written) or label.comment.starts_with("= ") or label.comment == `\`
 }
 
+// People run ./build.sh, but they draw build.sh.
+fn is_command(row: Row) -> Bool {
+  row.text.starts_with("./") and not row.label().name.has_slash()
+}
+
+fn has_close_words(label: Label) -> Bool { label.gap == " " and starts_with_letter(label.comment) }
+
+// Says whether the entry at `at` is a folder, and the lines under it are its contents. "test:
+// build" over a command looks just the same, and so does a sentence that begins with a real name.
+// So those need some further sign, from the lines under them or from the real folder.
+fn heads_contents(edit tree: Tree, drawing: Drawing, at: Size, top: Set<Text>) -> Bool {
+  row = drawing.row_of(drawing.entries[at])
+  label = drawing.entries[at].label
+  is_like_rule = label.has_colon() or label.comment.starts_with(":")
+  if has_icon(row) or label.name.has_slash() or (reads_as_path(row.text) and not is_like_rule) {
+    return true
+  }
+
+  folder = real_name(row, top)
+  var at_top_count = 0
+  for child in drawings.children(drawing.entries, at) {
+    inner = drawing.entries[child].label
+    inner_row = drawing.row_of(drawing.entries[child])
+    if is_command(inner_row) { continue }
+    is_alike = if is_like_rule {
+      inner.has_colon()
+    } else {
+      folder is none or has_close_words(inner)
+    }
+
+    if is_alike or inner.name.has_slash() { return true }
+    if inner.name.segments is not [name] { continue }
+    if folder is some(path) and tree.has("{path}/{name}") { return true }
+    if top.has(name) and not inner_row.indent.has('\t') { at_top_count += 1 }
+  }
+
+  at_top_count > 1  // Then it's a title.
+}
+
 // Much else is indented, so here most lines have to read as a path. In a fence, words such as
 // "Makefile builds it" do if they begin with a real name.
-fn plain_likeness(drawing: Drawing, is_fenced: Bool, top: Set<Text>) -> Likeness {
+fn plain_likeness(edit tree: Tree, drawing: Drawing, is_fenced: Bool, top: Set<Text>) -> Likeness {
   entries = drawing.entries
   odd_count = entries.count(entry => {
     row = drawing.row_of(entry)
@@ -335,17 +375,22 @@ fn plain_likeness(drawing: Drawing, is_fenced: Bool, top: Set<Text>) -> Likeness
     return :none_at_all
   }
 
+  var is_list = is_fenced and entries.size >= 2 and odd_count == 0
   for at, entry in entries {
-    is_folder = not names.has_extension(entry.label.name.written)
-    if is_folder and drawings.has_children(entries, at) { return :tree }
+    if is_command(drawing.row_of(entry)) { is_list = false }
+    if not drawings.has_children(entries, at) { continue }
+    has_contents = heads_contents(edit tree, drawing, at, top)
+    if has_contents and not names.has_extension(entry.label.name.written) { return :tree }
+    if not has_contents and entries[at + 1].label.name.kind is not :omission { is_list = false }
   }
 
-  if is_fenced and entries.size >= 2 and odd_count == 0 { :flat_list } else { :none_at_all }
+  if is_list { :flat_list } else { :none_at_all }
 }
 
 // A flat list of paths might be a .gitignore, so it only counts in a document that has no tree.
-// `top` has the names at the top of the real folder, which tell some entries from prose.
-pub fn find_drawings(document: Str, top: Set<Text> = Set()) -> List<Found> {
+// The real folder's names tell some entries from prose.
+pub fn find_drawings(edit tree: Tree, document: Str) -> List<Found> {
+  top = tree.top_names()
   lines = split_lines(document)
   drawn = lines.map(line => Row.read(line.text))
   var trees = List<Found>(), lists = List<Found>()
@@ -354,7 +399,7 @@ pub fn find_drawings(document: Str, top: Set<Text> = Set()) -> List<Found> {
     drawing = Drawing.read(drawn[block.first..block.end])
     first = lines[block.first]
     last = lines[block.first + drawing.rows.size - 1]
-    kind = likeness(drawing, block.language, top)
+    kind = likeness(edit tree, drawing, block.language, top)
     found = Found {
       drawing,
       first_line: block.first + 1,

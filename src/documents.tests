@@ -1,5 +1,15 @@
-fn texts_found(document: Str, top: [Text] = []) -> List<Text> {
-  find_drawings(document, Set.of(top)).map(found => copy document[found.start..found.end])
+import system { FakeDisk }
+import ./helpers { tree_of }
+
+with Fs, Disk, FileInfo, FileControl = FakeDisk.new()
+
+fn found_in(document: Str, real: [Text] = []) -> List<Found> {
+  var tree = tree_of(real)
+  find_drawings(edit tree, document)
+}
+
+fn texts_found(document: Str, real: [Text] = []) -> List<Text> {
+  found_in(document, real).map(found => copy document[found.start..found.end])
 }
 
 const branched = "app/\n├── src/\n│   └── a.py  # starts it\n└── b.md"
@@ -35,7 +45,7 @@ test "blank lines don't end a fenced drawing, or one whose branches go on" {
 test "a document or a fence may hold several drawings" {
   document = "```\nBefore:\n{branched}\n\nAfter:\n{indented}\n```\n\n{branched}\n"
   expect texts_found(document) == [branched, indented, branched]
-  expect find_drawings(document).map(found => found.first_line) == [3, 9, 15]
+  expect found_in(document).map(found => found.first_line) == [3, 9, 15]
 }
 
 test "prose, tables, diagrams and code aren't drawings" {
@@ -70,7 +80,7 @@ test "a flat list counts if there's no tree, or if its fence says tree" {
 }
 
 test "a drawing keeps its line ending" {
-  expect find_drawings("a/\r\n└── b\r\n").map(found => (found.end, found.line_ending))
+  expect found_in("a/\r\n└── b\r\n").map(found => (found.end, found.line_ending))
     == [("a/\r\n└── b".size, "\r\n")]
 }
 
@@ -179,4 +189,38 @@ test "a name that's drawn in the only subfolder may be drawn beside it too" {
 
 test "a note that goes on over two lines isn't a folder" {
   expect texts_found("```\nNote: this is\n  the whole tree\n\n{branched}\n```") == [branched]
+}
+
+test "a Makefile's rule isn't a drawing, even if a folder has its target's name" {
+  rule = each("test: build", "check: build", "test : build", "test docs: a.c", "a.o: a.c", "test:")
+  recipe = each("./run.sh", "run.sh", "@./run.sh", "bin/run.sh", "run.sh all", "./run.sh\n\t./b.sh")
+  fence = each("", "```\n", "```sh\n")
+  real: List<Text> = ["b.sh", "bin/run.sh", "docs/a.md", "run.sh", "test/a.py"]
+  expect texts_found("{fence}{rule}\n\t{recipe}\n", real) == []
+}
+
+test "nor is a rule whose tab became spaces, or whose command is in that folder" {
+  indent = each("\t", "  ", "    ")
+  real = each("run_tests.sh", "test/run_tests.sh")
+  expect texts_found("```\ntest: build\n{indent}./run_tests.sh\n```", ["test/", real]) == []
+}
+
+test "nor is a sentence over a command, or a list of commands" {
+  text = each("test it with\n    run.sh", "Run these\n  ./run.sh\n  ./b.sh", "./run.sh\n./b.sh")
+  expect texts_found("```\n{text}\n```", ["run.sh", "test/a.py"]) == []
+}
+
+test "a line that looks like a rule is a folder if there's some sign of that" {
+  drawing = each(
+    "test: the tests\n\ta.py\n\tgone.py",
+    "test the tests\n  a.py",
+    "test/: the tests\n\tgone.py",
+    "test: the tests\n\tgone.py: was here",
+    "test: the tests\n\tgone/",
+    "📂 test: the tests\n\tgone.py",
+    "app: my project\n  run.sh\n  test",
+  )
+
+  expect texts_found("```\n{drawing}\n```", ["run.sh", "test/a.py"]) == [drawing]
+  expect texts_found("```tree\ntest: all\n\tgone.py\n```", ["test/"]) == ["test: all\n\tgone.py"]
 }

@@ -38,6 +38,18 @@ pub fn has_children(entries: [Entry], at: Size) -> Bool {
   entries.get(at + 1) is some(next) and next.depth > entries[at].depth
 }
 
+// Returns the entries that are directly in the one at `parent`, or at the top level.
+pub fn children(entries: [Entry], parent: Size?) -> List<Size> {
+  (first, depth) = if parent is some(at) { (at + 1, entries[at].depth + 1) } else { (0, 0) }
+  var found = List<Size>()
+  for at in first..entries.size {
+    if entries[at].depth < depth { break }
+    if entries[at].depth == depth { found.push(at) }
+  }
+
+  found
+}
+
 pub fn comment_column(row: Row, label: Label) -> Int {
   rows.width(" ".repeat(row.text_column) + label.before_comment())
 }

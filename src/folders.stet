@@ -55,6 +55,19 @@ pub fn Tree.top_names(edit self) -> Set<Text> {
   Set.of(@loaded("").keys())
 }
 
+// Says whether something has just this path, and isn't behind a link.
+pub fn Tree.has(edit self, path: Str) -> Bool {
+  var folder = "", kind: Kind = :folder
+  for name in path.split('/') {
+    if kind is not :folder { return false }
+    @load(folder)
+    kind = @loaded(folder).get(name) else return false
+    folder = join(folder, name)
+  }
+
+  true
+}
+
 fn Tree.is_worth_drawing(self, folder: Str, name: Str, kind: Kind) -> Bool {
   if @shows_all { return name != ".git" and not file_trees.is_unfinished(name) }
   not name.starts_with(".") and not @ignored.ignores(join(folder, name), kind is :folder)

@@ -58,7 +58,7 @@ fn Trouble.message(self) -> Text {
 }
 
 fn chosen_drawings(edit tree: Tree, text: Str, numbers: [Ordinal]) -> List<Found> {
-  all = documents.find_drawings(text, tree.top_names())
+  all = documents.find_drawings(edit tree, text)
   if all.is_empty() { fail Trouble.no_drawing }
   if numbers.max() is some(number) and number > all.size {
     fail Trouble.no_such_drawing(number, all.size)

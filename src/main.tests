@@ -352,3 +352,16 @@ test "an icon stays on its line, and is no part of its path" with scenarios {
 test "a real name wins over a colon or an icon" with scenarios {
   expect_correct(fenced(".\n├── a: b.txt\n├── README.md\n└── 📁 x"), ["a: b.txt", "📁 x"])
 }
+
+test "a Makefile's rule beside a drawing is left as it is" with scenarios {
+  rule = fenced("test: build\n\t./run_tests.sh")
+  paths: List<Text> = ["run_tests.sh", "test/a.py"]
+  with_project(rule + fenced(".\n├── README.md\n└── test/"), paths, () => {
+    expect run_command("update demo/README.md").exit_code == 0
+    expect read_file("demo/README.md")
+      == rule + fenced(".\n├── README.md\n├── run_tests.sh\n└── test/")
+    write_file("demo/README.md", rule)
+    expect run_command("update demo/README.md")
+      == trouble("demo/README.md: {Trouble.no_drawing.message()}")
+  })
+}

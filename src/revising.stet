@@ -70,7 +70,7 @@ fn place(
   (first, depth) = if parent is some(at) { (at + 1, entries[at].depth + 1) } else { (0, 0) }
   end = first
     + (entries[first..].find_where(entry => entry.depth < depth) else entries.size - first)
-  siblings = comparing.children(entries, parent).filter(at => is_kept(checked[at]))
+  siblings = drawings.children(entries, parent).filter(at => is_kept(checked[at]))
   usual = Order.all.first_where(order => order.keys(checked, siblings).is_sorted())
   order: Order = usual else :folders_first
   keys = order.keys(checked, siblings)

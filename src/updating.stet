@@ -63,7 +63,7 @@ pub data ReadsWrongly { line: Int }
 
 // Drawings have no grammar, so the new text is read again to be sure that it says what was meant.
 fn confirm(edit tree: Tree, text: Str, all_redrawn: [Redrawn], chosen: [Compared]) {
-  all_found = documents.find_drawings(text, tree.top_names())
+  all_found = documents.find_drawings(edit tree, text)
   for redrawn in all_redrawn {
     was = chosen[redrawn.position]
     failure = ReadsWrongly { line: was.found.first_line }

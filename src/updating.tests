@@ -107,7 +107,7 @@ fn model_unmentioned(drawn: [Text], real: [Text]) -> List<Text> {
 
 fn updated(document: Str, real: [Text], options: Options) -> Update {
   var tree = tree_of(real), chosen = List<Compared>()
-  for found in documents.find_drawings(document, tree.top_names()) {
+  for found in documents.find_drawings(edit tree, document) {
     chosen.push(Compared { found, comparison: comparing.compare(edit tree, found.drawing) })
   }
 
