@@ -95,6 +95,7 @@ fn is_code(name: Str) -> Bool {
     or name.contains("://")
     or name.starts_with("$ ")
     or [":", ";", ",", ".", `\`, ")", ">", "\{", "\""].any(end => name.ends_with(end))
+    or name.chars.last() is some('!' | '！' | '？' | '。' | '，' | '：' | '；')
 }
 
 // Says whether a text with no branch before it would be taken for a path, and not for prose or
@@ -141,13 +142,48 @@ fn begins_part(row: Row, previous: Row, margin: Int) -> Bool {
   row.text.starts_with("$ ") or (is_sentence and row.text.ends_with(":"))
 }
 
+// People run ./build.sh, but they draw build.sh.
+fn is_command(row: Row) -> Bool {
+  row.text.starts_with("./") and not row.label().name.has_slash()
+}
+
+// Returns how many rows a Makefile's rule takes, if `drawn` begins with one, or else 0. A tab is a
+// sign of that only if something else in the block is drawn without tabs.
+fn rule_size(drawn: [Row], is_tab_odd: Bool) -> Size {
+  target = drawn[0]
+  if not target.is_bare() or not target.text.has(':') or target.is_remark() { return 0 }
+  size = drawn[1..].find_where(row => row.column <= target.column) else drawn.size - 1
+  recipe = drawn[1..size + 1]
+  is_rule = recipe.first() is some(first)
+    and (is_command(first) or (is_tab_odd and first.indent == "\t"))
+    and not (recipe.get(1) is some(second) and has_child(first, second))
+    and not Label.read(target.text, has_branch: true).name.has_slash()
+    and recipe.all(row => {
+      row.is_bare() and not has_colon(row) and not row.label().name.has_slash()
+    })
+
+  if is_rule { size + 1 } else { 0 }
+}
+
+fn is_underline(row: Row) -> Bool {
+  row.is_bare() and row.text.size >= 3 and row.text.trim_chars(ascii_set("-=")).is_empty()
+}
+
+// Returns the parts of a block that may each hold a drawing, which leaves out any underlined
+// heading and any rule.
 fn split_parts(block: Block, drawn: [Row]) -> List<Block> {
-  margin = drawn[block.first..block.end].first_where(row => not row.is_spacer())?.column else 0
-  var parts = List<Block>(), first = block.first
-  for at in block.first + 1..block.end {
-    if begins_part(drawn[at], drawn[at - 1], margin) {
+  inside = drawn[block.first..block.end]
+  margin = inside.first_where(row => not row.is_spacer())?.column else 0
+  is_tab_odd = inside.any(row => row.branch is not none or row.indent.starts_with(" "))
+  has_heading = block.language is none and inside is [_, second, ..] and is_underline(second)
+  var parts = List<Block>(), first = block.first + if has_heading { 2 } else { 0 }
+  for at in block.first..block.end {
+    if at < first { continue }
+    may_be_rule = drawn[at].column <= margin and block.language != "tree"
+    skipped = if may_be_rule { rule_size(drawn[at..block.end], is_tab_odd) } else { 0 }
+    if skipped > 0 or (at > first and begins_part(drawn[at], drawn[at - 1], margin)) {
       parts.push(Block { ..block, first, end: at })
-      first = at
+      first = at + skipped
     }
   }
 
@@ -192,23 +228,32 @@ fn resembles_entry(row: Row) -> Bool {
     and not is_code_row(row)
 }
 
+// "See README.md" ends as a path does, and so does "./run.sh", but neither draws one.
+fn only_mentions_path(row: Row, top: Set<Text>) -> Bool {
+  name = row.label().name
+  if not row.is_bare() or name.is_quoted or name.kind is :omission { return false }
+  (_, some(last_word)) = name.written.cut_last(' ') else return is_command(row)
+  top.has(last_word.cut('/').0) and real_name(row, top) is none
+}
+
 // Says whether the row at `at` is a path, or is a likely name that something hangs from.
-fn is_sure(drawn: [Row], at: Size, is_fenced: Bool, top: Set<Text>) -> Bool {
+fn is_sure(drawn: [Row], at: Size, language: Str?, top: Set<Text>) -> Bool {
   row = drawn[at]
-  if is_path_row(row) { return true }
-  if drawn.get(at + 1) is not some(next) or not has_child(row, next) { return false }
-  if real_name(row, top) is not none { return true }
+  if drawn.get(at + 1) is not some(next) or not has_child(row, next) {
+    return is_path_row(row) and (language == "tree" or not only_mentions_path(row, top))
+  }
+
+  if is_path_row(row) or real_name(row, top) is not none { return true }
   resembles_entry(row)
     and (is_path_row(next) or resembles_entry(next))
-    and (is_fenced or has_icon(row) or has_colon(next))
+    and (language is not none or has_icon(row) or has_colon(next))
 }
 
 // Returns the first and the last of a part's rows that are surely in a drawing.
 fn sure_span(drawn: [Row], language: Str?, top: Set<Text>) -> (Size, Size)? {
-  is_fenced = language is not none
   positions = List<Size>.filled_by(drawn.size, at => at)
-  if positions.find_where(at => is_sure(drawn, at, is_fenced, top)) is some(first) {
-    return (first, try positions.find_last_where(at => is_sure(drawn, at, is_fenced, top)))
+  if positions.find_where(at => is_sure(drawn, at, language, top)) is some(first) {
+    return (first, try positions.find_last_where(at => is_sure(drawn, at, language, top)))
   }
 
   if language != "tree" { return none }
@@ -320,11 +365,6 @@ fn likeness(edit tree: Tree, drawing: Drawing, language: Str?, top: Set<Text>) -
 // An assignment or a continued shell line looks like a name with a comment.
 fn is_odd(label: Label) -> Bool {
   not reads_as_path(label.name.written) or label.comment.starts_with("= ") or label.comment == `\`
-}
-
-// People run ./build.sh, but they draw build.sh.
-fn is_command(row: Row) -> Bool {
-  row.text.starts_with("./") and not row.label().name.has_slash()
 }
 
 fn has_close_words(label: Label) -> Bool { label.gap == " " and starts_with_letter(label.comment) }

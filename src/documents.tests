@@ -224,3 +224,7 @@ test "a line that looks like a rule is a folder if there's some sign of that" {
   expect texts_found("```\n{drawing}\n```", ["run.sh", "test/a.py"]) == [drawing]
   expect texts_found("```tree\ntest: all\n\tgone.py\n```", ["test/"]) == ["test: all\n\tgone.py"]
 }
+
+test "a caption over a drawing that begins with ./ isn't a rule" {
+  expect texts_found("```\nLayout:\n  ./src\n    a.py\n```") == ["  ./src\n    a.py"]
+}

@@ -330,3 +330,57 @@ test "a comment that's one space from a bare name may go on below" {
   expect updated(document, ["Makefile", "a"], Options { tidy: true }).text
     == "├── Makefile  builds it\n│             and tests it\n└── a\n"
 }
+
+// Other things that a README holds. Most of them mention real names, or begin with one.
+table Neighbor   | text: Str {
+  rule           | "src: docs\n\t./a.py"
+  spaced_rule    | "src: docs\n    ./a.py --all\n    ./b.py"
+  bare_rule      | "docs:\n\ta.py\n\tb.py"
+  rule_with_tool | "src: docs\n\tpython a.py"
+  file_rule      | "a.py: b.py\n\t./b.py"
+  command        | "./a.py"
+  prompt         | "$ ls src/"
+  settings       | "name: demo\nentry = a.py"
+  caption        | "Layout:"
+  wide_caption   | "目录结构："
+  sentence       | "The code is all in src."
+  wide_sentence  | "代码都在这里。"
+  pointer        | "See README.md"
+  deep_pointer   | "It starts in src/a.py"
+  cheer          | "Enjoy!"
+  count          | "3 directories, 5 files"
+}
+
+// What comes between a drawing and the text before it, and the text after it.
+table Setting | opening: Str | above: Str     | below: Str   | closing: Str {
+  own_fences  | "```\n"      | "\n```\n```\n" | "```\n```\n" | "\n```\n"
+  prose       | ""           | "\n```\n"      | "```\n"      | "\n"
+  same_fence  | "```\n"      | "\n\n"         | "\n"         | "\n```\n"
+  touching    | "```\n"      | "\n"           | ""           | "\n```\n"
+  paragraphs  | "\u{feff}"   | "\n\n"         | "\n"         | ""
+  no_gaps     | ""           | "\n"           | ""           | "\n"
+}
+
+test "whatever stands beside a drawing, just the drawing changes" {
+  neighbor = each(Neighbor.all).text
+  setting = each(Setting.all)
+  look = each(Look.all)
+  ending = each("\n", "\r\n")
+  real: List<Text> = ["README.md", "a.py", "docs/", "src/a.py"]
+  was = model_draw(["README.md", "gone.py", "src/", "src/a.py"], look)
+  alone = updated("```\nproject/\n{was}```\n", real, Options {}).text
+  now = alone.trim_prefix("```\n").trim_suffix("```\n")
+  expect now.contains("docs/") and not now.contains("gone.py")
+
+  above = setting.opening + neighbor + setting.above
+  below = setting.below + neighbor + setting.closing
+  result = updated("{above}project/\n{was}{below}".replace("\n", ending), real, Options {})
+  expect result.is_complete
+  expect result.text == "{above}{now}{below}".replace("\n", ending)
+}
+
+test "a heading right above a drawing isn't part of it" {
+  heading = each("# Layout\n", "Layout\n------\n", "Layout\n======\n")
+  expect updated("{heading}src/\n├── a\n└── b\n", ["src/a"], Options {}).text
+    == "{heading}src/\n└── a\n"
+}
