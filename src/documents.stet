@@ -139,7 +139,7 @@ fn begins_part(row: Row, previous: Row, margin: Int) -> Bool {
   }
 
   is_sentence = label.comment.is_empty() or (label.has_colon() and not reads_as_path(row.text))
-  row.text.starts_with("$ ") or (is_sentence and row.text.ends_with(":"))
+  row.text.starts_with("$ ") or (is_sentence and names.ends_with_colon(row.text))
 }
 
 // People run ./build.sh, but they draw build.sh.
@@ -207,7 +207,7 @@ fn is_parent(row: Row, next: Row) -> Bool {
 
 // Returns the name at the top of the real folder that a row begins with, unless it's a caption.
 fn real_name(row: Row, top: Set<Text>) -> Text? {
-  if row.is_remark() or row.text.ends_with(":") { return none }
+  if row.is_remark() or names.ends_with_colon(row.text) { return none }
   for span in names.possible_spans(row.text, has_branch: false) {
     name = Label.cut(row.text, span).name
     if name.segments.first() is some(first) and top.has(first) { return first }

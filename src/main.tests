@@ -365,3 +365,27 @@ test "a Makefile's rule beside a drawing is left as it is" with scenarios {
       == trouble("demo/README.md: {Trouble.no_drawing.message()}")
   })
 }
+
+const with_wide_colons = ".\n├── src/：代码\n│   └── a.py：入口\n└── README.md"
+
+test "a drawing with comments after full-width colons is correct" with scenarios {
+  expect_correct(fenced(with_wide_colons), ["src/a.py"])
+}
+
+test "a comment after a full-width colon stays against its name, or is shown" with scenarios {
+  with_project(fenced(with_wide_colons), ["src/b：c.py"], () => {
+    stderr = """
+      demo/README.md:4: missing: src/a.py
+      demo/README.md:3: unmentioned: src/b：c.py
+      demo/README.md:4: dropped the comment on src/a.py: 入口
+
+      """
+
+    stdout = fenced(with_wide_colons.replace("a.py：入口", "\"b：c.py\""))
+    expect run_command("update -n demo/README.md") == CommandResult { stdout, stderr }
+  })
+}
+
+test "a real name wins over a full-width colon" with scenarios {
+  expect_correct(fenced(".\n├── a\n├── a：b.txt：说明\n└── README.md"), ["a", "a：b.txt"])
+}

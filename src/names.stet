@@ -21,7 +21,12 @@ pub data Label {
   comment: Text,  // with its marker, or empty
 }
 
-pub fn Label.has_colon(self) -> Bool { @gap.starts_with(":") }
+// Chinese and Japanese are written with this colon, and with no space after it.
+const wide_colon = "："
+
+pub fn ends_with_colon(text: Str) -> Bool { text.ends_with(":") or text.ends_with(wide_colon) }
+
+pub fn Label.has_colon(self) -> Bool { @gap.starts_with(":") or @gap.starts_with(wide_colon) }
 
 pub fn Label.icon_and_name(self) -> Text { @icon + @name.written }
 
@@ -31,7 +36,20 @@ pub fn Label.before_comment(self) -> Text { @icon_and_name() + @gap }
 const comment_markers: List<Text> = ["#", "//", "/* ", "<-", "<!--", "←", "-- ", "— "]
 
 // These begin a comment only when they follow a name.
-const side_markers: List<Text> = ["- ", ": ", "; ", "| ", "–", "—", "->", "=>", "→", "(", ".."]
+const side_markers: List<Text> = [
+  "- ",
+  ": ",
+  "; ",
+  "| ",
+  "–",
+  "—",
+  "->",
+  "=>",
+  "→",
+  "(",
+  "..",
+  wide_colon,
+]
 
 pub fn is_space(c: Char) -> Bool { c is ' ' | '\t' | '\u{a0}' | '\u{3000}' }
 
@@ -149,7 +167,9 @@ fn icon_size(text: Str) -> Size {
   if not is_emoji(emoji) { return 0 }
   after = text[emoji.size..]
   rest = split_spaces(after).1
-  is_name = rest.is_empty() or after[0] is ':' | '/' or (is_comment(rest) and rest.has(' '))
+  is_name = rest.is_empty()
+    or after.chars.first() is some(':' | '：' | '/')
+    or (is_comment(rest) and rest.has(' '))
   if is_name { 0 } else { text.size - rest.size }
 }
 
@@ -162,7 +182,7 @@ pub fn Label.span(self) -> Span {
 
 pub fn Label.cut(text: Str, span: Span) -> Label {
   rest = text[span.end..]
-  comment = split_spaces(rest.trim_prefix(":")).1
+  comment = split_spaces(rest.strip_prefix(":") else rest.trim_prefix(wide_colon)).1
   Label {
     icon: text[..span.start],
     name: Name.read(text[span.start..span.end]),
@@ -175,11 +195,23 @@ fn word_end(text: Str, from: Size) -> Size {
   from + unicode.split_prefix_where(text[from..], c => not is_space(c)).0.size
 }
 
-// Says whether the word that ends at `end` closes with a colon that can begin a comment. At the end
-// of a line that has no branch, a colon makes a caption.
-fn closes_with_colon(text: Str, end: Size, has_branch: Bool) -> Bool {
-  name = text[..end].strip_suffix(":") else return false
-  name.chars.last() is some(c) and not is_space(c) and (end < text.size or has_branch)
+// Returns where each colon that can begin a comment lies in the word from `start` to `end`. It has
+// to be right after a name. At the end of a line that has no branch, a colon makes a caption.
+fn colons_in(text: Str, start: Size, end: Size, has_branch: Bool) -> List<Size> {
+  var colons = List<Size>(), at = start
+  for c in text[start..end].chars {
+    next = at + c.utf8_size()
+    if (c == '：' or (c == ':' and next == end))
+        and (next < text.size or has_branch)
+        and text[..at].chars.last() is some(previous)
+        and not is_space(previous) {
+      colons.push(at)
+    }
+
+    at = next
+  }
+
+  colons
 }
 
 // Reads the text of a line, which has no spaces around it, as well as the text alone allows.
@@ -187,9 +219,10 @@ pub fn Label.read(text: Str, has_branch: Bool = false) -> Label {
   start = icon_size(text)
   var end = start + (quoted_size(text[start..]) else 0)
   loop {
+    word_start = end
     end = word_end(text, end)
-    if closes_with_colon(text, end, has_branch) {
-      return Label.cut(text, Span { start, end: end - 1 })
+    if colons_in(text, word_start, end, has_branch).first() is some(colon) {
+      return Label.cut(text, Span { start, end: colon })
     }
 
     (gap, after) = split_spaces(text[end..])
@@ -207,8 +240,12 @@ pub fn Label.read(text: Str, has_branch: Bool = false) -> Label {
 fn spans_from(text: Str, start: Size, has_branch: Bool) -> List<Span> {
   var spans = List<Span>(), end = start
   loop {
+    word_start = end
     end = word_end(text, end)
-    if closes_with_colon(text, end, has_branch) { spans.push(Span { start, end: end - 1 }) }
+    for colon in colons_in(text, word_start, end, has_branch) {
+      spans.push(Span { start, end: colon })
+    }
+
     spans.push(Span { start, end })
     if split_spaces(text[end..]).0 != " " { return spans }
     end += 1

@@ -79,3 +79,12 @@ test "a label loses none of its text" (text: Text) {
   label = Label.read(text)
   expect "{label.icon}{label.name.written}{label.gap}{label.comment}" == text
 }
+
+test "a full-width colon begins a comment, with or without a space after it" {
+  name = each("src", "src/", "文档", "My Notes.txt", "*.py", "...", "\"a：b\"")
+  expect split("{name}：{each("", " ")}代码：全部") == (name, "代码：全部")
+  expect split("{name} ：代码") == (name, "：代码")
+}
+
+expect split("目录结构：") == ("目录结构：", "")
+expect possible_names("a：b.txt：说明") == ["a：b.txt：说明", "a：b.txt", "a"]

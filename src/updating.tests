@@ -159,6 +159,7 @@ table Divider | text: Str {
   wide        | "   "
   colon       | ": "
   wide_colon  | ":   "
+  full_width  | "："
   close       | " "
 }
 
@@ -194,7 +195,7 @@ fn model_write(paths: [Text], look: Look, manners: Manners) -> List<Written> {
 
 // A redrawing may change the width of a gap, but not that of one after a colon.
 fn squeezed(text: Str) -> Text {
-  if text.has(':') { text } else { text.words().list().join(" ") }
+  if text.has(':') or text.contains("：") { text } else { text.words().list().join(" ") }
 }
 
 // Returns the path of each line of a redrawing, which is either as it was written or a bare name.
