@@ -389,3 +389,18 @@ test "a comment after a full-width colon stays against its name, or is shown" wi
 test "a real name wins over a full-width colon" with scenarios {
   expect_correct(fenced(".\n├── a\n├── a：b.txt：说明\n└── README.md"), ["a", "a：b.txt"])
 }
+
+test "a line that leaves with its folder is shown even if it's misread as all name" with scenarios {
+  drawing = ".\n├── old/\n│   ├── a.py（入口）\n│   ├── b.py#start\n│   └── c.py\n└── README.md"
+  with_project(drawing, [], () => {
+    stdout = """
+      demo/README.md:2: missing: old/
+      demo/README.md:3: dropped the line: a.py（入口）
+      demo/README.md:4: dropped the line: b.py#start
+      demo/README.md: updated
+
+      """
+
+    expect run_command("update demo/README.md") == CommandResult { stdout }
+  })
+}

@@ -1,6 +1,7 @@
 // Words what was found for the user, one line for each thing.
 import printf
 import unicode
+import ./auditing
 import ./comparing { Checked, Comparison }
 import ./documents { Found }
 import ./drawings { Entry }
@@ -69,6 +70,18 @@ pub fn dropped_comments(found: Found, comparison: Comparison) -> List<Message> {
   }
 
   messages
+}
+
+// Shows each line that leaves a drawing with more on it than the other messages have `said`.
+pub fn dropped_lines(found: Found, was: Str, now: Str, said: [Message]) -> List<Message> {
+  lines = was.split('\n').list()
+  unshown = auditing.unshown_lines(lines, now.split('\n').list(), said.map(message => message.text))
+  unshown.map(at => {
+    Message {
+      line: found.first_line + at,
+      text: "dropped the line: {auditing.without_layout(lines[at])}",
+    }
+  })
 }
 
 pub fn format(document_name: Str, messages: [Message]) -> Text {

@@ -94,6 +94,7 @@ pub fn update(edit tree: Tree, document: Str, chosen: [Compared], options: Optio
   var all_redrawn = List<Redrawn>()
   for position, compared in chosen {
     Compared { found, comparison } = compared
+    first_message = messages.size
     messages.append(reports.differences(found, comparison))
     if comparison.is_correct() and not options.tidy {
       if not is_tidy(document, compared) {
@@ -110,6 +111,8 @@ pub fn update(edit tree: Tree, document: Str, chosen: [Compared], options: Optio
     }
 
     messages.append(reports.dropped_comments(found, comparison))
+    was = document[found.start..found.end]
+    messages.append(reports.dropped_lines(found, was, redrawn, messages[first_message..]))
     text.add(document[copied..found.start])
     all_redrawn.push(Redrawn { start: text.size, end: text.size + redrawn.size, position })
     text.add(redrawn)
