@@ -69,3 +69,24 @@ pub fn unshown_lines(was: [Str], now: [Str], shown: [Text]) -> List<Size> {
     not is_just_name(was[at]) and not words_of(was[at]).all(word => shown_words.has(word))
   })
 }
+
+// Returns each start of a name that a comment could follow with no space, as in "a.py（入口）",
+// "a.py#start" or "src/代码".
+pub fn starts_before_comments(name: Str) -> List<Str> {
+  var starts = List<Str>(), at = 0
+  for c in name.chars {
+    start = name[..at]
+    may_begin_comment = if is_word_char(c) {
+      not is_name_char(c)
+        and start.chars.last() is some(last)
+        and (last == '/' or (start.has('.') and is_name_char(last)))
+    } else {
+      (c != ' ' and not is_name_char(c)) or name[at..].starts_with("//")
+    }
+
+    if at > 0 and may_begin_comment { starts.push(start) }
+    at += c.utf8_size()
+  }
+
+  starts
+}

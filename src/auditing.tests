@@ -17,3 +17,12 @@ test "a line that leaves has to be shown, unless it's just a name" {
 test "each copy of a line counts" {
   expect unshown_lines(["a # b", "  a # b"], ["a # b"], []) == [1]
 }
+
+test starts_before_comments {
+  "a.py（入口）" => ["a.py", "a.py（入口"]
+  "a.py入口"     => ["a.py"]
+  "src/代码"     => ["src/"]
+  "a//b"         => ["a"]
+  "café"         => []
+  "#a-b_c d.e"   => []
+}

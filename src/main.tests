@@ -404,3 +404,29 @@ test "a line that leaves with its folder is shown even if it's misread as all na
     expect run_command("update demo/README.md") == CommandResult { stdout }
   })
 }
+
+test "a drawing is left alone if a missing name may be a real one with a comment" with scenarios {
+  (line, real) = each(
+    ("src/（代码）\n│   └── a.py", "src"),
+    ("src/#code\n│   └── a.py", "src"),
+    ("src/\n│   └── a.py入口", "src/a.py"),
+    ("src/\n│   ├── ...\n│   └── a.py//start", "src/a.py"),
+  )
+
+  document = ".\n├── {line}\n└── README.md\n"
+  with_project(document, ["src/a.py"], () => {
+    result = run_command("update demo/README.md")
+    expect result.exit_code == 1 and result.stdout.contains(" may be {real} with a comment")
+    expect read_file("demo/README.md") == document
+    expect run_command("update demo/README.md --force").exit_code == 0
+    expect run_command("check demo/README.md") == CommandResult {}
+  })
+}
+
+test "a name that only begins like another is removed as usual" with scenarios {
+  gone = each("a-old", "a.py", "a(1).txt", "b(1)", "\"a#1\"")
+  with_project(".\n├── {gone}\n├── b\n└── README.md\n", ["a", "b"], () => {
+    expect run_command("update demo/README.md").exit_code == 0
+    expect read_file("demo/README.md") == ".\n├── a\n├── b\n└── README.md\n"
+  })
+}

@@ -1,8 +1,10 @@
 // Decides what to do with each drawing of a document, and works out the document's new text.
+import ./auditing
 import ./comparing { Checked, Comparison }
 import ./documents { Found }
 import ./drawings { Drawing }
 import ./folders { Tree }
+import ./names { Name }
 import ./redrawing
 import ./reports { Message }
 import ./revising
@@ -28,9 +30,15 @@ pub data Update {
 
 const ragged_note = "note: the paths are right, but --tidy would straighten the layout"
 
-table Refusal  | reason: Str {
-  other_folder | "it seems to show some other folder (see --dir, --drawing and --force)"
-  nothing_left | "nothing would be left of it"
+type Refusal = other_folder | nothing_left | misread(drawn: Text, real: Text)
+
+fn Refusal.reason(self) -> Text {
+  match self {
+    :other_folder => "it seems to show some other folder (see --dir, --drawing and --force)"
+    :nothing_left => "nothing would be left of it"
+    :misread(drawn, real) =>
+      "{drawn} may be {real} with a comment (put two spaces between them, or see --force)"
+  }
 }
 
 // Redrawing the wrong folder would wipe out the author's work. More evidence is asked for when
@@ -48,9 +56,28 @@ fn comments_by_path(checked: [Checked]) -> List<(Text, List<Text>)> {
   commented.map(item => (item.path, item.entry.comments()))
 }
 
-fn redraw(compared: Compared, is_alone: Bool, options: Options) -> Text {
+// A missing name that begins with a real one, which no line draws, was probably read with its
+// comment. Removing it would take the comment from its path, and a folder's contents with it.
+fn refuse_misread(edit tree: Tree, checked: [Checked]) {
+  drawn = Set.of(checked.map(item => item.path))
+  for item in checked {
+    name = item.entry.label.name
+    if item.status is not :missing or name.is_quoted or names.has_extension(name.written) {
+      continue
+    }
+
+    folder = item.path.trim_suffix(name.segments.join("/"))
+    for start in auditing.starts_before_comments(name.written) {
+      real = folder + Name.read(start).segments.join("/")
+      if not drawn.has(real) and tree.has(real) { fail Refusal.misread(item.path, real) }
+    }
+  }
+}
+
+fn redraw(edit tree: Tree, compared: Compared, is_alone: Bool, options: Options) -> Text {
   Compared { found, comparison } = compared
   if not options.force and shows_other_folder(comparison, is_alone) { fail Refusal.other_folder }
+  if not options.force { refuse_misread(edit tree, comparison.checked) }
   entries = revising.revise(comparison)
   if entries.size <= (if comparison.has_root { 1 } else { 0 }) { fail Refusal.nothing_left }
   redrawing.draw(entries, compared.style()).join(found.line_ending)
@@ -104,8 +131,8 @@ pub fn update(edit tree: Tree, document: Str, chosen: [Compared], options: Optio
       continue
     }
 
-    redrawn = redraw(compared, chosen.size == 1, options) catch Refusal(refusal) {
-      messages.push(Message { line: found.first_line, text: "left alone: {refusal.reason}" })
+    redrawn = redraw(edit tree, compared, chosen.size == 1, options) catch Refusal(refusal) {
+      messages.push(Message { line: found.first_line, text: "left alone: {refusal.reason()}" })
       is_complete = false
       continue
     }
