@@ -37,14 +37,16 @@ fn is_name_char(c: Char) -> Bool {
     | '[' | ']'
 }
 
+// These are the blocks that emoji are in, and the marks that join them.
+fn is_picture(c: Char) -> Bool {
+  Int(c) is 0x2300..=0x2bff | 0x1f000..=0x1faff | 0x200d | 0xfe0f
+}
+
 // Says whether a line has no room for a comment. After its branch and any icon, it has one word of
 // ASCII, or two that end as a path does, such as "My Notes.txt".
 fn is_just_name(line: Str) -> Bool {
-  name = unicode
-    .split_prefix_where(line, c => { is_layout(c) or (Int(c) >= 0x80 and not is_word_char(c)) }).1
-    .trim()
-    .trim_suffix(":")
-
+  rest = unicode.split_prefix_where(line, c => is_layout(c) or is_picture(c)).1
+  name = rest.trim().trim_suffix(":")
   (first, second) = name.cut(' ')
   first.chars.all(is_name_char)
     and (second is not some(last)

@@ -8,8 +8,18 @@ test "a line that leaves has to be shown, unless it's just a name" {
   name = each("a.py", "src/", "src/:", "📄 a.py", "📜a.py", "*.py", "...", "My Notes.txt", "")
   expect unshown_lines(["└── {name}"], [], []) == []
 
-  line =
-    each("a.py（入口）", "a.py入口", "a.py✅", "a.py#start", "a:b", "# note", "docs old", "a b c.d")
+  line = each(
+    "a.py（入口）",
+    "a.py入口",
+    "a.py✅",
+    "a.py#start",
+    "a:b",
+    "# note",
+    "：note",
+    "←note",
+    "docs old",
+    "a b c.d",
+  )
   expect unshown_lines(["x", "│   └── {line}"], ["x"], ["missing: x"]) == [1]
   expect unshown_lines(["x", "│   └── {line}"], ["x"], ["missing: old/{line}"]) == []
 }

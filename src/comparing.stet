@@ -283,7 +283,7 @@ fn find_entry(
   found
 }
 
-// A line may be shortened to any path but one that `owners` gives to another row.
+// A line may be shortened to a wildcard, or to any path but one that `owners` gives to another row.
 fn compare_with(edit tree: Tree, drawing: Drawing, owners: Map<Text, Size?>) -> Comparison {
   var entries = copy drawing.entries, checked = List<Checked>(), coverage = Coverage {}
   var parents: List<Parent> = [Parent { path: "", scope: :within([""]) }]
@@ -305,7 +305,8 @@ fn compare_with(edit tree: Tree, drawing: Drawing, owners: Map<Text, Size?>) -> 
           (path, found) = find_root(edit tree, edit entries, drawing)
         } else {
           found = find_entry(edit tree, scope, edit entries, at, drawing, shorter => {
-            owners.get(drawn_path(parent, shorter)) is not some(row)
+            shorter.name.kind is :wildcard
+              or owners.get(drawn_path(parent, shorter)) is not some(row)
               or row == drawing.entries[at].row
           })
 
@@ -351,19 +352,34 @@ pub fn compare(edit tree: Tree, drawing: Drawing) -> Comparison {
   if not is_shortened.has(true) { return draft }
 
   // A path goes to a line that draws it in full, or else one with contents, or else the first.
-  var owners = Map<Text, Size?>(), ranked = List<Size>.filled_by(drawing.entries.size, at => at)
-  ranked.sort_by(at => (is_shortened[at], not drawings.has_children(drawing.entries, at)))
-  for at in ranked {
-    _ = owners.get_or_insert(draft.checked[at].path, drawing.entries[at].row)
-  }
+  // Folders are settled first, since what's under a line that doesn't get its path draws nothing.
+  var ranked = List<Size>.filled_by(drawing.entries.size, at => at)
+  ranked.sort_by(at => {
+    (
+      draft.checked[at].path.count("/"),
+      is_shortened[at],
+      not drawings.has_children(drawing.entries, at),
+    )
+  })
 
-  // The rows are read again, since those below a shortened line may go on with its comment.
-  var settled = Map<Size?, Label>()
-  for at, item in draft.checked {
-    if is_shortened[at] and owners.get(item.path) == some(item.entry.row) {
-      settled[item.entry.row] = item.entry.label
+  var owners = Map<Text, Size?>(), settled = Map<Size?, Label>()
+  var is_cut_off = List.filled(drawing.entries.size, false)
+  for at in ranked {
+    if is_cut_off[at] { continue }
+    Checked { entry, path, .. } = draft.checked[at]
+    owner = owners.get_or_insert(path, entry.row)
+    if not is_shortened[at] { continue }
+    if owner == entry.row or entry.label.name.kind is :wildcard {
+      settled[entry.row] = entry.label
+      continue
+    }
+
+    for below in at + 1..drawing.entries.size {
+      if drawing.entries[below].depth <= drawing.entries[at].depth { break }
+      is_cut_off[below] = true
     }
   }
 
+  // The rows are read again, since those below a shortened line may go on with its comment.
   compare_with(edit tree, Drawing.read(drawing.rows, settled), owners)
 }

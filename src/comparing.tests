@@ -163,3 +163,14 @@ test "a real name wins over an icon" {
   expect differences("{name}{comment}\n└── a", ["{name}/a", "x/a"]) == []
   expect differences(".\n└── 📂 {name}{comment}", [name]) == []
 }
+
+test "what's under a line that isn't shortened takes no name from another line" {
+  drawn = "docs\n  README the intro\ndocs old\n  README"
+  expect differences(drawn, ["docs/README"]) == ["missing docs old", "in_missing docs old/README"]
+  expect differences("src/\n  * all of it\nsrc the code\n  *: all of it", ["src/a"])
+    == ["missing src the code", "in_missing src the code/*"]
+}
+
+test "a line is shortened to a wildcard even if another line has it too" {
+  expect differences("*/\n* the files", ["a/b", "c"]) == []
+}

@@ -105,12 +105,18 @@ fn model_unmentioned(drawn: [Text], real: [Text]) -> List<Text> {
   })
 }
 
-fn updated(document: Str, real: [Text], options: Options) -> Update {
-  var tree = tree_of(real), chosen = List<Compared>()
+fn all_compared(edit tree: Tree, document: Str) -> List<Compared> {
+  var all = List<Compared>()
   for found in documents.find_drawings(edit tree, document) {
-    chosen.push(Compared { found, comparison: comparing.compare(edit tree, found.drawing) })
+    all.push(Compared { found, comparison: comparing.compare(edit tree, found.drawing) })
   }
 
+  all
+}
+
+fn updated(document: Str, real: [Text], options: Options) -> Update {
+  var tree = tree_of(real)
+  chosen = all_compared(edit tree, document)
   update(edit tree, document, chosen, options)
 }
 
@@ -294,30 +300,87 @@ table Words | text: Str {
   close     | "src the code"
 }
 
+// Each "remark" is given the number of its line.
 table Aside | text: Str {
   nothing   | ""
   marked    | " # remark"
   spaced    | "   remark"
+  close     | " remark"
+  slashes   | " // remark"
   colon     | ": # remark"
+  unmarked  | ": remark"
+  wide      | "：remark"
+  glued     | "#remark"
+  brackets  | "（remark）"
   windows   | "\r"
 }
 
+const jumbled_real: List<Text> = ["a.py", "b.md", "src/a.py", "src/c.md"]
+
+fn jumbled(lines: [(Lead, Words, Aside)]) -> Text {
+  var text = ""
+  for at, (lead, words, aside) in lines {
+    text.add("{lead.text}{words.text}{aside.text.replace("remark", "remark{at}x")}\n")
+  }
+
+  text
+}
+
+fn expect_no_remark_lost(lines: [(Lead, Words, Aside)], document: Str, result: Update) {
+  shown = result.messages.filter(message => message.text.starts_with("dropped the comment"))
+  expect result.text.count("# remark") + shown.sum(message => message.text.count("# remark"))
+    == document.count("# remark")
+
+  for at, (_, words, aside) in lines {
+    if words is :nothing and aside is :spaced | :close { continue }  // One word alone is a name.
+    remark = "remark{at}x"
+    is_shown = result.messages.any(message => message.text.contains(remark))
+    kept_count = result.text.count(remark)
+    expect kept_count == document.count(remark) or (kept_count == 0 and is_shown)
+  }
+}
+
+// This is the only generated test that lets a redrawing be refused as reading wrongly. With no
+// order in its margins, what's left of a drawing may really read as another tree, or as none.
 test "however a document is jumbled, no remark vanishes unreported" (
   lines: List<(Lead, Words, Aside)>,
   options: Options,
 ) {
-  document = lines.map(((lead, words, aside)) => "{lead.text}{words.text}{aside.text}\n").join("")
-  result = updated(
-    document,
-    ["a.py", "b.md", "src/a.py", "src/c.md"],
-    options,
-  ) catch ReadsWrongly(_) {
-    return  // Nothing is saved, so nothing can vanish.
+  document = jumbled(lines)
+  var tree = tree_of(jumbled_real)
+  chosen = all_compared(edit tree, document)
+  result = update(edit tree, document, chosen, options) catch ReadsWrongly(wrong) {
+    expect chosen.first_where(one => one.found.first_line == wrong.line) is some(blamed)
+      and (options.tidy or not blamed.comparison.is_correct())
+    return
   }
 
-  shown = result.messages.filter(message => message.text.starts_with("dropped the comment"))
-  expect result.text.count("# remark") + shown.sum(message => message.text.count("# remark"))
-    == document.count("# remark")
+  expect_no_remark_lost(lines, document, result)
+
+  // A drawing is whole lines, and never holds a fence.
+  for found in chosen.map(one => one.found) {
+    expect document[..found.start].count("\n") == found.first_line - 1
+    expect found.start == 0 or document[found.start - 1] == '\n'
+    expect document[found.end] is '\r' | '\n'
+    expect document[found.start..found.end].lines().all(line => line != "```")
+  }
+}
+
+type BranchLead = Lead where it is :tee | :corner | :ascii | :nested
+
+test "with a branch on each line, a jumbled drawing is always redrawn" (
+  branched: List<(BranchLead, Words, Aside)>,
+  tidy: Bool,
+) {
+  lines: List<(Lead, Words, Aside)> = branched.map(line => (line.0, line.1, line.2))
+  document = "```tree\n.\n{jumbled(lines)}└── b.md\n{after}"
+  result = updated(document, jumbled_real, Options { tidy, force: true })
+  expect result.is_complete
+  expect result.text.starts_with("```tree\n.\n") and result.text.ends_with(after)
+  expect_no_remark_lost(lines, document, result)
+
+  again = updated(result.text, jumbled_real, Options {})
+  expect again.is_complete and again.text == result.text
 }
 
 test "a comment stays in line after a name that looks as if it had one" {
