@@ -257,6 +257,7 @@ fn find_before_wildcard(edit tree: Tree, scope: [Text], name: Name) -> List<Item
     else panic("a wildcard name has a wildcard segment")
 
   tree.find(scope, Name { ..name, segments: name.segments[..size] })
+    .filter(item => item.kind is not :file)
 }
 
 // Looks for the entry at `at`, and settles what only the real folder can tell about how it reads.

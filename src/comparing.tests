@@ -105,6 +105,7 @@ test "a quoted name is never a wildcard" {
 
 test "a wildcard that matches nothing still mentions the folders before it" {
   expect differences("a\ndocs/*.md", ["a", "docs/b.txt"]) == ["unmatched docs/*.md"]
+  expect differences("a\ndocs/*.md", ["a", "docs"]) == ["unmatched docs/*.md", "unmentioned docs"]
 }
 
 test "dots that hang under a file cover the files beside it" {
@@ -173,4 +174,118 @@ test "what's under a line that isn't shortened takes no name from another line" 
 
 test "a line is shortened to a wildcard even if another line has it too" {
   expect differences("*/\n* the files", ["a/b", "c"]) == []
+}
+
+// The rest of this file checks what generated wildcards and dots cover, against a model that has
+// its own way of matching.
+table Piece   | text: Str | chars: Str {
+  letter      | "a"       | "a"
+  digit       | "1"       | "1"
+  question    | "?"       | "ab1"
+  digits      | "[0-9]"   | "1"
+  braces      | `{a,b}`   | "ab"
+  star        | "*"       | ""
+  placeholder | "<name>"  | ""
+}
+
+type Pieces = List<Piece> where 1 <= it.size <= 3
+type Segment = pieces(Pieces) | two_stars | dots
+type Segments = List<Segment> where 1 <= it.size <= 3
+type Level = Int where 0 <= it <= 2
+
+data Cover { level: Level, segments: Segments, has_slash: Bool, has_comment: Bool }
+
+type Covers = List<Cover> where it.size <= 4
+
+// These folders are drawn, each in the one before. They hold the same files, and an undrawn folder.
+const levels: List<Text> = ["", "a/", "a/a/"]
+const leaves: List<Text> = ["1", "11", "a1", "aa", "b", "b1a", "ba/", "ba/a", "ba/1/", "ba/1/b"]
+
+const real_paths: List<Text> =
+  levels[1..] + levels.flat_map(level => leaves.map(leaf => level + leaf))
+
+fn Segment.text(self) -> Text {
+  match self {
+    :pieces(pieces) => pieces.map(piece => piece.text).join("")
+    :two_stars => "**"
+    :dots => "..."
+  }
+}
+
+fn Segment.is_wild(self) -> Bool {
+  self is not :pieces(pieces) or pieces.any(piece => piece is not :letter | :digit | :digits)
+}
+
+fn Cover.text(self) -> Text {
+  name = @segments.map(segment => segment.text()).join("/") + if @has_slash { "/" } else { "" }
+  if @has_comment { "{name} the rest" } else { name }
+}
+
+fn pieces_match(pieces: [Piece], name: Str) -> Bool {
+  piece = pieces.first() else return name.is_empty()
+  if not piece.chars.is_empty() {
+    return name.get(0) is some(byte)
+      and piece.chars.bytes.has(byte)
+      and pieces_match(pieces[1..], name[1..])
+  }
+
+  for at in 0..=name.size {
+    if pieces_match(pieces[1..], name[at..]) { return true }
+  }
+
+  false
+}
+
+// Says whether `segments` stand for `path`, which ends in a slash if it's a folder's.
+fn path_matches(segments: [Segment], path: Str) -> Bool {
+  segment = segments.first() else return path.is_empty()
+  (name, below) = path.cut('/')
+  if segment is :pieces(pieces) and segment.text() != "**" {
+    return not name.is_empty()
+      and pieces_match(pieces, name)
+      and if below is some(rest) { path_matches(segments[1..], rest) } else { segments.size == 1 }
+  }
+
+  segments.size == 1
+    or path_matches(segments[1..], path)
+    or (below is some(rest) and path_matches(segments, rest))
+}
+
+fn model_covers(cover: Cover, path: Str) -> Bool {
+  folder = levels[cover.level]
+  inside = path.strip_prefix(folder) else return false
+  if cover.segments is [:dots] { return not inside.trim_suffix("/").has('/') }
+  first_wild = cover.segments.find_where(segment => segment.is_wild())
+  real_paths.any(other => {
+    below = other.strip_prefix(folder) else return false
+    is_wanted = other.ends_with("/") or not cover.has_slash or first_wild is none
+    is_named = (is_wanted and path_matches(cover.segments, below))
+      or (first_wild is some(size)
+        and other.ends_with("/")
+        and path_matches(cover.segments[..size], below))
+
+    is_named and (other == path or (path.ends_with("/") and other.starts_with(path)))
+  })
+}
+
+test "just what no wildcard or dots cover is unmentioned" (covers: Covers) {
+  var text = ".\n", expected = List<Text>()
+  for level, folder in levels {
+    indent = "  ".repeat(level + 1)
+    text.add("{indent}b\n")
+    for cover in covers.filter(cover => cover.level == level) {
+      text.add("{indent}{cover.text()}\n")
+    }
+
+    if level + 1 < levels.size { text.add("{indent}a/\n") }
+    for name in ["1", "11", "a1", "aa", "b1a", "ba/"] {
+      if not covers.any(cover => model_covers(cover, folder + name)) {
+        expected.push(folder + name.trim_suffix("/"))
+      }
+    }
+  }
+
+  var tree = tree_of(real_paths)
+  comparison = compare(edit tree, drawing_of(text))
+  expect comparison.unmentioned.map(item => item.path) == expected
 }

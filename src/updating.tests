@@ -448,3 +448,17 @@ test "a heading right above a drawing isn't part of it" {
   expect updated("{heading}src/\n├── a\n└── b\n", ["src/a"], Options {}).text
     == "{heading}src/\n└── a\n"
 }
+
+test "each kind of wildcard and mark is kept through an update, whether or not it matches" {
+  cover = each("*.py", "?.py", `*.{py,md}`, "<name>.py", "*.rs", "**/*.py", ".../*.py", "...", "…")
+  comment = each("", "  # the rest", ": the rest", "：the rest")
+  document = ".\n├── gone\n├── src/\n│   ├── old\n│   └── {cover}{comment}\n└── z\n"
+  result = updated(document, ["src/a.py", "z"], Options {})
+  added = if cover == "*.rs" {
+    "│   ├── {cover}{comment}\n│   └── a.py"
+  } else {
+    "│   └── {cover}{comment}"
+  }
+
+  expect result.text == ".\n├── src/\n{added}\n└── z\n"
+}
