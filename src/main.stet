@@ -58,6 +58,12 @@ fn Trouble.message(self) -> Text {
 }
 
 fn chosen_drawings(edit tree: Tree, text: Str, numbers: [Ordinal]) -> List<Found> {
+  claim if succeeds {
+    any documents.find_drawings(_, searched) returned all_found {
+      searched == text and every found in result { all_found.has(found) }
+    }
+  }
+
   all = documents.find_drawings(edit tree, text)
   if all.is_empty() { fail Trouble.no_drawing }
   if numbers.max() is some(number) and number > all.size {
@@ -78,6 +84,11 @@ fn open_tree(document: cli.File, choices: Choices) -> Tree {
 }
 
 fn compare_all(edit tree: Tree, take chosen: List<Found>) -> List<Compared> {
+  claim if succeeds {
+    result.size == (old chosen).size
+      and every at, each in result { identical(each.found, (old chosen)[at]) }
+  }
+
   var all = List<Compared>()
   for found in take chosen {
     comparison = comparing.compare(edit tree, found.drawing)
@@ -108,6 +119,15 @@ fn update(document: cli.File, choices: Choices, how: UpdateChoices) -> u8 {
       and any updating.update(_, given, _, _) returned outcome {
         given.bytes == old_bytes and outcome.text.bytes == saved
       }
+  }
+
+  // What's redrawn is what was found to be a drawing, in that same text.
+  claim before updating.update(_, given, all_given, _) {
+    any chosen_drawings(_, searched, _) returned all_found {
+      searched == given
+        and all_given.size == all_found.size
+        and every at, each in all_given { identical(each.found, all_found[at]) }
+    }
   }
 
   path = document.path()

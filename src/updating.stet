@@ -24,6 +24,7 @@ pub data Options { tidy: Bool = false, force: Bool = false }
 
 pub data Update {
   text: Text,
+  drawings: List<Text>,  // what now stands in place of each chosen drawing
   messages: List<Message>,
   is_complete: Bool,  // false if a drawing that needed work was left alone
 }
@@ -104,10 +105,61 @@ fn confirm(edit tree: Tree, text: Str, all_redrawn: [Redrawn], chosen: [Compared
   }
 }
 
-fn is_tidy(document: Str, compared: Compared) -> Bool {
+fn is_tidy(was: Str, compared: Compared) -> Bool {
+  lines = redrawing.draw(revising.revise(compared.comparison), compared.style())
+  lines.join(compared.found.line_ending) == was
+}
+
+// What became of one drawing.
+data Outcome { redrawn: Text? = none, messages: List<Message>, is_refused: Bool = false }
+
+fn update_one(
+  edit tree: Tree,
+  was: Str,
+  compared: Compared,
+  is_alone: Bool,
+  options: Options,
+) -> Outcome {
+  claim if succeeds and not options.tidy and compared.comparison.is_correct() {
+    result.redrawn is none and not result.is_refused
+  }
+
   Compared { found, comparison } = compared
-  lines = redrawing.draw(revising.revise(comparison), compared.style())
-  lines.join(found.line_ending) == document[found.start..found.end]
+  var messages = reports.differences(found, comparison)
+  if comparison.is_correct() and not options.tidy {
+    if not is_tidy(was, compared) {
+      messages.push(Message { line: found.first_line, text: ragged_note })
+    }
+
+    return Outcome { messages }
+  }
+
+  redrawn = redraw(edit tree, compared, is_alone, options) catch Refusal(refusal) {
+    messages.push(Message { line: found.first_line, text: "left alone: {refusal.reason()}" })
+    return Outcome { messages, is_refused: true }
+  }
+
+  messages.append(reports.dropped_comments(found, comparison))
+  messages.append(reports.dropped_lines(found, was, redrawn, messages))
+  Outcome { redrawn, messages }
+}
+
+pub spec fn between(document: [u8], start: Int, end: Int) -> [u8] {
+  if 0 <= start <= end <= document.size { document[start..end] } else { [] }
+}
+
+// Returns where the last of the first `count` drawings ends.
+pub spec fn end_of(chosen: [Compared], count: Int) -> Int {
+  if 0 < count <= chosen.size { chosen[count - 1].found.end } else { 0 }
+}
+
+// Returns the document up to there, with `drawings` in place of those that it had.
+pub spec fn spliced(document: [u8], chosen: [Compared], drawings: [Text]) -> [u8] {
+  at = drawings.size - 1
+  if not (0 <= at < chosen.size) { return [] }
+  spliced(document, chosen, drawings[..at])
+    + between(document, end_of(chosen, at), chosen[at].found.start)
+    + drawings[at].bytes
 }
 
 // `chosen` are some of those in `document`, in order.
@@ -117,36 +169,43 @@ pub fn update(edit tree: Tree, document: Str, chosen: [Compared], options: Optio
     result.text == document and result.is_complete
   }
 
+  // All that's before, between and after the chosen drawings stays as it was.
+  claim if succeeds {
+    result.drawings.size == chosen.size
+      and (every at, each in chosen {
+        end_of(chosen, at) <= each.found.start <= each.found.end <= document.size
+      })
+      and result.text.bytes
+        == spliced(document.bytes, chosen, result.drawings)
+          + between(document.bytes, end_of(chosen, chosen.size), document.size)
+  }
+
   var text = "", copied: Size = 0, messages = List<Message>(), is_complete = true
-  var all_redrawn = List<Redrawn>()
+  var drawings = List<Text>(), all_redrawn = List<Redrawn>()
   for position, compared in chosen {
-    Compared { found, comparison } = compared
-    first_message = messages.size
-    messages.append(reports.differences(found, comparison))
-    if comparison.is_correct() and not options.tidy {
-      if not is_tidy(document, compared) {
-        messages.push(Message { line: found.first_line, text: ragged_note })
-      }
-
-      continue
+    invariant drawings.size == position and copied == end_of(chosen, position)
+    invariant text.bytes == spliced(document.bytes, chosen, drawings)
+    invariant if not options.tidy and chosen.all(each => each.comparison.is_correct()) {
+      text.bytes == between(document.bytes, 0, copied) and is_complete
     }
 
-    redrawn = redraw(edit tree, compared, chosen.size == 1, options) catch Refusal(refusal) {
-      messages.push(Message { line: found.first_line, text: "left alone: {refusal.reason()}" })
-      is_complete = false
-      continue
-    }
-
-    messages.append(reports.dropped_comments(found, comparison))
+    found = compared.found
     was = document[found.start..found.end]
-    messages.append(reports.dropped_lines(found, was, redrawn, messages[first_message..]))
+    outcome = update_one(edit tree, was, compared, chosen.size == 1, options)
+    drawing: Text = outcome.redrawn else was
     text.add(document[copied..found.start])
-    all_redrawn.push(Redrawn { start: text.size, end: text.size + redrawn.size, position })
-    text.add(redrawn)
+    if outcome.redrawn is not none {
+      all_redrawn.push(Redrawn { start: text.size, end: text.size + drawing.size, position })
+    }
+
+    text.add(drawing)
+    drawings.push(drawing)
+    messages.extend(outcome.messages)
+    if outcome.is_refused { is_complete = false }
     copied = found.end
   }
 
   text.add(document[copied..])
   confirm(edit tree, text, all_redrawn, chosen)
-  Update { text, messages, is_complete }
+  Update { text, drawings, messages, is_complete }
 }
