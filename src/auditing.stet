@@ -21,9 +21,27 @@ fn essence(line: Str) -> Text {
 
 // Returns the positions of the lines that `was` has more of than `now`.
 fn departed(was: [Text], now: [Text]) -> List<Size> {
+  claim every at, line in was {
+    result.has(at) == (was[..at + 1].count_of(line) > now.count_of(line))
+  }
+
   var spare = Map<Text, Int>(), positions = List<Size>()
-  for line in now { spare.get_or_insert(line, 0) += 1 }
+  for at, line in now {
+    invariant every other: Text { (spare.get(other) else 0) == now[..at].count_of(other) }
+
+    spare.get_or_insert(line, 0) += 1
+  }
+
   for at, line in was {
+    invariant every other: Text {
+      (spare.get(other) else 0) == now.count_of(other) - was[..at].count_of(other)
+    }
+
+    invariant every position in positions { position < at }
+    invariant every done in 0..at {
+      positions.has(done) == (was[..done + 1].count_of(was[done]) > now.count_of(was[done]))
+    }
+
     edit count = spare.get_or_insert(line, 0)
     count -= 1
     if count < 0 { positions.push(at) }

@@ -23,6 +23,10 @@ pub data Entry {
 
 // Returns every line of the author's comments on this entry.
 pub fn Entry.comments(self) -> List<Text> {
+  claim @label.comment.is_empty() or result.has(@label.comment)
+  claim every remark in @above { remark.is_empty() or result.has(remark) }
+  claim every line in @below { line.text.is_empty() or result.has(line.text) }
+
   lines = @above + [@label.comment] + @below.map(line => line.text)
   lines.filter(line => not line.is_empty())
 }

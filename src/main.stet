@@ -121,6 +121,16 @@ fn update(document: cli.File, choices: Choices, how: UpdateChoices) -> u8 {
       }
   }
 
+  // The messages have the comments that are being dropped, so they have to get out first.
+  claim before file_changes.Snapshot.replace_if_unchanged(_, _, saved, _) {
+    any updating.update(_, _, _, _) returned outcome {
+      outcome.text.bytes == saved and any reports.format(_, messages) returned report {
+        messages == outcome.messages
+          and any io.write_stdout(printed) returned _ { printed == report.bytes }
+      }
+    }
+  }
+
   // What's redrawn is what was found to be a drawing, in that same text.
   claim before updating.update(_, given, all_given, _) {
     any chosen_drawings(_, searched, _) returned all_found {
@@ -144,7 +154,6 @@ fn update(document: cli.File, choices: Choices, how: UpdateChoices) -> u8 {
     if not report.is_empty() { io.print_error(report.trim_suffix("\n")) }
     io.write_stdout(updated.text)
   } else {
-    // The report has the comments that are being dropped, so it has to get out first.
     io.write_stdout(report)
     if updated.text != text {
       seen.replace_if_unchanged(path, updated.text)

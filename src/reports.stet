@@ -55,7 +55,24 @@ fn may_hide_comment(item: Checked) -> Bool {
     and name.written.count(" ") > (if names.is_path_like(name.written) { 1 } else { 0 })
 }
 
+pub spec fn shows(messages: [Message], comment: Str) -> Bool {
+  comment.is_empty() or any message in messages { message.text.ends_with(comment) }
+}
+
+// Says whether each comment that's beside, above or below an entry that's gone ends some message.
+pub spec fn shows_dropped(messages: [Message], checked: [Checked]) -> Bool {
+  every item in checked {
+    if item.status is :missing | :in_missing {
+      shows(messages, item.entry.label.comment)
+        and (every remark in item.entry.above { shows(messages, remark) })
+        and every line in item.entry.below { shows(messages, line.text) }
+    }
+  }
+}
+
 pub fn dropped_comments(found: Found, comparison: Comparison) -> List<Message> {
+  claim shows_dropped(result, comparison.checked)
+
   var messages = List<Message>()
   for item in comparison.checked {
     if revising.is_kept(item) { continue }
@@ -84,12 +101,38 @@ pub fn dropped_lines(found: Found, was: Str, now: Str, said: [Message]) -> List<
   })
 }
 
+fn printable(text: Str) -> Text {
+  claim result == text or text.has('\t') or text.chars.any(c => c.is_unsafe_to_print())
+
+  printf.replace_control_chars(text.replace("\t", " "))
+}
+
+proof fn still_contains(text: [u8], longer: [u8], part: [u8]) {
+  require text.is_prefix_of(longer), text.contains(part)
+  claim longer.contains(part)
+
+  prove every at in 0..=text.size {
+    if appears_at(text, part, at) { appears_at(longer, part, at) }
+  }
+}
+
 pub fn format(document_name: Str, messages: [Message]) -> Text {
+  claim every message in messages { result.contains(printable(message.text)) }
+
   var report = ""
-  for message in messages {
-    line = "{document_name}:{message.line}: {message.text}"
-    report.add(printf.replace_control_chars(line.replace("\t", " ")))
+  for at, message in messages {
+    invariant every done in messages[..at] { report.contains(printable(done.text)) }
+
+    start = "{printable(document_name)}:{message.line}: "
+    text = printable(message.text)
+    spec earlier = report
+    report.add(start)
+    report.add(text)
     report.push('\n')
+    prove appears_at(report.bytes, text.bytes, earlier.size + start.size)
+    prove every done in messages[..at] { report.contains(printable(done.text)) } by {
+      still_contains(earlier.bytes, report.bytes, printable(done.text).bytes)
+    }
   }
 
   report

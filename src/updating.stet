@@ -124,6 +124,10 @@ fn update_one(
     result.redrawn is none and not result.is_refused
   }
 
+  claim if succeeds and result.redrawn is not none {
+    reports.shows_dropped(result.messages, compared.comparison.checked)
+  }
+
   Compared { found, comparison } = compared
   var messages = reports.differences(found, comparison)
   if comparison.is_correct() and not options.tidy {
@@ -178,6 +182,18 @@ pub fn update(edit tree: Tree, document: Str, chosen: [Compared], options: Optio
       and result.text.bytes
         == spliced(document.bytes, chosen, result.drawings)
           + between(document.bytes, end_of(chosen, chosen.size), document.size)
+  }
+
+  // If a drawing changes, the messages have each comment on what's gone from it.
+  claim if succeeds {
+    every at, each in chosen {
+      result.drawings[at].bytes == between(document.bytes, each.found.start, each.found.end)
+        or reports.shows_dropped(result.messages, each.comparison.checked)
+    }
+  }
+
+  claim if succeeds {
+    last confirm(_, read_back, _, _) returned _ and read_back == result.text
   }
 
   var text = "", copied: Size = 0, messages = List<Message>(), is_complete = true
