@@ -16,7 +16,8 @@ pub type Status =
 
 pub data Checked {
   entry: Entry,
-  path: Text,  // as it's drawn, from the top of the real folder
+  parent: Size?,  // the position of the entry that it's drawn in, or none at the top level
+  path: Text,     // as it's drawn, from the top of the real folder
   status: Status,
   is_folder: Bool = false,
 }
@@ -54,7 +55,7 @@ type Scope =
   | nowhere             // the entry is missing, or is a file
   | unknown             // it's a link, an omission or a wildcard that matches nothing
 
-data Parent { path: Text, scope: Scope }
+data Parent { position: Size?, path: Text, scope: Scope }
 
 // What the entries that have been read so far account for.
 data Coverage {
@@ -65,6 +66,10 @@ data Coverage {
 
 // To mention a/b/c is to mention a/b and a.
 fn Coverage.mention(edit self, items: [Item]) {
+  claim every item in items { @mentioned.has(item.path) }
+  claim every path in (old self).mentioned { @mentioned.has(path) }
+  claim identical(@omitted, old @omitted) and identical(@listed, old @listed)
+
   for item in items {
     var rest = item.path[..]
     while not @mentioned.has(rest) {
@@ -87,6 +92,12 @@ fn Coverage.unmentioned_in(
     item.path == folders.join(folder, item.name) and not @mentioned.has(item.path)
   }
 
+  claim every item in result {
+    item.parent == parent
+      and item.path.bytes == folders.joined(folder, item.name)
+      and listing.any(listed => listed.0 == item.name and item.is_folder == (listed.1 is :folder))
+  }
+
   claim every listed in listing {
     @omitted.has(folder)
       or @mentioned.has(folders.join(folder, listed.0))
@@ -105,8 +116,55 @@ fn Coverage.unmentioned_in(
   unmentioned
 }
 
+// Says whether `real` is in `folder`, and nothing that was recorded accounts for it.
+spec fn Coverage.misses(self, tree: Tree, folder: Text, real: Unmentioned) -> Bool {
+  real.path.bytes == folders.joined(folder, real.name)
+    and not @omitted.has(folder)
+    and not @mentioned.has(real.path)
+    and any kind: folders.Kind {
+      tree.holds(folder, real.name, kind) and real.is_folder == (kind is :folder)
+    }
+}
+
+fn Coverage.unmentioned(self, edit tree: Tree) -> List<Unmentioned> {
+  claim tree.keeps(old tree)
+  claim if succeeds {
+    every real in result {
+      any folder, parent in @listed { real.parent == parent and @misses(tree, folder, real) }
+    }
+  }
+
+  var unmentioned = List<Unmentioned>()
+  for folder, parent in @listed {
+    invariant tree.keeps(old tree)
+    invariant every real in unmentioned {
+      any other, position in @listed { real.parent == position and @misses(tree, other, real) }
+    }
+
+    more = @unmentioned_in(folder, parent, tree.names_to_draw(folder))
+    prove every real in more { real.parent == parent and @misses(tree, folder, real) }
+    unmentioned.append(more)
+  }
+
+  unmentioned
+}
+
+// If `name` is a wildcard of one segment, says whether `found` has all that it stands for.
+spec fn has_matches(tree: Tree, scope: [Text], name: Name, found: [Item]) -> Bool {
+  if name.lone_wildcard() is some(segment) {
+    every folder in scope { tree.has_matches(folder, segment, found, takes_files: true) }
+  } else {
+    true
+  }
+}
+
 // Returns what a name stands for, though the text doesn't suggest it and it may be no name at all.
 fn find_guess(edit tree: Tree, scope: [Text], name: Name) -> List<Item> {
+  claim tree.keeps(old tree)
+  claim if succeeds and not result.is_empty() {
+    not name.segments.is_empty() and has_matches(tree, scope, name, result)
+  }
+
   if name.segments.is_empty() { return [] }
   tree.find(scope, name) catch wildcards.Unreadable(_) { [] }
 }
@@ -114,6 +172,8 @@ fn find_guess(edit tree: Tree, scope: [Text], name: Name) -> List<Item> {
 // Returns what has this name, which takes in a seeming icon or comment. It has to be there as
 // it's written, so a star is just a star, and nothing counts that's behind a link.
 fn find_longer(edit tree: Tree, scope: [Text], name: Name) -> List<Item> {
+  claim tree.keeps(old tree)
+
   found = find_guess(edit tree, scope, Name { ..name, is_quoted: name.kind is :wildcard })
   found.filter(item => {
     item.kind is not :link or (name.segments.last() is some(last) and item.path.ends_with(last))
@@ -131,18 +191,25 @@ fn look_up(
   may_shorten: fn(Label) -> Bool,
   skipped: Size = 0,
 ) -> (Label, List<Item>) {
+  claim tree.keeps(old tree)
+  claim if succeeds and result.0.name.kind is :omission { label.name.kind is :omission }
+  claim if succeeds and skipped == 0 { has_matches(tree, scope, result.0.name, result.1) }
+
   if label.name.is_quoted or label.name.segments.size == skipped {
     return (label, tree.find(scope, label.name.skipping(skipped)))
   }
 
   suggested = label.span()
   for span in names.possible_spans(row.text, has_branch: row.branch is not none) {
-    reading = Label.cut(row.text, span)
+    invariant tree.keeps(old tree)
+
+    var reading = if span == suggested { label } else { Label.cut(row.text, span) }
     if span.end < suggested.end and not may_shorten(reading) { continue }
     name = reading.name.skipping(skipped)
     found = if span == suggested {
       tree.find(scope, name)
     } else if span.start < suggested.start or span.end > suggested.end {
+      reading.name.kind = :literal
       find_longer(edit tree, scope, name)
     } else {
       find_guess(edit tree, scope, name)
@@ -151,7 +218,8 @@ fn look_up(
     if not found.is_empty() { return (reading, found) }
   }
 
-  (label, [])
+  // The suggested reading isn't among those if it has spaces in quotes, as "a  b"*.txt has.
+  (label, tree.find(scope, label.name.skipping(skipped)))
 }
 
 fn folder_paths(items: [Item]) -> List<Text> {
@@ -173,6 +241,13 @@ fn has_root(entries: [Entry]) -> Bool {
 // A root may be a subfolder, as src/ is, or a title for the top folder, as my-app/ is, or both, as
 // my-app/src/ is. It's taken as whichever holds the most of its children.
 fn find_root(edit tree: Tree, edit entries: List<Entry>, drawing: Drawing) -> (Text, List<Item>) {
+  claim tree.keeps(old tree)
+  claim entries.size == (old entries).size
+  claim every at in 0..entries.size {
+    entries[at].depth == (old entries)[at].depth
+      and (at == 0 or entries[at].label == (old entries)[at].label)
+  }
+
   root = drawing.entries[0]
   var best: (Label, Text, List<Item>) = (root.label, "", []), best_count = -1
   for skipped in 0..=root.label.name.segments.size {
@@ -232,6 +307,12 @@ fn drawn_path(parent: Parent, label: Label) -> Text {
 // Dots with no branch that hang under a file mean more files beside it, so they're moved out to its
 // level. `found` is what the entry at `at` matches.
 fn lift_marks(edit entries: List<Entry>, at: Size, found: [Item], drawing: Drawing) {
+  claim entries.size == (old entries).size
+  claim every other in 0..entries.size {
+    entries[other].label == (old entries)[other].label
+      and (other > at or entries[other].depth == (old entries)[other].depth)
+  }
+
   name = entries[at].label.name
   is_file = if found.is_empty() {
     names.has_extension(name.written)
@@ -253,11 +334,19 @@ fn lift_marks(edit entries: List<Entry>, at: Size, found: [Item], drawing: Drawi
 
 // Even if docs/*.md matches nothing, it mentions docs.
 fn find_before_wildcard(edit tree: Tree, scope: [Text], name: Name) -> List<Item> {
+  claim tree.keeps(old tree)
+
   size = name.segments.find_where(segment => names.is_wildcard(segment))
     else panic("a wildcard name has a wildcard segment")
 
   tree.find(scope, Name { ..name, segments: name.segments[..size] })
     .filter(item => item.kind is not :file)
+}
+
+spec fn is_drawn_as_folder(entries: [Entry], at: Int) -> Bool {
+  0 <= at < entries.size
+    and (entries[at].label.name.has_slash()
+      or (at + 1 < entries.size and entries[at + 1].depth > entries[at].depth))
 }
 
 // Looks for the entry at `at`, and settles what only the real folder can tell about how it reads.
@@ -269,6 +358,28 @@ fn find_entry(
   drawing: Drawing,
   may_shorten: fn(Label) -> Bool,
 ) -> List<Item> {
+  claim tree.keeps(old tree)
+  claim entries.size == (old entries).size
+  claim every other in 0..entries.size {
+    (other == at or entries[other].label == (old entries)[other].label)
+      and (other > at or entries[other].depth == (old entries)[other].depth)
+  }
+
+  claim if succeeds {
+    at < entries.size
+      and at < drawing.entries.size
+      and (entries[at].label.name.kind is not :omission
+        or drawing.entries[at].label.name.kind is :omission)
+  }
+
+  claim if succeeds
+      and at < entries.size
+      and entries[at].label.name.lone_wildcard() is some(segment) {
+    every folder in scope {
+      tree.has_matches(folder, segment, result, takes_files: not is_drawn_as_folder(entries, at))
+    }
+  }
+
   entry = drawing.entries[at]
   (label, matches) = look_up(edit tree, scope, drawing.row_of(entry), entry.label, may_shorten)
   entries[at].relabel(label)
@@ -284,59 +395,252 @@ fn find_entry(
   found
 }
 
-// A line may be shortened to a wildcard, or to any path but one that `owners` gives to another row.
-fn compare_with(edit tree: Tree, drawing: Drawing, owners: Map<Text, Size?>) -> Comparison {
-  var entries = copy drawing.entries, checked = List<Checked>(), coverage = Coverage {}
-  var parents: List<Parent> = [Parent { path: "", scope: :within([""]) }]
-  is_rooted = has_root(entries)
-  if not is_rooted { coverage.listed[""] = none }
-  for at in 0..entries.size {
-    parents.truncate(entries[at].depth + 1)
-    parent = parents[entries[at].depth]
-    var path = drawn_path(parent, entries[at].label), found = List<Item>()
-    status: Status = match parent.scope {
-      :nowhere => :in_missing
-      :unknown => :unchecked
-      :within(scope) if entries[at].label.name.kind is :omission => {
-        coverage.omitted.extend(scope)
-        :unchecked
-      }
-      :within(scope) => {
-        if is_rooted and at == 0 {
-          (path, found) = find_root(edit tree, edit entries, drawing)
-        } else {
-          found = find_entry(edit tree, scope, edit entries, at, drawing, shorter => {
-            shorter.name.kind is :wildcard
-              or owners.get(drawn_path(parent, shorter)) is not some(row)
-              or row == drawing.entries[at].row
-          })
-
-          path = drawn_path(parent, entries[at].label)
+// Says whether, if `name` is dots or a wildcard of one segment, all that it stands for in a folder
+// has been recorded.
+spec fn Coverage.accounts_for(
+  self,
+  tree: Tree,
+  folder: Str,
+  name: Name,
+  takes_files: Bool,
+) -> Bool {
+  (name.kind is not :omission or @omitted.has(folder))
+    and (name.lone_wildcard() is not some(segment)
+      or (tree.is_listed(folder) and every real: Text {
+        every kind: folders.Kind {
+          if tree.holds(folder, real, kind)
+              and (takes_files or kind is not :file)
+              and wildcards.stands_for(segment, real) {
+            any path in @mentioned { path.bytes == folders.joined(folder, real) }
+          }
         }
+      }))
+}
 
-        name = entries[at].label.name
-        if name.kind is :wildcard {
-          coverage.mention(find_before_wildcard(edit tree, scope, name))
-        }
+spec fn Coverage.keeps(self, earlier: Coverage) -> Bool {
+  (every path in earlier.mentioned { @mentioned.has(path) })
+    and every folder in earlier.omitted { @omitted.has(folder) }
+}
 
-        coverage.mention(found)
-        status_of(name, found, drawings.has_children(entries, at))
-      }
-    }
-
-    // A folder that's drawn without contents doesn't claim to show them, and nor does a wildcard.
-    is_folder = found is [item] and item.kind is :folder and item.path == path
-    if is_folder and drawings.has_children(entries, at) {
-      _ = coverage.listed.get_or_insert(path, at)
-    }
-
-    parents.push(Parent { path, scope: scope_below(status, found) })
-    checked.push(Checked { entry: entries[at], path, status, is_folder })
+// Looks for the entry at `at` in its parent, and records what it covers. Returns it with what it
+// matches. A line may be shortened to a wildcard, or to any path but one that `owners` gives to
+// another row.
+fn check_entry(
+  edit tree: Tree,
+  edit entries: List<Entry>,
+  edit coverage: Coverage,
+  at: Size,
+  parent: Parent,
+  is_root: Bool,
+  drawing: Drawing,
+  owners: Map<Text, Size?>,
+) -> (Checked, List<Item>) {
+  proved require at < entries.size == drawing.entries.size
+  proved require entries[at].label == drawing.entries[at].label and (at == 0 or not is_root)
+  claim tree.keeps(old tree) and coverage.keeps(old coverage)
+  claim identical(coverage.listed, (old coverage).listed)
+  claim entries.size == (old entries).size
+  claim every other in 0..entries.size {
+    (other == at or entries[other].label == (old entries)[other].label)
+      and (other > at or entries[other].depth == (old entries)[other].depth)
   }
 
-  var unmentioned = List<Unmentioned>()
-  for folder, parent in coverage.listed {
-    unmentioned.append(coverage.unmentioned_in(folder, parent, tree.names_to_draw(folder)))
+  claim if succeeds {
+    result.0.entry == entries[at] and result.0.parent == parent.position
+  }
+
+  claim if succeeds and not is_root and result.0.status is :missing {
+    result.0.entry.label.name.kind is :literal
+  }
+
+  claim if succeeds and result.0.is_folder {
+    result.0.status is :present and folder_paths(result.1).has(result.0.path)
+  }
+
+  claim if succeeds and not is_root and parent.scope is :within(scope) {
+    every folder in scope {
+      coverage.accounts_for(
+        tree,
+        folder,
+        entries[at].label.name,
+        not is_drawn_as_folder(entries, at),
+      )
+    }
+  }
+
+  var path = drawn_path(parent, entries[at].label), found = List<Item>()
+  status: Status = match parent.scope {
+    :nowhere => :in_missing
+    :unknown => :unchecked
+    :within(scope) if entries[at].label.name.kind is :omission => {
+      coverage.omitted.extend(scope)
+      :unchecked
+    }
+    :within(scope) => {
+      if is_root {
+        (path, found) = find_root(edit tree, edit entries, drawing)
+      } else {
+        found = find_entry(edit tree, scope, edit entries, at, drawing, shorter => {
+          shorter.name.kind is :wildcard
+            or owners.get(drawn_path(parent, shorter)) is not some(row)
+            or row == drawing.entries[at].row
+        })
+
+        path = drawn_path(parent, entries[at].label)
+      }
+
+      name = entries[at].label.name
+      if name.kind is :wildcard {
+        coverage.mention(find_before_wildcard(edit tree, scope, name))
+      }
+
+      coverage.mention(found)
+      status_of(name, found, drawings.has_children(entries, at))
+    }
+  }
+
+  is_folder = found is [item] and item.kind is :folder and item.path == path
+  (Checked { entry: entries[at], parent: parent.position, path, status, is_folder }, found)
+}
+
+// Returns the real folder that the entry at `parent` draws, if it's just one. The top level draws
+// the top folder.
+pub spec fn folder_at(checked: [Checked], parent: Size?) -> Text? {
+  at = parent else return ""
+  if at < checked.size and checked[at].is_folder { checked[at].path } else { none }
+}
+
+// Says whether the entry at `at` is dots, or a wildcard of one segment that stands for this name.
+// One that's drawn as a folder only stands for folders.
+pub spec fn covers(checked: [Checked], at: Int, real: Str, is_folder: Bool) -> Bool {
+  if not (0 <= at < checked.size) { return false }
+  entry = checked[at].entry
+  has_contents = at + 1 < checked.size and checked[at + 1].entry.depth > entry.depth
+  entry.label.name.kind is :omission
+    or (entry.label.name.lone_wildcard() is some(segment)
+      and wildcards.stands_for(segment, real)
+      and (is_folder or not (entry.label.name.has_slash() or has_contents)))
+}
+
+// Says whether no unmentioned name is covered by a line of its folder, wherever that's drawn. A
+// root is no such line, since it may be a title such as <project>/.
+pub spec fn Comparison.honors_covers(self) -> Bool {
+  every real in @unmentioned {
+    folder_at(@checked, real.parent) is some(folder)
+      and real.path.bytes == folders.joined(folder, real.name)
+      and every at, item in @checked {
+        if folder_at(@checked, item.parent) == some(folder) and not (@has_root and at == 0) {
+          not covers(@checked, at, real.name, real.is_folder)
+        }
+      }
+  }
+}
+
+// Says whether the entry at `at` is `depth` deep in `parent`, with nothing less deep between them.
+pub spec fn hangs_from(checked: [Checked], at: Int, depth: Int, parent: Size?) -> Bool {
+  above = parent else return depth == 0
+  above < at <= checked.size
+    and checked[above].entry.depth == depth - 1
+    and every other in above + 1..at { checked[other].entry.depth >= depth }
+}
+
+pub spec fn Comparison.has_right_parents(self) -> Bool {
+  every at, item in @checked { hangs_from(@checked, at, item.entry.depth, item.parent) }
+}
+
+// Says whether no wildcard or dots are called missing, which would take them out of the drawing.
+pub spec fn Comparison.misses_only_names(self) -> Bool {
+  every at, item in @checked {
+    item.status is not :missing or item.entry.label.name.kind is :literal or (@has_root and at == 0)
+  }
+}
+
+spec fn is_recorded(
+  coverage: Coverage,
+  tree: Tree,
+  checked: [Checked],
+  entries: [Entry],
+  at: Int,
+) -> Bool {
+  0 <= at < checked.size
+    and (folder_at(checked, checked[at].parent) is not some(folder)
+      or coverage.accounts_for(
+        tree,
+        folder,
+        checked[at].entry.label.name,
+        not is_drawn_as_folder(entries, at),
+      ))
+}
+
+fn compare_with(edit tree: Tree, drawing: Drawing, owners: Map<Text, Size?>) -> Comparison {
+  claim if succeeds { result.honors_covers() }
+  claim if succeeds { result.has_right_parents() }
+  claim if succeeds { result.misses_only_names() }
+
+  var entries = copy drawing.entries, checked = List<Checked>(), coverage = Coverage {}
+  var parents: List<Parent> = [Parent { position: none, path: "", scope: :within([""]) }]
+  is_rooted = has_root(entries)
+  if not is_rooted { coverage.listed[""] = none }
+  for at in 0..drawing.entries.size {
+    invariant checked.size == at and entries.size == drawing.entries.size
+    invariant every later in at..entries.size {
+      entries[later].label == drawing.entries[later].label
+    }
+
+    invariant every done in 0..at {
+      checked[done].entry.label == entries[done].label
+        and checked[done].entry.depth == entries[done].depth
+    }
+
+    invariant every depth, open in parents { hangs_from(checked, at, depth, open.position) }
+    invariant every done, item in checked {
+      hangs_from(checked, done, item.entry.depth, item.parent)
+    }
+
+    invariant every open in parents {
+      folder_at(checked, open.position) is not some(folder)
+        or (open.scope is :within(scope) and scope.has(folder))
+    }
+
+    invariant every folder, position in coverage.listed {
+      folder_at(checked, position) == some(folder)
+    }
+
+    invariant every done in 0..at {
+      (is_rooted and done == 0) or is_recorded(coverage, tree, checked, entries, done)
+    }
+
+    parents.truncate(entries[at].depth + 1)
+    parent = parents[entries[at].depth]
+    (item, found) = check_entry(
+      edit tree,
+      edit entries,
+      edit coverage,
+      at,
+      parent,
+      is_rooted and at == 0,
+      drawing,
+      owners,
+    )
+
+    // A folder that's drawn without contents doesn't claim to show them, and nor does a wildcard.
+    if item.is_folder and drawings.has_children(entries, at) {
+      _ = coverage.listed.get_or_insert(item.path, at)
+    }
+
+    parents.push(Parent { position: at, path: item.path, scope: scope_below(item.status, found) })
+    checked.push(item)
+  }
+
+  unmentioned = coverage.unmentioned(edit tree)
+  prove every done in 0..checked.size {
+    (is_rooted and done == 0) or is_recorded(coverage, tree, checked, entries, done)
+  }
+
+  prove every done in 0..checked.size {
+    is_drawn_as_folder(entries, done)
+      == (checked[done].entry.label.name.has_slash()
+        or (done + 1 < checked.size and checked[done + 1].entry.depth > checked[done].entry.depth))
   }
 
   Comparison { checked, unmentioned, has_root: is_rooted }
@@ -345,6 +649,10 @@ fn compare_with(edit tree: Tree, drawing: Drawing, owners: Map<Text, Size?>) -> 
 // No line is shortened to a path that another draws, as "docs old" would be to docs once it's gone.
 // That other line may come later, or be shortened itself, so a first comparison has to find it.
 pub fn compare(edit tree: Tree, drawing: Drawing) -> Comparison {
+  claim if succeeds {
+    result.honors_covers() and result.has_right_parents() and result.misses_only_names()
+  }
+
   draft = compare_with(edit tree, drawing, Map())
   is_shortened = List.filled_by(drawing.entries.size, at => {
     draft.checked[at].entry.label.comment.size > drawing.entries[at].label.comment.size

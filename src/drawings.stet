@@ -44,6 +44,10 @@ pub fn has_children(entries: [Entry], at: Size) -> Bool {
 
 // Returns the entries that are directly in the one at `parent`, or at the top level.
 pub fn children(entries: [Entry], parent: Size?) -> List<Size> {
+  claim if parent is some(at) {
+    every child in result { child > at }
+  }
+
   (first, depth) = if parent is some(at) { (at + 1, entries[at].depth + 1) } else { (0, 0) }
   var found = List<Size>()
   for at in first..entries.size {

@@ -22,12 +22,61 @@ pub fn Tree.open(path: Path, shows_all: Bool = false) -> Tree {
   Tree { top: io.Folder.open_to_read(path), shows_all }
 }
 
+pub spec fn joined(folder: Str, name: Str) -> [u8] {
+  if folder.is_empty() { name.bytes } else { folder.bytes + ['/'] + name.bytes }
+}
+
 pub fn join(folder: Str, name: Str) -> Text {
+  claim result.bytes == joined(folder, name)
+
   if folder.is_empty() { name } else { "{folder}/{name}" }
+}
+
+// Says whether each folder that the `earlier` tree had listed still has the same listing.
+pub spec fn Tree.keeps(self, earlier: Tree) -> Bool {
+  every folder: Text {
+    not earlier.listings.has(folder)
+      or identical(@listings.get(folder), earlier.listings.get(folder))
+  }
+}
+
+pub spec fn Tree.is_listed(self, folder: Str) -> Bool { @listings.has(folder) }
+
+pub spec fn Tree.holds(self, folder: Str, name: Str, kind: Kind) -> Bool {
+  @listings.get(folder) is some(listing) and listing.get(name) == kind
+}
+
+pub spec fn has_item(items: [Item], folder: Str, name: Str, kind: Kind) -> Bool {
+  any item in items {
+    item.path.bytes == joined(folder, name) and item.kind == kind
+  }
+}
+
+// Says whether `found` has all that the wildcard `segment` stands for in a folder.
+pub spec fn Tree.has_matches(
+  self,
+  folder: Str,
+  segment: Str,
+  found: [Item],
+  takes_files: Bool,
+) -> Bool {
+  @listings.get(folder) is some(listing) and every name, kind in listing {
+    if (takes_files or kind is not :file) and wildcards.stands_for(segment, name) {
+      has_item(found, folder, name, kind)
+    }
+  }
+}
+
+spec fn Tree.has_contents(self, folder: Str, found: [Item]) -> Bool {
+  @listings.get(folder) is some(listing)
+    and every name, kind in listing { has_item(found, folder, name, kind) }
 }
 
 // Each folder is listed once, so all that's said about it comes from the same moment.
 fn Tree.load(edit self, folder: Str) {
+  claim @keeps(old self)
+  claim if succeeds { @is_listed(folder) }
+
   if @listings.has(folder) { return }
   var listing = Map<Text, Kind>()
   for entry in @top.list(folder) {
@@ -75,18 +124,29 @@ fn Tree.is_worth_drawing(self, folder: Str, name: Str, kind: Kind) -> Bool {
 
 // Returns the names in a folder that a full drawing of it would show, sorted.
 pub fn Tree.names_to_draw(edit self, folder: Str) -> List<(Text, Kind)> {
+  claim @keeps(old self)
+  claim if succeeds {
+    every listed in result { @holds(folder, listed.0, listed.1) }
+  }
+
   @load(folder)
   all: List<(Text, Kind)> = @loaded(folder).map((name, kind) => (name, kind))
   all.filter(((name, kind)) => @is_worth_drawing(folder, name, kind))
 }
 
 fn Tree.items_in(edit self, folder: Str) -> List<Item> {
+  claim @keeps(old self)
+  claim if succeeds { @has_contents(folder, result) }
+
   @load(folder)
   @loaded(folder).map((name, kind) => Item { path: join(folder, name), kind })
 }
 
 // Returns all that's below a folder, at any depth.
 fn Tree.descendants(edit self, folder: Str) -> List<Item> {
+  claim @keeps(old self)
+  claim if succeeds { @has_contents(folder, result) }
+
   var found = @items_in(folder), at = 0
   while at < found.size {
     if found[at].kind is :folder { found.append(@items_in(found[at].path)) }
@@ -97,6 +157,11 @@ fn Tree.descendants(edit self, folder: Str) -> List<Item> {
 }
 
 fn Tree.matches_in(edit self, folder: Str, segment: Str, is_quoted: Bool) -> List<Item> {
+  claim @keeps(old self)
+  claim if succeeds and not is_quoted and names.is_wildcard(segment) {
+    @has_matches(folder, segment, result, takes_files: true)
+  }
+
   if not is_quoted and wildcards.spans_folders(segment) {
     return [Item { path: folder, kind: :folder }] + @descendants(folder)
   }
@@ -120,21 +185,56 @@ fn Tree.matches_in(edit self, folder: Str, segment: Str, is_quoted: Bool) -> Lis
   found
 }
 
-// Returns what a drawn name stands for in any of these folders. A literal path that leads through a
-// link ends at the link.
-pub fn Tree.find(edit self, folders: [Text], name: Name) -> List<Item> {
-  var found = folders.map(path => Item { path, kind: :folder })
-  for segment in name.segments {
-    var next = Set<Item>()
-    for item in found {
-      match item.kind {
-        :folder => next.extend(@matches_in(item.path, segment, name.is_quoted))
-        :link if name.kind is :literal => next.add(item)
-        :link | :file => {}
+// Returns what one segment of `name` leads to from these items.
+fn Tree.follow(edit self, items: [Item], segment: Str, name: Name) -> List<Item> {
+  claim @keeps(old self)
+  claim if succeeds and not name.is_quoted and names.is_wildcard(segment) {
+    every item in items {
+      if item.kind is :folder { @has_matches(item.path, segment, result, takes_files: true) }
+    }
+  }
+
+  var next = Set<Item>()
+  for at, item in items {
+    invariant @keeps(old self)
+    invariant if not name.is_quoted and names.is_wildcard(segment) {
+      every done in items[..at] {
+        if done.kind is :folder {
+          @has_matches(done.path, segment, next.keys(), takes_files: true)
+        }
       }
     }
 
-    found = next.keys()
+    match item.kind {
+      :folder => next.extend(@matches_in(item.path, segment, name.is_quoted))
+      :link if name.kind is :literal => next.add(item)
+      :link | :file => {}
+    }
+  }
+
+  next.keys()
+}
+
+// Returns what a drawn name stands for in any of these folders. A literal path that leads through a
+// link ends at the link.
+pub fn Tree.find(edit self, folders: [Text], name: Name) -> List<Item> {
+  claim @keeps(old self)
+  claim if succeeds and name.lone_wildcard() is some(segment) {
+    every folder in folders { @has_matches(folder, segment, result, takes_files: true) }
+  }
+
+  var found = folders.map(path => Item { path, kind: :folder })
+  for at, segment in name.segments {
+    invariant @keeps(old self)
+    invariant if at == 0 {
+      every folder in folders { found.has(Item { path: folder, kind: :folder }) }
+    }
+
+    invariant if at > 0 and name.lone_wildcard() is some(wildcard) {
+      every folder in folders { @has_matches(folder, wildcard, found, takes_files: true) }
+    }
+
+    found = @follow(found, segment, name)
   }
 
   found

@@ -89,6 +89,10 @@ fn compare_all(edit tree: Tree, take chosen: List<Found>) -> List<Compared> {
       and every at, each in result { identical(each.found, (old chosen)[at]) }
   }
 
+  claim if succeeds {
+    every each in result { each.comparison.honors_covers() }
+  }
+
   var all = List<Compared>()
   for found in take chosen {
     comparison = comparing.compare(edit tree, found.drawing)

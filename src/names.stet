@@ -129,6 +129,15 @@ pub fn Name.skipping(self, count: Size) -> Name {
   Name { ..self, segments: @segments[min(count, @segments.size)..] }
 }
 
+// Returns the wildcard that this name is, unless it has several segments.
+pub spec fn Name.lone_wildcard(self) -> Text? {
+  if @kind is :wildcard and not @is_quoted and @segments is [segment] and is_wildcard(segment) {
+    segment
+  } else {
+    none
+  }
+}
+
 pub fn Name.has_slash(self) -> Bool { @written.ends_with("/") }
 
 pub fn has_extension(name: Str) -> Bool {

@@ -52,3 +52,9 @@ pub fn Wildcard.matches(self, name: Str) -> Bool {
 
   false
 }
+
+// Says whether the wildcard `segment` stands for `name`.
+pub spec fn stands_for(segment: Str, name: Str) -> Bool {
+  spans_folders(segment)
+    or (Wildcard.read(segment) returns wildcard and wildcard.matches(name) returns true)
+}
