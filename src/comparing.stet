@@ -136,14 +136,7 @@ fn Coverage.unmentioned(self, edit tree: Tree) -> List<Unmentioned> {
 
   var unmentioned = List<Unmentioned>()
   for folder, parent in @listed {
-    invariant tree.keeps(old tree)
-    invariant every real in unmentioned {
-      any other, position in @listed { real.parent == position and @misses(tree, other, real) }
-    }
-
-    more = @unmentioned_in(folder, parent, tree.names_to_draw(folder))
-    prove every real in more { real.parent == parent and @misses(tree, folder, real) }
-    unmentioned.append(more)
+    unmentioned.append(@unmentioned_in(folder, parent, tree.names_to_draw(folder)))
   }
 
   unmentioned

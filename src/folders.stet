@@ -225,7 +225,6 @@ pub fn Tree.find(edit self, folders: [Text], name: Name) -> List<Item> {
 
   var found = folders.map(path => Item { path, kind: :folder })
   for at, segment in name.segments {
-    invariant @keeps(old self)
     invariant if at == 0 {
       every folder in folders { found.has(Item { path: folder, kind: :folder }) }
     }

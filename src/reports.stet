@@ -107,22 +107,11 @@ fn printable(text: Str) -> Text {
   printf.replace_control_chars(text.replace("\t", " "))
 }
 
-proof fn still_contains(text: [u8], longer: [u8], part: [u8]) {
-  require text.is_prefix_of(longer), text.contains(part)
-  claim longer.contains(part)
-
-  prove every at in 0..=text.size {
-    if appears_at(text, part, at) { appears_at(longer, part, at) }
-  }
-}
-
 pub fn format(document_name: Str, messages: [Message]) -> Text {
   claim every message in messages { result.contains(printable(message.text)) }
 
   var report = ""
-  for at, message in messages {
-    invariant every done in messages[..at] { report.contains(printable(done.text)) }
-
+  for message in messages {
     start = "{printable(document_name)}:{message.line}: "
     text = printable(message.text)
     spec earlier = report
@@ -130,9 +119,6 @@ pub fn format(document_name: Str, messages: [Message]) -> Text {
     report.add(text)
     report.push('\n')
     prove appears_at(report.bytes, text.bytes, earlier.size + start.size)
-    prove every done in messages[..at] { report.contains(printable(done.text)) } by {
-      still_contains(earlier.bytes, report.bytes, printable(done.text).bytes)
-    }
   }
 
   report

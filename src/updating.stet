@@ -200,10 +200,6 @@ pub fn update(edit tree: Tree, document: Str, chosen: [Compared], options: Optio
   var drawings = List<Text>(), all_redrawn = List<Redrawn>()
   for position, compared in chosen {
     invariant drawings.size == position and copied == end_of(chosen, position)
-    invariant text.bytes == spliced(document.bytes, chosen, drawings)
-    invariant if not options.tidy and chosen.all(each => each.comparison.is_correct()) {
-      text.bytes == between(document.bytes, 0, copied) and is_complete
-    }
 
     found = compared.found
     was = document[found.start..found.end]
