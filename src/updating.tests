@@ -462,3 +462,24 @@ test "each kind of wildcard and mark is kept through an update, whether or not i
 
   expect result.text == ".\n├── src/\n{added}\n└── z\n"
 }
+
+test "the check before saving refuses each kind of wrong redrawing" {
+  was = ".\n├── a  # one\n├── b\n└── gone"
+  var tree = tree_of(["a", "b"])
+  chosen = all_compared(edit tree, was)
+  right = ".\n├── a  # one\n└── b"
+  confirm(edit tree, right, [Redrawn { start: 0, end: right.size, position: 0 }], chosen)
+
+  wrong = each(
+    ".\n├── a\n└── b  # one",
+    ".\n├── a\n└── b",
+    ".\n├── a  # two\n└── b",
+    ".\n└── a  # one",
+    was,
+    "{right}\n\nMore.",
+    "Nothing.",
+  )
+
+  redrawn = Redrawn { start: 0, end: wrong.size, position: 0 }
+  expect confirm(edit tree, wrong, [redrawn], chosen) fails ReadsWrongly { line: 1 }
+}
