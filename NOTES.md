@@ -2,6 +2,7 @@
 
 ## Open questions
 - **What's shown of `Makefile builds it` when its whole folder is gone?** Nothing can tell where the name ends, and such a line used to leave silently, against rule 3. It's now printed whole, as `dropped with its folder: old/Makefile builds it`. Two words that end as a path does, such as `My Notes.txt`, are taken to be all name, and aren't printed.
+- **Should a flat list of paths count as a drawing if its fence isn't marked `tree`?** A sample .gitignore looks just the same. If the document has no tree and one of the list's names exists, `update` adds the folder's other names to it, against rule 5. It still counts, since not counting it would stop checking real lists, unless it has a command such as `./run.sh`.
 
 ## Rules that must always hold
 1. My folder is never altered. Only `update` writes, and only to the document that I named.
@@ -13,14 +14,14 @@
 
 ## Other rules
 - The document usually lies in the folder that it draws, so "never altered" means that nothing is written but the document.
-- A comment doesn't follow a file that moved. It leaves with the missing path, and `update` prints it.
+- A comment doesn't follow a file that moved. It leaves with the missing path, and `update` prints it. A line that leaves with words that nothing else shows is printed as `dropped the line: …`, even if it was only a name such as `日本.md`.
 - A drawing with the right paths is "already correct" even if its layout is ragged. Only `update --tidy` redraws it.
 - A wildcard that matches nothing is the author's omission: it's kept, and gets a note that doesn't fail the check.
 - Names are compared byte for byte, and a document has to be UTF-8.
 - Links aren't followed. One may be drawn as a file or a folder, and what's drawn in it gets a note and isn't checked.
 - Only the .gitignore files in the real folder and below it count. `.git` is never unmentioned, even with `--all`. A hidden or ignored name that's drawn has to exist.
 - A root line is taken as the subfolder of that name, or as a title for the whole folder, whichever holds more of its children. A tie goes to the subfolder.
-- A name such as `a/b/c` mentions `a` and `a/b`, without claiming to show what else is in them. Dots in a path, as in `src/.../A.java`, mean `**`.
+- A name such as `a/b/c` mentions `a` and `a/b`, without claiming to show what else is in them. `docs/*.md` mentions a folder `docs` even if it matches nothing, but not a file. Dots in a path, as in `src/.../A.java`, mean `**`.
 - A star also matches hidden names. Square brackets are a wildcard only if nothing has that very name, and such a name is missing if it matches nothing.
 - A name that's drawn in a wildcard folder has to exist in at least one match. Nothing in those folders is unmentioned, unless one is also drawn by name.
 - A wildcard that's malformed, or whose braces give more than 1,000 alternatives, ends the run with 2.
@@ -31,7 +32,8 @@
 - A file that's drawn as a folder is reported as "not a folder". It keeps its comment, and loses its slash and contents.
 - A new folder is drawn without its contents. New names go last if the author's order isn't a usual one, and are quoted, as JSON strings, if they'd be misread.
 - Comments stay in the column that most of them had, or move right until each is two spaces from its name. One that follows a colon takes no part in that, and is printed without the colon if it's dropped.
-- A caption, a `$ tree` line or a "3 directories, 5 files" line isn't part of the drawing, and is never updated. Drawings in block quotes aren't understood.
+- Unless the fence is marked `tree`, a Makefile's rule isn't part of a drawing, and nor is a first or last line that's a command such as `./run.sh`, or that ends with a real path, such as `See README.md`.
+- A caption, an underlined heading, a `$ tree` line or a "3 directories, 5 files" line isn't part of the drawing, and is never updated. Drawings in block quotes aren't understood.
 - A plainly indented drawing is only looked for outside fences, and in those that are unmarked or marked as text or shell. A flat list counts only in a fence, and only if the document has no tree. A fence marked `tree` lifts these limits.
-- `update` leaves a drawing alone if none of its outermost names exists, or, when several drawings are being updated, if more are missing than exist. `--force` overrides that. It also leaves alone one that would end up empty.
+- `update` leaves a drawing alone if none of its outermost names exists, or, when several drawings are being updated, if more are missing than exist. It does the same if a missing name that has no extension is a real name that isn't drawn, followed at once by a sign or by another script, as in `src/#code`. `--force` overrides those. It also leaves alone one that would end up empty.
 - If a redrawn tree wouldn't read back the same, or the document changed meanwhile, nothing is saved and the exit code is 2.
