@@ -430,3 +430,42 @@ test "a name that only begins like another is removed as usual" with scenarios {
     expect read_file("demo/README.md") == ".\n├── a\n├── b\n└── README.md\n"
   })
 }
+
+// Expects `update` to succeed, and to leave the document as `expected`.
+fn expect_updated(document: Str, paths: [Text], expected: Str) {
+  with_project(document, paths, () => {
+    expect run_command("update demo/README.md").exit_code == 0
+    expect read_file("demo/README.md") == expected
+    expect run_command("check demo/README.md") == CommandResult {}
+  })
+}
+
+test "a heading that's underlined with tildes doesn't open a fence" with scenarios {
+  document = """
+    Layout
+    ~~~~~~
+
+    ::
+
+        .
+        ├── README.md
+        └── a.py
+
+    The code is small.
+
+    License
+    ~~~~~~~
+
+    MIT
+    """
+
+  expect_correct(document, ["a.py"])
+}
+
+test "a fence may open on a list item's line, or lie in a longer fence" with scenarios {
+  drawing = "```text\napp/\n└── README.md\n```\n"
+  expect_correct(
+    each("1. ```sh\n   make\n   ```\n\nUsage\n\n{drawing}", "````md\n{drawing}\nMIT\n````\n"),
+    [],
+  )
+}
