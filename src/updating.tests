@@ -483,3 +483,48 @@ test "the check before saving refuses each kind of wrong redrawing" {
   redrawn = Redrawn { start: 0, end: wrong.size, position: 0 }
   expect confirm(edit tree, wrong, [redrawn], chosen) fails ReadsWrongly { line: 1 }
 }
+
+// The blocks that documents are made of. Some read just like a path.
+table Passage   | text: Str {
+  prose         | "The code is small.\nRead it first."
+  word          | "MIT"
+  path          | "src/a.py"
+  heading       | "## Usage"
+  dashed        | "Usage\n-----"
+  tildes        | "Usage\n~~~~~"
+  short_tildes  | "How to use it\n~~~~"
+  close_tildes  | "Usage\n~~~~~\nJust run it."
+  overlined     | "~~~~~\nUsage\n~~~~~"
+  code          | "```sh\nmake\n```"
+  tilde_code    | "Run this:\n~~~\nmake\n~~~"
+  long_tildes   | "Try\n~~~~~~~~\nmake\n~~~~~~~~"
+  bullet_code   | "- ```\n  make\n  ```"
+  numbered_code | "1. ```sh\n   make\n   ```"
+  nested_code   | "````md\n```\nmake\n```\n````"
+}
+
+table Frame | opening: Str       | margin: Str | closing: Str {
+  paragraph | ""                 | ""          | ""
+  literal   | "::\n\n"           | "    "      | ""
+  fence     | "```\n"            | ""          | "```\n"
+  text      | "```text\n"        | ""          | "```\n"
+  tildes    | "~~~\n"            | ""          | "~~~\n"
+  bullet    | "- ```\n"          | "  "        | "  ```\n"
+  nested    | "````\nMIT\n```\n" | ""          | "```\nMIT\n````\n"
+}
+
+fn Frame.around(self, drawing: Str) -> Text {
+  @opening + drawing.lines().map(line => "{@margin}{line}\n").join("") + @closing
+}
+
+test "whatever blocks a document has, just its drawing changes" (
+  above: List<Passage>,
+  frame: Frame,
+  below: List<Passage>,
+) {
+  start = above.map(passage => "{passage.text}\n\n").join("")
+  end = below.map(passage => "\n{passage.text}\n").join("")
+  was = frame.around("app/\n├── gone.py\n└── src/")
+  now = frame.around("app/\n└── src/")
+  expect updated(start + was + end, ["src/a.py"], Options {}).text == start + now + end
+}
