@@ -6,6 +6,7 @@ import ./names { Label }
 import ./rows { Row }
 
 const byte_order_mark = "\u{feff}"
+const digits = ascii_set("0123456789")
 
 // A fence with any other language holds code, unless it's drawn with branches.
 const plain_languages: List<Text> = [
@@ -46,8 +47,16 @@ fn split_fence(line: Str) -> (Str, Str)? {
   (fence, rest.trim())
 }
 
+fn without_list_marker(line: Str) -> Str {
+  (marker, some(rest)) = line.trim().cut(' ') else return line
+  is_marker = marker is "-" | "*" | "+" or marker.trim_start_chars(digits) is "." | ")"
+  if is_marker { rest } else { line }
+}
+
+fn opening_fence(line: Line) -> (Str, Str)? { split_fence(without_list_marker(line.text)) }
+
 fn fenced_block(lines: [Line], opening: Size) -> Block? {
-  (fence, info) = try split_fence(lines[opening].text)
+  (fence, info) = try opening_fence(lines[opening])
   first = opening + 1
   size = lines[first..].find_where(line => {
     split_fence(line.text) is some((closing, "")) and closing.starts_with(fence)
@@ -57,11 +66,20 @@ fn fenced_block(lines: [Line], opening: Size) -> Block? {
   Block { first, end: first + (size else lines.size - first), language }
 }
 
+// Says whether `drawn` begins with a heading of reStructuredText, whose tildes open no fence.
+fn has_tilde_heading(drawn: [Row]) -> Bool {
+  [title, underline, ..] = drawn else return false
+  split_fence(underline.text) is some((tildes, ""))
+    and tildes.starts_with("~")
+    and not (title.is_remark() or names.ends_with_colon(title.text))
+    and (tildes.size == rows.width(title.text) or drawn.get(2) is not some(next) or is_blank(next))
+}
+
 // A paragraph ends at a blank line, unless its branches go on below that.
 fn paragraph(lines: [Line], drawn: [Row], first: Size) -> Block {
   var end = first + 1
   for at in first + 1..lines.size {
-    if split_fence(lines[at].text) is not none { break }
+    if opening_fence(lines[at]) is not none { break }
     if is_blank(drawn[at]) { continue }
     if at > end and (drawn[end - 1].is_bare() or drawn[at].is_bare()) { break }
     end = at + 1
@@ -80,6 +98,8 @@ fn split_blocks(lines: [Line], drawn: [Row]) -> List<Block> {
       blocks.push(block)
     } else if is_blank(drawn[at]) {
       at += 1
+    } else if has_tilde_heading(drawn[at..]) {
+      at += 2
     } else {
       block = paragraph(lines, drawn, at)
       at = block.end
@@ -170,7 +190,7 @@ fn is_underline(row: Row) -> Bool {
 }
 
 // Returns the parts of a block that may each hold a drawing, which leaves out any underlined
-// heading and any rule.
+// heading, any rule and any shorter fence.
 fn split_parts(block: Block, drawn: [Row]) -> List<Block> {
   inside = drawn[block.first..block.end]
   margin = inside.first_where(row => not row.is_spacer())?.column else 0
@@ -180,7 +200,14 @@ fn split_parts(block: Block, drawn: [Row]) -> List<Block> {
   for at in block.first..block.end {
     if at < first { continue }
     may_be_rule = drawn[at].column <= margin and block.language != "tree"
-    skipped = if may_be_rule { rule_size(drawn[at..block.end], is_tab_odd) } else { 0 }
+    skipped = if drawn[at].is_bare() and split_fence(drawn[at].text) is not none {
+      1
+    } else if may_be_rule {
+      rule_size(drawn[at..block.end], is_tab_odd)
+    } else {
+      0
+    }
+
     if skipped > 0 or (at > first and begins_part(drawn[at], drawn[at - 1], margin)) {
       parts.push(Block { ..block, first, end: at })
       first = at + skipped
