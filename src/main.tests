@@ -469,3 +469,32 @@ test "a fence may open on a list item's line, or lie in a longer fence" with sce
     [],
   )
 }
+
+test "a sentence after a finished tree isn't part of it" with scenarios {
+  tree = ".\n├── README.md\n└── src/"
+  document = each(
+    fenced("{tree}\n\nRun it as usual, which is described\nin src/usage.md"),
+    fenced("{tree}\n\nThe code looks like this.\n\nsrc/\n└── a.py"),
+    fenced("{tree}\n\n  2 directories, 2 files"),
+    "{tree}\n  The code is generated, so don't edit it.\n",
+    "**Layout**\nsrc/\n└── a.py\n",
+  )
+
+  expect_correct(document, ["src/a.py"])
+}
+
+// Expects `update` to leave the document as it is, for this reason, unless it's forced.
+fn expect_left_alone(document: Str, paths: [Text], reason: Str) {
+  with_project(document, paths, () => {
+    result = run_command("update demo/README.md")
+    expect result.exit_code == 1 and result.stdout.contains("left alone: {reason}")
+    expect read_file("demo/README.md") == document
+    expect run_command("update demo/README.md --force").exit_code == 0
+    expect run_command("check demo/README.md") == CommandResult {}
+  })
+}
+
+test "a drawing is left alone if a missing name may be a word beside it" with scenarios {
+  document = each("Output\nsrc/\n└── a.py\n", fenced(".\n├── README.md\n└── src/\n\nOutput"))
+  expect_left_alone(document, ["src/a.py"], "Output may be text")
+}
