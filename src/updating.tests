@@ -528,3 +528,32 @@ test "whatever blocks a document has, just its drawing changes" (
   now = frame.around("app/\n└── src/")
   expect updated(start + was + end, ["src/a.py"], Options {}).text == start + now + end
 }
+
+table Saying | text: Str {
+  blank      | ""
+  word       | "Output"
+  words      | "Other things"
+  sentence   | "That is all there is."
+  pointer    | "as is said in src/a.py"
+  count      | "2 directories, 3 files"
+}
+
+type Sayings = List<Saying> where it.size <= 4
+
+test "no text that shares a fence with a drawing is changed" (
+  above: Sayings,
+  below: Sayings,
+  root: Folder,
+  look: Look,
+) {
+  title = if root is :top { "project/" } else { root.path }
+  start = "```\n" + above.map(saying => "{saying.text}\n").join("")
+  end = below.map(saying => "{saying.text}\n").join("") + "```\n"
+  was = "{start}{title}\n{look.tee}a.py\n{look.corner}gone.py\n{end}"
+  now = "{start}{title}\n{look.corner}a.py\n{end}"
+  result = updated(was, ["{root.path}a.py", "{root.path}.keep"], Options {})
+
+  // These two could be files that are gone.
+  is_unclear = (above + below).any(saying => saying is :word | :pointer)
+  expect result.text == now or (is_unclear and result.text == was and not result.is_complete)
+}
