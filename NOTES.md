@@ -33,8 +33,9 @@
 - A new folder is drawn without its contents. New names go last if the author's order isn't a usual one, and are quoted, as JSON strings, if they'd be misread.
 - Comments stay in the column that most of them had, or move right until each is two spaces from its name. One that follows a colon takes no part in that, and is printed without the colon if it's dropped.
 - Unless the fence is marked `tree`, a Makefile's rule isn't part of a drawing, and nor is a first or last line that's a command such as `./run.sh`, or that ends with a real path, such as `See README.md`.
-- A caption, an underlined heading, a `$ tree` line or a "3 directories, 5 files" line isn't part of the drawing, and is never updated. Drawings in block quotes aren't understood.
+- Prose ends a drawing if it follows the last corner and a blank line, unless the fence is marked `tree`. A note under the last branch is left out if a blank line comes first, or it begins left of the name.
+- A caption, even a bold one, an underlined heading, a `$ tree` line or a "3 directories, 5 files" line isn't part of the drawing, and is never updated. Drawings in block quotes aren't understood.
 - Tildes under a one-line heading open no fence, if they're just as long as it or a blank line follows. A fence may open on a list item's line, and a shorter one inside it is never part of a drawing.
 - A plainly indented drawing is only looked for outside fences, and in those that are unmarked or marked as text or shell. A flat list counts only in a fence, and only if the document has no tree. A fence marked `tree` lifts these limits.
-- `update` leaves a drawing alone if none of its outermost names exists, or, when several drawings are being updated, if more are missing than exist. It does the same if a missing name that has no extension is a real name that isn't drawn, followed at once by a sign or by another script, as in `src/#code`. `--force` overrides those. It also leaves alone one that would end up empty.
+- `update` leaves a drawing alone if none of its outermost names exists, or, when several drawings are being updated, if more are missing than exist. It does the same if a missing name that has no extension is a real name that isn't drawn, followed at once by a sign or by another script, as in `src/#code`. So it does if a missing line may be text (README.md), unless the fence is marked `tree`. `--force` overrides those. It also leaves alone one that would end up empty.
 - If a redrawn tree wouldn't read back the same, or the document changed meanwhile, nothing is saved and the exit code is 2.

@@ -15,6 +15,7 @@ const plain_languages: List<Text> = [
 
 pub data Found {
   drawing: Drawing,
+  is_marked: Bool,  // its fence has the language `tree`
   first_line: Int,  // counted from 1
   start: Size,      // the offset of its first byte in the document
   end: Size,        // the offset of its last line's ending
@@ -114,6 +115,7 @@ fn is_code(name: Str) -> Bool {
   name.has('=')
     or name.contains("://")
     or name.starts_with("$ ")
+    or (name.size > 4 and name.starts_with("**") and name.ends_with("**") and not name.has('/'))
     or [":", ";", ",", ".", `\`, ")", ">", "\{", "\""].any(end => name.ends_with(end))
     or name.chars.last() is some('!' | '！' | '？' | '。' | '，' | '：' | '；')
 }
@@ -162,6 +164,30 @@ fn begins_part(row: Row, previous: Row, margin: Int) -> Bool {
   row.text.starts_with("$ ") or (is_sentence and names.ends_with_colon(row.text))
 }
 
+// Says whether the row at `at` begins some prose, after a tree's last corner and a blank line.
+fn follows_tree(drawn: [Row], at: Size, top: Set<Text>) -> Bool {
+  row = drawn[at]
+  is_blank(drawn[at - 1])
+    and is_prose(row, top)
+    and not (drawn.get(at + 1) is some(next) and is_drawn_after(row, next, top))
+    and drawn[..at].last_where(above => not above.is_spacer()) is some(last)
+    and last.branch is some(branch)
+    and branch.is_corner()
+    and not last.has_bars()
+}
+
+fn is_prose(row: Row, top: Set<Text>) -> Bool {
+  row.is_bare()
+    and not (row.is_spacer() or row.is_remark() or is_path_row(row) or resembles_entry(row))
+    and real_name(row, top) is none
+}
+
+fn is_drawn_after(row: Row, next: Row, top: Set<Text>) -> Bool {
+  has_child(row, next)
+    or real_name(next, top) is not none
+    or (is_path_row(next) and not next.label().name.written.has(' '))
+}
+
 // People run ./build.sh, but they draw build.sh.
 fn is_command(row: Row) -> Bool {
   row.text.starts_with("./") and not row.label().name.has_slash()
@@ -191,7 +217,7 @@ fn is_underline(row: Row) -> Bool {
 
 // Returns the parts of a block that may each hold a drawing, which leaves out any underlined
 // heading, any rule and any shorter fence.
-fn split_parts(block: Block, drawn: [Row]) -> List<Block> {
+fn split_parts(block: Block, drawn: [Row], top: Set<Text>) -> List<Block> {
   inside = drawn[block.first..block.end]
   margin = inside.first_where(row => not row.is_spacer())?.column else 0
   is_tab_odd = inside.any(row => row.branch is not none or row.indent.starts_with(" "))
@@ -199,16 +225,20 @@ fn split_parts(block: Block, drawn: [Row]) -> List<Block> {
   var parts = List<Block>(), first = block.first + if has_heading { 2 } else { 0 }
   for at in block.first..block.end {
     if at < first { continue }
-    may_be_rule = drawn[at].column <= margin and block.language != "tree"
+    may_be_text = drawn[at].column <= margin and block.language != "tree"
     skipped = if drawn[at].is_bare() and split_fence(drawn[at].text) is not none {
       1
-    } else if may_be_rule {
+    } else if may_be_text {
       rule_size(drawn[at..block.end], is_tab_odd)
     } else {
       0
     }
 
-    if skipped > 0 or (at > first and begins_part(drawn[at], drawn[at - 1], margin)) {
+    is_new_part = at > first
+      and (begins_part(drawn[at], drawn[at - 1], margin)
+        or (may_be_text and follows_tree(drawn[..block.end], at, top)))
+
+    if skipped > 0 or is_new_part {
       parts.push(Block { ..block, first, end: at })
       first = at + skipped
     }
@@ -339,6 +369,20 @@ fn draws_more(row: Row, drawing: [Row], outer: [Row], language: Str?, top: Set<T
   }
 }
 
+// Returns how many of these rows, which begin with a drawing's last sure one, may belong to it.
+// Under a branch, a comment begins on the next line, and no further left than the name.
+fn size_before_note(drawn: [Row]) -> Size {
+  last = drawn[0]
+  if last.branch is none { return drawn.size }
+  for at in 1..drawn.size {
+    row = drawn[at]
+    if row.is_spacer() or row.is_remark() { continue }
+    if drawn[at - 1].is_spacer() or row.column < last.text_column { return at }
+  }
+
+  drawn.size
+}
+
 // Leaves out the prose at each end, such as a caption or "3 directories, 5 files".
 fn trimmed(part: Block, drawn: [Row], top: Set<Text>) -> Block? {
   inside = drawn[part.first..part.end]
@@ -350,7 +394,7 @@ fn trimmed(part: Block, drawn: [Row], top: Set<Text>) -> Block? {
   is_fenced = part.language is not none
   if is_fenced and first > part.first and is_parent(drawn[first - 1], drawn[first]) { first -= 1 }
   margin = drawn[first].column
-  further_in = drawn[last..part.end].find_last_where(row => {
+  further_in = drawn[last..last + size_before_note(drawn[last..part.end])].find_last_where(row => {
     not row.is_spacer() and row.text_column > margin
   })
 
@@ -461,7 +505,7 @@ pub fn find_drawings(edit tree: Tree, document: Str) -> List<Found> {
   lines = split_lines(document)
   drawn = lines.map(line => Row.read(line.text))
   var trees = List<Found>(), lists = List<Found>()
-  for part in split_blocks(lines, drawn).flat_map(block => split_parts(block, drawn)) {
+  for part in split_blocks(lines, drawn).flat_map(block => split_parts(block, drawn, top)) {
     block = trimmed(part, drawn, top) else continue
     drawing = Drawing.read(drawn[block.first..block.end])
     first = lines[block.first]
@@ -469,6 +513,7 @@ pub fn find_drawings(edit tree: Tree, document: Str) -> List<Found> {
     kind = likeness(edit tree, drawing, block.language, top)
     found = Found {
       drawing,
+      is_marked: block.language == "tree",
       first_line: block.first + 1,
       start: first.start,
       end: last.start + last.text.size,

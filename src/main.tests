@@ -494,6 +494,12 @@ fn expect_left_alone(document: Str, paths: [Text], reason: Str) {
   })
 }
 
+test "a word that stands among the other entries is removed as usual" with scenarios {
+  gone = each("LICENSE", "Makefile builds it", "old\n  b.py", "\nold.py", "\nLICENSE  # terms")
+  kept = "src/\n  a.py"
+  expect_updated(fenced("README.md\n{gone}\n{kept}"), ["src/a.py"], fenced("README.md\n{kept}"))
+}
+
 test "a drawing is left alone if a missing name may be a word beside it" with scenarios {
   document = each("Output\nsrc/\n└── a.py\n", fenced(".\n├── README.md\n└── src/\n\nOutput"))
   expect_left_alone(document, ["src/a.py"], "Output may be text")

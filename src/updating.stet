@@ -2,7 +2,7 @@
 import ./auditing
 import ./comparing { Checked, Comparison }
 import ./documents { Found }
-import ./drawings { Drawing }
+import ./drawings { Drawing, Entry }
 import ./folders { Tree }
 import ./names { Name }
 import ./redrawing
@@ -31,7 +31,7 @@ pub data Update {
 
 const ragged_note = "note: the paths are right, but --tidy would straighten the layout"
 
-type Refusal = other_folder | nothing_left | misread(drawn: Text, real: Text)
+type Refusal = other_folder | nothing_left | misread(drawn: Text, real: Text) | text(drawn: Text)
 
 fn Refusal.reason(self) -> Text {
   match self {
@@ -39,6 +39,7 @@ fn Refusal.reason(self) -> Text {
     :nothing_left => "nothing would be left of it"
     :misread(drawn, real) =>
       "{drawn} may be {real} with a comment (put two spaces between them, or see --force)"
+    :text(drawn) => "{drawn} may be text, and not a name (move or remove it, or see --force)"
   }
 }
 
@@ -75,10 +76,47 @@ fn refuse_misread(edit tree: Tree, checked: [Checked]) {
   }
 }
 
+// Says whether an entry is gone, and has no branch or anything else to show that it was a name.
+fn is_just_words(drawing: Drawing, checked: [Checked], at: Size) -> Bool {
+  Entry { label, depth, .. } = checked[at].entry
+  has_children = checked.get(at + 1) is some(next) and next.entry.depth > depth
+  has_wide_gap = not (label.comment.is_empty() or label.gap == " " or label.has_colon())
+  not revising.is_kept(checked[at])
+    and drawing.row_of(checked[at].entry).branch is none
+    and not (label.name.is_quoted or has_wide_gap or names.is_comment(label.comment))
+    and label.icon.is_empty()
+    and (label.name.written.has(' ')
+      or not (has_children or names.is_path_like(label.name.written)))
+}
+
+// Such words may be the document's own, if they stand apart from the other entries: past a blank
+// line, beside what would be the root, or under a file.
+fn refuse_text(drawing: Drawing, checked: [Checked]) {
+  var outer_count = 0
+  for at, item in checked {
+    is_outer = item.parent is none and drawing.row_of(item.entry).is_bare()
+    if is_outer and not is_just_words(drawing, checked, at) { outer_count += 1 }
+  }
+
+  for at, item in checked {
+    if not is_just_words(drawing, checked, at) { continue }
+    is_set_off = checked.get(max(at, 1)) is some(lower) and lower.entry.above.has("")
+    stands_apart = match item.parent {
+      none => is_set_off or outer_count <= 1
+      some(_) if item.status is :missing => is_set_off and item.entry.label.name.written.has(' ')
+      some(parent) =>
+        checked[parent].status is :not_folder and names.has_extension(checked[parent].path)
+    }
+
+    if stands_apart { fail Refusal.text(drawing.row_of(item.entry).text) }
+  }
+}
+
 fn redraw(edit tree: Tree, compared: Compared, is_alone: Bool, options: Options) -> Text {
   Compared { found, comparison } = compared
   if not options.force and shows_other_folder(comparison, is_alone) { fail Refusal.other_folder }
   if not options.force { refuse_misread(edit tree, comparison.checked) }
+  if not (options.force or found.is_marked) { refuse_text(found.drawing, comparison.checked) }
   entries = revising.revise(comparison)
   if entries.size <= (if comparison.has_root { 1 } else { 0 }) { fail Refusal.nothing_left }
   redrawing.draw(entries, compared.style()).join(found.line_ending)
