@@ -504,3 +504,14 @@ test "a drawing is left alone if a missing name may be a word beside it" with sc
   document = each("Output\nsrc/\n└── a.py\n", fenced(".\n├── README.md\n└── src/\n\nOutput"))
   expect_left_alone(document, ["src/a.py"], "Output may be text")
 }
+
+test "a sample .gitignore isn't made into a list of the folder" with scenarios {
+  sample = fenced(each("dist/\n*.log\n.env", ".toolrc.json\n.toolrc.yml\npackage.json"))
+  expect_left_alone(sample, ["dist/a", "package.json", "src/a.py"], "it seems to show some other")
+}
+
+test "nor is a drawing of a folder that hasn't been built" with scenarios {
+  project = fenced(".\n├── index.html\n├── README.md\n└── src/")
+  built = fenced("dist/\n├── index.html  # the built page\n└── assets/")
+  expect_left_alone(project + built, ["index.html", "src/a.js"], "it seems to show some other")
+}
