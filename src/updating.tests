@@ -557,3 +557,29 @@ test "no text that shares a fence with a drawing is changed" (
   is_unclear = (above + below).any(saying => saying is :word | :pointer)
   expect result.text == now or (is_unclear and result.text == was and not result.is_complete)
 }
+
+type Few = Int where 0 <= it <= 5
+
+fn numbered(stem: Str, count: Int) -> List<Text> { List.filled_by(count, at => "{stem}{at}.py") }
+
+// A flat list has nothing but its names to show that it's a drawing.
+test "a flat list is redrawn just if it's mostly right" (right: Few, gone: Few, new: Few) {
+  listed = numbered("a", right) + numbered("b", gone) + ["*.log", "*.tmp"]
+  document = "```\n{listed.join("\n")}\n```\n"
+  real = numbered("a", right) + numbered("c", new)
+  result = updated(document, real, Options {})
+  expect result.is_complete == (right >= gone and right >= new)
+  expect result.is_complete or result.text == document
+}
+
+test "a second tree under an unknown name loses lines just if it's mostly right" (
+  right: Few,
+  gone: Few,
+  new: Few,
+) {
+  lines = (numbered("a", right) + numbered("b", gone) + ["*.log"]).map(name => "├── {name}\n")
+  document = ".\n└── ...\n\nout/\n{lines.join("")}"
+  result = updated(document, numbered("a", right) + numbered("c", new), Options {})
+  expect result.is_complete == (gone == 0 or right >= gone + new)
+  expect result.is_complete or result.text == document
+}
