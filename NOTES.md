@@ -2,7 +2,7 @@
 
 ## Open questions
 - **What's shown of `Makefile builds it` when its whole folder is gone?** Nothing can tell where the name ends, and such a line used to leave silently, against rule 3. It's now printed whole, as `dropped with its folder: old/Makefile builds it`. Two words that end as a path does, such as `My Notes.txt`, are taken to be all name, and aren't printed.
-- **Should a flat list of paths count as a drawing if its fence isn't marked `tree`?** A sample .gitignore looks just the same. If the document has no tree and one of the list's names exists, `update` adds the folder's other names to it, against rule 5. It still counts, since not counting it would stop checking real lists, unless it has a command such as `./run.sh`.
+- **Should a flat list of paths count as a drawing if its fence isn't marked `tree`?** It does if the document has no tree, unless it has a command such as `./run.sh`. So `check` fails on a sample .gitignore. `update` only redraws a list that's mostly right, but a list of files to copy could be that too. Not counting them would stop checking real lists.
 
 ## Rules that must always hold
 1. My folder is never altered. Only `update` writes, and only to the document that I named.
@@ -37,5 +37,5 @@
 - A caption, even a bold one, an underlined heading, a `$ tree` line or a "3 directories, 5 files" line isn't part of the drawing, and is never updated. Drawings in block quotes aren't understood.
 - Tildes under a one-line heading open no fence, if they're just as long as it or a blank line follows. A fence may open on a list item's line, and a shorter one inside it is never part of a drawing.
 - A plainly indented drawing is only looked for outside fences, and in those that are unmarked or marked as text or shell. A flat list counts only in a fence, and only if the document has no tree. A fence marked `tree` lifts these limits.
-- `update` leaves a drawing alone if none of its outermost names exists, or, when several drawings are being updated, if more are missing than exist. It does the same if a missing name that has no extension is a real name that isn't drawn, followed at once by a sign or by another script, as in `src/#code`. So it does if a missing line may be text (README.md), unless the fence is marked `tree`. `--force` overrides those. It also leaves alone one that would end up empty.
+- `update` leaves a drawing alone if none of its outermost names exists, or, when several drawings are being updated, if more are missing than exist. Under a title, the names that it would add count as missing too, if any is. A flat list whose fence isn't marked `tree` is left alone if more of it is missing than exists, or it covers less than half of the folder. It does the same if a missing name that has no extension is a real name that isn't drawn, followed at once by a sign or by another script, as in `src/#code`. So it does if a missing line may be text (README.md), unless the fence is marked `tree`. `--force` overrides those. It also leaves alone one that would end up empty.
 - If a redrawn tree wouldn't read back the same, or the document changed meanwhile, nothing is saved and the exit code is 2.

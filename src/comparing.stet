@@ -42,6 +42,14 @@ pub fn Comparison.is_correct(self) -> Bool {
   @unmentioned.is_empty() and not @checked.any(item => item.is_stale())
 }
 
+// Says whether the root is a name that was taken to stand for the top folder.
+pub fn Comparison.has_title(self) -> Bool {
+  @has_root
+    and @checked.first() is some(root)
+    and root.path.is_empty()
+    and not root.entry.label.name.segments.is_empty()
+}
+
 // Returns the entries that say which folder is drawn: the top level, and what's directly in a root.
 // A root that's only a title says nothing.
 pub fn Comparison.outermost(self) -> List<Checked> {

@@ -15,7 +15,7 @@ const plain_languages: List<Text> = [
 
 pub data Found {
   drawing: Drawing,
-  is_marked: Bool,  // its fence has the language `tree`
+  likeness: Likeness,
   first_line: Int,  // counted from 1
   start: Size,      // the offset of its first byte in the document
   end: Size,        // the offset of its last line's ending
@@ -414,10 +414,14 @@ fn is_box_edge(row: Row) -> Bool {
     or row.text.chars.last() is some('|' | '│' | '┐' | '┘' | '┤')
 }
 
-type Likeness = none_at_all | flat_list | tree
+pub type Likeness =
+  | none_at_all
+  | flat_list
+  | tree
+  | marked  // its fence has the language `tree`
 
 fn likeness(edit tree: Tree, drawing: Drawing, language: Str?, top: Set<Text>) -> Likeness {
-  if language == "tree" { return :tree }
+  if language == "tree" { return :marked }
   branches = drawing.rows.filter(row => row.branch is not none)
   if not branches.is_empty() {
     is_tree = language != "diff"
@@ -513,7 +517,7 @@ pub fn find_drawings(edit tree: Tree, document: Str) -> List<Found> {
     kind = likeness(edit tree, drawing, block.language, top)
     found = Found {
       drawing,
-      is_marked: block.language == "tree",
+      likeness: kind,
       first_line: block.first + 1,
       start: first.start,
       end: last.start + last.text.size,
@@ -521,7 +525,7 @@ pub fn find_drawings(edit tree: Tree, document: Str) -> List<Found> {
     }
 
     match kind {
-      :tree => trees.push(found)
+      :tree | :marked => trees.push(found)
       :flat_list => lists.push(found)
       :none_at_all => {}
     }

@@ -43,13 +43,22 @@ fn Refusal.reason(self) -> Text {
   }
 }
 
-// Redrawing the wrong folder would wipe out the author's work. More evidence is asked for when
-// there are several drawings, since the user may have had only one of them in mind.
-fn shows_other_folder(comparison: Comparison, is_alone: Bool) -> Bool {
+// Redrawing the wrong folder would wipe out the author's work. More evidence is asked of a flat
+// list, which may be a sample .gitignore, and when there are several drawings, since the user may
+// have had only one of them in mind. Then a title may be a folder that isn't there, such as dist/.
+fn shows_other_folder(edit tree: Tree, compared: Compared, is_alone: Bool) -> Bool {
+  comparison = compared.comparison
   outermost = comparison.outermost()
   missing = outermost.count(item => item.status is :missing)
   found = outermost.count(item => item.status is :present | :not_folder | :behind_link)
-  missing > 0 and if is_alone { found == 0 } else { found < missing }
+  added = comparison.unmentioned.count(item => item.path == item.name)
+  if compared.found.likeness is :flat_list {
+    covered = tree.names_to_draw("").size - added
+    return found < missing or covered < added
+  }
+
+  needed = if is_alone { 1 } else if comparison.has_title() { missing + added } else { missing }
+  missing > 0 and found < needed
 }
 
 fn comments_by_path(checked: [Checked]) -> List<(Text, List<Text>)> {
@@ -114,9 +123,12 @@ fn refuse_text(drawing: Drawing, checked: [Checked]) {
 
 fn redraw(edit tree: Tree, compared: Compared, is_alone: Bool, options: Options) -> Text {
   Compared { found, comparison } = compared
-  if not options.force and shows_other_folder(comparison, is_alone) { fail Refusal.other_folder }
-  if not options.force { refuse_misread(edit tree, comparison.checked) }
-  if not (options.force or found.is_marked) { refuse_text(found.drawing, comparison.checked) }
+  if not options.force {
+    if shows_other_folder(edit tree, compared, is_alone) { fail Refusal.other_folder }
+    refuse_misread(edit tree, comparison.checked)
+    if found.likeness is not :marked { refuse_text(found.drawing, comparison.checked) }
+  }
+
   entries = revising.revise(comparison)
   if entries.size <= (if comparison.has_root { 1 } else { 0 }) { fail Refusal.nothing_left }
   redrawing.draw(entries, compared.style()).join(found.line_ending)
