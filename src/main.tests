@@ -516,3 +516,32 @@ test "nor is a drawing of a folder that hasn't been built" with scenarios {
   built = fenced("dist/\n├── index.html  # the built page\n└── assets/")
   expect_left_alone(project + built, ["index.html", "src/a.js"], "it seems to show some other")
 }
+
+test "a comment may wrap after a short name, in a plainly indented drawing" with scenarios {
+  drawing = """
+    app/
+      src/    The source code, which
+              is not large
+      cli.py  Parses the options and
+              starts
+      README.md
+      setup.py
+      test/
+    """
+
+  expect_correct(fenced(drawing), ["src/a.py", "cli.py", "setup.py", "test/a.py"])
+}
+
+test "a comment may stand under its name" with scenarios {
+  drawing = """
+    .
+    ├── src/
+    │     The source code
+    ├── README.md
+    └── setup.py
+          Builds it, as it says in
+          README.md
+    """
+
+  expect_correct(fenced(drawing), ["src/a.py", "setup.py"])
+}
