@@ -583,3 +583,69 @@ test "a second tree under an unknown name loses lines just if it's mostly right"
   expect result.is_complete == (gone == 0 or right >= gone + new)
   expect result.is_complete or result.text == document
 }
+
+// How a comment of three lines is laid out.
+type Wrapping = no_comment | marked | unmarked | under_name
+
+type Wrappings = List<Wrapping> where it.size > 0
+
+// Returns the drawing, and the lines of each path's comment.
+fn model_wrap(paths: [Text], look: Look, wrappings: Wrappings) -> (Text, List<(Text, List<Text>)>) {
+  var text = "", comments = List<(Text, List<Text>)>()
+  for at, (path, lead) in model_leads(paths, "", "", look) {
+    start = lead + name_of(path)
+    lines: List<Text> = ["Number {at} is here,", "and number {at} ends", "at{at}x"]
+    guide = lead.replace(look.tee, look.bar).replace(look.corner, "    ")
+    wrapping = wrappings[at % wrappings.size]
+
+    // In a plain drawing, what's under a name that could be a folder's looks like its contents.
+    if wrapping is :no_comment
+        or is_cover(path)
+        or (wrapping is :under_name and look is :plain and not path.has('.')) {
+      text.add("{start}\n")
+      continue
+    }
+
+    marker = if wrapping is :marked { "<- " } else { "" }
+    indent = if wrapping is :under_name { 2 } else { name_of(path).size + 2 + marker.size }
+    under = guide + " ".repeat(indent)
+    text.add(if wrapping is :under_name { "{start}\n{under}" } else { "{start}  {marker}" })
+    text.add(lines.join("\n{under}") + "\n")
+    comments.push((path, lines))
+  }
+
+  (text, comments)
+}
+
+test "a comment of several lines stays with its path, however it's laid out" (
+  things: List<Thing>,
+  look: Look,
+  wrappings: Wrappings,
+  tidy: Bool,
+) {
+  drawn = paths_in(things, :drawn)
+  real = paths_in(things, :real)
+  gone = model_gone(drawn, real)
+  unmentioned = model_unmentioned(drawn, real)
+  (drawing, comments) = model_wrap(drawn, look, wrappings)
+  document = "```tree\nproject/\n{drawing}{after}"
+  result = updated(document, real, Options { tidy })
+  expect result.is_complete
+  expect reported(result, "missing: ")
+    == gone.filter(path => not gone.has(parent_of(path))).sorted()
+  expect reported(result, "unmentioned: ") == unmentioned.sorted()
+  if gone.is_empty() and unmentioned.is_empty() and not tidy { expect result.text == document }
+
+  new_lines = result.text.lines()
+  for (path, lines) in comments {
+    if gone.has(path) {
+      shown = reported(result, "dropped the comment on {path}: ")
+      expect shown.map(line => copy line.trim_prefix("<- ")).sorted() == lines.sorted()
+      continue
+    }
+
+    at = new_lines.find_where(line => line.ends_with(lines[0])) else panic("the comment is gone")
+    expect new_lines[at].contains(name_of(path)) or new_lines[at - 1].ends_with(name_of(path))
+    expect new_lines[at + 1].ends_with(lines[1]) and new_lines[at + 2].ends_with(lines[2])
+  }
+}
