@@ -47,7 +47,7 @@ The exit code is 0 if all is well, 1 if `check` found a difference or `update` l
 
 ## How a drawing is read
 - It may use branches (`├──`, `|--`, `+---` and the like) or plain indentation, in a code fence or outside one. If yours isn't found, give its fence the language `tree`.
-- A comment follows `#`, `//`, `<-` or a similar marker, or spaces. One space is enough, as in `Makefile builds it`, where the longest name that exists wins. A comment may go on over more lines, or stand above its entry.
+- A comment follows `#`, `//`, `<-` or a similar marker, or spaces. One space is enough, as in `Makefile builds it`, where the longest name that exists wins. A comment may go on over more lines, or stand above or under its entry.
 - A colon right after a name begins a comment too, as in `src/: the code`, if a space follows it or it ends a line that has a branch. A full-width colon, as in `src/：代码`, needs no space. Such a comment stays against its name in a redrawing.
 - One emoji before a name, as in `📂 src`, is an icon. It stays on its line, and is no part of the path. A new line gets none.
 - `...` or `…` stands for the rest of its folder. A folder that's drawn without contents may hold anything.
@@ -58,6 +58,7 @@ The text can't always settle how a line reads. A name that really exists wins, s
 - Once such a file is gone, its line reads as `a` with a comment, or as `x` with an icon. A name in double quotes is never misread, so `update` quotes these when it adds them.
 - A second emoji is part of the name, and so is a sign that isn't an emoji, such as a font's own icon.
 - Without a branch, a colon at the end of a line begins no comment. An unindented `Layout:` is a caption, and so is `docs: these are:`.
+- In a plainly indented drawing, unmarked words that are indented under a folder as its contents would be are read as its contents.
 - If `docs old` is gone and `docs` exists, the line reads as `docs` with a comment, unless another line of that folder draws `docs`. Of several lines that could be shortened to one name, only one is: the first that has contents, or else the first. Any number may be shortened to one wildcard.
 - If no reading of `Makefile builds it` exists, all of it is reported as missing. If its folder is gone too, `update` prints the whole line, unless that's two words that end as a path does, such as `My Notes.txt`.
 - At the very start or end of a drawing, an unindented line such as `Makefile: builds it`, `Makefile builds it` or `📄 Makefile` could be prose. It counts if the name exists, isn't drawn already, and wouldn't stand beside a title. One with a colon or an icon also counts right next to a plainly indented drawing whose other lines have the same, so set off a `Note: ...` from that by a blank line. Otherwise the line is left as it is, and isn't reported.

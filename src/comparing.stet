@@ -2,6 +2,7 @@
 import ./drawings { Drawing, Entry }
 import ./folders { Item, Tree }
 import ./names { Label, Name }
+import ./rereading
 import ./rows { Row }
 import ./wildcards
 
@@ -649,7 +650,7 @@ fn compare_with(edit tree: Tree, drawing: Drawing, owners: Map<Text, Size?>) -> 
 
 // No line is shortened to a path that another draws, as "docs old" would be to docs once it's gone.
 // That other line may come later, or be shortened itself, so a first comparison has to find it.
-pub fn compare(edit tree: Tree, drawing: Drawing) -> Comparison {
+fn compare_as_read(edit tree: Tree, drawing: Drawing) -> Comparison {
   claim if succeeds {
     result.honors_covers() and result.has_right_parents() and result.misses_only_names()
   }
@@ -692,4 +693,15 @@ pub fn compare(edit tree: Tree, drawing: Drawing) -> Comparison {
 
   // The rows are read again, since those below a shortened line may go on with its comment.
   compare_with(edit tree, Drawing.read(drawing.rows, settled), owners)
+}
+
+pub fn compare(edit tree: Tree, drawing: Drawing) -> Comparison {
+  claim if succeeds {
+    result.honors_covers() and result.has_right_parents() and result.misses_only_names()
+  }
+
+  draft = compare_as_read(edit tree, drawing)
+  drawn = rereading.with_roles(drawing, draft.checked)
+  if drawn.all(row => row.role is :as_written) { return draft }
+  compare_as_read(edit tree, Drawing.read(drawn))
 }

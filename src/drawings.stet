@@ -107,7 +107,9 @@ fn continuation(row: Row, owner: Row, label: Label, next: read Row?) -> Continua
   has_comment = not label.comment.is_empty()
   offset = row.text_column - comment_column(owner, label)
   is_under_comment = has_comment and offset >= 0
-  continues = if row.is_remark() {
+  continues = if row.role is :comment {
+    true
+  } else if row.is_remark() {
     // After a colon, a comment may be no further in than the next name, and that name's remarks.
     (is_under_comment and not label.has_colon())
       or next is not some(below)

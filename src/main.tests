@@ -532,6 +532,14 @@ test "a comment may wrap after a short name, in a plainly indented drawing" with
   expect_correct(fenced(drawing), ["src/a.py", "cli.py", "setup.py", "test/a.py"])
 }
 
+test "where files are drawn without branches, one that's gone isn't a comment" with scenarios {
+  drawing = ".\n│   README.md\n└───music\n        My Old Song.mp3\n"
+  with_project(drawing, ["music/.keep"], () => {
+    expect run_command("check demo/README.md").stdout
+      == "demo/README.md:4: missing: music/My Old Song.mp3\n"
+  })
+}
+
 test "a comment may stand under its name" with scenarios {
   drawing = """
     .

@@ -10,12 +10,16 @@ pub data Branch {
   tail: Text,  // the dashes, and the spaces after them
 }
 
+// What a row has turned out to be, once the real folder was found to have no such name.
+pub type Role = as_written | comment
+
 pub data Row {
   indent: Text,  // spaces and upright bars
   branch: Branch?,
   text: Text,
   column: Int,  // where the branch begins, or the text if there's none
   text_column: Int,
+  role: Role = :as_written,
 }
 
 // Returns the column that a line has reached after `text`.

@@ -1,0 +1,92 @@
+// Looks again at the lines that a comparison found nothing for, since some of them aren't names.
+// A line that draws something real is never read another way.
+import ./comparing { Checked }
+import ./drawings { Drawing }
+import ./names { Label }
+import ./rows { Row }
+
+// Few drawings indent by more than this, though many comments begin further in.
+const usual_indent = 4
+
+// Two words that end as a path does, such as "My Notes.txt", are taken to be a name.
+fn is_prose(label: Label) -> Bool {
+  spaces = label.name.written.count(" ")
+  is_like_path = names.is_path_like(label.name.written) and label.gap != " "
+  not (label.name.is_quoted or names.is_comment(label.comment))
+    and spaces > (if is_like_path { 1 } else { 0 })
+}
+
+fn is_file(item: Checked) -> Bool {
+  name = item.entry.label.name
+  not name.has_slash()
+    and (item.status is :not_folder or (item.is_stale() and names.has_extension(name.written)))
+}
+
+// Says whether `first`, which is on the line under `owner`, reads as a comment on it. A file has no
+// contents. A folder's would have a branch if all others' have, and wouldn't begin under its
+// comment.
+fn begins_comment(drawing: Drawing, owner: Checked, first: Checked, has_branches: Bool) -> Bool {
+  (above, row) = (drawing.row_of(owner.entry), drawing.row_of(first.entry))
+  label = first.entry.label
+  is_under_comment = not owner.entry.label.comment.is_empty()
+    and row.text_column >= drawings.comment_column(above, owner.entry.label)
+    and row.text_column > above.text_column + usual_indent
+
+  is_word = not names.is_path_like(label.name.written) and label.comment.is_empty()
+  first.is_stale()
+    and if is_file(owner) {
+      is_prose(label) or (is_under_comment and is_word)
+    } else {
+      is_prose(label) and (is_under_comment or has_branches)
+    }
+}
+
+// Says whether a line could be part of a comment, though it may have a ? or end in dots.
+fn names_nothing(item: Checked) -> Bool {
+  name = item.entry.label.name
+  item.status is :missing | :in_missing | :unmatched | :unchecked
+    and (name.kind is :literal or name.written.has(' '))
+}
+
+// Returns how many of the entries under the one at `at` are really lines of its comment.
+fn comment_size(drawing: Drawing, checked: [Checked], at: Size, has_branches: Bool) -> Size {
+  owner = checked[at]
+  under = checked[at + 1..]
+  first = under.first() else return 0
+  if first.parent != at or not begins_comment(drawing, owner, first, has_branches) { return 0 }
+  column = drawing.row_of(first.entry).column
+  for size, item in under {
+    row = drawing.row_of(item.entry)
+    if item.entry.depth <= owner.entry.depth or row.branch is not none { return size }
+    if row.column < column or not item.entry.above.is_empty() { return size }
+
+    // What's in line with a real name is one of the folder's contents.
+    if not names_nothing(item) {
+      return if row.column == column and not is_file(owner) { 0 } else { size }
+    }
+  }
+
+  under.size
+}
+
+// Returns the drawing's rows, with a role for each that `checked` shows to have been misread.
+pub fn with_roles(drawing: Drawing, checked: [Checked]) -> List<Row> {
+  has_branches = drawing.has_branches() and checked.all(item => {
+    item.status is not :present
+      or item.parent is none
+      or drawing.row_of(item.entry).branch is not none
+  })
+
+  var drawn = copy drawing.rows, at = 0
+  while at < checked.size {
+    size = comment_size(drawing, checked, at, has_branches)
+    for item in checked[at + 1..at + 1 + size] {
+      first = item.entry.row else panic("an entry that was compared was read from a row")
+      for edit row in drawn[first..first + 1 + item.entry.below.size] { row.role = :comment }
+    }
+
+    at += 1 + size
+  }
+
+  drawn
+}
