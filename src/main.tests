@@ -553,3 +553,8 @@ test "a comment may stand under its name" with scenarios {
 
   expect_correct(fenced(drawing), ["src/a.py", "setup.py"])
 }
+
+test "a phrase with dots covers the rest of its folder, and is kept" with scenarios {
+  mark = each("other files ...", "(... 5 more)", "[more files...]", "etc ...", "···")
+  expect_correct(fenced(".\n├── README.md\n└── {mark}"), ["a.py"])
+}
