@@ -649,3 +649,22 @@ test "a comment of several lines stays with its path, however it's laid out" (
     expect new_lines[at + 1].ends_with(lines[1]) and new_lines[at + 2].ends_with(lines[2])
   }
 }
+
+test "dots are a mark whatever words and brackets they have" {
+  dots = each("...", "…", "⋯", "···")
+  words = each("more", "5 more files")
+  gap = each("", " ")
+  phrase = each(dots, dots + gap + words, words + gap + dots)
+  (open, close) = each(("", ""), ("(", ")"), ("[", "]"))
+  mark = open + phrase + close
+  if mark == "[{dots}more]" { return }  // Next.js names folders so.
+  comment = each("", "  # the rest")
+  document = ".\n├── a\n├── gone\n└── {mark}{comment}\n"
+  expect updated(document, ["a", "b"], Options {}).text == ".\n├── a\n└── {mark}{comment}\n"
+}
+
+test "dots after a name that exists, or that's plainly a path, aren't a mark" {
+  name = each("src", "My Docs", "gone.py", "gone/", "gone")
+  result = updated(".\n├── a\n└── {name} ...\n", ["a", "b", "src/", "My Docs/"], Options {})
+  expect reported(result, "unmentioned: ").has("b")
+}
