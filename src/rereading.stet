@@ -2,7 +2,7 @@
 // A line that draws something real is never read another way.
 import ./comparing { Checked }
 import ./drawings { Drawing }
-import ./names { Label }
+import ./names { Label, Span }
 import ./rows { Row }
 
 // Few drawings indent by more than this, though many comments begin further in.
@@ -69,6 +69,35 @@ fn comment_size(drawing: Drawing, checked: [Checked], at: Size, has_branches: Bo
   under.size
 }
 
+// Says whether `text` begins or ends with dots, inside any brackets. Next.js has folders such as
+// [...slug] and (...)photo.
+fn is_dotted(text: Str) -> Bool {
+  inner = text.strip_prefix("(")?.strip_suffix(")")
+    else text.strip_prefix("[")?.strip_suffix("]")
+    else text
+
+  is_route = text.starts_with("[") and not text.has(' ')
+  ["...", "…", "⋯", "···"].any(dots => {
+    inner.ends_with(dots) or (inner.starts_with(dots) and not is_route)
+  })
+}
+
+// Returns where the omission mark lies, if a missing name is one. Dots that were read as its
+// comment are part of it, unless they may stand for the contents of a folder that's gone.
+fn mark_span(label: Label) -> Span? {
+  name = label.name
+  if name.is_quoted or names.is_path_like(name.written) { return none }
+  if is_dotted(name.written) { return label.span() }
+  dots = try label.comment.words().first()
+  is_phrase = name.written.has(' ') or name.written.trim_chars(ascii_set("([.")) is "etc" | "more"
+  if not (is_phrase and label.gap == " " and is_dotted("{name.written} {dots}")) { return none }
+  Span { start: label.span().start, end: label.before_comment().size + dots.size }
+}
+
+fn row_index(item: Checked) -> Size {
+  item.entry.row else panic("an entry that was compared was read from a row")
+}
+
 // Returns the drawing's rows, with a role for each that `checked` shows to have been misread.
 pub fn with_roles(drawing: Drawing, checked: [Checked]) -> List<Row> {
   has_branches = drawing.has_branches() and checked.all(item => {
@@ -79,9 +108,13 @@ pub fn with_roles(drawing: Drawing, checked: [Checked]) -> List<Row> {
 
   var drawn = copy drawing.rows, at = 0
   while at < checked.size {
+    if checked[at].status is :missing and mark_span(checked[at].entry.label) is some(span) {
+      drawn[row_index(checked[at])].role = :omission(span)
+    }
+
     size = comment_size(drawing, checked, at, has_branches)
     for item in checked[at + 1..at + 1 + size] {
-      first = item.entry.row else panic("an entry that was compared was read from a row")
+      first = row_index(item)
       for edit row in drawn[first..first + 1 + item.entry.below.size] { row.role = :comment }
     }
 

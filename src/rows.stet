@@ -1,6 +1,6 @@
 // Takes one line of a drawing apart, into its indent, its branch and its text.
 import unicode
-import ./names { Label }
+import ./names { Label, Name, Span }
 
 const tab_width = 8
 
@@ -11,7 +11,7 @@ pub data Branch {
 }
 
 // What a row has turned out to be, once the real folder was found to have no such name.
-pub type Role = as_written | comment
+pub type Role = as_written | comment | omission(Span)
 
 pub data Row {
   indent: Text,  // spaces and upright bars
@@ -84,7 +84,11 @@ pub fn Row.read(line: Str) -> Row {
   }
 }
 
-pub fn Row.label(self) -> Label { Label.read(@text, has_branch: @branch is not none) }
+pub fn Row.label(self) -> Label {
+  :omission(span) = @role else return Label.read(@text, has_branch: @branch is not none)
+  label = Label.cut(@text, span)
+  Label { ..label, name: Name { written: label.name.written, kind: :omission, segments: [] } }
+}
 
 pub fn Row.has_bars(self) -> Bool { @indent.chars.any(is_bar) }
 
