@@ -558,3 +558,12 @@ test "a phrase with dots covers the rest of its folder, and is kept" with scenar
   mark = each("other files ...", "(... 5 more)", "[more files...]", "etc ...", "···")
   expect_correct(fenced(".\n├── README.md\n└── {mark}"), ["a.py"])
 }
+
+test "a wildcard covers names that have square brackets, as its own has" with scenarios {
+  drawing = ".\n├── README.md\n├── [id].\{js,css}\n└── [slug].*"
+  expect_correct(fenced(drawing), ["[id].js", "[id].css", "[slug].tsx"])
+}
+
+test "braces may hold paths" with scenarios {
+  expect_correct(fenced(".\n├── README.md\n└── \{src/a.py,setup.py}"), ["src/a.py", "setup.py"])
+}
