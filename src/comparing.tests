@@ -289,3 +289,36 @@ test "just what no wildcard or dots cover is unmentioned" (covers: Covers) {
   comparison = compare(edit tree, drawing_of(text))
   expect comparison.unmentioned.map(item => item.path) == expected
 }
+
+table Part | text: Str {
+  word     | "page"
+  route    | "[id]"
+  rest     | "[...slug]"
+  optional | "[[...lang]]"
+  group    | "(auth)"
+  dot      | "."
+  sign     | "+"
+}
+
+type Parts = List<Part> where 1 <= it.size <= 3
+
+test "a wildcard covers the name that it was made from" (parts: Parts) {
+  stem = parts.map(part => part.text).join("")
+  ending = each(".*", ".j?", `.{js,ts}`, ".<type>")
+  expect differences("a{stem}{ending}\nb", ["a{stem}.js", "b", "c"]) == ["unmentioned c"]
+}
+
+// Paths in a/, of which the last two are gone.
+const alternatives: List<Text> = ["1", "a/1", "a/a?", "ba/1/b", "*/b", "**/11", "x", "x/y"]
+
+fn unmentioned_beside(lines: Str) -> List<Text> {
+  var tree = tree_of(real_paths)
+  comparison = compare(edit tree, drawing_of("a/\n  b\n  a/\n    b\n{lines}"))
+  comparison.unmentioned.map(item => item.path)
+}
+
+test "braces cover what their alternatives would, on lines of their own" {
+  first = each(alternatives)
+  second = each(alternatives)
+  expect unmentioned_beside("a/\{{first},{second}}") == unmentioned_beside("a/{first}\na/{second}")
+}
