@@ -185,6 +185,29 @@ fn Tree.matches_in(edit self, folder: Str, segment: Str, is_quoted: Bool) -> Lis
   found
 }
 
+// Returns what the paths in a segment's braces lead to, if it has any.
+fn Tree.matches_below(edit self, folder: Str, segment: Str) -> List<Item> {
+  claim @keeps(old self)
+
+  var found = List<Item>()
+  if not segment.has('/') { return found }
+  for path in Wildcard.read(segment).paths() {
+    var items: List<Item> = [Item { path: folder, kind: :folder }]
+    for part in names.segments_of(path) {
+      var next = Set<Item>()
+      for item in items {
+        if item.kind is :folder { next.extend(@matches_in(item.path, part, is_quoted: false)) }
+      }
+
+      items = next.keys()
+    }
+
+    found.append(items)
+  }
+
+  found
+}
+
 // Returns what one segment of `name` leads to from these items.
 fn Tree.follow(edit self, items: [Item], segment: Str, name: Name) -> List<Item> {
   claim @keeps(old self)
@@ -206,7 +229,10 @@ fn Tree.follow(edit self, items: [Item], segment: Str, name: Name) -> List<Item>
     }
 
     match item.kind {
-      :folder => next.extend(@matches_in(item.path, segment, name.is_quoted))
+      :folder => {
+        next.extend(@matches_below(item.path, segment))
+        next.extend(@matches_in(item.path, segment, name.is_quoted))
+      }
       :link if name.kind is :literal => next.add(item)
       :link | :file => {}
     }

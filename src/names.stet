@@ -86,10 +86,25 @@ pub fn is_wildcard(segment: Str) -> Bool {
     or encloses(segment, '<', '>')
 }
 
-fn segments_of(path: Str) -> List<Text> {
+pub fn segments_of(path: Str) -> List<Text> {
   var segments = List<Text>()
   for part in path.split('/') {
     if part is not "" | "." { segments.push(part) }
+  }
+
+  segments
+}
+
+// A slash between braces, as in {src/a.py,b.py}, doesn't end a segment.
+fn unquoted_segments(path: Str) -> List<Text> {
+  if not (path.has(',') and encloses(path, '{', '}')) { return segments_of(path) }
+  var segments = List<Text>()
+  for part in segments_of(path) {
+    if edit segments.last() is some(last) and last.count("\{") > last.count("}") {
+      last.add("/{part}")
+    } else {
+      segments.push(part)
+    }
   }
 
   segments
@@ -119,7 +134,7 @@ pub fn Name.read(written: Str) -> Name {
   }
 
   if is_omission(written) { return Name { written, kind: :omission, segments: [] } }
-  segments = segments_of(written)
+  segments = unquoted_segments(written)
   kind: Kind = if segments.any(segment => is_wildcard(segment)) { :wildcard } else { :literal }
   Name { written, kind, segments }
 }

@@ -35,9 +35,15 @@ fn with_stars(segment: Str) -> Text {
 
 pub fn Wildcard.read(segment: Str) -> Wildcard {
   pattern = with_stars(segment).replace(", ", ",")
-  alternatives = glob.expand_braces(pattern, max_alternatives) else fail Unreadable { segment }
-  Wildcard { segment, alternatives }
+  expanded = glob.expand_braces(pattern, max_alternatives) else fail Unreadable { segment }
+
+  // Square brackets may also be part of a name, as in [id].*.
+  literal = expanded.filter(text => text.has('[')).map(text => text.replace("[", `\[`))
+  Wildcard { segment, alternatives: expanded + literal }
 }
+
+// Returns the alternatives that lead below their folder, as one of {src/a.py,b.py} does.
+pub fn Wildcard.paths(self) -> List<Text> { @alternatives.filter(text => text.has('/')) }
 
 // Unlike a shell's, a star here also matches a hidden name.
 pub fn Wildcard.matches(self, name: Str) -> Bool {
