@@ -567,3 +567,8 @@ test "a wildcard covers names that have square brackets, as its own has" with sc
 test "braces may hold paths" with scenarios {
   expect_correct(fenced(".\n├── README.md\n└── \{src/a.py,setup.py}"), ["src/a.py", "setup.py"])
 }
+
+test "a real name wins over two spaces, or a marker that it begins with" with scenarios {
+  name = each("Intro  (live).mp3", "#1 intro.md")
+  expect_correct(fenced(".\n├── {name}\n└── README.md"), [name])
+}
