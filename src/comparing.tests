@@ -322,3 +322,24 @@ test "braces cover what their alternatives would, on lines of their own" {
   second = each(alternatives)
   expect unmentioned_beside("a/\{{first},{second}}") == unmentioned_beside("a/{first}\na/{second}")
 }
+
+table Scrap | text: Str {
+  word      | "a"
+  file      | "b.txt"
+  space     | " "
+  hash      | "#"
+  dashes    | "--"
+  colon     | ":"
+  arrow     | "←"
+  icon      | "📁"
+  brackets  | "(1)"
+}
+
+type Scraps = List<Scrap> where it.size <= 6
+
+test "a name that exists is read whole after a branch, whatever it holds" (scraps: Scraps) {
+  name = (scraps.map(scrap => scrap.text).join("") + "x").trim()
+  comment = each("", "  # about it")
+  expect differences(".\n├── {name}{comment}\n└── z", [name, "z"]) == []
+  expect differences(".\n├── z\n└── {name}/{comment}\n    └── y", ["{name}/y", "z"]) == []
+}
