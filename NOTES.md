@@ -26,7 +26,8 @@
 - A name that's drawn in a wildcard folder has to exist in at least one match. Nothing in those folders is unmentioned, unless one is also drawn by name.
 - A wildcard that's malformed, or whose braces give more than 1,000 alternatives, ends the run with 2.
 - Dots with no branch that hang under a file stand for more files beside it.
-- Where single spaces or colons leave it unclear whether words are a name or a comment, as in `a - b.mp3`, the longest name that exists wins. A wildcard exists if it matches something. A phrase that begins or ends with dots is an omission mark, and is never shortened. So is one in brackets, or with a space before its dots, if it names nothing. `src ...` and `[...slug]` are names.
+- Where spaces or colons leave it unclear whether words are a name or a comment, as in `a - b.mp3`, the longest name that exists wins. A wildcard exists if it matches something. A phrase that begins or ends with dots is an omission mark, and is never shortened. So is one in brackets, or with a space before its dots, if it names nothing. `src ...` and `[...slug]` are names.
+- A comment that has a branch, such as `├── #1 intro.md`, is a name if that name would otherwise be unmentioned.
 - An icon is one grapheme that Unicode counts as an emoji, with all the spaces after it. An emoji that's alone, or followed just by a slash, a colon or a marked comment, is a name.
 - A comment on its own line belongs to the entry above if it's under that entry's comment, or further in than the next name. Otherwise it belongs to the next entry. After a colon, only being further in counts.
 - Words with no branch that name nothing, right under an entry, are a comment on it if it's a file, if they're under its side comment and over four columns in, or if all that's really in a folder is drawn with a branch. A redrawing moves them to the comments' column.

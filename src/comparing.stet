@@ -701,7 +701,7 @@ pub fn compare(edit tree: Tree, drawing: Drawing) -> Comparison {
   }
 
   draft = compare_as_read(edit tree, drawing)
-  drawn = rereading.with_roles(drawing, draft.checked)
+  drawn = rereading.with_roles(drawing, draft)
   if drawn.all(row => row.role is :as_written) { return draft }
   compare_as_read(edit tree, Drawing.read(drawn))
 }

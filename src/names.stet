@@ -259,7 +259,7 @@ pub fn Label.read(text: Str, has_branch: Bool = false) -> Label {
   }
 }
 
-// A name may go on past colons and single spaces, so only the real folder can tell what
+// A name may go on past colons and spaces, so only the real folder can tell what
 // "Artist - Song.mp3" is.
 fn spans_from(text: Str, start: Size, has_branch: Bool) -> List<Span> {
   var spans = List<Span>(), end = start
@@ -271,8 +271,9 @@ fn spans_from(text: Str, start: Size, has_branch: Bool) -> List<Span> {
     }
 
     spans.push(Span { start, end })
-    if split_spaces(text[end..]).0 != " " { return spans }
-    end += 1
+    (gap, after) = split_spaces(text[end..])
+    if after.is_empty() { return spans }
+    end += gap.size
   }
 }
 

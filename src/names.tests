@@ -54,9 +54,9 @@ fn possible_names(text: Str) -> List<Text> {
   possible_spans(text, has_branch: false).map(span => Label.cut(text, span).name.written)
 }
 
-test "a name is lengthened only across colons and single spaces" {
-  expect possible_names("a - b.mp3  # song") == ["a - b.mp3", "a -", "a"]
-  expect possible_names("a: b:  c") == ["a: b:", "a: b", "a:", "a"]
+test "a name is lengthened across colons and spaces" {
+  expect possible_names("a - b.mp3  #song") == ["a - b.mp3  #song", "a - b.mp3", "a -", "a"]
+  expect possible_names("a: b:  c") == ["a: b:  c", "a: b:", "a: b", "a:", "a"]
   expect Label.cut("a - b.mp3  # song", Span { start: 0, end: 9 }).comment == "# song"
 }
 

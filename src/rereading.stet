@@ -1,6 +1,6 @@
-// Looks again at the lines that a comparison found nothing for, since some of them aren't names.
-// A line that draws something real is never read another way.
-import ./comparing { Checked }
+// Looks again at the lines that a comparison found nothing for, since some names are really
+// comments or marks, and some remarks are names. A line that draws something real stays as it is.
+import ./comparing { Checked, Comparison }
 import ./drawings { Drawing }
 import ./names { Label, Span }
 import ./rows { Row }
@@ -98,8 +98,18 @@ fn row_index(item: Checked) -> Size {
   item.entry.row else panic("an entry that was compared was read from a row")
 }
 
-// Returns the drawing's rows, with a role for each that `checked` shows to have been misread.
-pub fn with_roles(drawing: Drawing, checked: [Checked]) -> List<Row> {
+// Says whether a remark that has a branch, such as "#1 intro.md", draws one of these names.
+fn draws_name(row: Row, unmentioned: Set<Text>) -> Bool {
+  row.branch is not none
+    and row.is_remark()
+    and names.possible_spans(row.text, has_branch: true).any(span => {
+      unmentioned.has(row.text[span.start..span.end].trim_suffix("/"))
+    })
+}
+
+// Returns the drawing's rows, with a role for each that `draft` shows to have been misread.
+pub fn with_roles(drawing: Drawing, draft: Comparison) -> List<Row> {
+  checked = draft.checked
   has_branches = drawing.has_branches() and checked.all(item => {
     item.status is not :present
       or item.parent is none
@@ -119,6 +129,11 @@ pub fn with_roles(drawing: Drawing, checked: [Checked]) -> List<Row> {
     }
 
     at += 1 + size
+  }
+
+  unmentioned = Set.of(draft.unmentioned.map(item => item.name))
+  for edit row in drawn {
+    if draws_name(row, unmentioned) { row.role = :name }
   }
 
   drawn

@@ -10,8 +10,8 @@ pub data Branch {
   tail: Text,  // the dashes, and the spaces after them
 }
 
-// What a row has turned out to be, once the real folder was found to have no such name.
-pub type Role = as_written | comment | omission(Span)
+// What the real folder has shown a row to be, against what its text suggests.
+pub type Role = as_written | name | comment | omission(Span)
 
 pub data Row {
   indent: Text,  // spaces and upright bars
@@ -100,5 +100,5 @@ pub fn Row.is_spacer(self) -> Bool { @text.is_empty() }
 
 // A remark is a comment on a line of its own. After a branch, #draft# is still a name.
 pub fn Row.is_remark(self) -> Bool {
-  names.is_comment(@text) and (@branch is none or @text.has(' '))
+  @role is not :name and names.is_comment(@text) and (@branch is none or @text.has(' '))
 }
