@@ -572,3 +572,14 @@ test "a real name wins over two spaces, or a marker that it begins with" with sc
   name = each("Intro  (live).mp3", "#1 intro.md")
   expect_correct(fenced(".\n├── {name}\n└── README.md"), [name])
 }
+
+test "a drawing is left alone if a line that would go may stand for a real path" with scenarios {
+  (lines, drawn) = each(
+    ("└── `src/`  # code\n    └── a.py  # start", "`src/`"),
+    ("└── src/\n    └── a.h, a.py  # start", "a.h, a.py"),
+    ("└── ./src\n    └── ./src/a.py  # start", "./src/a.py"),
+  )
+
+  paths: List<Text> = ["src/a.h", "src/a.py"]
+  expect_left_alone(".\n├── README.md\n{lines}\n", paths, "{drawn} may stand for src")
+}
