@@ -668,3 +668,24 @@ test "dots after a name that exists, or that's plainly a path, aren't a mark" {
   result = updated(".\n├── a\n└── {name} ...\n", ["a", "b", "src/", "My Docs/"], Options {})
   expect reported(result, "unmentioned: ").has("b")
 }
+
+// Ways to write src/a.py that aren't understood, under a line for src/b.py.
+table Disguise | text: Str {
+  backticks    | "    `a.py`"
+  link         | "    [a.py](src/a.py)"
+  first_of_two | "    a.py, c.py"
+  last_of_two  | "    c.py, a.py"
+  whole_path   | "    src/a.py"
+  from_dot     | "    ./src/a.py"
+  too_far_in   | "     a.py"
+}
+
+test "however a name is disguised, its comment isn't dropped while it exists" {
+  comment = each("  # start", " <- start", ": start")
+  document = "```tree\n.\n  src/\n    b.py\n{each(Disguise.all).text}{comment}\n```\n"
+  result = updated(document, ["src/a.py", "src/b.py"], Options {})
+  expect result.text == document and not result.is_complete
+
+  result_if_gone = updated(document, ["src/b.py"], Options {})
+  expect result_if_gone.text == "```tree\n.\n  src/\n    b.py\n```\n"
+}
