@@ -66,6 +66,7 @@ The text can't always settle how a line reads. A name that really exists wins, s
 - A plainly indented drawing isn't found if over a third of its lines read like sentences, as `lib some helpers` does, or if no name has a slash or an extension. A fence marked `tree` mends that.
 - A Makefile's `test: build` over its commands looks just like a folder with a comment. So a plainly indented drawing that hangs only from such lines needs some sign: a slash or an icon on that line, a slash or a colon comment on a line under it, a name under it that's really in that folder, or, under a title, two real names that are indented by spaces. A fence marked `tree` needs none.
 - Any other comment with no space before it, as in `a.py（入口）` or `src/#code`, is read as part of the name. If a missing name seems to be a real one with such a comment, `update` leaves the drawing alone.
+- A name in backticks or in a link, several names on one line, and the whole paths of `tree -f` aren't understood. `check` reports them as missing, and while such a path exists, `update` leaves the drawing alone. So it does for a name that's indented too far, under a file.
 - Text that reads just like a path, such as one word on a line of its own, is taken for an entry if it touches a drawing or shares its fence, and so is any prose in between. `check` reports it as missing. `update` leaves the drawing alone if such words are past a blank line, beside the root or under a file. It removes a word that touches a drawing with no root, and one with a slash or an extension.
 
 `update` removes what's missing, prints the comments that go with it, and adds what's unmentioned in your drawing's own style and order. NOTES.md has the finer rules.

@@ -31,7 +31,12 @@ pub data Update {
 
 const ragged_note = "note: the paths are right, but --tidy would straighten the layout"
 
-type Refusal = other_folder | nothing_left | misread(drawn: Text, real: Text) | text(drawn: Text)
+type Refusal =
+  | other_folder
+  | nothing_left
+  | misread(drawn: Text, real: Text)
+  | disguised(drawn: Text, real: Text)
+  | text(drawn: Text)
 
 fn Refusal.reason(self) -> Text {
   match self {
@@ -39,6 +44,8 @@ fn Refusal.reason(self) -> Text {
     :nothing_left => "nothing would be left of it"
     :misread(drawn, real) =>
       "{drawn} may be {real} with a comment (put two spaces between them, or see --force)"
+    :disguised(drawn, real) =>
+      "{drawn} may stand for {real} (write each name alone and in line, or see --force)"
     :text(drawn) => "{drawn} may be text, and not a name (move or remove it, or see --force)"
   }
 }
@@ -67,19 +74,44 @@ fn comments_by_path(checked: [Checked]) -> List<(Text, List<Text>)> {
   commented.map(item => (item.path, item.entry.comments()))
 }
 
-// A missing name that begins with a real one, which no line draws, was probably read with its
-// comment. Removing it would take the comment from its path, and a folder's contents with it.
+fn folder_of(item: Checked) -> Str {
+  item.path.trim_suffix(item.entry.label.name.segments.join("/"))
+}
+
+// Returns the other paths that an entry which is gone may have been meant for. It may be indented
+// too far, be a whole path, be wrapped in Markdown, or be several names.
+fn other_paths(checked: [Checked], item: Checked) -> List<Text> {
+  name = item.entry.label.name
+  path = name.segments.join("/")
+  if item.parent is some(at) and checked[at].status is :not_folder {
+    owner = checked[at]
+    return if owner.entry.label.name.has_slash() { [] } else { ["{folder_of(owner)}{path}"] }
+  }
+
+  folder = folder_of(item)
+  if item.status is not :missing or name.is_quoted { return [] }
+  if not folder.is_empty() and path.starts_with(folder) { return [path] }
+  if not ["`", ",", "]("].any(sign => path.contains(sign)) { return [] }
+  name.written.split_in(ascii_set("`,[]"))
+    .map(part => { "{folder}{Name.read(part.trim()).segments.join("/")}" })
+}
+
+// A missing name may be a real one that no line draws, in disguise or read with its comment.
+// Removing it would take the comment from its path, and a folder's contents with it.
 fn refuse_misread(edit tree: Tree, checked: [Checked]) {
   drawn = Set.of(checked.map(item => item.path))
   for item in checked {
     name = item.entry.label.name
+    for real in other_paths(checked, item) {
+      if not drawn.has(real) and tree.has(real) { fail Refusal.disguised(name.written, real) }
+    }
+
     if item.status is not :missing or name.is_quoted or names.has_extension(name.written) {
       continue
     }
 
-    folder = item.path.trim_suffix(name.segments.join("/"))
     for start in auditing.starts_before_comments(name.written) {
-      real = folder + Name.read(start).segments.join("/")
+      real = "{folder_of(item)}{Name.read(start).segments.join("/")}"
       if not drawn.has(real) and tree.has(real) { fail Refusal.misread(item.path, real) }
     }
   }
