@@ -583,3 +583,8 @@ test "a drawing is left alone if a line that would go may stand for a real path"
   paths: List<Text> = ["src/a.h", "src/a.py"]
   expect_left_alone(".\n├── README.md\n{lines}\n", paths, "{drawn} may stand for src")
 }
+
+test "a placeholder as the title isn't taken for a subfolder that looks alike" with scenarios {
+  drawing = "<project>/\n├── README.md\n├── src/\n│   └── a.py  # starts it\n└── ..."
+  expect_correct(fenced(drawing), ["src/a.py", "web/README.md", "web/src/b.js"])
+}
