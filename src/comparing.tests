@@ -343,3 +343,28 @@ test "a name that exists is read whole after a branch, whatever it holds" (scrap
   expect differences(".\n├── {name}{comment}\n└── z", [name, "z"]) == []
   expect differences(".\n├── z\n└── {name}/{comment}\n    └── y", ["{name}/y", "z"]) == []
 }
+
+table Common | path: Str {
+  readme     | "README.md"
+  source     | "src/a"
+  license    | "LICENSE"
+}
+
+type Commons = List<Common> where it.size <= 3
+
+test "a placeholder is a title, unless one subfolder fits better than the top" (
+  top: Commons,
+  first: Commons,
+  second: Commons,
+) {
+  title = each("<project>/", `{{name}}/`)
+  paths: List<Text> = ["one/x", "two/x"]
+    + top.map(common => copy common.path)
+    + first.map(common => "one/{common.path}")
+    + second.map(common => "two/{common.path}")
+
+  var tree = tree_of(paths)
+  comparison = compare(edit tree, drawing_of("{title}\n  README.md\n  src/\n  LICENSE"))
+  expect comparison.has_title()
+    == (Set.of(top).size >= max(Set.of(first).size, Set.of(second).size))
+}
