@@ -20,7 +20,7 @@
 - Names are compared byte for byte, and a document has to be UTF-8.
 - Links aren't followed. One may be drawn as a file or a folder, and what's drawn in it gets a note and isn't checked.
 - Only the .gitignore files in the real folder and below it count. `.git` is never unmentioned, even with `--all`. A hidden or ignored name that's drawn has to exist.
-- A root line is taken as the subfolder of that name, or as a title for the whole folder, whichever holds more of its children. A tie goes to the subfolder.
+- A root line is taken as the subfolder of that name, or as a title for the whole folder, whichever holds more of its children. A tie goes to the subfolder. But a wildcard such as `<project>/` is a title, unless one subfolder holds more.
 - A name such as `a/b/c` mentions `a` and `a/b`, without claiming to show what else is in them. `docs/*.md` mentions a folder `docs` even if it matches nothing, but not a file. Dots in a path, as in `src/.../A.java`, mean `**`.
 - A star also matches hidden names. Square brackets are a wildcard only if nothing has that very name, and such a name is missing if it matches nothing. In another wildcard, such as `[id].*`, they count both ways. Braces may hold paths.
 - A name that's drawn in a wildcard folder has to exist in at least one match. Nothing in those folders is unmentioned, unless one is also drawn by name.

@@ -240,6 +240,20 @@ fn has_root(entries: [Entry]) -> Bool {
     and (first.label.name.segments.is_empty() or named_children(entries, none).size == 1)
 }
 
+// Returns how many of the root's children are in these folders.
+fn count_held(edit tree: Tree, scope: [Text], entries: [Entry], drawing: Drawing) -> Int {
+  claim tree.keeps(old tree)
+
+  var count = 0
+  for at in named_children(entries, 0) {
+    child = entries[at]
+    matches = look_up(edit tree, scope, drawing.row_of(child), child.label, _ => true).1
+    if not matches.is_empty() { count += 1 }
+  }
+
+  count
+}
+
 // A root may be a subfolder, as src/ is, or a title for the top folder, as my-app/ is, or both, as
 // my-app/src/ is. It's taken as whichever holds the most of its children.
 fn find_root(edit tree: Tree, edit entries: List<Entry>, drawing: Drawing) -> (Text, List<Item>) {
@@ -257,11 +271,16 @@ fn find_root(edit tree: Tree, edit entries: List<Entry>, drawing: Drawing) -> (T
     found = items.filter(item => item.kind is not :file)
     if found.is_empty() { continue }
     scope = folder_paths(found)
-    var count = 0
-    for at in named_children(entries, 0) {
-      child = entries[at]
-      matches = look_up(edit tree, scope, drawing.row_of(child), child.label, _ => true).1
-      if not matches.is_empty() { count += 1 }
+    var count = -1
+    if skipped == 0 and label.name.kind is :wildcard and label.name.segments.size == 1 {
+      // <project>/ matches every subfolder, so one of them has to hold more than the top does.
+      for folder in scope {
+        count = max(count, count_held(edit tree, [folder], entries, drawing))
+      }
+
+      if count <= count_held(edit tree, [""], entries, drawing) { continue }
+    } else {
+      count = count_held(edit tree, scope, entries, drawing)
     }
 
     if count > best_count {
