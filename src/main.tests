@@ -588,3 +588,7 @@ test "a placeholder as the title isn't taken for a subfolder that looks alike" w
   drawing = "<project>/\n├── README.md\n├── src/\n│   └── a.py  # starts it\n└── ..."
   expect_correct(fenced(drawing), ["src/a.py", "web/README.md", "web/src/b.js"])
 }
+
+test "a drawing outside a fence keeps the spaces that break its lines" with scenarios {
+  expect_updated(".  \n└── README.md\n", ["z"], ".  \n├── README.md  \n└── z\n")
+}
