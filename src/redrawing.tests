@@ -6,7 +6,7 @@ fn redrawn(text: Str) -> Text {
 }
 
 test "a tidy drawing comes back the same, in any style" {
-  text = each(
+  lines = each(
     "app/\n├── src/      # code\n│   └── a.py  # start\n└── b.md",
     "app/\n├── src/\n│\u{a0}\u{a0} └── a.py\n└── b.md",
     "  app/\n   ├─src/\n   │  ╰─a.py\n   ╰─b.md",
@@ -19,6 +19,7 @@ test "a tidy drawing comes back the same, in any style" {
     "\tapp/\n\t\tsrc/\n\t\t\ta.py",
   )
 
+  text = lines.replace("\n", each("\n", "  \n")).replace("\n  \n", "\n\n")
   expect redrawn(text) == text
 }
 
