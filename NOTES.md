@@ -34,6 +34,7 @@
 - A file that's drawn as a folder is reported as "not a folder". It keeps its comment, and loses its slash and contents.
 - A new folder is drawn without its contents. New names go last if the author's order isn't a usual one, and are quoted, as JSON strings, if they'd be misread.
 - Comments stay in the column that most of them had, or move right until each is two spaces from its name. One that follows a colon takes no part in that, and is printed without the colon if it's dropped.
+- If most of a drawing's lines end in two spaces, as Markdown needs outside a fence, so do the redrawn ones.
 - Unless the fence is marked `tree`, a Makefile's rule isn't part of a drawing, and nor is a first or last line that's a command such as `./run.sh`, or that ends with a real path, such as `See README.md`.
 - Prose ends a drawing if it follows the last corner and a blank line, unless the fence is marked `tree`. A note under the last branch is left out if a blank line comes first, or it begins left of the name.
 - A caption, even a bold one, an underlined heading, a `$ tree` line or a "3 directories, 5 files" line isn't part of the drawing, and is never updated. Drawings in block quotes aren't understood.

@@ -116,5 +116,11 @@ pub fn draw(entries: [Entry], style: Style) -> List<Text> {
     }
   }
 
+  last = lines.size - 1
+  for at, edit line in lines {
+    has_break = if at == last { style.has_last_break } else { style.has_breaks }
+    if has_break and not line.is_empty() { line.add("  ") }
+  }
+
   lines
 }

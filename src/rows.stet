@@ -19,6 +19,7 @@ pub data Row {
   text: Text,
   column: Int,  // where the branch begins, or the text if there's none
   text_column: Int,
+  has_break: Bool,  // it ends in two spaces, without which Markdown joins it to the next line
   role: Role = :as_written,
 }
 
@@ -81,6 +82,7 @@ pub fn Row.read(line: Str) -> Row {
     text,
     column: width(indent),
     text_column: width(trimmed[..trimmed.size - text.size]),
+    has_break: line.ends_with("  "),
   }
 }
 

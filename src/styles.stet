@@ -18,6 +18,8 @@ pub data Style {
   indent: Text,  // from a name that has no branch to its children
   branches: Branches?,
   comment_column: Int,
+  has_breaks: Bool,  // between its lines
+  has_last_break: Bool,
 }
 
 // Each family's tee, corner and bar. An ASCII drawing may use its tee for the last branch too.
@@ -116,10 +118,15 @@ pub fn Style.of(drawing: Drawing) -> Style {
     else panic("a drawing has an entry")
 
   branches = learn_branches(drawing)
+  last = drawing.rows.last() else panic("a drawing has a row")
+  above = drawing.rows[..drawing.rows.size - 1].filter(row => not row.is_spacer())
+  has_breaks = above.count(row => row.has_break) * 2 > above.size
   Style {
     margin: names.split_spaces(drawing.row_of(leftmost).indent).0,
     indent: learn_indent(drawing, has_branches: branches is not none),
     branches,
     comment_column: usual_comment_column(drawing),
+    has_breaks,
+    has_last_break: has_breaks and last.has_break,
   }
 }
