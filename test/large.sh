@@ -31,3 +31,11 @@ timeout 60 "$PROGRAM" update close.txt --dir bare > out
 [ "$(grep -c ': missing: ' out)" = 500 ]
 [ "$(grep -c '📄 f[0-9]*  has a comment' close.txt)" = 49500 ]
 timeout 60 "$PROGRAM" check close.txt --dir bare
+
+# And with no root or indent, where each line could be prose until the folder shows that it's not.
+mkdir flat flat/src
+(cd flat && touch src/a.py b.py $(seq -f 'f%g' 1 20000))
+for line in 'f%g has a comment' 'f%g: has a comment'; do
+  { printf '```\nsrc/\n  a.py\nb.py\n'; seq -f "$line" 1 20000; } > flat.md
+  timeout 30 "$PROGRAM" check flat.md --dir flat
+done
