@@ -35,7 +35,11 @@ timeout 60 "$PROGRAM" check close.txt --dir bare
 # And with no root or indent, where each line could be prose until the folder shows that it's not.
 mkdir flat flat/src
 (cd flat && touch src/a.py b.py $(seq -f 'f%g' 1 20000))
-for line in 'f%g has a comment' 'f%g: has a comment'; do
-  { printf '```\nsrc/\n  a.py\nb.py\n'; seq -f "$line" 1 20000; } > flat.md
-  timeout 30 "$PROGRAM" check flat.md --dir flat
+for line in 'f%g has a comment' 'f%g: has a comment' '📄 f%g' 'f%g  # a comment'; do
+  { printf '```\nsrc/\n  a.py\nb.py\n'; seq -f "$line" 1 20000; } > below.md
+  { echo '```'; seq -f "$line" 1 20000; printf 'src/\n  a.py\nb.py\n'; } > above.md
+  { printf '```\nsrc/\n  a.py\nb.py\n'; seq -f f%g 1 10000; seq -f "$line" 10001 20000; } > half.md
+  for document in below.md above.md half.md; do
+    timeout 30 "$PROGRAM" check "$document" --dir flat
+  done
 done
