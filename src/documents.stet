@@ -326,16 +326,21 @@ fn reach(away: [Row], drawing: [Row], language: Str?, top: Set<Text>) -> Size {
   margin = named.map(row => row.column).min() else panic("a drawing begins with a name")
   outer = named.filter(row => row.column == margin and row.is_bare())
   is_plain = named.all(row => row.branch is none)
+  samples = [named.first_where(has_colon), named.first_where(has_icon)].filter_map(row => row)
   var size = 0, is_adjacent = true, beside = copy outer
+  var taken = Set.of(outer.filter_map(row => real_name(row, top)))
   for at, row in away {
     if row.is_spacer() { is_adjacent = false }
     if row.is_spacer() or row.is_remark() or row.column > margin { continue }
     if row.column < margin { break }
-    is_alike = is_plain and is_written_like(row, named, outer, top)
-    if not (is_alike and is_adjacent) and not draws_more(row, drawing, beside, language, top) {
-      break
-    }
+    is_alike = is_plain and is_written_like(row, samples, outer, top)
+    name = real_name(row, top)
+    draws_more = name is some(real)
+      and not taken.has(real)
+      and stands_beside(row, drawing, beside, language, top)
 
+    if not (is_alike and is_adjacent) and not draws_more { break }
+    if name is some(real) { taken.add(real) }
     (size, is_adjacent) = (at + 1, true)
     beside.push(row)
   }
@@ -347,26 +352,23 @@ fn are_alike(row: Row, other: Row) -> Bool {
   (has_colon(row) and has_colon(other)) or (has_icon(row) and has_icon(other))
 }
 
-// Says whether `row` is written like a line of `drawing`. If that has just one `outer` row, it has
-// to be like that one, which mustn't seem to be a title.
-fn is_written_like(row: Row, drawing: [Row], outer: [Row], top: Set<Text>) -> Bool {
+// Says whether `row` is written like one of a drawing's `samples`. If that has just one `outer`
+// row, it has to be like that one, which mustn't seem to be a title.
+fn is_written_like(row: Row, samples: [Row], outer: [Row], top: Set<Text>) -> Bool {
   if not resembles_entry(row) { return false }
-  [root] = outer else return drawing.any(other => are_alike(row, other))
+  [root] = outer else return samples.any(other => are_alike(row, other))
   are_alike(row, root) and (real_name(root, top) is not none or real_name(row, top) is not none)
 }
 
-// Says whether `row` draws a real name that `drawing` doesn't, and can stand beside its `outer`
-// rows. If there's just one, it may be the root. Nothing stands beside a title, and beside a
-// subfolder it takes some sign that the row isn't a sentence about the drawing.
-fn draws_more(row: Row, drawing: [Row], outer: [Row], language: Str?, top: Set<Text>) -> Bool {
-  name = real_name(row, top) else return false
-  match outer {
-    [] => false
-    [root] => (has_colon(row) or has_icon(row) or language == "tree" or not is_path_row(root))
-      and real_name(root, top) is not none
-      and drawing.all(other => real_name(other, top) != name)
-    else => outer.all(other => real_name(other, top) != name)
-  }
+// Says whether `row`, which draws a real name, can stand beside a drawing's `outer` rows. If
+// there's just one, it may be the root. Nothing stands beside a title, and beside a subfolder it
+// takes some sign that the row isn't a sentence about the drawing.
+fn stands_beside(row: Row, drawing: [Row], outer: [Row], language: Str?, top: Set<Text>) -> Bool {
+  [root] = outer else return not outer.is_empty()
+  name = real_name(row, top)
+  (has_colon(row) or has_icon(row) or language == "tree" or not is_path_row(root))
+    and real_name(root, top) is not none
+    and drawing.all(other => real_name(other, top) != name)
 }
 
 // Returns how many of these rows, which begin with a drawing's last sure one, may belong to it.
