@@ -368,3 +368,9 @@ test "a placeholder is a title, unless one subfolder fits better than the top" (
   expect comparison.has_title()
     == (Set.of(top).size >= max(Set.of(first).size, Set.of(second).size))
 }
+
+test "a line that's indented as contents are isn't a comment, however wide the indent" {
+  step = each("  ", "    ", "        ", "\t")
+  drawn = ".\n{step}a\n{step}src/ the code\n{step}{step}Makefile builds it"
+  expect differences(drawn, ["a", "src/"]) == ["missing src/Makefile builds it"]
+}

@@ -8,6 +8,25 @@ import ./rows { Row }
 // Few drawings indent by more than this, though many comments begin further in.
 const usual_indent = 4
 
+// How a drawing shows what's really in its folders.
+data Nesting {
+  has_branches: Bool,  // all of it has a branch
+  indent: Int,         // the least that any of it is further in than its folder
+}
+
+fn Nesting.of(drawing: Drawing, checked: [Checked]) -> Nesting {
+  var has_branches = drawing.has_branches(), indents = List<Int>()
+  for item in checked {
+    parent = item.parent else continue
+    if item.status is not :present { continue }
+    row = drawing.row_of(item.entry)
+    if row.branch is none { has_branches = false }
+    indents.push(row.text_column - drawing.row_of(checked[parent].entry).text_column)
+  }
+
+  Nesting { has_branches, indent: indents.min() else usual_indent }
+}
+
 // Two words that end as a path does, such as "My Notes.txt", are taken to be a name.
 fn is_prose(label: Label) -> Bool {
   spaces = label.name.written.count(" ")
@@ -25,19 +44,19 @@ fn is_file(item: Checked) -> Bool {
 // Says whether `first`, which is on the line under `owner`, reads as a comment on it. A file has no
 // contents. A folder's would have a branch if all others' have, and wouldn't begin under its
 // comment.
-fn begins_comment(drawing: Drawing, owner: Checked, first: Checked, has_branches: Bool) -> Bool {
+fn begins_comment(drawing: Drawing, owner: Checked, first: Checked, nesting: Nesting) -> Bool {
   (above, row) = (drawing.row_of(owner.entry), drawing.row_of(first.entry))
   label = first.entry.label
   is_under_comment = not owner.entry.label.comment.is_empty()
     and row.text_column >= drawings.comment_column(above, owner.entry.label)
-    and row.text_column > above.text_column + usual_indent
+    and row.text_column > above.text_column + max(nesting.indent, usual_indent)
 
   is_word = not names.is_path_like(label.name.written) and label.comment.is_empty()
   first.is_stale()
     and if is_file(owner) {
       is_prose(label) or (is_under_comment and is_word)
     } else {
-      is_prose(label) and (is_under_comment or has_branches)
+      is_prose(label) and (is_under_comment or nesting.has_branches)
     }
 }
 
@@ -49,11 +68,11 @@ fn names_nothing(item: Checked) -> Bool {
 }
 
 // Returns how many of the entries under the one at `at` are really lines of its comment.
-fn comment_size(drawing: Drawing, checked: [Checked], at: Size, has_branches: Bool) -> Size {
+fn comment_size(drawing: Drawing, checked: [Checked], at: Size, nesting: Nesting) -> Size {
   owner = checked[at]
   under = checked[at + 1..]
   first = under.first() else return 0
-  if first.parent != at or not begins_comment(drawing, owner, first, has_branches) { return 0 }
+  if first.parent != at or not begins_comment(drawing, owner, first, nesting) { return 0 }
   column = drawing.row_of(first.entry).column
   for size, item in under {
     row = drawing.row_of(item.entry)
@@ -110,19 +129,14 @@ fn draws_name(row: Row, unmentioned: Set<Text>) -> Bool {
 // Returns the drawing's rows, with a role for each that `draft` shows to have been misread.
 pub fn with_roles(drawing: Drawing, draft: Comparison) -> List<Row> {
   checked = draft.checked
-  has_branches = drawing.has_branches() and checked.all(item => {
-    item.status is not :present
-      or item.parent is none
-      or drawing.row_of(item.entry).branch is not none
-  })
-
+  nesting = Nesting.of(drawing, checked)
   var drawn = copy drawing.rows, at = 0
   while at < checked.size {
     if checked[at].status is :missing and mark_span(checked[at].entry.label) is some(span) {
       drawn[row_index(checked[at])].role = :omission(span)
     }
 
-    size = comment_size(drawing, checked, at, has_branches)
+    size = comment_size(drawing, checked, at, nesting)
     for item in checked[at + 1..at + 1 + size] {
       first = row_index(item)
       for edit row in drawn[first..first + 1 + item.entry.below.size] { row.role = :comment }
