@@ -41,7 +41,7 @@ README.md:17: unmentioned: LICENSE
 | `-d`, `--dir DIR` | The real folder. By default it's the one that the document is in. |
 | `--drawing N` | Use only the Nth drawing, and not all of them. It may be repeated. |
 | `-a`, `--all` | Expect hidden and git-ignored names to be drawn too. |
-| `--force` | Redraw a tree even though it seems to show some other folder. |
+| `--force` | Redraw a tree even though it seems to show some other folder, or a line of it is in doubt. |
 
 The exit code is 0 if all is well, 1 if `check` found a difference or `update` left a drawing alone, and 2 for any other trouble.
 
@@ -63,6 +63,7 @@ The text can't always settle how a line reads. A name that really exists wins, s
 - If no reading of `Makefile builds it` exists, all of it is reported as missing. If its folder is gone too, `update` prints the whole line, unless that's two words that end as a path does, such as `My Notes.txt`.
 - At the very start or end of a drawing, an unindented line such as `Makefile: builds it`, `Makefile builds it` or `📄 Makefile` could be prose. It counts if the name exists, isn't drawn already, and wouldn't stand beside a title. One with a colon or an icon also counts right next to a plainly indented drawing whose other lines have the same, so set off a `Note: ...` from that by a blank line. Otherwise the line is left as it is, and isn't reported.
 - Beside a drawing of just one subfolder, even a real name with a comment one space from it is taken for prose, unless the subfolder's line is written that way too, or the fence is marked `tree`.
+- A drawing with a line that has a branch and ends in `|` is taken for a table, unless its fence is marked `tree`.
 - A plainly indented drawing isn't found if over a third of its lines read like sentences, as `lib some helpers` does, or if no name has a slash or an extension. A fence marked `tree` mends that.
 - A Makefile's `test: build` over its commands looks just like a folder with a comment. So a plainly indented drawing that hangs only from such lines needs some sign: a slash or an icon on that line, a slash or a colon comment on a line under it, a name under it that's really in that folder, or, under a title, two real names that are indented by spaces. A fence marked `tree` needs none.
 - Any other comment with no space before it, as in `a.py（入口）` or `src/#code`, is read as part of the name. If a missing name seems to be a real one with such a comment, `update` leaves the drawing alone.
@@ -76,13 +77,13 @@ The text can't always settle how a line reads. A name that really exists wins, s
 - `check` and a dry run change no file. `update` changes files only by saving the document that you named, and only with bytes that differ from those it read.
 - All that's before, between and after the drawings that were found is saved byte for byte. Finding them, and where each begins and ends, is only tested.
 - If the comparison finds nothing missing or unmentioned, an update without `--tidy` gives back the same bytes.
-- When the list of entries is revised, each one stays, with its icon and its comments, unless the comparison found that it or its folder is gone. Below the root, a wildcard or an omission mark is never found missing itself.
+- When the list of entries is revised, each one stays, with its icon and its comments, unless the comparison found that it or its folder is gone. Below the root, a wildcard or an omission mark is never found missing itself. That the comparison has an entry for every line that draws one, and finds just the right names gone, is only tested.
 - Before the document is saved, each comment beside, above or below an entry that's gone has been written to standard output, with any tabs and control characters replaced. Telling a name from its icon and its comment is only tested, and so is what a dry run prints.
-- The comparison never finds a name unmentioned if a line in its folder is an omission mark, or is a wildcard with no slash inside it that matches the name. A wildcard that's drawn as a folder only covers folders. The proof goes from the folder's listing to the comparison's result. Which names a wildcard matches is only tested, and so are paths such as `src/**/*.py`, lines that are drawn in a wildcard folder, and the wording of the report.
+- The comparison never finds a name unmentioned if a line in its folder is an omission mark, or is a wildcard with no slash inside it that matches the name. A wildcard that's drawn as a folder only covers folders. The proof goes from the folder's listing to the comparison's result. Which lines are marks or wildcards, and which names a wildcard matches, is only tested, and so are paths such as `src/**/*.py`, lines that are drawn in a wildcard folder, and the wording of the report.
 - Of a folder's names, all those that weren't recorded as covered are picked as unmentioned. That no more is recorded than should be, what's hidden or ignored, and which folders to look in is only tested.
 
 **Checked on every update, before it saves:**
 - The new document is read again. Each redrawn tree has to pass the check, and each comment that was kept has to be on the same path as before. This uses the same reader, so it can't notice a line that was misread both times.
 - The old and new lines are also compared as plain text, without that reader. A line that leaves with a word that no message has is printed whole, unless it's just an ASCII name such as `a.py` or `My Notes.txt`.
 
-**Only tested:** finding and reading drawings, matching names and wildcards, the layout, and noticing a comment that has no space before it. Those are tried on examples, against models on generated projects and wildcards, on jumbled documents, and with rules, commands and prose beside a drawing. Saving is tried under crashes, failing disks and simultaneous runs.
+**Only tested:** finding and reading drawings, matching names and wildcards, the layout, and noticing a comment that has no space before it. Those are tried on examples, against models on generated projects and wildcards, on jumbled documents, and with headings, fences, rules, commands and prose beside a drawing. Saving is tried under crashes, failing disks and simultaneous runs.
