@@ -555,7 +555,10 @@ test "no text that shares a fence with a drawing is changed" (
 
   // These two could be files that are gone.
   is_unclear = (above + below).any(saying => saying is :word | :pointer)
-  expect result.text == now or (is_unclear and result.text == was and not result.is_complete)
+
+  // With enough sentences up to such a line, a plain drawing isn't found, as README.md says.
+  is_refused = not result.is_complete or (look is :plain and result.drawings.is_empty())
+  expect result.text == now or (is_unclear and result.text == was and is_refused)
 }
 
 type Few = Int where 0 <= it <= 5
