@@ -592,3 +592,26 @@ test "a placeholder as the title isn't taken for a subfolder that looks alike" w
 test "a drawing outside a fence keeps the spaces that break its lines" with scenarios {
   expect_updated(".  \n└── README.md\n", ["z"], ".  \n├── README.md  \n└── z\n")
 }
+
+const flat_list_refusal = "it's a flat list (mark its fence as tree, or see --force)"
+
+test "a list of files to copy isn't made into a list of the folder" with scenarios {
+  caption = "Copy these to the server:\n\n"
+  document = caption + fenced("app.py\nconfig.yml\nrequirements.txt")
+  with_project(document, ["app.py", "config.yml", "requirements.txt", "test/t.py"], () => {
+    stdout = """
+      demo/README.md:4: unmentioned: README.md
+      demo/README.md:4: unmentioned: test/
+      demo/README.md:4: left alone: {flat_list_refusal}
+
+      """
+
+    expect run_command("update demo/README.md") == CommandResult { exit_code: 1, stdout }
+    expect read_file("demo/README.md") == document
+
+    forced = run_command("update -n --force demo/README.md")
+    expect forced.exit_code == 0 and forced.stderr.contains("unmentioned: test/")
+    expect forced.stdout
+      == caption + fenced("test/\napp.py\nconfig.yml\nREADME.md\nrequirements.txt")
+  })
+}
