@@ -266,6 +266,14 @@ pub fn update(edit tree: Tree, document: Str, chosen: [Compared], options: Optio
           + between(document.bytes, end_of(chosen, chosen.size), document.size)
   }
 
+  // A flat list stays as it was, unless the update is forced.
+  claim if succeeds and not options.force {
+    every at, each in chosen {
+      each.found.likeness is not :flat_list
+        or result.drawings[at].bytes == between(document.bytes, each.found.start, each.found.end)
+    }
+  }
+
   // If a drawing changes, the messages have each comment on what's gone from it.
   claim if succeeds {
     every at, each in chosen {

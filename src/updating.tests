@@ -566,13 +566,18 @@ type Few = Int where 0 <= it <= 5
 fn numbered(stem: Str, count: Int) -> List<Text> { List.filled_by(count, at => "{stem}{at}.py") }
 
 // A flat list has nothing but its names to show that it's a drawing.
-test "a flat list is redrawn just if it's mostly right" (right: Few, gone: Few, new: Few) {
-  listed = numbered("a", right) + numbered("b", gone) + ["*.log", "*.tmp"]
-  document = "```\n{listed.join("\n")}\n```\n"
-  real = numbered("a", right) + numbered("c", new)
-  result = updated(document, real, Options {})
-  expect result.is_complete == (right >= gone and right >= new)
-  expect result.is_complete or result.text == document
+test "a flat list changes only if it's marked or forced" (right: Few, gone: Few, new: Few) {
+  options = Options { tidy: each(false, true), force: each(false, true) }
+  language = each("", "text", "tree")
+  gap = each("  ", " ")
+  listed = numbered("a", right + 1) + numbered("b", gone) + ["*.log{gap}# logs"]
+  document = "```{language}\n{listed.join("\n")}\n```\n"
+  result = updated(document, numbered("a", right + 1) + numbered("c", new), options)
+  needs_work = gone > 0 or new > 0 or (options.tidy and gap == " ")
+  is_refused = needs_work and language != "tree" and not options.force
+  expect (result.text != document) == (needs_work and not is_refused)
+  expect result.is_complete == not is_refused
+  expect reported(result, "left alone: it's a flat list").size == if is_refused { 1 } else { 0 }
 }
 
 test "a second tree under an unknown name loses lines just if it's mostly right" (
