@@ -2,7 +2,6 @@
 
 ## Open questions
 - **What's shown of `Makefile builds it` when its whole folder is gone?** Nothing can tell where the name ends, and such a line used to leave silently, against rule 3. It's now printed whole, as `dropped with its folder: old/Makefile builds it`. Two words that end as a path does, such as `My Notes.txt`, are taken to be all name, and aren't printed.
-- **Should a flat list of paths count as a drawing if its fence isn't marked `tree`?** It does if the document has no tree, unless it has a command such as `./run.sh`. So `check` fails on a sample .gitignore. `update` only redraws a list that's mostly right, but a list of files to copy could be that too. Not counting them would stop checking real lists.
 - **How sure must `update` be that a root is a title?** If `docs/` is gone, its drawing reads as one of the whole project, titled `docs/`. If that's the only drawing and one name fits, such as README.md, it's redrawn as the project, and that name keeps the comment, against rule 3. A tree of `dist/` whose names are all at the top too gains the project's names. The alternative is to require the title to be the folder's real name, which a clone needn't have.
 - **Should more notations be understood?** With these, a check can pass that shouldn't: a line that ends in `<br>`, or in the `*` of `tree -F`, is a wildcard, so it's never missing, and AsciiDoc's `....` around a drawing is an omission mark for the top folder. With these, files are reported that the author meant to omit: `1.png ... 9.png`, `*.py, *.md`, and an unindented last line such as `and more...`, which is taken for prose.
 
@@ -45,7 +44,7 @@
 - `update` leaves a drawing alone if it would end up empty, and, without `--force`, in these cases:
   - None of its outermost names exists.
   - Several drawings are being updated, and more of those names are missing than exist. Under a title, once one is missing, those that would be added count too.
-  - It's a flat list whose fence isn't marked `tree`, and more of it is missing than exists, or it covers less than half of the folder.
+  - It's a flat list whose fence isn't marked `tree`, and it would have changed, even just by `--tidy`.
   - A missing name may be a real one that isn't drawn: in disguise (README.md), or, if it has no extension, followed at once by a sign or by another script, as in `src/#code`.
   - A missing line may be text (README.md), and the fence isn't marked `tree`.
 - If a redrawn tree wouldn't read back the same, or the document changed meanwhile, nothing is saved and the exit code is 2.

@@ -41,7 +41,7 @@ README.md:17: unmentioned: LICENSE
 | `-d`, `--dir DIR` | The real folder. By default it's the one that the document is in. |
 | `--drawing N` | Use only the Nth drawing, and not all of them. It may be repeated. |
 | `-a`, `--all` | Expect hidden and git-ignored names to be drawn too. |
-| `--force` | Redraw a tree even though it seems to show some other folder, or a line of it is in doubt. |
+| `--force` | Redraw a drawing even though it's a flat list, it seems to show some other folder, or a line of it is in doubt. |
 
 The exit code is 0 if all is well, 1 if `check` found a difference or `update` left a drawing alone, and 2 for any other trouble.
 
@@ -70,13 +70,14 @@ The text can't always settle how a line reads. A name that really exists wins, s
 - A name in backticks or in a link, several names on one line, and the whole paths of `tree -f` aren't understood. `check` reports them as missing, and while such a path exists, `update` leaves the drawing alone. So it does for a name that's indented too far, under a file.
 - Text that reads just like a path, such as one word on a line of its own, is taken for an entry if it touches a drawing or shares its fence, and so is any prose in between. `check` reports it as missing. `update` leaves the drawing alone if such words are past a blank line, beside the root or under a file. It removes a word that touches a drawing with no root, and one with a slash or an extension.
 
-`update` removes what's missing, prints the comments that go with it, and adds what's unmentioned in your drawing's own style and order. NOTES.md has the finer rules.
+`update` removes what's missing, prints the comments that go with it, and adds what's unmentioned in your drawing's own style and order. A flat list of names may be no drawing at all, so `check` reads it, but `update` leaves it alone unless its fence is marked `tree` or you give `--force`. NOTES.md has the finer rules.
 
 ## What's proved and what's tested
 **Proved:**
 - `check` and a dry run change no file. `update` changes files only by saving the document that you named, and only with bytes that differ from those it read.
 - All that's before, between and after the drawings that were found is saved byte for byte. Finding them, and where each begins and ends, is only tested.
 - If the comparison finds nothing missing or unmentioned, an update without `--tidy` gives back the same bytes.
+- Without `--force`, a flat list is given back byte for byte. Telling one from a tree is only tested.
 - When the list of entries is revised, each one stays, with its icon and its comments, unless the comparison found that it or its folder is gone. Below the root, a wildcard or an omission mark is never found missing itself. That the comparison has an entry for every line that draws one, and finds just the right names gone, is only tested.
 - Before the document is saved, each comment beside, above or below an entry that's gone has been written to standard output, with any tabs and control characters replaced. Telling a name from its icon and its comment is only tested, and so is what a dry run prints.
 - The comparison never finds a name unmentioned if a line in its folder is an omission mark, or is a wildcard with no slash inside it that matches the name. A wildcard that's drawn as a folder only covers folders. The proof goes from the folder's listing to the comparison's result. Which lines are marks or wildcards, and which names a wildcard matches, is only tested, and so are paths such as `src/**/*.py`, lines that are drawn in a wildcard folder, and the wording of the report.

@@ -27,7 +27,7 @@ data Choices {
 
 data UpdateChoices {
   tidy: Bool,     // correct branches and align comments even if no path has changed
-  force: Bool,    // redraw even if it seems to show some other folder, or a line is in doubt
+  force: Bool,    // redraw even a flat list, a tree of some other folder, or a line that's in doubt
   dry_run: Bool,  // print the new document, and don't save it
 }
 

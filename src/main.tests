@@ -508,7 +508,7 @@ test "a drawing is left alone if a missing name may be a word beside it" with sc
 test "a sample .gitignore isn't made into a list of the folder" with scenarios {
   sample = fenced(each("dist/\n*.log\n.env", ".toolrc.json\n.toolrc.yml\npackage.json"))
   paths: List<Text> = ["a.log", "dist/a", "package.json", "src/a.py"]
-  expect_left_alone(sample, paths, "it seems to show some other")
+  expect_left_alone(sample, paths, flat_list_refusal)
 }
 
 test "nor is a drawing of a folder that hasn't been built" with scenarios {

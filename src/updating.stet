@@ -32,6 +32,7 @@ pub data Update {
 const ragged_note = "note: the paths are right, but --tidy would straighten the layout"
 
 type Refusal =
+  | flat_list
   | other_folder
   | nothing_left
   | misread(drawn: Text, real: Text)
@@ -40,6 +41,7 @@ type Refusal =
 
 fn Refusal.reason(self) -> Text {
   match self {
+    :flat_list => "it's a flat list (mark its fence as tree, or see --force)"
     :other_folder => "it seems to show some other folder (see --dir, --drawing and --force)"
     :nothing_left => "nothing would be left of it"
     :misread(drawn, real) =>
@@ -50,20 +52,14 @@ fn Refusal.reason(self) -> Text {
   }
 }
 
-// Redrawing the wrong folder would wipe out the author's work. More evidence is asked of a flat
-// list, which may be a sample .gitignore, and when there are several drawings, since the user may
-// have had only one of them in mind. Then a title may be a folder that isn't there, such as dist/.
-fn shows_other_folder(edit tree: Tree, compared: Compared, is_alone: Bool) -> Bool {
-  comparison = compared.comparison
+// Redrawing the wrong folder would wipe out the author's work. More evidence is asked when there
+// are several drawings, since the user may have had only one of them in mind. Then a title may be a
+// folder that isn't there, such as dist/.
+fn shows_other_folder(comparison: Comparison, is_alone: Bool) -> Bool {
   outermost = comparison.outermost()
   missing = outermost.count(item => item.status is :missing)
   found = outermost.count(item => item.status is :present | :not_folder | :behind_link)
   added = comparison.unmentioned.count(item => item.path == item.name)
-  if compared.found.likeness is :flat_list {
-    covered = tree.names_to_draw("").size - added
-    return found < missing or covered < added
-  }
-
   needed = if is_alone { 1 } else if comparison.has_title() { missing + added } else { missing }
   missing > 0 and found < needed
 }
@@ -154,9 +150,12 @@ fn refuse_text(drawing: Drawing, checked: [Checked]) {
 }
 
 fn redraw(edit tree: Tree, compared: Compared, is_alone: Bool, options: Options) -> Text {
+  claim if succeeds { options.force or compared.found.likeness is not :flat_list }
+
   Compared { found, comparison } = compared
   if not options.force {
-    if shows_other_folder(edit tree, compared, is_alone) { fail Refusal.other_folder }
+    if found.likeness is :flat_list { fail Refusal.flat_list }
+    if shows_other_folder(comparison, is_alone) { fail Refusal.other_folder }
     refuse_misread(edit tree, comparison.checked)
     if found.likeness is not :marked { refuse_text(found.drawing, comparison.checked) }
   }
@@ -208,6 +207,7 @@ fn update_one(
 
   claim if succeeds and result.redrawn is not none {
     reports.shows_dropped(result.messages, compared.comparison.checked)
+      and (options.force or compared.found.likeness is not :flat_list)
   }
 
   Compared { found, comparison } = compared
@@ -217,6 +217,11 @@ fn update_one(
       messages.push(Message { line: found.first_line, text: ragged_note })
     }
 
+    return Outcome { messages }
+  }
+
+  // A flat list is only refused if it would have changed.
+  if found.likeness is :flat_list and comparison.is_correct() and is_tidy(was, compared) {
     return Outcome { messages }
   }
 
