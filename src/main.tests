@@ -615,3 +615,19 @@ test "a list of files to copy isn't made into a list of the folder" with scenari
       == caption + fenced("test/\napp.py\nconfig.yml\nREADME.md\nrequirements.txt")
   })
 }
+
+test "the comments of a folder that's gone don't pass to the project's files" with scenarios {
+  document = fenced("docs/\n├── README.md  # how the docs are built\n└── guide.md   # the guide")
+  with_project(document, ["src/a.py", "setup.py"], () => {
+    stdout = """
+      demo/README.md:4: missing: guide.md
+      demo/README.md:2: unmentioned: setup.py
+      demo/README.md:2: unmentioned: src/
+      demo/README.md:2: left alone: it seems to show some other folder (see --dir, --drawing and --force)
+
+      """
+
+    expect run_command("update demo/README.md") == CommandResult { exit_code: 1, stdout }
+    expect read_file("demo/README.md") == document
+  })
+}
