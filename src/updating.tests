@@ -580,16 +580,27 @@ test "a flat list changes only if it's marked or forced" (right: Few, gone: Few,
   expect reported(result, "left alone: it's a flat list").size == if is_refused { 1 } else { 0 }
 }
 
-test "a second tree under an unknown name loses lines just if it's mostly right" (
+test "a tree under an unknown name loses lines just if it's mostly right, alone or not" (
   right: Few,
   gone: Few,
   new: Few,
 ) {
   lines = (numbered("a", right) + numbered("b", gone) + ["*.log"]).map(name => "├── {name}\n")
-  document = ".\n└── ...\n\nout/\n{lines.join("")}"
-  result = updated(document, numbered("a", right) + numbered("c", new), Options {})
+  other = each("", ".\n└── ...\n\n")
+  title = each("out/", "app/out/", "<project>/", "top/")  // The last is the real folder's name.
+  document = "{other}{title}\n{lines.join("")}"
+  real = numbered("a", right) + numbered("c", new)
+  result = updated(document, real, Options {})
   expect result.is_complete == (gone == 0 or right >= gone + new)
   expect result.is_complete or result.text == document
+  expect updated(document, real, Options { force: true }).is_complete
+}
+
+test "a lone tree with no title needs just one name that fits" (right: Few, gone: Few, new: Few) {
+  lines = (numbered("a", right) + numbered("b", gone) + ["*.log"]).map(name => "├── {name}\n")
+  document = each(".\n", "./\n", "") + lines.join("")
+  result = updated(document, numbered("a", right) + numbered("c", new), Options {})
+  expect result.is_complete == (gone == 0 or right > 0)
 }
 
 // How a comment of three lines is laid out.
