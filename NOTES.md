@@ -2,7 +2,6 @@
 
 ## Open questions
 - **What's shown of `Makefile builds it` when its whole folder is gone?** Nothing can tell where the name ends, and such a line used to leave silently, against rule 3. It's now printed whole, as `dropped with its folder: old/Makefile builds it`. Two words that end as a path does, such as `My Notes.txt`, are taken to be all name, and aren't printed.
-- **How sure must `update` be that a root is a title?** If `docs/` is gone, its drawing reads as one of the whole project, titled `docs/`. If that's the only drawing and one name fits, such as README.md, it's redrawn as the project, and that name keeps the comment, against rule 3. A tree of `dist/` whose names are all at the top too gains the project's names. The alternative is to require the title to be the folder's real name, which a clone needn't have.
 - **Should more notations be understood?** With these, a check can pass that shouldn't: a line that ends in `<br>`, or in the `*` of `tree -F`, is a wildcard, so it's never missing, and AsciiDoc's `....` around a drawing is an omission mark for the top folder. With these, files are reported that the author meant to omit: `1.png ... 9.png`, `*.py, *.md`, and an unindented last line such as `and more...`, which is taken for prose.
 
 ## Rules that must always hold
@@ -43,7 +42,8 @@
 - A plainly indented drawing is only looked for outside fences, and in those that are unmarked or marked as text or shell. A flat list counts only in a fence, and only if the document has no tree. A fence marked `tree` lifts these limits.
 - `update` leaves a drawing alone if it would end up empty, and, without `--force`, in these cases:
   - None of its outermost names exists.
-  - Several drawings are being updated, and more of those names are missing than exist. Under a title, once one is missing, those that would be added count too.
+  - Several drawings are being updated, and more of those names are missing than exist.
+  - It has a title, one of those names is missing, and fewer exist than are missing and unmentioned together. `.` is no title, and the real folder's name plays no part.
   - It's a flat list whose fence isn't marked `tree`, and it would have changed, even just by `--tidy`.
   - A missing name may be a real one that isn't drawn: in disguise (README.md), or, if it has no extension, followed at once by a sign or by another script, as in `src/#code`.
   - A missing line may be text (README.md), and the fence isn't marked `tree`.

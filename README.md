@@ -56,6 +56,7 @@ The exit code is 0 if all is well, 1 if `check` found a difference or `update` l
 
 The text can't always settle how a line reads. A name that really exists wins, such as `a: b.txt` or `📁 x`. Otherwise these limits apply:
 - Once such a file is gone, its line reads as `a` with a comment, or as `x` with an icon. A name in double quotes is never misread, so `update` quotes these when it adds them.
+- A root that doesn't exist is read as a title. So a tree of an absent `dist/` whose names all exist at the top is read as the project.
 - A second emoji is part of the name, and so is a sign that isn't an emoji, such as a font's own icon.
 - Without a branch, a colon at the end of a line begins no comment. An unindented `Layout:` is a caption, and so is `docs: these are:`.
 - In a plainly indented drawing, unmarked words that are indented under a folder as its contents would be are read as its contents.

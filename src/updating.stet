@@ -52,15 +52,15 @@ fn Refusal.reason(self) -> Text {
   }
 }
 
-// Redrawing the wrong folder would wipe out the author's work. More evidence is asked when there
-// are several drawings, since the user may have had only one of them in mind. Then a title may be a
-// folder that isn't there, such as dist/.
+// Redrawing the wrong folder would wipe out the author's work. A title may be a folder that isn't
+// there, such as dist/, so it takes the most evidence. With several drawings, the user may have had
+// only one of them in mind.
 fn shows_other_folder(comparison: Comparison, is_alone: Bool) -> Bool {
   outermost = comparison.outermost()
   missing = outermost.count(item => item.status is :missing)
   found = outermost.count(item => item.status is :present | :not_folder | :behind_link)
   added = comparison.unmentioned.count(item => item.path == item.name)
-  needed = if is_alone { 1 } else if comparison.has_title() { missing + added } else { missing }
+  needed = if comparison.has_title() { missing + added } else if is_alone { 1 } else { missing }
   missing > 0 and found < needed
 }
 

@@ -126,6 +126,19 @@ fn reported(result: Update, kind: Str) -> List<Text> {
   paths.sorted()
 }
 
+// Forces the update just where the model says that too little fits, once it has been refused.
+fn updated_under_title(document: Str, drawn: [Text], real: [Text], tidy: Bool) -> Update {
+  outermost = drawn.filter(path => parent_of(path) == "" and not is_cover(path))
+  right = outermost.count(path => real.has(path))
+  gone = outermost.size - right
+  new = model_unmentioned(drawn, real).count(path => parent_of(path) == "")
+  result = updated(document, real, Options { tidy })
+  if gone == 0 or right >= gone + new { return result }
+  expect result.text == document and not result.is_complete
+  expect reported(result, "left alone: ") == [Refusal.other_folder.reason()]
+  updated(document, real, Options { tidy, force: true })
+}
+
 const before = "Some *prose*.  \n\n```\nproject/\n"
 const after = "```\n\tMore prose."
 
@@ -137,7 +150,7 @@ test "a check and an update agree with the model" (things: List<Thing>, look: Lo
   unmentioned = model_unmentioned(drawn, real)
 
   document = before + model_draw(drawn, look) + after
-  result = updated(document, real, Options { tidy })
+  result = updated_under_title(document, drawn, real, tidy)
   expect result.is_complete
   expect reported(result, "missing: ") == missing.sorted()
   expect reported(result, "unmentioned: ") == unmentioned.sorted()
@@ -237,7 +250,7 @@ test "a drawing means the same however its lines are written" (
   written = model_write(drawn, look, manners)
   top = "```tree\nproject/\n"
   document = top + written.map(line => "{line.lead}{line.text}\n").join("") + after
-  result = updated(document, real, Options { tidy })
+  result = updated_under_title(document, drawn, real, tidy)
   expect result.is_complete
   expect reported(result, "unmentioned: ") == unmentioned.sorted()
   if gone.is_empty() and unmentioned.is_empty() and not tidy { expect result.text == document }
@@ -430,8 +443,8 @@ test "whatever stands beside a drawing, just the drawing changes" {
   setting = each(Setting.all)
   look = each(Look.all)
   ending = each("\n", "\r\n")
-  real: List<Text> = ["README.md", "a.py", "docs/", "src/a.py"]
-  was = model_draw(["README.md", "gone.py", "src/", "src/a.py"], look)
+  real: List<Text> = ["LICENSE", "README.md", "a.py", "docs/", "src/a.py"]
+  was = model_draw(["LICENSE", "README.md", "gone.py", "src/", "src/a.py"], look)
   alone = updated("```\nproject/\n{was}```\n", real, Options {}).text
   now = alone.trim_prefix("```\n").trim_suffix("```\n")
   expect now.contains("docs/") and not now.contains("gone.py")
@@ -648,7 +661,7 @@ test "a comment of several lines stays with its path, however it's laid out" (
   unmentioned = model_unmentioned(drawn, real)
   (drawing, comments) = model_wrap(drawn, look, wrappings)
   document = "```tree\nproject/\n{drawing}{after}"
-  result = updated(document, real, Options { tidy })
+  result = updated_under_title(document, drawn, real, tidy)
   expect result.is_complete
   expect reported(result, "missing: ")
     == gone.filter(path => not gone.has(parent_of(path))).sorted()
