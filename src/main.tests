@@ -631,3 +631,40 @@ test "the comments of a folder that's gone don't pass to the project's files" wi
     expect read_file("demo/README.md") == document
   })
 }
+
+const with_omissions = """
+  .
+  ├── img/
+  │   └── 1.png ... 9.png  # frames
+  ├── lib/
+  │   └── a.py, ...
+  ├── src/
+  │   └── *.py, *.md       # code and notes
+  ├── test/
+  │   └── a.py ...
+  └── README.md
+  """
+
+const omitted_paths: List<Text> = [
+  "img/1.png", "img/2.png", "img/8.png", "lib/a.py", "lib/b.py", "test/a.py", "test/b.py",
+]
+
+test "a name with dots after it covers its folder" with scenarios {
+  expect_correct(fenced(with_omissions.replace(", *.md", "")), omitted_paths + ["src/a.py"])
+}
+
+test "wildcards on one line each cover what they match" with scenarios {
+  paths = omitted_paths + ["src/a.py", "src/b.md", "src/c.txt"]
+  with_project(fenced(with_omissions), paths, () => {
+    expect run_command("check demo/README.md")
+      == CommandResult { exit_code: 1, stdout: "demo/README.md:7: unmentioned: src/c.txt\n" }
+  })
+}
+
+test "dots after a folder, or before other words, are still a comment" with scenarios {
+  drawing = ".\n├── src ...\n├── README.md\n└── setup.py ... builds it"
+  with_project(fenced(drawing), ["src/a.py", "setup.py", "x.py"], () => {
+    expect run_command("check demo/README.md")
+      == CommandResult { exit_code: 1, stdout: "demo/README.md:2: unmentioned: x.py\n" }
+  })
+}
