@@ -323,6 +323,33 @@ test "braces cover what their alternatives would, on lines of their own" {
   expect unmentioned_beside("a/\{{first},{second}}") == unmentioned_beside("a/{first}\na/{second}")
 }
 
+const listable: List<Text> = [
+  "1*",
+  "?a",
+  "*/",
+  "a/*1",
+  "ba/*.x",
+  "**/11",
+  "**",
+  `{aa, a1}`,
+  "a[0-9]",
+  "x*",
+  "x *.y",
+]
+
+test "wildcards on one line cover what they would on lines of their own" {
+  listed: List<Text> = [each(listable), each(listable)]
+  comment = each("", " the rest", "  # a*, b*")
+  expect unmentioned_beside("  {listed.join(each(", ", ", z*, "))}{comment}")
+    == unmentioned_beside("  {listed.join("\n  ")}")
+}
+
+test "a real name wins over a line of wildcards" {
+  expect differences("*.py, *.md\nb", ["*.py, *.md", "a.py", "b"]) == ["unmentioned a.py"]
+  expect differences("a/x?, y?\nb", ["a/x?, y?", "b", "yz"]) == ["unmentioned yz"]
+  expect differences("src has *.py, *.md\nb", ["src/", "a.md", "b"]) == ["unmentioned a.md"]
+}
+
 table Scrap | text: Str {
   word      | "a"
   file      | "b.txt"

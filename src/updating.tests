@@ -695,8 +695,8 @@ test "dots are a mark whatever words and brackets they have" {
   expect updated(document, ["a", "b"], Options {}).text == ".\n├── a\n└── {mark}{comment}\n"
 }
 
-test "dots after a name that exists, or that's plainly a path, aren't a mark" {
-  name = each("src", "My Docs", "gone.py", "gone/", "gone")
+test "dots after a name with no extension aren't a mark, if it exists or is one word" {
+  name = each("src", "My Docs", "gone/", "gone")
   result = updated(".\n├── a\n└── {name} ...\n", ["a", "b", "src/", "My Docs/"], Options {})
   expect reported(result, "unmentioned: ").has("b")
 }
@@ -720,4 +720,113 @@ test "however a name is disguised, its comment isn't dropped while it exists" {
 
   result_if_gone = updated(document, ["src/b.py"], Options {})
   expect result_if_gone.text == "```tree\n.\n  src/\n    b.py\n```\n"
+}
+
+table Series | first: Str    | last: Str {
+  frames     | "1.png"       | " 9.png"
+  commas     | "1.png"       | ", 9.png"
+  endless    | "a.py"        | ""
+  archives   | "a.tar.gz"    | " z.tar.gz"
+  tracks     | "Track 1.mp3" | " Track 9.mp3"
+}
+
+table Dots | text: Str {
+  three    | "..."
+  four     | "...."
+  joined   | "…"
+  raised   | "⋯"
+  middle   | "···"
+}
+
+table Ending | text: Str {
+  nothing    | ""
+  hash       | " # the rest"
+  slashes    | "  // the rest"
+  dash       | " - the rest"
+  colon      | ": the rest"
+}
+
+data Omission { series: Series, has_comma: Bool, dots: Dots }
+
+fn Omission.text(self) -> Text {
+  "{@series.first}{if @has_comma { "," } else { "" }} {@dots.text}{@series.last}"
+}
+
+test "a range covers just its folder and is kept, whether or not its names exist" (
+  omission: Omission,
+  ending: Ending,
+  look: Look,
+  exists: Bool,
+) {
+  line = look.bar + look.corner + omission.text()
+  document = "{before}{look.tee}src/\n{line}{ending.text}\n{look.corner}z\n{after}"
+  name = if exists { omission.series.first } else { "else" }
+  result = updated(document, ["src/{name}", "src/other", "new", "z"], Options {})
+  expect result.messages.map(message => message.text) == ["unmentioned: new"]
+  expect result.text.contains(line) and result.text.contains("{ending.text}\n{look.tee}new\n")
+}
+
+test "a range may be the first or the last line of a plain drawing" (omission: Omission) {
+  mark = omission.text()
+  drawing = each("{mark}\nsrc/\n  b\nz", "src/\n  b\nz\n{mark}", "src\n  {mark}")
+  document = "```\n{drawing}\n```\n"
+  result = updated(document, ["src/b", "other", "z"], Options {})
+  expect result.drawings == [drawing] and result.messages.is_empty()
+}
+
+test "a real name wins over a range" (omission: Omission, ending: Ending) {
+  document = ".\n├── {omission.text()}{ending.text}\n└── z\n"
+  result = updated(document, [omission.text(), "new", "z"], Options {})
+  expect result.messages.map(message => message.text) == ["unmentioned: new"]
+}
+
+test "what only resembles a range is a name with a comment" {
+  line = each(
+    "a.py ... builds it",
+    "a.py ... builds z.py",
+    "a.py ... z.md",
+    "a.py ... y.py z.py",
+    "a.py ...  the rest",
+    "a.py  ...",
+    "a.py: ...",
+    "a.py .. z.py",
+    "\"a.py\" ...",
+    ".github ...",
+    "src holds a.py, ...",
+  )
+
+  document = ".\n├── {line}\n└── z\n"
+  result = updated(document, ["a.py", ".github/", "src/", "new", "z"], Options {})
+  expect reported(result, "unmentioned: ").has("new") and reported(result, "missing: ").is_empty()
+}
+
+test "a range of paths covers the folder that they're in" {
+  document = ".\n├── img/1.png ... img/9.png\n└── img/\n    └── a\n"
+  result = updated(document, ["img/2.png", "img/a", "new"], Options {})
+  expect result.messages.map(message => message.text) == ["unmentioned: new"]
+  expect result.text.contains("├── img/1.png ... img/9.png\n")
+}
+
+test "words under a range's dots stay a comment" {
+  document = ".\n├── gone\n├── a.py ...\n│        and so on\n└── z\n"
+  expect updated(document, ["b.py", "z"], Options {}).text
+    == ".\n├── a.py ...\n│             and so on\n└── z\n"
+}
+
+test "a line of wildcards is kept, and gets the note just if none matches" {
+  look = each(Look.all)
+  line = each("*.py, *.md", "*.md, *.py", "a*, b*", "*.py, */", `*.{rs, py}, docs/*.md`)
+  name = each("a.py", ".keep")
+  kept = "{look.corner}src/\n    {look.corner}{line}{each("", "  # the rest")}\n"
+  result = updated("{before}{look.tee}gone\n{kept}{after}", ["src/{name}"], Options {})
+  expect result.text == before + kept + after
+  expect reported(result, "note: ").join("")
+    == if name == ".keep" { "src/{line} matches nothing" } else { "" }
+}
+
+test "a line of wildcards may be the first or the last of a plain drawing" {
+  line = each("*.py, *.md", "a*, b*", "*.py, src/*.md")
+  drawing = each("{line}\nsrc/\n  b.md", "src/\n  b.md\n{line}", "src\n  *.py, *.md")
+  result = updated("```\n{drawing}\n```\n", ["a.py", "src/b.md"], Options {})
+  expect result.drawings == [drawing] and result.messages.is_empty()
 }
