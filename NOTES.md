@@ -25,6 +25,7 @@
 - A star also matches hidden names. Square brackets are a wildcard only if nothing has that very name, and such a name is missing if it matches nothing. In another wildcard, such as `[id].*`, they count both ways. Braces may hold paths.
 - A name that's drawn in a wildcard folder has to exist in at least one match. Nothing in those folders is unmentioned, unless one is also drawn by name.
 - A wildcard that's malformed, or whose braces give more than 1,000 alternatives, ends the run with 2.
+- In a range, a comma may follow the dots, the last name has no more words than the first, and a colon counts as a comment's marker. `.github ...` is no range, since the dot only hides the name, and nor is `a.py  ...` with two spaces. A range of paths, such as `img/1.png ... img/9.png`, means `img/*`.
 - Dots with no branch that hang under a file stand for more files beside it.
 - Where spaces or colons leave it unclear whether words are a name or a comment, as in `a - b.mp3`, the longest name that exists wins. A wildcard exists if it matches something. A phrase that begins or ends with dots is an omission mark, and is never shortened. So is one in brackets, or with a space before its dots, if it names nothing. `src ...` and `[...slug]` are names.
 - A comment that has a branch, such as `├── #1 intro.md`, is a name if that name would otherwise be unmentioned.

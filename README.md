@@ -51,6 +51,7 @@ The exit code is 0 if all is well, 1 if `check` found a difference or `update` l
 - A colon right after a name begins a comment too, as in `src/: the code`, if a space follows it or it ends a line that has a branch. A full-width colon, as in `src/：代码`, needs no space. Such a comment stays against its name in a redrawing.
 - One emoji before a name, as in `📂 src`, is an icon. It stays on its line, and is no part of the path. A new line gets none.
 - `...` or `…` stands for the rest of its folder. A folder that's drawn without contents may hold anything.
+- A range such as `1.png ... 9.png`, `a.py ...` or `a.py, ...` stands for the rest of its folder too. It's a name with an extension, dots, and at most one more name with that extension. It's kept as written, its names aren't checked, and a marked comment may follow. `setup.py ... builds it` is a name with a comment, and so is `src ...`.
 - Wildcards are `*`, `?`, `[0-9]`, `{a,b}`, `**` and placeholders such as `<name>`. A name in double quotes is literal.
 - The root line may be `.`, a title such as `my-app/`, or a subfolder such as `src/`.
 

@@ -171,13 +171,12 @@ fn find_guess(edit tree: Tree, scope: [Text], name: Name) -> List<Item> {
   tree.find(scope, name) catch wildcards.Unreadable(_) { [] }
 }
 
-// Returns what has this name, which takes in a seeming icon or comment. It has to be there as
-// it's written, so a star is just a star, and nothing counts that's behind a link.
+// Returns what has this name, which takes in a seeming icon or comment. Nothing counts that's
+// behind a link.
 fn find_longer(edit tree: Tree, scope: [Text], name: Name) -> List<Item> {
   claim tree.keeps(old tree)
 
-  found = find_guess(edit tree, scope, Name { ..name, is_quoted: name.kind is :wildcard })
-  found.filter(item => {
+  find_guess(edit tree, scope, name).filter(item => {
     item.kind is not :link or (name.segments.last() is some(last) and item.path.ends_with(last))
   })
 }
@@ -211,8 +210,8 @@ fn look_up(
     found = if span == suggested {
       tree.find(scope, name)
     } else if span.start < suggested.start or span.end > suggested.end {
-      reading.name.kind = :literal
-      find_longer(edit tree, scope, name)
+      reading.name = reading.name.as_written()
+      find_longer(edit tree, scope, reading.name.skipping(skipped))
     } else {
       find_guess(edit tree, scope, name)
     }

@@ -135,6 +135,10 @@ pub fn reads_as_path(text: Str) -> Bool {
   if label.name.is_quoted { return true }
 
   // A phrase that ends in dots may well be prose.
+  if label.range() is some(range) {
+    return range.first.count(" ") == range.last.count(" ") and not is_code(range.first)
+  }
+
   if label.name.kind is :omission { return not name.has(' ') or not starts_with_letter(name) }
   is_prose =
     (label.icon_and_name().has(' ') and not names.is_path_like(name)) or has_close_words(label)
@@ -441,7 +445,9 @@ fn likeness(edit tree: Tree, drawing: Drawing, language: Str?, top: Set<Text>) -
 
 // An assignment or a continued shell line looks like a name with a comment.
 fn is_odd(label: Label) -> Bool {
-  not reads_as_path(label.name.written) or label.comment.starts_with("= ") or label.comment == `\`
+  not label.names().all(name => reads_as_path(name))
+    or label.comment.starts_with("= ")
+    or label.comment == `\`
 }
 
 fn has_close_words(label: Label) -> Bool { label.gap == " " and starts_with_letter(label.comment) }
@@ -478,6 +484,12 @@ fn heads_contents(edit tree: Tree, drawing: Drawing, at: Size, top: Set<Text>) -
   at_top_count > 1  // Then it's a title.
 }
 
+// Returns the names on a line that can't be the words of a sentence.
+fn sure_names(label: Label) -> List<Text> {
+  spaces = label.range()?.last.count(" ") else 0
+  label.names().filter(name => name.count(" ") == spaces)
+}
+
 // Much else is indented, so here most lines have to read as a path. In a fence, words such as
 // "Makefile builds it" do if they begin with a real name.
 fn plain_likeness(edit tree: Tree, drawing: Drawing, is_fenced: Bool, top: Set<Text>) -> Likeness {
@@ -487,8 +499,8 @@ fn plain_likeness(edit tree: Tree, drawing: Drawing, is_fenced: Bool, top: Set<T
     is_odd(entry.label) and (not is_fenced or is_code(row.text) or real_name(row, top) is none)
   })
 
-  words = entries.map(entry => entry.label.name).filter(name => not name.written.has(' '))
-  if odd_count * 3 > entries.size or not words.any(name => names.is_path_like(name.written)) {
+  words = entries.flat_map(entry => sure_names(entry.label))
+  if odd_count * 3 > entries.size or not words.any(name => names.is_path_like(name)) {
     return :none_at_all
   }
 

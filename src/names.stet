@@ -144,6 +144,14 @@ pub fn Name.skipping(self, count: Size) -> Name {
   Name { ..self, segments: @segments[min(count, @segments.size)..] }
 }
 
+// Returns the one path that's spelled as this name is, in which a star is just a star.
+pub fn Name.as_written(self) -> Name {
+  claim result.kind is :literal
+
+  if @kind is :literal { return self }
+  Name { written: @written, kind: :literal, segments: segments_of(@written), is_quoted: true }
+}
+
 // Returns the wildcard that this name is, unless it has several segments.
 pub spec fn Name.lone_wildcard(self) -> Text? {
   if @kind is :wildcard and not @is_quoted and @segments is [segment] and is_wildcard(segment) {
@@ -164,11 +172,12 @@ pub fn has_extension(name: Str) -> Bool {
 // Says whether a name is plainly a file's or a folder's, and not just a word.
 pub fn is_path_like(name: Str) -> Bool { name.ends_with("/") or has_extension(name) }
 
+fn has_marker(comment: Str) -> Bool {
+  is_comment(comment) or side_markers.any(marker => comment.starts_with(marker))
+}
+
 fn begins_comment(before: Str, gap: Str, after: Str) -> Bool {
-  gap != " "
-    or is_path_like(before)
-    or is_comment(after)
-    or side_markers.any(marker => after.starts_with(marker))
+  gap != " " or is_path_like(before) or has_marker(after) or Range.read(before, after) is not none
 }
 
 // Splits `text` into the spaces that it begins with, and the rest.
@@ -285,4 +294,60 @@ pub fn possible_spans(text: Str, has_branch: Bool) -> List<Span> {
   if start > 0 { spans.append(spans_from(text, start, has_branch)) }
   spans.sort_by(span => (-span.end, span.start))
   spans
+}
+
+// An omission mark such as "1.png ... 9.png" or "a.py, ...". It's first read as a name with a
+// comment, since a real name may be longer or shorter.
+pub data Range {
+  first: Text,
+  last: Text,  // or empty
+  size: Size,  // of all of it
+}
+
+// Reads the range that's made of `name`, a space and the start of `rest`.
+fn Range.read(name: Str, rest: Str) -> Range? {
+  dots = unicode.split_prefix_where(rest, c => is_dot(c) or c == '·').0
+  if not (is_ellipsis(dots) or dots == "···") { return none }
+  first = name.trim_suffix(",")
+  (stem, some(extension)) = first.cut_last('.') else return none
+  is_just_hidden = stem.is_empty() or stem.ends_with("/")
+  if is_just_hidden or not has_extension(first) or first.contains(", ") or is_omission(first) {
+    return none
+  }
+
+  for span in spans_from(rest, 0, has_branch: true) {
+    last = rest[dots.size..span.end].trim_prefix(",").trim_prefix(" ")
+
+    // More words than that are a comment, as in "setup.py ... builds main.py".
+    if last.count(" ") > first.count(" ") { break }
+    tail = Label.cut(rest, span)
+    if (last.is_empty() or last.ends_with(".{extension}"))
+        and (tail.comment.is_empty() or tail.has_colon() or has_marker(tail.comment)) {
+      return Range { first, last, size: name.size + 1 + span.end }
+    }
+  }
+
+  none
+}
+
+pub fn Label.range(self) -> Range? {
+  if @gap == " " { Range.read(@name.written, @comment) } else { none }
+}
+
+// Returns what a line begins by naming, without any commas.
+pub fn Label.names(self) -> List<Text> {
+  if @range() is some(range) { [range.first] } else { [@name.written] }
+}
+
+// Reads `span` as an omission mark. One for another `folder` than the line's own means folder/*.
+pub fn Label.mark(text: Str, span: Span, folder: [Text] = []) -> Label {
+  label = Label.cut(text, span)
+  written = label.name.written
+  name = if folder.is_empty() {
+    Name { written, kind: :omission, segments: [] }
+  } else {
+    Name { written, kind: :wildcard, segments: folder + ["*"] }
+  }
+
+  Label { ..label, name }
 }

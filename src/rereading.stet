@@ -1,5 +1,6 @@
 // Looks again at the lines that a comparison found nothing for, since some names are really
-// comments or marks, and some remarks are names. A line that draws something real stays as it is.
+// comments or marks, and some remarks are names. A line that draws something real stays as it is,
+// unless that's the first name of a range.
 import ./comparing { Checked, Comparison }
 import ./drawings { Drawing }
 import ./names { Label, Span }
@@ -113,6 +114,19 @@ fn mark_span(label: Label) -> Span? {
   Span { start: label.span().start, end: label.before_comment().size + dots.size }
 }
 
+// Returns the label of a line that's really an omission mark.
+fn as_mark(item: Checked, row: Row) -> Label? {
+  label = item.entry.label
+  if label.range() is some(range) {
+    span = Span { start: label.icon.size, end: label.icon.size + range.size }
+    path = label.name.segments
+    return Label.mark(row.text, span, folder: path[..path.size - 1])
+  }
+
+  if item.status is not :missing { return none }
+  Label.mark(row.text, try mark_span(label))
+}
+
 fn row_index(item: Checked) -> Size {
   item.entry.row else panic("an entry that was compared was read from a row")
 }
@@ -132,8 +146,10 @@ pub fn with_roles(drawing: Drawing, draft: Comparison) -> List<Row> {
   nesting = Nesting.of(drawing, checked)
   var drawn = copy drawing.rows, at = 0
   while at < checked.size {
-    if checked[at].status is :missing and mark_span(checked[at].entry.label) is some(span) {
-      drawn[row_index(checked[at])].role = :omission(span)
+    own = row_index(checked[at])
+    if as_mark(checked[at], drawn[own]) is some(label) {
+      drawn[own].role = :mark(label)
+      for edit row in drawn[own + 1..own + 1 + checked[at].entry.below.size] { row.role = :comment }
     }
 
     size = comment_size(drawing, checked, at, nesting)

@@ -1,6 +1,6 @@
 // Takes one line of a drawing apart, into its indent, its branch and its text.
 import unicode
-import ./names { Label, Name, Span }
+import ./names { Label }
 
 const tab_width = 8
 
@@ -11,7 +11,7 @@ pub data Branch {
 }
 
 // What the real folder has shown a row to be, against what its text suggests.
-pub type Role = as_written | name | comment | omission(Span)
+pub type Role = as_written | name | comment | mark(Label)
 
 pub data Row {
   indent: Text,  // spaces and upright bars
@@ -87,9 +87,7 @@ pub fn Row.read(line: Str) -> Row {
 }
 
 pub fn Row.label(self) -> Label {
-  :omission(span) = @role else return Label.read(@text, has_branch: @branch is not none)
-  label = Label.cut(@text, span)
-  Label { ..label, name: Name { written: label.name.written, kind: :omission, segments: [] } }
+  if @role is :mark(label) { label } else { Label.read(@text, has_branch: @branch is not none) }
 }
 
 pub fn Row.has_bars(self) -> Bool { @indent.chars.any(is_bar) }

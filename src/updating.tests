@@ -800,6 +800,11 @@ test "what only resembles a range is a name with a comment" {
   expect reported(result, "unmentioned: ").has("new") and reported(result, "missing: ").is_empty()
 }
 
+test "a phrase that begins with dots isn't a range" {
+  mark = each("... and a.py ...", "... and a.py, …")
+  expect updated(".\n├── z\n└── {mark}\n", ["b", "z"], Options {}).text.contains(mark)
+}
+
 test "a range of paths covers the folder that they're in" {
   document = ".\n├── img/1.png ... img/9.png\n└── img/\n    └── a\n"
   result = updated(document, ["img/2.png", "img/a", "new"], Options {})
