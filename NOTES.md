@@ -2,7 +2,7 @@
 
 ## Open questions
 - **What's shown of `Makefile builds it` when its whole folder is gone?** Nothing can tell where the name ends, and such a line used to leave silently, against rule 3. It's now printed whole, as `dropped with its folder: old/Makefile builds it`. Two words that end as a path does, such as `My Notes.txt`, are taken to be all name, and aren't printed.
-- **Should more notations be understood?** With these, a check can pass that shouldn't: a line that ends in `<br>`, or in the `*` of `tree -F`, is a wildcard, so it's never missing, and AsciiDoc's `....` around a drawing is an omission mark for the top folder. With these, files are reported that the author meant to omit: `1.png ... 9.png`, `*.py, *.md`, and an unindented last line such as `and more...`, which is taken for prose.
+- **Should more notations be understood?** With these, a check can pass that shouldn't: a line that ends in `<br>`, or in the `*` of `tree -F`, is a wildcard, so it's never missing, and AsciiDoc's `....` around a drawing is an omission mark for the top folder. Files are reported that the author meant to omit with an unindented last line such as `and more...`, which is taken for prose.
 
 ## Rules that must always hold
 1. My folder is never altered. Only `update` writes, and only to the document that I named.
@@ -16,7 +16,7 @@
 - The document usually lies in the folder that it draws, so "never altered" means that nothing is written but the document.
 - A comment doesn't follow a file that moved. It leaves with the missing path, and `update` prints it. A line that leaves with words that nothing else shows is printed as `dropped the line: …`, even if it was only a name such as `日本.md`.
 - A drawing with the right paths is "already correct" even if its layout is ragged. Only `update --tidy` redraws it.
-- A wildcard that matches nothing is the author's omission: it's kept, and gets a note that doesn't fail the check.
+- A wildcard that matches nothing is the author's omission: it's kept, and gets a note that doesn't fail the check. A line of several gets it only if none matches.
 - Names are compared byte for byte, and a document has to be UTF-8.
 - Links aren't followed. One may be drawn as a file or a folder, and what's drawn in it gets a note and isn't checked.
 - Only the .gitignore files in the real folder and below it count. `.git` is never unmentioned, even with `--all`. A hidden or ignored name that's drawn has to exist.

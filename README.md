@@ -52,7 +52,7 @@ The exit code is 0 if all is well, 1 if `check` found a difference or `update` l
 - One emoji before a name, as in `📂 src`, is an icon. It stays on its line, and is no part of the path. A new line gets none.
 - `...` or `…` stands for the rest of its folder. A folder that's drawn without contents may hold anything.
 - A range such as `1.png ... 9.png`, `a.py ...` or `a.py, ...` stands for the rest of its folder too. It's a name with an extension, dots, and at most one more name with that extension. It's kept as written, its names aren't checked, and a marked comment may follow. `setup.py ... builds it` is a name with a comment, and so is `src ...`.
-- Wildcards are `*`, `?`, `[0-9]`, `{a,b}`, `**` and placeholders such as `<name>`. A name in double quotes is literal.
+- Wildcards are `*`, `?`, `[0-9]`, `{a,b}`, `**` and placeholders such as `<name>`. Several on one line, as in `*.py, *.md`, cover what each would alone. A name in double quotes is literal.
 - The root line may be `.`, a title such as `my-app/`, or a subfolder such as `src/`.
 
 The text can't always settle how a line reads. A name that really exists wins, such as `a: b.txt` or `📁 x`. Otherwise these limits apply:
@@ -69,7 +69,7 @@ The text can't always settle how a line reads. A name that really exists wins, s
 - A plainly indented drawing isn't found if over a third of its lines read like sentences, as `lib some helpers` does, or if no name has a slash or an extension. A fence marked `tree` mends that.
 - A Makefile's `test: build` over its commands looks just like a folder with a comment. So a plainly indented drawing that hangs only from such lines needs some sign: a slash or an icon on that line, a slash or a colon comment on a line under it, a name under it that's really in that folder, or, under a title, two real names that are indented by spaces. A fence marked `tree` needs none.
 - Any other comment with no space before it, as in `a.py（入口）` or `src/#code`, is read as part of the name. If a missing name seems to be a real one with such a comment, `update` leaves the drawing alone.
-- A name in backticks or in a link, several names on one line, and the whole paths of `tree -f` aren't understood. `check` reports them as missing, and while such a path exists, `update` leaves the drawing alone. So it does for a name that's indented too far, under a file.
+- A name in backticks or in a link, several names on one line that aren't all wildcards, and the whole paths of `tree -f` aren't understood. `check` reports them as missing, and while such a path exists, `update` leaves the drawing alone. So it does for a name that's indented too far, under a file.
 - Text that reads just like a path, such as one word on a line of its own, is taken for an entry if it touches a drawing or shares its fence, and so is any prose in between. `check` reports it as missing. `update` leaves the drawing alone if such words are past a blank line, beside the root or under a file. It removes a word that touches a drawing with no root, and one with a slash or an extension.
 
 `update` removes what's missing, prints the comments that go with it, and adds what's unmentioned in your drawing's own style and order. A flat list of names may be no drawing at all, so `check` reads it, but `update` leaves it alone unless its fence is marked `tree` or you give `--force`. NOTES.md has the finer rules.

@@ -201,15 +201,32 @@ fn look_up(
   }
 
   suggested = label.span()
+  var doubtful: Label? = none
   for span in names.possible_spans(row.text, has_branch: row.branch is not none) {
     invariant tree.keeps(old tree)
+    invariant doubtful is not some(list) or list.name.kind is :wildcard
 
     var reading = if span == suggested { label } else { Label.cut(row.text, span) }
     if span.end < suggested.end and not may_shorten(reading) { continue }
     name = reading.name.skipping(skipped)
+    is_longer = span.start < suggested.start or span.end > suggested.end
+    if not is_longer and reading.name.kind is :wildcard and name.listed() is [first, .., last] {
+      real = reading.name.as_written()
+      named = find_longer(edit tree, scope, real.skipping(skipped))
+      if not named.is_empty() { return (Label { ..reading, name: real }, named) }
+
+      // A seeming list may end in a comment, as "a*, b* the tests" does, or be one, as in
+      // "src has *.py, *.md". So the shorter readings come first, unless both its ends match.
+      if name.written.ends_with(",") or find_guess(edit tree, scope, last).is_empty() { continue }
+      if find_guess(edit tree, scope, first).is_empty() {
+        doubtful = doubtful else reading
+        continue
+      }
+    }
+
     found = if span == suggested {
       tree.find(scope, name)
-    } else if span.start < suggested.start or span.end > suggested.end {
+    } else if is_longer {
       reading.name = reading.name.as_written()
       find_longer(edit tree, scope, reading.name.skipping(skipped))
     } else {
@@ -220,7 +237,8 @@ fn look_up(
   }
 
   // The suggested reading isn't among those if it has spaces in quotes, as "a  b"*.txt has.
-  (label, tree.find(scope, label.name.skipping(skipped)))
+  settled = doubtful else label
+  (settled, tree.find(scope, settled.name.skipping(skipped)))
 }
 
 fn folder_paths(items: [Item]) -> List<Text> {
@@ -356,11 +374,13 @@ fn lift_marks(edit entries: List<Entry>, at: Size, found: [Item], drawing: Drawi
 fn find_before_wildcard(edit tree: Tree, scope: [Text], name: Name) -> List<Item> {
   claim tree.keeps(old tree)
 
-  size = name.segments.find_where(segment => names.is_wildcard(segment))
-    else panic("a wildcard name has a wildcard segment")
+  var found = List<Item>()
+  for wildcard in name.listed() {
+    size = wildcard.segments.find_where(segment => names.is_wildcard(segment)) else continue
+    found.append(tree.find(scope, Name { ..wildcard, segments: wildcard.segments[..size] }))
+  }
 
-  tree.find(scope, Name { ..name, segments: name.segments[..size] })
-    .filter(item => item.kind is not :file)
+  found.filter(item => item.kind is not :file)
 }
 
 spec fn is_drawn_as_folder(entries: [Entry], at: Int) -> Bool {

@@ -2,7 +2,7 @@
 import unicode
 import ./drawings { Drawing }
 import ./folders { Tree }
-import ./names { Label }
+import ./names { Label, Name }
 import ./rows { Row }
 
 const byte_order_mark = "\u{feff}"
@@ -132,7 +132,7 @@ pub fn reads_as_path(text: Str) -> Bool {
     return names.is_path_like(name) and not (name.has(' ') or is_code(name) or is_type)
   }
 
-  if label.name.is_quoted { return true }
+  if label.name.is_quoted or lists_paths(label.name) { return true }
 
   // A phrase that ends in dots may well be prose.
   if label.range() is some(range) {
@@ -144,6 +144,11 @@ pub fn reads_as_path(text: Str) -> Bool {
     (label.icon_and_name().has(' ') and not names.is_path_like(name)) or has_close_words(label)
 
   has_substance(name) and not is_code(name) and not is_prose
+}
+
+fn lists_paths(name: Name) -> Bool {
+  listed = name.listed()
+  listed.size > 1 and listed.all(wildcard => reads_as_path(wildcard.written))
 }
 
 fn starts_with_letter(text: Str) -> Bool { text.chars.first() is some(c) and unicode.is_letter(c) }
@@ -293,6 +298,7 @@ fn resembles_entry(row: Row) -> Bool {
 fn only_mentions_path(row: Row, top: Set<Text>) -> Bool {
   name = row.label().name
   if not row.is_bare() or name.is_quoted or name.kind is :omission { return false }
+  if name.listed() is [first, _, ..] and not first.written.has(' ') { return false }
   (_, some(last_word)) = name.written.cut_last(' ') else return is_command(row)
   top.has(last_word.cut('/').0) and real_name(row, top) is none
 }

@@ -185,12 +185,12 @@ fn Tree.matches_in(edit self, folder: Str, segment: Str, is_quoted: Bool) -> Lis
   found
 }
 
-// Returns what the paths in a segment's braces lead to, if it has any.
+// Returns what the paths in a segment's braces or list lead to, if it has any.
 fn Tree.matches_below(edit self, folder: Str, segment: Str) -> List<Item> {
   claim @keeps(old self)
 
   var found = List<Item>()
-  if not segment.has('/') { return found }
+  if not segment.has('/') and names.split_list(segment).size == 1 { return found }
   for path in Wildcard.read(segment).paths() {
     var items: List<Item> = [Item { path: folder, kind: :folder }]
     for part in names.segments_of(path) {
@@ -202,6 +202,7 @@ fn Tree.matches_below(edit self, folder: Str, segment: Str) -> List<Item> {
       items = next.keys()
     }
 
+    if path.ends_with("/") { items.retain(item => item.kind is not :file) }
     found.append(items)
   }
 
@@ -230,7 +231,7 @@ fn Tree.follow(edit self, items: [Item], segment: Str, name: Name) -> List<Item>
 
     match item.kind {
       :folder => {
-        next.extend(@matches_below(item.path, segment))
+        if not name.is_quoted { next.extend(@matches_below(item.path, segment)) }
         next.extend(@matches_in(item.path, segment, name.is_quoted))
       }
       :link if name.kind is :literal => next.add(item)

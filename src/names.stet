@@ -128,12 +128,43 @@ fn unquoted(written: Str) -> Text? {
 
 pub fn quoted(name: Str) -> Text { json.encode<Text>(name) }
 
+fn may_be_listed(name: Str) -> Bool {
+  not is_omission(name)
+    and (encloses(name, '[', ']') or unquoted_segments(name).any(segment => is_wildcard(segment)))
+}
+
+// Returns the wildcards of a list such as "*.py, *.md", or else just `text`.
+pub fn split_list(text: Str) -> List<Text> {
+  if not text.contains(", ") { return [text] }
+  var listed = List<Text>(), open_braces = 0
+  for part in text.trim_suffix(",").split_text(", ") {
+    if open_braces > 0 and edit listed.last() is some(last) {
+      last.add(", {part}")
+    } else {
+      listed.push(part)
+    }
+
+    open_braces += part.count("\{") - part.count("}")
+  }
+
+  if listed.size > 1 and listed.all(name => may_be_listed(name)) { listed } else { [text] }
+}
+
 pub fn Name.read(written: Str) -> Name {
   if unquoted(written) is some(path) {
     return Name { written, kind: :literal, segments: segments_of(path), is_quoted: true }
   }
 
   if is_omission(written) { return Name { written, kind: :omission, segments: [] } }
+
+  // A list is one segment, as braces are. Its last slash stays in that, unless each has one.
+  listed = split_list(written)
+  if listed.size > 1 {
+    are_folders = listed.all(name => name.ends_with("/"))
+    segment = if are_folders { written.trim_suffix("/") } else { written }
+    return Name { written, kind: :wildcard, segments: [segment] }
+  }
+
   segments = unquoted_segments(written)
   kind: Kind = if segments.any(segment => is_wildcard(segment)) { :wildcard } else { :literal }
   Name { written, kind, segments }
@@ -161,7 +192,16 @@ pub spec fn Name.lone_wildcard(self) -> Text? {
   }
 }
 
-pub fn Name.has_slash(self) -> Bool { @written.ends_with("/") }
+// Returns the wildcards that this name lists, or else just itself.
+pub fn Name.listed(self) -> List<Name> {
+  if @kind is not :wildcard or @segments.size != 1 { return [self] }
+  listed = split_list(@written)
+  if listed.size > 1 { listed.map(written => Name.read(written)) } else { [self] }
+}
+
+pub fn Name.has_slash(self) -> Bool {
+  @written.ends_with("/") and not (@segments is [list] and list.ends_with("/"))
+}
 
 pub fn has_extension(name: Str) -> Bool {
   extension = name.cut_last('.').1 else return false
@@ -336,7 +376,7 @@ pub fn Label.range(self) -> Range? {
 
 // Returns what a line begins by naming, without any commas.
 pub fn Label.names(self) -> List<Text> {
-  if @range() is some(range) { [range.first] } else { [@name.written] }
+  if @range() is some(range) { [range.first] } else { @name.listed().map(name => name.written) }
 }
 
 // Reads `span` as an omission mark. One for another `folder` than the line's own means folder/*.

@@ -10,7 +10,7 @@ const options = glob.Options { max_pattern_bytes: system.no_limit }
 
 pub data Unreadable { segment: Text }
 
-pub type Wildcard { segment: Text, alternatives: List<Text> }
+pub type Wildcard { segment: Text, listed: List<Text>, alternatives: List<Text> }
 
 // ** and dots stand for any number of folders, as in src/**/*.py and src/.../Main.java.
 pub fn spans_folders(segment: Str) -> Bool { segment == "**" or names.is_ellipsis(segment) }
@@ -34,20 +34,26 @@ fn with_stars(segment: Str) -> Text {
 }
 
 pub fn Wildcard.read(segment: Str) -> Wildcard {
-  pattern = with_stars(segment).replace(", ", ",")
-  expanded = glob.expand_braces(pattern, max_alternatives) else fail Unreadable { segment }
+  listed = names.split_list(segment)
+  var expanded = List<Text>()
+  for written in listed {
+    pattern = with_stars(written).replace(", ", ",")
+    expanded.append(glob.expand_braces(pattern, max_alternatives) else fail Unreadable { segment })
+  }
 
   // Square brackets may also be part of a name, as in [id].*.
   literal = expanded.filter(text => text.has('[')).map(text => text.replace("[", `\[`))
-  Wildcard { segment, alternatives: expanded + literal }
+  Wildcard { segment, listed, alternatives: expanded + literal }
 }
 
 // Returns the alternatives that lead below their folder, as one of {src/a.py,b.py} does.
-pub fn Wildcard.paths(self) -> List<Text> { @alternatives.filter(text => text.has('/')) }
+pub fn Wildcard.paths(self) -> List<Text> {
+  @alternatives.filter(text => text.has('/')) + @listed.filter(text => spans_folders(text))
+}
 
 // Unlike a shell's, a star here also matches a hidden name.
 pub fn Wildcard.matches(self, name: Str) -> Bool {
-  if name == @segment { return true }
+  if name == @segment or @listed.has(name) { return true }
   for pattern in @alternatives {
     is_match = glob.fnmatch(pattern, name, options) catch _ {
       fail Unreadable { segment: @segment }
