@@ -668,3 +668,33 @@ test "dots after a folder, or before other words, are still a comment" with scen
       == CommandResult { exit_code: 1, stdout: "demo/README.md:2: unmentioned: x.py\n" }
   })
 }
+
+const with_breaks = """
+  Layout
+
+  project/<br>
+  ├── src/<br>
+  │   ├── a.py  # A<br>
+  │   ├── b.py  # B<br>
+  │   └── gone.py<br>
+  ├── README.md<br>
+  └── setup.py<br>
+
+  """
+
+test "a line that ends in <br> can be missing, and a new line gets one" with scenarios {
+  with_project(with_breaks, ["src/a.py", "src/c.py", "setup.py"], () => {
+    report = """
+      demo/README.md:6: missing: src/b.py
+      demo/README.md:7: missing: src/gone.py
+      demo/README.md:4: unmentioned: src/c.py
+
+      """
+
+    expect run_command("check demo/README.md") == CommandResult { exit_code: 1, stdout: report }
+
+    stdout = with_breaks.replace("│   ├── b.py  # B<br>\n", "").replace("gone.py", "c.py")
+    stderr = "{report}demo/README.md:6: dropped the comment on src/b.py: # B\n"
+    expect run_command("update -n demo/README.md") == CommandResult { stdout, stderr }
+  })
+}
