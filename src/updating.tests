@@ -835,3 +835,50 @@ test "a line of wildcards may be the first or the last of a plain drawing" {
   result = updated("```\n{drawing}\n```\n", ["a.py", "src/b.md"], Options {})
   expect result.drawings == [drawing] and result.messages.is_empty()
 }
+
+table Tag | text: Str {
+  plain   | "<br>"
+  closed  | "<br/>"
+  spaced  | "<br />"
+  apart   | "  <br>"
+}
+
+type Tags = List<Tag?> where it.size > 0
+
+test "line breaks change nothing about an update but how its lines end" (
+  things: List<Thing>,
+  look: Look,
+  wrappings: Wrappings,
+  tags: Tags,
+) {
+  real = paths_in(things, :real)
+  lines = "project/\n{model_wrap(paths_in(things, :drawn), look, wrappings).0}".lines()
+  endings = List<Text>.filled_by(lines.size, at => tags[at % tags.size]?.text else "")
+  broken = List.filled_by(lines.size, at => lines[at] + endings[at])
+  options = Options { tidy: true, force: true }
+  plain = updated("```tree\n{lines.join("\n")}\n{after}", real, options)
+  result = updated("```tree\n{broken.join("\n")}\n{after}", real, options)
+  expect result.messages == plain.messages
+
+  used = endings.filter(ending => not ending.is_empty())
+  expected = plain.drawings[0].lines()
+  redrawn = result.drawings[0].lines()
+  expect redrawn.map(line => line.cut_text("<br").0.trim_end()) == expected
+  if used.size * 2 > lines.size {
+    expect result.drawings[0] == expected.map(line => line + used[0]).join("\n")
+  }
+}
+
+test "where few lines have a break, each keeps its own" {
+  lines: List<Text> = [
+    "project/", "├── a  # one", "│      # two", "│", "│   # three", "├── c:", "├── gone", "└── z",
+  ]
+
+  var broken = copy lines
+  broken[each(0..lines.size)].add(each(Tag.all).text)
+  ending = each("\n", "\r\n")
+  result = updated(broken.join(ending), ["a", "c", "d", "z"], Options {})
+  broken[6] = "├── d"
+  expect result.text == broken.join(ending)
+  expect result.messages.map(message => message.text) == ["missing: gone", "unmentioned: d"]
+}
