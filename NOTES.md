@@ -2,7 +2,7 @@
 
 ## Open questions
 - **What's shown of `Makefile builds it` when its whole folder is gone?** Nothing can tell where the name ends, and such a line used to leave silently, against rule 3. It's now printed whole, as `dropped with its folder: old/Makefile builds it`. Two words that end as a path does, such as `My Notes.txt`, are taken to be all name, and aren't printed.
-- **Should more notations be understood?** With these, a check can pass that shouldn't: a line that ends in `<br>`, or in the `*` of `tree -F`, is a wildcard, so it's never missing, and AsciiDoc's `....` around a drawing is an omission mark for the top folder. Files are reported that the author meant to omit with an unindented last line such as `and more...`, which is taken for prose.
+- **Should more notations be understood?** With these, a check can pass that shouldn't: a line that ends in the `*` of `tree -F` is a wildcard, so it's never missing, and AsciiDoc's `....` around a drawing is an omission mark for the top folder. Files are reported that the author meant to omit with an unindented last line such as `and more...`, which is taken for prose.
 
 ## Rules that must always hold
 1. My folder is never altered. Only `update` writes, and only to the document that I named.

@@ -53,6 +53,7 @@ The exit code is 0 if all is well, 1 if `check` found a difference or `update` l
 - `...` or `…` stands for the rest of its folder. A folder that's drawn without contents may hold anything.
 - A range such as `1.png ... 9.png`, `a.py ...` or `a.py, ...` stands for the rest of its folder too. It's a name with an extension, dots, and at most one more name with that extension. It's kept as written, its names aren't checked, and a marked comment may follow. `setup.py ... builds it` is a name with a comment, and so is `src ...`.
 - Wildcards are `*`, `?`, `[0-9]`, `{a,b}`, `**` and placeholders such as `<name>`. Several on one line, as in `*.py, *.md`, cover what each would alone. A name in double quotes is literal.
+- `<br>`, `<br/>` or `<br />` at a line's end is a line break, and no part of a name or comment. If most of a drawing's lines have one, every redrawn line ends as the first of those does. Otherwise each line keeps its own.
 - The root line may be `.`, a title such as `my-app/`, or a subfolder such as `src/`.
 
 The text can't always settle how a line reads. A name that really exists wins, such as `a: b.txt` or `📁 x`. Otherwise these limits apply:
@@ -87,6 +88,6 @@ The text can't always settle how a line reads. A name that really exists wins, s
 
 **Checked on every update, before it saves:**
 - The new document is read again. Each redrawn tree has to pass the check, and each comment that was kept has to be on the same path as before. This uses the same reader, so it can't notice a line that was misread both times.
-- The old and new lines are also compared as plain text, without that reader. A line that leaves with a word that no message has is printed whole, unless it's just an ASCII name such as `a.py` or `My Notes.txt`.
+- The old and new lines are also compared as plain text, with just their line breaks taken off by that reader. A line that leaves with a word that no message has is printed whole, unless it's just an ASCII name such as `a.py` or `My Notes.txt`.
 
 **Only tested:** finding and reading drawings, matching names and wildcards, the layout, and noticing a comment that has no space before it. Those are tried on examples, against models on generated projects and wildcards, on jumbled documents, and with headings, fences, rules, commands and prose beside a drawing. Saving is tried under crashes, failing disks and simultaneous runs.

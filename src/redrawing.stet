@@ -91,29 +91,33 @@ pub fn draw(entries: [Entry], style: Style) -> List<Text> {
   var lines = List<Text>()
   for at, entry in entries {
     lead = leads[at]
-    for remark in entry.above {
+    for number, remark in entry.above {
       is_leading_spacer = remark.is_empty() and lines.is_empty()
       if not is_leading_spacer {
-        lines.push(line_with(lead.above, rows.width(lead.name), remark))
+        tag = style.tag_at(entry, number - entry.above.size)
+        lines.push(line_with(lead.above, rows.width(lead.name), remark) + tag)
       }
     }
 
     label = entry.label
+    var own = List<Text>()
     if label.has_colon() {
       start = lead.name + label.before_comment()
-      lines.push(start + label.comment)
+      own.push(start + label.comment)
 
       // Further lines stay under the comment, but have to be further in than the next name.
       least = if leads.get(at + 1) is some(next) { rows.width(next.name) + 1 } else { 0 }
       for line in entry.below {
-        lines.push(line_with(lead.below, max(rows.width(start) + line.offset, least), line.text))
+        own.push(line_with(lead.below, max(rows.width(start) + line.offset, least), line.text))
       }
     } else {
-      lines.push(line_with(lead.name + label.icon_and_name(), column, label.comment))
+      own.push(line_with(lead.name + label.icon_and_name(), column, label.comment))
       for line in entry.below {
-        lines.push(line_with(lead.below, column + line.offset, line.text))
+        own.push(line_with(lead.below, column + line.offset, line.text))
       }
     }
+
+    for offset, line in own { lines.push(line + style.tag_at(entry, offset)) }
   }
 
   last = lines.size - 1

@@ -7,6 +7,7 @@ import ./documents { Found }
 import ./drawings { Entry }
 import ./names
 import ./revising
+import ./rows
 
 pub data Message { line: Int, text: Text }
 
@@ -89,10 +90,12 @@ pub fn dropped_comments(found: Found, comparison: Comparison) -> List<Message> {
   messages
 }
 
+fn plain_lines(drawing: Str) -> List<Str> { drawing.lines().map(line => rows.without_break(line)) }
+
 // Shows each line that leaves a drawing with more on it than the other messages have `said`.
 pub fn dropped_lines(found: Found, was: Str, now: Str, said: [Message]) -> List<Message> {
-  lines = was.split('\n').list()
-  unshown = auditing.unshown_lines(lines, now.split('\n').list(), said.map(message => message.text))
+  lines = plain_lines(was)
+  unshown = auditing.unshown_lines(lines, plain_lines(now), said.map(message => message.text))
   unshown.map(at => {
     Message {
       line: found.first_line + at,

@@ -3,6 +3,7 @@ import unicode
 import ./names { Label }
 
 const tab_width = 8
+const break_tags: List<Text> = ["<br>", "<br/>", "<br />"]
 
 // The mark before a name, as in "├── ".
 pub data Branch {
@@ -20,6 +21,7 @@ pub data Row {
   column: Int,  // where the branch begins, or the text if there's none
   text_column: Int,
   has_break: Bool,  // it ends in two spaces, without which Markdown joins it to the next line
+  tag: Text,        // any <br> that it ends in, with the spaces before that
   role: Role = :as_written,
 }
 
@@ -65,8 +67,20 @@ fn is_branch(head: Char, dashes: Str, is_spaced: Bool) -> Bool {
   }
 }
 
+fn trim_end(text: Str) -> Str { unicode.split_suffix_where(text, names.is_space).0 }
+
+// Returns a line without the spaces and line breaks that it ends in.
+pub fn without_break(line: Str) -> Str {
+  var rest = trim_end(line)
+  while break_tags.first_where(one => rest.ends_with(one)) is some(tag) {
+    rest = trim_end(rest.trim_suffix(tag))
+  }
+
+  rest
+}
+
 pub fn Row.read(line: Str) -> Row {
-  trimmed = unicode.split_suffix_where(line, names.is_space).0
+  trimmed = without_break(line)
   var rest = trimmed
   while split_branch(rest) is none and rest.chars.first() is some(c) {
     if not (names.is_space(c) or is_bar(c)) { break }
@@ -83,6 +97,7 @@ pub fn Row.read(line: Str) -> Row {
     column: width(indent),
     text_column: width(trimmed[..trimmed.size - text.size]),
     has_break: line.ends_with("  "),
+    tag: trim_end(line[trimmed.size..]),
   }
 }
 

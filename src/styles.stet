@@ -1,6 +1,6 @@
 // Learns from a drawing how its author draws, so that a redrawing changes as little as it can.
 import unicode
-import ./drawings { Drawing }
+import ./drawings { Drawing, Entry }
 import ./names
 import ./rows { Branch, Row }
 
@@ -20,6 +20,14 @@ pub data Style {
   comment_column: Int,
   has_breaks: Bool,  // between its lines
   has_last_break: Bool,
+  tags: List<Text>,  // each row's <br>, or an empty text
+  usual_tag: Text?,  // the first of those, if most rows have one
+}
+
+// Returns any <br> for the line that's `offset` rows below an entry's name.
+pub fn Style.tag_at(self, entry: Entry, offset: Int) -> Text {
+  if @usual_tag is some(tag) { return tag }
+  if entry.row is some(row) { @tags[row + offset] } else { "" }
 }
 
 // Each family's tee, corner and bar. An ASCII drawing may use its tee for the last branch too.
@@ -121,6 +129,7 @@ pub fn Style.of(drawing: Drawing) -> Style {
   last = drawing.rows.last() else panic("a drawing has a row")
   above = drawing.rows[..drawing.rows.size - 1].filter(row => not row.is_spacer())
   has_breaks = above.count(row => row.has_break) * 2 > above.size
+  tagged = drawing.rows.filter(row => not row.tag.is_empty())
   Style {
     margin: names.split_spaces(drawing.row_of(leftmost).indent).0,
     indent: learn_indent(drawing, has_branches: branches is not none),
@@ -128,5 +137,7 @@ pub fn Style.of(drawing: Drawing) -> Style {
     comment_column: usual_comment_column(drawing),
     has_breaks,
     has_last_break: has_breaks and last.has_break,
+    tags: drawing.rows.map(row => row.tag),
+    usual_tag: if tagged.size * 2 > drawing.rows.size { tagged[0].tag } else { none },
   }
 }
