@@ -698,3 +698,13 @@ test "a line that ends in <br> can be missing, and a new line gets one" with sce
     expect run_command("update -n demo/README.md") == CommandResult { stdout, stderr }
   })
 }
+
+test "AsciiDoc's four dots around a drawing aren't omission marks" with scenarios {
+  start = "= T\n\n....\n{each("project/", ".")}\n├── src/\n│   └── a.py  # A\n"
+  end = "....\n\nText.\n"
+  expect_updated(
+    "{start}└── README.md\n{end}",
+    ["src/a.py", "setup.py"],
+    "{start}├── README.md\n└── setup.py\n{end}",
+  )
+}
