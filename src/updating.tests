@@ -513,17 +513,22 @@ table Passage   | text: Str {
   long_tildes   | "Try\n~~~~~~~~\nmake\n~~~~~~~~"
   bullet_code   | "- ```\n  make\n  ```"
   numbered_code | "1. ```sh\n   make\n   ```"
+  dotted_code   | "....\nmake\n...."
+  lone_dots     | "...."
   nested_code   | "````md\n```\nmake\n```\n````"
 }
 
-table Frame | opening: Str       | margin: Str | closing: Str {
-  paragraph | ""                 | ""          | ""
-  literal   | "::\n\n"           | "    "      | ""
-  fence     | "```\n"            | ""          | "```\n"
-  text      | "```text\n"        | ""          | "```\n"
-  tildes    | "~~~\n"            | ""          | "~~~\n"
-  bullet    | "- ```\n"          | "  "        | "  ```\n"
-  nested    | "````\nMIT\n```\n" | ""          | "```\nMIT\n````\n"
+table Frame | opening: Str                   | margin: Str | closing: Str {
+  paragraph | ""                             | ""          | ""
+  literal   | "::\n\n"                       | "    "      | ""
+  fence     | "```\n"                        | ""          | "```\n"
+  text      | "```text\n"                    | ""          | "```\n"
+  tildes    | "~~~\n"                        | ""          | "~~~\n"
+  bullet    | "- ```\n"                      | "  "        | "  ```\n"
+  dots      | "....\n"                       | ""          | "....\n"
+  titled    | ".Layout\n[literal]\n....\n"   | ""          | "....\nMIT\n"
+  second    | "....\nls\n....\n.Out\n....\n" | ""          | "....\n"
+  nested    | "````\nMIT\n```\n"             | ""          | "```\nMIT\n````\n"
 }
 
 fn Frame.around(self, drawing: Str) -> Text {
@@ -881,4 +886,34 @@ test "where few lines have a break, each keeps its own" {
   broken[6] = "├── d"
   expect result.text == broken.join(ending)
   expect result.messages.map(message => message.text) == ["missing: gone", "unmentioned: d"]
+}
+
+test "a drawing between four dots is updated as one between backticks is" (
+  things: List<Thing>,
+  look: Look,
+  options: Options,
+) {
+  real = paths_in(things, :real)
+  drawing = each("project/\n", ".\n") + model_draw(paths_in(things, :drawn), look)
+  expected = updated("Layout\n```\n{drawing}```\nMIT\n", real, options)
+  result = updated("Layout\n....\n{drawing}....\nMIT\n", real, options)
+  expect result == Update { ..expected, text: expected.text.replace("```", "....") }
+}
+
+test "four dots that don't fence a drawing are still a mark" {
+  document = each(
+    ".\n├── a\n....\n",
+    "....\n├── a\n└── b\n",
+    ".\n....\n├── a\n├── b\n....\n",
+    ".\n├── a\n....\n├── b\n....\n",
+    "....\n├── a\n....\n└── b\n",
+    "....\n.\n├── a\n....\n└── b\n....\n",
+    "```\n....\n├── a\n├── b\n....\n```\n",
+    " ....\n ├── a\n ├── b\n ....\n",
+    ".....\n├── a\n├── b\n.....\n",
+    "....\n├── a\n└── b\n\nThat is all.\n\nMIT\n\n.\n├── a\n....\n",
+  )
+
+  result = updated(document, ["a", "b", "c"], Options {})
+  expect not result.drawings.is_empty() and result.is_complete and result.text == document
 }
