@@ -2,7 +2,7 @@
 
 ## Open questions
 - **What's shown of `Makefile builds it` when its whole folder is gone?** Nothing can tell where the name ends, and such a line used to leave silently, against rule 3. It's now printed whole, as `dropped with its folder: old/Makefile builds it`. Two words that end as a path does, such as `My Notes.txt`, are taken to be all name, and aren't printed.
-- **Should more notations be understood?** With these, a check can pass that shouldn't: a line that ends in the `*` of `tree -F` is a wildcard, so it's never missing, and AsciiDoc's `....` around a drawing is an omission mark for the top folder. Files are reported that the author meant to omit with an unindented last line such as `and more...`, which is taken for prose.
+- **Should more notations be understood?** With these, a check can pass that shouldn't: a line that ends in the `*` of `tree -F` is a wildcard, so it's never missing. Files are reported that the author meant to omit with an unindented last line such as `and more...`, which is taken for prose.
 
 ## Rules that must always hold
 1. My folder is never altered. Only `update` writes, and only to the document that I named.
@@ -40,6 +40,7 @@
 - Prose ends a drawing if it follows the last corner and a blank line, unless the fence is marked `tree`. A note under the last branch is left out if a blank line comes first, or it begins left of the name.
 - A caption, even a bold one, an underlined heading, a `$ tree` line or a "3 directories, 5 files" line isn't part of the drawing, and is never updated. Drawings in block quotes aren't understood.
 - Tildes under a one-line heading open no fence, if they're just as long as it or a blank line follows. A fence may open on a list item's line, and a shorter one inside it is never part of a drawing.
+- Four dots open no fence if they go on with a drawing: under a line with a branch or an indented path, or between `.` or a folder's line and its contents. Between two branches, they close none.
 - A plainly indented drawing is only looked for outside fences, and in those that are unmarked or marked as text or shell. A flat list counts only in a fence, and only if the document has no tree. A fence marked `tree` lifts these limits.
 - `update` leaves a drawing alone if it would end up empty, and, without `--force`, in these cases:
   - None of its outermost names exists.

@@ -47,6 +47,7 @@ The exit code is 0 if all is well, 1 if `check` found a difference or `update` l
 
 ## How a drawing is read
 - It may use branches (`├──`, `|--`, `+---` and the like) or plain indentation, in a code fence or outside one. If yours isn't found, give its fence the language `tree`.
+- AsciiDoc's `....` is an unmarked fence if it's unindented and right above a drawing, with another right below. Alone, inside another fence, or with anything else between the two, such as `$ tree`, it's an omission mark.
 - A comment follows `#`, `//`, `<-` or a similar marker, or spaces. One space is enough, as in `Makefile builds it`, where the longest name that exists wins. A comment may go on over more lines, or stand above or under its entry.
 - A colon right after a name begins a comment too, as in `src/: the code`, if a space follows it or it ends a line that has a branch. A full-width colon, as in `src/：代码`, needs no space. Such a comment stays against its name in a redrawing.
 - One emoji before a name, as in `📂 src`, is an icon. It stays on its line, and is no part of the path. A new line gets none.

@@ -77,10 +77,10 @@ fn has_tilde_heading(drawn: [Row]) -> Bool {
 }
 
 // A paragraph ends at a blank line, unless its branches go on below that.
-fn paragraph(lines: [Line], drawn: [Row], first: Size) -> Block {
+fn paragraph(lines: [Line], drawn: [Row], dotted: Map<Int, Block>, first: Size) -> Block {
   var end = first + 1
   for at in first + 1..lines.size {
-    if opening_fence(lines[at]) is not none { break }
+    if opening_fence(lines[at]) is not none or dotted.has(at) { break }
     if is_blank(drawn[at]) { continue }
     if at > end and (drawn[end - 1].is_bare() or drawn[at].is_bare()) { break }
     end = at + 1
@@ -91,10 +91,10 @@ fn paragraph(lines: [Line], drawn: [Row], first: Size) -> Block {
 
 fn is_blank(row: Row) -> Bool { row.is_spacer() and row.is_bare() }
 
-fn split_blocks(lines: [Line], drawn: [Row]) -> List<Block> {
+fn split_blocks(lines: [Line], drawn: [Row], dotted: Map<Int, Block>) -> List<Block> {
   var blocks = List<Block>(), at = 0
   while at < lines.size {
-    if fenced_block(lines, at) is some(block) {
+    if (fenced_block(lines, at) else dotted.get(at)) is some(block) {
       at = block.end + 1
       blocks.push(block)
     } else if is_blank(drawn[at]) {
@@ -102,7 +102,7 @@ fn split_blocks(lines: [Line], drawn: [Row]) -> List<Block> {
     } else if has_tilde_heading(drawn[at..]) {
       at += 2
     } else {
-      block = paragraph(lines, drawn, at)
+      block = paragraph(lines, drawn, dotted, at)
       at = block.end
       blocks.push(block)
     }
@@ -522,32 +522,87 @@ fn plain_likeness(edit tree: Tree, drawing: Drawing, is_fenced: Bool, top: Set<T
   if is_list { :flat_list } else { :none_at_all }
 }
 
-// A flat list of paths might be a .gitignore, so it only counts in a document that has no tree.
-// The real folder's names tell some entries from prose.
-pub fn find_drawings(edit tree: Tree, document: Str) -> List<Found> {
-  top = tree.top_names()
-  lines = split_lines(document)
-  drawn = lines.map(line => Row.read(line.text))
-  var trees = List<Found>(), lists = List<Found>()
-  for part in split_blocks(lines, drawn).flat_map(block => split_parts(block, drawn, top)) {
+fn drawings_in(
+  edit tree: Tree,
+  whole: Block,
+  lines: [Line],
+  drawn: [Row],
+  top: Set<Text>,
+) -> List<Found> {
+  var all = List<Found>()
+  for part in split_parts(whole, drawn, top) {
     block = trimmed(part, drawn, top) else continue
     drawing = Drawing.read(drawn[block.first..block.end])
     first = lines[block.first]
     last = lines[block.first + drawing.rows.size - 1]
     kind = likeness(edit tree, drawing, block.language, top)
-    found = Found {
+    if kind is :none_at_all { continue }
+    all.push(Found {
       drawing,
       likeness: kind,
       first_line: block.first + 1,
       start: first.start,
       end: last.start + last.text.size,
       line_ending: if first.ending == "\r\n" { "\r\n" } else { "\n" },
-    }
+    })
+  }
 
-    match kind {
-      :tree | :marked => trees.push(found)
-      :flat_list => lists.push(found)
-      :none_at_all => {}
+  all
+}
+
+fn is_four_dots(line: Line) -> Bool { line.text.trim_end() == "...." }
+
+// Says whether the dots at `at` go on with a drawing, under an entry or between a root and its
+// contents.
+fn continues_drawing(drawn: [Row], at: Size) -> Bool {
+  above = drawn.get(at - 1) else return false
+  if not above.is_bare() { return true }
+  if not is_path_row(above) { return false }
+  name = above.label().name
+  is_root = name.has_slash() or name.written == "."
+  above.column > 0 or (is_root and drawn.get(at + 1) is some(below) and has_child(above, below))
+}
+
+// Returns the lines between the four dots at `opening` and the next that could close them.
+fn between_dots(lines: [Line], drawn: [Row], opening: Size) -> Block? {
+  if not is_four_dots(lines[opening]) or continues_drawing(drawn, opening) { return none }
+  for at in opening + 1..lines.size {
+    if opening_fence(lines[at]) is not none { break }
+    is_among_branches =
+      not drawn[at - 1].is_bare() and drawn.get(at + 1) is some(below) and below.branch is not none
+
+    if is_four_dots(lines[at]) and not is_among_branches {
+      return Block { first: opening + 1, end: at, language: "" }
+    }
+  }
+
+  none
+}
+
+// Returns AsciiDoc's fences, by the line that opens each. Four dots may also be an omission mark,
+// so they're only a fence if one drawing fills it.
+fn dotted_blocks(edit tree: Tree, lines: [Line], drawn: [Row], top: Set<Text>) -> Map<Int, Block> {
+  var blocks = Map<Int, Block>()
+  for at in 0..lines.size {
+    block = between_dots(lines, drawn, at) else continue
+    [found] = drawings_in(edit tree, block, lines, drawn, top) else continue
+    if found.drawing.rows.size == block.end - block.first { blocks[at] = block }
+  }
+
+  blocks
+}
+
+// A flat list of paths might be a .gitignore, so it only counts in a document that has no tree.
+// The real folder's names tell some entries from prose.
+pub fn find_drawings(edit tree: Tree, document: Str) -> List<Found> {
+  top = tree.top_names()
+  lines = split_lines(document)
+  drawn = lines.map(line => Row.read(line.text))
+  dotted = dotted_blocks(edit tree, lines, drawn, top)
+  var trees = List<Found>(), lists = List<Found>()
+  for block in split_blocks(lines, drawn, dotted) {
+    for found in drawings_in(edit tree, block, lines, drawn, top) {
+      if found.likeness is :flat_list { lists.push(found) } else { trees.push(found) }
     }
   }
 
