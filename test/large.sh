@@ -43,3 +43,21 @@ for line in 'f%g has a comment' 'f%g: has a comment' '📄 f%g' 'f%g  # a commen
     timeout 30 "$PROGRAM" check "$document" --dir flat
   done
 done
+
+# And between four dots, with a line break on each line, and ranges and lists of wildcards.
+{
+  printf '....\nbig/<br>\n'
+  for folder in $(seq 100 599); do
+    echo "├── d$folder/<br>"
+    seq -f '│   ├── f%g.py # a comment<br>' 100 197
+    echo '│   ├── f198.py ... f200.py<br>'
+    echo '│   └── *.md, f1*<br>'
+  done
+  echo '....'
+} > marks.adoc
+
+timeout 120 "$PROGRAM" update marks.adoc --dir big > out
+[ "$(grep -c ': missing: ' out)" = 500 ]
+[ "$(wc -l < out)" -eq 1001 ]
+[ "$(grep -c '<br>$' marks.adoc)" = 50001 ]
+timeout 60 "$PROGRAM" check marks.adoc --dir big
