@@ -43,7 +43,7 @@
 - Four dots open no fence if they go on with a drawing: under a line with a branch or an indented path, or between `.` or a folder's line and its contents. Between two branches, they close none.
 - A plainly indented drawing is only looked for outside fences, and in those that are unmarked or marked as text or shell. A flat list counts only in a fence, and only if the document has no tree. A fence marked `tree` lifts these limits.
 - `update` leaves a drawing alone if it would end up empty, and, without `--force`, in these cases:
-  - None of its outermost names exists.
+  - None of its outermost names exists. A wildcard that matches something counts as one that does.
   - Several drawings are being updated, and more of those names are missing than exist.
   - It has a title, one of those names is missing, and fewer exist than are missing and unmentioned together. `.` is no title, and the real folder's name plays no part.
   - It's a flat list whose fence isn't marked `tree`, and it would have changed, even just by `--tidy`.

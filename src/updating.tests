@@ -129,8 +129,10 @@ fn reported(result: Update, kind: Str) -> List<Text> {
 // Forces the update just where the model says that too little fits, once it has been refused.
 fn updated_under_title(document: Str, drawn: [Text], real: [Text], tidy: Bool) -> Update {
   outermost = drawn.filter(path => parent_of(path) == "" and not is_cover(path))
-  right = outermost.count(path => real.has(path))
-  gone = outermost.size - right
+  gone = outermost.count(path => not real.has(path))
+  has_match =
+    drawn.has("*.py") and real.any(path => parent_of(path) == "" and path.ends_with(".py"))
+  right = outermost.size - gone + if has_match { 1 } else { 0 }
   new = model_unmentioned(drawn, real).count(path => parent_of(path) == "")
   result = updated(document, real, Options { tidy })
   if gone == 0 or right >= gone + new { return result }
