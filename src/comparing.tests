@@ -330,6 +330,7 @@ const listable: List<Text> = [
   "a/*1",
   "ba/*.x",
   "**/11",
+  ".../11",
   "**",
   `{aa, a1}`,
   "a[0-9]",

@@ -217,7 +217,11 @@ fn has_marker(comment: Str) -> Bool {
 }
 
 fn begins_comment(before: Str, gap: Str, after: Str) -> Bool {
-  gap != " " or is_path_like(before) or has_marker(after) or Range.read(before, after) is not none
+  if gap != " " { return true }
+
+  // The dots in "*.md, .../*.py" are no marker.
+  if before.ends_with(",") and after.starts_with(".../") and may_be_listed(before) { return false }
+  is_path_like(before) or has_marker(after) or Range.read(before, after) is not none
 }
 
 // Splits `text` into the spaces that it begins with, and the rest.
