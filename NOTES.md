@@ -1,8 +1,7 @@
 # Notes
 
 ## Open questions
-- **What's shown of `Makefile builds it` when its whole folder is gone?** Nothing can tell where the name ends, and such a line used to leave silently, against rule 3. It's now printed whole, as `dropped with its folder: old/Makefile builds it`. Two words that end as a path does, such as `My Notes.txt`, are taken to be all name, and aren't printed.
-- **Should more notations be understood?** With these, a check can pass that shouldn't: a line that ends in the `*` of `tree -F` is a wildcard, so it's never missing. Files are reported that the author meant to omit with an unindented last line such as `and more...`, which is taken for prose.
+- **Should `....` also fence a drawing that it doesn't touch?** It has to be right above and right below. With `$ tree`, a caption or "3 directories, 5 files" in between, the dots may still be read as an omission mark, so a title is reported as missing, or new files at the top go unreported.
 
 ## Rules that must always hold
 1. My folder is never altered. Only `update` writes, and only to the document that I named.
@@ -15,14 +14,15 @@
 ## Other rules
 - The document usually lies in the folder that it draws, so "never altered" means that nothing is written but the document.
 - A comment doesn't follow a file that moved. It leaves with the missing path, and `update` prints it. A line that leaves with words that nothing else shows is printed as `dropped the line: …`, even if it was only a name such as `日本.md`.
-- A drawing with the right paths is "already correct" even if its layout is ragged. Only `update --tidy` redraws it.
+- If its whole folder is gone, a line such as `Makefile builds it` is printed as `dropped with its folder: old/Makefile builds it`.
+- A drawing with the right paths is "already correct" even if its layout is ragged. Only `update --tidy` redraws it. A plain `update` says so in a note, even for a flat list, which needs `--force` too.
 - A wildcard that matches nothing is the author's omission: it's kept, and gets a note that doesn't fail the check. A line of several gets it only if none matches.
 - Names are compared byte for byte, and a document has to be UTF-8.
 - Links aren't followed. One may be drawn as a file or a folder, and what's drawn in it gets a note and isn't checked.
 - Only the .gitignore files in the real folder and below it count. `.git` is never unmentioned, even with `--all`. A hidden or ignored name that's drawn has to exist.
 - A root line is taken as the subfolder of that name, or as a title for the whole folder, whichever holds more of its children. A tie goes to the subfolder. But a wildcard such as `<project>/` is a title, unless one subfolder holds more.
 - A name such as `a/b/c` mentions `a` and `a/b`, without claiming to show what else is in them. `docs/*.md` mentions a folder `docs` even if it matches nothing, but not a file. Dots in a path, as in `src/.../A.java`, mean `**`.
-- A star also matches hidden names. Square brackets are a wildcard only if nothing has that very name, and such a name is missing if it matches nothing. In another wildcard, such as `[id].*`, they count both ways. Braces may hold paths.
+- A star also matches hidden names. Square brackets are a wildcard only if nothing has that very name, and such a name is missing if it matches nothing. In another wildcard, such as `[id].*`, they count both ways. Braces may hold paths, and one that ends in a slash covers no file.
 - A name that's drawn in a wildcard folder has to exist in at least one match. Nothing in those folders is unmentioned, unless one is also drawn by name.
 - A wildcard that's malformed, or whose braces give more than 1,000 alternatives, ends the run with 2.
 - In a range, a comma may follow the dots, the last name has no more words than the first, and a colon counts as a comment's marker. `.github ...` is no range, since the dot only hides the name, and nor is `a.py  ...` with two spaces. A range of paths, such as `img/1.png ... img/9.png`, means `img/*`.
