@@ -208,9 +208,10 @@ fn look_up(
 
     var reading = if span == suggested { label } else { Label.cut(row.text, span) }
     if span.end < suggested.end and not may_shorten(reading) { continue }
-    name = reading.name.skipping(skipped)
     is_longer = span.start < suggested.start or span.end > suggested.end
-    if not is_longer and reading.name.kind is :wildcard and name.listed() is [first, .., last] {
+    if is_longer and reading.name.kind is not :literal { reading.name = reading.name.as_written() }
+    name = reading.name.skipping(skipped)
+    if name.kind is :wildcard and name.listed() is [first, .., last] {
       real = reading.name.as_written()
       named = find_longer(edit tree, scope, real.skipping(skipped))
       if not named.is_empty() { return (Label { ..reading, name: real }, named) }
@@ -227,8 +228,7 @@ fn look_up(
     found = if span == suggested {
       tree.find(scope, name)
     } else if is_longer {
-      reading.name = reading.name.as_written()
-      find_longer(edit tree, scope, reading.name.skipping(skipped))
+      find_longer(edit tree, scope, name)
     } else {
       find_guess(edit tree, scope, name)
     }

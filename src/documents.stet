@@ -601,7 +601,8 @@ pub fn find_drawings(edit tree: Tree, document: Str) -> List<Found> {
   dotted = dotted_blocks(edit tree, lines, drawn, top)
   var trees = List<Found>(), lists = List<Found>()
   for block in split_blocks(lines, drawn, dotted) {
-    for found in drawings_in(edit tree, block, lines, drawn, top) {
+    in_block = drawings_in(edit tree, block, lines, drawn, top)
+    for found in take in_block {
       if found.likeness is :flat_list { lists.push(found) } else { trees.push(found) }
     }
   }

@@ -190,7 +190,8 @@ fn Tree.matches_below(edit self, folder: Str, segment: Str) -> List<Item> {
   claim @keeps(old self)
 
   var found = List<Item>()
-  if not segment.has('/') and names.split_list(segment).size == 1 { return found }
+  is_list = segment.has(',') and names.split_list(segment).size > 1
+  if not segment.has('/') and not is_list { return found }
   for path in Wildcard.read(segment).paths() {
     var items: List<Item> = [Item { path: folder, kind: :folder }]
     for part in names.segments_of(path) {

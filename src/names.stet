@@ -179,7 +179,6 @@ pub fn Name.skipping(self, count: Size) -> Name {
 pub fn Name.as_written(self) -> Name {
   claim result.kind is :literal
 
-  if @kind is :literal { return self }
   Name { written: @written, kind: :literal, segments: segments_of(@written), is_quoted: true }
 }
 

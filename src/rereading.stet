@@ -148,7 +148,7 @@ pub fn with_roles(drawing: Drawing, draft: Comparison) -> List<Row> {
   while at < checked.size {
     own = row_index(checked[at])
     if as_mark(checked[at], drawn[own]) is some(label) {
-      drawn[own].role = :mark(label)
+      drawn[own].role = :mark(Frozen.of(label))
       for edit row in drawn[own + 1..own + 1 + checked[at].entry.below.size] { row.role = :comment }
     }
 

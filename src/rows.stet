@@ -11,8 +11,9 @@ pub data Branch {
   tail: Text,  // the dashes, and the spaces after them
 }
 
-// What the real folder has shown a row to be, against what its text suggests.
-pub type Role = as_written | name | comment | mark(Label)
+// What the real folder has shown a row to be, against what its text suggests. The label is
+// behind a pointer, to keep every row small.
+pub type Role = as_written | name | comment | mark(Frozen<Label>)
 
 pub data Row {
   indent: Text,  // spaces and upright bars
