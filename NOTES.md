@@ -1,19 +1,22 @@
 # Notes
 
 ## Open questions
-- **Should `....` also fence a drawing that it doesn't touch?** It has to be right above and right below. With `$ tree`, a caption or "3 directories, 5 files" in between, the dots may still be read as an omission mark, so a title is reported as missing, or new files at the top go unreported.
+- **Should a moved line go above its new folder's `...`?** It goes where a new name would, and a mark at the end makes the order an unusual one, so the line goes last, under the dots.
+- **Does "hidden and ignored names count only with `--all`" apply to names that are drawn?** It's taken to be about new paths only. So a drawn `.env` is one of its gone folder's names, and a new folder that has one holds it.
+- **Should `--move src=lib` also change a drawing that has `src/api/`, but no line for `src/`?** It doesn't, since the move would be printed on no line of it. Adding `--move src/api=lib/api` does.
 
 ## Rules that must always hold
 1. My folder is never altered. Only `update` writes, and only to the document that I named.
-2. Updating a drawing that's already correct changes no bytes, however its comments and icons are written.
-3. Each comment stays with the path that it described. If the path is gone, I'm shown the comment.
+2. Updating a drawing that's already correct changes no bytes, however its comments and icons are written, and with `--move` and `--follow` too.
+3. Each comment stays with the path that it described, which changes only by a printed move of its line or of a folder above it. Every comment is either in the new drawing exactly once, or shown as dropped.
 4. A file that a wildcard or an omission mark covers is never reported as unmentioned, and my wildcards and marks are kept.
 5. The text around a drawing is never changed.
-6. After an update, the drawing passes the check.
+6. After an update, the drawing passes a plain `check`, and nothing that I omitted has been spelled out, except for a move's own path.
+7. A guess pairs two paths only if they fit each other and nothing else. It never leads to what my own wildcards, marks and folders without contents cover, and never lifts a refusal.
 
 ## Other rules
 - The document usually lies in the folder that it draws, so "never altered" means that nothing is written but the document.
-- A comment doesn't follow a file that moved. It leaves with the missing path, and `update` prints it. A line that leaves with words that nothing else shows is printed as `dropped the line: …`, even if it was only a name such as `日本.md`.
+- Without `--move` or `--follow`, a comment doesn't follow a file that moved. It leaves with the missing path, and `update` prints it. A line that leaves with words that nothing else shows is printed as `dropped the line: …`, even if it was only a name such as `日本.md`.
 - If its whole folder is gone, a line such as `Makefile builds it` is printed as `dropped with its folder: old/Makefile builds it`.
 - A drawing with the right paths is "already correct" even if its layout is ragged. Only `update --tidy` redraws it. A plain `update` says so in a note, even for a flat list, which needs `--force` too.
 - A wildcard that matches nothing is the author's omission: it's kept, and gets a note that doesn't fail the check. A line of several gets it only if none matches.
@@ -42,7 +45,7 @@
 - Tildes under a one-line heading open no fence, if they're just as long as it or a blank line follows. A fence may open on a list item's line, and a shorter one inside it is never part of a drawing.
 - Four dots open no fence if they go on with a drawing: under a line with a branch or an indented path, or between `.` or a folder's line and its contents. Between two branches, they close none.
 - A plainly indented drawing is only looked for outside fences, and in those that are unmarked or marked as text or shell. A flat list counts only in a fence, and only if the document has no tree. A fence marked `tree` lifts these limits.
-- `update` leaves a drawing alone if it would end up empty, and, without `--force`, in these cases:
+- `update` leaves a drawing alone if it would end up empty, and, without `--force`, in these cases, which are weighed after the named moves and before the guessed ones:
   - None of its outermost names exists. A wildcard that matches something counts as one that does.
   - Several drawings are being updated, and more of those names are missing than exist.
   - It has a title, one of those names is missing, and fewer exist than are missing and unmentioned together. `.` is no title, and the real folder's name plays no part.
@@ -50,3 +53,13 @@
   - A missing name may be a real one that isn't drawn: in disguise (README.md), or, if it has no extension, followed at once by a sign or by another script, as in `src/#code`.
   - A missing line may be text (README.md), and the fence isn't marked `tree`.
 - If a redrawn tree wouldn't read back the same, or the document changed meanwhile, nothing is saved and the exit code is 2.
+
+### Moves
+- A drawing is read as if what moved were still in its old place. So `--move Makefile=tools/Makefile` finds the line `Makefile builds it`, and `--move app=core` moves an `app/` that's under the title `app/`. A root that reads better as a title is moved only if no other line draws OLD, and its drawing isn't correct.
+- A named move also ends the run with 2 if it has no `=`, if either path is behind a link or is the real folder itself, or if another named move takes a line to NEW.
+- A moved line keeps its slash, or its lack of one, and the blank lines above it. A root is always renamed in place, even to `pkg/lib/`.
+- A line such as `src/a.py` or `src/*.py` that's beside a moved `src/` goes with it. A list of wildcards does if they all begin with `src/`.
+- A note or "not a folder" in a moved folder has the old path, as what's missing does.
+- A path that I moved out of a drawing's subfolder isn't guessed about. A line that a guessed folder would take to a named NEW is gone.
+- Each step of `--follow` pairs folders before files, and goes on until it finds no more pairs. A folder that's only on the way to a NEW is still new. A guess is taken back if a later one's folder draws or covers its NEW.
+- With `--follow` and a gone path, a new folder that can't be read ends the run with 2.
