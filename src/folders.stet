@@ -2,6 +2,7 @@
 import file_trees
 import glob
 import io
+import ./moves { Moves }
 import ./names { Name }
 import ./wildcards { Wildcard }
 
@@ -12,14 +13,16 @@ pub type Kind = file | folder | link
 pub data Item { path: Text, kind: Kind }
 
 pub type Tree {
+  path: Path,
   top: io.Folder,
   shows_all: Bool,  // whether hidden and ignored names have to be drawn too
   listings: Map<Text, Map<Text, Kind>> = Map(),
   ignored: glob.GitignoreTree = glob.GitignoreTree.new(),
+  undone: Moves = Moves {},  // what seems to be in its old place still
 }
 
 pub fn Tree.open(path: Path, shows_all: Bool = false) -> Tree {
-  Tree { top: io.Folder.open_to_read(path), shows_all }
+  Tree { path, top: io.Folder.open_to_read(path), shows_all }
 }
 
 pub spec fn joined(folder: Str, name: Str) -> [u8] {
@@ -30,6 +33,15 @@ pub fn join(folder: Str, name: Str) -> Text {
   claim result.bytes == joined(folder, name)
 
   if folder.is_empty() { name } else { "{folder}/{name}" }
+}
+
+pub fn parent_of(path: Str) -> Str { path[..path.find_last('/') else 0] }
+
+pub fn name_of(path: Str) -> Str { path.cut_last('/').1 else path }
+
+// Returns the rest of `path`, if it's below `folder`.
+pub fn below(folder: Str, path: Str) -> Text? {
+  if folder.is_empty() { path } else { copy try path.strip_prefix("{folder}/") }
 }
 
 // Says whether each folder that the `earlier` tree had listed still has the same listing.
@@ -79,7 +91,7 @@ fn Tree.load(edit self, folder: Str) {
 
   if @listings.has(folder) { return }
   var listing = Map<Text, Kind>()
-  for entry in @top.list(folder) {
+  for entry in @top.list(@undone.destination(folder)) {
     listing[entry.name] = match entry.stat.kind {
       :folder => :folder
       :link => :link
@@ -104,17 +116,37 @@ pub fn Tree.top_names(edit self) -> Set<Text> {
   Set.of(@loaded("").keys())
 }
 
-// Says whether something has just this path, and isn't behind a link.
-pub fn Tree.has(edit self, path: Str) -> Bool {
+// Returns the kind of what has just this path, unless it's behind a link.
+pub fn Tree.kind_of(edit self, path: Str) -> Kind? {
   var folder = "", kind: Kind = :folder
   for name in path.split('/') {
-    if kind is not :folder { return false }
+    if kind is not :folder { return none }
     @load(folder)
-    kind = @loaded(folder).get(name) else return false
+    kind = try @loaded(folder).get(name)
     folder = join(folder, name)
   }
 
-  true
+  kind
+}
+
+pub fn Tree.has(edit self, path: Str) -> Bool { @kind_of(path) is not none }
+
+// Returns a view in which all that moved is in its old place too. How a line reads depends on which
+// names exist, so this is what a drawing has to be read against. It hides and ignores nothing.
+pub fn Tree.before(edit self, undone: Moves) -> Tree {
+  var view = Tree { ..Tree.open(@path, shows_all: true), listings: @listings, undone }
+  for source, _ in undone.targets {
+    var path = source[..]
+    while not path.is_empty() {
+      folder = parent_of(path)
+      if folder.is_empty() or @kind_of(undone.destination(folder)) == :folder { view.load(folder) }
+      kind: Kind = undone.targets.get(path)?.kind else :folder
+      view.listings.get_or_insert(folder, Map())[name_of(path)] = kind
+      path = folder
+    }
+  }
+
+  view
 }
 
 fn Tree.is_worth_drawing(self, folder: Str, name: Str, kind: Kind) -> Bool {

@@ -1,7 +1,8 @@
 // Shared by the tests that need a real folder.
 import io
 import ./drawings { Drawing }
-import ./folders { Tree }
+import ./folders { Item, Tree }
+import ./moves { Moves }
 import ./rows { Row }
 
 pub fn drawing_of(text: Str) -> Drawing { Drawing.read(text.lines().map(line => Row.read(line))) }
@@ -17,4 +18,15 @@ pub fn tree_of(paths: [Text]) -> Tree {
   }
 
   Tree.open("top")
+}
+
+// Reads moves such as "src=lib a=b/c".
+pub fn moves_of(edit tree: Tree, text: Str) -> Moves {
+  var all = Moves {}
+  for word in text.words() {
+    (source, some(path)) = word.cut('=') else panic("a move has two paths")
+    all.targets[source] = Item { path, kind: tree.kind_of(path) else panic("its target exists") }
+  }
+
+  all
 }
