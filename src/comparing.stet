@@ -58,6 +58,23 @@ pub fn Comparison.outermost(self) -> List<Checked> {
   @checked.filter(item => item.entry.depth <= depth and not item.path.is_empty())
 }
 
+// What an earlier comparison found out about a drawing, and moving its lines mustn't change.
+pub data Reading {
+  title_size: Size?,  // how many of the root's segments are only a title, or none if it has no root
+  has_labels: Bool = false,  // each entry's name is known, and isn't read from its row again
+}
+
+pub fn Comparison.reading(self) -> Reading {
+  if not @has_root { return Reading { title_size: none } }
+  root = @checked[0]
+  name = root.entry.label.name
+  for size in 0..=name.segments.size {
+    if name.skipping(size).segments.join("/") == root.path { return Reading { title_size: size } }
+  }
+
+  panic("a root's path is the end of its name")
+}
+
 // Where the children of an entry are looked for.
 type Scope =
   | within(List<Text>)  // these real folders
@@ -273,7 +290,12 @@ fn count_held(edit tree: Tree, scope: [Text], entries: [Entry], drawing: Drawing
 
 // A root may be a subfolder, as src/ is, or a title for the top folder, as my-app/ is, or both, as
 // my-app/src/ is. It's taken as whichever holds the most of its children.
-fn find_root(edit tree: Tree, edit entries: List<Entry>, drawing: Drawing) -> (Text, List<Item>) {
+fn find_root(
+  edit tree: Tree,
+  edit entries: List<Entry>,
+  drawing: Drawing,
+  known: Reading?,
+) -> (Text, List<Item>) {
   claim tree.keeps(old tree)
   claim entries.size == (old entries).size
   claim every at in 0..entries.size {
@@ -282,6 +304,16 @@ fn find_root(edit tree: Tree, edit entries: List<Entry>, drawing: Drawing) -> (T
   }
 
   root = drawing.entries[0]
+  if known is some(reading) and reading.title_size is some(size) {
+    if not reading.has_labels {
+      label = look_up(edit tree, [""], drawing.row_of(root), root.label, _ => true, size).0
+      entries[0].relabel(label)
+    }
+
+    name = entries[0].label.name.skipping(size)
+    return (name.segments.join("/"), tree.find([""], name).filter(item => item.kind is not :file))
+  }
+
   var best: (Label, Text, List<Item>) = (root.label, "", []), best_count = -1
   for skipped in 0..=root.label.name.segments.size {
     (label, items) = look_up(edit tree, [""], drawing.row_of(root), root.label, _ => true, skipped)
@@ -396,6 +428,7 @@ fn find_entry(
   edit entries: List<Entry>,
   at: Size,
   drawing: Drawing,
+  has_label: Bool,
   may_shorten: fn(Label) -> Bool,
 ) -> List<Item> {
   claim tree.keeps(old tree)
@@ -421,10 +454,15 @@ fn find_entry(
   }
 
   entry = drawing.entries[at]
-  (label, matches) = look_up(edit tree, scope, drawing.row_of(entry), entry.label, may_shorten)
+  (label, matches) = if has_label {
+    (entry.label, tree.find(scope, entry.label.name))
+  } else {
+    look_up(edit tree, scope, drawing.row_of(entry), entry.label, may_shorten)
+  }
+
   entries[at].relabel(label)
   var found = matches
-  lift_marks(edit entries, at, found, drawing)
+  if not has_label { lift_marks(edit entries, at, found, drawing) }
 
   // A wildcard that's drawn as a folder covers no files.
   name = entries[at].label.name
@@ -474,6 +512,7 @@ fn check_entry(
   is_root: Bool,
   drawing: Drawing,
   owners: Map<Text, Size?>,
+  known: Reading?,
 ) -> (Checked, List<Item>) {
   proved require at < entries.size == drawing.entries.size
   proved require entries[at].label == drawing.entries[at].label and (at == 0 or not is_root)
@@ -516,11 +555,13 @@ fn check_entry(
       coverage.omitted.extend(scope)
       :unchecked
     }
+    :within(_) if entries[at].has_left and entries[at].label.name.kind is :literal => :missing
     :within(scope) => {
       if is_root {
-        (path, found) = find_root(edit tree, edit entries, drawing)
+        (path, found) = find_root(edit tree, edit entries, drawing, known)
       } else {
-        found = find_entry(edit tree, scope, edit entries, at, drawing, shorter => {
+        has_label = known is some(reading) and reading.has_labels
+        found = find_entry(edit tree, scope, edit entries, at, drawing, has_label, shorter => {
           shorter.name.kind is :wildcard
             or owners.get(drawn_path(parent, shorter)) is not some(row)
             or row == drawing.entries[at].row
@@ -612,14 +653,24 @@ spec fn is_recorded(
       ))
 }
 
-fn compare_with(edit tree: Tree, drawing: Drawing, owners: Map<Text, Size?>) -> Comparison {
+fn compare_with(
+  edit tree: Tree,
+  drawing: Drawing,
+  owners: Map<Text, Size?>,
+  known: Reading?,
+) -> Comparison {
   claim if succeeds { result.honors_covers() }
   claim if succeeds { result.has_right_parents() }
   claim if succeeds { result.misses_only_names() }
 
   var entries = copy drawing.entries, checked = List<Checked>(), coverage = Coverage {}
   var parents: List<Parent> = [Parent { position: none, path: "", scope: :within([""]) }]
-  is_rooted = has_root(entries)
+  is_rooted = if known is some(reading) {
+    reading.title_size is not none
+  } else {
+    has_root(entries)
+  }
+
   if not is_rooted { coverage.listed[""] = none }
   for at in 0..drawing.entries.size {
     invariant checked.size == at and entries.size == drawing.entries.size
@@ -661,10 +712,11 @@ fn compare_with(edit tree: Tree, drawing: Drawing, owners: Map<Text, Size?>) -> 
       is_rooted and at == 0,
       drawing,
       owners,
+      known,
     )
 
     // A folder that's drawn without contents doesn't claim to show them, and nor does a wildcard.
-    if item.is_folder and drawings.has_children(entries, at) {
+    if item.is_folder and (item.entry.had_contents or drawings.has_children(entries, at)) {
       _ = coverage.listed.get_or_insert(item.path, at)
     }
 
@@ -688,12 +740,12 @@ fn compare_with(edit tree: Tree, drawing: Drawing, owners: Map<Text, Size?>) -> 
 
 // No line is shortened to a path that another draws, as "docs old" would be to docs once it's gone.
 // That other line may come later, or be shortened itself, so a first comparison has to find it.
-fn compare_as_read(edit tree: Tree, drawing: Drawing) -> Comparison {
+fn compare_as_read(edit tree: Tree, drawing: Drawing, known: Reading?) -> Comparison {
   claim if succeeds {
     result.honors_covers() and result.has_right_parents() and result.misses_only_names()
   }
 
-  draft = compare_with(edit tree, drawing, Map())
+  draft = compare_with(edit tree, drawing, Map(), known)
   is_shortened = List.filled_by(drawing.entries.size, at => {
     draft.checked[at].entry.label.comment.size > drawing.entries[at].label.comment.size
   })
@@ -730,16 +782,20 @@ fn compare_as_read(edit tree: Tree, drawing: Drawing) -> Comparison {
   }
 
   // The rows are read again, since those below a shortened line may go on with its comment.
-  compare_with(edit tree, Drawing.read(drawing.rows, settled), owners)
+  compare_with(edit tree, Drawing.read(drawing.rows, settled), owners, known)
 }
 
-pub fn compare(edit tree: Tree, drawing: Drawing) -> Comparison {
+pub fn compare(edit tree: Tree, drawing: Drawing, known: Reading? = none) -> Comparison {
   claim if succeeds {
     result.honors_covers() and result.has_right_parents() and result.misses_only_names()
   }
 
-  draft = compare_as_read(edit tree, drawing)
+  if known is some(reading) and reading.has_labels {
+    return compare_with(edit tree, drawing, Map(), known)
+  }
+
+  draft = compare_as_read(edit tree, drawing, known)
   drawn = rereading.with_roles(drawing, draft)
   if drawn.all(row => row.role is :as_written) { return draft }
-  compare_as_read(edit tree, Drawing.read(drawn))
+  compare_as_read(edit tree, Drawing.read(drawn), known)
 }

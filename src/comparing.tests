@@ -402,3 +402,28 @@ test "a line that's indented as contents are isn't a comment, however wide the i
   drawn = ".\n{step}a\n{step}src/ the code\n{step}{step}Makefile builds it"
   expect differences(drawn, ["a", "src/"]) == ["missing src/Makefile builds it"]
 }
+
+test "comparing a drawing again, with what was found out, changes nothing" {
+  var tree = tree_of(["src/Makefile", "src/b", "c"])
+  root = each(".", "app/", "src the code", "app/src/", "<app>/", "c\nsrc/")
+  drawing = drawing_of("{root}\n  Makefile builds it\n  gone.py\n    ...")
+  first = compare(edit tree, drawing)
+  expect compare(edit tree, drawing, first.reading()) == first
+
+  settled = Drawing { rows: [], entries: first.checked.map(item => item.entry) }
+  expect compare(edit tree, settled, Reading { ..first.reading(), has_labels: true }) == first
+}
+
+test "a known title stays one, though a subfolder holds more" {
+  var tree = tree_of(["app/a"])
+  expect compare(edit tree, drawing_of("app/\n  a"), Reading { title_size: 1 }).has_title()
+}
+
+test "a folder that was emptied still shows its contents, and what has left is missing" {
+  var tree = tree_of(["src/a", "b"]), drawing = drawing_of("src/\nb")
+  drawing.entries[0].had_contents = true
+  drawing.entries[1].has_left = true
+  comparison = compare(edit tree, drawing, Reading { title_size: none, has_labels: true })
+  expect comparison.checked[1].status == :missing
+  expect comparison.unmentioned.map(item => item.path) == ["b", "src/a"]
+}

@@ -19,6 +19,8 @@ pub data Entry {
   row: Size? = none,       // its position among the drawing's rows, or none if it's being added
   above: List<Text> = [],  // the remarks before it, with an empty one for each spacer
   below: List<Continuation> = [],
+  had_contents: Bool = false,  // some were drawn, though moves may have taken them all
+  has_left: Bool = false,      // a move shows that it isn't what has its path now
 }
 
 // Returns every line of the author's comments on this entry.
