@@ -30,17 +30,32 @@ pub data Unmentioned {
   is_folder: Bool,
 }
 
-pub data Comparison { checked: List<Checked>, unmentioned: List<Unmentioned>, has_root: Bool }
+pub data Comparison {
+  checked: List<Checked>,  // after any moves
+  unmentioned: List<Unmentioned>,
+  has_root: Bool,
+  unmoved: List<Checked> = [],     // if there were moves, what `as_drawn` returns
+  moved: Map<Size, Item> = Map(),  // where those of them that have a move of their own went
+}
+
+// Returns the author's own entries, with their old paths and in their old order.
+pub fn Comparison.as_drawn(self) -> [Checked] {
+  if @unmoved.is_empty() { @checked } else { @unmoved }
+}
+
+pub fn has_contents(checked: [Checked], at: Size) -> Bool {
+  checked.get(at + 1) is some(next) and next.entry.depth > checked[at].entry.depth
+}
 
 pub fn Checked.is_stale(self) -> Bool { @status is :missing | :not_folder | :in_missing }
 
 pub fn Comparison.is_correct(self) -> Bool {
   claim result
-    == (@unmentioned.is_empty() and every item in @checked {
+    == (@unmentioned.is_empty() and @moved.is_empty() and every item in @checked {
       item.status is :present | :behind_link | :unmatched | :unchecked
     })
 
-  @unmentioned.is_empty() and not @checked.any(item => item.is_stale())
+  @unmentioned.is_empty() and @moved.is_empty() and not @checked.any(item => item.is_stale())
 }
 
 // Says whether the root is a name that was taken to stand for the top folder.

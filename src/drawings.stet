@@ -20,6 +20,7 @@ pub data Entry {
   above: List<Text> = [],  // the remarks before it, with an empty one for each spacer
   below: List<Continuation> = [],
   had_contents: Bool = false,  // some were drawn, though moves may have taken them all
+  has_arrived: Bool = false,   // a move has brought it to this folder
   has_left: Bool = false,      // a move shows that it isn't what has its path now
 }
 

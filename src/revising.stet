@@ -19,8 +19,12 @@ fn Order.key(self, name: Str, is_folder: Bool) -> (Int, Text) {
   (if is_folder { @folder_rank } else { 0 }, if @ignores_case { unicode.lower(name) } else { name })
 }
 
+fn Order.key_of(self, item: Checked) -> (Int, Text) {
+  @key(item.entry.label.name.segments.join("/"), item.is_folder)
+}
+
 fn Order.keys(self, checked: [Checked], siblings: [Size]) -> List<(Int, Text)> {
-  siblings.map(at => @key(checked[at].entry.label.name.segments.join("/"), checked[at].is_folder))
+  siblings.map(at => @key_of(checked[at]))
 }
 
 // Says whether a name would be read back as itself, wherever in a drawing it stood.
@@ -37,14 +41,14 @@ fn is_safe_unquoted(written: Str, path: Str) -> Bool {
     and not written.chars.any(c => c.is_unsafe_to_print() or c is '|' | '─'..='╿')
 }
 
-fn name_for(path: Str, has_slash: Bool) -> Name {
+pub fn name_for(path: Str, has_slash: Bool) -> Name {
   slash = if has_slash { "/" } else { "" }
   written = "{path}{slash}"
   Name.read(if is_safe_unquoted(written, path) { written } else { names.quoted(path) + slash })
 }
 
 // A new folder gets a slash, unless the author draws folders and never gives them one.
-fn uses_slashes(checked: [Checked]) -> Bool {
+pub fn uses_slashes(checked: [Checked]) -> Bool {
   folders = checked.filter(item => item.is_folder and not item.path.is_empty())
   folders.is_empty() or folders.any(item => item.entry.label.name.has_slash())
 }
@@ -58,8 +62,30 @@ fn kept_entry(item: Checked) -> Entry {
   Entry { ..item.entry, label }
 }
 
+pub fn new_entry(take name: Name, depth: Size) -> Entry {
+  Entry { label: Label { name, gap: "", comment: "" }, depth }
+}
+
+// New names go where the author's order puts them. If no order fits, they go last, among the lines
+// that moves have brought.
+data Sorting {
+  order: Order,
+  skipped: Size,            // how many of a folder's entries come before any new name
+  keys: List<(Int, Text)>,  // of the rest
+}
+
+fn Sorting.of(checked: [Checked], siblings: [Size]) -> Sorting {
+  usual = Order.all.first_where(order => order.keys(checked, siblings).is_sorted())
+  order: Order = usual else :folders_first
+  skipped = if usual is none { siblings.count(at => not checked[at].entry.has_arrived) } else { 0 }
+  Sorting { order, skipped, keys: order.keys(checked, siblings[skipped..]) }
+}
+
+fn Sorting.rank(self, key: (Int, Text)) -> Int {
+  @skipped + @keys.partition_point(other => other <= key)
+}
+
 // Returns the new entries of one folder, each with the position of the entry that it goes before.
-// They go where the author's order puts them, or last if no order fits.
 fn place(
   checked: [Checked],
   entries: [Entry],
@@ -71,14 +97,24 @@ fn place(
   end = first
     + (entries[first..].find_where(entry => entry.depth < depth) else entries.size - first)
   siblings = drawings.children(entries, parent).filter(at => is_kept(checked[at]))
-  usual = Order.all.first_where(order => order.keys(checked, siblings).is_sorted())
-  order: Order = usual else :folders_first
-  keys = order.keys(checked, siblings)
-  group.sorted_by(item => order.key(item.name, item.is_folder)).map(item => {
-    key = order.key(item.name, item.is_folder)
-    rank = if usual is none { keys.size } else { keys.partition_point(other => other <= key) }
+  sorting = Sorting.of(checked, siblings)
+  group.sorted_by(item => sorting.order.key(item.name, item.is_folder)).map(item => {
+    rank = sorting.rank(sorting.order.key(item.name, item.is_folder))
     name = name_for(item.name, has_slash: item.is_folder and has_slashes)
-    (siblings.get(rank) else end, Entry { label: Label { name, gap: "", comment: "" }, depth })
+    (siblings.get(rank) else end, new_entry(name, depth))
+  })
+}
+
+// Returns those of one folder's entries that moves have brought, in order, each with the entry that
+// it goes before.
+pub fn place_arrivals(checked: [Checked], inside: [Size]) -> List<(Size, Size?)> {
+  arrivals = inside.filter(at => checked[at].entry.has_arrived)
+  if arrivals.is_empty() { return [] }
+  siblings = inside.filter(at => is_kept(checked[at]) and not checked[at].entry.has_arrived)
+  sorting = Sorting.of(checked, siblings)
+  arrivals.sorted_by(at => sorting.order.key_of(checked[at])).map(at => {
+    next: Size? = siblings.get(sorting.rank(sorting.order.key_of(checked[at])))
+    (at, next)
   })
 }
 

@@ -115,8 +115,8 @@ fn refuse_misread(edit tree: Tree, checked: [Checked]) {
 
 // Says whether an entry is gone, and has no branch or anything else to show that it was a name.
 fn is_just_words(drawing: Drawing, checked: [Checked], at: Size) -> Bool {
-  Entry { label, depth, .. } = checked[at].entry
-  has_children = checked.get(at + 1) is some(next) and next.entry.depth > depth
+  label = checked[at].entry.label
+  has_children = comparing.has_contents(checked, at)
   has_wide_gap = not (label.comment.is_empty() or label.gap == " " or label.has_colon())
   not revising.is_kept(checked[at])
     and drawing.row_of(checked[at].entry).branch is none
