@@ -55,7 +55,7 @@
 - If a redrawn tree wouldn't read back the same, or the document changed meanwhile, nothing is saved and the exit code is 2.
 
 ### Moves
-- A drawing is read as if what moved were still in its old place. So `--move Makefile=tools/Makefile` finds the line `Makefile builds it`, and `--move app=core` moves an `app/` that's under the title `app/`. A root that reads better as a title is moved only if no other line draws OLD, and its drawing isn't correct.
+- A drawing is read as if what moved were still in its old place. So `--move Makefile=tools/Makefile` finds the line `Makefile builds it`, and `--move app=core` moves an `app/` that's under the title `app/`. A root moves if NEW holds at least as many of its children as the top does, even if it passed a plain `check` as a title. Otherwise it moves only if no other line draws OLD, and that check fails.
 - A named move also ends the run with 2 if it has no `=`, if either path is behind a link or is the real folder itself, or if another named move takes a line to NEW.
 - A moved line keeps its slash, or its lack of one, and the blank lines above it. A root is always renamed in place, even to `pkg/lib/`.
 - A line such as `src/a.py` or `src/*.py` that's beside a moved `src/` goes with it. A list of wildcards does if they all begin with `src/`.

@@ -47,6 +47,17 @@ pub fn has_contents(checked: [Checked], at: Size) -> Bool {
   checked.get(at + 1) is some(next) and next.entry.depth > checked[at].entry.depth
 }
 
+pub fn draws_folder(checked: [Checked], at: Size) -> Bool {
+  checked[at].entry.label.name.has_slash() or has_contents(checked, at)
+}
+
+// Returns the entry that `item` was before any moves. It has to be one of the author's.
+pub fn Comparison.origin_of(self, item: Checked) -> read Checked {
+  row = item.entry.row else panic("only an entry that a move added has no row")
+  drawn = @as_drawn()
+  drawn[drawn.partition_point(other => other.entry.row is some(earlier) and earlier < row)]
+}
+
 pub fn Checked.is_stale(self) -> Bool { @status is :missing | :not_folder | :in_missing }
 
 pub fn Comparison.is_correct(self) -> Bool {

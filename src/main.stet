@@ -2,9 +2,9 @@ import cli
 import file_changes
 import io
 import system
-import ./comparing
 import ./documents { Found }
 import ./folders { Tree }
+import ./planning
 import ./reports
 import ./updating { Compared }
 import ./wildcards
@@ -23,6 +23,7 @@ data Choices {
   dir: cli.File?,          // the real folder, if it isn't the one that the document is in
   drawing: List<Ordinal>,  // use only the Nth drawing
   all: Bool,               // expect hidden and git-ignored names to be drawn too
+  move: List<Text>,        // follow a file or folder that moved from OLD to NEW
 }
 
 data UpdateChoices {
@@ -35,7 +36,7 @@ Command is cli.Cli
 UpdateChoices is cli.Cli { dry_run as "-n --dry-run" }
 
 Choices is cli.Cli {
-  dir as "-d --dir DIR", drawing as "--drawing N", all as "-a --all"
+  dir as "-d --dir DIR", drawing as "--drawing N", all as "-a --all", move as "--move OLD=NEW"
 }
 
 const exit_correct: u8 = 0
@@ -83,7 +84,7 @@ fn open_tree(document: cli.File, choices: Choices) -> Tree {
   Tree.open(choices.dir?.path() else beside, shows_all: choices.all)
 }
 
-fn compare_all(edit tree: Tree, take chosen: List<Found>) -> List<Compared> {
+fn compare_all(edit tree: Tree, take chosen: List<Found>, choices: Choices) -> List<Compared> {
   claim if succeeds {
     result.size == (old chosen).size
       and every at, each in result { identical(each.found, (old chosen)[at]) }
@@ -93,9 +94,10 @@ fn compare_all(edit tree: Tree, take chosen: List<Found>) -> List<Compared> {
     every each in result { each.comparison.honors_covers() }
   }
 
+  plans = planning.plan(edit tree, chosen, choices.move)
   var all = List<Compared>()
-  for found in take chosen {
-    comparison = comparing.compare(edit tree, found.drawing)
+  for at, found in take chosen {
+    comparison = plans[at].compare(edit tree, found.drawing)
     all.push(Compared { found, comparison })
   }
 
@@ -108,7 +110,7 @@ fn check(document: cli.File, choices: Choices) -> u8 {
   text = io.read_text(document.path())
   var tree = open_tree(document, choices)
   chosen = chosen_drawings(edit tree, text, choices.drawing)
-  all = compare_all(edit tree, chosen)
+  all = compare_all(edit tree, chosen, choices)
   messages = all.flat_map(compared => reports.differences(compared.found, compared.comparison))
   io.write_stdout(reports.format(document.text(), messages))
   if all.all(compared => compared.comparison.is_correct()) { exit_correct } else { exit_stale }
@@ -150,7 +152,7 @@ fn update(document: cli.File, choices: Choices, how: UpdateChoices) -> u8 {
   text = bytes.utf8() else fail io.error(path, :not_utf8)
   var tree = open_tree(document, choices)
   chosen = chosen_drawings(edit tree, text, choices.drawing)
-  all = compare_all(edit tree, chosen)
+  all = compare_all(edit tree, chosen, choices)
   updated =
     updating.update(edit tree, text, all, updating.Options { tidy: how.tidy, force: how.force })
   report = reports.format(document.text(), updated.messages)
@@ -183,6 +185,7 @@ fn main() -> u8 {
       Trouble(trouble) => "{document.text()}: {trouble.message()}"
       wildcards.Unreadable(wildcard) =>
         "{document.text()}: can't read the wildcard {wildcard.segment}"
+      planning.BadMove(bad) => "{document.text()}: --move {bad.written}: {bad.problem.reason}"
       updating.ReadsWrongly(wrong) => "{document.text()}:{wrong.line}: {reads_wrongly}"
       io.Error(error) => error.unquoted()
     }

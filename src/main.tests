@@ -708,3 +708,116 @@ test "AsciiDoc's four dots around a drawing aren't omission marks" with scenario
     "{start}├── README.md\n└── setup.py\n{end}",
   )
 }
+
+const before_named_moves = """
+  .
+  ├── 📂 src
+  │   ├── 📄 db.py    # storage
+  │   └── 📄 main.py  # entry point
+  ├── 📂 tools        # for maintainers
+  ├── 📄 deploy.sh    # ships it
+  └── 📄 README.md
+  """
+
+const after_named_moves: List<Text> = ["src/db.py", "src/cli.py", "tools/ship.sh", "tools/lint.sh"]
+
+// Each line is a message, after its line number.
+fn report_of(lines: [Text]) -> Text { lines.map(line => "demo/README.md:{line}\n").join("") }
+
+// Expects `check` to print `report`, apart from what's dropped, and `update` to draw `now`.
+fn expect_moved(options: Str, was: Str, paths: [Text], report: [Text], now: Str) {
+  with_project(fenced(was), paths, () => {
+    stdout = report_of(report.filter(line => not line.contains(": dropped ")))
+    expect run_command("check {options} demo/README.md") == CommandResult { exit_code: 1, stdout }
+    expect run_command("update -n {options} demo/README.md")
+      == CommandResult { stdout: fenced(now), stderr: report_of(report) }
+    expect run_command("update {options} demo/README.md").exit_code == 0
+    expect read_file("demo/README.md") == fenced(now)
+    expect run_command("check demo/README.md") == CommandResult {}
+  })
+}
+
+test "named moves keep a line's icon and comment" with scenarios {
+  now = """
+    .
+    ├── 📂 src
+    │   ├── 📄 db.py    # storage
+    │   └── 📄 cli.py   # entry point
+    ├── 📂 tools        # for maintainers
+    │   ├── 📄 ship.sh  # ships it
+    │   └── ...
+    └── 📄 README.md
+    """
+
+  expect_moved(
+    "--move src/main.py=src/cli.py --move deploy.sh=tools/ship.sh",
+    before_named_moves,
+    after_named_moves,
+    ["5: moved: src/main.py -> src/cli.py", "7: moved: deploy.sh -> tools/ship.sh"],
+    now,
+  )
+}
+
+test "a move that can't be right is named, and nothing is saved" with scenarios {
+  (asked, problem) = each(
+    ("deploy.sh", planning.Problem.malformed),
+    ("src/db.py=src/cli.py", planning.Problem.still_exists),
+    (".=tools", planning.Problem.still_exists),
+    ("main.py=src/cli.py", planning.Problem.not_drawn),
+    ("deploy.sh=ship.sh", planning.Problem.not_real),
+    ("deploy.sh=../demo/tools/ship.sh", planning.Problem.not_real),
+    ("deploy.sh=", planning.Problem.not_real),
+    ("src/main.py=src/db.py", planning.Problem.already_drawn),
+    ("deploy.sh=tools/ship.sh --move ./deploy.sh=tools/lint.sh", planning.Problem.same_old),
+    ("deploy.sh=src/cli.py --move src/main.py=src/cli.py/", planning.Problem.same_new),
+  )
+
+  command = each("check", "update")
+  with_project(fenced(before_named_moves), after_named_moves, () => {
+    last = asked.cut_last(' ').1 else asked
+    expect run_command("{command} --move {asked} demo/README.md")
+      == trouble("demo/README.md: --move {last}: {problem.reason}")
+    expect read_file("demo/README.md") == fenced(before_named_moves)
+  })
+}
+
+test "a root line can move" with scenarios {
+  was = "src/: the code\n  main.py: starts the server\n  util.py: shared helpers"
+  paths: List<Text> = ["lib/main.py", "lib/util.py", "setup.py"]
+  expect_moved("--move src/=lib", was, paths, ["2: moved: src/ -> lib/"], was.replace("src", "lib"))
+}
+
+test "the report keeps the old lines' order and paths, wherever they go" with scenarios {
+  was = "README.md\nold.py  # one\nsrc/  # code<br>\n  a.py\n  b.py  # two"
+  report: List<Text> = [
+    "3: missing: old.py",
+    "4: moved: src/ -> app/k=v/",
+    "6: missing: src/b.py",
+    "2: unmentioned: z.py",
+    "4: unmentioned: app/k=v/c.py",
+    "3: dropped the comment on old.py: # one",
+    "6: dropped the comment on src/b.py: # two",
+  ]
+
+  now = "app/\n  \"k=v\"/  # code<br>\n    a.py\n    c.py\nREADME.md\nz.py"
+  expect_moved("--move src=app/k=v", was, ["app/k=v/a.py", "app/k=v/c.py", "z.py"], report, now)
+}
+
+test "a refusal is weighed after the named moves" with scenarios {
+  with_project(fenced("app/\n├── src/\n└── README.md"), ["lib/a.py"], () => {
+    expect run_command("update -n demo/README.md").stderr.contains("some other folder")
+    expect run_command("update -n --move src=lib demo/README.md").exit_code == 0
+
+    write_file("demo/README.md", fenced("app/\n├── src/\n├── x.py\n└── y.py"))
+    wrong = run_command("update -n --move src=lib demo/README.md")
+    expect wrong.exit_code == 1 and wrong.stderr.contains("some other folder")
+  })
+}
+
+test "a word that's set off from a line that moves may still be text" with scenarios {
+  document = fenced("MIT\n\na.py\nREADME.md\nsrc/\n  b.py")
+  with_project(document, ["src/a.py", "src/b.py"], () => {
+    expect run_command("update --move a.py=src/a.py demo/README.md").stdout.contains("may be text")
+    expect read_file("demo/README.md") == document
+  })
+}

@@ -5,6 +5,7 @@ import ./auditing
 import ./comparing { Checked, Comparison }
 import ./documents { Found }
 import ./drawings { Entry }
+import ./folders { Item }
 import ./names
 import ./revising
 import ./rows
@@ -19,7 +20,11 @@ fn shown_path(item: Checked) -> Text {
   if item.entry.label.name.has_slash() { "{item.path}/" } else { item.path }
 }
 
-fn describe(item: Checked) -> Text? {
+fn describe(item: Checked, target: read Item?) -> Text? {
+  if target is some(now) {
+    return "moved: {shown_path(item)} -> {now.path}{if now.kind is :folder { "/" } else { "" }}"
+  }
+
   match item.status {
     :missing => "missing: {shown_path(item)}"
     :not_folder => "not a folder: {item.path}"
@@ -32,13 +37,14 @@ fn describe(item: Checked) -> Text? {
 // An unmentioned path is reported at the line of the folder that it belongs in.
 pub fn differences(found: Found, comparison: Comparison) -> List<Message> {
   var messages = List<Message>()
-  for item in comparison.checked {
-    text = describe(item) else continue
+  for at, item in comparison.as_drawn() {
+    text = describe(item, comparison.moved.get(at)) else continue
     messages.push(Message { line: line_of(found, item.entry), text })
   }
 
   for item in comparison.unmentioned {
-    line = line_of(found, comparison.checked[item.parent else 0].entry)
+    folder = if item.parent is some(at) { comparison.checked[at] } else { comparison.as_drawn()[0] }
+    line = line_of(found, folder.entry)
     slash = if item.is_folder { "/" } else { "" }
     messages.push(Message { line, text: "unmentioned: {item.path}{slash}" })
   }
@@ -78,19 +84,36 @@ pub fn dropped_comments(found: Found, comparison: Comparison) -> List<Message> {
   for item in comparison.checked {
     if revising.is_kept(item) { continue }
     line = line_of(found, item.entry)
+    path = shown_path(comparison.origin_of(item))
     if may_hide_comment(item) {
-      messages.push(Message { line, text: "dropped with its folder: {shown_path(item)}" })
+      messages.push(Message { line, text: "dropped with its folder: {path}" })
     }
 
     for comment in item.entry.comments() {
-      messages.push(Message { line, text: "dropped the comment on {shown_path(item)}: {comment}" })
+      messages.push(Message { line, text: "dropped the comment on {path}: {comment}" })
     }
   }
 
-  messages
+  messages.sorted_by(message => message.line)
 }
 
 fn plain_lines(drawing: Str) -> List<Str> { drawing.lines().map(line => rows.without_break(line)) }
+
+// Returns a drawing's old text, with just the names changed that moves have changed.
+pub fn with_new_names(found: Found, was: Str, comparison: Comparison) -> Text {
+  if comparison.moved.is_empty() { return was }
+  var lines: List<Text> = plain_lines(was).map(line => copy line)
+  for item in comparison.checked {
+    row = item.entry.row else continue
+    span = comparison.origin_of(item).entry.label.span()
+    line = lines[row]
+    start = line.size - found.drawing.rows[row].text.size
+    name = item.entry.label.name.written
+    lines[row] = "{line[..start + span.start]}{name}{line[start + span.end..]}"
+  }
+
+  lines.join("\n")
+}
 
 // Shows each line that leaves a drawing with more on it than the other messages have `said`.
 pub fn dropped_lines(found: Found, was: Str, now: Str, said: [Message]) -> List<Message> {

@@ -16,7 +16,7 @@ pub data Compared { found: Found, comparison: Comparison }
 fn Compared.style(self) -> Style {
   Style.of(Drawing {
     rows: @found.drawing.rows,
-    entries: @comparison.checked.map(item => item.entry),
+    entries: @comparison.as_drawn().map(item => item.entry),
   })
 }
 
@@ -94,7 +94,8 @@ fn other_paths(checked: [Checked], item: Checked) -> List<Text> {
 
 // A missing name may be a real one that no line draws, in disguise or read with its comment.
 // Removing it would take the comment from its path, and a folder's contents with it.
-fn refuse_misread(edit tree: Tree, checked: [Checked]) {
+fn refuse_misread(edit tree: Tree, comparison: Comparison) {
+  checked = comparison.checked
   drawn = Set.of(checked.map(item => item.path))
   for item in checked {
     name = item.entry.label.name
@@ -108,7 +109,9 @@ fn refuse_misread(edit tree: Tree, checked: [Checked]) {
 
     for start in auditing.starts_before_comments(name.written) {
       real = "{folder_of(item)}{Name.read(start).segments.join("/")}"
-      if not drawn.has(real) and tree.has(real) { fail Refusal.misread(item.path, real) }
+      if not drawn.has(real) and tree.has(real) {
+        fail Refusal.misread(comparison.origin_of(item).path, real)
+      }
     }
   }
 }
@@ -156,8 +159,8 @@ fn redraw(edit tree: Tree, compared: Compared, is_alone: Bool, options: Options)
   if not options.force {
     if found.likeness is :flat_list { fail Refusal.flat_list }
     if shows_other_folder(comparison, is_alone) { fail Refusal.other_folder }
-    refuse_misread(edit tree, comparison.checked)
-    if found.likeness is not :marked { refuse_text(found.drawing, comparison.checked) }
+    refuse_misread(edit tree, comparison)
+    if found.likeness is not :marked { refuse_text(found.drawing, comparison.as_drawn()) }
   }
 
   entries = revising.revise(comparison)
@@ -231,7 +234,8 @@ fn update_one(
   }
 
   messages.append(reports.dropped_comments(found, comparison))
-  messages.append(reports.dropped_lines(found, was, redrawn, messages))
+  renamed = reports.with_new_names(found, was, comparison)
+  messages.append(reports.dropped_lines(found, renamed, redrawn, messages))
   Outcome { redrawn, messages }
 }
 

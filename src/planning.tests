@@ -1,0 +1,81 @@
+import file_details
+import system { FakeDisk }
+import ./helpers { tree_of }
+import ./reports
+
+with Fs, Disk, FileInfo, FileControl = FakeDisk.new()
+
+// Returns what's reported about each drawing.
+fn reported(document: Str, asked: [Text], take tree: Tree) -> List<Text> {
+  chosen = documents.find_drawings(edit tree, document)
+  var all = List<Text>()
+  for at, one in plan(edit tree, chosen, asked) {
+    comparison = one.compare(edit tree, chosen[at].drawing)
+    all.push(reports.differences(chosen[at], comparison).map(message => message.text).join(", "))
+  }
+
+  all
+}
+
+test "a move out of a drawing's subfolder is missing there, and moved in the others" {
+  document = ".\n├── s/\n│   ├── a\n│   └── b\n└── ...\n\ns/\n├── a\n└── b\n\ns/\n└── b"
+  expect reported(document, ["s/a=s2/a"], tree_of(["s/b", "s2/a"]))
+    == ["moved: s/a -> s2/a", "missing: s/a", ""]
+}
+
+test "what's drawn as a folder can't move to a file" {
+  document = each(".\n└── s/", ".\n└── s\n    └── a", "s/\n└── a")
+  expect reported(document, ["s=t"], tree_of(["t"])) fails BadMove {
+    written: "s=t",
+    problem: :not_folder,
+  }
+}
+
+test "a line that goes along with its folder is a line for its new path" {
+  document = ".\n├── s/\n│   └── a\n└── b"
+  expect reported(document, ["s=t", "b=t/a"], tree_of(["t/a"])) fails BadMove {
+    written: "b=t/a",
+    problem: :already_drawn,
+  }
+
+  expect reported(document, ["s=t", "b=t/a", "s/a=c"], tree_of(["t/a", "c"]))
+    == ["moved: s/ -> t/, moved: s/a -> c, moved: b -> t/a"]
+}
+
+test "a title stays one when a folder of that name moves" {
+  document = "app/\n├── app/\n│   └── a\n└── b\n\napp/\n├── b\n└── ..."
+  expect reported(document, ["app=core"], tree_of(["core/a", "b"])) == ["moved: app/ -> core/", ""]
+}
+
+test "the paths under a root that's gone begin with it only if it moves" {
+  document = "s/\n├── a\n└── b"
+  expect reported(document, ["s/a=t/c", "s=t"], tree_of(["t/b", "t/c"]))
+    == ["moved: s/ -> t/, moved: s/a -> t/c"]
+  expect reported(document, ["s/a=t/c"], tree_of(["t/b", "t/c"])) fails BadMove {
+    problem: :not_drawn,
+    ..,
+  }
+}
+
+test "a wildcard, what's drawn in one, and a correct drawing's title can't move" {
+  asked = each("*.py=d/b", "*/a=d/b", "app=d")
+  document = "app/\n├── *.py\n├── */\n│   └── b\n└── c"
+  expect reported(document, [asked], tree_of(["d/b", "c"])) fails BadMove {
+    problem: :not_drawn,
+    ..,
+  }
+}
+
+test "a root moves if it only passed as a title by chance" {
+  document = "docs/\n├── README.md\n└── ..."
+  expect reported(document, ["docs=manual"], tree_of(["README.md", "manual/README.md"]))
+    == ["moved: docs/ -> manual/"]
+}
+
+test "a move can lead to a link, but not through one" {
+  _ = tree_of(["real/a"])
+  file_details.make_symlink("real", "top/link")
+  document = ".\n├── s/\n└── ..."
+  expect reported(document, ["s=link"], Tree.open("top")) == ["moved: s/ -> link"]
+  expect reported(document, ["s=link/a"], Tree.open("top")) fails BadMove { problem: :not_real, .. }
+}
