@@ -61,6 +61,44 @@ fn fate_of_moved(item: Checked, above: Text?, shown: Str, made: Moves) -> Fate {
   :arrives(renamed(name, folders.name_of(path)), folder)
 }
 
+// Returns `name` with the folder `now` in place of `was`, which it begins with. A wildcard can't be
+// quoted, and a list of them may have other folders too.
+fn with_folder(name: Name, was: Str, now: Str) -> Name? {
+  segments = names.segments_of(now) + name.skipping(names.segments_of(was).size).segments
+  if name.kind is :literal { return renamed(name, segments.join("/")) }
+  plain = name.written.trim_prefix("./").trim_prefix("/")
+  if not names.split_list(plain).all(wildcard => wildcard.starts_with("{was}/")) { return none }
+  if not now.is_empty() and revising.name_for(now, has_slash: true).is_quoted { return none }
+  respelled = " {plain}".replace(" {was}/", " " + folders.join(now, ""))
+  reread = Name.read(respelled[1..])
+  if reread.kind is :wildcard { return reread }
+
+  // It's a range, which is a plain mark once it has no folder.
+  if segments.size == 1 { return Name { ..reread, kind: :omission, segments: [] } }
+  Name { ..reread, kind: :wildcard, segments }
+}
+
+// A line goes along with its folder. Its own name may begin with that, as src/a.py does.
+fn fate_of_carried(item: Checked, was_above: Str, above: Text?, shown: Str, made: Moves) -> Fate {
+  name = item.entry.label.name
+  if made.source_of(item.path) is some(source)
+      and name.kind is not :omission
+      and was_above.size < source.size < item.path.size
+      and folders.below(was_above, source) is some(was) {
+    folder = made.target_of(source).path
+    if folders.below(shown, folder) is none { return :leaves }
+    if above is some(start)
+        and folders.below(start, folder) is some(now)
+        and with_folder(name, was, now) is some(whole) {
+      return :stays(whole)
+    }
+
+    if with_folder(name, was, "") is some(rest) { return :arrives(rest, folder) }
+  }
+
+  if above is none { :leaves } else { :stays(name) }
+}
+
 data Layout {
   lines: List<Line> = [],
   moved: Map<Size, Item> = Map(),     // where each line that has a move of its own went
@@ -89,10 +127,11 @@ fn Layout.of(earlier: Comparison, made: Moves) -> Layout {
       :stays(renamed(name, folders.join(name.segments[..size].join("/"), path)))
     } else if has_move {
       fate_of_moved(item, above, shown, made)
-    } else if above is none or (is_exact[at] and taken.has(path)) {
+    } else if is_exact[at] and taken.has(path) {
       :leaves
     } else {
-      :stays(name)
+      was_above = if item.parent is some(parent) { checked[parent].path[..] } else { "" }
+      fate_of_carried(item, was_above, above, shown, made)
     }
 
     var entry = Entry { ..item.entry, had_contents: comparing.has_contents(checked, at) }

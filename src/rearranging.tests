@@ -63,3 +63,19 @@ test "what leaves the drawing's subfolder is missing, even if its name is taken"
   expect rearranged("s/\n  d/\n    a # one\n  b", "s/d=d s/d/a=s/a", ["s/a", "s/b", "d/"])
     == "s/ >a # one >b"
 }
+
+test "a line that begins with a moved folder goes with it" {
+  line = each("s/a.py", "s/*.py", "s/*.py, s/*.md", "s/a.py ... s/z.py", "s/**")
+  expect rearranged("s/\n{line}  # one", "s=t", ["t/a.py"])
+    == "t/ {line.replace("s/", "t/")}  # one"
+
+  // It can't stay under p, or have quotes around a part of it.
+  inside = ">{line.replace("s/", "")}  # one"
+  expect rearranged("b\np/\n  s/\n  {line}  # one", "p/s=t", ["b", "p/", "t/a.py"])
+    == "b p/ t/ {inside}"
+  expect rearranged("s/\ns/*.py", "s=#t", ["#t/a.py"]) == `"#t"/ >*.py`
+}
+
+test "a list of wildcards in several folders stays as it is" {
+  expect rearranged("s/\ns/*.py, *.md", "s=t", ["t/a.py", "b.md"]) == "t/ s/*.py, *.md"
+}
