@@ -166,7 +166,7 @@ pub fn Tree.names_to_draw(edit self, folder: Str) -> List<(Text, Kind)> {
   all.filter(((name, kind)) => @is_worth_drawing(folder, name, kind))
 }
 
-fn Tree.items_in(edit self, folder: Str) -> List<Item> {
+pub fn Tree.items_in(edit self, folder: Str) -> List<Item> {
   claim @keeps(old self)
   claim if succeeds { @has_contents(folder, result) }
 
