@@ -1,4 +1,4 @@
-// The real folder. It's only ever read, and only as deep as a drawing goes.
+// The real folder. It's only ever read, and only as deep as a drawing or a guess goes.
 import file_trees
 import glob
 import io
@@ -149,7 +149,7 @@ pub fn Tree.before(edit self, undone: Moves) -> Tree {
   view
 }
 
-fn Tree.is_worth_drawing(self, folder: Str, name: Str, kind: Kind) -> Bool {
+pub fn Tree.is_worth_drawing(self, folder: Str, name: Str, kind: Kind) -> Bool {
   if @shows_all { return name != ".git" and not file_trees.is_unfinished(name) }
   not name.starts_with(".") and not @ignored.ignores(join(folder, name), kind is :folder)
 }

@@ -104,7 +104,7 @@ fn is_dotted(text: Str) -> Bool {
 
 // Returns where the omission mark lies, if a missing name is one. Dots that were read as its
 // comment are part of it, unless they may stand for the contents of a folder that's gone.
-fn mark_span(label: Label) -> Span? {
+pub fn mark_span(label: Label) -> Span? {
   name = label.name
   if name.is_quoted or names.is_path_like(name.written) { return none }
   if is_dotted(name.written) { return label.span() }
