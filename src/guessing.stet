@@ -54,25 +54,28 @@ fn Stage.gone_paths(self, edit tree: Tree, drawing: Drawing) -> List<Gone> {
   is_exact = rearranging.exact_flags(checked)
   shown = rearranging.shown_folder(@comparison, @made)
   drawn = Set.of(checked.map(item => item.path))
-  var all = Map<Text, Gone>()
+  var all = Map<Text, Gone>(), inner_names = List<(Text, Spellings)>()
   for at, item in checked {
-    if not is_exact[at] or item.status is not :missing | :in_missing { continue }
+    has_moved = @comparison.moved.has(at)
+    if not (is_exact[at] and (has_moved or item.status is :missing | :in_missing)) { continue }
 
     // In a gone folder, a mark such as (more...) is still read as a name.
     if rereading.mark_span(item.entry.label) is not none { continue }
-    now = @made.destination(item.path)
-    if folders.below(shown, now) is none and tree.has(now) { continue }
     above = if item.parent is some(parent) { checked[parent].path[..] } else { "" }
     spellings = spellings_of(item, drawing, above, drawn)
+    inner_names.push((item.path, spellings))
+
+    now = @made.destination(item.path)
+    if has_moved or (folders.below(shown, now) is none and tree.has(now)) { continue }
     edit gone = all.get_or_insert(item.path, Gone { path: item.path, spellings })
     if comparing.draws_folder(checked, at) { gone.is_folder = true }
   }
 
-  for inner in all.values() {
-    var folder = folders.parent_of(inner.path)
+  for (inner, spellings) in inner_names {
+    var folder = folders.parent_of(inner)
     while not (folder.is_empty() or drawn.has(folder)) { folder = folders.parent_of(folder) }
     if edit all.get(folder) is some(outer) {
-      outer.contents.push(inner.spellings.filter_map(path => folders.below(folder, path)))
+      outer.contents.push(spellings.filter_map(path => folders.below(folder, path)))
     }
   }
 

@@ -80,3 +80,8 @@ test "the longest name that's new wins" {
   expect followed("z\n📁x", "z t/📁x u/x") == "📁x=t/📁x +u"
   expect followed("z\na.py  # see docs/b.md", "z t/b.md") == "-a.py +t"
 }
+
+test "a name that has moved is still one of those drawn in its folder" {
+  drawing = ".\n  s/\n    a\n    b\n    c\n    d/\n      x\n      y"
+  expect followed(drawing, "t/a t/b u/x u/y", each("", "s/d=u")) == "-s s/a=t/a s/b=t/b s/d=u"
+}
