@@ -62,4 +62,6 @@
 - A note or "not a folder" in a moved folder has the old path, as what's missing does.
 - A path that I moved out of a drawing's subfolder isn't guessed about. A line that a guessed folder would take to a named NEW is gone.
 - Each step of `--follow` pairs folders before files, and goes on until it finds no more pairs. A folder that's only on the way to a NEW is still new. A guess is taken back if a later one's folder draws or covers its NEW.
+- A name that has moved on its own still counts among those drawn in its gone folder.
+- A guess takes the longest reading of a line that's new, so `Makefile builds it` follows `Makefile`. What ends as a path does, such as `test data.csv`, isn't shortened. If a guess gives `src the code` another last name, `update` prints `dropped with its old name: src the code`.
 - With `--follow` and a gone path, a new folder that can't be read ends the run with 2.

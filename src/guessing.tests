@@ -75,6 +75,7 @@ test "nothing is guessed about a root, a wildcard's contents, or what's hidden o
 test "the longest name that's new wins" {
   expect followed("z\nMakefile builds it", "z t/Makefile") == "Makefile=t/Makefile"
   expect followed("z\ns/\n  Makefile builds it\n  bin the tools", "z t/Makefile t/bin/") == "s=t"
+  expect followed("z\ns the code\n  a\n  b", "z p/s/a p/s/b") == "s=p/s"
   expect followed("z\ntest data.csv", "z t/test") == "-test data.csv +t"
   expect followed("z\ndocs\ndocs old", "z t/docs") == "docs=t/docs -docs old"
   expect followed("z\n📁x", "z t/📁x u/x") == "📁x=t/📁x +u"

@@ -4,6 +4,7 @@ import io
 import system
 import ./documents { Found }
 import ./folders { Tree }
+import ./guessing
 import ./planning
 import ./reports
 import ./updating { Compared }
@@ -24,6 +25,7 @@ data Choices {
   drawing: List<Ordinal>,  // use only the Nth drawing
   all: Bool,               // expect hidden and git-ignored names to be drawn too
   move: List<Text>,        // follow a file or folder that moved from OLD to NEW
+  follow: Bool,            // guess the other moves from their names
 }
 
 data UpdateChoices {
@@ -98,7 +100,12 @@ fn compare_all(edit tree: Tree, take chosen: List<Found>, choices: Choices) -> L
   var all = List<Compared>()
   for at, found in take chosen {
     comparison = plans[at].compare(edit tree, found.drawing)
-    all.push(Compared { found, comparison })
+    if choices.follow {
+      guessed = guessing.follow(edit tree, found.drawing, plans[at].made, comparison)
+      all.push(Compared { found, comparison: guessed, unguessed: comparison })
+    } else {
+      all.push(Compared { found, comparison })
+    }
   }
 
   all

@@ -821,3 +821,130 @@ test "a word that's set off from a line that moves may still be text" with scena
     expect read_file("demo/README.md") == document
   })
 }
+
+test "a renamed folder is followed by what it holds" with scenarios {
+  was = """
+    shop/
+    ├── src/               # the code
+    │   ├── api/           # HTTP layer
+    │   │   ├── auth.py    # tokens
+    │   │   └── routes.py  # URL table
+    │   ├── *.sql          # migrations
+    │   ├── db.py          # storage
+    │   └── old.py         # unused
+    ├── README.md
+    └── setup.py           # packaging
+    """
+
+  now = """
+    shop/
+    ├── lib/               # the code
+    │   ├── api/           # HTTP layer
+    │   │   ├── auth.py    # tokens
+    │   │   └── routes.py  # URL table
+    │   ├── *.sql          # migrations
+    │   ├── db.py          # storage
+    │   └── web.py
+    ├── README.md
+    └── setup.py           # packaging
+    """
+
+  paths: List<Text> = [
+    "lib/api/auth.py", "lib/api/routes.py", "lib/1.sql", "lib/db.py", "lib/web.py", "setup.py",
+  ]
+  report: List<Text> = [
+    "3: moved: src/ -> lib/",
+    "9: missing: src/old.py",
+    "3: unmentioned: lib/web.py",
+    "9: dropped the comment on src/old.py: # unused",
+  ]
+
+  expect_moved("--follow", was, paths, report, now)
+}
+
+test "files are followed into new folders by their names" with scenarios {
+  was = """
+    .
+    ├── src/
+    │   ├── db.py    # storage
+    │   │            # and its cache
+    │   └── main.py  # entry point
+    ├── deploy.sh    # ships it
+    └── README.md
+    """
+
+  now = """
+    .
+    ├── scripts/
+    │   └── deploy.sh  # ships it
+    ├── src/
+    │   ├── util/
+    │   │   ├── db.py  # storage
+    │   │   │          # and its cache
+    │   │   └── ...
+    │   └── main.py    # entry point
+    └── README.md
+    """
+
+  paths: List<Text> = ["src/util/db.py", "src/util/x.py", "src/main.py", "scripts/deploy.sh"]
+  report: List<Text> = [
+    "4: moved: src/db.py -> src/util/db.py",
+    "7: moved: deploy.sh -> scripts/deploy.sh",
+  ]
+  expect_moved("--follow", was, paths, report, now)
+}
+
+test "a name isn't followed if it's in two places, covered or hidden" with scenarios {
+  drawing = """
+    .
+    ├── tests/
+    │   └── ...
+    ├── conf.py   # settings
+    ├── notes.md  # to do
+    ├── README.md
+    ├── run.sh    # starts it
+    └── util.py   # helpers
+    """
+
+  paths: List<Text> = ["tests/util.py", "a/conf.py", "b/conf.py", "b/notes.md", "a/.cache/run.sh"]
+  with_project(fenced(drawing), paths, () => {
+    stdout = report_of([
+      "5: missing: conf.py",
+      "6: moved: notes.md -> b/notes.md",
+      "8: missing: run.sh",
+      "9: missing: util.py",
+      "2: unmentioned: a/",
+    ])
+
+    expect run_command("check --follow demo/README.md") == CommandResult { exit_code: 1, stdout }
+    expect run_command("check --follow --all demo/README.md").stdout.contains("-> a/.cache/run.sh")
+
+    write_file("demo/a/.gitignore", "conf.py\n")
+    expect run_command("check --follow demo/README.md").stdout.contains("conf.py -> b/conf.py")
+  })
+}
+
+test "a guess lifts no refusal, though --force does" with scenarios {
+  document = fenced("docs/\n├── README.md  # how the docs are built\n└── guide.md   # the guide")
+  with_project(document, ["src/a.py", "src/guide.md", "setup.py"], () => {
+    stdout = report_of([
+      "4: moved: guide.md -> src/guide.md",
+      "2: unmentioned: setup.py",
+      "2: left alone: it seems to show some other folder (see --dir, --drawing and --force)",
+    ])
+
+    expect run_command("update --follow demo/README.md") == CommandResult { exit_code: 1, stdout }
+    expect read_file("demo/README.md") == document
+    expect run_command("update --follow --force demo/README.md").exit_code == 0
+    expect run_command("check demo/README.md") == CommandResult {}
+  })
+}
+
+test "words that a guess can't tell from the old name are shown as dropped" with scenarios {
+  was = ".\n├── src the code\n│   ├── a\n│   └── b\n└── README.md"
+  report: List<Text> = [
+    "3: moved: src the code -> lib/",
+    "3: dropped with its old name: src the code",
+  ]
+  expect_moved("--follow", was, ["lib/a", "lib/b"], report, was.replace("src the code", "lib"))
+}

@@ -97,7 +97,12 @@ pub fn by_contents(edit tree: Tree, all_gone: [Gone], new: [Item]) -> List<Pair>
     }
   }
 
-  sole_fits(fits).map(fit => Pair { source: all_gone[fit.gone].path, target: new[fit.new] })
+  sole_fits(fits).map(fit => {
+    (gone, target) = (all_gone[fit.gone], new[fit.new])
+    alike =
+      gone.spellings.first_where(path => folders.name_of(path) == folders.name_of(target.path))
+    Pair { source: alike else gone.path, target }
+  })
 }
 
 // The second step: pairs paths that have the same last name.

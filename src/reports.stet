@@ -97,6 +97,27 @@ pub fn dropped_comments(found: Found, comparison: Comparison) -> List<Message> {
   messages.sorted_by(message => message.line)
 }
 
+// If a guess renames "src the code", nothing can tell whether a comment went with the old name.
+pub fn dropped_names(found: Found, comparison: Comparison, unguessed: Comparison) -> List<Message> {
+  named = Set.of(unguessed.moved.values())
+  var messages = List<Message>()
+  for at, target in comparison.moved {
+    Checked { entry, path, .. } = comparison.as_drawn()[at]
+    name = entry.label.name
+    is_sure = name.is_quoted or names.is_path_like(name.written) or not name.written.has(' ')
+    if is_sure or named.has(target) or folders.name_of(path) == folders.name_of(target.path) {
+      continue
+    }
+
+    messages.push(Message {
+      line: line_of(found, entry),
+      text: "dropped with its old name: {path}",
+    })
+  }
+
+  messages
+}
+
 fn plain_lines(drawing: Str) -> List<Str> { drawing.lines().map(line => rows.without_break(line)) }
 
 // Returns a drawing's old text, with just the names changed that moves have changed.

@@ -10,7 +10,13 @@ import ./reports { Message }
 import ./revising
 import ./styles { Style }
 
-pub data Compared { found: Found, comparison: Comparison }
+pub data Compared {
+  found: Found,
+  comparison: Comparison,
+  unguessed: Comparison? = none,  // after just the named moves, if others were guessed
+}
+
+fn Compared.before_guesses(self) -> read Comparison { @unguessed else @comparison }
 
 // It takes the real folder to settle where each comment begins.
 fn Compared.style(self) -> Style {
@@ -155,7 +161,9 @@ fn refuse_text(drawing: Drawing, checked: [Checked]) {
 fn redraw(edit tree: Tree, compared: Compared, is_alone: Bool, options: Options) -> Text {
   claim if succeeds { options.force or compared.found.likeness is not :flat_list }
 
-  Compared { found, comparison } = compared
+  // A guess never lifts a refusal.
+  found = compared.found
+  comparison = compared.before_guesses()
   if not options.force {
     if found.likeness is :flat_list { fail Refusal.flat_list }
     if shows_other_folder(comparison, is_alone) { fail Refusal.other_folder }
@@ -163,7 +171,8 @@ fn redraw(edit tree: Tree, compared: Compared, is_alone: Bool, options: Options)
     if found.likeness is not :marked { refuse_text(found.drawing, comparison.as_drawn()) }
   }
 
-  entries = revising.revise(comparison)
+  // A guess needs a new path, and with one of those something would be left anyway.
+  entries = revising.revise(compared.comparison)
   if entries.size <= (if comparison.has_root { 1 } else { 0 }) { fail Refusal.nothing_left }
   redrawing.draw(entries, compared.style()).join(found.line_ending)
 }
@@ -213,7 +222,7 @@ fn update_one(
       and (options.force or compared.found.likeness is not :flat_list)
   }
 
-  Compared { found, comparison } = compared
+  Compared { found, comparison, .. } = compared
   var messages = reports.differences(found, comparison)
   if comparison.is_correct() and not options.tidy {
     if not is_tidy(was, compared) {
@@ -234,6 +243,7 @@ fn update_one(
   }
 
   messages.append(reports.dropped_comments(found, comparison))
+  messages.append(reports.dropped_names(found, comparison, compared.before_guesses()))
   renamed = reports.with_new_names(found, was, comparison)
   messages.append(reports.dropped_lines(found, renamed, redrawn, messages))
   Outcome { redrawn, messages }
