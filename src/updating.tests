@@ -3,7 +3,9 @@
 import system { FakeDisk }
 import unicode
 import ./documents
+import ./guessing
 import ./helpers { tree_of }
+import ./planning
 
 with Fs, Disk, FileInfo, FileControl = FakeDisk.new()
 
@@ -918,4 +920,145 @@ test "four dots that don't fence a drawing are still a mark" {
 
   result = updated(document, ["a", "b", "c"], Options {})
   expect not result.drawings.is_empty() and result.is_complete and result.text == document
+}
+
+table Goal | path: Str {
+  top      | ""
+  src      | "src/"
+  docs     | "docs/"
+  fresh    | "pkg/"
+  far      | "src/pkg/sub/"
+}
+
+// Moves one of a project's paths to another folder, or gives it another name, or both.
+data Shift { which: u8, goal: Goal?, is_renamed: Bool, is_named: Bool }
+
+type Shifts = List<Shift> where it.size <= 4
+
+fn is_at_or_in(path: Str, outer: Str) -> Bool {
+  path == outer or (outer.ends_with("/") and path.starts_with(outer))
+}
+
+fn model_destination(path: Str, made: [(Text, Text)]) -> Text {
+  taking = made.filter(one => is_at_or_in(path, one.0))
+  (from, to) = taking.max_by(one => one.0.size) else return path
+  to + path[from.size..]
+}
+
+// Returns the moves that shifts make in a project, and those of them that the user names.
+fn model_moves(drawn: [Text], real: [Text], shifts: Shifts) -> (List<(Text, Text)>, List<Text>) {
+  movable = drawn.filter(path => real.has(path))
+  var made = List<(Text, Text)>(), asked = List<Text>()
+  for at, shift in shifts {
+    from = movable[Int(shift.which) % movable.size]
+    goal: Text = shift.goal?.path else parent_of(from)
+    prefix = if shift.is_renamed { "new{at}" } else { "" }
+    to = "{model_destination(goal, made)}{prefix}{name_of(from)}"
+    is_taken = (drawn + real).any(path => path == to or model_destination(path, made) == to)
+    is_tangled = is_at_or_in(to, from)
+      or made.any(one => one.0 == from or is_at_or_in(one.1, from) or is_at_or_in(to, one.0))
+
+    if is_taken or is_tangled { continue }
+    made.push((from, to))
+    if shift.is_named { asked.push("{from}={to}") }
+  }
+
+  (made, asked)
+}
+
+// Returns the lines that would go along to where another has moved.
+fn model_displaced(drawn: [Text], made: [(Text, Text)]) -> List<Text> {
+  drawn.filter(
+    path => made.any(((from, to)) => from != path and to == model_destination(path, made))
+  )
+}
+
+fn with_parents(paths: [Text]) -> List<Text> {
+  var all = List<Text>()
+  for start in paths {
+    var path = copy start
+    while not path.is_empty() {
+      all.push_unique(path)
+      path = parent_of(path)
+    }
+  }
+
+  all
+}
+
+fn updated_with_moves(document: Str, real: [Text], asked: [Text], follows: Bool) -> Update {
+  var tree = tree_of(real)
+  all = documents.find_drawings(edit tree, document)
+  plans = planning.plan(edit tree, all, asked)
+  var comparison = plans[0].compare(edit tree, all[0].drawing)
+  if follows {
+    comparison = guessing.follow(edit tree, all[0].drawing, plans[0].made, comparison)
+  }
+
+  update(edit tree, document, [Compared { found: all[0], comparison }], Options { force: true })
+}
+
+test "an update does just what its printed moves say" (
+  things: List<Thing>,
+  shifts: Shifts,
+  look: Look,
+  follows: Bool,
+) {
+  drawn = paths_in(things, :drawn)
+  (made, asked) = model_moves(drawn, paths_in(things, :real), shifts)
+  real = with_parents(paths_in(things, :real).map(path => model_destination(path, made)))
+  document = before + model_draw(drawn, look) + after
+  named = made.filter(((from, to)) => asked.has("{from}={to}"))
+  if not model_displaced(drawn, named).is_empty() {
+    expect updated_with_moves(document, real, asked, follows) fails planning.BadMove {
+      problem: :already_drawn,
+      ..,
+    }
+
+    return
+  }
+
+  result = updated_with_moves(document, real, asked, follows)
+  printed: List<(Text, Text)> = reported(result, "moved: ").map(line => {
+    (from, some(to)) = line.cut_text(" -> ") else panic("a move has two paths")
+    (copy from, copy to)
+  })
+
+  expect asked.all(one => printed.any(((from, to)) => one == "{from}={to}"))
+  expect follows or printed.size == asked.size
+  expect printed.all(((from, to)) => drawn.has(from) and not real.has(from) and real.has(to))
+
+  displaced = model_displaced(drawn, printed)
+  gone = drawn.filter(path => {
+    is_displaced = displaced.any(outer => {
+      is_at_or_in(path, outer)
+        and not printed.any(one => is_at_or_in(path, one.0) and is_at_or_in(one.0, outer))
+    })
+
+    is_displaced or not model_gone([model_destination(path, printed)], real).is_empty()
+  })
+
+  expect reported(result, "dropped the comment on ")
+    == gone.map(path => "{path}: # on {path}").sorted()
+
+  // New names are spelled out only in folders whose contents the author drew.
+  kept = drawn.filter(path => not gone.has(path))
+  placed = with_parents(kept.map(path => model_destination(path, printed)))
+  listed = drawn.map(path => parent_of(path)).filter(folder => not gone.has(folder))
+  stand_ins = listed.map(folder => model_destination(folder, printed) + "?")
+  var spelled = List<Text>(), dots = List<Text>()
+  for path in model_unmentioned(placed + stand_ins, real) {
+    folder = parent_of(path)
+    if stand_ins.has("{folder}?") { spelled.push(path) } else { dots.push_unique("{folder}...") }
+  }
+
+  expect reported(result, "unmentioned: ") == spelled.sorted()
+  lines = model_read(result.text[before.size..result.text.size - after.size])
+  expect lines.map(line => line.0).sorted() == (placed + spelled + dots).sorted()
+  for (path, about) in lines {
+    expect about == kept.first_where(was => model_destination(was, printed) == path)
+  }
+
+  again = updated_with_moves(result.text, real, [], follows)
+  expect again.text == result.text and again.messages.all(one => one.text.starts_with("note: "))
 }
