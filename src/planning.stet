@@ -82,13 +82,14 @@ fn Named.plan_for(self, earlier: Comparison) -> Plan {
   Plan { made, known: earlier.reading() }
 }
 
-// The view also has the gone folders that things moved out of. As a root, one of those is a title
-// still, unless it moved itself.
+// The view may show that a root is a subfolder, if that exists or has moved. Otherwise the root
+// reads as it does without the moves, whose old paths may belong to some other drawing.
 fn Named.read_drawing(self, edit tree: Tree, edit view: Tree, drawing: Drawing) -> Comparison {
   earlier = comparing.compare(edit view, drawing)
-  root = earlier.checked[0]
-  is_subfolder = earlier.has_root and root.is_folder and not root.path.is_empty()
-  if not is_subfolder or @written.has(root.path) or tree.has(root.path) { return earlier }
+  root = earlier.checked[0].path
+  if not earlier.has_root or @written.has(root) or (not root.is_empty() and tree.has(root)) {
+    return earlier
+  }
 
   comparing.compare(edit view, drawing, comparing.compare(edit tree, drawing).reading())
 }

@@ -79,3 +79,9 @@ test "a move can lead to a link, but not through one" {
   expect reported(document, ["s=link"], Tree.open("top")) == ["moved: s/ -> link"]
   expect reported(document, ["s=link/a"], Tree.open("top")) fails BadMove { problem: :not_real, .. }
 }
+
+test "a move at the top doesn't make a subfolder's root into a title" {
+  document = ".\n├── a.py\n└── ...\n\nsrc/\n├── a.py\n└── *.md"
+  expect reported(document, ["a.py=b.py"], tree_of(["b.py", "README.md", "src/a.py"]))
+    == ["moved: a.py -> b.py", "note: src/*.md matches nothing"]
+}
