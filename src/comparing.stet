@@ -90,6 +90,8 @@ pub data Reading {
   has_labels: Bool = false,  // each entry's name is known, and isn't read from its row again
 }
 
+pub fn has_labels(known: Reading?) -> Bool { known is some(reading) and reading.has_labels }
+
 pub fn Comparison.reading(self) -> Reading {
   if not @has_root { return Reading { title_size: none } }
   root = @checked[0]
@@ -329,8 +331,11 @@ fn find_root(
       and (at == 0 or entries[at].label == (old entries)[at].label)
   }
 
+  claim if has_labels(known) { entries == old entries }
+
   root = drawing.entries[0]
-  if known is some(reading) and reading.title_size is some(size) {
+  if known is some(reading) {
+    size = reading.title_size else panic("a root is only looked for if there is one")
     if not reading.has_labels {
       label = look_up(edit tree, [""], drawing.row_of(root), root.label, _ => true, size).0
       entries[0].relabel(label)
@@ -457,6 +462,8 @@ fn find_entry(
   has_label: Bool,
   may_shorten: fn(Label) -> Bool,
 ) -> List<Item> {
+  proved require at < entries.size == drawing.entries.size
+  proved require entries[at].label == drawing.entries[at].label
   claim tree.keeps(old tree)
   claim entries.size == (old entries).size
   claim every other in 0..entries.size {
@@ -479,6 +486,8 @@ fn find_entry(
     }
   }
 
+  claim if has_label { entries == old entries }
+
   entry = drawing.entries[at]
   (label, matches) = if has_label {
     (entry.label, tree.find(scope, entry.label.name))
@@ -486,9 +495,11 @@ fn find_entry(
     look_up(edit tree, scope, drawing.row_of(entry), entry.label, may_shorten)
   }
 
-  entries[at].relabel(label)
   var found = matches
-  if not has_label { lift_marks(edit entries, at, found, drawing) }
+  if not has_label {
+    entries[at].relabel(label)
+    lift_marks(edit entries, at, found, drawing)
+  }
 
   // A wildcard that's drawn as a folder covers no files.
   name = entries[at].label.name
@@ -573,6 +584,8 @@ fn check_entry(
     }
   }
 
+  claim if has_labels(known) { entries == old entries }
+
   var path = drawn_path(parent, entries[at].label), found = List<Item>()
   status: Status = match parent.scope {
     :nowhere => :in_missing
@@ -586,7 +599,7 @@ fn check_entry(
       if is_root {
         (path, found) = find_root(edit tree, edit entries, drawing, known)
       } else {
-        has_label = known is some(reading) and reading.has_labels
+        has_label = has_labels(known)
         found = find_entry(edit tree, scope, edit entries, at, drawing, has_label, shorter => {
           shorter.name.kind is :wildcard
             or owners.get(drawn_path(parent, shorter)) is not some(row)
@@ -689,6 +702,11 @@ fn compare_with(
   claim if succeeds { result.has_right_parents() }
   claim if succeeds { result.misses_only_names() }
 
+  claim if succeeds and has_labels(known) {
+    result.checked.size == drawing.entries.size
+      and every at, item in result.checked { item.entry == drawing.entries[at] }
+  }
+
   var entries = copy drawing.entries, checked = List<Checked>(), coverage = Coverage {}
   var parents: List<Parent> = [Parent { position: none, path: "", scope: :within([""]) }]
   is_rooted = if known is some(reading) {
@@ -700,6 +718,11 @@ fn compare_with(
   if not is_rooted { coverage.listed[""] = none }
   for at in 0..drawing.entries.size {
     invariant checked.size == at and entries.size == drawing.entries.size
+    invariant if has_labels(known) { entries == drawing.entries }
+    invariant if has_labels(known) {
+      every done in 0..at { checked[done].entry == entries[done] }
+    }
+
     invariant every later in at..entries.size {
       entries[later].label == drawing.entries[later].label
     }
@@ -816,9 +839,12 @@ pub fn compare(edit tree: Tree, drawing: Drawing, known: Reading? = none) -> Com
     result.honors_covers() and result.has_right_parents() and result.misses_only_names()
   }
 
-  if known is some(reading) and reading.has_labels {
-    return compare_with(edit tree, drawing, Map(), known)
+  claim if succeeds and has_labels(known) {
+    result.checked.size == drawing.entries.size
+      and every at, item in result.checked { item.entry == drawing.entries[at] }
   }
+
+  if has_labels(known) { return compare_with(edit tree, drawing, Map(), known) }
 
   draft = compare_as_read(edit tree, drawing, known)
   drawn = rereading.with_roles(drawing, draft)

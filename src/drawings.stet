@@ -34,6 +34,15 @@ pub fn Entry.comments(self) -> List<Text> {
   lines.filter(line => not line.is_empty())
 }
 
+// Says whether two entries are the same line of a drawing, with the same icon and comments.
+pub spec fn Entry.is_same_line(self, other: Entry) -> Bool {
+  @row == other.row
+    and @above == other.above
+    and @label.icon == other.label.icon
+    and @label.comment == other.label.comment
+    and @below == other.below
+}
+
 // Takes another reading of the same text, in which the comment may begin further right.
 pub fn Entry.relabel(edit self, take label: Label) {
   shift = rows.width(label.before_comment()) - rows.width(@label.before_comment())

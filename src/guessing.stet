@@ -152,6 +152,9 @@ type Step = by_contents | by_name
 pub fn follow(edit tree: Tree, drawing: Drawing, named: Moves, start: Comparison) -> Comparison {
   claim if succeeds and start.honors_covers() { result.honors_covers() }
 
+  // Nothing is guessed about a correct drawing.
+  claim if start.is_correct() { succeeds and identical(result, start) }
+
   if not start.checked.any(item => item.is_stale()) { return start }
   at_first = Set.of(comparing.compare(edit tree, drawing).unmentioned.map(item => item.path))
   var stage = if named.targets.is_empty() {

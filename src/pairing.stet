@@ -21,8 +21,20 @@ data Fit { gone: Size, new: Size }
 
 // Returns the fits whose paths fit nothing else.
 fn sole_fits(fits: [Fit]) -> List<Fit> {
+  claim every fit: Fit {
+    result.has(fit)
+      == (fits.has(fit)
+        and fits.count(other => other.gone == fit.gone) == 1
+        and fits.count(other => other.new == fit.new) == 1)
+  }
+
   var by_gone = Map<Size, Int>(), by_new = Map<Size, Int>()
-  for fit in fits {
+  for at, fit in fits {
+    invariant every path: Size {
+      (by_gone.get(path) else 0) == fits[..at].count(other => other.gone == path)
+        and (by_new.get(path) else 0) == fits[..at].count(other => other.new == path)
+    }
+
     by_gone.get_or_insert(fit.gone, 0) += 1
     by_new.get_or_insert(fit.new, 0) += 1
   }

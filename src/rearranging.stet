@@ -106,8 +106,17 @@ data Layout {
   homes: Map<Text, Size> = Map(),     // the line under which each folder's new names go
 }
 
+// Says whether lines have only been added or put elsewhere since `earlier`.
+spec fn Layout.keeps(self, earlier: Layout) -> Bool {
+  @lines.size >= earlier.lines.size
+    and every at, line in earlier.lines { @lines[at].entry == line.entry }
+}
+
 // Gives each line of `earlier` its new name.
 fn Layout.of(earlier: Comparison, made: Moves) -> Layout {
+  claim result.lines.size == earlier.checked.size
+  claim every at, item in earlier.checked { result.lines[at].entry.is_same_line(item.entry) }
+
   checked = earlier.checked
   is_exact = exact_flags(checked)
   shown = shown_folder(earlier, made)
@@ -165,6 +174,8 @@ fn Layout.add(edit self, take name: Name, parent: Size?, path: Str) -> Size {
 
 // Returns the line of a folder, or none for the top level. It adds any that's needed on the way.
 fn Layout.home_of(edit self, folder: Str, has_slashes: Bool) -> Size? {
+  claim @keeps(old self)
+
   if @homes.get(folder) is some(at) { return at }
   if folder.is_empty() { return none }
   parent = @home_of(folders.parent_of(folder), has_slashes)
@@ -186,6 +197,13 @@ fn slots_down_to(lines: [Line], at: Size) -> List<(Int, Int)> {
 
 // Puts the lines in order and compares them. Also returns which line each entry came from.
 fn compare_lines(edit tree: Tree, lines: [Line], known: Reading) -> (Comparison, List<Size>) {
+  claim if succeeds { result.0.honors_covers() and result.0.misses_only_names() }
+  claim if succeeds {
+    every line in lines {
+      any item in result.0.checked { item.entry.is_same_line(line.entry) }
+    }
+  }
+
   slots = List.filled_by(lines.size, at => slots_down_to(lines, at))
   var order = List<Size>.filled_by(lines.size, at => at)
   order.sort_with((a, b) => slots[a] < slots[b])
@@ -197,6 +215,8 @@ fn compare_lines(edit tree: Tree, lines: [Line], known: Reading) -> (Comparison,
 // Sorts what has arrived in each folder among the lines that are kept there. A folder that had no
 // contents ends with dots, if it holds more.
 fn Layout.settle(edit self, edit tree: Tree, known: Reading) {
+  claim @keeps(old self)
+
   (draft, order) = compare_lines(edit tree, @lines, known)
   var contents = Map<Size?, List<Size>>()
   for at, item in draft.checked { contents.get_or_insert(item.parent, []).push(at) }
@@ -228,6 +248,15 @@ fn uses_slashes(edit tree: Tree, checked: [Checked], made: Moves) -> Bool {
 // Returns how a drawing compares once the moves are made. `earlier` is how it compares with the
 // view from before them, and has a line for each.
 pub fn rearrange(edit tree: Tree, earlier: Comparison, made: Moves) -> Comparison {
+  claim if succeeds { result.honors_covers() and result.misses_only_names() }
+
+  // No move loses a line, or changes its icon or its comments.
+  claim if succeeds {
+    every was in earlier.checked {
+      any item in result.checked { item.entry.is_same_line(was.entry) }
+    }
+  }
+
   var layout = Layout.of(earlier, made)
   has_slashes = uses_slashes(edit tree, earlier.checked, made)
   for (at, folder) in replace(edit layout.arrivals, []) {
