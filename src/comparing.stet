@@ -774,6 +774,8 @@ fn compare_with(
   }
 
   unmentioned = coverage.unmentioned(edit tree)
+
+  // All that each line covers was recorded, and nothing that was recorded is unmentioned.
   prove every done in 0..checked.size {
     (is_rooted and done == 0) or is_recorded(coverage, tree, checked, entries, done)
   }
