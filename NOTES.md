@@ -1,6 +1,7 @@
 # Notes
 
 ## Open questions
+- **Should a wildcard that stays behind go on covering a folder that moved away from it?** If `app/` has `**/*.md`, and `app/src/` moves to the top, its .md files become unmentioned and are drawn, as any file that leaves a wildcard is. Rule 6 could be read to forbid that, but dots there would hide the folder's other new names too.
 - **Should a moved line go above its new folder's `...`?** It goes where a new name would, and a mark at the end makes the order an unusual one, so the line goes last, under the dots.
 - **Does "hidden and ignored names count only with `--all`" apply to names that are drawn?** It's taken to be about new paths only. So a drawn `.env` is one of its gone folder's names, and a new folder that has one holds it.
 - **Should `--move src=lib` also change a drawing that has `src/api/`, but no line for `src/`?** It doesn't, since the move would be printed on no line of it. Adding `--move src/api=lib/api` does.

@@ -41,9 +41,38 @@ README.md:17: unmentioned: LICENSE
 | `-d`, `--dir DIR` | The real folder. By default it's the one that the document is in. |
 | `--drawing N` | Use only the Nth drawing, and not all of them. It may be repeated. |
 | `-a`, `--all` | Expect hidden and git-ignored names to be drawn too. |
+| `--move OLD=NEW` | Follow a file or folder that moved, with its comments. It may be repeated. |
+| `--follow` | Guess the other moves from their names. |
 | `--force` | Redraw a drawing even though it's a flat list, it seems to show some other folder, or a line of it is in doubt. |
 
 The exit code is 0 if all is well, 1 if `check` found a difference or `update` left a drawing alone, and 2 for any other trouble.
+
+## Following what moved
+After you rename src/ to lib/, either of these keeps the comments on it and on all that's drawn in it:
+
+```sh
+out/treecheck update --move src=lib README.md
+out/treecheck update --follow README.md
+```
+
+Each move is reported, as in `README.md:3: moved: src/ -> lib/`, and makes `check` exit with 1. In a moved folder, what's missing has its old path, and what's unmentioned has its new one.
+
+**`--move`** is split at its first `=`. Both paths start from the real folder, a last slash is optional, and OLD may be a root line. The run saves nothing and ends with 2 if:
+- OLD still exists, or no drawing in use has a line for it.
+- NEW doesn't exist, already has a line in that drawing, or is a file where OLD is drawn as a folder.
+- Two moves share an OLD or a NEW.
+
+If NEW is outside the subfolder that a drawing shows, OLD is missing there.
+
+**`--follow` is a guess from names.** It doesn't look at what's in a file, or at git, so read what it prints, or try it with `-n`. In each drawing, it pairs drawn paths that are gone with new ones, which are unmentioned or lie in an unmentioned folder. What your wildcards, marks and folders without contents cover isn't new, and nor is anything hidden or ignored, without `--all`. There are two steps, each outermost first:
+1. A gone folder fits a new folder that holds at least two, and more than half, of the names drawn directly in it.
+2. A gone path fits a new one with the same last name. One that's drawn as a folder fits only a folder.
+
+Two paths are paired only if they fit each other and nothing else. If `update` would leave a drawing alone after the moves that you named, no guess changes that.
+
+A moved line keeps its icon and comments. It's renamed in place if only its last name changes, and otherwise goes where a new name would. Folders on the way are drawn too, and one that had no contents drawn ends with `...` if it holds more.
+
+A first or last line that counts only while its name exists (see below) is prose once that has moved, so neither option follows it.
 
 ## How a drawing is read
 - It may use branches (`├──`, `|--`, `+---` and the like) or plain indentation, in a code fence or outside one. If yours isn't found, give its fence the language `tree`.
@@ -82,15 +111,17 @@ The text can't always settle how a line reads. A name that really exists wins, s
 **Proved:**
 - `check` and a dry run change no file. `update` changes files only by saving the document that you named, and only with bytes that differ from those it read.
 - All that's before, between and after the drawings that were found is saved byte for byte. Finding them, and where each begins and ends, is only tested.
-- If the comparison finds nothing missing or unmentioned, an update without `--tidy` gives back the same bytes.
+- If the comparison finds nothing missing, unmentioned or moved, an update without `--tidy` gives back the same bytes. `--follow` guesses nothing about such a drawing.
 - Without `--force`, a flat list is given back byte for byte. Telling one from a tree is only tested.
 - When the list of entries is revised, each one stays, with its icon and its comments, unless the comparison found that it or its folder is gone. Below the root, a wildcard or an omission mark is never found missing itself. That the comparison has an entry for every line that draws one, and finds just the right names gone, is only tested.
+- When moves are carried out, each entry is still there afterward, with its icon and its comments. That it's there just once, and at the path that the printed moves give it, is only tested.
+- Of the fits that a step of `--follow` found, it keeps just those whose two paths have no other. Finding the fits, and what's gone or new, is only tested.
 - Before the document is saved, each comment beside, above or below an entry that's gone has been written to standard output, with any tabs and control characters replaced. Telling a name from its icon and its comment is only tested, and so is what a dry run prints.
 - The comparison never finds a name unmentioned if a line in its folder is an omission mark, or is a wildcard with no slash inside it that matches the name. A wildcard that's drawn as a folder only covers folders. The proof goes from the folder's listing to the comparison's result. Which lines are marks or wildcards, and which names a wildcard matches, is only tested, and so are paths such as `src/**/*.py`, lines that are drawn in a wildcard folder, and the wording of the report.
 - Of a folder's names, all those that weren't recorded as covered are picked as unmentioned. That no more is recorded than should be, what's hidden or ignored, and which folders to look in is only tested.
 
 **Checked on every update, before it saves:**
-- The new document is read again. Each redrawn tree has to pass the check, and each comment that was kept has to be on the same path as before. This uses the same reader, so it can't notice a line that was misread both times.
-- The old and new lines are also compared as plain text, with just their line breaks taken off by that reader. A line that leaves with a word that no message has is printed whole, unless it's just an ASCII name such as `a.py` or `My Notes.txt`.
+- The new document is read again. Each redrawn tree has to pass the check, and each comment that was kept has to be on the same path as before, or the one that it was moved to. This uses the same reader, so it can't notice a line that was misread both times.
+- The old and new lines are also compared as plain text, with just their line breaks taken off by that reader, and their moved names changed. A line that leaves with a word that no message has is printed whole, unless it's just an ASCII name such as `a.py` or `My Notes.txt`.
 
-**Only tested:** finding and reading drawings, matching names and wildcards, the layout, and noticing a comment that has no space before it. Those are tried on examples, against models on generated projects and wildcards, on jumbled documents, and with headings, fences, rules, commands and prose beside a drawing. Saving is tried under crashes, failing disks and simultaneous runs.
+**Only tested:** finding and reading drawings, matching names and wildcards, the layout, refusing a wrong `--move`, weighing refusals before guesses, and noticing a comment that has no space before it. Those are tried on examples, against models on generated projects, moves and wildcards, on jumbled documents, and with headings, fences, rules, commands and prose beside a drawing. Saving is tried under crashes, failing disks and simultaneous runs.
