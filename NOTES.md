@@ -1,10 +1,8 @@
 # Notes
 
 ## Open questions
-- **Should a wildcard that stays behind go on covering a folder that moved away from it?** If `app/` has `**/*.md`, and `app/src/` moves to the top, its .md files become unmentioned and are drawn, as any file that leaves a wildcard is. Rule 6 could be read to forbid that, but dots there would hide the folder's other new names too.
-- **Should a moved line go above its new folder's `...`?** It goes where a new name would, and a mark at the end makes the order an unusual one, so the line goes last, under the dots.
-- **Does "hidden and ignored names count only with `--all`" apply to names that are drawn?** It's taken to be about new paths only. So a drawn `.env` is one of its gone folder's names, and a new folder that has one holds it.
-- **Should `--move src=lib` also change a drawing that has `src/api/`, but no line for `src/`?** It doesn't, since the move would be printed on no line of it. Adding `--move src/api=lib/api` does.
+- **Should an ignored and absent `web/dist/` mention `web/`, if no other line does?** It doesn't, since rule 9 has `web/` reported as before. So that drawing fails on a fresh clone until `update` adds `web/`.
+- **Should `My Notes.txt` be shortened in an ignored folder that exists?** Every reading is ignored there, so it's `My` with a comment, which a redrawing moves to the comments' column. Quotes prevent that.
 
 ## Rules that must always hold
 1. My folder is never altered. Only `update` writes, and only to the document that I named.
@@ -14,6 +12,8 @@
 5. The text around a drawing is never changed.
 6. After an update, the drawing passes a plain `check`, and nothing that I omitted has been spelled out, except for a move's own path.
 7. A guess pairs two paths only if they fit each other and nothing else. It never leads to what my own wildcards, marks and folders without contents cover, and never lifts a refusal.
+8. Without `--all`, an ignored name is never reported as missing from a folder that exists.
+9. A name that isn't ignored is reported just as it would be if ignored names had to exist.
 
 ## Other rules
 - The document usually lies in the folder that it draws, so "never altered" means that nothing is written but the document.
@@ -23,7 +23,7 @@
 - A wildcard that matches nothing is the author's omission: it's kept, and gets a note that doesn't fail the check. A line of several gets it only if none matches.
 - Names are compared byte for byte, and a document has to be UTF-8.
 - Links aren't followed. One may be drawn as a file or a folder, and what's drawn in it gets a note and isn't checked.
-- Only the .gitignore files in the real folder and below it count. `.git` is never unmentioned, even with `--all`. A hidden or ignored name that's drawn has to exist.
+- Only the .gitignore files in the real folder and below it count. `.git` is never unmentioned, even with `--all`.
 - A root line is taken as the subfolder of that name, or as a title for the whole folder, whichever holds more of its children. A tie goes to the subfolder. But a wildcard such as `<project>/` is a title, unless one subfolder holds more.
 - A name such as `a/b/c` mentions `a` and `a/b`, without claiming to show what else is in them. `docs/*.md` mentions a folder `docs` even if it matches nothing, but not a file. Dots in a path, as in `src/.../A.java`, mean `**`.
 - A star also matches hidden names. Square brackets are a wildcard only if nothing has that very name, and such a name is missing if it matches nothing. In another wildcard, such as `[id].*`, they count both ways. Braces may hold paths, and one that ends in a slash covers no file.
@@ -47,7 +47,7 @@
 - Four dots open no fence if they go on with a drawing: under a line with a branch or an indented path, or between `.` or a folder's line and its contents. Between two branches, they close none.
 - A plainly indented drawing is only looked for outside fences, and in those that are unmarked or marked as text or shell. A flat list counts only in a fence, and only if the document has no tree. A fence marked `tree` lifts these limits.
 - `update` leaves a drawing alone if it would end up empty, and, without `--force`, in these cases, which are weighed after the named moves and before the guessed ones:
-  - None of its outermost names exists. A wildcard that matches something counts as one that does.
+  - One of its outermost names is missing, and none exists. A wildcard that matches something counts as one that does, and a name that's ignored and absent counts as neither.
   - Several drawings are being updated, and more of those names are missing than exist.
   - It has a title, one of those names is missing, and fewer exist than are missing and unmentioned together. `.` is no title, and the real folder's name plays no part.
   - It's a flat list whose fence isn't marked `tree`, and it would have changed, even just by `--tidy`.
@@ -55,7 +55,18 @@
   - A missing line may be text (README.md), and the fence isn't marked `tree`.
 - If a redrawn tree wouldn't read back the same, or the document changed meanwhile, nothing is saved and the exit code is 2.
 
+### Names that are ignored and absent
+- Such a name gets a note that doesn't fail the check. `update` keeps it and its contents, and `--follow` guesses nothing about them.
+- In a path such as `old/debug.log`, the first name that's absent has to be ignored. In a wildcard folder, a name has to be ignored in at least one match. `..` is never ignored.
+- If no reading of a line exists, its name is the shortest that's ignored, and that no other line draws. That never takes in an icon, or what's plainly a comment: words after a name with an extension or a last slash, a colon, two spaces, or a marker such as `#`.
+- A wildcard, a mark or a comment under an entry stays one, even where the .gitignore files match its words.
+- Dots with no branch under such a name are its contents, unless it has an extension and is ignored as a file.
+- One with no slash, contents or extension is sorted as a file or as a folder, whichever fits the author's order.
+- A line that may be text still makes `update` leave the drawing alone if it's ignored, unless it's one word that would get no branch.
+
 ### Moves
+- A moved line that would go under an omission mark at the end of its folder goes just above it, and so does a folder on its way. A mark that's repeated on several lines counts as one.
+- In a moved folder, a name is ignored or not by its new path. An ignored name that I moved out of a drawing's subfolder gets the note there, and stays.
 - A drawing is read as if what moved were still in its old place. So `--move Makefile=tools/Makefile` finds the line `Makefile builds it`, and `--move app=core` moves an `app/` that's under the title `app/`. A root moves if NEW holds at least as many of its children as the top does, even if it passed a plain `check` as a title. Otherwise it moves only if no other line draws OLD, and that check fails.
 - A named move also ends the run with 2 if it has no `=`, if either path is behind a link or is the real folder itself, or if another named move takes a line to NEW.
 - A moved line keeps its slash, or its lack of one, and the blank lines above it. A root is always renamed in place, even to `pkg/lib/`.
