@@ -948,3 +948,26 @@ test "words that a guess can't tell from the old name are shown as dropped" with
   ]
   expect_moved("--follow", was, ["lib/a", "lib/b"], report, was.replace("src the code", "lib"))
 }
+
+test "a moved line goes above its new folder's dots" with scenarios {
+  was = """
+    .
+    ├── lib/
+    │   ├── db.py  # storage
+    │   └── ...
+    ├── io.py      # reads input
+    └── README.md
+    """
+
+  now = """
+    .
+    ├── lib/
+    │   ├── db.py  # storage
+    │   ├── io.py  # reads input
+    │   └── ...
+    └── README.md
+    """
+
+  paths: List<Text> = ["lib/db.py", "lib/io.py", "lib/x.py"]
+  expect_moved("--move io.py=lib/io.py", was, paths, ["6: moved: io.py -> lib/io.py"], now)
+}

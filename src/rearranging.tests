@@ -41,6 +41,21 @@ test "a line goes where a new name would, even if it's covered there" {
   expect rearranged("x\ny\ns/\n  *", "x=s/c y=s/a", paths) == "s/ >* >a >c"
 }
 
+test "a line goes just above a mark that ends its folder" {
+  paths: List<Text> = ["s/a", "s/c", "s/p/c", "s/z"]
+  mark = each("...", "… # the rest", "(more...)", "1.png ... 9.png")
+  expect rearranged("x\ns/\n  a\n  z\n  {mark}", "x=s/c", paths) == "s/ >a >z >c >{mark}"
+  expect rearranged("x\ny\ns/\n  {mark}\n  gone", "x=s/c y=s/a", paths) == "s/ >a >c >{mark}"
+  expect rearranged("x\ns/\n  a\n  {mark}", "x=s/p/c", paths) == "s/ >a >p/ >>c >{mark}"
+  expect rearranged("x\ns/\n  a\n  {mark}\n  z", "x=s/c", paths) == "s/ >a >{mark} >z >c"
+}
+
+test "a line doesn't split a mark of several lines" {
+  paths: List<Text> = ["s/a", "s/c"]
+  expect rearranged("x\ns/\n  a\n  .\n  .\n  .", "x=s/c", paths) == "s/ >a >c >. >. >."
+  expect rearranged("x\ns/\n  a.py ...\n  ...", "x=s/c", paths) == "s/ >a.py ... >c >..."
+}
+
 test "a folder on the way ends with dots just if it had no contents and holds more" {
   expect rearranged("a\nz", "a=p/q/r/a", ["p/b", "p/q/.c", "p/q/r/a", "p/q/r/d", "z"])
     == "p/ >q/ >>r/ >>>a >>>... >... z"

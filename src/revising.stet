@@ -105,6 +105,14 @@ fn place(
   })
 }
 
+// Returns how many of a folder's entries come before the omission mark that it ends with, if any.
+// That may be repeated, as the dot of an upright ellipsis is.
+fn count_before_last_mark(checked: [Checked], siblings: [Size]) -> Int {
+  mark = checked[siblings.last() else return 0].entry.label.name
+  if mark.kind is not :omission { return siblings.size }
+  (siblings.find_last_where(at => checked[at].entry.label.name != mark) else return 0) + 1
+}
+
 // Returns those of one folder's entries that moves have brought, in order, each with the entry that
 // it goes before.
 pub fn place_arrivals(checked: [Checked], inside: [Size]) -> List<(Size, Size?)> {
@@ -112,8 +120,9 @@ pub fn place_arrivals(checked: [Checked], inside: [Size]) -> List<(Size, Size?)>
   if arrivals.is_empty() { return [] }
   siblings = inside.filter(at => is_kept(checked[at]) and not checked[at].entry.has_arrived)
   sorting = Sorting.of(checked, siblings)
+  last_rank = count_before_last_mark(checked, siblings)
   arrivals.sorted_by(at => sorting.order.key_of(checked[at])).map(at => {
-    next: Size? = siblings.get(sorting.rank(sorting.order.key_of(checked[at])))
+    next: Size? = siblings.get(min(sorting.rank(sorting.order.key_of(checked[at])), last_rank))
     (at, next)
   })
 }
