@@ -11,6 +11,8 @@ pub type Status =
   | missing
   | not_folder   // it's drawn as a folder, but it's a file
   | in_missing   // what it's drawn in is missing, or is a file
+  | ignored      // it's absent, but git would ignore it
+  | in_ignored   // what it's drawn in is ignored and absent
   | behind_link  // it's a link, so what's drawn in it isn't checked
   | unmatched    // it's a wildcard that matches nothing
   | unchecked
@@ -60,10 +62,12 @@ pub fn Comparison.origin_of(self, item: Checked) -> read Checked {
 
 pub fn Checked.is_stale(self) -> Bool { @status is :missing | :not_folder | :in_missing }
 
+pub fn Checked.is_ignored(self) -> Bool { @status is :ignored | :in_ignored }
+
 pub fn Comparison.is_correct(self) -> Bool {
   claim result
     == (@unmentioned.is_empty() and @moved.is_empty() and every item in @checked {
-      item.status is :present | :behind_link | :unmatched | :unchecked
+      item.status is :present | :ignored | :in_ignored | :behind_link | :unmatched | :unchecked
     })
 
   @unmentioned.is_empty() and @moved.is_empty() and not @checked.any(item => item.is_stale())
@@ -107,6 +111,7 @@ pub fn Comparison.reading(self) -> Reading {
 type Scope =
   | within(List<Text>)  // these real folders
   | nowhere             // the entry is missing, or is a file
+  | ignored             // it's ignored and absent
   | unknown             // it's a link, an omission or a wildcard that matches nothing
 
 data Parent { position: Size?, path: Text, scope: Scope }
@@ -389,10 +394,19 @@ fn status_of(name: Name, found: [Item], has_children: Bool) -> Status {
   if name.has_slash() or has_children { :not_folder } else { :present }
 }
 
+// Says whether a name is ignored and absent. Unless it's drawn as a folder, it may be a file too.
+fn is_ignored(edit tree: Tree, scope: [Text], name: Name, has_children: Bool) -> Bool {
+  claim tree.keeps(old tree)
+
+  tree.may_lack(scope, name, is_folder: true)
+    or (not (name.has_slash() or has_children) and tree.may_lack(scope, name, is_folder: false))
+}
+
 fn scope_below(status: Status, found: [Item]) -> Scope {
   match status {
     :present => :within(folder_paths(found))
     :missing | :not_folder | :in_missing => :nowhere
+    :ignored | :in_ignored => :ignored
     :behind_link | :unmatched | :unchecked => :unknown
   }
 }
@@ -587,8 +601,9 @@ fn check_entry(
   claim if has_labels(known) { entries == old entries }
 
   var path = drawn_path(parent, entries[at].label), found = List<Item>()
-  status: Status = match parent.scope {
+  var status: Status = match parent.scope {
     :nowhere => :in_missing
+    :ignored => :in_ignored
     :unknown => :unchecked
     :within(scope) if entries[at].label.name.kind is :omission => {
       coverage.omitted.extend(scope)
@@ -617,6 +632,12 @@ fn check_entry(
       coverage.mention(found)
       status_of(name, found, drawings.has_children(entries, at))
     }
+  }
+
+  if status is :missing
+      and parent.scope is :within(scope)
+      and is_ignored(edit tree, scope, entries[at].label.name, drawings.has_children(entries, at)) {
+    status = :ignored
   }
 
   is_folder = found is [item] and item.kind is :folder and item.path == path

@@ -427,3 +427,40 @@ test "a folder that was emptied still shows its contents, and what has left is m
   expect comparison.checked[1].status == :missing
   expect comparison.unmentioned.map(item => item.path) == ["b", "src/a"]
 }
+
+fn ignoring(gitignore: Str, text: Str, paths: [Text]) -> Text {
+  differences_from(tree_of(paths, gitignore), text).join(", ")
+}
+
+test "an absent name is ignored as what it's drawn as, or else as a file or a folder" {
+  drawing = "a\nb/\nc\n  d"
+  expect ignoring(each("*", "*/"), drawing, []) == "ignored a, ignored b, ignored c, in_ignored c/d"
+  expect ignoring("*\n!*/", drawing, []) == "ignored a, missing b, missing c, in_missing c/d"
+}
+
+test "the first name that's absent on a path has to be ignored" {
+  rules = "dist/\n*.log\n!keep.js"
+  expect ignoring(rules, "dist/a/keep.js\nold/a.log\nfile/a.log\nsrc/a.log\n...", ["file", "src/"])
+    == "ignored dist/a/keep.js, missing old/a.log, missing file/a.log, ignored src/a.log"
+  expect ignoring(rules, "web/dist/", ["web/a"]) == "ignored web/dist, unmentioned web"
+  expect ignoring(".*", "../a", []) == "missing ../a"
+}
+
+test "in a wildcard folder, a name has to be ignored in one match" {
+  expect ignoring("/q/dist", ".\n  */\n    dist/\n    out/", ["p/", "q/"])
+    == "ignored */dist, missing */out"
+}
+
+test "a root, a wildcard and a mark aren't ignored names" {
+  expect ignoring("dist/", "dist/\n  a", []) == "missing a"
+  expect ignoring("*.log", "*.log", []) == "unmatched *.log"
+  mark = each("(more...)", "5 more files ...", "1.png ... 9.png", "Take 1.mp3 ... Take 9.mp3")
+  expect ignoring("*\n!*.py", "a.py\n{mark}", ["a.py", "b.py"]) == ""
+}
+
+test "words under an entry are its comment, even if it or they are ignored" {
+  expect ignoring(".env", ".env\n  your own secrets\na", ["a"]) == "ignored .env"
+  drawing = ".\n├── dist/\n│     build output goes here\n└── a"
+  expect ignoring("dist/", drawing, ["a"]) == "ignored dist"
+  expect ignoring(each("dist/", "build"), drawing, ["a", "dist/b"]) == ""
+}

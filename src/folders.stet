@@ -154,6 +154,25 @@ pub fn Tree.is_worth_drawing(self, folder: Str, name: Str, kind: Kind) -> Bool {
   not name.starts_with(".") and not @ignored.ignores(join(folder, name), kind is :folder)
 }
 
+// Says whether the first name that's absent, on a path from `folder`, would be ignored. The folders
+// on the way have to be loaded.
+pub fn Tree.lacks_ignored(self, folder: Str, segments: [Text], is_folder: Bool) -> Bool {
+  name = segments.first() else return false
+  path = join(folder, name)
+  match @loaded(folder).get(name) {
+    none => not segments.has("..") and @ignored.ignores(path, is_folder or segments.size > 1)
+    some(kind) => kind is :folder and @lacks_ignored(path, segments[1..], is_folder)
+  }
+}
+
+// Says whether a name is ignored and absent in any of these folders.
+pub fn Tree.may_lack(edit self, folders: [Text], name: Name, is_folder: Bool) -> Bool {
+  claim @keeps(old self)
+
+  _ = @find(folders, Name { ..name, is_quoted: true })  // This loads the folders on the way.
+  folders.any(folder => @lacks_ignored(folder, name.segments, is_folder))
+}
+
 // Returns the names in a folder that a full drawing of it would show, sorted.
 pub fn Tree.names_to_draw(edit self, folder: Str) -> List<(Text, Kind)> {
   claim @keeps(old self)

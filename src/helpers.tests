@@ -8,7 +8,7 @@ import ./rows { Row }
 pub fn drawing_of(text: Str) -> Drawing { Drawing.read(text.lines().map(line => Row.read(line))) }
 
 // Makes the folder "top" hold just these paths. One that ends in a slash is an empty folder.
-pub fn tree_of(paths: [Text]) -> Tree {
+pub fn tree_of(paths: [Text], gitignore: Str = "") -> Tree {
   io.remove_tree("top", durable: false)
   top = io.Folder.open_or_create("top")
   for path in paths {
@@ -17,6 +17,7 @@ pub fn tree_of(paths: [Text]) -> Tree {
     if name != "" { top.save(path, "", durable: false) }
   }
 
+  if not gitignore.is_empty() { top.save(".gitignore", gitignore, durable: false) }
   Tree.open("top")
 }
 

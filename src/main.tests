@@ -971,3 +971,144 @@ test "a moved line goes above its new folder's dots" with scenarios {
   paths: List<Text> = ["lib/db.py", "lib/io.py", "lib/x.py"]
   expect_moved("--move io.py=lib/io.py", was, paths, ["6: moved: io.py -> lib/io.py"], now)
 }
+
+const with_ignored = """
+  .
+  ├── dist/          # the build
+  │   └── app.js     # the bundle
+  ├── node_modules/  # dependencies
+  ├── src/
+  │   └── a.js       # entry point
+  ├── .env           # your secrets
+  └── README.md
+  """
+
+const ignored_notes: List<Text> = [
+  "3: note: dist/ is ignored and absent",
+  "5: note: node_modules/ is ignored and absent",
+  "8: note: .env is ignored and absent",
+]
+
+fn with_fresh_clone(drawing: Str, paths: [Text], scene: fn()) {
+  with_project(fenced(drawing), paths, () => {
+    write_file("demo/.gitignore", "dist/\nnode_modules/\n.env\n")
+    scene()
+  })
+}
+
+test "an ignored name may be absent, unless --all is given" with scenarios {
+  with_fresh_clone(with_ignored, ["src/a.js"], () => {
+    noted = CommandResult { stdout: report_of(ignored_notes) }
+    expect run_command("check demo/README.md") == noted
+    expect run_command("update demo/README.md") == noted
+    expect read_file("demo/README.md") == fenced(with_ignored)
+
+    stdout = report_of([
+      "3: missing: dist/",
+      "5: missing: node_modules/",
+      "8: missing: .env",
+      "2: unmentioned: .gitignore",
+    ])
+
+    expect run_command("check --all demo/README.md") == CommandResult { exit_code: 1, stdout }
+  })
+}
+
+test "update keeps an ignored name, its contents and their comments" with scenarios {
+  with_fresh_clone(with_ignored, ["src/a.js", "src/b.js"], () => {
+    now = with_ignored.replace("└── a.js", "├── a.js").replace("point\n", "point\n│   └── b.js\n")
+    stderr = report_of(ignored_notes + ["6: unmentioned: src/b.js"])
+    expect run_command("update -n demo/README.md") == CommandResult { stdout: fenced(now), stderr }
+  })
+}
+
+test "each .gitignore counts as it does in git, and a hidden name is still missing" with scenarios {
+  drawing = """
+    .
+    ├── web/
+    │   ├── cache/
+    │   ├── out/
+    │   └── index.js
+    ├── cache/
+    ├── out/
+    ├── .editorconfig
+    ├── debug.log
+    ├── keep.log
+    └── README.md
+    """
+
+  with_project(fenced(drawing), ["web/index.js"], () => {
+    write_file("demo/.gitignore", "/out/\n*.log\n!keep.log\n")
+    write_file("demo/web/.gitignore", "cache/\n")
+    stdout = report_of([
+      "4: note: web/cache/ is ignored and absent",
+      "5: missing: web/out/",
+      "7: missing: cache/",
+      "8: note: out/ is ignored and absent",
+      "9: missing: .editorconfig",
+      "10: note: debug.log is ignored and absent",
+      "11: missing: keep.log",
+    ])
+
+    expect run_command("check demo/README.md") == CommandResult { exit_code: 1, stdout }
+  })
+}
+
+test "a name is ignored with its folder, and goes with one that's missing" with scenarios {
+  drawing = """
+    .
+    ├── build
+    ├── dist
+    │   ├── app.js
+    │   └── app.css
+    ├── old
+    │   └── debug.log
+    └── README.md
+    """
+
+  with_project(fenced(drawing), ["dist/app.js"], () => {
+    write_file("demo/.gitignore", "build/\ndist/\n*.log\n")
+    stdout = report_of([
+      "3: note: build is ignored and absent",
+      "6: note: dist/app.css is ignored and absent",
+      "7: missing: old",
+    ])
+
+    expect run_command("check demo/README.md") == CommandResult { exit_code: 1, stdout }
+  })
+}
+
+test "ignored names say nothing about which folder a drawing shows" with scenarios {
+  drawing = """
+    shop/
+    ├── dist/          # the build
+    ├── node_modules/  # dependencies
+    ├── src/           # the code
+    ├── .env           # your secrets
+    ├── old.js         # legacy
+    └── README.md
+    """
+
+  with_fresh_clone(drawing, ["src/a.js"], () => {
+    report = report_of([
+      "3: note: dist/ is ignored and absent",
+      "4: note: node_modules/ is ignored and absent",
+      "6: note: .env is ignored and absent",
+      "7: missing: old.js",
+      "7: dropped the comment on old.js: # legacy",
+    ])
+
+    expect run_command("update demo/README.md")
+      == CommandResult { stdout: "{report}demo/README.md: updated\n" }
+
+    write_file("demo/README.md", fenced(".\n├── dist/\n├── .env\n└── old.js"))
+    expect run_command("update demo/README.md").stdout.contains("some other folder")
+  })
+}
+
+test "no move is guessed for an ignored name's contents" with scenarios {
+  with_fresh_clone(with_ignored, ["src/a.js", "src/app.js"], () => {
+    stdout = report_of(ignored_notes + ["6: unmentioned: src/app.js"])
+    expect run_command("check --follow demo/README.md") == CommandResult { exit_code: 1, stdout }
+  })
+}

@@ -28,9 +28,10 @@ fn describe(item: Checked, target: read Item?) -> Text? {
   match item.status {
     :missing => "missing: {shown_path(item)}"
     :not_folder => "not a folder: {item.path}"
+    :ignored => "note: {shown_path(item)} is ignored and absent"
     :behind_link => "note: {item.path} is a link, so what's drawn in it isn't checked"
     :unmatched => "note: {shown_path(item)} matches nothing"
-    :present | :in_missing | :unchecked => none
+    :present | :in_missing | :in_ignored | :unchecked => none
   }
 }
 

@@ -36,10 +36,12 @@ fn is_prose(label: Label) -> Bool {
     and spaces > (if is_like_path { 1 } else { 0 })
 }
 
+fn is_unreal(item: Checked) -> Bool { item.is_stale() or item.is_ignored() }
+
 fn is_file(item: Checked) -> Bool {
   name = item.entry.label.name
   not name.has_slash()
-    and (item.status is :not_folder or (item.is_stale() and names.has_extension(name.written)))
+    and (item.status is :not_folder or (is_unreal(item) and names.has_extension(name.written)))
 }
 
 // Says whether `first`, which is on the line under `owner`, reads as a comment on it. A file has no
@@ -53,7 +55,7 @@ fn begins_comment(drawing: Drawing, owner: Checked, first: Checked, nesting: Nes
     and row.text_column > above.text_column + max(nesting.indent, usual_indent)
 
   is_word = not names.is_path_like(label.name.written) and label.comment.is_empty()
-  first.is_stale()
+  is_unreal(first)
     and if is_file(owner) {
       is_prose(label) or (is_under_comment and is_word)
     } else {
@@ -64,7 +66,7 @@ fn begins_comment(drawing: Drawing, owner: Checked, first: Checked, nesting: Nes
 // Says whether a line could be part of a comment, though it may have a ? or end in dots.
 fn names_nothing(item: Checked) -> Bool {
   name = item.entry.label.name
-  item.status is :missing | :in_missing | :unmatched | :unchecked
+  item.status is :missing | :in_missing | :ignored | :in_ignored | :unmatched | :unchecked
     and (name.kind is :literal or name.written.has(' '))
 }
 
@@ -123,7 +125,7 @@ fn as_mark(item: Checked, row: Row) -> Label? {
     return Label.mark(row.text, span, folder: path[..path.size - 1])
   }
 
-  if item.status is not :missing { return none }
+  if item.status is not :missing | :ignored | :in_ignored { return none }
   Label.mark(row.text, try mark_span(label))
 }
 
