@@ -19,12 +19,26 @@ fn Order.key(self, name: Str, is_folder: Bool) -> (Int, Text) {
   (if is_folder { @folder_rank } else { 0 }, if @ignores_case { unicode.lower(name) } else { name })
 }
 
-fn Order.key_of(self, item: Checked) -> (Int, Text) {
-  @key(item.entry.label.name.segments.join("/"), item.is_folder)
+// Only the drawing can tell whether a name that's ignored and absent is a folder. If it doesn't,
+// `are_words_folders` decides for one with no extension, such as build.
+fn Order.key_of(
+  self,
+  checked: [Checked],
+  at: Size,
+  are_words_folders: Bool = false,
+) -> (Int, Text) {
+  item = checked[at]
+  path = item.entry.label.name.segments.join("/")
+  seems_folder = item.status is :ignored
+    and (comparing.draws_folder(checked, at)
+      or (are_words_folders and not names.has_extension(path)))
+
+  @key(path, item.is_folder or seems_folder)
 }
 
 fn Order.keys(self, checked: [Checked], siblings: [Size]) -> List<(Int, Text)> {
-  siblings.map(at => @key_of(checked[at]))
+  keys = siblings.map(at => @key_of(checked, at, are_words_folders: true))
+  if keys.is_sorted() { keys } else { siblings.map(at => @key_of(checked, at)) }
 }
 
 // Says whether a name would be read back as itself, wherever in a drawing it stood.
@@ -121,8 +135,8 @@ pub fn place_arrivals(checked: [Checked], inside: [Size]) -> List<(Size, Size?)>
   siblings = inside.filter(at => is_kept(checked[at]) and not checked[at].entry.has_arrived)
   sorting = Sorting.of(checked, siblings)
   last_rank = count_before_last_mark(checked, siblings)
-  arrivals.sorted_by(at => sorting.order.key_of(checked[at])).map(at => {
-    next: Size? = siblings.get(min(sorting.rank(sorting.order.key_of(checked[at])), last_rank))
+  arrivals.sorted_by(at => sorting.order.key_of(checked, at)).map(at => {
+    next: Size? = siblings.get(min(sorting.rank(sorting.order.key_of(checked, at)), last_rank))
     (at, next)
   })
 }

@@ -4,8 +4,8 @@ import ./helpers { drawing_of, tree_of }
 with Fs, Disk, FileInfo, FileControl = FakeDisk.new()
 
 // Returns the revised names in order, with a > for each level of depth.
-fn revised(text: Str, paths: [Text]) -> Text {
-  var tree = tree_of(paths)
+fn revised(text: Str, paths: [Text], gitignore: Str = "") -> Text {
+  var tree = tree_of(paths, gitignore)
   entries = revise(comparing.compare(edit tree, drawing_of(text)))
   entries.map(entry => ">".repeat(entry.depth) + entry.label.name.written).join(" ")
 }
@@ -23,6 +23,14 @@ test "new names follow the author's order" {
   expect revised("a\nm/\nz", ["a", "m/", "z", "K", "y/"]) == "a K m/ y/ z"
   expect revised("Z\na", ["Z", "a", "K", "b"]) == "K Z a b"
   expect revised("m\nz\na/", ["m", "z", "a/", "n", "b/"]) == "m n z a/ b/"
+}
+
+test "an ignored name keeps its place in the author's order" {
+  paths: List<Text> = ["src/", "a", "b", "z"]
+  expect revised("out/\nsrc/\na\nz", paths, "out") == "out/ src/ a b z"
+  expect revised("out\nsrc\na\nz", paths, "out") == "out src a b z"
+  expect revised("src/\na\nout\nz", paths, "out") == "src/ a b out z"
+  expect revised("src/\ntest.log\nz", paths, "*.log") == "src/ a b test.log z"
 }
 
 test "new names go last if the author's order is their own" {
