@@ -64,6 +64,11 @@ pub fn Checked.is_stale(self) -> Bool { @status is :missing | :not_folder | :in_
 
 pub fn Checked.is_ignored(self) -> Bool { @status is :ignored | :in_ignored }
 
+// An ignored name is the shortest reading of words that may be no name at all. This has them all.
+pub fn Checked.uncut_label(self, drawing: Drawing) -> Label {
+  if @status is :ignored { drawing.row_of(@entry).label() } else { @entry.label }
+}
+
 pub fn Comparison.is_correct(self) -> Bool {
   claim result
     == (@unmentioned.is_empty() and @moved.is_empty() and every item in @checked {
@@ -402,6 +407,34 @@ fn is_ignored(edit tree: Tree, scope: [Text], name: Name, has_children: Bool) ->
     or (not (name.has_slash() or has_children) and tree.may_lack(scope, name, is_folder: false))
 }
 
+// Returns the shortest reading that's ignored, of a line that names nothing real.
+fn ignored_reading(
+  edit tree: Tree,
+  scope: [Text],
+  drawing: Drawing,
+  at: Size,
+  may_shorten: fn(Label) -> Bool,
+) -> Label? {
+  claim tree.keeps(old tree)
+  claim if succeeds and result is some(label) { label.name.kind is :literal }
+
+  name = drawing.entries[at].label.name
+  has_children = drawings.has_children(drawing.entries, at)
+  if name.written.starts_with("\"") { return none }
+
+  // In an ignored folder, every first word is ignored, but "Take *.mp3" is still a wildcard.
+  if name.kind is :wildcard and is_ignored(edit tree, scope, name, has_children) { return none }
+  row = drawing.row_of(drawing.entries[at])
+  for reading in names.unsettled_readings(row.text, has_branch: row.branch is not none) {
+    if (reading.name == name or may_shorten(reading))
+        and is_ignored(edit tree, scope, reading.name, has_children) {
+      return reading
+    }
+  }
+
+  none
+}
+
 fn scope_below(status: Status, found: [Item]) -> Scope {
   match status {
     :present => :within(folder_paths(found))
@@ -511,7 +544,13 @@ fn find_entry(
 
   var found = matches
   if not has_label {
-    entries[at].relabel(label)
+    ignored = if found.is_empty() {
+      ignored_reading(edit tree, scope, drawing, at, may_shorten)
+    } else {
+      none
+    }
+
+    entries[at].relabel(ignored else label)
     lift_marks(edit entries, at, found, drawing)
   }
 

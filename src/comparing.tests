@@ -464,3 +464,26 @@ test "words under an entry are its comment, even if it or they are ignored" {
   expect ignoring("dist/", drawing, ["a"]) == "ignored dist"
   expect ignoring(each("dist/", "build"), drawing, ["a", "dist/b"]) == ""
 }
+
+test "if no reading exists, the name is the shortest that's ignored" {
+  line = each("dist the build", "📂 dist the build", "dist holds app.js", "dist has *.js files")
+  expect ignoring("dist/", line, []) == "ignored dist"
+  expect ignoring("dist*", "dist the build", []) == "ignored dist"
+  expect ignoring("dist/", "dist the build", ["dist the"]) == ""
+  expect ignoring("My Build/", "My Build is big", []) == "ignored My Build"
+  expect ignoring("*.mp3", "a - b.mp3  # a song", []) == "ignored a - b.mp3"
+  expect ignoring("*", "📄 My Notes.txt\n\"Our Notes.txt\"\nTake *.mp3", [])
+    == "ignored My, ignored Our Notes.txt, unmatched Take *.mp3"
+}
+
+test "an ignored name in a comment doesn't excuse its line" {
+  start = each("old # see", "old  writes", "old: writes", "old.py writes", "old/ - has", "a - b //")
+  drawing = "{start} debug.log"
+  expect [ignoring("*.log", drawing, [])] == differences(drawing, [])
+}
+
+test "a line isn't shortened to an ignored name that another draws" {
+  expect ignoring("dist", "dist old\ndist/", []) == "missing dist old, ignored dist"
+  expect ignoring("dist", "dist old\ndist/", ["dist/"]) == "missing dist old"
+  expect ignoring("*", "a b\na c", []) == "ignored a, ignored a c"
+}

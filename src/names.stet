@@ -339,6 +339,21 @@ pub fn possible_spans(text: Str, has_branch: Bool) -> List<Span> {
   spans
 }
 
+// Returns the paths that `text` could name if none of them exists, from the shortest to the
+// longest. None has an icon in it, or what's plainly a comment, as in "a.py  # writes debug.log".
+pub fn unsettled_readings(text: Str, has_branch: Bool) -> List<Label> {
+  claim every label in result { label.name.kind is :literal }
+
+  var readings = List<Label>()
+  for span in spans_from(text, icon_size(text), has_branch) {
+    label = Label.cut(text, span)
+    if label.name.kind is :literal { readings.push(label) }
+    if label.gap != " " or is_path_like(label.name.written) or is_comment(label.comment) { break }
+  }
+
+  readings
+}
+
 // An omission mark such as "1.png ... 9.png" or "a.py, ...". It's first read as a name with a
 // comment, since a real name may be longer or shorter.
 pub data Range {

@@ -49,7 +49,7 @@ fn is_file(item: Checked) -> Bool {
 // comment.
 fn begins_comment(drawing: Drawing, owner: Checked, first: Checked, nesting: Nesting) -> Bool {
   (above, row) = (drawing.row_of(owner.entry), drawing.row_of(first.entry))
-  label = first.entry.label
+  label = first.uncut_label(drawing)
   is_under_comment = not owner.entry.label.comment.is_empty()
     and row.text_column >= drawings.comment_column(above, owner.entry.label)
     and row.text_column > above.text_column + max(nesting.indent, usual_indent)
@@ -117,8 +117,9 @@ pub fn mark_span(label: Label) -> Span? {
 }
 
 // Returns the label of a line that's really an omission mark.
-fn as_mark(item: Checked, row: Row) -> Label? {
-  label = item.entry.label
+fn as_mark(drawing: Drawing, item: Checked) -> Label? {
+  row = drawing.row_of(item.entry)
+  label = item.uncut_label(drawing)
   if label.range() is some(range) {
     span = Span { start: label.icon.size, end: label.icon.size + range.size }
     path = label.name.segments
@@ -149,7 +150,7 @@ pub fn with_roles(drawing: Drawing, draft: Comparison) -> List<Row> {
   var drawn = copy drawing.rows, at = 0
   while at < checked.size {
     own = row_index(checked[at])
-    if as_mark(checked[at], drawn[own]) is some(label) {
+    if as_mark(drawing, checked[at]) is some(label) {
       drawn[own].role = :mark(Frozen.of(label))
       for edit row in drawn[own + 1..own + 1 + checked[at].entry.below.size] { row.role = :comment }
     }

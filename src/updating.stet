@@ -122,12 +122,14 @@ fn refuse_misread(edit tree: Tree, comparison: Comparison) {
   }
 }
 
-// Says whether an entry is gone, and has no branch or anything else to show that it was a name.
-fn is_just_words(drawing: Drawing, checked: [Checked], at: Size) -> Bool {
-  label = checked[at].entry.label
+// Says whether an entry is gone, and has no branch or anything else to show that it was a name. One
+// that's ignored stays, but counts if a redrawing could split its words or give it a branch.
+fn is_just_words(drawing: Drawing, checked: [Checked], at: Size, has_top_branch: Bool) -> Bool {
+  label = checked[at].uncut_label(drawing)
+  may_change = checked[at].status is :ignored and (has_top_branch or label.name.written.has(' '))
   has_children = comparing.has_contents(checked, at)
   has_wide_gap = not (label.comment.is_empty() or label.gap == " " or label.has_colon())
-  not revising.is_kept(checked[at])
+  (may_change or not revising.is_kept(checked[at]))
     and drawing.row_of(checked[at].entry).branch is none
     and not (label.name.is_quoted or has_wide_gap or names.is_comment(label.comment))
     and label.icon.is_empty()
@@ -138,18 +140,22 @@ fn is_just_words(drawing: Drawing, checked: [Checked], at: Size) -> Bool {
 // Such words may be the document's own, if they stand apart from the other entries: past a blank
 // line, beside what would be the root, or under a file.
 fn refuse_text(drawing: Drawing, checked: [Checked]) {
+  has_top_branch =
+    checked.any(item => item.parent is none and drawing.row_of(item.entry).branch is not none)
+
   var outer_count = 0
   for at, item in checked {
     is_outer = item.parent is none and drawing.row_of(item.entry).is_bare()
-    if is_outer and not is_just_words(drawing, checked, at) { outer_count += 1 }
+    if is_outer and not is_just_words(drawing, checked, at, has_top_branch) { outer_count += 1 }
   }
 
   for at, item in checked {
-    if not is_just_words(drawing, checked, at) { continue }
+    if not is_just_words(drawing, checked, at, has_top_branch) { continue }
     is_set_off = checked.get(max(at, 1)) is some(lower) and lower.entry.above.has("")
     stands_apart = match item.parent {
       none => is_set_off or outer_count <= 1
-      some(_) if item.status is :missing => is_set_off and item.entry.label.name.written.has(' ')
+      some(_) if item.status is :missing | :ignored =>
+        is_set_off and item.uncut_label(drawing).name.written.has(' ')
       some(parent) =>
         checked[parent].status is :not_folder and names.has_extension(checked[parent].path)
     }

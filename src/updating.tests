@@ -116,8 +116,8 @@ fn all_compared(edit tree: Tree, document: Str) -> List<Compared> {
   all
 }
 
-fn updated(document: Str, real: [Text], options: Options) -> Update {
-  var tree = tree_of(real)
+fn updated(document: Str, real: [Text], options: Options, gitignore: Str = "") -> Update {
+  var tree = tree_of(real, gitignore)
   chosen = all_compared(edit tree, document)
   update(edit tree, document, chosen, options)
 }
@@ -1061,4 +1061,28 @@ test "an update does just what its printed moves say" (
 
   again = updated_with_moves(result.text, real, [], follows)
   expect again.text == result.text and again.messages.all(one => one.text.starts_with("note: "))
+}
+
+test "a comment that's one space from an ignored name may go on below" {
+  document = "├── dist the build\n│        output\n└── a\n"
+  expect updated(document, ["a"], Options { tidy: true }, "dist/").text
+    == "├── dist     the build\n│            output\n└── a\n"
+}
+
+test "text that happens to be ignored isn't redrawn" {
+  drawing = each(
+    ".\n├── a\n└── gone\nbuild it with make.sh",
+    "├── a\n└── gone\n\nbuild",
+    ".\n  a\n  gone.py\n\n  build it with make.sh",
+  )
+
+  result = updated("```\n{drawing}\n```\n", ["a"], Options {}, "build/")
+  expect result.drawings == [drawing]
+  expect reported(result, "left alone: ") is [reason] and reason.contains("may be text")
+}
+
+test "an ignored word that a redrawing leaves as it is doesn't stop an update" {
+  document = "```\nsrc/\n  a.py\n  gone.py\n\nbuild\n```\n"
+  expect updated(document, ["src/a.py"], Options {}, "build/").text
+    == document.replace("  gone.py\n", "")
 }
