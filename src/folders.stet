@@ -18,7 +18,8 @@ pub type Tree {
   shows_all: Bool,  // whether hidden and ignored names have to be drawn too
   listings: Map<Text, Map<Text, Kind>> = Map(),
   ignored: glob.GitignoreTree = glob.GitignoreTree.new(),
-  undone: Moves = Moves {},  // what seems to be in its old place still
+  undone: Moves = Moves {},     // what seems to be in its old place still
+  imagined: Set<Text> = Set(),  // the folders that only seem to exist, on the way to those places
 }
 
 pub fn Tree.open(path: Path, shows_all: Bool = false) -> Tree {
@@ -90,8 +91,9 @@ fn Tree.load(edit self, folder: Str) {
   claim if succeeds { @is_listed(folder) }
 
   if @listings.has(folder) { return }
+  real = @undone.destination(folder)
   var listing = Map<Text, Kind>()
-  for entry in @top.list(@undone.destination(folder)) {
+  for entry in @top.list(real) {
     listing[entry.name] = match entry.stat.kind {
       :folder => :folder
       :link => :link
@@ -100,8 +102,8 @@ fn Tree.load(edit self, folder: Str) {
   }
 
   if not @shows_all and listing.get(".gitignore") is some(:file) {
-    rules = @top.read(join(folder, ".gitignore")).utf8_lossy()
-    @ignored.add(folder, glob.parse_gitignore(rules))
+    rules = @top.read(join(real, ".gitignore")).utf8_lossy()
+    @ignored.add(real, glob.parse_gitignore(rules))
   }
 
   @listings[folder] = listing
@@ -132,14 +134,16 @@ pub fn Tree.kind_of(edit self, path: Str) -> Kind? {
 pub fn Tree.has(edit self, path: Str) -> Bool { @kind_of(path) is not none }
 
 // Returns a view in which all that moved is in its old place too. How a line reads depends on which
-// names exist, so this is what a drawing has to be read against. It hides and ignores nothing.
+// names exist, so this is what a drawing has to be read against. Its absent names are ignored or
+// not by their new paths.
 pub fn Tree.before(edit self, undone: Moves) -> Tree {
-  var view = Tree { ..Tree.open(@path, shows_all: true), listings: @listings, undone }
+  var view = Tree { ..Tree.open(@path, @shows_all), listings: @listings, ignored: @ignored, undone }
   for source, _ in undone.targets {
     var path = source[..]
     while not path.is_empty() {
       folder = parent_of(path)
-      if folder.is_empty() or @kind_of(undone.destination(folder)) == :folder { view.load(folder) }
+      is_real = folder.is_empty() or @kind_of(undone.destination(folder)) == :folder
+      if is_real { view.load(folder) } else { view.imagined.add(folder) }
       kind: Kind = undone.targets.get(path)?.kind else :folder
       view.listings.get_or_insert(folder, Map())[name_of(path)] = kind
       path = folder
@@ -149,8 +153,12 @@ pub fn Tree.before(edit self, undone: Moves) -> Tree {
   view
 }
 
+// A view from before some moves hides nothing, since a name may be hidden at just one of its paths.
 pub fn Tree.is_worth_drawing(self, folder: Str, name: Str, kind: Kind) -> Bool {
-  if @shows_all { return name != ".git" and not file_trees.is_unfinished(name) }
+  if @shows_all or not @undone.targets.is_empty() {
+    return name != ".git" and not file_trees.is_unfinished(name)
+  }
+
   not name.starts_with(".") and not @ignored.ignores(join(folder, name), kind is :folder)
 }
 
@@ -160,7 +168,8 @@ pub fn Tree.lacks_ignored(self, folder: Str, segments: [Text], is_folder: Bool) 
   name = segments.first() else return false
   path = join(folder, name)
   match @loaded(folder).get(name) {
-    none => not segments.has("..") and @ignored.ignores(path, is_folder or segments.size > 1)
+    none if segments.has("..") or @imagined.has(folder) => false
+    none => @ignored.ignores(@undone.destination(path), is_folder or segments.size > 1)
     some(kind) => kind is :folder and @lacks_ignored(path, segments[1..], is_folder)
   }
 }

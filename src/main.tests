@@ -1112,3 +1112,57 @@ test "no move is guessed for an ignored name's contents" with scenarios {
     expect run_command("check --follow demo/README.md") == CommandResult { exit_code: 1, stdout }
   })
 }
+
+test "I may name a move for an ignored name, or for what's drawn in it" with scenarios {
+  was = """
+    .
+    ├── dist/       # the build
+    │   ├── app.js  # the bundle
+    │   └── My Notes.txt
+    ├── .env        # your secrets
+    └── README.md
+    """
+
+  now = """
+    .
+    ├── dist/       # the build
+    │   └── My Notes.txt
+    ├── app.js      # the bundle
+    ├── env         # your secrets
+    └── README.md
+    """
+
+  with_fresh_clone(was, ["app.js", "env"], () => {
+    stderr = report_of([
+      "3: note: dist/ is ignored and absent",
+      "4: moved: dist/app.js -> app.js",
+      "6: moved: .env -> env",
+    ])
+
+    expect run_command("update -n --move dist/app.js=app.js --move .env=env demo/README.md")
+      == CommandResult { stdout: fenced(now), stderr }
+  })
+}
+
+test "an ignored name goes along with a folder whose move is guessed" with scenarios {
+  was = """
+    .
+    ├── web/
+    │   ├── dist  the build
+    │   ├── a.js
+    │   └── b.js
+    └── README.md
+    """
+
+  with_fresh_clone(was.replace("dist  ", "dist "), ["app/a.js", "app/b.js", "app/dist.js"], () => {
+    stderr = report_of([
+      "3: moved: web/ -> app/",
+      "4: note: web/dist is ignored and absent",
+      "3: unmentioned: app/dist.js",
+    ])
+
+    now = was.replace("web/", "app/").replace("└── b.js", "├── b.js\n│   └── dist.js")
+    expect run_command("update -n --follow demo/README.md")
+      == CommandResult { stdout: fenced(now), stderr }
+  })
+}

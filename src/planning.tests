@@ -1,4 +1,5 @@
 import file_details
+import io
 import system { FakeDisk }
 import ./helpers { tree_of }
 import ./reports
@@ -84,4 +85,25 @@ test "a move at the top doesn't make a subfolder's root into a title" {
   document = ".\n├── a.py\n└── ...\n\nsrc/\n├── a.py\n└── *.md"
   expect reported(document, ["a.py=b.py"], tree_of(["b.py", "README.md", "src/a.py"]))
     == ["moved: a.py -> b.py", "note: src/*.md matches nothing"]
+}
+
+test "an ignored line is read the same with a move as without" {
+  document = ".\n├── a\n├── dist the build\n└── s/\n    └── out the rest"
+  expect reported(document, ["a=b"], tree_of(["b", "s/"], "dist/\nout"))
+    == ["moved: a -> b, note: dist is ignored and absent, note: s/out is ignored and absent"]
+}
+
+test "in a moved folder, a name is ignored or not by its new path" {
+  _ = tree_of(["p/t/a"], "/s/old\n/p/t/new")
+  io.save("top/p/.gitignore", "outer")
+  io.save("top/p/t/.gitignore", "/own")
+  name = each("new", "outer", "own")
+  document = ".\n└── s/\n    ├── a\n    ├── old one\n    └── {name} two"
+  expect reported(document, ["s=p/t"], Tree.open("top"))
+    == ["moved: s/ -> p/t/, missing: s/old one, note: s/{name} is ignored and absent"]
+}
+
+test "an ignored name that moves out of a drawing's subfolder isn't missing there" {
+  expect reported("s/\n├── a.log\n└── b", ["s/a.log=a.log"], tree_of(["s/b", "a.log"], "*.log"))
+    == ["note: s/a.log is ignored and absent"]
 }
