@@ -3,6 +3,7 @@
 ## Open questions
 - **Should an ignored and absent `web/dist/` mention `web/`, if no other line does?** It doesn't, since rule 9 has `web/` reported as before. So that drawing fails on a fresh clone until `update` adds `web/`.
 - **Should `My Notes.txt` be shortened in an ignored folder that exists?** Every reading is ignored there, so it's `My` with a comment, which a redrawing moves to the comments' column. Quotes prevent that.
+- **Whose are dots with no branch under an absent `.venv`, if just `.venv/` is ignored?** They're its contents, as when it exists, so that `update` keeps them there. They used to be taken for more files beside a missing file. So those files are now unmentioned, which bends rule 9.
 
 ## Rules that must always hold
 1. My folder is never altered. Only `update` writes, and only to the document that I named.

@@ -551,7 +551,11 @@ fn find_entry(
     }
 
     entries[at].relabel(ignored else label)
-    lift_marks(edit entries, at, found, drawing)
+
+    // A name such as .venv seems to have an extension, but may be ignored just as a folder.
+    if ignored is not some(absent) or tree.may_lack(scope, absent.name, is_folder: false) {
+      lift_marks(edit entries, at, found, drawing)
+    }
   }
 
   // A wildcard that's drawn as a folder covers no files.

@@ -487,3 +487,9 @@ test "a line isn't shortened to an ignored name that another draws" {
   expect ignoring("dist", "dist old\ndist/", ["dist/"]) == "missing dist old"
   expect ignoring("*", "a b\na c", []) == "ignored a, ignored a c"
 }
+
+test "dots under an ignored name are its contents, unless it may be a file" {
+  expect ignoring(".venv/", ".venv\n  ...\na", ["a", "b"])
+    == "ignored .venv, in_ignored .venv/..., unmentioned b"
+  expect ignoring("*.log", "1.log\n  ...\na", ["a", "b"]) == "ignored 1.log"
+}
