@@ -986,8 +986,14 @@ fn with_parents(paths: [Text]) -> List<Text> {
   all
 }
 
-fn updated_with_moves(document: Str, real: [Text], asked: [Text], follows: Bool) -> Update {
-  var tree = tree_of(real)
+fn updated_with_moves(
+  document: Str,
+  real: [Text],
+  asked: [Text],
+  follows: Bool,
+  gitignore: Str = "",
+) -> Update {
+  var tree = tree_of(real, gitignore)
   all = documents.find_drawings(edit tree, document)
   plans = planning.plan(edit tree, all, asked)
   var comparison = plans[0].compare(edit tree, all[0].drawing)
@@ -1085,4 +1091,107 @@ test "an ignored word that a redrawing leaves as it is doesn't stop an update" {
   document = "```\nsrc/\n  a.py\n  gone.py\n\nbuild\n```\n"
   expect updated(document, ["src/a.py"], Options {}, "build/").text
     == document.replace("  gone.py\n", "")
+}
+
+// Each line of a .gitignore, with how the paths that it matches end.
+table Rule     | text: Str   | ending: Str {
+  any_deep     | "deep/"     | "/deep/"
+  top_src      | "/src"      | "^/src/"
+  any_docs     | "docs"      | "/docs/"
+  top_deep     | "/deep"     | "^/deep/"
+  fresh        | "pkg/"      | "/pkg/"
+  script       | "a.py"      | "/a.py"
+  inner_script | "src/b.py"  | "^/src/b.py"
+  not_script   | "!/a.py"    | "^/a.py"
+  not_deep     | "!deep/"    | "/deep/"
+  notes        | "*Notes.md" | "Notes.md"
+  license      | "LICENSE/"  | "/LICENSE/"
+}
+
+type Rules = List<Rule> where it.size <= 4
+
+fn gitignore_of(rules: Rules) -> Text { rules.map(rule => "{rule.text}\n").join("") }
+
+fn model_ignores(rules: Rules, path: Str) -> Bool {
+  with_parents([copy path]).any(part => {
+    rules.last_where(rule => "^/{part}".ends_with(rule.ending)) is some(last)
+      and not last.text.starts_with("!")
+  })
+}
+
+// Says whether a drawn path is ignored and absent, in a folder that exists. With no slash, it may
+// be a folder too.
+fn model_is_noted(rules: Rules, real: [Text], path: Str) -> Bool {
+  not (is_cover(path) or real.has(path))
+    and (parent_of(path) == "" or real.has(parent_of(path)))
+    and (model_ignores(rules, path) or model_ignores(rules, "{path.trim_suffix("/")}/"))
+}
+
+test "ignored names are noted and kept, and all others are reported as before" (
+  things: List<Thing>,
+  rules: Rules,
+  look: Look,
+  tidy: Bool,
+) {
+  drawn = paths_in(things, :drawn)
+  real = paths_in(things, :real)
+  noted = drawn.filter(path => model_is_noted(rules, real, path))
+  gone = model_gone(drawn, real).filter(path => not noted.any(outer => is_at_or_in(path, outer)))
+  unmentioned = model_unmentioned(drawn, real).filter(path => not model_ignores(rules, path))
+
+  document = before + model_draw(drawn, look) + after
+  result = updated(document, real, Options { tidy, force: true }, gitignore_of(rules))
+  expect reported(result, "missing: ")
+    == gone.filter(path => not gone.has(parent_of(path))).sorted()
+  expect reported(result, "unmentioned: ") == unmentioned.sorted()
+  expect reported(result, "dropped the comment on ")
+    == gone.map(path => "{path}: # on {path}").sorted()
+
+  // In an ignored folder, the shortest reading is the first word.
+  notes = noted.map(path => {
+    name = if model_ignores(rules, parent_of(path)) { path.cut(' ').0 } else { path[..] }
+    "{name} is ignored and absent"
+  })
+
+  expect reported(result, "note: ").filter(note => note.ends_with("absent")) == notes.sorted()
+  if gone.is_empty() and unmentioned.is_empty() and not tidy { expect result.text == document }
+
+  lines = model_read(result.text[before.size..result.text.size - after.size])
+  kept = drawn.filter(path => not gone.has(path))
+  expect lines.map(line => squeezed(line.0)).sorted() == (kept + unmentioned).sorted()
+  expect lines.all(((path, about)) => about == kept.first_where(was => was == squeezed(path)))
+}
+
+test "with moves, no ignored name is missing from a real folder, or is guessed about" (
+  things: List<Thing>,
+  shifts: Shifts,
+  rules: Rules,
+  follows: Bool,
+) {
+  drawn = paths_in(things, :drawn)
+  (made, asked) = model_moves(drawn, paths_in(things, :real), shifts)
+  real = with_parents(paths_in(things, :real).map(path => model_destination(path, made)))
+  named = made.filter(((from, to)) => asked.has("{from}={to}"))
+  if not model_displaced(drawn, named).is_empty() { return }  // An earlier test has that refusal.
+
+  document = before + model_draw(drawn, :unicode) + after
+  result = updated_with_moves(document, real, asked, follows, gitignore_of(rules))
+  noted = drawn.filter(path => model_is_noted(rules, real, path))
+  for path in drawn {
+    if not noted.any(outer => is_at_or_in(path, outer)) { continue }
+    if named.any(one => is_at_or_in(path, one.0)) { continue }
+    expect not reported(result, "moved: ").any(line => line.starts_with("{path} -> "))
+    expect not reported(result, "missing: ").has(path)
+    expect result.text.count("# on {path}\n") == 1
+  }
+
+  // If all that's drawn has gone to where it's ignored, there's nothing to draw.
+  if not result.is_complete {
+    expect reported(result, "left alone: ") == [Refusal.nothing_left.reason()]
+    expect noted.is_empty() and real.all(path => model_ignores(rules, path))
+    return
+  }
+
+  again = updated(result.text, real, Options {}, gitignore_of(rules))
+  expect again.text == result.text and again.messages.all(one => one.text.starts_with("note: "))
 }
