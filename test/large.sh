@@ -61,3 +61,22 @@ timeout 120 "$PROGRAM" update marks.adoc --dir big > out
 [ "$(wc -l < out)" -eq 1001 ]
 [ "$(grep -c '<br>$' marks.adoc)" = 50001 ]
 timeout 60 "$PROGRAM" check marks.adoc --dir big
+
+# And on a fresh clone, where every file that's drawn is ignored by its folder's own .gitignore.
+mkdir fresh
+echo '.' > fresh.txt
+for folder in $(seq 100 599); do
+  mkdir "fresh/d$folder"
+  touch "fresh/d$folder/new.py"
+  printf '*.log\nout*/\n' > "fresh/d$folder/.gitignore"
+  echo "├── d$folder/"
+  seq -f '│   ├── f%g.log # a comment' 100 149
+  seq -f '│   ├── out%g has a comment' 150 199
+done >> fresh.txt
+
+mv fresh/d100 fresh/moved
+timeout 120 "$PROGRAM" update fresh.txt --dir fresh --move d100=moved > out
+[ "$(grep -c ' is ignored and absent$' out)" = 50000 ]
+[ "$(grep -c ': unmentioned: ' out)" = 500 ]
+[ "$(grep -c ' a comment' fresh.txt)" = 50000 ]
+timeout 60 "$PROGRAM" check fresh.txt --dir fresh > out
