@@ -626,6 +626,10 @@ fn check_entry(
     result.0.entry.label.name.kind is :literal
   }
 
+  claim if succeeds {
+    (result.0.status is :in_ignored) == (parent.scope is :ignored)
+  }
+
   claim if succeeds and result.0.is_folder {
     result.0.status is :present and folder_paths(result.1).has(result.0.path)
   }
@@ -739,6 +743,18 @@ pub spec fn Comparison.misses_only_names(self) -> Bool {
   }
 }
 
+// Says whether all that's drawn in an ignored and absent name goes unreported, and nothing else is
+// let off for that reason.
+pub spec fn Comparison.spares_ignored(self) -> Bool {
+  every item in @checked {
+    (item.status is :in_ignored) == is_ignored_at(@checked, item.parent)
+  }
+}
+
+pub spec fn is_ignored_at(checked: [Checked], position: Size?) -> Bool {
+  position is some(at) and at < checked.size and checked[at].status is :ignored | :in_ignored
+}
+
 spec fn is_recorded(
   coverage: Coverage,
   tree: Tree,
@@ -765,6 +781,7 @@ fn compare_with(
   claim if succeeds { result.honors_covers() }
   claim if succeeds { result.has_right_parents() }
   claim if succeeds { result.misses_only_names() }
+  claim if succeeds { result.spares_ignored() }
 
   claim if succeeds and has_labels(known) {
     result.checked.size == drawing.entries.size
@@ -804,6 +821,14 @@ fn compare_with(
     invariant every open in parents {
       folder_at(checked, open.position) is not some(folder)
         or (open.scope is :within(scope) and scope.has(folder))
+    }
+
+    invariant every open in parents {
+      (open.scope is :ignored) == is_ignored_at(checked, open.position)
+    }
+
+    invariant every item in checked {
+      (item.status is :in_ignored) == is_ignored_at(checked, item.parent)
     }
 
     invariant every folder, position in coverage.listed {
@@ -860,6 +885,8 @@ fn compare_as_read(edit tree: Tree, drawing: Drawing, known: Reading?) -> Compar
     result.honors_covers() and result.has_right_parents() and result.misses_only_names()
   }
 
+  claim if succeeds { result.spares_ignored() }
+
   draft = compare_with(edit tree, drawing, Map(), known)
   is_shortened = List.filled_by(drawing.entries.size, at => {
     draft.checked[at].entry.label.comment.size > drawing.entries[at].label.comment.size
@@ -904,6 +931,8 @@ pub fn compare(edit tree: Tree, drawing: Drawing, known: Reading? = none) -> Com
   claim if succeeds {
     result.honors_covers() and result.has_right_parents() and result.misses_only_names()
   }
+
+  claim if succeeds { result.spares_ignored() }
 
   claim if succeeds and has_labels(known) {
     result.checked.size == drawing.entries.size
