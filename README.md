@@ -40,12 +40,26 @@ README.md:17: unmentioned: LICENSE
 |-|-|
 | `-d`, `--dir DIR` | The real folder. By default it's the one that the document is in. |
 | `--drawing N` | Use only the Nth drawing, and not all of them. It may be repeated. |
-| `-a`, `--all` | Expect hidden and git-ignored names to be drawn too. |
+| `-a`, `--all` | Expect hidden and git-ignored names to be drawn too, and ignored ones to exist. |
 | `--move OLD=NEW` | Follow a file or folder that moved, with its comments. It may be repeated. |
 | `--follow` | Guess the other moves from their names. |
 | `--force` | Redraw a drawing even though it's a flat list, it seems to show some other folder, or a line of it is in doubt. |
 
 The exit code is 0 if all is well, 1 if `check` found a difference or `update` left a drawing alone, and 2 for any other trouble.
+
+## Names that git ignores
+A fresh clone has no `dist/` or `.env`. So a name that's drawn below the root may be absent, if the .gitignore files would ignore it or a folder above it. It gets a note, which doesn't fail the check:
+
+```
+README.md:3: note: dist/ is ignored and absent
+```
+
+What's drawn in it isn't reported, and `update` keeps the line, its contents and their comments. One with no slash and no contents may be ignored as a file or as a folder.
+
+- A name that's only hidden is still missing, and so is an ignored one with `--all`.
+- In a folder that's absent and not ignored, everything goes with that folder.
+- `--follow` guesses no move for such a name or its contents, but you may name one.
+- In deciding whether a drawing shows some other folder, it counts as neither missing nor existing.
 
 ## Following what moved
 After you rename src/ to lib/, either of these keeps the comments on it and on all that's drawn in it:
@@ -70,9 +84,13 @@ If NEW is outside the subfolder that a drawing shows, OLD is missing there.
 
 Two paths are paired only if they fit each other and nothing else. If `update` would leave a drawing alone after the moves that you named, no guess changes that.
 
-A moved line keeps its icon and comments. It's renamed in place if only its last name changes, and otherwise goes where a new name would. Folders on the way are drawn too, and one that had no contents drawn ends with `...` if it holds more.
+A moved line keeps its icon and comments. It's renamed in place if only its last name changes, and otherwise goes where a new name would, but just above an omission mark that ends its folder. Folders on the way are drawn too, and one that had no contents drawn ends with `...` if it holds more.
 
-A first or last line that counts only while its name exists (see below) is prose once that has moved, so neither option follows it.
+Moves have these limits:
+- A first or last line that counts only while its name exists (see below) is prose once that has moved, so neither option follows it.
+- A wildcard that stays behind stops covering what moved away. If `app/` has `**/*.md`, and `app/src/` moves to the top, the .md files there may become unmentioned, and `update` then draws them.
+- Hidden and ignored names are left out only of what's new. A drawn `.env` still counts among its gone folder's names, and a new folder that has one holds it.
+- `--move src=lib` doesn't change a drawing that has `src/api/` but no line for `src/`. Add `--move src/api=lib/api` for that.
 
 ## How a drawing is read
 - It may use branches (`├──`, `|--`, `+---` and the like) or plain indentation, in a code fence or outside one. If yours isn't found, give its fence the language `tree`.
@@ -88,15 +106,16 @@ A first or last line that counts only while its name exists (see below) is prose
 
 The text can't always settle how a line reads. A name that really exists wins, such as `a: b.txt` or `📁 x`. Otherwise these limits apply:
 - Once such a file is gone, its line reads as `a` with a comment, or as `x` with an icon. A name in double quotes is never misread, so `update` quotes these when it adds them.
-- A root that doesn't exist is read as a title. So a tree of an absent `dist/` whose names all exist at the top is read as the project.
+- A root that doesn't exist is read as a title, even if it's ignored. So a tree of an absent `dist/` whose names all exist at the top is read as the project.
 - The `*` that `tree -F` puts after a program is a wildcard, so that line is never missing.
 - An unindented last line such as `and more...` is prose, and covers nothing.
 - A second emoji is part of the name, and so is a sign that isn't an emoji, such as a font's own icon.
 - Without a branch, a colon at the end of a line begins no comment. An unindented `Layout:` is a caption, and so is `docs: these are:`.
 - In a plainly indented drawing, unmarked words that are indented under a folder as its contents would be are read as its contents.
 - If `docs old` is gone and `docs` exists, the line reads as `docs` with a comment, unless another line of that folder draws `docs`. Of several lines that could be shortened to one name, only one is: the first that has contents, or else the first. Any number may be shortened to one wildcard.
-- If no reading of `Makefile builds it` exists, all of it is reported as missing. If its folder is gone too, `update` prints the whole line, unless that's two words that end as a path does, such as `My Notes.txt`.
-- At the very start or end of a drawing, an unindented line such as `Makefile: builds it`, `Makefile builds it` or `📄 Makefile` could be prose. It counts if the name exists, isn't drawn already, and wouldn't stand beside a title. One with a colon or an icon also counts right next to a plainly indented drawing whose other lines have the same, so set off a `Note: ...` from that by a blank line. Otherwise the line is left as it is, and isn't reported.
+- If no reading of `dist the build` exists, its name is the shortest reading that's ignored. In an ignored folder that exists, that's always the first word, so an absent `My Notes.txt` reads as `My` with a comment, unless it's in double quotes.
+- If no reading of `Makefile builds it` exists or is ignored, all of it is reported as missing. If its folder is gone too, `update` prints the whole line, unless that's two words that end as a path does, such as `My Notes.txt`.
+- At the very start or end of a drawing, an unindented line such as `Makefile: builds it`, `Makefile builds it` or `📄 Makefile` could be prose. It counts if the name exists, isn't drawn already, and wouldn't stand beside a title. One with a colon or an icon also counts right next to a plainly indented drawing whose other lines have the same, so set off a `Note: ...` from that by a blank line. Otherwise the line is left as it is, and isn't reported, even if its name is ignored.
 - Beside a drawing of just one subfolder, even a real name with a comment one space from it is taken for prose, unless the subfolder's line is written that way too, or the fence is marked `tree`.
 - A drawing with a line that has a branch and ends in `|` is taken for a table, unless its fence is marked `tree`.
 - A plainly indented drawing isn't found if over a third of its lines read like sentences, as `lib some helpers` does, or if no name has a slash or an extension. A fence marked `tree` mends that.
@@ -114,6 +133,7 @@ The text can't always settle how a line reads. A name that really exists wins, s
 - If the comparison finds nothing missing, unmentioned or moved, an update without `--tidy` gives back the same bytes. `--follow` guesses nothing about such a drawing.
 - Without `--force`, a flat list is given back byte for byte. Telling one from a tree is only tested.
 - When the list of entries is revised, each one stays, with its icon and its comments, unless the comparison found that it or its folder is gone. Below the root, a wildcard or an omission mark is never found missing itself. That the comparison has an entry for every line that draws one, and finds just the right names gone, is only tested.
+- If the comparison finds a name ignored and absent, it finds nothing that's drawn in it missing, at any depth, so all of that stays when the list is revised. Which names it finds ignored and absent is only tested, and so are the notes, `--all`, and that `--follow` leaves them alone.
 - When moves are carried out, each entry is still there afterward, with its icon and its comments. That it's there just once, and at the path that the printed moves give it, is only tested.
 - Of the fits that a step of `--follow` found, it keeps just those whose two paths have no other. Finding the fits, and what's gone or new, is only tested.
 - Before the document is saved, each comment beside, above or below an entry that's gone has been written to standard output, with any tabs and control characters replaced. Telling a name from its icon and its comment is only tested, and so is what a dry run prints.
@@ -124,4 +144,4 @@ The text can't always settle how a line reads. A name that really exists wins, s
 - The new document is read again. Each redrawn tree has to pass the check, and each comment that was kept has to be on the same path as before, or the one that it was moved to. This uses the same reader, so it can't notice a line that was misread both times.
 - The old and new lines are also compared as plain text, with just their line breaks taken off by that reader, and their moved names changed. A line that leaves with a word that no message has is printed whole, unless it's just an ASCII name such as `a.py` or `My Notes.txt`.
 
-**Only tested:** finding and reading drawings, matching names and wildcards, the layout, refusing a wrong `--move`, weighing refusals before guesses, and noticing a comment that has no space before it. Those are tried on examples, against models on generated projects, moves and wildcards, on jumbled documents, and with headings, fences, rules, commands and prose beside a drawing. Saving is tried under crashes, failing disks and simultaneous runs.
+**Only tested:** finding and reading drawings, matching names and wildcards, the layout, refusing a wrong `--move`, weighing refusals before guesses, and noticing a comment that has no space before it. Those are tried on examples, against models on generated projects, moves, .gitignore rules and wildcards, on jumbled documents, and with headings, fences, rules, commands and prose beside a drawing. Saving is tried under crashes, failing disks and simultaneous runs.
