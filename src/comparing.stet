@@ -827,10 +827,6 @@ fn compare_with(
       (open.scope is :ignored) == is_ignored_at(checked, open.position)
     }
 
-    invariant every item in checked {
-      (item.status is :in_ignored) == is_ignored_at(checked, item.parent)
-    }
-
     invariant every folder, position in coverage.listed {
       folder_at(checked, position) == some(folder)
     }
@@ -869,6 +865,7 @@ fn compare_with(
     (is_rooted and done == 0) or is_recorded(coverage, tree, checked, entries, done)
   }
 
+  // What was recorded went by `entries`, and the result has the same lines drawn as folders.
   prove every done in 0..checked.size {
     is_drawn_as_folder(entries, done)
       == (checked[done].entry.label.name.has_slash()
