@@ -4,6 +4,7 @@
 - **Should an ignored and absent `web/dist/` mention `web/`, if no other line does?** It doesn't, since rule 9 has `web/` reported as before. So that drawing fails on a fresh clone until `update` adds `web/`.
 - **Should `My Notes.txt` be shortened in an ignored folder that exists?** Every reading is ignored there, so it's `My` with a comment, which a redrawing moves to the comments' column. Quotes prevent that.
 - **Whose are dots with no branch under an absent `.venv`, if just `.venv/` is ignored?** They're its contents, as when it exists, so that `update` keeps them there. They used to be taken for more files beside a missing file. So those files are now unmentioned, which bends rule 9.
+- **Should `update` leave a titled drawing alone if all its outermost names are ignored and absent?** It doesn't, since none counts as missing. So an absent `logs/` that draws only `a.log` is read as the project, and gains the project's names.
 
 ## Rules that must always hold
 1. My folder is never altered. Only `update` writes, and only to the document that I named.
@@ -57,7 +58,6 @@
 - If a redrawn tree wouldn't read back the same, or the document changed meanwhile, nothing is saved and the exit code is 2.
 
 ### Names that are ignored and absent
-- Such a name gets a note that doesn't fail the check. `update` keeps it and its contents, and `--follow` guesses nothing about them.
 - In a path such as `old/debug.log`, the first name that's absent has to be ignored. In a wildcard folder, a name has to be ignored in at least one match. `..` is never ignored.
 - If no reading of a line exists, its name is the shortest that's ignored, and that no other line draws. That never takes in an icon, or what's plainly a comment: words after a name with an extension or a last slash, a colon, two spaces, or a marker such as `#`.
 - A wildcard, a mark or a comment under an entry stays one, even where the .gitignore files match its words.
@@ -66,7 +66,7 @@
 - A line that may be text still makes `update` leave the drawing alone if it's ignored, unless it's one word that would get no branch.
 
 ### Moves
-- A moved line that would go under an omission mark at the end of its folder goes just above it, and so does a folder on its way. A mark that's repeated on several lines counts as one.
+- A folder on a moved line's way goes above a last omission mark, as the line would. A mark that's repeated on several lines counts as one.
 - In a moved folder, a name is ignored or not by its new path. An ignored name that I moved out of a drawing's subfolder gets the note there, and stays.
 - A drawing is read as if what moved were still in its old place. So `--move Makefile=tools/Makefile` finds the line `Makefile builds it`, and `--move app=core` moves an `app/` that's under the title `app/`. A root moves if NEW holds at least as many of its children as the top does, even if it passed a plain `check` as a title. Otherwise it moves only if no other line draws OLD, and that check fails.
 - A named move also ends the run with 2 if it has no `=`, if either path is behind a link or is the real folder itself, or if another named move takes a line to NEW.

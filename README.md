@@ -113,7 +113,7 @@ The text can't always settle how a line reads. A name that really exists wins, s
 - Without a branch, a colon at the end of a line begins no comment. An unindented `Layout:` is a caption, and so is `docs: these are:`.
 - In a plainly indented drawing, unmarked words that are indented under a folder as its contents would be are read as its contents.
 - If `docs old` is gone and `docs` exists, the line reads as `docs` with a comment, unless another line of that folder draws `docs`. Of several lines that could be shortened to one name, only one is: the first that has contents, or else the first. Any number may be shortened to one wildcard.
-- If no reading of `dist the build` exists, its name is the shortest reading that's ignored. In an ignored folder that exists, that's always the first word, so an absent `My Notes.txt` reads as `My` with a comment, unless it's in double quotes.
+- If no reading of `dist the build` exists, its name is the shortest reading that's ignored. In an ignored folder that exists, that's the first word, so an absent `My Notes.txt` reads as `My` with a comment, unless it's in double quotes.
 - If no reading of `Makefile builds it` exists or is ignored, all of it is reported as missing. If its folder is gone too, `update` prints the whole line, unless that's two words that end as a path does, such as `My Notes.txt`.
 - At the very start or end of a drawing, an unindented line such as `Makefile: builds it`, `Makefile builds it` or `📄 Makefile` could be prose. It counts if the name exists, isn't drawn already, and wouldn't stand beside a title. One with a colon or an icon also counts right next to a plainly indented drawing whose other lines have the same, so set off a `Note: ...` from that by a blank line. Otherwise the line is left as it is, and isn't reported, even if its name is ignored.
 - Beside a drawing of just one subfolder, even a real name with a comment one space from it is taken for prose, unless the subfolder's line is written that way too, or the fence is marked `tree`.
