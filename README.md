@@ -128,20 +128,28 @@ The text can't always settle how a line reads. A name that really exists wins, s
 
 ## What's proved and what's tested
 **Proved:**
-- `check` and a dry run change no file. `update` changes files only by saving the document that you named, and only with bytes that differ from those it read.
-- All that's before, between and after the drawings that were found is saved byte for byte. Finding them, and where each begins and ends, is only tested.
-- If the comparison finds nothing missing, unmentioned or moved, an update without `--tidy` gives back the same bytes. `--follow` guesses nothing about such a drawing.
-- Without `--force`, a flat list is given back byte for byte. Telling one from a tree is only tested.
-- When the list of entries is revised, each one stays, with its icon and its comments, unless the comparison found that it or its folder is gone. Below the root, a wildcard or an omission mark is never found missing itself. That the comparison has an entry for every line that draws one, and finds just the right names gone, is only tested.
-- If the comparison finds a name ignored and absent, it finds nothing that's drawn in it missing, at any depth, so all of that stays when the list is revised. Which names it finds ignored and absent is only tested, and so are the notes, `--all`, and that `--follow` leaves them alone.
-- When moves are carried out, each entry is still there afterward, with its icon and its comments. That it's there just once, and at the path that the printed moves give it, is only tested.
-- Of the fits that a step of `--follow` found, it keeps just those whose two paths have no other. Finding the fits, and what's gone or new, is only tested.
-- Before the document is saved, each comment beside, above or below an entry that's gone has been written to standard output, with any tabs and control characters replaced. Telling a name from its icon and its comment is only tested, and so is what a dry run prints.
-- The comparison never finds a name unmentioned if a line in its folder is an omission mark, or is a wildcard with no slash inside it that matches the name. A wildcard that's drawn as a folder only covers folders. The proof goes from the folder's listing to the comparison's result. Which lines are marks or wildcards, and which names a wildcard matches, is only tested, and so are paths such as `src/**/*.py`, lines that are drawn in a wildcard folder, and the wording of the report.
-- Of a folder's names, all those that weren't recorded as covered are picked as unmentioned. That no more is recorded than should be, what's hidden or ignored, and which folders to look in is only tested.
+- `check` and a dry run change no file. `update` changes only the document that you named, and saves it only if its bytes would differ.
+- The text before, between and after the drawings is saved byte for byte.
+- If no difference is found in any drawing, `update` without `--tidy` changes no bytes. That a correct drawing stays as it is beside a stale one isn't proved.
+- `--follow` guesses nothing about a drawing in which no difference is found.
+- Without `--force`, a flat list stays byte for byte.
+- Removing and adding names keeps every other line, with its icon and comments. Below the root, a wildcard or an omission mark is never itself found missing.
+- Nothing that's drawn in an ignored and absent name is found missing, at any depth. After a move, that's only tested.
+- Moving lines loses none of them, nor an icon or a comment, though a line may then be found missing and dropped. That each ends up just once, at its printed path, is only tested.
+- Of the possible pairs that a step of `--follow` found, it keeps just those whose two paths are in no other.
+- The comments of a dropped line are printed before the document is saved. The proof leaves out dry runs, which path is printed with a comment, and any comment or path that has a tab or a control character.
+- A name is never found unmentioned if its folder has an omission mark, or a wildcard such as `*.py` that matches it. A wildcard that's drawn as a folder covers only folders. Paths such as `src/**/*.py`, and lines that are drawn in a wildcard folder, are only tested.
+
+Those rules start from what the program has read and found. It isn't proved that a drawing is read as you meant it, or that the differences found are the right ones, so a misread drawing can be redrawn though it was correct.
 
 **Checked on every update, before it saves:**
 - The new document is read again. Each redrawn tree has to pass the check, and each comment that was kept has to be on the same path as before, or the one that it was moved to. This uses the same reader, so it can't notice a line that was misread both times.
 - The old and new lines are also compared as plain text, with just their line breaks taken off by that reader, and their moved names changed. A line that leaves with a word that no message has is printed whole, unless it's just an ASCII name such as `a.py` or `My Notes.txt`.
 
-**Only tested:** finding and reading drawings, matching names and wildcards, the layout, refusing a wrong `--move`, weighing refusals before guesses, and noticing a comment that has no space before it. Those are tried on examples, against models on generated projects, moves, .gitignore rules and wildcards, on jumbled documents, and with headings, fences, rules, commands and prose beside a drawing. Saving is tried under crashes, failing disks and simultaneous runs.
+**Only tested:**
+- Reading: where a drawing begins and ends, whether it's a flat list, which folder it shows, and what's a name, an icon, a comment, a wildcard or a mark.
+- Comparing: what a wildcard matches, what's hidden or ignored, and that all that's missing or unmentioned is found.
+- Moves: refusing a wrong `--move`, finding the possible pairs, leaving ignored names out of guesses, and weighing refusals before guesses.
+- The rest: that `--tidy`, `--force` and `--all` apply just when you give them, the other reasons to leave a drawing alone, writing the lines out, and the wording of reports and notes.
+
+Those are tried on examples, against models on generated projects, moves, .gitignore rules and wildcards, on jumbled documents, and with headings, fences, rules, commands and prose beside a drawing. Saving is tried under crashes, failing disks and simultaneous runs.
