@@ -1166,3 +1166,55 @@ test "an ignored name goes along with a folder whose move is guessed" with scena
       == CommandResult { stdout: fenced(now), stderr }
   })
 }
+
+fn expect_checked(drawing: Str, paths: [Text], gitignore: Str, exit_code: u8, report: [Text]) {
+  with_project(fenced(drawing), paths, () => {
+    write_file("demo/.gitignore", gitignore)
+    expect run_command("check demo/README.md")
+      == CommandResult { exit_code, stdout: report_of(report) }
+  })
+}
+
+const web_drawing = """
+  web/
+  ├── node_modules/  # deps
+  ├── src/
+  │   └── app.tsx    # entry
+  ├── package.json
+  └── tsconfig.json
+  """
+
+const workspace: List<Text> = [
+  "package.json",
+  "tsconfig.json",
+  "src/server.ts",
+  "node_modules/x.js",
+  "web/package.json",
+  "web/src/app.tsx",
+]
+
+test "a subfolder that loses a name which the top has is still that subfolder" with scenarios {
+  report: List<Text> = [
+    "3: note: web/node_modules/ is ignored and absent",
+    "7: missing: web/tsconfig.json",
+  ]
+
+  expect_checked(web_drawing, workspace, "node_modules/\n", 1, report)
+}
+
+test "an ignored name that's only at the top doesn't make a root into a title" with scenarios {
+  report: List<Text> = ["3: note: web/node_modules/ is ignored and absent"]
+  expect_checked(web_drawing, workspace + ["web/tsconfig.json"], "node_modules/\n", 0, report)
+}
+
+test "an absent name that only the top ignores counts for the top" with scenarios {
+  drawing = "app/\n├── dist/  # built\n├── README.md\n└── ..."
+  report: List<Text> = ["3: note: dist/ is ignored and absent"]
+  expect_checked(drawing, ["app/README.md", "x.py"], "/dist/\n", 0, report)
+}
+
+test "a title may be over a package of the same name" with scenarios {
+  drawing = "shop/\n├── shop/   # the package\n├── tests/\n└── README.md"
+  paths: List<Text> = ["shop/README.md", "shop/tests/t.py", "tests/t.py", "setup.py"]
+  expect_checked(drawing, paths, "", 1, ["2: unmentioned: setup.py"])
+}
