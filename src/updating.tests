@@ -1195,3 +1195,66 @@ test "with moves, no ignored name is missing from a real folder, or is guessed a
   again = updated(result.text, real, Options {}, gitignore_of(rules))
   expect again.text == result.text and again.messages.all(one => one.text.starts_with("note: "))
 }
+
+// Where a name is ignored.
+table Reach  | prefix: Str {
+  nowhere    | "#"
+  everywhere | ""
+  top        | "/"
+  subfolder  | "/web/"
+}
+
+// A name that's drawn under the root web/, and may really be at the top too.
+data Twin { is_at_top: Bool, is_in_subfolder: Bool, ignored: Reach }
+
+type Twins = List<Twin> where 1 <= it.size <= 5
+
+// Returns the lines that draw these names, the real paths, and the .gitignore.
+fn model_twins(twins: Twins) -> (Text, List<Text>, Text) {
+  var lines = "", real: List<Text> = ["web/"], gitignore = ""
+  for at, twin in twins {
+    name = "n{at}"
+    lines.add("├── {name}  # on {name}\n")
+    gitignore.add("{twin.ignored.prefix}{name}\n")
+    if twin.is_at_top { real.push(name) }
+    if twin.is_in_subfolder { real.push("web/{name}") }
+  }
+
+  (lines, real, gitignore)
+}
+
+test "a root is a subfolder or a title just as the rules say" (
+  twins: Twins,
+  has_own_name: Bool,
+  has_dots: Bool,
+  has_new: Bool,
+) {
+  (lines, real, gitignore) = model_twins(twins)
+  own = if has_own_name { "├── web the package\n" } else { "" }
+  drawn_count = twins.size + own.count("\n")
+  top_count =
+    twins.count(twin => twin.is_at_top or twin.ignored is :everywhere | :top) + own.count("\n")
+
+  inner_count = twins.count(twin => twin.is_in_subfolder or twin.ignored is :everywhere)
+  is_right_title = top_count == drawn_count and (has_dots or (has_own_name and not has_new))
+  is_subfolder = inner_count >= top_count
+    or (inner_count * 2 > drawn_count and not has_own_name and not is_right_title)
+
+  var tree = tree_of(if has_new { real + ["new"] } else { real }, gitignore)
+  document = "web/\n{lines}{own}{if has_dots { "└── (more...)\n" } else { "" }}"
+  expect all_compared(edit tree, document)[0].comparison.has_title() == not is_subfolder
+}
+
+test "what's at the top makes no difference to a subfolder's drawing that's mostly right" (
+  twins: Twins,
+  options: Options,
+) {
+  (lines, real, gitignore) = model_twins(twins)
+  if twins.count(twin => twin.is_in_subfolder) * 2 <= twins.size { return }
+  document = each("web/", "app/web/", "📂 web the pages") + "\n{lines}"
+  result = updated(document, real, options, gitignore)
+  expect result == updated(document, real.filter(path => path.has('/')), options, gitignore)
+  for at, twin in twins {
+    if twin.is_in_subfolder { expect result.text.contains("n{at}  # on n{at}\n") }
+  }
+}
