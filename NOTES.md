@@ -1,9 +1,6 @@
 # Notes
 
 ## Open questions
-- **Should an ignored and absent `web/dist/` mention `web/`, if no other line does?** It doesn't, since rule 9 has `web/` reported as before. So that drawing fails on a fresh clone until `update` adds `web/`.
-- **Should `My Notes.txt` be shortened in an ignored folder that exists?** Every reading is ignored there, so it's `My` with a comment, which a redrawing moves to the comments' column. Quotes prevent that.
-- **Whose are dots with no branch under an absent `.venv`, if just `.venv/` is ignored?** They're its contents, as when it exists, so that `update` keeps them there. They used to be taken for more files beside a missing file. So those files are now unmentioned, which bends rule 9.
 - **Should `update` leave a titled drawing alone if all its outermost names are ignored and absent?** It doesn't, since none counts as missing. So an absent `logs/` that draws only `a.log` is read as the project, and gains the project's names.
 
 ## Rules that must always hold
@@ -15,7 +12,7 @@
 6. After an update, the drawing passes a plain `check`, and nothing that I omitted has been spelled out, except for a move's own path.
 7. A guess pairs two paths only if they fit each other and nothing else. It never leads to what my own wildcards, marks and folders without contents cover, and never lifts a refusal.
 8. Without `--all`, an ignored name is never reported as missing from a folder that exists.
-9. A name that isn't ignored is reported just as it would be if ignored names had to exist.
+9. A name that isn't ignored is reported just as it would be if ignored names had to exist, with two exceptions. Dots under an absent `.venv` that's ignored just as a folder are its contents, and cover nothing beside it. And ignored names count in deciding which folder a root shows.
 
 ## Other rules
 - The document usually lies in the folder that it draws, so "never altered" means that nothing is written but the document.
@@ -26,7 +23,7 @@
 - Names are compared byte for byte, and a document has to be UTF-8.
 - Links aren't followed. One may be drawn as a file or a folder, and what's drawn in it gets a note and isn't checked.
 - Only the .gitignore files in the real folder and below it count. `.git` is never unmentioned, even with `--all`.
-- A root line is taken as the subfolder of that name, or as a title for the whole folder, whichever holds more of its children. A tie goes to the subfolder. But a wildcard such as `<project>/` is a title, unless one subfolder holds more.
+- Where README.md has a count decide what a root is, a wildcard such as `<project>/` is a title, unless one subfolder holds more. In both counts, a wildcard under the root is a name, held where it matches, and an omission mark is none. The own name of `packages/web/` is `web`, and a line such as `web/a.js` draws it.
 - A name such as `a/b/c` mentions `a` and `a/b`, without claiming to show what else is in them. `docs/*.md` mentions a folder `docs` even if it matches nothing, but not a file. Dots in a path, as in `src/.../A.java`, mean `**`.
 - A star also matches hidden names. Square brackets are a wildcard only if nothing has that very name, and such a name is missing if it matches nothing. In another wildcard, such as `[id].*`, they count both ways. Braces may hold paths, and one that ends in a slash covers no file.
 - A name that's drawn in a wildcard folder has to exist in at least one match. Nothing in those folders is unmentioned, unless one is also drawn by name.
@@ -59,6 +56,7 @@
 
 ### Names that are ignored and absent
 - In a path such as `old/debug.log`, the first name that's absent has to be ignored. In a wildcard folder, a name has to be ignored in at least one match. `..` is never ignored.
+- An ignored and absent `web/dist/` doesn't mention `web/`.
 - If no reading of a line exists, its name is the shortest that's ignored, and that no other line draws. That never takes in an icon, or what's plainly a comment: words after a name with an extension or a last slash, a colon, two spaces, or a marker such as `#`.
 - A wildcard, a mark or a comment under an entry stays one, even where the .gitignore files match its words.
 - Dots with no branch under such a name are its contents, unless it has an extension and is ignored as a file.
@@ -68,7 +66,8 @@
 ### Moves
 - A folder on a moved line's way goes above a last omission mark, as the line would. A mark that's repeated on several lines counts as one.
 - In a moved folder, a name is ignored or not by its new path. An ignored name that I moved out of a drawing's subfolder gets the note there, and stays.
-- A drawing is read as if what moved were still in its old place. So `--move Makefile=tools/Makefile` finds the line `Makefile builds it`, and `--move app=core` moves an `app/` that's under the title `app/`. A root moves if NEW holds at least as many of its children as the top does, even if it passed a plain `check` as a title. Otherwise it moves only if no other line draws OLD, and that check fails.
+- A drawing is read as if what moved were still in its old place. So `--move Makefile=tools/Makefile` finds the line `Makefile builds it`, and `--move app=core` moves an `app/` that's under the title `app/`. A root moves if NEW holds at least as many of its children as the top does, even if it passed a plain `check` as a title. Otherwise it moves only if that check fails, and either no other line draws OLD, or NEW holds more than half of them and the root's own name isn't one.
+- A drawing also counts as correct as a title if the named moves make it so.
 - A named move also ends the run with 2 if it has no `=`, if either path is behind a link or is the real folder itself, or if another named move takes a line to NEW.
 - A moved line keeps its slash, or its lack of one, and the blank lines above it. A root is always renamed in place, even to `pkg/lib/`.
 - A line such as `src/a.py` or `src/*.py` that's beside a moved `src/` goes with it. A list of wildcards does if they all begin with `src/`.

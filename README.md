@@ -103,10 +103,12 @@ Moves have these limits:
 - Wildcards are `*`, `?`, `[0-9]`, `{a,b}`, `**` and placeholders such as `<name>`. Several on one line, as in `*.py, *.md`, cover what each would alone. A name in double quotes is literal.
 - `<br>`, `<br/>` or `<br />` at a line's end is a line break, and no part of a name or comment. If most of a drawing's lines have one, every redrawn line ends as the first of those does. Otherwise each line keeps its own.
 - The root line may be `.`, a title such as `my-app/`, or a subfolder such as `src/`.
+- A root that names a real subfolder is that subfolder if it holds more than half of the names drawn directly under the root, unless the root's own name is one of them, or the drawing is correct as a title. Otherwise it's whichever of the subfolder and the top holds more of them, and the subfolder wins a tie. In both counts, without `--all`, a name that the top would ignore is held wherever it's ignored, even if it's absent.
 
 The text can't always settle how a line reads. A name that really exists wins, such as `a: b.txt` or `📁 x`. Otherwise these limits apply:
 - Once such a file is gone, its line reads as `a` with a comment, or as `x` with an icon. A name in double quotes is never misread, so `update` quotes these when it adds them.
 - A root that doesn't exist is read as a title, even if it's ignored. So a tree of an absent `dist/` whose names all exist at the top is read as the project.
+- `docs/` over `README.md` and `...` can still pass as a title once docs/README.md is gone, since the top has a README.md too.
 - The `*` that `tree -F` puts after a program is a wildcard, so that line is never missing.
 - An unindented last line such as `and more...` is prose, and covers nothing.
 - A second emoji is part of the name, and so is a sign that isn't an emoji, such as a font's own icon.

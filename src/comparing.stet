@@ -312,22 +312,43 @@ fn has_root(entries: [Entry]) -> Bool {
     and (first.label.name.segments.is_empty() or named_children(entries, none).size == 1)
 }
 
-// Returns how many of the root's children are in these folders.
+// Says whether a row draws a name that's ignored and absent in these folders, and that the top
+// would ignore too. Without that, a subfolder that's ignored would hold every name.
+fn draws_ignored(edit tree: Tree, scope: [Text], row: Row, has_children: Bool) -> Bool {
+  claim tree.keeps(old tree)
+
+  for reading in names.unsettled_readings(row.text, has_branch: row.branch is not none) {
+    name = reading.name
+    may_be_file = not (name.has_slash() or has_children)
+    if is_ignored(edit tree, scope, name, has_children)
+        and (tree.ignores_at_top(name, is_folder: true)
+          or (may_be_file and tree.ignores_at_top(name, is_folder: false))) {
+      return true
+    }
+  }
+
+  false
+}
+
+// Returns how many of the root's children these folders hold.
 fn count_held(edit tree: Tree, scope: [Text], entries: [Entry], drawing: Drawing) -> Int {
   claim tree.keeps(old tree)
 
   var count = 0
   for at in named_children(entries, 0) {
     child = entries[at]
-    matches = look_up(edit tree, scope, drawing.row_of(child), child.label, _ => true).1
-    if not matches.is_empty() { count += 1 }
+    row = drawing.row_of(child)
+    if not look_up(edit tree, scope, row, child.label, _ => true).1.is_empty()
+        or draws_ignored(edit tree, scope, row, drawings.has_children(entries, at)) {
+      count += 1
+    }
   }
 
   count
 }
 
 // A root may be a subfolder, as src/ is, or a title for the top folder, as my-app/ is, or both, as
-// my-app/src/ is. It's taken as whichever holds the most of its children.
+// my-app/src/ is. Unless that's `known`, it's whichever holds the most of its children.
 fn find_root(
   edit tree: Tree,
   edit entries: List<Entry>,
@@ -924,6 +945,42 @@ fn compare_as_read(edit tree: Tree, drawing: Drawing, known: Reading?) -> Compar
   compare_with(edit tree, Drawing.read(drawing.rows, settled), owners, known)
 }
 
+// Compares without asking whether a root that seems to be a title is a `likelier_subfolder`.
+pub fn compare_by_count(edit tree: Tree, drawing: Drawing, known: Reading? = none) -> Comparison {
+  claim if succeeds {
+    result.honors_covers() and result.has_right_parents() and result.misses_only_names()
+  }
+
+  claim if succeeds { result.spares_ignored() }
+
+  draft = compare_as_read(edit tree, drawing, known)
+  drawn = rereading.with_roles(drawing, draft)
+  if drawn.all(row => row.role is :as_written) { return draft }
+  compare_as_read(edit tree, Drawing.read(drawn), known)
+}
+
+// A subfolder that loses a name may hold fewer than the top does by chance. Returns the reading in
+// which what `counted` took for a title is a subfolder, if that holds over half of its children.
+pub fn likelier_subfolder(edit tree: Tree, drawing: Drawing, counted: Comparison) -> Reading? {
+  title_size = try counted.reading().title_size
+  root = drawing.entries[0]
+  for skipped in 0..title_size {
+    (label, found) = look_up(edit tree, [""], drawing.row_of(root), root.label, _ => true, skipped)
+    segments = label.name.skipping(skipped).segments
+    if folder_paths(found) != [segments.join("/")] { continue }
+
+    // A project often has a package of its own name.
+    entries = counted.checked.map(item => item.entry)
+    children = named_children(entries, 0)
+    if children.any(at => entries[at].label.name.segments.first() == segments.last()) { break }
+    if count_held(edit tree, folder_paths(found), entries, drawing) * 2 > children.size {
+      return Reading { title_size: skipped }
+    }
+  }
+
+  none
+}
+
 pub fn compare(edit tree: Tree, drawing: Drawing, known: Reading? = none) -> Comparison {
   claim if succeeds {
     result.honors_covers() and result.has_right_parents() and result.misses_only_names()
@@ -938,8 +995,8 @@ pub fn compare(edit tree: Tree, drawing: Drawing, known: Reading? = none) -> Com
 
   if has_labels(known) { return compare_with(edit tree, drawing, Map(), known) }
 
-  draft = compare_as_read(edit tree, drawing, known)
-  drawn = rereading.with_roles(drawing, draft)
-  if drawn.all(row => row.role is :as_written) { return draft }
-  compare_as_read(edit tree, Drawing.read(drawn), known)
+  counted = compare_by_count(edit tree, drawing, known)
+  if known is not none or counted.is_correct() { return counted }
+  subfolder = likelier_subfolder(edit tree, drawing, counted) else return counted
+  compare_by_count(edit tree, drawing, subfolder)
 }

@@ -182,6 +182,14 @@ pub fn Tree.may_lack(edit self, folders: [Text], name: Name, is_folder: Bool) ->
   folders.any(folder => @lacks_ignored(folder, name.segments, is_folder))
 }
 
+// Says whether a name would be ignored in the top folder, whether or not it's there.
+pub fn Tree.ignores_at_top(edit self, name: Name, is_folder: Bool) -> Bool {
+  claim @keeps(old self)
+
+  _ = @find([""], Name { ..name, is_quoted: true })  // This loads the folders on the way.
+  @ignored.ignores(@undone.destination(name.segments.join("/")), is_folder)
+}
+
 // Returns the names in a folder that a full drawing of it would show, sorted.
 pub fn Tree.names_to_draw(edit self, folder: Str) -> List<(Text, Kind)> {
   claim @keeps(old self)

@@ -85,13 +85,32 @@ fn Named.plan_for(self, earlier: Comparison) -> Plan {
 // The view may show that a root is a subfolder, if that exists or has moved. Otherwise the root
 // reads as it does without the moves, whose old paths may belong to some other drawing.
 fn Named.read_drawing(self, edit tree: Tree, edit view: Tree, drawing: Drawing) -> Comparison {
-  earlier = comparing.compare(edit view, drawing)
+  earlier = comparing.compare_by_count(edit view, drawing)
   root = earlier.checked[0].path
   if not earlier.has_root or @written.has(root) or (not root.is_empty() and tree.has(root)) {
     return earlier
   }
 
-  comparing.compare(edit view, drawing, comparing.compare(edit tree, drawing).reading())
+  comparing.compare(edit view, drawing, comparing.compare_by_count(edit tree, drawing).reading())
+}
+
+// Says whether the moves are all that's wrong with a drawing, if it's read as it is in `earlier`.
+fn Named.mends(self, edit tree: Tree, earlier: Comparison) -> Bool {
+  made = @plan_for(earlier).made catch BadMove(_) { return false }
+  Comparison { ..rearranging.rearrange(edit tree, earlier, made), moved: Map() }.is_correct()
+}
+
+// A title gives way to a likelier subfolder, unless the drawing is correct without the moves, or
+// with them. The view can't tell that, since it has both the old names and the new ones.
+fn Named.plan_drawing(self, edit tree: Tree, edit view: Tree, drawing: Drawing) -> Plan {
+  counted = @read_drawing(edit tree, edit view, drawing)
+  subfolder =
+    comparing.likelier_subfolder(edit view, drawing, counted) else return @plan_for(counted)
+
+  plain = comparing.compare(edit tree, drawing)
+  if not plain.is_correct() and @mends(edit tree, counted) { return @plan_for(counted) }
+  known = if plain.is_correct() { plain.reading() } else { subfolder }
+  @plan_for(comparing.compare(edit view, drawing, known))
 }
 
 // Returns the reading in which a stale drawing's title is one of these folders after all.
@@ -117,7 +136,7 @@ pub fn plan(edit tree: Tree, chosen: [Found], asked: [Text]) -> List<Plan> {
   named = Named.read(edit tree, asked)
   var view = tree.before(named.made)
   for at, found in chosen {
-    plans[at] = named.plan_for(named.read_drawing(edit tree, edit view, found.drawing))
+    plans[at] = named.plan_drawing(edit tree, edit view, found.drawing)
   }
 
   undrawn = named.undrawn(plans)

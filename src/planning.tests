@@ -107,3 +107,26 @@ test "an ignored name that moves out of a drawing's subfolder isn't missing ther
   expect reported("s/\n├── a.log\n└── b", ["s/a.log=a.log"], tree_of(["s/b", "a.log"], "*.log"))
     == ["note: s/a.log is ignored and absent"]
 }
+
+// The top holds all five of the names that are drawn here, and web/ holds three.
+const alike: List<Text> = ["a", "b", "c", "d", "e", "web/a", "web/b", "web/c", ".hidden"]
+const web_drawing = "web/\n├── a\n├── b\n├── c\n├── d\n├── e"
+
+// Renames a path, and returns what's reported when that move is named.
+fn renaming(document: Str, from: Str, to: Str) -> List<Text> {
+  real = alike.map(path => if path.starts_with(from) { to + path[from.size..] } else { copy path })
+  reported(document, ["{from}={to}"], tree_of(real))
+}
+
+test "a subfolder that holds most of its names is still one after a move" {
+  missing = "missing: web/d, missing: web/e"
+  expect renaming(web_drawing, "web/a", "web/z") == ["moved: web/a -> web/z, {missing}"]
+  expect renaming(web_drawing, "web", "site") == ["moved: web/ -> site/, {missing}"]
+  expect renaming("{web_drawing}\n\n.\n├── a\n└── ...", "a", "z") == [missing, "moved: a -> z"]
+}
+
+test "a title that's correct with a move, or without it, is still one" {
+  expect renaming("{web_drawing}\n└── */", "d", "z") == ["moved: d -> z"]
+  expect renaming("{web_drawing}\n└── */\n\n.\n├── web/a\n└── ...", "web/a", "web/z")
+    == ["", "moved: web/a -> web/z"]
+}
