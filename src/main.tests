@@ -1218,3 +1218,44 @@ test "a title may be over a package of the same name" with scenarios {
   paths: List<Text> = ["shop/README.md", "shop/tests/t.py", "tests/t.py", "setup.py"]
   expect_checked(drawing, paths, "", 1, ["2: unmentioned: setup.py"])
 }
+
+test "files that have no branch aren't taken for their folder's comment" with scenarios {
+  drawing = """
+    C:.
+    │   README.md
+    │
+    └───db  # the database
+            init.sql
+            old.sql
+    """
+
+  report: List<Text> = ["7: missing: db/old.sql", "5: unmentioned: db/new.sql"]
+  expect_checked(drawing, ["db/init.sql", "db/new.sql"], "", 1, report)
+}
+
+test "a folder whose name seems to have a comment doesn't take its first entry's" with scenarios {
+  was = """
+    .
+    ├── 01 - Intro/
+    │   │   # about old
+    │   ├── old.md
+    │   └── z.md
+    └── README.md
+    """
+
+  now = """
+    .
+    ├── 01 - Intro/
+    │   └── z.md
+    └── README.md
+    """
+
+  stderr = report_of([
+    "5: missing: 01 - Intro/old.md",
+    "5: dropped the comment on 01 - Intro/old.md: # about old",
+  ])
+
+  with_project(fenced(was), ["01 - Intro/z.md"], () => {
+    expect run_command("update -n demo/README.md") == CommandResult { stdout: fenced(now), stderr }
+  })
+}
