@@ -1258,3 +1258,80 @@ test "what's at the top makes no difference to a subfolder's drawing that's most
     if twin.is_in_subfolder { expect result.text.contains("n{at}  # on n{at}\n") }
   }
 }
+
+// Draws files with no branch, `step` columns further in than their folder's name. Folders have
+// branches, as on Windows, or none. `aside` follows each folder's name, and each second file's.
+fn model_unbranched(paths: [Text], branch: Str, step: Int, aside: Str) -> Text {
+  var text = "project/\n"
+  for at, (path, _) in model_leads(paths.sorted_by(path => path.ends_with("/")), "", "", :plain) {
+    depth = parent_of(path).count("/")
+    is_folder = path.ends_with("/")
+    lead = " ".repeat(depth * step + 4 - if is_folder { branch.char_count() } else { 0 })
+    comment = if is_folder or at % 2 == 0 { aside } else { "" }
+    text.add("{lead}{if is_folder { branch } else { "" }}{name_of(path)}{comment}\n")
+  }
+
+  text
+}
+
+type Step = Int where 4 <= it <= 14
+
+test "what's drawn in a folder is checked wherever it begins, if any of it exists" (
+  things: List<Thing>,
+  step: Step,
+  has_branches: Bool,
+) {
+  // Each folder ends with a name that exists.
+  sure = things.map(thing => Thing { ..thing, leaf: :license, place: :both })
+  drawn = paths_in(things + sure, :drawn)
+  real = paths_in(things + sure, :real)
+  aside = each("", "  # about it", " - about it", ": about it")
+  drawing = model_unbranched(drawn, if has_branches { "└───" } else { "" }, step, aside)
+  result = updated("```\n{drawing}```\n", real, Options { tidy: true, force: true })
+  gone = model_gone(drawn, real)
+  expect reported(result, "missing: ") == gone.sorted()
+  expect reported(result, "unmentioned: ") == model_unmentioned(drawn, real).sorted()
+  expect result.text.count("about it") + reported(result, "dropped the comment on ").size
+    == drawing.count("about it")
+}
+
+// Names that seem to end in a comment.
+table Seeming | text: Str {
+  dash        | "01 - Intro"
+  brackets    | "01 (Intro)"
+  colon       | "01: Intro"
+  hash        | "01 #Intro"
+  extension   | "01.x Intro"
+}
+
+test "a folder reads the same whatever its real name seems to hold" (
+  things: List<Thing>,
+  seeming: Seeming,
+  look: Look,
+  has_branches: Bool,
+) {
+  sure = things.map(thing => Thing { ..thing, leaf: :license, place: :both })
+  drawn = paths_in(things + sure, :drawn)
+  var drawing = model_unbranched(drawn, "└───", 4, "")
+  if has_branches {
+    drawing = "project/\n"
+    for (path, lead) in model_leads(drawn, "", "", look) {
+      guide = lead.replace(look.tee, look.bar).replace(look.corner, look.bar)
+      drawing.add("{guide}# above {path}\n{lead}{name_of(path)}\n")
+    }
+  }
+
+  var outcomes = List<Text>()
+  for name in ["01 Intro", seeming.text] {
+    renamed = ([drawing] + paths_in(things + sure, :real)).map(text => {
+      text.replace("src/", "{name}/").replace("deep/", "{name}/")
+    })
+
+    result =
+      updated("```tree\n{renamed[0]}```\n", renamed[1..], Options { tidy: true, force: true })
+    lines = result.messages.map(message => message.text) + [result.text]
+    outcomes.push(lines.join("\n").replace(name, "01 Intro"))
+  }
+
+  expect outcomes[0] == outcomes[1]
+}
