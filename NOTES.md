@@ -35,6 +35,7 @@
 - An icon is one grapheme that Unicode counts as an emoji, with all the spaces after it. An emoji that's alone, or followed just by a slash, a colon or a marked comment, is a name.
 - A comment on its own line belongs to the entry above if it's under that entry's comment, or further in than the next name. Otherwise it belongs to the next entry. After a colon, only being further in counts.
 - Words with no branch that name nothing, right under an entry, are a comment on it if it's a file, if they're under its side comment and further in than both four columns and the drawing's indent, or if all that's really in a folder is drawn with a branch. A redrawing moves them to the comments' column.
+- Where a real name stands under its folder's comment, the contents begin at the first name that's level with it. Words above that, such as `and its seeds`, stay in the comment, unless they begin with a real name, end as a path does, or have a marked comment. One word alone is a name.
 - A file that's drawn as a folder is reported as "not a folder". It keeps its comment, and loses its slash and contents.
 - A new folder is drawn without its contents. New names go last if the author's order isn't a usual one, and are quoted, as JSON strings, if they'd be misread.
 - Comments stay in the column that most of them had, or move right until each is two spaces from its name. One that follows a colon takes no part in that, and is printed without the colon if it's dropped.

@@ -96,6 +96,7 @@ Moves have these limits:
 - It may use branches (`├──`, `|--`, `+---` and the like) or plain indentation, in a code fence or outside one. If yours isn't found, give its fence the language `tree`.
 - AsciiDoc's `....` is an unmarked fence if it's unindented and right above a drawing, with another right below. Alone, inside another fence, or with anything else between the two, such as `$ tree`, it's an omission mark.
 - A comment follows `#`, `//`, `<-` or a similar marker, or spaces. One space is enough, as in `Makefile builds it`, where the longest name that exists wins. A comment may go on over more lines, or stand above or under its entry.
+- A line under a folder that's just a name really in it, with or without a marked comment, is its contents wherever it begins. So are the names level with it, as in Windows' `tree /F`.
 - A colon right after a name begins a comment too, as in `src/: the code`, if a space follows it or it ends a line that has a branch. A full-width colon, as in `src/：代码`, needs no space. Such a comment stays against its name in a redrawing.
 - One emoji before a name, as in `📂 src`, is an icon. It stays on its line, and is no part of the path. A new line gets none.
 - `...` or `…` stands for the rest of its folder. A folder that's drawn without contents may hold anything.
@@ -114,6 +115,7 @@ The text can't always settle how a line reads. A name that really exists wins, s
 - A second emoji is part of the name, and so is a sign that isn't an emoji, such as a font's own icon.
 - Without a branch, a colon at the end of a line begins no comment. An unindented `Layout:` is a caption, and so is `docs: these are:`.
 - In a plainly indented drawing, unmarked words that are indented under a folder as its contents would be are read as its contents.
+- If none of them exists, names with no branch that begin under their folder's comment are read as more of that comment. They aren't checked, and a redrawing moves them to the comments' column.
 - If `docs old` is gone and `docs` exists, the line reads as `docs` with a comment, unless another line of that folder draws `docs`. Of several lines that could be shortened to one name, only one is: the first that has contents, or else the first. Any number may be shortened to one wildcard.
 - If no reading of `dist the build` exists, its name is the shortest reading that's ignored. In an ignored folder that exists, that's the first word, so an absent `My Notes.txt` reads as `My` with a comment, unless it's in double quotes.
 - If no reading of `Makefile builds it` exists or is ignored, all of it is reported as missing. If its folder is gone too, `update` prints the whole line, unless that's two words that end as a path does, such as `My Notes.txt`.

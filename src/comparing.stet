@@ -300,6 +300,15 @@ fn folder_paths(items: [Item]) -> List<Text> {
   items.filter(item => item.kind is :folder).map(item => item.path)
 }
 
+// Returns the real folders that the entry at `position` draws. The top level draws the top folder.
+pub fn real_folders(edit tree: Tree, checked: [Checked], position: Size?) -> List<Text> {
+  item = checked[position else return [""]]
+  if item.is_folder { return [item.path] }
+  if item.status is not :present { return [] }
+  scope = real_folders(edit tree, checked, item.parent)
+  folder_paths(tree.find(scope, item.entry.label.name))
+}
+
 fn named_children(entries: [Entry], parent: Size?) -> List<Size> {
   drawings.children(entries, parent).filter(at => entries[at].label.name.kind is not :omission)
 }
@@ -945,6 +954,26 @@ fn compare_as_read(edit tree: Tree, drawing: Drawing, known: Reading?) -> Compar
   compare_with(edit tree, Drawing.read(drawing.rows, settled), owners, known)
 }
 
+// Reads the rows again until no folder's contents are taken for its comment. Each round may bring
+// out more folders. Returns the last reading with its comparison.
+fn compare_contents(
+  edit tree: Tree,
+  take drawing: Drawing,
+  known: Reading?,
+) -> (Drawing, Comparison) {
+  claim if succeeds {
+    result.1.honors_covers() and result.1.has_right_parents() and result.1.misses_only_names()
+  }
+
+  claim if succeeds { result.1.spares_ignored() }
+
+  loop {
+    draft = compare_as_read(edit tree, drawing, known)
+    drawn = rereading.with_contents(edit tree, drawing, draft) else return (drawing, draft)
+    drawing = Drawing.read(drawn)
+  }
+}
+
 // Compares without asking whether a root that seems to be a title is a `likelier_subfolder`.
 pub fn compare_by_count(edit tree: Tree, drawing: Drawing, known: Reading? = none) -> Comparison {
   claim if succeeds {
@@ -953,10 +982,10 @@ pub fn compare_by_count(edit tree: Tree, drawing: Drawing, known: Reading? = non
 
   claim if succeeds { result.spares_ignored() }
 
-  draft = compare_as_read(edit tree, drawing, known)
-  drawn = rereading.with_roles(drawing, draft)
-  if drawn.all(row => row.role is :as_written) { return draft }
-  compare_as_read(edit tree, Drawing.read(drawn), known)
+  (reread, draft) = compare_contents(edit tree, drawing, known)
+  drawn = rereading.with_roles(reread, draft)
+  if drawn == reread.rows { return draft }
+  compare_contents(edit tree, Drawing.read(drawn), known).1
 }
 
 // A subfolder that loses a name may hold fewer than the top does by chance. Returns the reading in

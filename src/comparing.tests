@@ -493,3 +493,29 @@ test "dots under an ignored name are its contents, unless it may be a file" {
     == "ignored .venv, in_ignored .venv/..., unmentioned b"
   expect ignoring("*.log", "1.log\n  ...\na", ["a", "b"]) == "ignored 1.log"
 }
+
+// Returns the differences in a drawing of db/, whose comment is over these lines.
+fn under_comment(lines: [Text], paths: [Text]) -> Text {
+  drawn = lines.map(line => "\n        {line}").join("")
+  differences(".\n└───db  # the database{drawn}", paths).join(", ")
+}
+
+test "a real name under a folder's comment is its contents, and so are the names level with it" {
+  real = each("a", "a  # first", "a: first", "a - first", "📄 a", "\"a\"")
+  gone = each("old", "old.sql", "My Old Notes.txt")
+  lines: List<Text> = each([real, gone], [gone, real], [gone, "", real], ["and seeds", gone, real])
+  expect under_comment(lines, ["db/a", "db/b"]) == "missing db/{gone}, unmentioned db/b"
+}
+
+test "other lines under a folder's comment are more of it" {
+  line = each("old.sql", "a comes first", "a  comes first", "# a", "*", "see a")
+  expect under_comment([line], ["db/a", "db/b"]) == ""
+  expect under_comment(["  old.sql", "a"], ["db/a"]) == ""
+  expect under_comment(["a  # then", "     b"], ["db/a", "db/b"]) == "unmentioned db/b"
+}
+
+test "a real name is contents in a wildcard folder, and further in than a comment" {
+  expect differences(".\n└───*/  # each\n        a\n        old", ["p/a"]) == ["missing */old"]
+  expect differences(".\n└── db/\n      the schema\n        a", ["db/a", "db/b"])
+    == ["unmentioned db/b"]
+}

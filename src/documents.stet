@@ -1,8 +1,9 @@
 // Finds the drawings in a document, and tells them from its prose, tables and code.
 import unicode
-import ./drawings { Drawing }
+import ./drawings { Drawing, Entry }
 import ./folders { Tree }
 import ./names { Label, Name }
+import ./rereading
 import ./rows { Row }
 
 const byte_order_mark = "\u{feff}"
@@ -490,6 +491,15 @@ fn heads_contents(edit tree: Tree, drawing: Drawing, at: Size, top: Set<Text>) -
   at_top_count > 1  // Then it's a title.
 }
 
+// Says whether a line that was read as a comment on an outer folder is really its contents.
+fn hides_contents(edit tree: Tree, drawing: Drawing, entry: Entry, top: Set<Text>) -> Bool {
+  if entry.below.is_empty() { return false }
+  folder = real_name(drawing.row_of(entry), top) else return false
+  own = entry.row else panic("an entry that was found was read from a row")
+  under = drawing.rows[own + 1..own + 1 + entry.below.size]
+  under.any(row => rereading.is_real_name(edit tree, [folder], row))
+}
+
 // Returns the names on a line that can't be the words of a sentence.
 fn sure_names(label: Label) -> List<Text> {
   spaces = label.range()?.last.count(" ") else 0
@@ -513,6 +523,7 @@ fn plain_likeness(edit tree: Tree, drawing: Drawing, is_fenced: Bool, top: Set<T
   var is_list = is_fenced and entries.size >= 2 and odd_count == 0
   for at, entry in entries {
     if is_command(drawing.row_of(entry)) { is_list = false }
+    if hides_contents(edit tree, drawing, entry, top) { return :tree }
     if not drawings.has_children(entries, at) { continue }
     has_contents = heads_contents(edit tree, drawing, at, top)
     if has_contents and not names.has_extension(entry.label.name.written) { return :tree }

@@ -228,3 +228,8 @@ test "a line that looks like a rule is a folder if there's some sign of that" {
 test "a caption over a drawing that begins with ./ isn't a rule" {
   expect texts_found("```\nLayout:\n  ./src\n    a.py\n```") == ["  ./src\n    a.py"]
 }
+
+test "a plain drawing is a tree even if its contents begin under their folder's comment" {
+  document = "```\ncomponents/  # code\n           a.js\n{each("", "b.js\n")}```\n"
+  expect found_in(document, ["components/a.js"]).map(found => found.likeness) == [:tree]
+}

@@ -116,6 +116,7 @@ fn next_named_rows(drawn: [Row]) -> List<Size?> {
 
 // Returns `row` as more of the comment on the entry just above it, if that's what it is.
 fn continuation(row: Row, owner: Row, label: Label, next: read Row?) -> Continuation? {
+  if row.role.is_entry() { return none }
   has_comment = not label.comment.is_empty()
   offset = row.text_column - comment_column(owner, label)
   is_under_comment = has_comment and offset >= 0

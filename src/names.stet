@@ -215,6 +215,11 @@ fn has_marker(comment: Str) -> Bool {
   is_comment(comment) or side_markers.any(marker => comment.starts_with(marker))
 }
 
+// Says whether any comment follows a marker or a colon, and not just spaces.
+pub fn Label.is_bare_or_marked(self) -> Bool {
+  @comment.is_empty() or @has_colon() or has_marker(@comment)
+}
+
 fn begins_comment(before: Str, gap: Str, after: Str) -> Bool {
   if gap != " " { return true }
 
@@ -379,8 +384,7 @@ fn Range.read(name: Str, rest: Str) -> Range? {
     // More words than that are a comment, as in "setup.py ... builds main.py".
     if last.count(" ") > first.count(" ") { break }
     tail = Label.cut(rest, span)
-    if (last.is_empty() or last.ends_with(".{extension}"))
-        and (tail.comment.is_empty() or tail.has_colon() or has_marker(tail.comment)) {
+    if (last.is_empty() or last.ends_with(".{extension}")) and tail.is_bare_or_marked() {
       return Range { first, last, size: name.size + 1 + span.end }
     }
   }

@@ -1,8 +1,10 @@
 // Looks again at the lines that a comparison found nothing for, since some names are really
-// comments or marks, and some remarks are names. A line that draws something real stays as it is,
+// comments or marks, and some comments are names. A line that draws something real stays as it is,
 // unless that's the first name of a range.
 import ./comparing { Checked, Comparison }
-import ./drawings { Drawing }
+import ./documents
+import ./drawings { Drawing, Entry }
+import ./folders { Tree }
 import ./names { Label, Span }
 import ./rows { Row }
 
@@ -151,7 +153,7 @@ pub fn with_roles(drawing: Drawing, draft: Comparison) -> List<Row> {
   while at < checked.size {
     own = row_index(checked[at])
     if as_mark(drawing, checked[at]) is some(label) {
-      drawn[own].role = :mark(Frozen.of(label))
+      drawn[own].role = :labeled(Frozen.of(label))
       for edit row in drawn[own + 1..own + 1 + checked[at].entry.below.size] { row.role = :comment }
     }
 
@@ -170,4 +172,76 @@ pub fn with_roles(drawing: Drawing, draft: Comparison) -> List<Row> {
   }
 
   drawn
+}
+
+// Returns the readings of a row that name something in one of these folders.
+fn real_readings(edit tree: Tree, scope: [Text], row: Row) -> List<Label> {
+  if row.is_remark() { return [] }
+  spans = names.possible_spans(row.text, has_branch: row.branch is not none)
+  spans.map(span => Label.cut(row.text, span)).filter(label => {
+    path = label.name.segments.join("/")
+    not path.is_empty() and scope.any(folder => tree.has(folders.join(folder, path)))
+  })
+}
+
+// Says whether a row is just a name in one of these folders, apart from a marked comment.
+pub fn is_real_name(edit tree: Tree, scope: [Text], row: Row) -> Bool {
+  real_readings(edit tree, scope, row).any(label => label.is_bare_or_marked())
+}
+
+// Says whether a row that's level with a real name is a name too, and not some words of a comment.
+fn may_be_name(edit tree: Tree, scope: [Text], row: Row) -> Bool {
+  label = row.label()
+  not row.is_remark()
+    and (documents.reads_as_path(label.name.written)
+      or names.is_comment(label.comment)
+      or not real_readings(edit tree, scope, row).is_empty())
+}
+
+// Returns the columns in which real names with no branch were found in each entry.
+fn real_columns(drawing: Drawing, checked: [Checked]) -> Set<(Size?, Int)> {
+  var columns = Set<(Size?, Int)>()
+  for item in checked {
+    row = drawing.row_of(item.entry)
+    if item.status is :present and item.entry.label.name.kind is :literal and row.branch is none {
+      columns.add((item.parent, row.column))
+    }
+  }
+
+  columns
+}
+
+// Returns the drawing's rows with new roles, if what `draft` took for some folder's comment is
+// really the end of its name, or its contents.
+pub fn with_contents(edit tree: Tree, drawing: Drawing, draft: Comparison) -> List<Row>? {
+  checked = draft.checked
+  if checked.all(item => item.entry.below.is_empty()) { return none }
+  var drawn = copy drawing.rows, columns = real_columns(drawing, checked)
+  for at, item in checked {
+    Entry { label, below, .. } = item.entry
+    if below.is_empty() { continue }
+    own = row_index(item)
+    scope = comparing.real_folders(edit tree, checked, at)
+    is_folder = label.name.has_slash() or not scope.is_empty()
+    if is_folder and label.comment.size < drawn[own].label().comment.size {
+      drawn[own].role = :labeled(Frozen.of(label))
+      continue
+    }
+
+    if scope.is_empty() { continue }
+    edit under = drawn[own + 1..own + 1 + below.size]
+    for row in under {
+      if is_real_name(edit tree, scope, row) { columns.add((at, row.column)) }
+    }
+
+    // From the first name on, the rows read as they would if the folder had no comment.
+    first = under.find_where(row => {
+      columns.has((at, row.column)) and may_be_name(edit tree, scope, row)
+    }) else continue
+
+    for edit row in under[first..] { row.role = :as_written }
+    under[first].role = :name
+  }
+
+  if drawn == drawing.rows { none } else { drawn }
 }

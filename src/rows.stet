@@ -13,7 +13,13 @@ pub data Branch {
 
 // What the real folder has shown a row to be, against what its text suggests. The label is
 // behind a pointer, to keep every row small.
-pub type Role = as_written | name | comment | mark(Frozen<Label>)
+pub type Role =
+  | as_written
+  | comment
+  | name
+  | labeled(Frozen<Label>)  // an omission mark, or a folder whose name seemed to end in a comment
+
+pub fn Role.is_entry(self) -> Bool { self is :name | :labeled(_) }
 
 pub data Row {
   indent: Text,  // spaces and upright bars
@@ -103,7 +109,7 @@ pub fn Row.read(line: Str) -> Row {
 }
 
 pub fn Row.label(self) -> Label {
-  if @role is :mark(label) { label } else { Label.read(@text, has_branch: @branch is not none) }
+  if @role is :labeled(label) { label } else { Label.read(@text, has_branch: @branch is not none) }
 }
 
 pub fn Row.has_bars(self) -> Bool { @indent.chars.any(is_bar) }
@@ -116,5 +122,5 @@ pub fn Row.is_spacer(self) -> Bool { @text.is_empty() }
 
 // A remark is a comment on a line of its own. After a branch, #draft# is still a name.
 pub fn Row.is_remark(self) -> Bool {
-  @role is not :name and names.is_comment(@text) and (@branch is none or @text.has(' '))
+  not @role.is_entry() and names.is_comment(@text) and (@branch is none or @text.has(' '))
 }
