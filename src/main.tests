@@ -1259,3 +1259,13 @@ test "a folder whose name seems to have a comment doesn't take its first entry's
     expect run_command("update -n demo/README.md") == CommandResult { stdout: fenced(now), stderr }
   })
 }
+
+test "a drawing is left alone if a line has two names" with scenarios {
+  (line, reason) = each(
+    ("foo.c/h  # parser", "foo.c/h may stand for src/foo.c"),
+    ("a.py & b.py  # both", "a.py & b.py may stand for src/b.py"),
+  )
+
+  paths: List<Text> = ["src/foo.c", "src/foo.h", "src/a.py", "src/b.py", "src/main.c"]
+  expect_left_alone(fenced("src/\n├── {line}\n└── main.c"), paths, reason)
+}
