@@ -1335,3 +1335,32 @@ test "a folder reads the same whatever its real name seems to hold" (
 
   expect outcomes[0] == outcomes[1]
 }
+
+table Joiner | text: Str {
+  comma      | ", "
+  slash      | "/"
+  ampersand  | " & "
+  plus       | " + "
+  spaced     | " / "
+  word       | " and "
+}
+
+type Count = Int where 2 <= it <= 4
+
+test "however real names are joined on a line, an update doesn't part them from their comment" (
+  count: Count,
+  joiner: Joiner,
+  folder: Folder,
+  look: Look,
+  icon: Icon,
+  ending: Ending,
+) {
+  joined = numbered("a", count)
+  line = icon.text + joined.join(joiner.text) + ending.text
+  root = if folder is :top { "." } else { folder.path }
+  document = "```tree\n{root}\n{look.tee}{line}\n{look.corner}z.py\n```\n"
+  real = (joined + ["z.py"]).map(name => folder.path + name)
+  result = updated(document, real, Options {})
+  expect result.text == document and not result.is_complete
+  expect updated(document, real, Options { force: true }).is_complete
+}
