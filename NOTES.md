@@ -52,6 +52,7 @@
   - It has a title, one of those names is missing, and fewer exist than are missing and unmentioned together. `.` is no title, and the real folder's name plays no part.
   - It's a flat list whose fence isn't marked `tree`, and it would have changed, even just by `--tidy`.
   - A missing name may be a real one that isn't drawn: in disguise (README.md), or, if it has no extension, followed at once by a sign or by another script, as in `src/#code`.
+  - A line joins two names (README.md). `foo.c/` with nothing after it, or just a comment that has a marker or two spaces before it, is still a file that's drawn as a folder.
   - A missing line may be text (README.md), and the fence isn't marked `tree`.
 - If a redrawn tree wouldn't read back the same, or the document changed meanwhile, nothing is saved and the exit code is 2.
 

@@ -122,6 +122,60 @@ fn refuse_misread(edit tree: Tree, comparison: Comparison) {
   }
 }
 
+// Returns the real file that a line such as foo.c/h begins with. A slash with no more after it
+// than a comment only draws the file as a folder.
+fn file_before_slash(edit tree: Tree, checked: [Checked], item: Checked) -> Text? {
+  label = item.entry.label
+  if label.name.is_quoted or item.status is not :missing | :unmatched | :not_folder { return none }
+  goes_on = label.name.has_slash() and label.gap == " " and not label.is_bare_or_marked()
+  for at, segment in label.name.segments {
+    if not (names.has_extension(segment) and (goes_on or at + 1 < label.name.segments.size)) {
+      continue
+    }
+
+    start = Name { ..label.name.as_written(), segments: copy label.name.segments[..at + 1] }
+    scope = comparing.real_folders(edit tree, checked, item.parent)
+    if tree.find(scope, start).first_where(real => real.kind is :file) is some(file) {
+      return file.path
+    }
+  }
+
+  none
+}
+
+const joiners: List<Text> = [" & ", " + ", " / ", " and "]
+
+// If a real file's seeming comment is joined to it, as in "a.py & b.py", returns each way in which
+// the line could go on to a second name, with that name's path.
+fn second_names(item: Checked) -> List<(Text, Text)> {
+  label = item.entry.label
+  is_file = item.status is :present | :not_folder and not item.is_folder
+  if not (is_file and label.name.kind is :literal and names.has_extension(item.path)) { return [] }
+  after = label.gap + label.comment
+  joiner = joiners.first_where(one => after.starts_with(one)) else return []
+  rest = after[joiner.size..]
+  names.possible_spans(rest, has_branch: true).flat_map(span => {
+    written = rest[span.start..span.end].trim_suffix(",")
+    path = Name.read(written).segments.join("/")
+    drawn = "{label.name.written}{joiner}{written}"
+    [(drawn, "{folder_of(item)}{path}"), (drawn, folders.join(folders.parent_of(item.path), path))]
+  })
+}
+
+// A line may have two names. A redrawing would drop it, or make the second into a comment.
+fn refuse_joined(edit tree: Tree, comparison: Comparison) {
+  unmentioned = Set.of(comparison.unmentioned.map(item => item.path))
+  for item in comparison.checked {
+    if file_before_slash(edit tree, comparison.checked, item) is some(real) {
+      fail Refusal.disguised(item.entry.label.name.written, real)
+    }
+
+    for (drawn, real) in second_names(item) {
+      if unmentioned.has(real) { fail Refusal.disguised(drawn, real) }
+    }
+  }
+}
+
 // Says whether an entry is gone, and has no branch or anything else to show that it was a name. One
 // that's ignored stays, but counts if a redrawing could split its words or give it a branch.
 fn is_just_words(drawing: Drawing, checked: [Checked], at: Size, has_top_branch: Bool) -> Bool {
@@ -174,6 +228,7 @@ fn redraw(edit tree: Tree, compared: Compared, is_alone: Bool, options: Options)
     if found.likeness is :flat_list { fail Refusal.flat_list }
     if shows_other_folder(comparison, is_alone) { fail Refusal.other_folder }
     refuse_misread(edit tree, comparison)
+    refuse_joined(edit tree, comparison)
     if found.likeness is not :marked { refuse_text(found.drawing, comparison.as_drawn()) }
   }
 

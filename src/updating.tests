@@ -1364,3 +1364,39 @@ test "however real names are joined on a line, an update doesn't part them from 
   expect result.text == document and not result.is_complete
   expect updated(document, real, Options { force: true }).is_complete
 }
+
+test "two names stop an update wherever the first one's slash or joiner is" {
+  line = each(
+    "src/a.py/h",
+    "src/a.py/*",
+    "src/a.py/ h",
+    "*/\n    └── a.py/h",
+    "src/\n    ├── a.py\n    └── a.py/h",
+    "src/a.py & b.py\n└── src/\n    └── gone",
+    "src/\n    └── a.py & b.py, c.py",
+  )
+
+  document = ".\n├── z\n└── {line}\n"
+  result = updated(document, ["src/a.py", "src/b.py", "z"], Options {})
+  expect result.text == document
+  expect reported(result, "left alone: ") is [reason] and reason.contains("may stand for src/")
+}
+
+test "what only resembles two names doesn't stop an update" {
+  line = each(
+    "gone.py/h",
+    "LICENSE/h",
+    "v1.x/gone",
+    "a.py/  # was a folder",
+    "\"a.py/h\"",
+    "a.py and its tests",
+    "a.py & z",
+    "a.py  & b.py",
+    "a.py  # x & b.py",
+    "LICENSE & b.py",
+    "v1.x & b.py",
+  )
+
+  real: List<Text> = ["LICENSE", "a.py", "b.py", "v1.x/", "z"]
+  expect updated(".\n├── {line}\n└── z\n", real, Options {}).is_complete
+}
