@@ -1269,3 +1269,20 @@ test "a drawing is left alone if a line has two names" with scenarios {
   paths: List<Text> = ["src/foo.c", "src/foo.h", "src/a.py", "src/b.py", "src/main.c"]
   expect_left_alone(fenced("src/\n├── {line}\n└── main.c"), paths, reason)
 }
+
+test "an absent folder's drawing doesn't gain the project's names" with scenarios {
+  document = fenced("checkpoints/\n├── best.pt\n└── last.pt")
+  stdout = report_of([
+    "3: note: best.pt is ignored and absent",
+    "4: note: last.pt is ignored and absent",
+    "2: unmentioned: README.md",
+    "2: unmentioned: src/",
+    "2: left alone: it seems to show some other folder (see --dir, --drawing and --force)",
+  ])
+
+  with_project(document, ["src/a.py"], () => {
+    write_file("demo/.gitignore", "*.pt\n")
+    expect run_command("update demo/README.md") == CommandResult { exit_code: 1, stdout }
+    expect read_file("demo/README.md") == document
+  })
+}
