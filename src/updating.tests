@@ -1400,3 +1400,39 @@ test "what only resembles two names doesn't stop an update" {
   real: List<Text> = ["LICENSE", "a.py", "b.py", "v1.x/", "z"]
   expect updated(".\n├── {line}\n└── z\n", real, Options {}).is_complete
 }
+
+// Lines that name nothing real, in a project that has a.py and src/, and ignores *.pt and out/.
+table Absent | text: Str {
+  missing    | "gone.py"
+  ignored    | "best.pt  # the best"
+  folder     | "out/\n│   └── a.py"
+  wildcard   | "*.rs"
+  deep       | "src/*.rs"
+}
+
+type Absents = List<Absent> where 1 <= it.size <= 4
+
+test "a titled drawing gains the project's names only if something that it draws is there" (
+  absents: Absents,
+  tidy: Bool,
+) {
+  title = each("checkpoints/", "~/.config/app/", "<run>/")
+  document = "{title}\n" + absents.map(absent => "├── {absent.text}\n").join("")
+  real: List<Text> = ["a.py", "src/b.py"]
+  gitignore = "*.pt\nout/"
+  result = updated(document, real, Options { tidy }, gitignore)
+  expect result.text == document
+  expect reported(result, "left alone: ") == [Refusal.other_folder.reason()]
+  expect updated(document, real, Options { tidy, force: true }, gitignore).text.contains("a.py\n")
+  if absents.has(:missing) { return }
+
+  // It's no longer stale, no longer titled, or has something that's there.
+  other = each(
+    "{document}└── ...\n",
+    document.replace(title, "."),
+    "{document}└── a.py\n",
+    "{document}└── *.py\n",
+  )
+
+  expect updated(other, real, Options { tidy }, gitignore).is_complete
+}
