@@ -1,7 +1,7 @@
 # Notes
 
 ## Open questions
-- **Should `update` leave a titled drawing alone if all its outermost names are ignored and absent?** It doesn't, since none counts as missing. So an absent `logs/` that draws only `a.log` is read as the project, and gains the project's names.
+None.
 
 ## Rules that must always hold
 1. My folder is never altered. Only `update` writes, and only to the document that I named.
@@ -48,6 +48,7 @@
 - A plainly indented drawing is only looked for outside fences, and in those that are unmarked or marked as text or shell. A flat list counts only in a fence, and only if the document has no tree. A fence marked `tree` lifts these limits.
 - `update` leaves a drawing alone if it would end up empty, and, without `--force`, in these cases, which are weighed after the named moves and before the guessed ones:
   - One of its outermost names is missing, and none exists. A wildcard that matches something counts as one that does, and a name that's ignored and absent counts as neither.
+  - It has a title and is stale, and none of those names exists, even if none is missing.
   - Several drawings are being updated, and more of those names are missing than exist.
   - It has a title, one of those names is missing, and fewer exist than are missing and unmentioned together. `.` is no title, and the real folder's name plays no part.
   - It's a flat list whose fence isn't marked `tree`, and it would have changed, even just by `--tidy`.

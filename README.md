@@ -59,7 +59,7 @@ What's drawn in it isn't reported, and `update` keeps the line, its contents and
 - A name that's only hidden is still missing, and so is an ignored one with `--all`.
 - In a folder that's absent and not ignored, everything goes with that folder.
 - `--follow` guesses no move for such a name or its contents, but you may name one.
-- In deciding whether a drawing shows some other folder, it counts as neither missing nor existing.
+- In deciding whether a drawing shows some other folder, it counts as neither missing nor existing. But without `--force`, a stale drawing with a title is left alone if none of its outermost names exists. A wildcard that matches something counts as existing.
 
 ## Following what moved
 After you rename src/ to lib/, either of these keeps the comments on it and on all that's drawn in it:

@@ -65,6 +65,7 @@ fn shows_other_folder(comparison: Comparison, is_alone: Bool) -> Bool {
   outermost = comparison.outermost()
   missing = outermost.count(item => item.status is :missing)
   found = outermost.count(item => item.status is :present | :not_folder | :behind_link)
+  if comparison.has_title() and found == 0 { return not comparison.is_correct() }
   added = comparison.unmentioned.count(item => item.path == item.name)
   needed = if comparison.has_title() { missing + added } else if is_alone { 1 } else { missing }
   missing > 0 and found < needed

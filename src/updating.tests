@@ -613,7 +613,7 @@ test "a tree under an unknown name loses lines just if it's mostly right, alone 
   document = "{other}{title}\n{lines.join("")}"
   real = numbered("a", right) + numbered("c", new)
   result = updated(document, real, Options {})
-  expect result.is_complete == (gone == 0 or right >= gone + new)
+  expect result.is_complete == ((gone == 0 and right > 0) or right >= gone + new)
   expect result.is_complete or result.text == document
   expect updated(document, real, Options { force: true }).is_complete
 }
