@@ -1286,3 +1286,14 @@ test "an absent folder's drawing doesn't gain the project's names" with scenario
     expect read_file("demo/README.md") == document
   })
 }
+
+test "a page's closing tags end the new last line" with scenarios {
+  was = "<pre><code>\n.\n├── README.md\n├── a.py  # entry\n└── x.py  # old</code></pre>\n\nText.\n"
+  stderr =
+    report_of(["5: missing: x.py", "2: unmentioned: b.py", "5: dropped the comment on x.py: # old"])
+
+  with_project(was, ["a.py", "b.py"], () => {
+    expect run_command("update -n demo/README.md")
+      == CommandResult { stdout: was.replace("x.py  # old", "b.py"), stderr }
+  })
+}
