@@ -1436,3 +1436,38 @@ test "a titled drawing gains the project's names only if something that it draws
 
   expect updated(other, real, Options { tidy }, gitignore).is_complete
 }
+
+table Closing | opening: Str          | text: Str {
+  plain       | "<pre>"               | "</pre>"
+  code        | "<pre><code>"         | "</code></pre>"
+  spaced      | "<pre class=\"dir\">" | "  </code> </pre>  "
+  indented    | "<div><pre>"          | "\n      </pre>"
+}
+
+// What may come right under the closing tag.
+table Sequel | text: Str {
+  nothing    | ""
+  prose      | "\n\nText.\n"
+  word       | "\nMIT\n"
+  markup     | "\n        <p>The end</p>\n"
+}
+
+test "a drawing in <pre> is updated as one in a fence is, and keeps its closing tag" (
+  things: List<Thing>,
+  look: Look,
+  wrappings: Wrappings,
+  closing: Closing,
+  sequel: Sequel,
+  options: Options,
+) {
+  ending = each("\n", "\r\n")
+  all = things + [Thing { folder: :src, leaf: :script, place: :both }]
+  real = paths_in(all, :real)
+  lines = model_wrap(paths_in(all, :drawn), look, wrappings).0
+  drawing = "project/\n{lines.trim_end()}".replace("\n", ending)
+  expected = updated("```\n{drawing}{ending}```\n", real, options)
+  (start, end) = ("{closing.opening}{ending}", (closing.text + sequel.text).replace("\n", ending))
+  result = updated(start + drawing + end, real, options)
+  expect result.messages == expected.messages
+  expect result.text == start + (expected.drawings.first() else drawing) + end
+}
