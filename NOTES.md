@@ -43,6 +43,7 @@ None.
 - Unless the fence is marked `tree`, a Makefile's rule isn't part of a drawing, and nor is a first or last line that's a command such as `./run.sh`, or that ends with a real path, such as `See README.md`.
 - Prose ends a drawing if it follows the last corner and a blank line, unless the fence is marked `tree`. A note under the last branch is left out if a blank line comes first, or it begins left of the name.
 - A caption, even a bold one, an underlined heading, a `$ tree` line or a "3 directories, 5 files" line isn't part of the drawing, and is never updated. Drawings in block quotes aren't understood.
+- A line that ends in `</pre>` is a drawing's last if that closes a `<pre>` on a line above, unless the next line has a branch or a bar. On any line but the last, the tag is part of the name or comment.
 - Tildes under a one-line heading open no fence, if they're just as long as it or a blank line follows. A fence may open on a list item's line, and a shorter one inside it is never part of a drawing.
 - Four dots open no fence if they go on with a drawing: under a line with a branch or an indented path, or between `.` or a folder's line and its contents. Between two branches, they close none.
 - A plainly indented drawing is only looked for outside fences, and in those that are unmarked or marked as text or shell. A flat list counts only in a fence, and only if the document has no tree. A fence marked `tree` lifts these limits.

@@ -103,6 +103,7 @@ Moves have these limits:
 - A range such as `1.png ... 9.png`, `a.py ...` or `a.py, ...` stands for the rest of its folder too. It's a name with an extension, dots, and at most one more name with that extension. It's kept as written, its names aren't checked, and a marked comment may follow. `setup.py ... builds it` is a name with a comment, and so is `src ...`.
 - Wildcards are `*`, `?`, `[0-9]`, `{a,b}`, `**` and placeholders such as `<name>`. Several on one line, as in `*.py, *.md`, cover what each would alone. A name in double quotes is literal.
 - `<br>`, `<br/>` or `<br />` at a line's end is a line break, and no part of a name or comment. If most of a drawing's lines have one, every redrawn line ends as the first of those does. Otherwise each line keeps its own.
+- `</pre>` or `</code></pre>` at the end of a drawing's last line is no part of a name or comment. After a redrawing, it ends the new last line.
 - The root line may be `.`, a title such as `my-app/`, or a subfolder such as `src/`.
 - A root that names a real subfolder is that subfolder if it holds more than half of the names drawn directly under the root, unless the root's own name is one of them, or the drawing is correct as a title. Otherwise it's whichever of the subfolder and the top holds more of them, and the subfolder wins a tie. In both counts, without `--all`, a name that the top would ignore is held wherever it's ignored, even if it's absent.
 

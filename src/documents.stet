@@ -19,21 +19,40 @@ pub data Found {
   likeness: Likeness,
   first_line: Int,  // counted from 1
   start: Size,      // the offset of its first byte in the document
-  end: Size,        // the offset of its last line's ending
+  end: Size,        // the offset of its last line's ending, or of a closing tag before that
   line_ending: Text,
 }
 
-data Line { text: Str, start: Size, ending: Str }
+data Line {
+  text: Str,
+  start: Size,
+  ending: Str,
+  closes_pre: Bool,  // it ends in a </pre> whose <pre> is on a line above
+}
+
+// Returns what a drawing would have of this line, if it ended there.
+fn Line.as_last(self) -> Str {
+  is_markup = ["<pre", "</"].any(start => @text.trim().starts_with(start))
+  if is_markup and not @closes_pre { @text } else { rows.without_closing(@text) }
+}
 
 // The lines of a code fence, or of a paragraph, which has no language.
 data Block { first: Size, end: Size, language: Text? }
 
+// A sentence that mentions the tag opens nothing.
+fn opens_pre(line: Str) -> Bool {
+  (line.contains("<pre>") or line.contains("<pre "))
+    and (line.trim().starts_with("<") or line.trim().ends_with(">"))
+}
+
 fn split_lines(document: Str) -> List<Line> {
   body = document.trim_prefix(byte_order_mark)
-  var lines = List<Line>(), start = document.size - body.size
+  var lines = List<Line>(), start = document.size - body.size, is_in_pre = false
   for whole in body.split_inclusive('\n') {
     text = whole.trim_suffix("\n").trim_suffix("\r")
-    lines.push(Line { text, start, ending: whole[text.size..] })
+    closes_pre = is_in_pre and rows.without_closing(text) != text
+    lines.push(Line { text, start, ending: whole[text.size..], closes_pre })
+    is_in_pre = (is_in_pre or opens_pre(text)) and not text.contains("</pre>")
     start += whole.size
   }
 
@@ -227,7 +246,7 @@ fn is_underline(row: Row) -> Bool {
 
 // Returns the parts of a block that may each hold a drawing, which leaves out any underlined
 // heading, any rule and any shorter fence.
-fn split_parts(block: Block, drawn: [Row], top: Set<Text>) -> List<Block> {
+fn split_parts(block: Block, lines: [Line], drawn: [Row], top: Set<Text>) -> List<Block> {
   inside = drawn[block.first..block.end]
   margin = inside.first_where(row => not row.is_spacer())?.column else 0
   is_tab_odd = inside.any(row => row.branch is not none or row.indent.starts_with(" "))
@@ -246,6 +265,7 @@ fn split_parts(block: Block, drawn: [Row], top: Set<Text>) -> List<Block> {
 
     is_new_part = at > first
       and (begins_part(drawn[at], drawn[at - 1], margin)
+        or (lines[at - 1].closes_pre and drawn[at].is_bare())
         or (may_be_text and follows_tree(drawn[..block.end], at, top)))
 
     if skipped > 0 or is_new_part {
@@ -533,6 +553,14 @@ fn plain_likeness(edit tree: Tree, drawing: Drawing, is_fenced: Bool, top: Set<T
   if is_list { :flat_list } else { :none_at_all }
 }
 
+// Each of `drawn` was read as if it were the last. Above that, a closing tag is the drawing's own.
+fn read_drawing(lines: [Line], drawn: [Row]) -> Drawing {
+  drawing = Drawing.read(drawn)
+  last = drawing.rows.size - 1
+  if lines[..last].all(line => line.as_last() == line.text) { return drawing }
+  Drawing.read(lines[..last].map(line => Row.read(line.text)) + [drawn[last]])
+}
+
 fn drawings_in(
   edit tree: Tree,
   whole: Block,
@@ -541,9 +569,9 @@ fn drawings_in(
   top: Set<Text>,
 ) -> List<Found> {
   var all = List<Found>()
-  for part in split_parts(whole, drawn, top) {
+  for part in split_parts(whole, lines, drawn, top) {
     block = trimmed(part, drawn, top) else continue
-    drawing = Drawing.read(drawn[block.first..block.end])
+    drawing = read_drawing(lines[block.first..block.end], drawn[block.first..block.end])
     first = lines[block.first]
     last = lines[block.first + drawing.rows.size - 1]
     kind = likeness(edit tree, drawing, block.language, top)
@@ -553,7 +581,7 @@ fn drawings_in(
       likeness: kind,
       first_line: block.first + 1,
       start: first.start,
-      end: last.start + last.text.size,
+      end: last.start + last.as_last().size,
       line_ending: if first.ending == "\r\n" { "\r\n" } else { "\n" },
     })
   }
@@ -608,7 +636,7 @@ fn dotted_blocks(edit tree: Tree, lines: [Line], drawn: [Row], top: Set<Text>) -
 pub fn find_drawings(edit tree: Tree, document: Str) -> List<Found> {
   top = tree.top_names()
   lines = split_lines(document)
-  drawn = lines.map(line => Row.read(line.text))
+  drawn = lines.map(line => Row.read(line.as_last()))
   dotted = dotted_blocks(edit tree, lines, drawn, top)
   var trees = List<Found>(), lists = List<Found>()
   for block in split_blocks(lines, drawn, dotted) {

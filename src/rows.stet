@@ -86,6 +86,12 @@ pub fn without_break(line: Str) -> Str {
   rest
 }
 
+// Returns a line without any </pre> or </code></pre> that it ends in, and the spaces before that.
+pub fn without_closing(line: Str) -> Str {
+  rest = without_break(line).strip_suffix("</pre>") else return line
+  trim_end(trim_end(rest).trim_suffix("</code>"))
+}
+
 pub fn Row.read(line: Str) -> Row {
   trimmed = without_break(line)
   var rest = trimmed

@@ -1471,3 +1471,29 @@ test "a drawing in <pre> is updated as one in a fence is, and keeps its closing 
   expect result.messages == expected.messages
   expect result.text == start + (expected.drawings.first() else drawing) + end
 }
+
+test "a closing tag ends whatever kind of line is last" {
+  (was, now) = each(
+    ("src/\n  a.py\nz.py", "src/\n  a.py\nb.py\nz.py"),
+    ("src/\n  a.py\nz.py\ngone.py", "src/\n  a.py\nb.py\nz.py"),
+    ("├── src/\n├── gone\n└── ...", "├── src/\n└── ..."),
+    ("├── src/<br>\n├── b.py<br>\n└── gone", "├── src/<br>\n├── b.py<br>\n└── z.py<br>"),
+  )
+
+  (start, end) = each(("<pre>\n", "</pre>\n"), ("```\n", "</code></pre>\n```\n"))
+  expect updated(start + was + end, ["src/a.py", "b.py", "z.py"], Options {}).text
+    == start + now + end
+}
+
+test "a closing tag on any other line is part of its comment" {
+  (tee, corner) = each(("├── ", "└── "), ("  ", "  "))
+  kept = "It writes `<pre>` tags.\n\n.\n{tee}a.py  # writes </pre>\n"
+  expect updated("{kept}{tee}b.py\n{corner}gone.py\n", ["a.py", "b.py"], Options {}).text
+    == "{kept}{corner}b.py\n"
+}
+
+test "each of two drawings in <pre> keeps its own tags" {
+  block = "<pre>\nsrc/\n├── a.py\n└── gone.py{each("", "\n")}</pre>\n"
+  expect updated(block + block, ["src/a.py"], Options {}).text
+    == (block + block).replace("├── a.py\n└── gone.py", "└── a.py")
+}
