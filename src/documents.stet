@@ -511,10 +511,13 @@ fn heads_contents(edit tree: Tree, drawing: Drawing, at: Size, top: Set<Text>) -
   at_top_count > 1  // Then it's a title.
 }
 
-// Says whether a line that was read as a comment on an outer folder is really its contents.
+// Says whether a line that was read as a comment on a root or an outer folder is really its
+// contents.
 fn hides_contents(edit tree: Tree, drawing: Drawing, entry: Entry, top: Set<Text>) -> Bool {
   if entry.below.is_empty() { return false }
-  folder = real_name(drawing.row_of(entry), top) else return false
+  folder = real_name(drawing.row_of(entry), top)
+    else if drawing.is_just_root() { "" } else { return false }
+
   own = entry.row else panic("an entry that was found was read from a row")
   under = drawing.rows[own + 1..own + 1 + entry.below.size]
   under.any(row => rereading.is_real_name(edit tree, [folder], row))
@@ -535,15 +538,14 @@ fn plain_likeness(edit tree: Tree, drawing: Drawing, is_fenced: Bool, top: Set<T
     is_odd(entry.label) and (not is_fenced or is_code(row.text) or real_name(row, top) is none)
   })
 
+  if odd_count * 3 > entries.size { return :none_at_all }
+  if entries.any(entry => hides_contents(edit tree, drawing, entry, top)) { return :tree }
   words = entries.flat_map(entry => sure_names(entry.label))
-  if odd_count * 3 > entries.size or not words.any(name => names.is_path_like(name)) {
-    return :none_at_all
-  }
+  if not words.any(name => names.is_path_like(name)) { return :none_at_all }
 
   var is_list = is_fenced and entries.size >= 2 and odd_count == 0
   for at, entry in entries {
     if is_command(drawing.row_of(entry)) { is_list = false }
-    if hides_contents(edit tree, drawing, entry, top) { return :tree }
     if not drawings.has_children(entries, at) { continue }
     has_contents = heads_contents(edit tree, drawing, at, top)
     if has_contents and not names.has_extension(entry.label.name.written) { return :tree }

@@ -152,6 +152,11 @@ pub fn Drawing.has_branches(self) -> Bool {
   @entries.any(entry => @row_of(entry).branch is not none)
 }
 
+// Says whether the only entry is written as a root is, with nothing drawn in it.
+pub fn Drawing.is_just_root(self) -> Bool {
+  @entries is [only] and (only.label.name.has_slash() or only.label.name.written == ".")
+}
+
 // `settled` has the labels that only the real folder could show to have a comment, by row.
 pub fn Drawing.read(drawn: [Row], settled: Map<Size?, Label> = Map()) -> Drawing {
   var entries = List<Entry>(), open = List<Level>(), above = List<Text>(), used = 0

@@ -221,7 +221,8 @@ pub fn with_contents(edit tree: Tree, drawing: Drawing, draft: Comparison) -> Li
     Entry { label, below, .. } = item.entry
     if below.is_empty() { continue }
     own = row_index(item)
-    scope = comparing.real_folders(edit tree, checked, at)
+    may_be_title = drawing.is_just_root() and item.status is :missing | :ignored
+    scope = comparing.real_folders(edit tree, checked, if may_be_title { none } else { at })
     is_folder = label.name.has_slash() or not scope.is_empty()
     if is_folder and label.comment.size < drawn[own].label().comment.size {
       drawn[own].role = :labeled(Frozen.of(label))

@@ -1497,3 +1497,11 @@ test "each of two drawings in <pre> keeps its own tags" {
   expect updated(block + block, ["src/a.py"], Options {}).text
     == (block + block).replace("├── a.py\n└── gone.py", "└── a.py")
 }
+
+test "a root's contents may all begin under its comment" {
+  (root, folder) = each((".", ""), ("my-app/", ""), ("src/", "src/"), ("src", "src/"))
+  kept = "```\n{root}  # the code\n{" ".repeat(11)}a.py\n"
+  result = updated("{kept}{" ".repeat(11)}gone.py\n```\n", ["{folder}a.py"], Options {})
+  expect result.messages.map(message => message.text) == ["missing: {folder}gone.py"]
+  expect result.text == "```\n{root}  # the code\n{" ".repeat(8)}a.py\n```\n"
+}
