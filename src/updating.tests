@@ -357,8 +357,8 @@ fn expect_no_remark_lost(lines: [(Lead, Words, Aside)], document: Str, result: U
   }
 }
 
-// This is the only generated test that lets a redrawing be refused as reading wrongly. With no
-// order in its margins, what's left of a drawing may really read as another tree, or as none.
+// This test lets a redrawing be refused as reading wrongly. With no order in its margins, what's
+// left of a drawing may really read as another tree, or as none.
 test "however a document is jumbled, no remark vanishes unreported" (
   lines: List<(Lead, Words, Aside)>,
   options: Options,
@@ -1465,8 +1465,15 @@ test "a drawing in <pre> is updated as one in a fence is, and keeps its closing 
   real = paths_in(all, :real)
   lines = model_wrap(paths_in(all, :drawn), look, wrappings).0
   drawing = "project/\n{lines.trim_end()}".replace("\n", ending)
-  expected = updated("```\n{drawing}{ending}```\n", real, options)
   (start, end) = ("{closing.opening}{ending}", (closing.text + sequel.text).replace("\n", ending))
+
+  // What's left of a plain drawing may have too many sentences to be found, as README.md says.
+  expected = updated("```\n{drawing}{ending}```\n", real, options) catch ReadsWrongly(_) {
+    expect look is :plain and wrappings.has(:under_name)
+    expect updated(start + drawing + end, real, options) fails ReadsWrongly { line: 2 }
+    return
+  }
+
   result = updated(start + drawing + end, real, options)
   expect result.messages == expected.messages
   expect result.text == start + (expected.drawings.first() else drawing) + end
