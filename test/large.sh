@@ -80,3 +80,21 @@ timeout 120 "$PROGRAM" update fresh.txt --dir fresh --move d100=moved > out
 [ "$(grep -c ': unmentioned: ' out)" = 500 ]
 [ "$(grep -c ' a comment' fresh.txt)" = 50000 ]
 timeout 60 "$PROGRAM" check fresh.txt --dir fresh > out
+
+# And a subfolder in Windows' style, in a page. The top has one more of its folders than it has.
+mkdir page page/web
+printf '<pre>\nweb/\n' > page.html
+for folder in $(seq 100 599); do
+  mkdir "page/$folder - part" "page/web/$folder - part"
+  (cd "page/web/$folder - part" && touch $(seq -f 'f%g.py' 101 199))
+  echo "├───$folder - part"
+  seq -f '│       f%g.py  # a comment' 100 199
+done >> page.html
+
+mkdir page/gone
+echo '└───gone</pre>' >> page.html
+timeout 120 "$PROGRAM" update page.html --dir page > out
+[ "$(grep -c ': missing: web/' out)" = 501 ]
+[ "$(grep -c '───f[0-9]*.py  *# a comment' page.html)" = 49500 ]
+tail -n 1 page.html | grep -q 'f199.py .*</pre>$'
+timeout 60 "$PROGRAM" check page.html --dir page
