@@ -1,7 +1,9 @@
 # Notes
 
 ## Open questions
-None.
+- **Should a drawing that's correct as a title stay one when the count is a tie?** It doesn't, since the count then decides, and a tie goes to the subfolder. So a title `app/` over `src/`, its files and `...` is redrawn as the subfolder, if there's an `app/src/` too.
+- **Should a `</pre>` that no `<pre>` opens be part of the last line's comment?** It isn't, so it moves from `a.py  # writes </pre>` to a new last line. And if a redrawing would make such a line the last, nothing is saved.
+- **Should `foo.c/` alone make `update` leave the drawing alone?** It doesn't, since it's only one name. It's "not a folder", and loses its slash.
 
 ## Rules that must always hold
 1. My folder is never altered. Only `update` writes, and only to the document that I named.
@@ -22,7 +24,7 @@ None.
 - A wildcard that matches nothing is the author's omission: it's kept, and gets a note that doesn't fail the check. A line of several gets it only if none matches.
 - Names are compared byte for byte, and a document has to be UTF-8.
 - Links aren't followed. One may be drawn as a file or a folder, and what's drawn in it gets a note and isn't checked.
-- Only the .gitignore files in the real folder and below it count. `.git` is never unmentioned, even with `--all`.
+- `.git` is never unmentioned, even with `--all`.
 - Where README.md has a count decide what a root is, a wildcard such as `<project>/` is a title, unless one subfolder holds more. In both counts, a wildcard under the root is a name, held where it matches, and an omission mark is none. The own name of `packages/web/` is `web`, and a line such as `web/a.js` draws it.
 - A name such as `a/b/c` mentions `a` and `a/b`, without claiming to show what else is in them. `docs/*.md` mentions a folder `docs` even if it matches nothing, but not a file. Dots in a path, as in `src/.../A.java`, mean `**`.
 - A star also matches hidden names. Square brackets are a wildcard only if nothing has that very name, and such a name is missing if it matches nothing. In another wildcard, such as `[id].*`, they count both ways. Braces may hold paths, and one that ends in a slash covers no file.
@@ -54,7 +56,7 @@ None.
   - It has a title, one of those names is missing, and fewer exist than are missing and unmentioned together. `.` is no title, and the real folder's name plays no part.
   - It's a flat list whose fence isn't marked `tree`, and it would have changed, even just by `--tidy`.
   - A missing name may be a real one that isn't drawn: in disguise (README.md), or, if it has no extension, followed at once by a sign or by another script, as in `src/#code`.
-  - A line joins two names (README.md). `foo.c/` with nothing after it, or just a comment that has a marker or two spaces before it, is still a file that's drawn as a folder.
+  - A line joins two names (README.md). That leaves out `foo.c/` with nothing after it, or with just a comment that has a marker or two spaces before it.
   - A missing line may be text (README.md), and the fence isn't marked `tree`.
 - If a redrawn tree wouldn't read back the same, or the document changed meanwhile, nothing is saved and the exit code is 2.
 

@@ -127,8 +127,19 @@ The text can't always settle how a line reads. A name that really exists wins, s
 - A Makefile's `test: build` over its commands looks just like a folder with a comment. So a plainly indented drawing that hangs only from such lines needs some sign: a slash or an icon on that line, a slash or a colon comment on a line under it, a name under it that's really in that folder, or, under a title, two real names that are indented by spaces. A fence marked `tree` needs none.
 - Any other comment with no space before it, as in `a.py（入口）` or `src/#code`, is read as part of the name. If a missing name seems to be a real one with such a comment, `update` leaves the drawing alone.
 - A name in backticks or in a link, several names on one line that aren't all wildcards, and the whole paths of `tree -f` aren't understood. `check` reports them as missing, and while such a path exists, `update` leaves the drawing alone. So it does for a name that's indented too far, under a file.
-- Two names that are joined in other ways aren't understood either. `check` reports `foo.c/h` as missing, and reads `a.py & b.py` as `a.py` with a comment. `update` leaves the drawing alone if a line begins with a real file's name that has an extension, and either a slash follows at once, or ` & `, ` + `, ` / ` or ` and ` leads to a name that's unmentioned in that folder.
+- Two names that are joined in other ways aren't understood either. `check` reports `foo.c/h` as missing, and reads `a.py & b.py` as `a.py` with a comment. `update` leaves the drawing alone if a line begins with a real file's name that has an extension, and either a slash follows at once, or ` & `, ` + `, ` / ` or ` and ` leads to a name that's unmentioned in that folder. A bare `foo.c/` just loses its slash.
 - Text that reads just like a path, such as one word on a line of its own, with or without a `<br>`, is taken for an entry if it touches a drawing or shares its fence, and so is any prose in between. `check` reports it as missing. `update` leaves the drawing alone if such words are past a blank line, beside the root or under a file. It removes a word that touches a drawing with no root, and one with a slash or an extension.
+
+Reviews found these limits too, and REVIEWS.md has their examples. Where one may apply, try `update -n` first.
+- A one-word caption in italics, `\begin{verbatim}` or `{noformat}` is read as a wildcard if it touches a drawing. A subfolder's drawing may then gain the top's names, and new names may go unreported.
+- Upright dots at the margin of a plainly indented drawing cover nothing, and cut it in two. Write `...` there.
+- A tree whose root is a real file, such as an import graph, is redrawn as the project. So is a command's output that looks like a drawing. `--drawing` leaves them out.
+- `# ...` is a comment, and no omission mark. `*.py *.js` and `*.py,*.js` are no lists.
+- A folder that's really called `{{cookiecutter.slug}}` is read as a wildcard unless it's in double quotes. A gone `[name]/` matches a folder called `e`.
+- `<class>/` matches your own folders, so an example of some other folder that has it may be redrawn.
+- A gone `deploy -> writes deploy.log` passes if `*.log` is ignored, and so it does with `=>`, `|` or `-`. A gone `build notes.md` passes as `build` if that's ignored, and a redrawing splits it.
+- A .gitignore above the real folder doesn't count.
+- `--follow` counts ignored and absent names among a gone folder's, so with many of them it may not find where that folder went.
 
 `update` removes what's missing, prints the comments that go with it, and adds what's unmentioned in your drawing's own style and order. A flat list of names may be no drawing at all, so `check` reads it, but `update` leaves it alone unless its fence is marked `tree` or you give `--force`. NOTES.md has the finer rules.
 
