@@ -1297,3 +1297,177 @@ test "a page's closing tags end the new last line" with scenarios {
       == CommandResult { stdout: was.replace("x.py  # old", "b.py"), stderr }
   })
 }
+
+test "one drawing of another folder may have each kind of wildcard" with scenarios {
+  drawing = """
+    .
+    ├── config/          # settings
+    ├── docs/
+    ├── src/**/*.py      # the code
+    ├── *.\{toml,lock}
+    ├── test_<name>.sh
+    └── *.log
+    """
+
+  paths: List<Text> = [
+    "config", "src/a/b.py", "Cargo.toml", "Cargo.lock", "test_one.sh", "notes.txt",
+  ]
+
+  with_project("", paths.map(path => "p/{path}"), () => {
+    write_file("demo/p/docs/LAYOUT.md", fenced("other/\n└── x.txt") + "\n" + fenced(drawing))
+    stdout = """
+      demo/p/docs/LAYOUT.md:8: not a folder: config
+      demo/p/docs/LAYOUT.md:13: note: *.log matches nothing
+      demo/p/docs/LAYOUT.md:7: unmentioned: notes.txt
+
+      """
+
+    expect run_command("check --dir demo/p --drawing 2 demo/p/docs/LAYOUT.md")
+      == CommandResult { exit_code: 1, stdout }
+  })
+}
+
+test "--tidy keeps a drawing's margin, its kind of branch and its line endings" with scenarios {
+  ragged = """
+    Layout
+
+        app/
+        |-- src/ # code
+        |   |-- a.py   # start
+        |   `-- b.py
+        |-- README.md # this
+
+    Text.
+
+    """
+
+  tidy = """
+    Layout
+
+        app/
+        |-- src/       # code
+        |   |-- a.py   # start
+        |   `-- b.py
+        `-- README.md  # this
+
+    Text.
+
+    """
+
+  with_project(ragged.replace("\n", "\r\n"), ["src/a.py", "src/b.py"], () => {
+    stdout = report_of(["3: note: the paths are right, but --tidy would straighten the layout"])
+    expect run_command("update demo/README.md") == CommandResult { stdout }
+    expect run_command("update -n --tidy demo/README.md")
+      == CommandResult { stdout: tidy.replace("\n", "\r\n") }
+  })
+}
+
+test "a comment on its own line goes with the entry below it" with scenarios {
+  was = """
+    .
+    ├── a.py       <- Starts the server,
+    │                 and stops it.
+    ├── lib/
+    │   # Not used.
+    ├── old.py
+    │   # Read this first.
+    └── README.md
+    """
+
+  now = """
+    .
+    ├── a.py       <- Starts the server,
+    │                 and stops it.
+    ├── "b # c.txt"
+    ├── lib/
+    ├── man/
+    │   # Read this first.
+    └── README.md
+    """
+
+  stderr = report_of([
+    "7: missing: old.py",
+    "2: unmentioned: b # c.txt",
+    "2: unmentioned: man/",
+    "7: dropped the comment on old.py: # Not used.",
+  ])
+
+  with_project(fenced(was), ["a.py", "b # c.txt", "lib/x.py", "man/x.1"], () => {
+    expect run_command("update -n demo/README.md") == CommandResult { stdout: fenced(now), stderr }
+  })
+}
+
+test "each way to write dots covers its folder, but a route's name doesn't" with scenarios {
+  drawing = """
+    .
+    ├── a/
+    │   └── (... 5 more)
+    ├── b/
+    │   └── ···
+    ├── c/
+    │   └── ⋮
+    ├── d/
+    │   └── 1.png ⋯ 9.png
+    ├── e/
+    │   └── other files …
+    ├── f/
+    │   └── [...slug]
+    └── README.md
+    """
+
+  paths = ["a", "b", "c", "d", "e", "f"].map(folder => "{folder}/x.py") + ["f/[...slug]/page.js"]
+  expect_checked(drawing, paths, "", 1, ["13: unmentioned: f/x.py"])
+}
+
+test "each drawing that's left alone is given its own reason" with scenarios {
+  document = fenced("a/\n├── x.py（入口）\n└── y.py")
+    + fenced("b/\n├── `x.py`  # start\n└── y.py")
+    + fenced("Output\nc/\n└── x.py")
+    + fenced("d/\n└── gone.py")
+
+  stdout = report_of([
+    "3: missing: a/x.py（入口）",
+    "2: unmentioned: a/x.py",
+    "2: left alone: a/x.py（入口） may be a/x.py with a comment"
+      + " (put two spaces between them, or see --force)",
+    "8: missing: b/`x.py`",
+    "7: unmentioned: b/x.py",
+    "7: left alone: `x.py` may stand for b/x.py (write each name alone and in line, or see --force)",
+    "12: missing: Output",
+    "12: unmentioned: README.md",
+    "12: unmentioned: a/",
+    "12: unmentioned: b/",
+    "12: unmentioned: d/",
+    "12: left alone: Output may be text, and not a name (move or remove it, or see --force)",
+    "18: missing: d/gone.py",
+    "17: left alone: nothing would be left of it",
+  ])
+
+  with_project(document, ["a/x.py", "a/y.py", "b/x.py", "b/y.py", "c/x.py", "d/.keep"], () => {
+    expect run_command("update demo/README.md") == CommandResult { exit_code: 1, stdout }
+    expect read_file("demo/README.md") == document
+  })
+}
+
+test "a move renames a root that's a subfolder, but not a title of the same name" with scenarios {
+  titled = "app/\n├── app/\n│   ├── a.py  # start\n│   └── b.py\n└── README.md"
+  contents = "\n├── a.py\n└── b.py"
+  was = fenced(titled) + fenced("app/{contents}") + fenced("shop/app/{contents}")
+  now = fenced(titled.replace("├── app/", "├── core/"))
+    + fenced("core/{contents}")
+    + fenced("shop/core/{contents}")
+
+  stderr = report_of([3, 9, 14].map(line => "{line}: moved: app/ -> core/"))
+  with_project(was, ["core/a.py", "core/b.py"], () => {
+    expect run_command("update -n --move app=core demo/README.md")
+      == CommandResult { stdout: now, stderr }
+  })
+}
+
+test "a table and a Makefile's rule are no drawings" with scenarios {
+  document = "| file | use |\n|---|---|\n| a.py | starts it |\n\n" + fenced("test: build\n\t./a.py")
+  with_project(document, ["a.py", "test/t.py"], () => {
+    expect run_command("check demo/README.md")
+      == trouble("demo/README.md: {Trouble.no_drawing.message()}")
+  })
+}
