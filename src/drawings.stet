@@ -1,4 +1,5 @@
 // Reads the rows of one drawing as a tree of entries.
+import ./dots
 import ./names { Label }
 import ./rows { Row }
 
@@ -131,7 +132,7 @@ fn continuation(row: Row, owner: Row, label: Label, next: read Row?) -> Continua
     false
   } else {
     row.text_column > owner.text_column + max_indent
-      or (is_under_comment and owner.branch is not none and not names.is_ellipsis(row.text))
+      or (is_under_comment and owner.branch is not none and not dots.is_ellipsis(row.text))
   }
 
   if not continues { return none }

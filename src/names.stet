@@ -1,6 +1,7 @@
 // What a name in a drawing means, and where it ends and its side comment begins.
 import json
 import unicode
+import ./dots
 
 pub type Kind =
   | literal   // one path
@@ -58,19 +59,13 @@ pub fn is_comment(text: Str) -> Bool {
     and not is_emoji(unicode.first_graphemes(text, 1))
 }
 
-fn is_dot(c: Char) -> Bool { c is '.' | '…' | '⋮' | '⋯' }
-
-// Two dots aren't enough, since they name the folder above.
-pub fn is_ellipsis(text: Str) -> Bool { text.chars.all(is_dot) and text is not "" | "." | ".." }
-
 fn is_omission(written: Str) -> Bool {
   text = written.trim_suffix("/")
-  inner = text.trim_chars(ascii_set("[]() "))
-  if not inner.is_empty() and inner.chars.all(c => is_dot(c) or c == ' ') { return true }
+  if dots.fills(text.trim_chars(ascii_set("[]() "))) { return true }
 
   // This is a phrase, such as "... and more" or "etc...".
-  if text.cut(' ') is (first_word, some(_)) and is_ellipsis(first_word) { return true }
-  not text.has('/') and ["...", "…"].any(dots => text.starts_with(dots) or text.ends_with(dots))
+  if text.cut(' ') is (first_word, some(_)) and dots.is_ellipsis(first_word) { return true }
+  not text.has('/') and dots.surely_mark(text)
 }
 
 fn encloses(text: Str, open: Ascii, close: Ascii) -> Bool {
@@ -81,7 +76,7 @@ fn encloses(text: Str, open: Ascii, close: Ascii) -> Bool {
 pub fn is_wildcard(segment: Str) -> Bool {
   segment.has('*')
     or segment.has('?')
-    or is_ellipsis(segment)
+    or dots.is_ellipsis(segment)
     or encloses(segment, '{', '}')
     or encloses(segment, '<', '>')
 }
@@ -369,8 +364,7 @@ pub data Range {
 
 // Reads the range that's made of `name`, a space and the start of `rest`.
 fn Range.read(name: Str, rest: Str) -> Range? {
-  dots = unicode.split_prefix_where(rest, c => is_dot(c) or c == '·').0
-  if not (is_ellipsis(dots) or dots == "···") { return none }
+  mark = try dots.leading(rest)
   first = name.trim_suffix(",")
   (stem, some(extension)) = first.cut_last('.') else return none
   is_just_hidden = stem.is_empty() or stem.ends_with("/")
@@ -379,7 +373,7 @@ fn Range.read(name: Str, rest: Str) -> Range? {
   }
 
   for span in spans_from(rest, 0, has_branch: true) {
-    last = rest[dots.size..span.end].trim_prefix(",").trim_prefix(" ")
+    last = rest[mark.size..span.end].trim_prefix(",").trim_prefix(" ")
 
     // More words than that are a comment, as in "setup.py ... builds main.py".
     if last.count(" ") > first.count(" ") { break }

@@ -3,6 +3,7 @@
 // unless that's the first name of a range.
 import ./comparing { Checked, Comparison }
 import ./documents
+import ./dots
 import ./drawings { Drawing, Entry }
 import ./folders { Tree }
 import ./names { Label, Span }
@@ -93,29 +94,16 @@ fn comment_size(drawing: Drawing, checked: [Checked], at: Size, nesting: Nesting
   under.size
 }
 
-// Says whether `text` begins or ends with dots, inside any brackets. Next.js has folders such as
-// [...slug] and (...)photo.
-fn is_dotted(text: Str) -> Bool {
-  inner = text.strip_prefix("(")?.strip_suffix(")")
-    else text.strip_prefix("[")?.strip_suffix("]")
-    else text
-
-  is_route = text.starts_with("[") and not text.has(' ')
-  ["...", "…", "⋯", "···"].any(dots => {
-    inner.ends_with(dots) or (inner.starts_with(dots) and not is_route)
-  })
-}
-
 // Returns where the omission mark lies, if a missing name is one. Dots that were read as its
 // comment are part of it, unless they may stand for the contents of a folder that's gone.
 pub fn mark_span(label: Label) -> Span? {
   name = label.name
   if name.is_quoted or names.is_path_like(name.written) { return none }
-  if is_dotted(name.written) { return label.span() }
-  dots = try label.comment.words().first()
+  if dots.may_mark(name.written) { return label.span() }
+  word = try label.comment.words().first()
   is_phrase = name.written.has(' ') or name.written.trim_chars(ascii_set("([.")) is "etc" | "more"
-  if not (is_phrase and label.gap == " " and is_dotted("{name.written} {dots}")) { return none }
-  Span { start: label.span().start, end: label.before_comment().size + dots.size }
+  if not (is_phrase and label.gap == " " and dots.may_mark("{name.written} {word}")) { return none }
+  Span { start: label.span().start, end: label.before_comment().size + word.size }
 }
 
 // Returns the label of a line that's really an omission mark.

@@ -1,6 +1,7 @@
 // Matches one segment of a drawn name against the names in a folder.
 import glob
 import system
+import ./dots
 import ./names
 
 // Braces multiply, so a short line could otherwise use up the memory.
@@ -13,7 +14,7 @@ pub data Unreadable { segment: Text }
 pub type Wildcard { segment: Text, listed: List<Text>, alternatives: List<Text> }
 
 // ** and dots stand for any number of folders, as in src/**/*.py and src/.../Main.java.
-pub fn spans_folders(segment: Str) -> Bool { segment == "**" or names.is_ellipsis(segment) }
+pub fn spans_folders(segment: Str) -> Bool { segment == "**" or dots.is_ellipsis(segment) }
 
 // Turns each placeholder, such as <name>, {name} or {1..9}, into a star.
 fn with_stars(segment: Str) -> Text {
