@@ -251,7 +251,7 @@ fn look_up(
   claim if succeeds and result.0.name.kind is :omission { label.name.kind is :omission }
   claim if succeeds and skipped == 0 { has_matches(tree, scope, result.0.name, result.1) }
 
-  if label.name.is_quoted or label.name.segments.size == skipped {
+  if label.name.is_verbatim or label.name.segments.size == skipped {
     return (label, tree.find(scope, label.name.skipping(skipped)))
   }
 

@@ -152,7 +152,7 @@ pub fn reads_as_path(text: Str) -> Bool {
     return names.is_path_like(name) and not (name.has(' ') or is_code(name) or is_type)
   }
 
-  if label.name.is_quoted or lists_paths(label.name) { return true }
+  if label.name.has_quotes() or lists_paths(label.name) { return true }
 
   // A phrase that ends in dots may well be prose.
   if label.range() is some(range) {
@@ -318,7 +318,7 @@ fn resembles_entry(row: Row) -> Bool {
 // "See README.md" ends as a path does, and so does "./run.sh", but neither draws one.
 fn only_mentions_path(row: Row, top: Set<Text>) -> Bool {
   name = row.label().name
-  if not row.is_bare() or name.is_quoted or name.kind is :omission { return false }
+  if not row.is_bare() or name.has_quotes() or name.kind is :omission { return false }
   if name.listed() is [first, _, ..] and not first.written.has(' ') { return false }
   (_, some(last_word)) = name.written.cut_last(' ') else return is_command(row)
   top.has(last_word.cut('/').0) and real_name(row, top) is none

@@ -113,6 +113,20 @@ fn Tree.loaded(self, folder: Str) -> read Map<Text, Kind> {
   @listings.get(folder) else panic("a folder is loaded before it's read")
 }
 
+// Loads each real folder on the way from these `folders` to a path, and so its .gitignore.
+fn Tree.load_along(edit self, folders: [Text], segments: [Text]) {
+  claim @keeps(old self)
+
+  name = segments.first() else return
+  var next = List<Text>()
+  for folder in folders {
+    @load(folder)
+    if @loaded(folder).get(name) is some(:folder) { next.push(join(folder, name)) }
+  }
+
+  if not next.is_empty() { @load_along(next, segments[1..]) }
+}
+
 pub fn Tree.top_names(edit self) -> Set<Text> {
   @load("")
   Set.of(@loaded("").keys())
@@ -164,7 +178,7 @@ pub fn Tree.is_worth_drawing(self, folder: Str, name: Str, kind: Kind) -> Bool {
 
 // Says whether the first name that's absent, on a path from `folder`, would be ignored. The folders
 // on the way have to be loaded.
-pub fn Tree.lacks_ignored(self, folder: Str, segments: [Text], is_folder: Bool) -> Bool {
+fn Tree.lacks_ignored(self, folder: Str, segments: [Text], is_folder: Bool) -> Bool {
   name = segments.first() else return false
   path = join(folder, name)
   match @loaded(folder).get(name) {
@@ -178,7 +192,7 @@ pub fn Tree.lacks_ignored(self, folder: Str, segments: [Text], is_folder: Bool) 
 pub fn Tree.may_lack(edit self, folders: [Text], name: Name, is_folder: Bool) -> Bool {
   claim @keeps(old self)
 
-  _ = @find(folders, Name { ..name, is_quoted: true })  // This loads the folders on the way.
+  @load_along(folders, name.segments)
   folders.any(folder => @lacks_ignored(folder, name.segments, is_folder))
 }
 
@@ -186,7 +200,7 @@ pub fn Tree.may_lack(edit self, folders: [Text], name: Name, is_folder: Bool) ->
 pub fn Tree.ignores_at_top(edit self, name: Name, is_folder: Bool) -> Bool {
   claim @keeps(old self)
 
-  _ = @find([""], Name { ..name, is_quoted: true })  // This loads the folders on the way.
+  @load_along([""], name.segments)
   @ignored.ignores(@undone.destination(name.segments.join("/")), is_folder)
 }
 
@@ -224,24 +238,24 @@ fn Tree.descendants(edit self, folder: Str) -> List<Item> {
   found
 }
 
-fn Tree.matches_in(edit self, folder: Str, segment: Str, is_quoted: Bool) -> List<Item> {
+fn Tree.matches_in(edit self, folder: Str, segment: Str, is_verbatim: Bool) -> List<Item> {
   claim @keeps(old self)
-  claim if succeeds and not is_quoted and names.is_wildcard(segment) {
+  claim if succeeds and not is_verbatim and names.is_wildcard(segment) {
     @has_matches(folder, segment, result, takes_files: true)
   }
 
-  if not is_quoted and wildcards.spans_folders(segment) {
+  if not is_verbatim and wildcards.spans_folders(segment) {
     return [Item { path: folder, kind: :folder }] + @descendants(folder)
   }
 
   @load(folder)
-  if is_quoted or not names.is_wildcard(segment) {
+  if is_verbatim or not names.is_wildcard(segment) {
     if @loaded(folder).get(segment) is some(kind) {
       return [Item { path: join(folder, segment), kind }]
     }
 
     // Square brackets are a wildcard only if nothing has that very name.
-    if is_quoted or not segment.has('[') { return [] }
+    if is_verbatim or not segment.has('[') { return [] }
   }
 
   wildcard = Wildcard.read(segment)
@@ -265,7 +279,9 @@ fn Tree.matches_below(edit self, folder: Str, segment: Str) -> List<Item> {
     for part in names.segments_of(path) {
       var next = Set<Item>()
       for item in items {
-        if item.kind is :folder { next.extend(@matches_in(item.path, part, is_quoted: false)) }
+        if item.kind is :folder {
+          next.extend(@matches_in(item.path, part, is_verbatim: false))
+        }
       }
 
       items = next.keys()
@@ -281,7 +297,7 @@ fn Tree.matches_below(edit self, folder: Str, segment: Str) -> List<Item> {
 // Returns what one segment of `name` leads to from these items.
 fn Tree.follow(edit self, items: [Item], segment: Str, name: Name) -> List<Item> {
   claim @keeps(old self)
-  claim if succeeds and not name.is_quoted and names.is_wildcard(segment) {
+  claim if succeeds and not name.is_verbatim and names.is_wildcard(segment) {
     every item in items {
       if item.kind is :folder { @has_matches(item.path, segment, result, takes_files: true) }
     }
@@ -290,7 +306,7 @@ fn Tree.follow(edit self, items: [Item], segment: Str, name: Name) -> List<Item>
   var next = Set<Item>()
   for at, item in items {
     invariant @keeps(old self)
-    invariant if not name.is_quoted and names.is_wildcard(segment) {
+    invariant if not name.is_verbatim and names.is_wildcard(segment) {
       every done in items[..at] {
         if done.kind is :folder {
           @has_matches(done.path, segment, next.keys(), takes_files: true)
@@ -300,8 +316,8 @@ fn Tree.follow(edit self, items: [Item], segment: Str, name: Name) -> List<Item>
 
     match item.kind {
       :folder => {
-        if not name.is_quoted { next.extend(@matches_below(item.path, segment)) }
-        next.extend(@matches_in(item.path, segment, name.is_quoted))
+        if not name.is_verbatim { next.extend(@matches_below(item.path, segment)) }
+        next.extend(@matches_in(item.path, segment, name.is_verbatim))
       }
       :link if name.kind is :literal => next.add(item)
       :link | :file => {}

@@ -30,7 +30,7 @@ fn Stage.after(edit tree: Tree, drawing: Drawing, known: Reading, made: Moves) -
 // A name isn't shortened if it ends as a path does, or to what another line draws.
 fn spellings_of(item: Checked, drawing: Drawing, above: Str, drawn: Set<Text>) -> Spellings {
   label = item.entry.label
-  if label.name.is_quoted { return [item.path] }
+  if label.name.is_verbatim { return [item.path] }
   row = drawing.row_of(item.entry)
   var longer = List<Text>(), shorter = List<Text>()
   for span in names.possible_spans(row.text, has_branch: row.branch is not none) {

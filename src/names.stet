@@ -12,7 +12,10 @@ pub data Name {
   written: Text,  // as it's drawn, with any quotes and slashes
   kind: Kind,
   segments: List<Text>,  // its parts between slashes, so "." has none
-  is_quoted: Bool = false,
+
+  // It's matched just as it's spelled, and no part of it is a comment. Either it's in quotes, or
+  // it's a spelling that was looked for among the real names.
+  is_verbatim: Bool = false,
 }
 
 pub data Label {
@@ -147,7 +150,7 @@ pub fn split_list(text: Str) -> List<Text> {
 
 pub fn Name.read(written: Str) -> Name {
   if unquoted(written) is some(path) {
-    return Name { written, kind: :literal, segments: segments_of(path), is_quoted: true }
+    return Name { written, kind: :literal, segments: segments_of(path), is_verbatim: true }
   }
 
   if is_omission(written) { return Name { written, kind: :omission, segments: [] } }
@@ -174,12 +177,14 @@ pub fn Name.skipping(self, count: Size) -> Name {
 pub fn Name.as_written(self) -> Name {
   claim result.kind is :literal
 
-  Name { written: @written, kind: :literal, segments: segments_of(@written), is_quoted: true }
+  Name { written: @written, kind: :literal, segments: segments_of(@written), is_verbatim: true }
 }
+
+pub fn Name.has_quotes(self) -> Bool { @is_verbatim and @written.starts_with("\"") }
 
 // Returns the wildcard that this name is, unless it has several segments.
 pub spec fn Name.lone_wildcard(self) -> Text? {
-  if @kind is :wildcard and not @is_quoted and @segments is [segment] and is_wildcard(segment) {
+  if @kind is :wildcard and not @is_verbatim and @segments is [segment] and is_wildcard(segment) {
     segment
   } else {
     none

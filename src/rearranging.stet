@@ -33,7 +33,7 @@ fn renamed(name: Name, path: Str) -> Name {
   if name.segments.join("/") == path { return name }
   plain = revising.name_for(path, name.has_slash())
   start = ["./", "/"].first_where(one => name.written.starts_with(one)) else ""
-  if plain.is_quoted { plain } else { Name { ..plain, written: "{start}{plain.written}" } }
+  if plain.has_quotes() { plain } else { Name { ..plain, written: "{start}{plain.written}" } }
 }
 
 // Returns the folder that a drawing shows once the moves are made.
@@ -68,7 +68,7 @@ fn with_folder(name: Name, was: Str, now: Str) -> Name? {
   if name.kind is :literal { return renamed(name, segments.join("/")) }
   plain = name.written.trim_prefix("./").trim_prefix("/")
   if not names.split_list(plain).all(wildcard => wildcard.starts_with("{was}/")) { return none }
-  if not now.is_empty() and revising.name_for(now, has_slash: true).is_quoted { return none }
+  if not now.is_empty() and revising.name_for(now, has_slash: true).has_quotes() { return none }
   respelled = " {plain}".replace(" {was}/", " " + folders.join(now, ""))
   reread = Name.read(respelled[1..])
   if reread.kind is :wildcard { return reread }

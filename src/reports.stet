@@ -59,7 +59,7 @@ fn may_hide_comment(item: Checked) -> Bool {
   name = item.entry.label.name
   item.status is :in_missing
     and name.written.chars.any(unicode.is_letter)
-    and not name.is_quoted
+    and not name.is_verbatim
     and name.written.count(" ") > (if names.is_path_like(name.written) { 1 } else { 0 })
 }
 
@@ -105,7 +105,7 @@ pub fn dropped_names(found: Found, comparison: Comparison, unguessed: Comparison
   for at, target in comparison.moved {
     Checked { entry, path, .. } = comparison.as_drawn()[at]
     name = entry.label.name
-    is_sure = name.is_quoted or names.is_path_like(name.written) or not name.written.has(' ')
+    is_sure = name.is_verbatim or names.is_path_like(name.written) or not name.written.has(' ')
     if is_sure or named.has(target) or folders.name_of(path) == folders.name_of(target.path) {
       continue
     }

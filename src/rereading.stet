@@ -35,7 +35,7 @@ fn Nesting.of(drawing: Drawing, checked: [Checked]) -> Nesting {
 fn is_prose(label: Label) -> Bool {
   spaces = label.name.written.count(" ")
   is_like_path = names.is_path_like(label.name.written) and label.gap != " "
-  not (label.name.is_quoted or names.is_comment(label.comment))
+  not (label.name.is_verbatim or names.is_comment(label.comment))
     and spaces > (if is_like_path { 1 } else { 0 })
 }
 
@@ -98,7 +98,7 @@ fn comment_size(drawing: Drawing, checked: [Checked], at: Size, nesting: Nesting
 // comment are part of it, unless they may stand for the contents of a folder that's gone.
 pub fn mark_span(label: Label) -> Span? {
   name = label.name
-  if name.is_quoted or names.is_path_like(name.written) { return none }
+  if name.is_verbatim or names.is_path_like(name.written) { return none }
   if dots.may_mark(name.written) { return label.span() }
   word = try label.comment.words().first()
   is_phrase = name.written.has(' ') or name.written.trim_chars(ascii_set("([.")) is "etc" | "more"

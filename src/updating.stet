@@ -92,7 +92,7 @@ fn other_paths(checked: [Checked], item: Checked) -> List<Text> {
   }
 
   folder = folder_of(item)
-  if item.status is not :missing or name.is_quoted { return [] }
+  if item.status is not :missing or name.is_verbatim { return [] }
   if not folder.is_empty() and path.starts_with(folder) { return [path] }
   if not ["`", ",", "]("].any(sign => path.contains(sign)) { return [] }
   name.written.split_in(ascii_set("`,[]"))
@@ -110,7 +110,7 @@ fn refuse_misread(edit tree: Tree, comparison: Comparison) {
       if not drawn.has(real) and tree.has(real) { fail Refusal.disguised(name.written, real) }
     }
 
-    if item.status is not :missing or name.is_quoted or names.has_extension(name.written) {
+    if item.status is not :missing or name.is_verbatim or names.has_extension(name.written) {
       continue
     }
 
@@ -127,7 +127,10 @@ fn refuse_misread(edit tree: Tree, comparison: Comparison) {
 // than a comment only draws the file as a folder.
 fn file_before_slash(edit tree: Tree, checked: [Checked], item: Checked) -> Text? {
   label = item.entry.label
-  if label.name.is_quoted or item.status is not :missing | :unmatched | :not_folder { return none }
+  if label.name.is_verbatim or item.status is not :missing | :unmatched | :not_folder {
+    return none
+  }
+
   goes_on = label.name.has_slash() and label.gap == " " and not label.is_bare_or_marked()
   for at, segment in label.name.segments {
     if not (names.has_extension(segment) and (goes_on or at + 1 < label.name.segments.size)) {
@@ -186,7 +189,7 @@ fn is_just_words(drawing: Drawing, checked: [Checked], at: Size, has_top_branch:
   has_wide_gap = not (label.comment.is_empty() or label.gap == " " or label.has_colon())
   (may_change or not revising.is_kept(checked[at]))
     and drawing.row_of(checked[at].entry).branch is none
-    and not (label.name.is_quoted or has_wide_gap or names.is_comment(label.comment))
+    and not (label.name.is_verbatim or has_wide_gap or names.is_comment(label.comment))
     and label.icon.is_empty()
     and (label.name.written.has(' ')
       or not (has_children or names.is_path_like(label.name.written)))
