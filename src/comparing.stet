@@ -55,7 +55,7 @@ pub fn draws_folder(checked: [Checked], at: Size) -> Bool {
 
 // Returns the entry that `item` was before any moves. It has to be one of the author's.
 pub fn Comparison.origin_of(self, item: Checked) -> read Checked {
-  row = item.entry.row else panic("only an entry that a move added has no row")
+  row = item.entry.row_index()
   drawn = @as_drawn()
   drawn[drawn.partition_point(other => other.entry.row is some(earlier) and earlier < row)]
 }
@@ -257,7 +257,7 @@ fn look_up(
 
   suggested = label.span()
   var doubtful: Label? = none
-  for span in names.possible_spans(row.text, has_branch: row.branch is not none) {
+  for span in row.possible_spans() {
     invariant tree.keeps(old tree)
     invariant doubtful is not some(list) or list.name.kind is :wildcard
 
@@ -326,7 +326,7 @@ fn has_root(entries: [Entry]) -> Bool {
 fn draws_ignored(edit tree: Tree, scope: [Text], row: Row, has_children: Bool) -> Bool {
   claim tree.keeps(old tree)
 
-  for reading in names.unsettled_readings(row.text, has_branch: row.branch is not none) {
+  for reading in row.unsettled_readings() {
     name = reading.name
     may_be_file = not (name.has_slash() or has_children)
     if is_ignored(edit tree, scope, name, has_children)
@@ -455,7 +455,7 @@ fn ignored_reading(
   // In an ignored folder, every first word is ignored, but "Take *.mp3" is still a wildcard.
   if name.kind is :wildcard and is_ignored(edit tree, scope, name, has_children) { return none }
   row = drawing.row_of(drawing.entries[at])
-  for reading in names.unsettled_readings(row.text, has_branch: row.branch is not none) {
+  for reading in row.unsettled_readings() {
     if (reading.name == name or may_shorten(reading))
         and is_ignored(edit tree, scope, reading.name, has_children) {
       return reading
@@ -501,7 +501,7 @@ fn lift_marks(edit entries: List<Entry>, at: Size, found: [Item], drawing: Drawi
   marks = drawings.children(entries, at)
   are_loose_marks = marks.all(mark => {
     entries[mark].label.name.kind is :omission
-      and drawing.row_of(entries[mark]).branch is none
+      and not drawing.row_of(entries[mark]).has_branch()
       and not drawings.has_children(entries, mark)
   })
 

@@ -249,7 +249,7 @@ fn is_underline(row: Row) -> Bool {
 fn split_parts(block: Block, lines: [Line], drawn: [Row], top: Set<Text>) -> List<Block> {
   inside = drawn[block.first..block.end]
   margin = inside.first_where(row => not row.is_spacer())?.column else 0
-  is_tab_odd = inside.any(row => row.branch is not none or row.indent.starts_with(" "))
+  is_tab_odd = inside.any(row => row.has_branch() or row.indent.starts_with(" "))
   has_heading = block.language is none and inside is [_, second, ..] and is_underline(second)
   var parts = List<Block>(), first = block.first + if has_heading { 2 } else { 0 }
   for at in block.first..block.end {
@@ -356,7 +356,7 @@ fn reach(away: [Row], drawing: [Row], language: Str?, top: Set<Text>) -> Size {
   named = drawing.filter(row => not row.is_spacer() and not row.is_remark())
   margin = named.map(row => row.column).min() else panic("a drawing begins with a name")
   outer = named.filter(row => row.column == margin and row.is_bare())
-  is_plain = named.all(row => row.branch is none)
+  is_plain = named.all(row => not row.has_branch())
   samples = [named.first_where(has_colon), named.first_where(has_icon)].filter_map(row => row)
   var size = 0, is_adjacent = true, beside = copy outer
   var taken = Set.of(outer.filter_map(row => real_name(row, top)))
@@ -406,7 +406,7 @@ fn stands_beside(row: Row, drawing: [Row], outer: [Row], language: Str?, top: Se
 // Under a branch, a comment begins on the next line, and no further left than the name.
 fn size_before_note(drawn: [Row]) -> Size {
   last = drawn[0]
-  if last.branch is none { return drawn.size }
+  if not last.has_branch() { return drawn.size }
   for at in 1..drawn.size {
     row = drawn[at]
     if row.is_spacer() or row.is_remark() { continue }
@@ -455,7 +455,7 @@ pub type Likeness =
 
 fn likeness(edit tree: Tree, drawing: Drawing, language: Str?, top: Set<Text>) -> Likeness {
   if language == "tree" { return :marked }
-  branches = drawing.rows.filter(row => row.branch is not none)
+  branches = drawing.rows.filter(row => row.has_branch())
   if not branches.is_empty() {
     is_tree = language != "diff"
       and (language is not none or drawing.entries.size >= 2)
@@ -518,7 +518,7 @@ fn hides_contents(edit tree: Tree, drawing: Drawing, entry: Entry, top: Set<Text
   folder = real_name(drawing.row_of(entry), top)
     else if drawing.is_just_root() { "" } else { return false }
 
-  own = entry.row else panic("an entry that was found was read from a row")
+  own = entry.row_index()
   under = drawing.rows[own + 1..own + 1 + entry.below.size]
   under.any(row => rereading.is_real_name(edit tree, [folder], row))
 }
@@ -610,7 +610,7 @@ fn between_dots(lines: [Line], drawn: [Row], opening: Size) -> Block? {
   for at in opening + 1..lines.size {
     if opening_fence(lines[at]) is not none { break }
     is_among_branches =
-      not drawn[at - 1].is_bare() and drawn.get(at + 1) is some(below) and below.branch is not none
+      not drawn[at - 1].is_bare() and drawn.get(at + 1) is some(below) and below.has_branch()
 
     if is_four_dots(lines[at]) and not is_among_branches {
       return Block { first: opening + 1, end: at, language: "" }

@@ -25,6 +25,11 @@ pub data Entry {
   has_left: Bool = false,      // a move shows that it isn't what has its path now
 }
 
+// Returns the position of the row that this entry was read from. It has to be one of the author's.
+pub fn Entry.row_index(self) -> Size {
+  @row else panic("only an entry that's being added has no row")
+}
+
 // Returns every line of the author's comments on this entry.
 pub fn Entry.comments(self) -> List<Text> {
   claim @label.comment.is_empty() or result.has(@label.comment)
@@ -94,11 +99,11 @@ fn level_of(row: Row, is_mark: Bool, open: [Level], next: read Row?) -> Level {
   // Dots that are drawn in place of a branch belong with the branches above or below them.
   replaces_branch = is_mark
     and (open.any(level => level.has_more and level.column == row.column)
-      or (next is some(below) and below.branch is not none and below.column == row.column))
+      or (next is some(below) and below.has_branch() and below.column == row.column))
 
   Level {
     column: row.column,
-    has_branch: row.branch is not none or replaces_branch,
+    has_branch: row.has_branch() or replaces_branch,
     has_more: if row.branch is some(branch) { not branch.is_corner() } else { replaces_branch },
     is_heading: row.is_bare() and not is_mark,
   }
@@ -128,11 +133,11 @@ fn continuation(row: Row, owner: Row, label: Label, next: read Row?) -> Continua
     (is_under_comment and not label.has_colon())
       or next is not some(below)
       or row.text_column > below.text_column
-  } else if row.branch is not none or not has_comment {
+  } else if row.has_branch() or not has_comment {
     false
   } else {
     row.text_column > owner.text_column + max_indent
-      or (is_under_comment and owner.branch is not none and not dots.is_ellipsis(row.text))
+      or (is_under_comment and owner.has_branch() and not dots.is_ellipsis(row.text))
   }
 
   if not continues { return none }
@@ -145,13 +150,9 @@ pub data Drawing {
 }
 
 // Returns the row that an entry of this drawing was read from.
-pub fn Drawing.row_of(self, entry: Entry) -> read Row {
-  @rows[entry.row else panic("only an entry that's being added has no row")]
-}
+pub fn Drawing.row_of(self, entry: Entry) -> read Row { @rows[entry.row_index()] }
 
-pub fn Drawing.has_branches(self) -> Bool {
-  @entries.any(entry => @row_of(entry).branch is not none)
-}
+pub fn Drawing.has_branches(self) -> Bool { @entries.any(entry => @row_of(entry).has_branch()) }
 
 // Says whether the only entry is written as a root is, with nothing drawn in it.
 pub fn Drawing.is_just_root(self) -> Bool {

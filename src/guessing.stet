@@ -33,7 +33,7 @@ fn spellings_of(item: Checked, drawing: Drawing, above: Str, drawn: Set<Text>) -
   if label.name.is_verbatim { return [item.path] }
   row = drawing.row_of(item.entry)
   var longer = List<Text>(), shorter = List<Text>()
-  for span in names.possible_spans(row.text, has_branch: row.branch is not none) {
+  for span in row.possible_spans() {
     path = folders.join(above, Label.cut(row.text, span).name.as_written().segments.join("/"))
     if drawn.has(path) { continue }
     if span.end >= label.span().end {

@@ -12,9 +12,7 @@ import ./rows
 
 pub data Message { line: Int, text: Text }
 
-fn line_of(found: Found, entry: Entry) -> Int {
-  found.first_line + (entry.row else panic("an entry that was compared was read from a row"))
-}
+fn line_of(found: Found, entry: Entry) -> Int { found.first_line + entry.row_index() }
 
 fn shown_path(item: Checked) -> Text {
   if item.entry.label.name.has_slash() { "{item.path}/" } else { item.path }

@@ -24,7 +24,7 @@ fn Nesting.of(drawing: Drawing, checked: [Checked]) -> Nesting {
     parent = item.parent else continue
     if item.status is not :present { continue }
     row = drawing.row_of(item.entry)
-    if row.branch is none { has_branches = false }
+    if not row.has_branch() { has_branches = false }
     indents.push(row.text_column - drawing.row_of(checked[parent].entry).text_column)
   }
 
@@ -82,7 +82,7 @@ fn comment_size(drawing: Drawing, checked: [Checked], at: Size, nesting: Nesting
   column = drawing.row_of(first.entry).column
   for size, item in under {
     row = drawing.row_of(item.entry)
-    if item.entry.depth <= owner.entry.depth or row.branch is not none { return size }
+    if item.entry.depth <= owner.entry.depth or row.has_branch() { return size }
     if row.column < column or not item.entry.above.is_empty() { return size }
 
     // What's in line with a real name is one of the folder's contents.
@@ -120,17 +120,11 @@ fn as_mark(drawing: Drawing, item: Checked) -> Label? {
   Label.mark(row.text, try mark_span(label))
 }
 
-fn row_index(item: Checked) -> Size {
-  item.entry.row else panic("an entry that was compared was read from a row")
-}
-
 // Says whether a remark that has a branch, such as "#1 intro.md", draws one of these names.
 fn draws_name(row: Row, unmentioned: Set<Text>) -> Bool {
-  row.branch is not none
-    and row.is_remark()
-    and names.possible_spans(row.text, has_branch: true).any(span => {
-      unmentioned.has(row.text[span.start..span.end].trim_suffix("/"))
-    })
+  row.has_branch() and row.is_remark() and row.possible_spans().any(span => {
+    unmentioned.has(row.text[span.start..span.end].trim_suffix("/"))
+  })
 }
 
 // Returns the drawing's rows, with a role for each that `draft` shows to have been misread.
@@ -139,7 +133,7 @@ pub fn with_roles(drawing: Drawing, draft: Comparison) -> List<Row> {
   nesting = Nesting.of(drawing, checked)
   var drawn = copy drawing.rows, at = 0
   while at < checked.size {
-    own = row_index(checked[at])
+    own = checked[at].entry.row_index()
     if as_mark(drawing, checked[at]) is some(label) {
       drawn[own].role = :labeled(Frozen.of(label))
       for edit row in drawn[own + 1..own + 1 + checked[at].entry.below.size] { row.role = :comment }
@@ -147,7 +141,7 @@ pub fn with_roles(drawing: Drawing, draft: Comparison) -> List<Row> {
 
     size = comment_size(drawing, checked, at, nesting)
     for item in checked[at + 1..at + 1 + size] {
-      first = row_index(item)
+      first = item.entry.row_index()
       for edit row in drawn[first..first + 1 + item.entry.below.size] { row.role = :comment }
     }
 
@@ -165,8 +159,7 @@ pub fn with_roles(drawing: Drawing, draft: Comparison) -> List<Row> {
 // Returns the readings of a row that name something in one of these folders.
 fn real_readings(edit tree: Tree, scope: [Text], row: Row) -> List<Label> {
   if row.is_remark() { return [] }
-  spans = names.possible_spans(row.text, has_branch: row.branch is not none)
-  spans.map(span => Label.cut(row.text, span)).filter(label => {
+  row.possible_spans().map(span => Label.cut(row.text, span)).filter(label => {
     path = label.name.segments.join("/")
     not path.is_empty() and scope.any(folder => tree.has(folders.join(folder, path)))
   })
@@ -191,7 +184,7 @@ fn real_columns(drawing: Drawing, checked: [Checked]) -> Set<(Size?, Int)> {
   var columns = Set<(Size?, Int)>()
   for item in checked {
     row = drawing.row_of(item.entry)
-    if item.status is :present and item.entry.label.name.kind is :literal and row.branch is none {
+    if item.status is :present and item.entry.label.name.kind is :literal and not row.has_branch() {
       columns.add((item.parent, row.column))
     }
   }
@@ -208,7 +201,7 @@ pub fn with_contents(edit tree: Tree, drawing: Drawing, draft: Comparison) -> Li
   for at, item in checked {
     Entry { label, below, .. } = item.entry
     if below.is_empty() { continue }
-    own = row_index(item)
+    own = item.entry.row_index()
     may_be_title = drawing.is_just_root() and item.status is :missing | :ignored
     scope = comparing.real_folders(edit tree, checked, if may_be_title { none } else { at })
     is_folder = label.name.has_slash() or not scope.is_empty()

@@ -1,6 +1,6 @@
 // Takes one line of a drawing apart, into its indent, its branch and its text.
 import unicode
-import ./names { Label }
+import ./names { Label, Span }
 
 const tab_width = 8
 const break_tags: List<Text> = ["<br>", "<br/>", "<br />"]
@@ -114,19 +114,29 @@ pub fn Row.read(line: Str) -> Row {
   }
 }
 
+pub fn Row.has_branch(self) -> Bool { @branch is not none }
+
 pub fn Row.label(self) -> Label {
-  if @role is :labeled(label) { label } else { Label.read(@text, has_branch: @branch is not none) }
+  if @role is :labeled(label) { label } else { Label.read(@text, @has_branch()) }
+}
+
+// Returns each place where the row's name could lie, from the longest to the shortest.
+pub fn Row.possible_spans(self) -> List<Span> { names.possible_spans(@text, @has_branch()) }
+
+// Returns the paths that the row could name if none exists, from the shortest to the longest.
+pub fn Row.unsettled_readings(self) -> List<Label> {
+  names.unsettled_readings(@text, @has_branch())
 }
 
 pub fn Row.has_bars(self) -> Bool { @indent.chars.any(is_bar) }
 
 // A bare row has nothing but spaces before its text.
-pub fn Row.is_bare(self) -> Bool { @branch is none and not @has_bars() }
+pub fn Row.is_bare(self) -> Bool { not @has_branch() and not @has_bars() }
 
 // A spacer has no text, though it may have bars.
 pub fn Row.is_spacer(self) -> Bool { @text.is_empty() }
 
 // A remark is a comment on a line of its own. After a branch, #draft# is still a name.
 pub fn Row.is_remark(self) -> Bool {
-  not @role.is_entry() and names.is_comment(@text) and (@branch is none or @text.has(' '))
+  not @role.is_entry() and names.is_comment(@text) and (not @has_branch() or @text.has(' '))
 }

@@ -72,9 +72,8 @@ fn learn_branches(drawing: Drawing) -> Branches? {
 
   (dashes, spaces) = unicode.split_suffix_where(first.tail, names.is_space)
   tail = if spaces.is_empty() { dashes } else { "{dashes} " }
-  nesting = first_nesting(drawing, (parent, child) => {
-    parent.branch is not none and child.branch is not none
-  })
+  nesting =
+    first_nesting(drawing, (parent, child) => { parent.has_branch() and child.has_branch() })
 
   step = if nesting is some((parent, child)) {
     child.column - parent.column
@@ -95,14 +94,14 @@ fn learn_branches(drawing: Drawing) -> Branches? {
     past_tee: learn_past_tee(drawing, bar, step),
     past_corner: " ".repeat(step),
     at_top_level: drawing.entries.any(entry => {
-      entry.depth == 0 and drawing.row_of(entry).branch is not none
+      entry.depth == 0 and drawing.row_of(entry).has_branch()
     }),
   }
 }
 
 fn learn_indent(drawing: Drawing, has_branches: Bool) -> Text {
   nesting = first_nesting(drawing, (parent, child) => {
-    parent.is_bare() and (child.branch is not none) == has_branches
+    parent.is_bare() and child.has_branch() == has_branches
   })
 
   (parent, child) = nesting else return if has_branches { "" } else { "  " }

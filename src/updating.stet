@@ -188,7 +188,7 @@ fn is_just_words(drawing: Drawing, checked: [Checked], at: Size, has_top_branch:
   has_children = comparing.has_contents(checked, at)
   has_wide_gap = not (label.comment.is_empty() or label.gap == " " or label.has_colon())
   (may_change or not revising.is_kept(checked[at]))
-    and drawing.row_of(checked[at].entry).branch is none
+    and not drawing.row_of(checked[at].entry).has_branch()
     and not (label.name.is_verbatim or has_wide_gap or names.is_comment(label.comment))
     and label.icon.is_empty()
     and (label.name.written.has(' ')
@@ -199,7 +199,7 @@ fn is_just_words(drawing: Drawing, checked: [Checked], at: Size, has_top_branch:
 // line, beside what would be the root, or under a file.
 fn refuse_text(drawing: Drawing, checked: [Checked]) {
   has_top_branch =
-    checked.any(item => item.parent is none and drawing.row_of(item.entry).branch is not none)
+    checked.any(item => item.parent is none and drawing.row_of(item.entry).has_branch())
 
   var outer_count = 0
   for at, item in checked {
