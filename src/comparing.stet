@@ -25,6 +25,10 @@ pub data Checked {
   is_folder: Bool = false,
 }
 
+pub Checked is drawings.Nested {
+  fn nesting(self) -> Size { @entry.depth }
+}
+
 pub data Unmentioned {
   parent: Size?,  // the position of the entry that it belongs in, or none at the top level
   path: Text,
@@ -45,12 +49,8 @@ pub fn Comparison.as_drawn(self) -> [Checked] {
   if @unmoved.is_empty() { @checked } else { @unmoved }
 }
 
-pub fn has_contents(checked: [Checked], at: Size) -> Bool {
-  checked.get(at + 1) is some(next) and next.entry.depth > checked[at].entry.depth
-}
-
 pub fn draws_folder(checked: [Checked], at: Size) -> Bool {
-  checked[at].entry.label.name.has_slash() or has_contents(checked, at)
+  checked[at].entry.label.name.has_slash() or drawings.has_children(checked, at)
 }
 
 // Returns the entry that `item` was before any moves. It has to be one of the author's.

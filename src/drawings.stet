@@ -56,8 +56,15 @@ pub fn Entry.relabel(edit self, take label: Label) {
   @label = label
 }
 
-pub fn has_children(entries: [Entry], at: Size) -> Bool {
-  entries.get(at + 1) is some(next) and next.depth > entries[at].depth
+// An entry, or a record that stands for one in a list of a tree's lines.
+pub trait Nested { nesting(self) -> Size }
+
+pub Entry is Nested {
+  fn nesting(self) -> Size { @depth }
+}
+
+pub fn has_children<T: Nested>(lines: [T], at: Size) -> Bool {
+  lines.get(at + 1) is some(next) and next.nesting() > lines[at].nesting()
 }
 
 // Returns the entries that are directly in the one at `parent`, or at the top level.

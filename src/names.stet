@@ -211,6 +211,13 @@ pub fn has_extension(name: Str) -> Bool {
 // Says whether a name is plainly a file's or a folder's, and not just a word.
 pub fn is_path_like(name: Str) -> Bool { name.ends_with("/") or has_extension(name) }
 
+// Says whether a name that doesn't exist has too many spaces to be all name. Two words that end as
+// a path does, such as "My Notes.txt", are taken to be one, unless the line `goes_on` with more.
+pub fn Name.reads_as_words(self, goes_on: Bool = false) -> Bool {
+  most_spaces = if is_path_like(@written) and not goes_on { 1 } else { 0 }
+  not @is_verbatim and @written.count(" ") > most_spaces
+}
+
 fn has_marker(comment: Str) -> Bool {
   is_comment(comment) or side_markers.any(marker => comment.starts_with(marker))
 }

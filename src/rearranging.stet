@@ -143,7 +143,7 @@ fn Layout.of(earlier: Comparison, made: Moves) -> Layout {
       fate_of_carried(item, was_above, above, shown, made)
     }
 
-    var entry = Entry { ..item.entry, had_contents: comparing.has_contents(checked, at) }
+    var entry = Entry { ..item.entry, had_contents: drawings.has_children(checked, at) }
     match fate {
       :stays(now) => entry.label.name = now
       :arrives(now, folder) => {
@@ -156,7 +156,7 @@ fn Layout.of(earlier: Comparison, made: Moves) -> Layout {
     if has_move and not entry.has_left { layout.moved[at] = made.target_of(item.path) }
     if (is_exact[at] or path.is_empty()) and not entry.has_left {
       edit home = layout.homes.get_or_insert(path, at)
-      if entry.had_contents and not comparing.has_contents(checked, home) { home = at }
+      if entry.had_contents and not drawings.has_children(checked, home) { home = at }
     }
 
     layout.lines.push(Line { entry, parent: item.parent, slot: (at, 0), path })

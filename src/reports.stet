@@ -51,14 +51,10 @@ pub fn differences(found: Found, comparison: Comparison) -> List<Message> {
   messages
 }
 
-// With its folder gone, nothing can tell where the name in "Makefile builds it" ends. Two words
-// that end as a path does, as in "My Notes.txt", are taken to be all name.
+// With its folder gone, nothing can tell where the name in "Makefile builds it" ends.
 fn may_hide_comment(item: Checked) -> Bool {
   name = item.entry.label.name
-  item.status is :in_missing
-    and name.written.chars.any(unicode.is_letter)
-    and not name.is_verbatim
-    and name.written.count(" ") > (if names.is_path_like(name.written) { 1 } else { 0 })
+  item.status is :in_missing and name.written.chars.any(unicode.is_letter) and name.reads_as_words()
 }
 
 pub spec fn shows(messages: [Message], comment: Str) -> Bool {

@@ -31,12 +31,8 @@ fn Nesting.of(drawing: Drawing, checked: [Checked]) -> Nesting {
   Nesting { has_branches, indent: indents.min() else usual_indent }
 }
 
-// Two words that end as a path does, such as "My Notes.txt", are taken to be a name.
 fn is_prose(label: Label) -> Bool {
-  spaces = label.name.written.count(" ")
-  is_like_path = names.is_path_like(label.name.written) and label.gap != " "
-  not (label.name.is_verbatim or names.is_comment(label.comment))
-    and spaces > (if is_like_path { 1 } else { 0 })
+  label.name.reads_as_words(goes_on: label.gap == " ") and not names.is_comment(label.comment)
 }
 
 fn is_unreal(item: Checked) -> Bool { item.is_stale() or item.is_ignored() }

@@ -156,22 +156,17 @@ fn additions(comparison: Comparison) -> List<List<Entry>> {
   before
 }
 
-// Says whether two entries are the same line of a drawing, with the same icon and comments.
-spec fn has_same_comments(a: Entry, b: Entry) -> Bool {
-  a.row == b.row
-    and a.depth == b.depth
-    and a.above == b.above
-    and a.label.icon == b.label.icon
-    and a.label.gap == b.label.gap
-    and a.label.comment == b.label.comment
-    and a.below == b.below
+// Says whether two entries are the same line, and it has kept its depth and its gap too. A move may
+// change the depth, so moves claim only `is_same_line`.
+spec fn is_same_line_in_place(a: Entry, b: Entry) -> Bool {
+  a.is_same_line(b) and a.depth == b.depth and a.label.gap == b.label.gap
 }
 
 pub fn revise(comparison: Comparison) -> List<Entry> {
   // Unless it or its folder is missing, an entry stays, and has the comments that it had.
   claim every item in comparison.checked {
     item.status is :missing | :in_missing
-      or result.any(entry => has_same_comments(entry, item.entry))
+      or result.any(entry => is_same_line_in_place(entry, item.entry))
   }
 
   // Only the name of a folder that became a file is rewritten, to lose its slash.

@@ -185,7 +185,7 @@ fn refuse_joined(edit tree: Tree, comparison: Comparison) {
 fn is_just_words(drawing: Drawing, checked: [Checked], at: Size, has_top_branch: Bool) -> Bool {
   label = checked[at].uncut_label(drawing)
   may_change = checked[at].status is :ignored and (has_top_branch or label.name.written.has(' '))
-  has_children = comparing.has_contents(checked, at)
+  has_children = drawings.has_children(checked, at)
   has_wide_gap = not (label.comment.is_empty() or label.gap == " " or label.has_colon())
   (may_change or not revising.is_kept(checked[at]))
     and not drawing.row_of(checked[at].entry).has_branch()
