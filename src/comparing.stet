@@ -1,4 +1,6 @@
 // Compares a drawing with the real folder.
+import ./comparisons { Checked, Comparison, Reading, Status }
+import ./coverage { Coverage }
 import ./drawings { Drawing, Entry }
 import ./folders { Item, Tree }
 import ./names { Label, Name }
@@ -6,111 +8,7 @@ import ./rereading
 import ./rows { Row }
 import ./wildcards
 
-pub type Status =
-  | present
-  | missing
-  | not_folder   // it's drawn as a folder, but it's a file
-  | in_missing   // what it's drawn in is missing, or is a file
-  | ignored      // it's absent, but git would ignore it
-  | in_ignored   // what it's drawn in is ignored and absent
-  | behind_link  // it's a link, so what's drawn in it isn't checked
-  | unmatched    // it's a wildcard that matches nothing
-  | unchecked
-
-pub data Checked {
-  entry: Entry,
-  parent: Size?,  // the position of the entry that it's drawn in, or none at the top level
-  path: Text,     // as it's drawn, from the top of the real folder
-  status: Status,
-  is_folder: Bool = false,
-}
-
-pub Checked is drawings.Nested {
-  fn nesting(self) -> Size { @entry.depth }
-}
-
-pub data Unmentioned {
-  parent: Size?,  // the position of the entry that it belongs in, or none at the top level
-  path: Text,
-  name: Text,
-  is_folder: Bool,
-}
-
-pub data Comparison {
-  checked: List<Checked>,  // after any moves
-  unmentioned: List<Unmentioned>,
-  has_root: Bool,
-  unmoved: List<Checked> = [],     // if there were moves, what `as_drawn` returns
-  moved: Map<Size, Item> = Map(),  // where those of them that have a move of their own went
-}
-
-// Returns the author's own entries, with their old paths and in their old order.
-pub fn Comparison.as_drawn(self) -> [Checked] {
-  if @unmoved.is_empty() { @checked } else { @unmoved }
-}
-
-pub fn draws_folder(checked: [Checked], at: Size) -> Bool {
-  checked[at].entry.label.name.has_slash() or drawings.has_children(checked, at)
-}
-
-// Returns the entry that `item` was before any moves. It has to be one of the author's.
-pub fn Comparison.origin_of(self, item: Checked) -> read Checked {
-  row = item.entry.row_index()
-  drawn = @as_drawn()
-  drawn[drawn.partition_point(other => other.entry.row is some(earlier) and earlier < row)]
-}
-
-pub fn Checked.is_stale(self) -> Bool { @status is :missing | :not_folder | :in_missing }
-
-pub fn Checked.is_ignored(self) -> Bool { @status is :ignored | :in_ignored }
-
-// An ignored name is the shortest reading of words that may be no name at all. This has them all.
-pub fn Checked.uncut_label(self, drawing: Drawing) -> Label {
-  if @status is :ignored { drawing.row_of(@entry).label() } else { @entry.label }
-}
-
-pub fn Comparison.is_correct(self) -> Bool {
-  claim result
-    == (@unmentioned.is_empty() and @moved.is_empty() and every item in @checked {
-      item.status is :present | :ignored | :in_ignored | :behind_link | :unmatched | :unchecked
-    })
-
-  @unmentioned.is_empty() and @moved.is_empty() and not @checked.any(item => item.is_stale())
-}
-
-// Says whether the root is a name that was taken to stand for the top folder.
-pub fn Comparison.has_title(self) -> Bool {
-  @has_root
-    and @checked.first() is some(root)
-    and root.path.is_empty()
-    and not root.entry.label.name.segments.is_empty()
-}
-
-// Returns the entries that say which folder is drawn: the top level, and what's directly in a root.
-// A root that's only a title says nothing.
-pub fn Comparison.outermost(self) -> List<Checked> {
-  depth = if @has_root { 1 } else { 0 }
-  @checked.filter(item => item.entry.depth <= depth and not item.path.is_empty())
-}
-
-// What an earlier comparison found out about a drawing, and moving its lines mustn't change.
-pub data Reading {
-  title_size: Size?,  // how many of the root's segments are only a title, or none if it has no root
-  has_labels: Bool = false,  // each entry's name is known, and isn't read from its row again
-}
-
 pub fn has_labels(known: Reading?) -> Bool { known is some(reading) and reading.has_labels }
-
-pub fn Comparison.reading(self) -> Reading {
-  if not @has_root { return Reading { title_size: none } }
-  root = @checked[0]
-  name = root.entry.label.name
-  for size in 0..=name.segments.size {
-    if name.skipping(size).segments.join("/") == root.path { return Reading { title_size: size } }
-  }
-
-  panic("a root's path is the end of its name")
-}
 
 // Where the children of an entry are looked for.
 type Scope =
@@ -120,91 +18,6 @@ type Scope =
   | unknown             // it's a link, an omission or a wildcard that matches nothing
 
 data Parent { position: Size?, path: Text, scope: Scope }
-
-// What the entries that have been read so far account for.
-data Coverage {
-  mentioned: Set<Text> = Set(),
-  omitted: Set<Text> = Set(),        // the folders that have an omission mark
-  listed: Map<Text, Size?> = Map(),  // those whose contents are drawn, and the entries that do it
-}
-
-// To mention a/b/c is to mention a/b and a.
-fn Coverage.mention(edit self, items: [Item]) {
-  claim every item in items { @mentioned.has(item.path) }
-  claim every path in (old self).mentioned { @mentioned.has(path) }
-  claim identical(@omitted, old @omitted) and identical(@listed, old @listed)
-
-  for item in items {
-    var rest = item.path[..]
-    while not @mentioned.has(rest) {
-      @mentioned.add(rest)
-      (folder, some(_)) = rest.cut_last('/') else break
-      rest = folder
-    }
-  }
-}
-
-fn Coverage.unmentioned_in(
-  self,
-  folder: Str,
-  parent: Size?,
-  listing: [(Text, folders.Kind)],
-) -> List<Unmentioned> {
-  // Nothing that's covered is reported, and all else is.
-  claim if @omitted.has(folder) { result.is_empty() }
-  claim every item in result {
-    item.path == folders.join(folder, item.name) and not @mentioned.has(item.path)
-  }
-
-  claim every item in result {
-    item.parent == parent
-      and item.path.bytes == folders.joined(folder, item.name)
-      and listing.any(listed => listed.0 == item.name and item.is_folder == (listed.1 is :folder))
-  }
-
-  claim every listed in listing {
-    @omitted.has(folder)
-      or @mentioned.has(folders.join(folder, listed.0))
-      or result.any(item => item.name == listed.0)
-  }
-
-  var unmentioned = List<Unmentioned>()
-  if @omitted.has(folder) { return unmentioned }
-  for (name, kind) in listing {
-    path = folders.join(folder, name)
-    if not @mentioned.has(path) {
-      unmentioned.push(Unmentioned { parent, path, name, is_folder: kind is :folder })
-    }
-  }
-
-  unmentioned
-}
-
-// Says whether `real` is in `folder`, and nothing that was recorded accounts for it.
-spec fn Coverage.misses(self, tree: Tree, folder: Text, real: Unmentioned) -> Bool {
-  real.path.bytes == folders.joined(folder, real.name)
-    and not @omitted.has(folder)
-    and not @mentioned.has(real.path)
-    and any kind: folders.Kind {
-      tree.holds(folder, real.name, kind) and real.is_folder == (kind is :folder)
-    }
-}
-
-fn Coverage.unmentioned(self, edit tree: Tree) -> List<Unmentioned> {
-  claim tree.keeps(old tree)
-  claim if succeeds {
-    every real in result {
-      any folder, parent in @listed { real.parent == parent and @misses(tree, folder, real) }
-    }
-  }
-
-  var unmentioned = List<Unmentioned>()
-  for folder, parent in @listed {
-    unmentioned.append(@unmentioned_in(folder, parent, tree.names_to_draw(folder)))
-  }
-
-  unmentioned
-}
 
 // If `name` is a wildcard of one segment, says whether `found` has all that it stands for.
 spec fn has_matches(tree: Tree, scope: [Text], name: Name, found: [Item]) -> Bool {
@@ -597,33 +410,6 @@ fn find_entry(
   found
 }
 
-// Says whether, if `name` is dots or a wildcard of one segment, all that it stands for in a folder
-// has been recorded.
-spec fn Coverage.accounts_for(
-  self,
-  tree: Tree,
-  folder: Str,
-  name: Name,
-  takes_files: Bool,
-) -> Bool {
-  (name.kind is not :omission or @omitted.has(folder))
-    and (name.lone_wildcard() is not some(segment)
-      or (tree.is_listed(folder) and every real: Text {
-        every kind: folders.Kind {
-          if tree.holds(folder, real, kind)
-              and (takes_files or kind is not :file)
-              and wildcards.stands_for(segment, real) {
-            any path in @mentioned { path.bytes == folders.joined(folder, real) }
-          }
-        }
-      }))
-}
-
-spec fn Coverage.keeps(self, earlier: Coverage) -> Bool {
-  (every path in earlier.mentioned { @mentioned.has(path) })
-    and every folder in earlier.omitted { @omitted.has(folder) }
-}
-
 // Looks for the entry at `at` in its parent, and records what it covers. Returns it with what it
 // matches. A line may be shortened to a wildcard, or to any path but one that `owners` gives to
 // another row.
@@ -721,70 +507,6 @@ fn check_entry(
   (Checked { entry: entries[at], parent: parent.position, path, status, is_folder }, found)
 }
 
-// Returns the real folder that the entry at `parent` draws, if it's just one. The top level draws
-// the top folder.
-pub spec fn folder_at(checked: [Checked], parent: Size?) -> Text? {
-  at = parent else return ""
-  if at < checked.size and checked[at].is_folder { checked[at].path } else { none }
-}
-
-// Says whether the entry at `at` is dots, or a wildcard of one segment that stands for this name.
-// One that's drawn as a folder only stands for folders.
-pub spec fn covers(checked: [Checked], at: Int, real: Str, is_folder: Bool) -> Bool {
-  if not (0 <= at < checked.size) { return false }
-  entry = checked[at].entry
-  has_contents = at + 1 < checked.size and checked[at + 1].entry.depth > entry.depth
-  entry.label.name.kind is :omission
-    or (entry.label.name.lone_wildcard() is some(segment)
-      and wildcards.stands_for(segment, real)
-      and (is_folder or not (entry.label.name.has_slash() or has_contents)))
-}
-
-// Says whether no unmentioned name is covered by a line of its folder, wherever that's drawn. A
-// root is no such line, since it may be a title such as <project>/.
-pub spec fn Comparison.honors_covers(self) -> Bool {
-  every real in @unmentioned {
-    folder_at(@checked, real.parent) is some(folder)
-      and real.path.bytes == folders.joined(folder, real.name)
-      and every at, item in @checked {
-        if folder_at(@checked, item.parent) == some(folder) and not (@has_root and at == 0) {
-          not covers(@checked, at, real.name, real.is_folder)
-        }
-      }
-  }
-}
-
-// Says whether the entry at `at` is `depth` deep in `parent`, with nothing less deep between them.
-pub spec fn hangs_from(checked: [Checked], at: Int, depth: Int, parent: Size?) -> Bool {
-  above = parent else return depth == 0
-  above < at <= checked.size
-    and checked[above].entry.depth == depth - 1
-    and every other in above + 1..at { checked[other].entry.depth >= depth }
-}
-
-pub spec fn Comparison.has_right_parents(self) -> Bool {
-  every at, item in @checked { hangs_from(@checked, at, item.entry.depth, item.parent) }
-}
-
-// Says whether no wildcard or dots are called missing, which would take them out of the drawing.
-pub spec fn Comparison.misses_only_names(self) -> Bool {
-  every at, item in @checked {
-    item.status is not :missing or item.entry.label.name.kind is :literal or (@has_root and at == 0)
-  }
-}
-
-// Says whether all that's drawn in an ignored and absent name goes unreported, and nothing else is
-// let off for that reason.
-pub spec fn Comparison.spares_ignored(self) -> Bool {
-  every item in @checked {
-    (item.status is :in_ignored) == is_ignored_at(@checked, item.parent)
-  }
-}
-
-pub spec fn is_ignored_at(checked: [Checked], position: Size?) -> Bool {
-  position is some(at) and at < checked.size and checked[at].status is :ignored | :in_ignored
-}
-
 spec fn is_recorded(
   coverage: Coverage,
   tree: Tree,
@@ -793,7 +515,7 @@ spec fn is_recorded(
   at: Int,
 ) -> Bool {
   0 <= at < checked.size
-    and (folder_at(checked, checked[at].parent) is not some(folder)
+    and (comparisons.folder_at(checked, checked[at].parent) is not some(folder)
       or coverage.accounts_for(
         tree,
         folder,
@@ -843,22 +565,25 @@ fn compare_with(
         and checked[done].entry.depth == entries[done].depth
     }
 
-    invariant every depth, open in parents { hangs_from(checked, at, depth, open.position) }
+    invariant every depth, open in parents {
+      comparisons.hangs_from(checked, at, depth, open.position)
+    }
+
     invariant every done, item in checked {
-      hangs_from(checked, done, item.entry.depth, item.parent)
+      comparisons.hangs_from(checked, done, item.entry.depth, item.parent)
     }
 
     invariant every open in parents {
-      folder_at(checked, open.position) is not some(folder)
+      comparisons.folder_at(checked, open.position) is not some(folder)
         or (open.scope is :within(scope) and scope.has(folder))
     }
 
     invariant every open in parents {
-      (open.scope is :ignored) == is_ignored_at(checked, open.position)
+      (open.scope is :ignored) == comparisons.is_ignored_at(checked, open.position)
     }
 
     invariant every folder, position in coverage.listed {
-      folder_at(checked, position) == some(folder)
+      comparisons.folder_at(checked, position) == some(folder)
     }
 
     invariant every done in 0..at {

@@ -1,5 +1,6 @@
 // Guesses the moves that the user didn't name.
-import ./comparing { Checked, Comparison, Reading }
+import ./comparing
+import ./comparisons { Checked, Comparison, Reading }
 import ./drawings { Drawing }
 import ./folders { Item, Tree }
 import ./moves { Moves }
@@ -68,7 +69,7 @@ fn Stage.gone_paths(self, edit tree: Tree, drawing: Drawing) -> List<Gone> {
     now = @made.destination(item.path)
     if has_moved or (folders.below(shown, now) is none and tree.has(now)) { continue }
     edit gone = all.get_or_insert(item.path, Gone { path: item.path, spellings })
-    if comparing.draws_folder(checked, at) { gone.is_folder = true }
+    if comparisons.draws_folder(checked, at) { gone.is_folder = true }
   }
 
   for (inner, spellings) in inner_names {

@@ -1,5 +1,6 @@
 // Checks the moves that the user named, and works out which of them each drawing takes part in.
-import ./comparing { Comparison, Reading }
+import ./comparing
+import ./comparisons { Comparison, Reading }
 import ./documents { Found }
 import ./drawings { Drawing }
 import ./folders { Item, Tree }
@@ -66,7 +67,7 @@ fn Named.plan_for(self, earlier: Comparison) -> Plan {
   for at, item in earlier.checked {
     if not is_exact[at] { continue }
     target = @made.targets.get(item.path) else continue
-    if target.kind is :file and comparing.draws_folder(earlier.checked, at) {
+    if target.kind is :file and comparisons.draws_folder(earlier.checked, at) {
       fail @bad(item.path, :not_folder)
     }
 

@@ -1,5 +1,6 @@
 // Carries out moves in a drawing: renames its lines, or takes them to other folders.
-import ./comparing { Checked, Comparison, Reading, Unmentioned }
+import ./comparing
+import ./comparisons { Checked, Comparison, Reading }
 import ./drawings { Drawing, Entry }
 import ./folders { Item, Tree }
 import ./moves { Moves }

@@ -2,7 +2,7 @@
 import printf
 import unicode
 import ./auditing
-import ./comparing { Checked, Comparison }
+import ./comparisons { Checked, Comparison }
 import ./documents { Found }
 import ./drawings { Entry }
 import ./folders { Item }

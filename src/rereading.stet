@@ -1,7 +1,8 @@
 // Looks again at the lines that a comparison found nothing for, since some names are really
 // comments or marks, and some comments are names. A line that draws something real stays as it is,
 // unless that's the first name of a range.
-import ./comparing { Checked, Comparison }
+import ./comparing
+import ./comparisons { Checked, Comparison }
 import ./documents
 import ./dots
 import ./drawings { Drawing, Entry }

@@ -1,6 +1,6 @@
 // Takes the missing entries out of a tree, and puts the unmentioned ones in.
 import unicode
-import ./comparing { Checked, Comparison, Unmentioned }
+import ./comparisons { Checked, Comparison, Unmentioned }
 import ./documents
 import ./drawings { Entry }
 import ./names { Label, Name }
@@ -30,7 +30,7 @@ fn Order.key_of(
   item = checked[at]
   path = item.entry.label.name.segments.join("/")
   seems_folder = item.status is :ignored
-    and (comparing.draws_folder(checked, at)
+    and (comparisons.draws_folder(checked, at)
       or (are_words_folders and not names.has_extension(path)))
 
   @key(path, item.is_folder or seems_folder)

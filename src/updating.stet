@@ -1,8 +1,9 @@
 // Decides what to do with each drawing of a document, and works out the document's new text.
 import ./auditing
-import ./comparing { Checked, Comparison }
+import ./comparing
+import ./comparisons { Checked, Comparison }
 import ./documents { Found }
-import ./drawings { Drawing, Entry }
+import ./drawings { Drawing }
 import ./folders { Tree }
 import ./names { Name }
 import ./redrawing
