@@ -3,10 +3,10 @@ import ./comparisons { Checked, Comparison, Reading, Status }
 import ./coverage { Coverage }
 import ./drawings { Drawing, Entry }
 import ./folders { Item, Tree }
+import ./lookups
 import ./names { Label, Name }
 import ./rereading
 import ./rows { Row }
-import ./wildcards
 
 pub fn has_labels(known: Reading?) -> Bool { known is some(reading) and reading.has_labels }
 
@@ -18,109 +18,6 @@ type Scope =
   | unknown             // it's a link, an omission or a wildcard that matches nothing
 
 data Parent { position: Size?, path: Text, scope: Scope }
-
-// If `name` is a wildcard of one segment, says whether `found` has all that it stands for.
-spec fn has_matches(tree: Tree, scope: [Text], name: Name, found: [Item]) -> Bool {
-  if name.lone_wildcard() is some(segment) {
-    every folder in scope { tree.has_matches(folder, segment, found, takes_files: true) }
-  } else {
-    true
-  }
-}
-
-// Returns what a name stands for, though the text doesn't suggest it and it may be no name at all.
-fn find_guess(edit tree: Tree, scope: [Text], name: Name) -> List<Item> {
-  claim tree.keeps(old tree)
-  claim if succeeds and not result.is_empty() {
-    not name.segments.is_empty() and has_matches(tree, scope, name, result)
-  }
-
-  if name.segments.is_empty() { return [] }
-  tree.find(scope, name) catch wildcards.Unreadable(_) { [] }
-}
-
-// Returns what has this name, which takes in a seeming icon or comment. Nothing counts that's
-// behind a link.
-fn find_longer(edit tree: Tree, scope: [Text], name: Name) -> List<Item> {
-  claim tree.keeps(old tree)
-
-  find_guess(edit tree, scope, name).filter(item => {
-    item.kind is not :link or (name.segments.last() is some(last) and item.path.ends_with(last))
-  })
-}
-
-// Returns the longest reading of a row that names something real, and what it names. If there's
-// none, the row reads as `label`, which is what its text suggests. `skipped` is the number of
-// segments that are only a title.
-fn look_up(
-  edit tree: Tree,
-  scope: [Text],
-  row: Row,
-  label: Label,
-  may_shorten: fn(Label) -> Bool,
-  skipped: Size = 0,
-) -> (Label, List<Item>) {
-  claim tree.keeps(old tree)
-  claim if succeeds and result.0.name.kind is :omission { label.name.kind is :omission }
-  claim if succeeds and skipped == 0 { has_matches(tree, scope, result.0.name, result.1) }
-
-  if label.name.is_verbatim or label.name.segments.size == skipped {
-    return (label, tree.find(scope, label.name.skipping(skipped)))
-  }
-
-  suggested = label.span()
-  var doubtful: Label? = none
-  for span in row.possible_spans() {
-    invariant tree.keeps(old tree)
-    invariant doubtful is not some(list) or list.name.kind is :wildcard
-
-    var reading = if span == suggested { label } else { Label.cut(row.text, span) }
-    if span.end < suggested.end and not may_shorten(reading) { continue }
-    is_longer = span.start < suggested.start or span.end > suggested.end
-    if is_longer and reading.name.kind is not :literal { reading.name = reading.name.as_written() }
-    name = reading.name.skipping(skipped)
-    if name.kind is :wildcard and name.listed() is [first, .., last] {
-      real = reading.name.as_written()
-      named = find_longer(edit tree, scope, real.skipping(skipped))
-      if not named.is_empty() { return (Label { ..reading, name: real }, named) }
-
-      // A seeming list may end in a comment, as "a*, b* the tests" does, or be one, as in
-      // "src has *.py, *.md". So the shorter readings come first, unless both its ends match.
-      if name.written.ends_with(",") or find_guess(edit tree, scope, last).is_empty() { continue }
-      if find_guess(edit tree, scope, first).is_empty() {
-        doubtful = doubtful else reading
-        continue
-      }
-    }
-
-    found = if span == suggested {
-      tree.find(scope, name)
-    } else if is_longer {
-      find_longer(edit tree, scope, name)
-    } else {
-      find_guess(edit tree, scope, name)
-    }
-
-    if not found.is_empty() { return (reading, found) }
-  }
-
-  // The suggested reading isn't among those if it has spaces in quotes, as "a  b"*.txt has.
-  settled = doubtful else label
-  (settled, tree.find(scope, settled.name.skipping(skipped)))
-}
-
-fn folder_paths(items: [Item]) -> List<Text> {
-  items.filter(item => item.kind is :folder).map(item => item.path)
-}
-
-// Returns the real folders that the entry at `position` draws. The top level draws the top folder.
-pub fn real_folders(edit tree: Tree, checked: [Checked], position: Size?) -> List<Text> {
-  item = checked[position else return [""]]
-  if item.is_folder { return [item.path] }
-  if item.status is not :present { return [] }
-  scope = real_folders(edit tree, checked, item.parent)
-  folder_paths(tree.find(scope, item.entry.label.name))
-}
 
 fn named_children(entries: [Entry], parent: Size?) -> List<Size> {
   drawings.children(entries, parent).filter(at => entries[at].label.name.kind is not :omission)
@@ -142,7 +39,7 @@ fn draws_ignored(edit tree: Tree, scope: [Text], row: Row, has_children: Bool) -
   for reading in row.unsettled_readings() {
     name = reading.name
     may_be_file = not (name.has_slash() or has_children)
-    if is_ignored(edit tree, scope, name, has_children)
+    if lookups.is_ignored(edit tree, scope, name, has_children)
         and (tree.ignores_at_top(name, is_folder: true)
           or (may_be_file and tree.ignores_at_top(name, is_folder: false))) {
       return true
@@ -160,7 +57,7 @@ fn count_held(edit tree: Tree, scope: [Text], entries: [Entry], drawing: Drawing
   for at in named_children(entries, 0) {
     child = entries[at]
     row = drawing.row_of(child)
-    if not look_up(edit tree, scope, row, child.label, _ => true).1.is_empty()
+    if not lookups.look_up(edit tree, scope, row, child.label, _ => true).1.is_empty()
         or draws_ignored(edit tree, scope, row, drawings.has_children(entries, at)) {
       count += 1
     }
@@ -190,7 +87,7 @@ fn find_root(
   if known is some(reading) {
     size = reading.title_size else panic("a root is only looked for if there is one")
     if not reading.has_labels {
-      label = look_up(edit tree, [""], drawing.row_of(root), root.label, _ => true, size).0
+      label = lookups.look_up(edit tree, [""], drawing.row_of(root), root.label, _ => true, size).0
       entries[0].relabel(label)
     }
 
@@ -200,10 +97,11 @@ fn find_root(
 
   var best: (Label, Text, List<Item>) = (root.label, "", []), best_count = -1
   for skipped in 0..=root.label.name.segments.size {
-    (label, items) = look_up(edit tree, [""], drawing.row_of(root), root.label, _ => true, skipped)
+    (label, items) =
+      lookups.look_up(edit tree, [""], drawing.row_of(root), root.label, _ => true, skipped)
     found = items.filter(item => item.kind is not :file)
     if found.is_empty() { continue }
-    scope = folder_paths(found)
+    scope = lookups.folder_paths(found)
     var count = -1
     if skipped == 0 and label.name.kind is :wildcard and label.name.segments.size == 1 {
       // <project>/ matches every subfolder, so one of them has to hold more than the top does.
@@ -242,45 +140,9 @@ fn status_of(name: Name, found: [Item], has_children: Bool) -> Status {
   if name.has_slash() or has_children { :not_folder } else { :present }
 }
 
-// Says whether a name is ignored and absent. Unless it's drawn as a folder, it may be a file too.
-fn is_ignored(edit tree: Tree, scope: [Text], name: Name, has_children: Bool) -> Bool {
-  claim tree.keeps(old tree)
-
-  tree.may_lack(scope, name, is_folder: true)
-    or (not (name.has_slash() or has_children) and tree.may_lack(scope, name, is_folder: false))
-}
-
-// Returns the shortest reading that's ignored, of a line that names nothing real.
-fn ignored_reading(
-  edit tree: Tree,
-  scope: [Text],
-  drawing: Drawing,
-  at: Size,
-  may_shorten: fn(Label) -> Bool,
-) -> Label? {
-  claim tree.keeps(old tree)
-  claim if succeeds and result is some(label) { label.name.kind is :literal }
-
-  name = drawing.entries[at].label.name
-  has_children = drawings.has_children(drawing.entries, at)
-  if name.written.starts_with("\"") { return none }
-
-  // In an ignored folder, every first word is ignored, but "Take *.mp3" is still a wildcard.
-  if name.kind is :wildcard and is_ignored(edit tree, scope, name, has_children) { return none }
-  row = drawing.row_of(drawing.entries[at])
-  for reading in row.unsettled_readings() {
-    if (reading.name == name or may_shorten(reading))
-        and is_ignored(edit tree, scope, reading.name, has_children) {
-      return reading
-    }
-  }
-
-  none
-}
-
 fn scope_below(status: Status, found: [Item]) -> Scope {
   match status {
-    :present => :within(folder_paths(found))
+    :present => :within(lookups.folder_paths(found))
     :missing | :not_folder | :in_missing => :nowhere
     :ignored | :in_ignored => :ignored
     :behind_link | :unmatched | :unchecked => :unknown
@@ -321,19 +183,6 @@ fn lift_marks(edit entries: List<Entry>, at: Size, found: [Item], drawing: Drawi
   if is_file and are_loose_marks {
     for mark in marks { entries[mark].depth = entries[at].depth }
   }
-}
-
-// Even if docs/*.md matches nothing, it mentions docs.
-fn find_before_wildcard(edit tree: Tree, scope: [Text], name: Name) -> List<Item> {
-  claim tree.keeps(old tree)
-
-  var found = List<Item>()
-  for wildcard in name.listed() {
-    size = wildcard.segments.find_where(segment => names.is_wildcard(segment)) else continue
-    found.append(tree.find(scope, Name { ..wildcard, segments: wildcard.segments[..size] }))
-  }
-
-  found.filter(item => item.kind is not :file)
 }
 
 spec fn is_drawn_as_folder(entries: [Entry], at: Int) -> Bool {
@@ -382,13 +231,13 @@ fn find_entry(
   (label, matches) = if has_label {
     (entry.label, tree.find(scope, entry.label.name))
   } else {
-    look_up(edit tree, scope, drawing.row_of(entry), entry.label, may_shorten)
+    lookups.look_up(edit tree, scope, drawing.row_of(entry), entry.label, may_shorten)
   }
 
   var found = matches
   if not has_label {
     ignored = if found.is_empty() {
-      ignored_reading(edit tree, scope, drawing, at, may_shorten)
+      lookups.ignored_reading(edit tree, scope, drawing, at, may_shorten)
     } else {
       none
     }
@@ -447,7 +296,7 @@ fn check_entry(
   }
 
   claim if succeeds and result.0.is_folder {
-    result.0.status is :present and folder_paths(result.1).has(result.0.path)
+    result.0.status is :present and lookups.folder_paths(result.1).has(result.0.path)
   }
 
   claim if succeeds and not is_root and parent.scope is :within(scope) {
@@ -489,7 +338,7 @@ fn check_entry(
 
       name = entries[at].label.name
       if name.kind is :wildcard {
-        coverage.mention(find_before_wildcard(edit tree, scope, name))
+        coverage.mention(lookups.find_before_wildcard(edit tree, scope, name))
       }
 
       coverage.mention(found)
@@ -499,7 +348,12 @@ fn check_entry(
 
   if status is :missing
       and parent.scope is :within(scope)
-      and is_ignored(edit tree, scope, entries[at].label.name, drawings.has_children(entries, at)) {
+      and lookups.is_ignored(
+        edit tree,
+        scope,
+        entries[at].label.name,
+        drawings.has_children(entries, at),
+      ) {
     status = :ignored
   }
 
@@ -719,15 +573,16 @@ pub fn likelier_subfolder(edit tree: Tree, drawing: Drawing, counted: Comparison
   title_size = try counted.reading().title_size
   root = drawing.entries[0]
   for skipped in 0..title_size {
-    (label, found) = look_up(edit tree, [""], drawing.row_of(root), root.label, _ => true, skipped)
+    (label, found) =
+      lookups.look_up(edit tree, [""], drawing.row_of(root), root.label, _ => true, skipped)
     segments = label.name.skipping(skipped).segments
-    if folder_paths(found) != [segments.join("/")] { continue }
+    if lookups.folder_paths(found) != [segments.join("/")] { continue }
 
     // A project often has a package of its own name.
     entries = counted.checked.map(item => item.entry)
     children = named_children(entries, 0)
     if children.any(at => entries[at].label.name.segments.first() == segments.last()) { break }
-    if count_held(edit tree, folder_paths(found), entries, drawing) * 2 > children.size {
+    if count_held(edit tree, lookups.folder_paths(found), entries, drawing) * 2 > children.size {
       return Reading { title_size: skipped }
     }
   }

@@ -2,8 +2,8 @@
 import unicode
 import ./drawings { Drawing, Entry }
 import ./folders { Tree }
+import ./lookups
 import ./names { Label, Name }
-import ./rereading
 import ./rows { Row }
 
 const byte_order_mark = "\u{feff}"
@@ -520,7 +520,7 @@ fn hides_contents(edit tree: Tree, drawing: Drawing, entry: Entry, top: Set<Text
 
   own = entry.row_index()
   under = drawing.rows[own + 1..own + 1 + entry.below.size]
-  under.any(row => rereading.is_real_name(edit tree, [folder], row))
+  under.any(row => lookups.is_real_name(edit tree, [folder], row))
 }
 
 // Returns the names on a line that can't be the words of a sentence.

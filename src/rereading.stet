@@ -1,12 +1,12 @@
 // Looks again at the lines that a comparison found nothing for, since some names are really
 // comments or marks, and some comments are names. A line that draws something real stays as it is,
 // unless that's the first name of a range.
-import ./comparing
 import ./comparisons { Checked, Comparison }
 import ./documents
 import ./dots
 import ./drawings { Drawing, Entry }
 import ./folders { Tree }
+import ./lookups
 import ./names { Label, Span }
 import ./rows { Row }
 
@@ -153,27 +153,13 @@ pub fn with_roles(drawing: Drawing, draft: Comparison) -> List<Row> {
   drawn
 }
 
-// Returns the readings of a row that name something in one of these folders.
-fn real_readings(edit tree: Tree, scope: [Text], row: Row) -> List<Label> {
-  if row.is_remark() { return [] }
-  row.possible_spans().map(span => Label.cut(row.text, span)).filter(label => {
-    path = label.name.segments.join("/")
-    not path.is_empty() and scope.any(folder => tree.has(folders.join(folder, path)))
-  })
-}
-
-// Says whether a row is just a name in one of these folders, apart from a marked comment.
-pub fn is_real_name(edit tree: Tree, scope: [Text], row: Row) -> Bool {
-  real_readings(edit tree, scope, row).any(label => label.is_bare_or_marked())
-}
-
 // Says whether a row that's level with a real name is a name too, and not some words of a comment.
 fn may_be_name(edit tree: Tree, scope: [Text], row: Row) -> Bool {
   label = row.label()
   not row.is_remark()
     and (documents.reads_as_path(label.name.written)
       or names.is_comment(label.comment)
-      or not real_readings(edit tree, scope, row).is_empty())
+      or not lookups.real_readings(edit tree, scope, row).is_empty())
 }
 
 // Returns the columns in which real names with no branch were found in each entry.
@@ -200,7 +186,7 @@ pub fn with_contents(edit tree: Tree, drawing: Drawing, draft: Comparison) -> Li
     if below.is_empty() { continue }
     own = item.entry.row_index()
     may_be_title = drawing.is_just_root() and item.status is :missing | :ignored
-    scope = comparing.real_folders(edit tree, checked, if may_be_title { none } else { at })
+    scope = lookups.real_folders(edit tree, checked, if may_be_title { none } else { at })
     is_folder = label.name.has_slash() or not scope.is_empty()
     if is_folder and label.comment.size < drawn[own].label().comment.size {
       drawn[own].role = :labeled(Frozen.of(label))
@@ -210,7 +196,7 @@ pub fn with_contents(edit tree: Tree, drawing: Drawing, draft: Comparison) -> Li
     if scope.is_empty() { continue }
     edit under = drawn[own + 1..own + 1 + below.size]
     for row in under {
-      if is_real_name(edit tree, scope, row) { columns.add((at, row.column)) }
+      if lookups.is_real_name(edit tree, scope, row) { columns.add((at, row.column)) }
     }
 
     // From the first name on, the rows read as they would if the folder had no comment.

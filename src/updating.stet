@@ -5,6 +5,7 @@ import ./comparisons { Checked, Comparison }
 import ./documents { Found }
 import ./drawings { Drawing }
 import ./folders { Tree }
+import ./lookups
 import ./names { Name }
 import ./redrawing
 import ./reports { Message }
@@ -139,7 +140,7 @@ fn file_before_slash(edit tree: Tree, checked: [Checked], item: Checked) -> Text
     }
 
     start = Name { ..label.name.as_written(), segments: copy label.name.segments[..at + 1] }
-    scope = comparing.real_folders(edit tree, checked, item.parent)
+    scope = lookups.real_folders(edit tree, checked, item.parent)
     if tree.find(scope, start).first_where(real => real.kind is :file) is some(file) {
       return file.path
     }
