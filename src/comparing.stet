@@ -8,8 +8,6 @@ import ./names { Label, Name }
 import ./rereading
 import ./rows { Row }
 
-pub fn has_labels(known: Reading?) -> Bool { known is some(reading) and reading.has_labels }
-
 // Where the children of an entry are looked for.
 type Scope =
   | within(List<Text>)  // these real folders
@@ -66,36 +64,31 @@ fn count_held(edit tree: Tree, scope: [Text], entries: [Entry], drawing: Drawing
   count
 }
 
+// One way to read a root, with the real folders that it then stands for.
+data FoundRoot { label: Label, path: Text, items: List<Item> }
+
+// Returns what a root stands for if its first `title_size` segments are only a title.
+fn find_under_title(edit tree: Tree, label: Label, title_size: Size) -> FoundRoot {
+  claim tree.keeps(old tree)
+
+  name = label.name.skipping(title_size)
+  items = tree.find([""], name).filter(item => item.kind is not :file)
+  FoundRoot { label, path: name.segments.join("/"), items }
+}
+
 // A root may be a subfolder, as src/ is, or a title for the top folder, as my-app/ is, or both, as
 // my-app/src/ is. Unless that's `known`, it's whichever holds the most of its children.
-fn find_root(
-  edit tree: Tree,
-  edit entries: List<Entry>,
-  drawing: Drawing,
-  known: Reading?,
-) -> (Text, List<Item>) {
+fn find_root(edit tree: Tree, drawing: Drawing, known: Reading?) -> FoundRoot {
   claim tree.keeps(old tree)
-  claim entries.size == (old entries).size
-  claim every at in 0..entries.size {
-    entries[at].depth == (old entries)[at].depth
-      and (at == 0 or entries[at].label == (old entries)[at].label)
-  }
 
-  claim if has_labels(known) { entries == old entries }
-
-  root = drawing.entries[0]
+  (entries, root) = (drawing.entries[..], drawing.entries[0])
   if known is some(reading) {
     size = reading.title_size else panic("a root is only looked for if there is one")
-    if not reading.has_labels {
-      label = lookups.look_up(edit tree, [""], drawing.row_of(root), root.label, _ => true, size).0
-      entries[0].relabel(label)
-    }
-
-    name = entries[0].label.name.skipping(size)
-    return (name.segments.join("/"), tree.find([""], name).filter(item => item.kind is not :file))
+    label = lookups.look_up(edit tree, [""], drawing.row_of(root), root.label, _ => true, size).0
+    return find_under_title(edit tree, label, size)
   }
 
-  var best: (Label, Text, List<Item>) = (root.label, "", []), best_count = -1
+  var best = FoundRoot { label: root.label, path: "", items: [] }, best_count = -1
   for skipped in 0..=root.label.name.segments.size {
     (label, items) =
       lookups.look_up(edit tree, [""], drawing.row_of(root), root.label, _ => true, skipped)
@@ -115,12 +108,17 @@ fn find_root(
     }
 
     if count > best_count {
-      (best, best_count) = ((label, label.name.skipping(skipped).segments.join("/"), found), count)
+      best = FoundRoot {
+        label,
+        path: label.name.skipping(skipped).segments.join("/"),
+        items: found,
+      }
+
+      best_count = count
     }
   }
 
-  entries[0].relabel(best.0)
-  (best.1, best.2)
+  best
 }
 
 // Returns the status of an entry, given what its name matches.
@@ -192,17 +190,15 @@ spec fn is_drawn_as_folder(entries: [Entry], at: Int) -> Bool {
 }
 
 // Looks for the entry at `at`, and settles what only the real folder can tell about how it reads.
-fn find_entry(
+fn settle_entry(
   edit tree: Tree,
   scope: [Text],
   edit entries: List<Entry>,
   at: Size,
   drawing: Drawing,
-  has_label: Bool,
   may_shorten: fn(Label) -> Bool,
 ) -> List<Item> {
   proved require at < entries.size == drawing.entries.size
-  proved require entries[at].label == drawing.entries[at].label
   claim tree.keeps(old tree)
   claim entries.size == (old entries).size
   claim every other in 0..entries.size {
@@ -211,97 +207,108 @@ fn find_entry(
   }
 
   claim if succeeds {
-    at < entries.size
-      and at < drawing.entries.size
-      and (entries[at].label.name.kind is not :omission
-        or drawing.entries[at].label.name.kind is :omission)
+    lookups.has_matches(tree, scope, entries[at].label.name, result)
   }
-
-  claim if succeeds
-      and at < entries.size
-      and entries[at].label.name.lone_wildcard() is some(segment) {
-    every folder in scope {
-      tree.has_matches(folder, segment, result, takes_files: not is_drawn_as_folder(entries, at))
-    }
-  }
-
-  claim if has_label { entries == old entries }
 
   entry = drawing.entries[at]
-  (label, matches) = if has_label {
-    (entry.label, tree.find(scope, entry.label.name))
-  } else {
+  (label, found) =
     lookups.look_up(edit tree, scope, drawing.row_of(entry), entry.label, may_shorten)
+  ignored = if found.is_empty() {
+    lookups.ignored_reading(edit tree, scope, drawing, at, may_shorten)
+  } else {
+    none
   }
 
-  var found = matches
-  if not has_label {
-    ignored = if found.is_empty() {
-      lookups.ignored_reading(edit tree, scope, drawing, at, may_shorten)
-    } else {
-      none
-    }
+  entries[at].relabel(ignored else label)
 
-    entries[at].relabel(ignored else label)
-
-    // A name such as .venv seems to have an extension, but may be ignored just as a folder.
-    if ignored is not some(absent) or tree.may_lack(scope, absent.name, is_folder: false) {
-      lift_marks(edit entries, at, found, drawing)
-    }
-  }
-
-  // A wildcard that's drawn as a folder covers no files.
-  name = entries[at].label.name
-  if name.kind is :wildcard and (name.has_slash() or drawings.has_children(entries, at)) {
-    found.retain(item => item.kind is not :file)
+  // A name such as .venv seems to have an extension, but may be ignored just as a folder.
+  if ignored is not some(absent) or tree.may_lack(scope, absent.name, is_folder: false) {
+    lift_marks(edit entries, at, found, drawing)
   }
 
   found
 }
 
-// Looks for the entry at `at` in its parent, and records what it covers. Returns it with what it
-// matches. A line may be shortened to a wildcard, or to any path but one that `owners` gives to
-// another row.
+// Returns the status of a name that's drawn in the real folders `scope`, and records what it
+// covers. `found` is what it matches.
+fn check_name(
+  edit tree: Tree,
+  edit covered: Coverage,
+  scope: [Text],
+  name: Name,
+  found: [Item],
+  has_children: Bool,
+) -> Status {
+  claim tree.keeps(old tree) and covered.keeps(old covered)
+  claim identical(covered.listed, (old covered).listed)
+  claim if succeeds {
+    result is not :in_ignored
+      and (result is not :missing or name.kind is :literal)
+      and (result is :present
+        or name.kind is :omission
+        or found.all(item => item.kind is not :folder))
+  }
+
+  claim if succeeds {
+    (name.kind is not :omission or every folder in scope { covered.omitted.has(folder) })
+      and (name.kind is :omission or every item in found { covered.mentioned.has(item.path) })
+  }
+
+  if name.kind is :omission {
+    covered.omitted.extend(scope)
+    return :unchecked
+  }
+
+  if name.kind is :wildcard {
+    covered.mention(lookups.find_before_wildcard(edit tree, scope, name))
+  }
+
+  covered.mention(found)
+  status = status_of(name, found, has_children)
+  if status is :missing and lookups.is_ignored(edit tree, scope, name, has_children) {
+    return :ignored
+  }
+
+  status
+}
+
+// Returns the real folders in which one of this parent's entries has to be looked for, if any.
+fn Parent.scope_for(self, entry: Entry) -> [Text]? {
+  from self
+
+  kind = entry.label.name.kind
+  if kind is :omission or (entry.has_left and kind is :literal) { return none }
+  if @scope is :within(scope) { scope[..] } else { none }
+}
+
+// Looks at the entry at `at`, which matches `found`, and records what it covers.
 fn check_entry(
   edit tree: Tree,
-  edit entries: List<Entry>,
-  edit coverage: Coverage,
+  edit covered: Coverage,
+  entries: [Entry],
   at: Size,
   parent: Parent,
-  is_root: Bool,
-  drawing: Drawing,
-  owners: Map<Text, Size?>,
-  known: Reading?,
-) -> (Checked, List<Item>) {
-  proved require at < entries.size == drawing.entries.size
-  proved require entries[at].label == drawing.entries[at].label and (at == 0 or not is_root)
-  claim tree.keeps(old tree) and coverage.keeps(old coverage)
-  claim identical(coverage.listed, (old coverage).listed)
-  claim entries.size == (old entries).size
-  claim every other in 0..entries.size {
-    (other == at or entries[other].label == (old entries)[other].label)
-      and (other > at or entries[other].depth == (old entries)[other].depth)
-  }
-
+  take path: Text,
+  edit found: List<Item>,
+) -> Checked {
+  proved require at < entries.size
+  claim tree.keeps(old tree) and covered.keeps(old covered)
+  claim identical(covered.listed, (old covered).listed)
   claim if succeeds {
-    result.0.entry == entries[at] and result.0.parent == parent.position
+    result.entry == entries[at] and result.parent == parent.position
   }
 
-  claim if succeeds and not is_root and result.0.status is :missing {
-    result.0.entry.label.name.kind is :literal
+  claim if succeeds and result.status is :missing { result.entry.label.name.kind is :literal }
+  claim if succeeds { (result.status is :in_ignored) == (parent.scope is :ignored) }
+  claim if succeeds and result.is_folder {
+    result.status is :present and lookups.folder_paths(found).has(result.path)
   }
 
-  claim if succeeds {
-    (result.0.status is :in_ignored) == (parent.scope is :ignored)
-  }
-
-  claim if succeeds and result.0.is_folder {
-    result.0.status is :present and lookups.folder_paths(result.1).has(result.0.path)
-  }
-
-  claim if succeeds and not is_root and parent.scope is :within(scope) {
+  claim if succeeds
+      and parent.scope is :within(scope)
+      and lookups.has_matches(old tree, scope, entries[at].label.name, old found) {
     every folder in scope {
-      coverage.accounts_for(
+      covered.accounts_for(
         tree,
         folder,
         entries[at].label.name,
@@ -310,55 +317,23 @@ fn check_entry(
     }
   }
 
-  claim if has_labels(known) { entries == old entries }
+  name = entries[at].label.name
+  has_children = drawings.has_children(entries, at)
 
-  var path = drawn_path(parent, entries[at].label), found = List<Item>()
-  var status: Status = match parent.scope {
+  // A wildcard that's drawn as a folder covers no files.
+  if name.kind is :wildcard and (name.has_slash() or has_children) {
+    found.retain(item => item.kind is not :file)
+  }
+
+  status: Status = match parent.scope {
     :nowhere => :in_missing
     :ignored => :in_ignored
     :unknown => :unchecked
-    :within(scope) if entries[at].label.name.kind is :omission => {
-      coverage.omitted.extend(scope)
-      :unchecked
-    }
-    :within(_) if entries[at].has_left and entries[at].label.name.kind is :literal => :missing
-    :within(scope) => {
-      if is_root {
-        (path, found) = find_root(edit tree, edit entries, drawing, known)
-      } else {
-        has_label = has_labels(known)
-        found = find_entry(edit tree, scope, edit entries, at, drawing, has_label, shorter => {
-          shorter.name.kind is :wildcard
-            or owners.get(drawn_path(parent, shorter)) is not some(row)
-            or row == drawing.entries[at].row
-        })
-
-        path = drawn_path(parent, entries[at].label)
-      }
-
-      name = entries[at].label.name
-      if name.kind is :wildcard {
-        coverage.mention(lookups.find_before_wildcard(edit tree, scope, name))
-      }
-
-      coverage.mention(found)
-      status_of(name, found, drawings.has_children(entries, at))
-    }
+    :within(scope) => check_name(edit tree, edit covered, scope, name, found, has_children)
   }
 
-  if status is :missing
-      and parent.scope is :within(scope)
-      and lookups.is_ignored(
-        edit tree,
-        scope,
-        entries[at].label.name,
-        drawings.has_children(entries, at),
-      ) {
-    status = :ignored
-  }
-
-  is_folder = found is [item] and item.kind is :folder and item.path == path
-  (Checked { entry: entries[at], parent: parent.position, path, status, is_folder }, found)
+  is_folder = status is :present and found is [item] and item.kind is :folder and item.path == path
+  Checked { entry: entries[at], parent: parent.position, path, status, is_folder }
 }
 
 spec fn is_recorded(
@@ -378,6 +353,140 @@ spec fn is_recorded(
       ))
 }
 
+// One pass down a drawing's entries, part of the way through.
+data Walk {
+  has_root: Bool,
+  checked: List<Checked> = [],
+  parents: List<Parent> = [Parent { position: none, path: "", scope: :within([""]) }],  // by depth
+  covered: Coverage = Coverage {},
+}
+
+fn Walk.new(has_root: Bool) -> Walk {
+  var walk = Walk { has_root }
+  if not has_root { walk.covered.listed[""] = none }
+  walk
+}
+
+fn Walk.is_at_root(self) -> Bool { @has_root and @checked.is_empty() }
+
+// Says whether all is in order with the `entries` that have been passed.
+spec fn Walk.is_sound(self, tree: Tree, entries: [Entry]) -> Bool {
+  @checked.size <= entries.size
+    and (every at, item in @checked {
+      item.entry.label == entries[at].label
+        and item.entry.depth == entries[at].depth
+        and comparisons.hangs_from(@checked, at, item.entry.depth, item.parent)
+        and (item.status is not :missing or item.entry.label.name.kind is :literal)
+        and (item.status is :in_ignored) == comparisons.is_ignored_at(@checked, item.parent)
+    })
+    and (every depth, open in @parents {
+      comparisons.hangs_from(@checked, @checked.size, depth, open.position)
+        and (comparisons.folder_at(@checked, open.position) is not some(folder)
+          or (open.scope is :within(scope) and scope.has(folder)))
+        and (open.scope is :ignored) == comparisons.is_ignored_at(@checked, open.position)
+    })
+    and (every folder, position in @covered.listed {
+      comparisons.folder_at(@checked, position) == some(folder)
+    })
+    and every at in 0..@checked.size {
+      (@has_root and at == 0) or is_recorded(@covered, tree, @checked, entries, at)
+    }
+}
+
+// Passes the next of `entries`, whose name is settled, and matches `found`. Only a root has a path
+// that its name doesn't give.
+fn Walk.pass(
+  edit self,
+  edit tree: Tree,
+  entries: [Entry],
+  take found: List<Item>,
+  root_path: Text?,
+) {
+  proved require @checked.size < entries.size and @is_sound(tree, entries)
+  proved require @is_at_root()
+    or @parents.get(entries[@checked.size].depth)?.scope is not some(:within(scope))
+    or lookups.has_matches(tree, scope, entries[@checked.size].label.name, found)
+
+  claim @has_root == old @has_root
+  claim if succeeds {
+    @checked.size == (old @checked).size + 1
+      and @checked[..@checked.size - 1] == old @checked
+      and @checked[@checked.size - 1].entry == entries[@checked.size - 1]
+  }
+
+  claim if succeeds { @is_sound(tree, entries) }
+
+  at = @checked.size
+  @parents.truncate(entries[at].depth + 1)
+  parent = @parents[entries[at].depth]
+  path = root_path else drawn_path(parent, entries[at].label)
+  item = check_entry(edit tree, edit @covered, entries, at, parent, path, edit found)
+
+  // A folder that's drawn without contents doesn't claim to show them, and nor does a wildcard.
+  if item.is_folder and (item.entry.had_contents or drawings.has_children(entries, at)) {
+    _ = @covered.listed.get_or_insert(item.path, at)
+  }
+
+  @parents.push(Parent { position: at, path: item.path, scope: scope_below(item.status, found) })
+  @checked.push(item)
+}
+
+fn Walk.finish(take self, edit tree: Tree, entries: [Entry]) -> Comparison {
+  proved require @checked.size == entries.size and @is_sound(tree, entries)
+  claim if succeeds { result.honors_covers() }
+  claim if succeeds { result.has_right_parents() }
+  claim if succeeds { result.misses_only_names() }
+  claim if succeeds { result.spares_ignored() }
+  claim if succeeds { result.checked == old @checked }
+
+  unmentioned = @covered.unmentioned(edit tree)
+
+  // All that each line covers was recorded, and nothing that was recorded is unmentioned.
+  prove every at in 0..@checked.size {
+    (@has_root and at == 0) or is_recorded(@covered, tree, @checked, entries, at)
+  }
+
+  // What was recorded went by `entries`, and the result has the same lines drawn as folders.
+  prove every at in 0..@checked.size {
+    is_drawn_as_folder(entries, at)
+      == (@checked[at].entry.label.name.has_slash()
+        or (at + 1 < @checked.size and @checked[at + 1].entry.depth > @checked[at].entry.depth))
+  }
+
+  Comparison { checked: take @checked, unmentioned, has_root: @has_root }
+}
+
+// Compares entries whose names are settled, such as those that moves have rearranged.
+pub fn compare_entries(edit tree: Tree, entries: [Entry], known: Reading) -> Comparison {
+  claim if succeeds { result.honors_covers() and result.misses_only_names() }
+  claim if succeeds {
+    result.checked.size == entries.size
+      and every at, item in result.checked { item.entry == entries[at] }
+  }
+
+  var walk = Walk(has_root: known.title_size is not none)
+  for at, entry in entries {
+    invariant walk.checked.size == at and walk.is_sound(tree, entries)
+    invariant every done, item in walk.checked { item.entry == entries[done] }
+
+    var found = List<Item>(), root_path: Text? = none
+    if walk.parents[entry.depth].scope_for(entry) is some(scope) {
+      if at == 0 and known.title_size is some(size) {
+        root = find_under_title(edit tree, entry.label, size)
+        (root_path, found) = (root.path, root.items)
+      } else {
+        found = tree.find(scope, entry.label.name)
+      }
+    }
+
+    walk.pass(edit tree, entries, found, root_path)
+  }
+
+  walk.finish(edit tree, entries)
+}
+
+// Compares a drawing, and reads each name from its row as it goes. A line may be shortened to a
+// wildcard, or to any path but one that `owners` gives to another row.
 fn compare_with(
   edit tree: Tree,
   drawing: Drawing,
@@ -389,99 +498,33 @@ fn compare_with(
   claim if succeeds { result.misses_only_names() }
   claim if succeeds { result.spares_ignored() }
 
-  claim if succeeds and has_labels(known) {
-    result.checked.size == drawing.entries.size
-      and every at, item in result.checked { item.entry == drawing.entries[at] }
-  }
-
-  var entries = copy drawing.entries, checked = List<Checked>(), coverage = Coverage {}
-  var parents: List<Parent> = [Parent { position: none, path: "", scope: :within([""]) }]
-  is_rooted = if known is some(reading) {
-    reading.title_size is not none
-  } else {
-    has_root(entries)
-  }
-
-  if not is_rooted { coverage.listed[""] = none }
+  var entries = copy drawing.entries
+  var walk =
+    Walk(if known is some(reading) { reading.title_size is not none } else { has_root(entries) })
   for at in 0..drawing.entries.size {
-    invariant checked.size == at and entries.size == drawing.entries.size
-    invariant if has_labels(known) { entries == drawing.entries }
-    invariant if has_labels(known) {
-      every done in 0..at { checked[done].entry == entries[done] }
+    invariant walk.checked.size == at and entries.size == drawing.entries.size
+    invariant walk.is_sound(tree, entries)
+
+    var found = List<Item>(), root_path: Text? = none
+    parent = walk.parents[entries[at].depth]
+    if parent.scope_for(entries[at]) is some(scope) {
+      if walk.is_at_root() {
+        root = find_root(edit tree, drawing, known)
+        entries[at].relabel(root.label)
+        (root_path, found) = (root.path, root.items)
+      } else {
+        found = settle_entry(edit tree, scope, edit entries, at, drawing, shorter => {
+          shorter.name.kind is :wildcard
+            or owners.get(drawn_path(parent, shorter)) is not some(row)
+            or row == drawing.entries[at].row
+        })
+      }
     }
 
-    invariant every later in at..entries.size {
-      entries[later].label == drawing.entries[later].label
-    }
-
-    invariant every done in 0..at {
-      checked[done].entry.label == entries[done].label
-        and checked[done].entry.depth == entries[done].depth
-    }
-
-    invariant every depth, open in parents {
-      comparisons.hangs_from(checked, at, depth, open.position)
-    }
-
-    invariant every done, item in checked {
-      comparisons.hangs_from(checked, done, item.entry.depth, item.parent)
-    }
-
-    invariant every open in parents {
-      comparisons.folder_at(checked, open.position) is not some(folder)
-        or (open.scope is :within(scope) and scope.has(folder))
-    }
-
-    invariant every open in parents {
-      (open.scope is :ignored) == comparisons.is_ignored_at(checked, open.position)
-    }
-
-    invariant every folder, position in coverage.listed {
-      comparisons.folder_at(checked, position) == some(folder)
-    }
-
-    invariant every done in 0..at {
-      (is_rooted and done == 0) or is_recorded(coverage, tree, checked, entries, done)
-    }
-
-    parents.truncate(entries[at].depth + 1)
-    parent = parents[entries[at].depth]
-    (item, found) = check_entry(
-      edit tree,
-      edit entries,
-      edit coverage,
-      at,
-      parent,
-      is_rooted and at == 0,
-      drawing,
-      owners,
-      known,
-    )
-
-    // A folder that's drawn without contents doesn't claim to show them, and nor does a wildcard.
-    if item.is_folder and (item.entry.had_contents or drawings.has_children(entries, at)) {
-      _ = coverage.listed.get_or_insert(item.path, at)
-    }
-
-    parents.push(Parent { position: at, path: item.path, scope: scope_below(item.status, found) })
-    checked.push(item)
+    walk.pass(edit tree, entries, found, root_path)
   }
 
-  unmentioned = coverage.unmentioned(edit tree)
-
-  // All that each line covers was recorded, and nothing that was recorded is unmentioned.
-  prove every done in 0..checked.size {
-    (is_rooted and done == 0) or is_recorded(coverage, tree, checked, entries, done)
-  }
-
-  // What was recorded went by `entries`, and the result has the same lines drawn as folders.
-  prove every done in 0..checked.size {
-    is_drawn_as_folder(entries, done)
-      == (checked[done].entry.label.name.has_slash()
-        or (done + 1 < checked.size and checked[done + 1].entry.depth > checked[done].entry.depth))
-  }
-
-  Comparison { checked, unmentioned, has_root: is_rooted }
+  walk.finish(edit tree, entries)
 }
 
 // No line is shortened to a path that another draws, as "docs old" would be to docs once it's gone.
@@ -596,13 +639,6 @@ pub fn compare(edit tree: Tree, drawing: Drawing, known: Reading? = none) -> Com
   }
 
   claim if succeeds { result.spares_ignored() }
-
-  claim if succeeds and has_labels(known) {
-    result.checked.size == drawing.entries.size
-      and every at, item in result.checked { item.entry == drawing.entries[at] }
-  }
-
-  if has_labels(known) { return compare_with(edit tree, drawing, Map(), known) }
 
   counted = compare_by_count(edit tree, drawing, known)
   if known is not none or counted.is_correct() { return counted }

@@ -410,8 +410,8 @@ test "comparing a drawing again, with what was found out, changes nothing" {
   first = compare(edit tree, drawing)
   expect compare(edit tree, drawing, first.reading()) == first
 
-  settled = Drawing { rows: [], entries: first.checked.map(item => item.entry) }
-  expect compare(edit tree, settled, Reading { ..first.reading(), has_labels: true }) == first
+  settled = first.checked.map(item => item.entry)
+  expect compare_entries(edit tree, settled, first.reading()) == first
 }
 
 test "a known title stays one, though a subfolder holds more" {
@@ -423,7 +423,7 @@ test "a folder that was emptied still shows its contents, and what has left is m
   var tree = tree_of(["src/a", "b"]), drawing = drawing_of("src/\nb")
   drawing.entries[0].had_contents = true
   drawing.entries[1].has_left = true
-  comparison = compare(edit tree, drawing, Reading { title_size: none, has_labels: true })
+  comparison = compare_entries(edit tree, drawing.entries, Reading { title_size: none })
   expect comparison.checked[1].status == :missing
   expect comparison.unmentioned.map(item => item.path) == ["b", "src/a"]
 }

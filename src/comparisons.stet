@@ -94,7 +94,6 @@ pub fn Comparison.outermost(self) -> List<Checked> {
 // What an earlier comparison found out about a drawing, and moving its lines mustn't change.
 pub data Reading {
   title_size: Size?,  // how many of the root's segments are only a title, or none if it has no root
-  has_labels: Bool = false,  // each entry's name is known, and isn't read from its row again
 }
 
 pub fn Comparison.reading(self) -> Reading {

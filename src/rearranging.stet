@@ -1,7 +1,7 @@
 // Carries out moves in a drawing: renames its lines, or takes them to other folders.
 import ./comparing
 import ./comparisons { Checked, Comparison, Reading }
-import ./drawings { Drawing, Entry }
+import ./drawings { Entry }
 import ./folders { Item, Tree }
 import ./moves { Moves }
 import ./names { Name }
@@ -209,8 +209,7 @@ fn compare_lines(edit tree: Tree, lines: [Line], known: Reading) -> (Comparison,
   var order = List<Size>.filled_by(lines.size, at => at)
   order.sort_with((a, b) => slots[a] < slots[b])
   entries = order.map(at => Entry { ..lines[at].entry, depth: slots[at].size - 1 })
-  reading = Reading { ..known, has_labels: true }
-  (comparing.compare(edit tree, Drawing { rows: [], entries }, reading), order)
+  (comparing.compare_entries(edit tree, entries, known), order)
 }
 
 // Sorts what has arrived in each folder among the lines that are kept there. A folder that had no
