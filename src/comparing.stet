@@ -433,10 +433,6 @@ fn Walk.pass(
 
 fn Walk.finish(take self, edit tree: Tree, entries: [Entry]) -> Comparison {
   proved require @checked.size == entries.size and @is_sound(tree, entries)
-  claim if succeeds { result.honors_covers() }
-  claim if succeeds { result.has_right_parents() }
-  claim if succeeds { result.misses_only_names() }
-  claim if succeeds { result.spares_ignored() }
   claim if succeeds { result.checked == old @checked }
 
   unmentioned = @covered.unmentioned(edit tree)
@@ -453,12 +449,11 @@ fn Walk.finish(take self, edit tree: Tree, entries: [Entry]) -> Comparison {
         or (at + 1 < @checked.size and @checked[at + 1].entry.depth > @checked[at].entry.depth))
   }
 
-  Comparison { checked: take @checked, unmentioned, has_root: @has_root }
+  Comparison(take @checked, unmentioned, @has_root)
 }
 
 // Compares entries whose names are settled, such as those that moves have rearranged.
 pub fn compare_entries(edit tree: Tree, entries: [Entry], known: Reading) -> Comparison {
-  claim if succeeds { result.honors_covers() and result.misses_only_names() }
   claim if succeeds {
     result.checked.size == entries.size
       and every at, item in result.checked { item.entry == entries[at] }
@@ -493,11 +488,6 @@ fn compare_with(
   owners: Map<Text, Size?>,
   known: Reading?,
 ) -> Comparison {
-  claim if succeeds { result.honors_covers() }
-  claim if succeeds { result.has_right_parents() }
-  claim if succeeds { result.misses_only_names() }
-  claim if succeeds { result.spares_ignored() }
-
   var entries = copy drawing.entries
   var walk =
     Walk(if known is some(reading) { reading.title_size is not none } else { has_root(entries) })
@@ -530,12 +520,6 @@ fn compare_with(
 // No line is shortened to a path that another draws, as "docs old" would be to docs once it's gone.
 // That other line may come later, or be shortened itself, so a first comparison has to find it.
 fn compare_as_read(edit tree: Tree, drawing: Drawing, known: Reading?) -> Comparison {
-  claim if succeeds {
-    result.honors_covers() and result.has_right_parents() and result.misses_only_names()
-  }
-
-  claim if succeeds { result.spares_ignored() }
-
   draft = compare_with(edit tree, drawing, Map(), known)
   is_shortened = List.filled_by(drawing.entries.size, at => {
     draft.checked[at].entry.label.comment.size > drawing.entries[at].label.comment.size
@@ -583,12 +567,6 @@ fn compare_contents(
   take drawing: Drawing,
   known: Reading?,
 ) -> (Drawing, Comparison) {
-  claim if succeeds {
-    result.1.honors_covers() and result.1.has_right_parents() and result.1.misses_only_names()
-  }
-
-  claim if succeeds { result.1.spares_ignored() }
-
   loop {
     draft = compare_as_read(edit tree, drawing, known)
     drawn = rereading.with_contents(edit tree, drawing, draft) else return (drawing, draft)
@@ -598,12 +576,6 @@ fn compare_contents(
 
 // Compares without asking whether a root that seems to be a title is a `likelier_subfolder`.
 pub fn compare_by_count(edit tree: Tree, drawing: Drawing, known: Reading? = none) -> Comparison {
-  claim if succeeds {
-    result.honors_covers() and result.has_right_parents() and result.misses_only_names()
-  }
-
-  claim if succeeds { result.spares_ignored() }
-
   (reread, draft) = compare_contents(edit tree, drawing, known)
   drawn = rereading.with_roles(reread, draft)
   if drawn == reread.rows { return draft }
@@ -634,12 +606,6 @@ pub fn likelier_subfolder(edit tree: Tree, drawing: Drawing, counted: Comparison
 }
 
 pub fn compare(edit tree: Tree, drawing: Drawing, known: Reading? = none) -> Comparison {
-  claim if succeeds {
-    result.honors_covers() and result.has_right_parents() and result.misses_only_names()
-  }
-
-  claim if succeeds { result.spares_ignored() }
-
   counted = compare_by_count(edit tree, drawing, known)
   if known is not none or counted.is_correct() { return counted }
   subfolder = likelier_subfolder(edit tree, drawing, counted) else return counted

@@ -34,12 +34,38 @@ pub data Unmentioned {
   is_folder: Bool,
 }
 
-pub data Comparison {
-  checked: List<Checked>,  // after any moves
-  unmentioned: List<Unmentioned>,
+pub type Comparison {
+  pub readonly checked: List<Checked>,  // after any moves
+  pub readonly unmentioned: List<Unmentioned>,
+  pub readonly has_root: Bool,
+  unmoved: List<Checked> = [],                  // if there were moves, what `as_drawn` returns
+  pub readonly moved: Map<Size, Item> = Map(),  // where those that have a move of their own went
+}
+  claim honors_covers(@checked, @unmentioned, @has_root)
+  claim has_right_parents(@checked)
+  claim misses_only_names(@checked, @has_root)
+  claim spares_ignored(@checked)
+
+pub fn Comparison.new(
+  take checked: List<Checked>,
+  take unmentioned: List<Unmentioned>,
   has_root: Bool,
-  unmoved: List<Checked> = [],     // if there were moves, what `as_drawn` returns
-  moved: Map<Size, Item> = Map(),  // where those of them that have a move of their own went
+) -> Comparison {
+  proved require honors_covers(checked, unmentioned, has_root)
+  proved require has_right_parents(checked)
+  proved require misses_only_names(checked, has_root)
+  proved require spares_ignored(checked)
+
+  Comparison { checked, unmentioned, has_root }
+}
+
+// Records that these entries are what some moves made of the `unmoved` ones.
+pub fn Comparison.with_moves(
+  take self,
+  take unmoved: List<Checked>,
+  take moved: Map<Size, Item>,
+) -> Comparison {
+  Comparison { ..self, unmoved, moved }
 }
 
 // Returns the author's own entries, with their old paths and in their old order.
@@ -67,13 +93,18 @@ pub fn Checked.uncut_label(self, drawing: Drawing) -> Label {
   if @status is :ignored { drawing.row_of(@entry).label() } else { @entry.label }
 }
 
+// Says whether any moves are all that's wrong with the drawing.
+pub fn Comparison.is_correct_once_moved(self) -> Bool {
+  @unmentioned.is_empty() and not @checked.any(item => item.is_stale())
+}
+
 pub fn Comparison.is_correct(self) -> Bool {
   claim result
     == (@unmentioned.is_empty() and @moved.is_empty() and every item in @checked {
       item.status is :present | :ignored | :in_ignored | :behind_link | :unmatched | :unchecked
     })
 
-  @unmentioned.is_empty() and @moved.is_empty() and not @checked.any(item => item.is_stale())
+  @moved.is_empty() and @is_correct_once_moved()
 }
 
 // Says whether the root is a name that was taken to stand for the top folder.
@@ -128,13 +159,13 @@ pub spec fn covers(checked: [Checked], at: Int, real: Str, is_folder: Bool) -> B
 
 // Says whether no unmentioned name is covered by a line of its folder, wherever that's drawn. A
 // root is no such line, since it may be a title such as <project>/.
-pub spec fn Comparison.honors_covers(self) -> Bool {
-  every real in @unmentioned {
-    folder_at(@checked, real.parent) is some(folder)
+pub spec fn honors_covers(checked: [Checked], unmentioned: [Unmentioned], has_root: Bool) -> Bool {
+  every real in unmentioned {
+    folder_at(checked, real.parent) is some(folder)
       and real.path.bytes == folders.joined(folder, real.name)
-      and every at, item in @checked {
-        if folder_at(@checked, item.parent) == some(folder) and not (@has_root and at == 0) {
-          not covers(@checked, at, real.name, real.is_folder)
+      and every at, item in checked {
+        if folder_at(checked, item.parent) == some(folder) and not (has_root and at == 0) {
+          not covers(checked, at, real.name, real.is_folder)
         }
       }
   }
@@ -148,22 +179,22 @@ pub spec fn hangs_from(checked: [Checked], at: Int, depth: Int, parent: Size?) -
     and every other in above + 1..at { checked[other].entry.depth >= depth }
 }
 
-pub spec fn Comparison.has_right_parents(self) -> Bool {
-  every at, item in @checked { hangs_from(@checked, at, item.entry.depth, item.parent) }
+pub spec fn has_right_parents(checked: [Checked]) -> Bool {
+  every at, item in checked { hangs_from(checked, at, item.entry.depth, item.parent) }
 }
 
 // Says whether no wildcard or dots are called missing, which would take them out of the drawing.
-pub spec fn Comparison.misses_only_names(self) -> Bool {
-  every at, item in @checked {
-    item.status is not :missing or item.entry.label.name.kind is :literal or (@has_root and at == 0)
+pub spec fn misses_only_names(checked: [Checked], has_root: Bool) -> Bool {
+  every at, item in checked {
+    item.status is not :missing or item.entry.label.name.kind is :literal or (has_root and at == 0)
   }
 }
 
 // Says whether all that's drawn in an ignored and absent name goes unreported, and nothing else is
 // let off for that reason.
-pub spec fn Comparison.spares_ignored(self) -> Bool {
-  every item in @checked {
-    (item.status is :in_ignored) == is_ignored_at(@checked, item.parent)
+pub spec fn spares_ignored(checked: [Checked]) -> Bool {
+  every item in checked {
+    (item.status is :in_ignored) == is_ignored_at(checked, item.parent)
   }
 }
 

@@ -17,8 +17,6 @@ data Stage {
 }
 
 fn Stage.after(edit tree: Tree, drawing: Drawing, known: Reading, made: Moves) -> Stage {
-  claim if succeeds { result.comparison.honors_covers() }
-
   var view = tree.before(made)
   earlier = comparing.compare(edit view, drawing, known)
   Stage {
@@ -151,8 +149,6 @@ type Step = by_contents | by_name
 // Returns how a drawing compares after the guessed moves. `start` is how it compares after just the
 // `named` ones.
 pub fn follow(edit tree: Tree, drawing: Drawing, named: Moves, start: Comparison) -> Comparison {
-  claim if succeeds and start.honors_covers() { result.honors_covers() }
-
   // Nothing is guessed about a correct drawing.
   claim if start.is_correct() { succeeds and identical(result, start) }
 

@@ -92,10 +92,6 @@ fn compare_all(edit tree: Tree, take chosen: List<Found>, choices: Choices) -> L
       and every at, each in result { identical(each.found, (old chosen)[at]) }
   }
 
-  claim if succeeds {
-    every each in result { each.comparison.honors_covers() }
-  }
-
   plans = planning.plan(edit tree, chosen, choices.move)
   var all = List<Compared>()
   for at, found in take chosen {

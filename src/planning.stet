@@ -25,8 +25,6 @@ pub data BadMove { written: Text, problem: Problem }
 pub data Plan { made: Moves = Moves {}, known: Reading? = none }
 
 pub fn Plan.compare(self, edit tree: Tree, drawing: Drawing) -> Comparison {
-  claim if succeeds { result.honors_covers() }
-
   if @made.targets.is_empty() { return comparing.compare(edit tree, drawing) }
   var view = tree.before(@made)
   rearranging.rearrange(edit tree, comparing.compare(edit view, drawing, @known), @made)
@@ -98,7 +96,7 @@ fn Named.read_drawing(self, edit tree: Tree, edit view: Tree, drawing: Drawing) 
 // Says whether the moves are all that's wrong with a drawing, if it's read as it is in `earlier`.
 fn Named.mends(self, edit tree: Tree, earlier: Comparison) -> Bool {
   made = @plan_for(earlier).made catch BadMove(_) { return false }
-  Comparison { ..rearranging.rearrange(edit tree, earlier, made), moved: Map() }.is_correct()
+  rearranging.rearrange(edit tree, earlier, made).is_correct_once_moved()
 }
 
 // A title gives way to a likelier subfolder, unless the drawing is correct without the moves, or

@@ -198,7 +198,6 @@ fn slots_down_to(lines: [Line], at: Size) -> List<(Int, Int)> {
 
 // Puts the lines in order and compares them. Also returns which line each entry came from.
 fn compare_lines(edit tree: Tree, lines: [Line], known: Reading) -> (Comparison, List<Size>) {
-  claim if succeeds { result.0.honors_covers() and result.0.misses_only_names() }
   claim if succeeds {
     every line in lines {
       any item in result.0.checked { item.entry.is_same_line(line.entry) }
@@ -248,8 +247,6 @@ fn uses_slashes(edit tree: Tree, checked: [Checked], made: Moves) -> Bool {
 // Returns how a drawing compares once the moves are made. `earlier` is how it compares with the
 // view from before them, and has a line for each.
 pub fn rearrange(edit tree: Tree, earlier: Comparison, made: Moves) -> Comparison {
-  claim if succeeds { result.honors_covers() and result.misses_only_names() }
-
   // No move loses a line, or changes its icon or its comments.
   claim if succeeds {
     every was in earlier.checked {
@@ -271,5 +268,5 @@ pub fn rearrange(edit tree: Tree, earlier: Comparison, made: Moves) -> Compariso
     if line < unmoved.size { unmoved[line].status = now.checked[at].status }
   }
 
-  Comparison { ..now, unmoved, moved: layout.moved }
+  now.with_moves(unmoved, layout.moved)
 }
