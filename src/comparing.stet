@@ -1,12 +1,12 @@
 // Compares a drawing with the real folder.
-import ./comparisons { Checked, Comparison, Reading, Status }
+import ./comparisons { Checked, Comparison, Status }
 import ./coverage { Coverage }
 import ./drawings { Drawing, Entry }
 import ./folders { Item, Tree }
 import ./lookups
 import ./names { Label, Name }
 import ./rereading
-import ./rows { Row }
+import ./roots { Root }
 
 // Where the children of an entry are looked for.
 type Scope =
@@ -16,110 +16,6 @@ type Scope =
   | unknown             // it's a link, an omission or a wildcard that matches nothing
 
 data Parent { position: Size?, path: Text, scope: Scope }
-
-fn named_children(entries: [Entry], parent: Size?) -> List<Size> {
-  drawings.children(entries, parent).filter(at => entries[at].label.name.kind is not :omission)
-}
-
-// A drawing has a root if all of it hangs from its first entry.
-fn has_root(entries: [Entry]) -> Bool {
-  entries.first() is some(first)
-    and drawings.has_children(entries, 0)
-    and first.label.name.kind is not :omission
-    and (first.label.name.segments.is_empty() or named_children(entries, none).size == 1)
-}
-
-// Says whether a row draws a name that's ignored and absent in these folders, and that the top
-// would ignore too. Without that, a subfolder that's ignored would hold every name.
-fn draws_ignored(edit tree: Tree, scope: [Text], row: Row, has_children: Bool) -> Bool {
-  claim tree.keeps(old tree)
-
-  for reading in row.unsettled_readings() {
-    name = reading.name
-    may_be_file = not (name.has_slash() or has_children)
-    if lookups.is_ignored(edit tree, scope, name, has_children)
-        and (tree.ignores_at_top(name, is_folder: true)
-          or (may_be_file and tree.ignores_at_top(name, is_folder: false))) {
-      return true
-    }
-  }
-
-  false
-}
-
-// Returns how many of the root's children these folders hold.
-fn count_held(edit tree: Tree, scope: [Text], entries: [Entry], drawing: Drawing) -> Int {
-  claim tree.keeps(old tree)
-
-  var count = 0
-  for at in named_children(entries, 0) {
-    child = entries[at]
-    row = drawing.row_of(child)
-    if not lookups.look_up(edit tree, scope, row, child.label, _ => true).1.is_empty()
-        or draws_ignored(edit tree, scope, row, drawings.has_children(entries, at)) {
-      count += 1
-    }
-  }
-
-  count
-}
-
-// One way to read a root, with the real folders that it then stands for.
-data FoundRoot { label: Label, path: Text, items: List<Item> }
-
-// Returns what a root stands for if its first `title_size` segments are only a title.
-fn find_under_title(edit tree: Tree, label: Label, title_size: Size) -> FoundRoot {
-  claim tree.keeps(old tree)
-
-  name = label.name.skipping(title_size)
-  items = tree.find([""], name).filter(item => item.kind is not :file)
-  FoundRoot { label, path: name.segments.join("/"), items }
-}
-
-// A root may be a subfolder, as src/ is, or a title for the top folder, as my-app/ is, or both, as
-// my-app/src/ is. Unless that's `known`, it's whichever holds the most of its children.
-fn find_root(edit tree: Tree, drawing: Drawing, known: Reading?) -> FoundRoot {
-  claim tree.keeps(old tree)
-
-  (entries, root) = (drawing.entries[..], drawing.entries[0])
-  if known is some(reading) {
-    size = reading.title_size else panic("a root is only looked for if there is one")
-    label = lookups.look_up(edit tree, [""], drawing.row_of(root), root.label, _ => true, size).0
-    return find_under_title(edit tree, label, size)
-  }
-
-  var best = FoundRoot { label: root.label, path: "", items: [] }, best_count = -1
-  for skipped in 0..=root.label.name.segments.size {
-    (label, items) =
-      lookups.look_up(edit tree, [""], drawing.row_of(root), root.label, _ => true, skipped)
-    found = items.filter(item => item.kind is not :file)
-    if found.is_empty() { continue }
-    scope = lookups.folder_paths(found)
-    var count = -1
-    if skipped == 0 and label.name.kind is :wildcard and label.name.segments.size == 1 {
-      // <project>/ matches every subfolder, so one of them has to hold more than the top does.
-      for folder in scope {
-        count = max(count, count_held(edit tree, [folder], entries, drawing))
-      }
-
-      if count <= count_held(edit tree, [""], entries, drawing) { continue }
-    } else {
-      count = count_held(edit tree, scope, entries, drawing)
-    }
-
-    if count > best_count {
-      best = FoundRoot {
-        label,
-        path: label.name.skipping(skipped).segments.join("/"),
-        items: found,
-      }
-
-      best_count = count
-    }
-  }
-
-  best
-}
 
 // Returns the status of an entry, given what its name matches.
 fn status_of(name: Name, found: [Item], has_children: Bool) -> Status {
@@ -453,21 +349,21 @@ fn Walk.finish(take self, edit tree: Tree, entries: [Entry]) -> Comparison {
 }
 
 // Compares entries whose names are settled, such as those that moves have rearranged.
-pub fn compare_entries(edit tree: Tree, entries: [Entry], known: Reading) -> Comparison {
+pub fn compare_entries(edit tree: Tree, entries: [Entry], known: Root) -> Comparison {
   claim if succeeds {
     result.checked.size == entries.size
       and every at, item in result.checked { item.entry == entries[at] }
   }
 
-  var walk = Walk(has_root: known.title_size is not none)
+  var walk = Walk(has_root: known is :drawn(_))
   for at, entry in entries {
     invariant walk.checked.size == at and walk.is_sound(tree, entries)
     invariant every done, item in walk.checked { item.entry == entries[done] }
 
     var found = List<Item>(), root_path: Text? = none
     if walk.parents[entry.depth].scope_for(entry) is some(scope) {
-      if at == 0 and known.title_size is some(size) {
-        root = find_under_title(edit tree, entry.label, size)
+      if at == 0 and known is :drawn(size) {
+        root = roots.find_as(edit tree, entry.label, size)
         (root_path, found) = (root.path, root.items)
       } else {
         found = tree.find(scope, entry.label.name)
@@ -486,11 +382,10 @@ fn compare_with(
   edit tree: Tree,
   drawing: Drawing,
   owners: Map<Text, Size?>,
-  known: Reading?,
+  known: Root?,
 ) -> Comparison {
   var entries = copy drawing.entries
-  var walk =
-    Walk(if known is some(reading) { reading.title_size is not none } else { has_root(entries) })
+  var walk = Walk(roots.has_root(entries, known))
   for at in 0..drawing.entries.size {
     invariant walk.checked.size == at and entries.size == drawing.entries.size
     invariant walk.is_sound(tree, entries)
@@ -499,7 +394,7 @@ fn compare_with(
     parent = walk.parents[entries[at].depth]
     if parent.scope_for(entries[at]) is some(scope) {
       if walk.is_at_root() {
-        root = find_root(edit tree, drawing, known)
+        root = roots.find(edit tree, drawing, known)
         entries[at].relabel(root.label)
         (root_path, found) = (root.path, root.items)
       } else {
@@ -519,7 +414,7 @@ fn compare_with(
 
 // No line is shortened to a path that another draws, as "docs old" would be to docs once it's gone.
 // That other line may come later, or be shortened itself, so a first comparison has to find it.
-fn compare_as_read(edit tree: Tree, drawing: Drawing, known: Reading?) -> Comparison {
+fn compare_as_read(edit tree: Tree, drawing: Drawing, known: Root?) -> Comparison {
   draft = compare_with(edit tree, drawing, Map(), known)
   is_shortened = List.filled_by(drawing.entries.size, at => {
     draft.checked[at].entry.label.comment.size > drawing.entries[at].label.comment.size
@@ -562,11 +457,7 @@ fn compare_as_read(edit tree: Tree, drawing: Drawing, known: Reading?) -> Compar
 
 // Reads the rows again until no folder's contents are taken for its comment. Each round may bring
 // out more folders. Returns the last reading with its comparison.
-fn compare_contents(
-  edit tree: Tree,
-  take drawing: Drawing,
-  known: Reading?,
-) -> (Drawing, Comparison) {
+fn compare_contents(edit tree: Tree, take drawing: Drawing, known: Root?) -> (Drawing, Comparison) {
   loop {
     draft = compare_as_read(edit tree, drawing, known)
     drawn = rereading.with_contents(edit tree, drawing, draft) else return (drawing, draft)
@@ -574,40 +465,16 @@ fn compare_contents(
   }
 }
 
-// Compares without asking whether a root that seems to be a title is a `likelier_subfolder`.
-pub fn compare_by_count(edit tree: Tree, drawing: Drawing, known: Reading? = none) -> Comparison {
+// Compares, and leaves a root that isn't `known` to the count alone.
+pub fn compare_rereading(edit tree: Tree, drawing: Drawing, known: Root?) -> Comparison {
   (reread, draft) = compare_contents(edit tree, drawing, known)
   drawn = rereading.with_roles(reread, draft)
   if drawn == reread.rows { return draft }
   compare_contents(edit tree, Drawing.read(drawn), known).1
 }
 
-// A subfolder that loses a name may hold fewer than the top does by chance. Returns the reading in
-// which what `counted` took for a title is a subfolder, if that holds over half of its children.
-pub fn likelier_subfolder(edit tree: Tree, drawing: Drawing, counted: Comparison) -> Reading? {
-  title_size = try counted.reading().title_size
-  root = drawing.entries[0]
-  for skipped in 0..title_size {
-    (label, found) =
-      lookups.look_up(edit tree, [""], drawing.row_of(root), root.label, _ => true, skipped)
-    segments = label.name.skipping(skipped).segments
-    if lookups.folder_paths(found) != [segments.join("/")] { continue }
-
-    // A project often has a package of its own name.
-    entries = counted.checked.map(item => item.entry)
-    children = named_children(entries, 0)
-    if children.any(at => entries[at].label.name.segments.first() == segments.last()) { break }
-    if count_held(edit tree, lookups.folder_paths(found), entries, drawing) * 2 > children.size {
-      return Reading { title_size: skipped }
-    }
-  }
-
-  none
-}
-
-pub fn compare(edit tree: Tree, drawing: Drawing, known: Reading? = none) -> Comparison {
-  counted = compare_by_count(edit tree, drawing, known)
-  if known is not none or counted.is_correct() { return counted }
-  subfolder = likelier_subfolder(edit tree, drawing, counted) else return counted
-  compare_by_count(edit tree, drawing, subfolder)
+// Compares a drawing with the real folder, and settles its root unless that's `known`.
+pub fn compare(edit tree: Tree, drawing: Drawing, known: Root? = none) -> Comparison {
+  if known is not none { return compare_rereading(edit tree, drawing, known) }
+  roots.settle(edit tree, drawing, compare_rereading)
 }

@@ -408,22 +408,22 @@ test "comparing a drawing again, with what was found out, changes nothing" {
   root = each(".", "app/", "src the code", "app/src/", "<app>/", "c\nsrc/")
   drawing = drawing_of("{root}\n  Makefile builds it\n  gone.py\n    ...")
   first = compare(edit tree, drawing)
-  expect compare(edit tree, drawing, first.reading()) == first
+  expect compare(edit tree, drawing, Root.of(first)) == first
 
   settled = first.checked.map(item => item.entry)
-  expect compare_entries(edit tree, settled, first.reading()) == first
+  expect compare_entries(edit tree, settled, Root.of(first)) == first
 }
 
 test "a known title stays one, though a subfolder holds more" {
   var tree = tree_of(["app/a"])
-  expect compare(edit tree, drawing_of("app/\n  a"), Reading { title_size: 1 }).has_title()
+  expect compare(edit tree, drawing_of("app/\n  a"), :drawn(1)).has_title()
 }
 
 test "a folder that was emptied still shows its contents, and what has left is missing" {
   var tree = tree_of(["src/a", "b"]), drawing = drawing_of("src/\nb")
   drawing.entries[0].had_contents = true
   drawing.entries[1].has_left = true
-  comparison = compare_entries(edit tree, drawing.entries, Reading { title_size: none })
+  comparison = compare_entries(edit tree, drawing.entries, :absent)
   expect comparison.checked[1].status == :missing
   expect comparison.unmentioned.map(item => item.path) == ["b", "src/a"]
 }

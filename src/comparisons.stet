@@ -122,22 +122,6 @@ pub fn Comparison.outermost(self) -> List<Checked> {
   @checked.filter(item => item.entry.depth <= depth and not item.path.is_empty())
 }
 
-// What an earlier comparison found out about a drawing, and moving its lines mustn't change.
-pub data Reading {
-  title_size: Size?,  // how many of the root's segments are only a title, or none if it has no root
-}
-
-pub fn Comparison.reading(self) -> Reading {
-  if not @has_root { return Reading { title_size: none } }
-  root = @checked[0]
-  name = root.entry.label.name
-  for size in 0..=name.segments.size {
-    if name.skipping(size).segments.join("/") == root.path { return Reading { title_size: size } }
-  }
-
-  panic("a root's path is the end of its name")
-}
-
 // Returns the real folder that the entry at `parent` draws, if it's just one. The top level draws
 // the top folder.
 pub spec fn folder_at(checked: [Checked], parent: Size?) -> Text? {

@@ -1,6 +1,6 @@
 // Guesses the moves that the user didn't name.
 import ./comparing
-import ./comparisons { Checked, Comparison, Reading }
+import ./comparisons { Checked, Comparison }
 import ./drawings { Drawing }
 import ./folders { Item, Tree }
 import ./moves { Moves }
@@ -8,6 +8,7 @@ import ./names { Label }
 import ./pairing { Gone, Pair, Spellings }
 import ./rearranging
 import ./rereading
+import ./roots { Root }
 
 // A drawing after some moves.
 data Stage {
@@ -16,7 +17,7 @@ data Stage {
   unmentioned_before: Set<Text>,  // before any folders were drawn on the way
 }
 
-fn Stage.after(edit tree: Tree, drawing: Drawing, known: Reading, made: Moves) -> Stage {
+fn Stage.after(edit tree: Tree, drawing: Drawing, known: Root, made: Moves) -> Stage {
   var view = tree.before(made)
   earlier = comparing.compare(edit view, drawing, known)
   Stage {
@@ -157,7 +158,7 @@ pub fn follow(edit tree: Tree, drawing: Drawing, named: Moves, start: Comparison
   var stage = if named.targets.is_empty() {
     Stage { made: named, comparison: start, unmentioned_before: Set() }
   } else {
-    Stage.after(edit tree, drawing, start.reading(), named)
+    Stage.after(edit tree, drawing, Root.of(start), named)
   }
 
   // This ends, since a guess is only taken back for one whose new path is further out.
@@ -180,7 +181,7 @@ pub fn follow(edit tree: Tree, drawing: Drawing, named: Moves, start: Comparison
       if pairs.is_empty() { break }
       var made = copy stage.made
       taken_back.extend(add_guesses(edit made, outermost(pairs), named))
-      stage = Stage.after(edit tree, drawing, start.reading(), made)
+      stage = Stage.after(edit tree, drawing, Root.of(start), made)
     }
   }
 

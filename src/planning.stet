@@ -1,12 +1,13 @@
 // Checks the moves that the user named, and works out which of them each drawing takes part in.
 import ./comparing
-import ./comparisons { Comparison, Reading }
+import ./comparisons { Comparison }
 import ./documents { Found }
 import ./drawings { Drawing }
 import ./folders { Item, Tree }
 import ./moves { Moves }
 import ./names { Name }
 import ./rearranging
+import ./roots { Root }
 
 pub table Problem | reason: Str {
   malformed       | "it has to be written as OLD=NEW"
@@ -22,7 +23,7 @@ pub table Problem | reason: Str {
 pub data BadMove { written: Text, problem: Problem }
 
 // The moves that a drawing has lines for, and how its root reads with them.
-pub data Plan { made: Moves = Moves {}, known: Reading? = none }
+pub data Plan { made: Moves = Moves {}, known: Root? = none }
 
 pub fn Plan.compare(self, edit tree: Tree, drawing: Drawing) -> Comparison {
   if @made.targets.is_empty() { return comparing.compare(edit tree, drawing) }
@@ -78,19 +79,7 @@ fn Named.plan_for(self, earlier: Comparison) -> Plan {
     if is_exact[at] and source != item.path { fail @bad(source, :already_drawn) }
   }
 
-  Plan { made, known: earlier.reading() }
-}
-
-// The view may show that a root is a subfolder, if that exists or has moved. Otherwise the root
-// reads as it does without the moves, whose old paths may belong to some other drawing.
-fn Named.read_drawing(self, edit tree: Tree, edit view: Tree, drawing: Drawing) -> Comparison {
-  earlier = comparing.compare_by_count(edit view, drawing)
-  root = earlier.checked[0].path
-  if not earlier.has_root or @written.has(root) or (not root.is_empty() and tree.has(root)) {
-    return earlier
-  }
-
-  comparing.compare(edit view, drawing, comparing.compare_by_count(edit tree, drawing).reading())
+  Plan { made, known: Root.of(earlier) }
 }
 
 // Says whether the moves are all that's wrong with a drawing, if it's read as it is in `earlier`.
@@ -99,29 +88,17 @@ fn Named.mends(self, edit tree: Tree, earlier: Comparison) -> Bool {
   rearranging.rearrange(edit tree, earlier, made).is_correct_once_moved()
 }
 
-// A title gives way to a likelier subfolder, unless the drawing is correct without the moves, or
-// with them. The view can't tell that, since it has both the old names and the new ones.
 fn Named.plan_drawing(self, edit tree: Tree, edit view: Tree, drawing: Drawing) -> Plan {
-  counted = @read_drawing(edit tree, edit view, drawing)
-  subfolder =
-    comparing.likelier_subfolder(edit view, drawing, counted) else return @plan_for(counted)
+  earlier = roots.settle_before_moves(
+    edit tree,
+    edit view,
+    drawing,
+    @made,
+    comparing.compare_rereading,
+    (edit now, counted) => @mends(edit now, counted),
+  )
 
-  plain = comparing.compare(edit tree, drawing)
-  if not plain.is_correct() and @mends(edit tree, counted) { return @plan_for(counted) }
-  known = if plain.is_correct() { plain.reading() } else { subfolder }
-  @plan_for(comparing.compare(edit view, drawing, known))
-}
-
-// Returns the reading in which a stale drawing's title is one of these folders after all.
-fn as_subfolder(edit tree: Tree, drawing: Drawing, sources: [Text]) -> Reading? {
-  plain = comparing.compare(edit tree, drawing)
-  if not plain.has_title() or plain.is_correct() { return none }
-  segments = plain.checked[0].entry.label.name.segments
-  for size in 0..segments.size {
-    if sources.has(segments[size..].join("/")) { return Reading { title_size: size } }
-  }
-
-  none
+  @plan_for(earlier)
 }
 
 fn Named.undrawn(self, plans: [Plan]) -> List<Text> {
@@ -141,7 +118,8 @@ pub fn plan(edit tree: Tree, chosen: [Found], asked: [Text]) -> List<Plan> {
   undrawn = named.undrawn(plans)
   if undrawn.is_empty() { return plans }
   for at, found in chosen {
-    known = as_subfolder(edit tree, found.drawing, undrawn) else continue
+    plain = comparing.compare(edit tree, found.drawing)
+    known = roots.title_as_moved(plain, undrawn) else continue
     plans[at] = named.plan_for(comparing.compare(edit view, found.drawing, known))
   }
 

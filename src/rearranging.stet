@@ -1,11 +1,12 @@
 // Carries out moves in a drawing: renames its lines, or takes them to other folders.
 import ./comparing
-import ./comparisons { Checked, Comparison, Reading }
+import ./comparisons { Checked, Comparison }
 import ./drawings { Entry }
 import ./folders { Item, Tree }
 import ./moves { Moves }
 import ./names { Name }
 import ./revising
+import ./roots { Root }
 
 // A line of the new drawing. A list of these begins with the author's, in their old order.
 data Line {
@@ -133,7 +134,7 @@ fn Layout.of(earlier: Comparison, made: Moves) -> Layout {
       some(parent) => layout.lines[parent].path
     }
 
-    fate: Fate = if has_move and at == 0 and earlier.reading().title_size is some(size) {
+    fate: Fate = if has_move and at == 0 and Root.of(earlier) is :drawn(size) {
       :stays(renamed(name, folders.join(name.segments[..size].join("/"), path)))
     } else if has_move {
       fate_of_moved(item, above, shown, made)
@@ -197,7 +198,7 @@ fn slots_down_to(lines: [Line], at: Size) -> List<(Int, Int)> {
 }
 
 // Puts the lines in order and compares them. Also returns which line each entry came from.
-fn compare_lines(edit tree: Tree, lines: [Line], known: Reading) -> (Comparison, List<Size>) {
+fn compare_lines(edit tree: Tree, lines: [Line], known: Root) -> (Comparison, List<Size>) {
   claim if succeeds {
     every line in lines {
       any item in result.0.checked { item.entry.is_same_line(line.entry) }
@@ -213,7 +214,7 @@ fn compare_lines(edit tree: Tree, lines: [Line], known: Reading) -> (Comparison,
 
 // Sorts what has arrived in each folder among the lines that are kept there. A folder that had no
 // contents ends with dots, if it holds more.
-fn Layout.settle(edit self, edit tree: Tree, known: Reading) {
+fn Layout.settle(edit self, edit tree: Tree, known: Root) {
   claim @keeps(old self)
 
   (draft, order) = compare_lines(edit tree, @lines, known)
@@ -261,8 +262,8 @@ pub fn rearrange(edit tree: Tree, earlier: Comparison, made: Moves) -> Compariso
     layout.lines[at].parent = home
   }
 
-  layout.settle(edit tree, earlier.reading())
-  (now, order) = compare_lines(edit tree, layout.lines, earlier.reading())
+  layout.settle(edit tree, Root.of(earlier))
+  (now, order) = compare_lines(edit tree, layout.lines, Root.of(earlier))
   var unmoved = copy earlier.checked
   for at, line in order {
     if line < unmoved.size { unmoved[line].status = now.checked[at].status }
