@@ -411,7 +411,7 @@ test "comparing a drawing again, with what was found out, changes nothing" {
   expect compare(edit tree, drawing, Root.of(first)) == first
 
   settled = first.checked.map(item => item.entry)
-  expect compare_entries(edit tree, settled, Root.of(first)) == first
+  expect walks.compare_entries(edit tree, settled, Root.of(first)) == first
 }
 
 test "a known title stays one, though a subfolder holds more" {
@@ -423,7 +423,7 @@ test "a folder that was emptied still shows its contents, and what has left is m
   var tree = tree_of(["src/a", "b"]), drawing = drawing_of("src/\nb")
   drawing.entries[0].had_contents = true
   drawing.entries[1].has_left = true
-  comparison = compare_entries(edit tree, drawing.entries, :absent)
+  comparison = walks.compare_entries(edit tree, drawing.entries, :absent)
   expect comparison.checked[1].status == :missing
   expect comparison.unmentioned.map(item => item.path) == ["b", "src/a"]
 }

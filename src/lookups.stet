@@ -1,7 +1,7 @@
 // Asks the real folder what a row names. The text can't always tell where a name ends and its
 // comment begins, so each reading of the row is tried.
 import ./comparisons { Checked }
-import ./drawings { Drawing }
+import ./drawings { Drawing, Entry }
 import ./folders { Item, Tree }
 import ./names { Label, Name }
 import ./rows { Row }
@@ -132,7 +132,7 @@ pub fn is_ignored(edit tree: Tree, scope: [Text], name: Name, has_children: Bool
 }
 
 // Returns the shortest reading that's ignored, of a line that names nothing real.
-pub fn ignored_reading(
+fn ignored_reading(
   edit tree: Tree,
   scope: [Text],
   drawing: Drawing,
@@ -171,4 +171,69 @@ pub fn real_readings(edit tree: Tree, scope: [Text], row: Row) -> List<Label> {
 // Says whether a row is just a name in one of these folders, apart from a marked comment.
 pub fn is_real_name(edit tree: Tree, scope: [Text], row: Row) -> Bool {
   real_readings(edit tree, scope, row).any(label => label.is_bare_or_marked())
+}
+
+// Dots with no branch that hang under a file mean more files beside it, so they're moved out to its
+// level. `found` is what the entry at `at` matches.
+fn lift_marks(edit entries: List<Entry>, at: Size, found: [Item], drawing: Drawing) {
+  claim entries.size == (old entries).size
+  claim every other in 0..entries.size {
+    entries[other].label == (old entries)[other].label
+      and (other > at or entries[other].depth == (old entries)[other].depth)
+  }
+
+  name = entries[at].label.name
+  is_file = if found.is_empty() {
+    names.has_extension(name.written)
+  } else {
+    not name.has_slash() and found.all(item => item.kind is :file)
+  }
+
+  marks = drawings.children(entries, at)
+  are_loose_marks = marks.all(mark => {
+    entries[mark].label.name.kind is :omission
+      and not drawing.row_of(entries[mark]).has_branch()
+      and not drawings.has_children(entries, mark)
+  })
+
+  if is_file and are_loose_marks {
+    for mark in marks { entries[mark].depth = entries[at].depth }
+  }
+}
+
+// Looks for the entry at `at`, and settles what only the real folder can tell about how it reads.
+pub fn settle_entry(
+  edit tree: Tree,
+  scope: [Text],
+  edit entries: List<Entry>,
+  at: Size,
+  drawing: Drawing,
+  may_shorten: fn(Label) -> Bool,
+) -> List<Item> {
+  proved require at < entries.size == drawing.entries.size
+  claim tree.keeps(old tree)
+  claim entries.size == (old entries).size
+  claim every other in 0..entries.size {
+    (other == at or entries[other].label == (old entries)[other].label)
+      and (other > at or entries[other].depth == (old entries)[other].depth)
+  }
+
+  claim if succeeds { has_matches(tree, scope, entries[at].label.name, result) }
+
+  entry = drawing.entries[at]
+  (label, found) = look_up(edit tree, scope, drawing.row_of(entry), entry.label, may_shorten)
+  ignored = if found.is_empty() {
+    ignored_reading(edit tree, scope, drawing, at, may_shorten)
+  } else {
+    none
+  }
+
+  entries[at].relabel(ignored else label)
+
+  // A name such as .venv seems to have an extension, but may be ignored just as a folder.
+  if ignored is not some(absent) or tree.may_lack(scope, absent.name, is_folder: false) {
+    lift_marks(edit entries, at, found, drawing)
+  }
+
+  found
 }

@@ -94,7 +94,7 @@ fn Named.plan_drawing(self, edit tree: Tree, edit view: Tree, drawing: Drawing) 
     edit view,
     drawing,
     @made,
-    comparing.compare_rereading,
+    comparing.compare_correcting_roles,
     (edit now, counted) => @mends(edit now, counted),
   )
 

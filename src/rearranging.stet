@@ -1,5 +1,4 @@
 // Carries out moves in a drawing: renames its lines, or takes them to other folders.
-import ./comparing
 import ./comparisons { Checked, Comparison }
 import ./drawings { Entry }
 import ./folders { Item, Tree }
@@ -7,6 +6,7 @@ import ./moves { Moves }
 import ./names { Name }
 import ./revising
 import ./roots { Root }
+import ./walks
 
 // A line of the new drawing. A list of these begins with the author's, in their old order.
 data Line {
@@ -209,7 +209,7 @@ fn compare_lines(edit tree: Tree, lines: [Line], known: Root) -> (Comparison, Li
   var order = List<Size>.filled_by(lines.size, at => at)
   order.sort_with((a, b) => slots[a] < slots[b])
   entries = order.map(at => Entry { ..lines[at].entry, depth: slots[at].size - 1 })
-  (comparing.compare_entries(edit tree, entries, known), order)
+  (walks.compare_entries(edit tree, entries, known), order)
 }
 
 // Sorts what has arrived in each folder among the lines that are kept there. A folder that had no

@@ -1,5 +1,6 @@
 import system { FakeDisk }
 import ./helpers { drawing_of, moves_of, tree_of }
+import ./comparing
 
 with Fs, Disk, FileInfo, FileControl = FakeDisk.new()
 
