@@ -1,9 +1,9 @@
 // Finds the drawings in a document, and tells them from its prose, tables and code.
-import unicode
 import ./drawings { Drawing, Entry }
 import ./folders { Tree }
 import ./lookups
-import ./names { Label, Name }
+import ./names { Label }
+import ./prose
 import ./rows { Row }
 
 const byte_order_mark = "\u{feff}"
@@ -93,7 +93,7 @@ fn has_tilde_heading(drawn: [Row]) -> Bool {
   split_fence(underline.text) is some((tildes, ""))
     and tildes.starts_with("~")
     and not (title.is_remark() or names.ends_with_colon(title.text))
-    and (tildes.size == rows.width(title.text) or drawn.get(2) is not some(next) or is_blank(next))
+    and (tildes.size == rows.width(title.text) or drawn.get(2) is not some(next) or next.is_blank())
 }
 
 // A paragraph ends at a blank line, unless its branches go on below that.
@@ -101,7 +101,7 @@ fn paragraph(lines: [Line], drawn: [Row], dotted: Map<Int, Block>, first: Size) 
   var end = first + 1
   for at in first + 1..lines.size {
     if opening_fence(lines[at]) is not none or dotted.has(at) { break }
-    if is_blank(drawn[at]) { continue }
+    if drawn[at].is_blank() { continue }
     if at > end and (drawn[end - 1].is_bare() or drawn[at].is_bare()) { break }
     end = at + 1
   }
@@ -109,15 +109,13 @@ fn paragraph(lines: [Line], drawn: [Row], dotted: Map<Int, Block>, first: Size) 
   Block { first, end, language: none }
 }
 
-fn is_blank(row: Row) -> Bool { row.is_spacer() and row.is_bare() }
-
 fn split_blocks(lines: [Line], drawn: [Row], dotted: Map<Int, Block>) -> List<Block> {
   var blocks = List<Block>(), at = 0
   while at < lines.size {
     if (fenced_block(lines, at) else dotted.get(at)) is some(block) {
       at = block.end + 1
       blocks.push(block)
-    } else if is_blank(drawn[at]) {
+    } else if drawn[at].is_blank() {
       at += 1
     } else if has_tilde_heading(drawn[at..]) {
       at += 2
@@ -131,56 +129,6 @@ fn split_blocks(lines: [Line], drawn: [Row], dotted: Map<Int, Block>) -> List<Bl
   blocks
 }
 
-fn is_code(name: Str) -> Bool {
-  name.has('=')
-    or name.contains("://")
-    or name.starts_with("$ ")
-    or (name.size > 4 and name.starts_with("**") and name.ends_with("**") and not name.has('/'))
-    or [":", ";", ",", ".", `\`, ")", ">", "\{", "\""].any(end => name.ends_with(end))
-    or name.chars.last() is some('!' | '！' | '？' | '。' | '，' | '：' | '；')
-}
-
-// Says whether a text with no branch before it would be taken for a path, and not for prose or
-// code.
-pub fn reads_as_path(text: Str) -> Bool {
-  label = Label.read(text)
-  name = label.name.written
-
-  // Prose, settings and errors have colons too, as in "Note: it's big" and "net.Timeout: no reply".
-  if label.has_colon() and label.name.kind is not :omission {
-    is_type = name.cut_last('.').1 is some(ending) and ending != ending.lower_ascii()
-    return names.is_path_like(name) and not (name.has(' ') or is_code(name) or is_type)
-  }
-
-  if label.name.has_quotes() or lists_paths(label.name) { return true }
-
-  // A phrase that ends in dots may well be prose.
-  if label.range() is some(range) {
-    return range.first.count(" ") == range.last.count(" ") and not is_code(range.first)
-  }
-
-  if label.name.kind is :omission { return not name.has(' ') or not starts_with_letter(name) }
-  is_prose =
-    (label.icon_and_name().has(' ') and not names.is_path_like(name)) or has_close_words(label)
-
-  has_substance(name) and not is_code(name) and not is_prose
-}
-
-fn lists_paths(name: Name) -> Bool {
-  listed = name.listed()
-  listed.size > 1 and listed.all(wildcard => reads_as_path(wildcard.written))
-}
-
-fn starts_with_letter(text: Str) -> Bool { text.chars.first() is some(c) and unicode.is_letter(c) }
-
-fn has_substance(text: Str) -> Bool {
-  text.chars.any(c => unicode.is_letter(c) or c.is_digit() or c is '*' | '.' | '…' | '/')
-}
-
-fn is_path_row(row: Row) -> Bool {
-  not row.is_spacer() and not row.is_remark() and (not row.is_bare() or reads_as_path(row.text))
-}
-
 // A command, a caption or a lone dot ends whatever was drawn above it in the same block.
 fn begins_part(row: Row, previous: Row, margin: Int) -> Bool {
   if not row.is_bare() or row.column > margin or row.is_remark() { return false }
@@ -189,14 +137,15 @@ fn begins_part(row: Row, previous: Row, margin: Int) -> Bool {
     return previous.is_bare() and previous.column <= margin and previous.text != "."
   }
 
-  is_sentence = label.comment.is_empty() or (label.has_colon() and not reads_as_path(row.text))
+  is_sentence =
+    label.comment.is_empty() or (label.has_colon() and not prose.reads_as_path(row.text))
   row.text.starts_with("$ ") or (is_sentence and names.ends_with_colon(row.text))
 }
 
 // Says whether the row at `at` begins some prose, after a tree's last corner and a blank line.
 fn follows_tree(drawn: [Row], at: Size, top: Set<Text>) -> Bool {
   row = drawn[at]
-  is_blank(drawn[at - 1])
+  drawn[at - 1].is_blank()
     and is_prose(row, top)
     and not (drawn.get(at + 1) is some(next) and is_drawn_after(row, next, top))
     and drawn[..at].last_where(above => not above.is_spacer()) is some(last)
@@ -207,19 +156,17 @@ fn follows_tree(drawn: [Row], at: Size, top: Set<Text>) -> Bool {
 
 fn is_prose(row: Row, top: Set<Text>) -> Bool {
   row.is_bare()
-    and not (row.is_spacer() or row.is_remark() or is_path_row(row) or resembles_entry(row))
+    and not (row.is_spacer()
+      or row.is_remark()
+      or prose.is_path_row(row)
+      or prose.resembles_entry(row))
     and real_name(row, top) is none
 }
 
 fn is_drawn_after(row: Row, next: Row, top: Set<Text>) -> Bool {
-  has_child(row, next)
+  row.has_child(next)
     or real_name(next, top) is not none
-    or (is_path_row(next) and not next.label().name.written.has(' '))
-}
-
-// People run ./build.sh, but they draw build.sh.
-fn is_command(row: Row) -> Bool {
-  row.text.starts_with("./") and not row.label().name.has_slash()
+    or (prose.is_path_row(next) and not next.label().name.written.has(' '))
 }
 
 // Returns how many rows a Makefile's rule takes, if `drawn` begins with one, or else 0. A tab is a
@@ -230,11 +177,11 @@ fn rule_size(drawn: [Row], is_tab_odd: Bool) -> Size {
   size = drawn[1..].find_where(row => row.column <= target.column) else drawn.size - 1
   recipe = drawn[1..size + 1]
   is_rule = recipe.first() is some(first)
-    and (is_command(first) or (is_tab_odd and first.indent == "\t"))
-    and not (recipe.get(1) is some(second) and has_child(first, second))
+    and (prose.is_command(first) or (is_tab_odd and first.indent == "\t"))
+    and not (recipe.get(1) is some(second) and first.has_child(second))
     and not Label.read(target.text, has_branch: true).name.has_slash()
     and recipe.all(row => {
-      row.is_bare() and not has_colon(row) and not row.label().name.has_slash()
+      row.is_bare() and not row.has_colon() and not row.label().name.has_slash()
     })
 
   if is_rule { size + 1 } else { 0 }
@@ -278,18 +225,9 @@ fn split_parts(block: Block, lines: [Line], drawn: [Row], top: Set<Text>) -> Lis
   parts
 }
 
-fn has_child(row: Row, next: Row) -> Bool {
-  next.column > row.column or (next.column == row.column and not next.is_bare())
-}
-
-fn is_code_row(row: Row) -> Bool {
-  label = row.label()
-  is_code(if label.has_colon() { row.text } else { label.name.written })
-}
-
 // Words such as "My Project" are a name after all if something hangs from them.
 fn is_parent(row: Row, next: Row) -> Bool {
-  has_child(row, next) and not row.is_spacer() and not is_code_row(row)
+  row.has_child(next) and not row.is_spacer() and not prose.is_code_row(row)
 }
 
 // Returns the name at the top of the real folder that a row begins with, unless it's a caption.
@@ -303,38 +241,26 @@ fn real_name(row: Row, top: Set<Text>) -> Text? {
   none
 }
 
-fn has_icon(row: Row) -> Bool { not row.label().icon.is_empty() }
-
-fn has_colon(row: Row) -> Bool { row.label().has_colon() }
-
-// "Makefile: builds it" and "📂 src" have the form of an entry, but so have "Note: it's big" and
-// "🎉 Enjoy".
-fn resembles_entry(row: Row) -> Bool {
-  (has_colon(row) or has_icon(row))
-    and reads_as_path(row.label().name.written)
-    and not is_code_row(row)
-}
-
 // "See README.md" ends as a path does, and so does "./run.sh", but neither draws one.
 fn only_mentions_path(row: Row, top: Set<Text>) -> Bool {
   name = row.label().name
   if not row.is_bare() or name.has_quotes() or name.kind is :omission { return false }
   if name.listed() is [first, _, ..] and not first.written.has(' ') { return false }
-  (_, some(last_word)) = name.written.cut_last(' ') else return is_command(row)
+  (_, some(last_word)) = name.written.cut_last(' ') else return prose.is_command(row)
   top.has(last_word.cut('/').0) and real_name(row, top) is none
 }
 
 // Says whether the row at `at` is a path, or is a likely name that something hangs from.
 fn is_sure(drawn: [Row], at: Size, language: Str?, top: Set<Text>) -> Bool {
   row = drawn[at]
-  if drawn.get(at + 1) is not some(next) or not has_child(row, next) {
-    return is_path_row(row) and (language == "tree" or not only_mentions_path(row, top))
+  if drawn.get(at + 1) is not some(next) or not row.has_child(next) {
+    return prose.is_path_row(row) and (language == "tree" or not only_mentions_path(row, top))
   }
 
-  if is_path_row(row) or real_name(row, top) is not none { return true }
-  resembles_entry(row)
-    and (is_path_row(next) or resembles_entry(next))
-    and (language is not none or has_icon(row) or has_colon(next))
+  if prose.is_path_row(row) or real_name(row, top) is not none { return true }
+  prose.resembles_entry(row)
+    and (prose.is_path_row(next) or prose.resembles_entry(next))
+    and (language is not none or row.has_icon() or next.has_colon())
 }
 
 // Returns the first and the last of a part's rows that are surely in a drawing.
@@ -357,7 +283,10 @@ fn reach(away: [Row], drawing: [Row], language: Str?, top: Set<Text>) -> Size {
   margin = named.map(row => row.column).min() else panic("a drawing begins with a name")
   outer = named.filter(row => row.column == margin and row.is_bare())
   is_plain = named.all(row => not row.has_branch())
-  samples = [named.first_where(has_colon), named.first_where(has_icon)].filter_map(row => row)
+  samples = [
+    named.first_where(row => row.has_colon()),
+    named.first_where(row => row.has_icon()),
+  ].filter_map(row => row)
   var size = 0, is_adjacent = true, beside = copy outer
   var taken = Set.of(outer.filter_map(row => real_name(row, top)))
   for at, row in away {
@@ -380,13 +309,13 @@ fn reach(away: [Row], drawing: [Row], language: Str?, top: Set<Text>) -> Size {
 }
 
 fn are_alike(row: Row, other: Row) -> Bool {
-  (has_colon(row) and has_colon(other)) or (has_icon(row) and has_icon(other))
+  (row.has_colon() and other.has_colon()) or (row.has_icon() and other.has_icon())
 }
 
 // Says whether `row` is written like one of a drawing's `samples`. If that has just one `outer`
 // row, it has to be like that one, which mustn't seem to be a title.
 fn is_written_like(row: Row, samples: [Row], outer: [Row], top: Set<Text>) -> Bool {
-  if not resembles_entry(row) { return false }
+  if not prose.resembles_entry(row) { return false }
   [root] = outer else return samples.any(other => are_alike(row, other))
   are_alike(row, root) and (real_name(root, top) is not none or real_name(row, top) is not none)
 }
@@ -397,7 +326,7 @@ fn is_written_like(row: Row, samples: [Row], outer: [Row], top: Set<Text>) -> Bo
 fn stands_beside(row: Row, drawing: [Row], outer: [Row], language: Str?, top: Set<Text>) -> Bool {
   [root] = outer else return not outer.is_empty()
   name = real_name(row, top)
-  (has_colon(row) or has_icon(row) or language == "tree" or not is_path_row(root))
+  (row.has_colon() or row.has_icon() or language == "tree" or not prose.is_path_row(root))
     and real_name(root, top) is not none
     and drawing.all(other => real_name(other, top) != name)
 }
@@ -459,7 +388,7 @@ fn likeness(edit tree: Tree, drawing: Drawing, language: Str?, top: Set<Text>) -
   if not branches.is_empty() {
     is_tree = language != "diff"
       and (language is not none or drawing.entries.size >= 2)
-      and branches.any(row => has_substance(row.text))
+      and branches.any(row => prose.has_substance(row.text))
       and not branches.any(is_box_edge)
 
     return if is_tree { :tree } else { :none_at_all }
@@ -472,12 +401,10 @@ fn likeness(edit tree: Tree, drawing: Drawing, language: Str?, top: Set<Text>) -
 
 // An assignment or a continued shell line looks like a name with a comment.
 fn is_odd(label: Label) -> Bool {
-  not label.names().all(name => reads_as_path(name))
+  not label.names().all(name => prose.reads_as_path(name))
     or label.comment.starts_with("= ")
     or label.comment == `\`
 }
-
-fn has_close_words(label: Label) -> Bool { label.gap == " " and starts_with_letter(label.comment) }
 
 // Says whether the entry at `at` is a folder, and the lines under it are its contents. "test:
 // build" over a command looks just the same, and so does a sentence that begins with a real name.
@@ -486,7 +413,9 @@ fn heads_contents(edit tree: Tree, drawing: Drawing, at: Size, top: Set<Text>) -
   row = drawing.row_of(drawing.entries[at])
   label = drawing.entries[at].label
   is_like_rule = label.has_colon() or label.comment.starts_with(":")
-  if has_icon(row) or label.name.has_slash() or (reads_as_path(row.text) and not is_like_rule) {
+  if row.has_icon()
+      or label.name.has_slash()
+      or (prose.reads_as_path(row.text) and not is_like_rule) {
     return true
   }
 
@@ -495,11 +424,11 @@ fn heads_contents(edit tree: Tree, drawing: Drawing, at: Size, top: Set<Text>) -
   for child in drawings.children(drawing.entries, at) {
     inner = drawing.entries[child].label
     inner_row = drawing.row_of(drawing.entries[child])
-    if is_command(inner_row) { continue }
+    if prose.is_command(inner_row) { continue }
     is_alike = if is_like_rule {
       inner.has_colon()
     } else {
-      folder is none or has_close_words(inner)
+      folder is none or prose.has_close_words(inner)
     }
 
     if is_alike or inner.name.has_slash() { return true }
@@ -535,7 +464,8 @@ fn plain_likeness(edit tree: Tree, drawing: Drawing, is_fenced: Bool, top: Set<T
   entries = drawing.entries
   odd_count = entries.count(entry => {
     row = drawing.row_of(entry)
-    is_odd(entry.label) and (not is_fenced or is_code(row.text) or real_name(row, top) is none)
+    is_odd(entry.label)
+      and (not is_fenced or prose.is_code(row.text) or real_name(row, top) is none)
   })
 
   if odd_count * 3 > entries.size { return :none_at_all }
@@ -545,7 +475,7 @@ fn plain_likeness(edit tree: Tree, drawing: Drawing, is_fenced: Bool, top: Set<T
 
   var is_list = is_fenced and entries.size >= 2 and odd_count == 0
   for at, entry in entries {
-    if is_command(drawing.row_of(entry)) { is_list = false }
+    if prose.is_command(drawing.row_of(entry)) { is_list = false }
     if not drawings.has_children(entries, at) { continue }
     has_contents = heads_contents(edit tree, drawing, at, top)
     if has_contents and not names.has_extension(entry.label.name.written) { return :tree }
@@ -598,10 +528,10 @@ fn is_four_dots(line: Line) -> Bool { line.text.trim_end() == "...." }
 fn continues_drawing(drawn: [Row], at: Size) -> Bool {
   above = drawn.get(at - 1) else return false
   if not above.is_bare() { return true }
-  if not is_path_row(above) { return false }
+  if not prose.is_path_row(above) { return false }
   name = above.label().name
   is_root = name.has_slash() or name.written == "."
-  above.column > 0 or (is_root and drawn.get(at + 1) is some(below) and has_child(above, below))
+  above.column > 0 or (is_root and drawn.get(at + 1) is some(below) and above.has_child(below))
 }
 
 // Returns the lines between the four dots at `opening` and the next that could close them.

@@ -2,12 +2,12 @@
 // comments or marks, and some comments are names. A line that draws something real stays as it is,
 // unless that's the first name of a range.
 import ./comparisons { Checked, Comparison }
-import ./documents
 import ./dots
 import ./drawings { Drawing, Entry }
 import ./folders { Tree }
 import ./lookups
 import ./names { Label, Span }
+import ./prose
 import ./rows { Row }
 
 // Few drawings indent by more than this, though many comments begin further in.
@@ -157,7 +157,7 @@ pub fn with_roles(drawing: Drawing, draft: Comparison) -> List<Row> {
 fn may_be_name(edit tree: Tree, scope: [Text], row: Row) -> Bool {
   label = row.label()
   not row.is_remark()
-    and (documents.reads_as_path(label.name.written)
+    and (prose.reads_as_path(label.name.written)
       or names.is_comment(label.comment)
       or not lookups.real_readings(edit tree, scope, row).is_empty())
 }

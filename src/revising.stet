@@ -1,9 +1,9 @@
 // Takes the missing entries out of a tree, and puts the unmentioned ones in.
 import unicode
 import ./comparisons { Checked, Comparison, Unmentioned }
-import ./documents
 import ./drawings { Entry }
 import ./names { Label, Name }
+import ./prose
 import ./rows { Row }
 
 // The ways that people sort a folder, in the order that they're tried.
@@ -50,7 +50,7 @@ fn is_safe_unquoted(written: Str, path: Str) -> Bool {
     and name.kind is :literal
     and name.written == written
     and name.segments.join("/") == path
-    and documents.reads_as_path(written)
+    and prose.reads_as_path(written)
     and not ["`", "~", "\"", "+-"].any(start => written.starts_with(start))
     and not written.chars.any(c => c.is_unsafe_to_print() or c is '|' | '─'..='╿')
 }

@@ -120,6 +120,10 @@ pub fn Row.label(self) -> Label {
   if @role is :labeled(label) { label } else { Label.read(@text, @has_branch()) }
 }
 
+pub fn Row.has_icon(self) -> Bool { not @label().icon.is_empty() }
+
+pub fn Row.has_colon(self) -> Bool { @label().has_colon() }
+
 // Returns each place where the row's name could lie, from the longest to the shortest.
 pub fn Row.possible_spans(self) -> List<Span> { names.possible_spans(@text, @has_branch()) }
 
@@ -136,7 +140,14 @@ pub fn Row.is_bare(self) -> Bool { not @has_branch() and not @has_bars() }
 // A spacer has no text, though it may have bars.
 pub fn Row.is_spacer(self) -> Bool { @text.is_empty() }
 
+pub fn Row.is_blank(self) -> Bool { @is_spacer() and @is_bare() }
+
 // A remark is a comment on a line of its own. After a branch, #draft# is still a name.
 pub fn Row.is_remark(self) -> Bool {
   not @role.is_entry() and names.is_comment(@text) and (not @has_branch() or @text.has(' '))
+}
+
+// Says whether the `next` row hangs from this one.
+pub fn Row.has_child(self, next: Row) -> Bool {
+  next.column > @column or (next.column == @column and not next.is_bare())
 }
