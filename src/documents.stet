@@ -2,17 +2,10 @@
 import ./drawings { Drawing, Entry }
 import ./folders { Tree }
 import ./lookups
+import ./markup { Block, Fence, Page }
 import ./names { Label }
 import ./prose
 import ./rows { Row }
-
-const byte_order_mark = "\u{feff}"
-const digits = ascii_set("0123456789")
-
-// A fence with any other language holds code, unless it's drawn with branches.
-const plain_languages: List<Text> = [
-  "", "text", "txt", "plain", "plaintext", "none", "sh", "bash", "shell", "console",
-]
 
 pub data Found {
   drawing: Drawing,
@@ -21,112 +14,6 @@ pub data Found {
   start: Size,      // the offset of its first byte in the document
   end: Size,        // the offset of its last line's ending, or of a closing tag before that
   line_ending: Text,
-}
-
-data Line {
-  text: Str,
-  start: Size,
-  ending: Str,
-  closes_pre: Bool,  // it ends in a </pre> whose <pre> is on a line above
-}
-
-// Returns what a drawing would have of this line, if it ended there.
-fn Line.as_last(self) -> Str {
-  is_markup = ["<pre", "</"].any(start => @text.trim().starts_with(start))
-  if is_markup and not @closes_pre { @text } else { rows.without_closing(@text) }
-}
-
-// The lines of a code fence, or of a paragraph, which has no language.
-data Block { first: Size, end: Size, language: Text? }
-
-// A sentence that mentions the tag opens nothing.
-fn opens_pre(line: Str) -> Bool {
-  (line.contains("<pre>") or line.contains("<pre "))
-    and (line.trim().starts_with("<") or line.trim().ends_with(">"))
-}
-
-fn split_lines(document: Str) -> List<Line> {
-  body = document.trim_prefix(byte_order_mark)
-  var lines = List<Line>(), start = document.size - body.size, is_in_pre = false
-  for whole in body.split_inclusive('\n') {
-    text = whole.trim_suffix("\n").trim_suffix("\r")
-    closes_pre = is_in_pre and rows.without_closing(text) != text
-    lines.push(Line { text, start, ending: whole[text.size..], closes_pre })
-    is_in_pre = (is_in_pre or opens_pre(text)) and not text.contains("</pre>")
-    start += whole.size
-  }
-
-  lines
-}
-
-// Returns the run of backticks or tildes that makes this line a fence, and the rest of it.
-fn split_fence(line: Str) -> (Str, Str)? {
-  text = line.trim()
-  rest = if text.starts_with("~") { text.trim_start_chars("~") } else { text.trim_start_chars("`") }
-  fence = text[..text.size - rest.size]
-  if fence.size < 3 or rest.has('`') { return none }
-  (fence, rest.trim())
-}
-
-fn without_list_marker(line: Str) -> Str {
-  (marker, some(rest)) = line.trim().cut(' ') else return line
-  is_marker = marker is "-" | "*" | "+" or marker.trim_start_chars(digits) is "." | ")"
-  if is_marker { rest } else { line }
-}
-
-fn opening_fence(line: Line) -> (Str, Str)? { split_fence(without_list_marker(line.text)) }
-
-fn fenced_block(lines: [Line], opening: Size) -> Block? {
-  (fence, info) = try opening_fence(lines[opening])
-  first = opening + 1
-  size = lines[first..].find_where(line => {
-    split_fence(line.text) is some((closing, "")) and closing.starts_with(fence)
-  })
-
-  language = (info.words().first() else "").lower_ascii()
-  Block { first, end: first + (size else lines.size - first), language }
-}
-
-// Says whether `drawn` begins with a heading of reStructuredText, whose tildes open no fence.
-fn has_tilde_heading(drawn: [Row]) -> Bool {
-  [title, underline, ..] = drawn else return false
-  split_fence(underline.text) is some((tildes, ""))
-    and tildes.starts_with("~")
-    and not (title.is_remark() or names.ends_with_colon(title.text))
-    and (tildes.size == rows.width(title.text) or drawn.get(2) is not some(next) or next.is_blank())
-}
-
-// A paragraph ends at a blank line, unless its branches go on below that.
-fn paragraph(lines: [Line], drawn: [Row], dotted: Map<Int, Block>, first: Size) -> Block {
-  var end = first + 1
-  for at in first + 1..lines.size {
-    if opening_fence(lines[at]) is not none or dotted.has(at) { break }
-    if drawn[at].is_blank() { continue }
-    if at > end and (drawn[end - 1].is_bare() or drawn[at].is_bare()) { break }
-    end = at + 1
-  }
-
-  Block { first, end, language: none }
-}
-
-fn split_blocks(lines: [Line], drawn: [Row], dotted: Map<Int, Block>) -> List<Block> {
-  var blocks = List<Block>(), at = 0
-  while at < lines.size {
-    if (fenced_block(lines, at) else dotted.get(at)) is some(block) {
-      at = block.end + 1
-      blocks.push(block)
-    } else if drawn[at].is_blank() {
-      at += 1
-    } else if has_tilde_heading(drawn[at..]) {
-      at += 2
-    } else {
-      block = paragraph(lines, drawn, dotted, at)
-      at = block.end
-      blocks.push(block)
-    }
-  }
-
-  blocks
 }
 
 // A command, a caption or a lone dot ends whatever was drawn above it in the same block.
@@ -187,22 +74,18 @@ fn rule_size(drawn: [Row], is_tab_odd: Bool) -> Size {
   if is_rule { size + 1 } else { 0 }
 }
 
-fn is_underline(row: Row) -> Bool {
-  row.is_bare() and row.text.size >= 3 and row.text.trim_chars(ascii_set("-=")).is_empty()
-}
-
 // Returns the parts of a block that may each hold a drawing, which leaves out any underlined
 // heading, any rule and any shorter fence.
-fn split_parts(block: Block, lines: [Line], drawn: [Row], top: Set<Text>) -> List<Block> {
+fn split_parts(block: Block, page: Page, top: Set<Text>) -> List<Block> {
+  drawn = page.rows
   inside = drawn[block.first..block.end]
   margin = inside.first_where(row => not row.is_spacer())?.column else 0
   is_tab_odd = inside.any(row => row.has_branch() or row.indent.starts_with(" "))
-  has_heading = block.language is none and inside is [_, second, ..] and is_underline(second)
-  var parts = List<Block>(), first = block.first + if has_heading { 2 } else { 0 }
+  var parts = List<Block>(), first = page.below_heading(block)
   for at in block.first..block.end {
     if at < first { continue }
-    may_be_text = drawn[at].column <= margin and block.language != "tree"
-    skipped = if drawn[at].is_bare() and split_fence(drawn[at].text) is not none {
+    may_be_text = drawn[at].column <= margin and block.fence is not :tree
+    skipped = if markup.is_inner_fence(drawn[at]) {
       1
     } else if may_be_text {
       rule_size(drawn[at..block.end], is_tab_odd)
@@ -212,7 +95,7 @@ fn split_parts(block: Block, lines: [Line], drawn: [Row], top: Set<Text>) -> Lis
 
     is_new_part = at > first
       and (begins_part(drawn[at], drawn[at - 1], margin)
-        or (lines[at - 1].closes_pre and drawn[at].is_bare())
+        or page.follows_pre(at)
         or (may_be_text and follows_tree(drawn[..block.end], at, top)))
 
     if skipped > 0 or is_new_part {
@@ -251,33 +134,33 @@ fn only_mentions_path(row: Row, top: Set<Text>) -> Bool {
 }
 
 // Says whether the row at `at` is a path, or is a likely name that something hangs from.
-fn is_sure(drawn: [Row], at: Size, language: Str?, top: Set<Text>) -> Bool {
+fn is_sure(drawn: [Row], at: Size, fence: Fence, top: Set<Text>) -> Bool {
   row = drawn[at]
   if drawn.get(at + 1) is not some(next) or not row.has_child(next) {
-    return prose.is_path_row(row) and (language == "tree" or not only_mentions_path(row, top))
+    return prose.is_path_row(row) and (fence is :tree or not only_mentions_path(row, top))
   }
 
   if prose.is_path_row(row) or real_name(row, top) is not none { return true }
   prose.resembles_entry(row)
     and (prose.is_path_row(next) or prose.resembles_entry(next))
-    and (language is not none or row.has_icon() or next.has_colon())
+    and (fence is not :absent or row.has_icon() or next.has_colon())
 }
 
 // Returns the first and the last of a part's rows that are surely in a drawing.
-fn sure_span(drawn: [Row], language: Str?, top: Set<Text>) -> (Size, Size)? {
+fn sure_span(drawn: [Row], fence: Fence, top: Set<Text>) -> (Size, Size)? {
   positions = List<Size>.filled_by(drawn.size, at => at)
-  if positions.find_where(at => is_sure(drawn, at, language, top)) is some(first) {
-    return (first, try positions.find_last_where(at => is_sure(drawn, at, language, top)))
+  if positions.find_where(at => is_sure(drawn, at, fence, top)) is some(first) {
+    return (first, try positions.find_last_where(at => is_sure(drawn, at, fence, top)))
   }
 
-  if language != "tree" { return none }
+  if fence is not :tree { return none }
   first_real = try drawn.find_where(row => real_name(row, top) is not none)
   (first_real, try drawn.find_last_where(row => real_name(row, top) is not none))
 }
 
 // Returns how many of the rows that lead `away` from one end of `drawing` are more of it, though
 // they could be prose. Such a row is written like the lines beside it, or draws a real name.
-fn reach(away: [Row], drawing: [Row], language: Str?, top: Set<Text>) -> Size {
+fn reach(away: [Row], drawing: [Row], fence: Fence, top: Set<Text>) -> Size {
   if away.is_empty() { return 0 }
   named = drawing.filter(row => not row.is_spacer() and not row.is_remark())
   margin = named.map(row => row.column).min() else panic("a drawing begins with a name")
@@ -295,9 +178,8 @@ fn reach(away: [Row], drawing: [Row], language: Str?, top: Set<Text>) -> Size {
     if row.column < margin { break }
     is_alike = is_plain and is_written_like(row, samples, outer, top)
     name = real_name(row, top)
-    draws_more = name is some(real)
-      and not taken.has(real)
-      and stands_beside(row, drawing, beside, language, top)
+    draws_more =
+      name is some(real) and not taken.has(real) and stands_beside(row, drawing, beside, fence, top)
 
     if not (is_alike and is_adjacent) and not draws_more { break }
     if name is some(real) { taken.add(real) }
@@ -323,10 +205,10 @@ fn is_written_like(row: Row, samples: [Row], outer: [Row], top: Set<Text>) -> Bo
 // Says whether `row`, which draws a real name, can stand beside a drawing's `outer` rows. If
 // there's just one, it may be the root. Nothing stands beside a title, and beside a subfolder it
 // takes some sign that the row isn't a sentence about the drawing.
-fn stands_beside(row: Row, drawing: [Row], outer: [Row], language: Str?, top: Set<Text>) -> Bool {
+fn stands_beside(row: Row, drawing: [Row], outer: [Row], fence: Fence, top: Set<Text>) -> Bool {
   [root] = outer else return not outer.is_empty()
   name = real_name(row, top)
-  (row.has_colon() or row.has_icon() or language == "tree" or not prose.is_path_row(root))
+  (row.has_colon() or row.has_icon() or fence is :tree or not prose.is_path_row(root))
     and real_name(root, top) is not none
     and drawing.all(other => real_name(other, top) != name)
 }
@@ -348,12 +230,12 @@ fn size_before_note(drawn: [Row]) -> Size {
 // Leaves out the prose at each end, such as a caption or "3 directories, 5 files".
 fn trimmed(part: Block, drawn: [Row], top: Set<Text>) -> Block? {
   inside = drawn[part.first..part.end]
-  (first_sure, last_sure) = try sure_span(inside, part.language, top)
+  (first_sure, last_sure) = try sure_span(inside, part.fence, top)
   sure = inside[first_sure..last_sure + 1]
   var first =
-    part.first + first_sure - reach(inside[..first_sure].reversed(), sure, part.language, top)
-  last = part.first + last_sure + reach(inside[last_sure + 1..], sure, part.language, top)
-  is_fenced = part.language is not none
+    part.first + first_sure - reach(inside[..first_sure].reversed(), sure, part.fence, top)
+  last = part.first + last_sure + reach(inside[last_sure + 1..], sure, part.fence, top)
+  is_fenced = part.fence is not :absent
   if is_fenced and first > part.first and is_parent(drawn[first - 1], drawn[first]) { first -= 1 }
   margin = drawn[first].column
   further_in = drawn[last..last + size_before_note(drawn[last..part.end])].find_last_where(row => {
@@ -382,21 +264,21 @@ pub type Likeness =
   | tree
   | marked  // its fence has the language `tree`
 
-fn likeness(edit tree: Tree, drawing: Drawing, language: Str?, top: Set<Text>) -> Likeness {
-  if language == "tree" { return :marked }
+fn likeness(edit tree: Tree, drawing: Drawing, fence: Fence, top: Set<Text>) -> Likeness {
+  if fence is :tree { return :marked }
   branches = drawing.rows.filter(row => row.has_branch())
   if not branches.is_empty() {
-    is_tree = language != "diff"
-      and (language is not none or drawing.entries.size >= 2)
+    is_tree = fence is not :diff
+      and (fence is not :absent or drawing.entries.size >= 2)
       and branches.any(row => prose.has_substance(row.text))
       and not branches.any(is_box_edge)
 
     return if is_tree { :tree } else { :none_at_all }
   }
 
-  if language is some(name) and not plain_languages.has(name) { return :none_at_all }
+  if fence is :diff | :code { return :none_at_all }
   if drawing.rows.any(row => row.has_bars()) { return :none_at_all }
-  plain_likeness(edit tree, drawing, is_fenced: language is not none, top)
+  plain_likeness(edit tree, drawing, is_fenced: fence is not :absent, top)
 }
 
 // An assignment or a continued shell line looks like a name with a comment.
@@ -485,94 +367,40 @@ fn plain_likeness(edit tree: Tree, drawing: Drawing, is_fenced: Bool, top: Set<T
   if is_list { :flat_list } else { :none_at_all }
 }
 
-// Each of `drawn` was read as if it were the last. Above that, a closing tag is the drawing's own.
-fn read_drawing(lines: [Line], drawn: [Row]) -> Drawing {
-  drawing = Drawing.read(drawn)
-  last = drawing.rows.size - 1
-  if lines[..last].all(line => line.as_last() == line.text) { return drawing }
-  Drawing.read(lines[..last].map(line => Row.read(line.text)) + [drawn[last]])
-}
-
-fn drawings_in(
-  edit tree: Tree,
-  whole: Block,
-  lines: [Line],
-  drawn: [Row],
-  top: Set<Text>,
-) -> List<Found> {
+fn drawings_in(edit tree: Tree, page: Page, whole: Block, top: Set<Text>) -> List<Found> {
   var all = List<Found>()
-  for part in split_parts(whole, lines, drawn, top) {
-    block = trimmed(part, drawn, top) else continue
-    drawing = read_drawing(lines[block.first..block.end], drawn[block.first..block.end])
-    first = lines[block.first]
-    last = lines[block.first + drawing.rows.size - 1]
-    kind = likeness(edit tree, drawing, block.language, top)
+  for part in split_parts(whole, page, top) {
+    block = trimmed(part, page.rows, top) else continue
+    drawing = page.drawing_in(block)
+    last = block.first + drawing.rows.size - 1
+    kind = likeness(edit tree, drawing, block.fence, top)
     if kind is :none_at_all { continue }
     all.push(Found {
       drawing,
       likeness: kind,
       first_line: block.first + 1,
-      start: first.start,
-      end: last.start + last.as_last().size,
-      line_ending: if first.ending == "\r\n" { "\r\n" } else { "\n" },
+      start: page.start_of(block.first),
+      end: page.end_of(last),
+      line_ending: page.line_ending(block.first),
     })
   }
 
   all
 }
 
-fn is_four_dots(line: Line) -> Bool { line.text.trim_end() == "...." }
-
-// Says whether the dots at `at` go on with a drawing, under an entry or between a root and its
-// contents.
-fn continues_drawing(drawn: [Row], at: Size) -> Bool {
-  above = drawn.get(at - 1) else return false
-  if not above.is_bare() { return true }
-  if not prose.is_path_row(above) { return false }
-  name = above.label().name
-  is_root = name.has_slash() or name.written == "."
-  above.column > 0 or (is_root and drawn.get(at + 1) is some(below) and above.has_child(below))
-}
-
-// Returns the lines between the four dots at `opening` and the next that could close them.
-fn between_dots(lines: [Line], drawn: [Row], opening: Size) -> Block? {
-  if not is_four_dots(lines[opening]) or continues_drawing(drawn, opening) { return none }
-  for at in opening + 1..lines.size {
-    if opening_fence(lines[at]) is not none { break }
-    is_among_branches =
-      not drawn[at - 1].is_bare() and drawn.get(at + 1) is some(below) and below.has_branch()
-
-    if is_four_dots(lines[at]) and not is_among_branches {
-      return Block { first: opening + 1, end: at, language: "" }
-    }
-  }
-
-  none
-}
-
-// Returns AsciiDoc's fences, by the line that opens each. Four dots may also be an omission mark,
-// so they're only a fence if one drawing fills it.
-fn dotted_blocks(edit tree: Tree, lines: [Line], drawn: [Row], top: Set<Text>) -> Map<Int, Block> {
-  var blocks = Map<Int, Block>()
-  for at in 0..lines.size {
-    block = between_dots(lines, drawn, at) else continue
-    [found] = drawings_in(edit tree, block, lines, drawn, top) else continue
-    if found.drawing.rows.size == block.end - block.first { blocks[at] = block }
-  }
-
-  blocks
-}
-
 // A flat list of paths might be a .gitignore, so it only counts in a document that has no tree.
 // The real folder's names tell some entries from prose.
 pub fn find_drawings(edit tree: Tree, document: Str) -> List<Found> {
   top = tree.top_names()
-  lines = split_lines(document)
-  drawn = lines.map(line => Row.read(line.as_last()))
-  dotted = dotted_blocks(edit tree, lines, drawn, top)
+  page = Page.read(document)
+  blocks = page.blocks(block => {
+    drawings_in(edit tree, page, block, top) is [found]
+      and found.drawing.rows.size == block.end - block.first
+  })
+
   var trees = List<Found>(), lists = List<Found>()
-  for block in split_blocks(lines, drawn, dotted) {
-    in_block = drawings_in(edit tree, block, lines, drawn, top)
+  for block in blocks {
+    in_block = drawings_in(edit tree, page, block, top)
     for found in take in_block {
       if found.likeness is :flat_list { lists.push(found) } else { trees.push(found) }
     }
