@@ -4,10 +4,9 @@ import io
 import system
 import ./documents { Found }
 import ./folders { Tree }
-import ./guessing
 import ./planning
 import ./reports
-import ./updating { Compared }
+import ./updating
 import ./wildcards
 
 // The one save in `update` is the only way in which this program can change a file.
@@ -86,34 +85,13 @@ fn open_tree(document: cli.File, choices: Choices) -> Tree {
   Tree.open(choices.dir?.path() else beside, shows_all: choices.all)
 }
 
-fn compare_all(edit tree: Tree, take chosen: List<Found>, choices: Choices) -> List<Compared> {
-  claim if succeeds {
-    result.size == (old chosen).size
-      and every at, each in result { identical(each.found, (old chosen)[at]) }
-  }
-
-  plans = planning.plan(edit tree, chosen, choices.move)
-  var all = List<Compared>()
-  for at, found in take chosen {
-    comparison = plans[at].compare(edit tree, found.drawing)
-    if choices.follow {
-      guessed = guessing.follow(edit tree, found.drawing, plans[at].made, comparison)
-      all.push(Compared { found, comparison: guessed, unguessed: comparison })
-    } else {
-      all.push(Compared { found, comparison })
-    }
-  }
-
-  all
-}
-
 fn check(document: cli.File, choices: Choices) -> u8 {
   claim never uses files except [files.read]
 
   text = io.read_text(document.path())
   var tree = open_tree(document, choices)
   chosen = chosen_drawings(edit tree, text, choices.drawing)
-  all = compare_all(edit tree, chosen, choices)
+  all = planning.compare_all(edit tree, chosen, choices.move, choices.follow)
   messages = all.flat_map(compared => reports.differences(compared.found, compared.comparison))
   io.write_stdout(reports.format(document.text(), messages))
   if all.all(compared => compared.comparison.is_correct()) { exit_correct } else { exit_stale }
@@ -155,7 +133,7 @@ fn update(document: cli.File, choices: Choices, how: UpdateChoices) -> u8 {
   text = bytes.utf8() else fail io.error(path, :not_utf8)
   var tree = open_tree(document, choices)
   chosen = chosen_drawings(edit tree, text, choices.drawing)
-  all = compare_all(edit tree, chosen, choices)
+  all = planning.compare_all(edit tree, chosen, choices.move, choices.follow)
   updated =
     updating.update(edit tree, text, all, updating.Options { tidy: how.tidy, force: how.force })
   report = reports.format(document.text(), updated.messages)

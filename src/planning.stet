@@ -1,9 +1,11 @@
-// Checks the moves that the user named, and works out which of them each drawing takes part in.
+// Checks the moves that the user named, works out which of them each drawing takes part in, and
+// compares each drawing accordingly.
 import ./comparing
 import ./comparisons { Comparison }
 import ./documents { Found }
 import ./drawings { Drawing }
 import ./folders { Item, Tree }
+import ./guessing
 import ./moves { Moves }
 import ./names { Name }
 import ./rearranging
@@ -106,7 +108,7 @@ fn Named.undrawn(self, plans: [Plan]) -> List<Text> {
 }
 
 // Returns a plan for each drawing.
-pub fn plan(edit tree: Tree, chosen: [Found], asked: [Text]) -> List<Plan> {
+fn plan(edit tree: Tree, chosen: [Found], asked: [Text]) -> List<Plan> {
   var plans = chosen.map(_ => Plan {})
   if asked.is_empty() { return plans }
   named = Named.read(edit tree, asked)
@@ -125,4 +127,39 @@ pub fn plan(edit tree: Tree, chosen: [Found], asked: [Text]) -> List<Plan> {
 
   if named.undrawn(plans).first() is some(source) { fail named.bad(source, :not_drawn) }
   plans
+}
+
+pub data Compared {
+  found: Found,
+  comparison: Comparison,
+  unguessed: Comparison? = none,  // after just the named moves, if others were guessed
+}
+
+pub fn Compared.before_guesses(self) -> read Comparison { @unguessed else @comparison }
+
+// Compares each drawing after the moves that were `asked` for, and guesses others if it `follows`.
+pub fn compare_all(
+  edit tree: Tree,
+  take chosen: List<Found>,
+  asked: [Text],
+  follows: Bool,
+) -> List<Compared> {
+  claim if succeeds {
+    result.size == (old chosen).size
+      and every at, each in result { identical(each.found, (old chosen)[at]) }
+  }
+
+  plans = plan(edit tree, chosen, asked)
+  var all = List<Compared>()
+  for at, found in take chosen {
+    comparison = plans[at].compare(edit tree, found.drawing)
+    if follows {
+      guessed = guessing.follow(edit tree, found.drawing, plans[at].made, comparison)
+      all.push(Compared { found, comparison: guessed, unguessed: comparison })
+    } else {
+      all.push(Compared { found, comparison })
+    }
+  }
+
+  all
 }

@@ -1,28 +1,21 @@
 // Decides what to do with each drawing of a document, and works out the document's new text.
 import ./comparing
-import ./comparisons { Checked, Comparison }
-import ./documents { Found }
+import ./comparisons { Checked }
+import ./documents
 import ./drawings { Drawing }
 import ./folders { Tree }
+import ./planning { Compared }
 import ./redrawing
 import ./refusals { Refusal }
 import ./reports { Message }
 import ./revising
 import ./styles { Style }
 
-pub data Compared {
-  found: Found,
-  comparison: Comparison,
-  unguessed: Comparison? = none,  // after just the named moves, if others were guessed
-}
-
-fn Compared.before_guesses(self) -> read Comparison { @unguessed else @comparison }
-
 // It takes the real folder to settle where each comment begins.
-fn Compared.style(self) -> Style {
+fn style_of(compared: Compared) -> Style {
   Style.of(Drawing {
-    rows: @found.drawing.rows,
-    entries: @comparison.as_drawn().map(item => item.entry),
+    rows: compared.found.drawing.rows,
+    entries: compared.comparison.as_drawn().map(item => item.entry),
   })
 }
 
@@ -50,7 +43,7 @@ fn redraw(edit tree: Tree, compared: Compared, is_alone: Bool, options: Options)
   // A guess needs a new path, and with one of those something would be left anyway.
   entries = revising.revise(compared.comparison)
   refusals.refuse_empty(entries, comparison.has_root)
-  redrawing.draw(entries, compared.style()).join(found.line_ending)
+  redrawing.draw(entries, style_of(compared)).join(found.line_ending)
 }
 
 // Where a redrawn drawing lies in the new text, and which of the chosen ones it was.
@@ -81,7 +74,7 @@ fn confirm(edit tree: Tree, text: Str, all_redrawn: [Redrawn], chosen: [Compared
 }
 
 fn is_tidy(was: Str, compared: Compared) -> Bool {
-  lines = redrawing.draw(revising.revise(compared.comparison), compared.style())
+  lines = redrawing.draw(revising.revise(compared.comparison), style_of(compared))
   lines.join(compared.found.line_ending) == was
 }
 

@@ -2,10 +2,7 @@
 // plain paths and has its own simple way of drawing and reading a tree.
 import system { FakeDisk }
 import unicode
-import ./documents
-import ./guessing
 import ./helpers { tree_of }
-import ./planning
 
 with Fs, Disk, FileInfo, FileControl = FakeDisk.new()
 
@@ -107,13 +104,14 @@ fn model_unmentioned(drawn: [Text], real: [Text]) -> List<Text> {
   })
 }
 
-fn all_compared(edit tree: Tree, document: Str) -> List<Compared> {
-  var all = List<Compared>()
-  for found in documents.find_drawings(edit tree, document) {
-    all.push(Compared { found, comparison: comparing.compare(edit tree, found.drawing) })
-  }
-
-  all
+fn all_compared(
+  edit tree: Tree,
+  document: Str,
+  asked: [Text] = [],
+  follows: Bool = false,
+) -> List<Compared> {
+  found = documents.find_drawings(edit tree, document)
+  planning.compare_all(edit tree, found, asked, follows)
 }
 
 fn updated(document: Str, real: [Text], options: Options, gitignore: Str = "") -> Update {
@@ -994,14 +992,8 @@ fn updated_with_moves(
   gitignore: Str = "",
 ) -> Update {
   var tree = tree_of(real, gitignore)
-  all = documents.find_drawings(edit tree, document)
-  plans = planning.plan(edit tree, all, asked)
-  var comparison = plans[0].compare(edit tree, all[0].drawing)
-  if follows {
-    comparison = guessing.follow(edit tree, all[0].drawing, plans[0].made, comparison)
-  }
-
-  update(edit tree, document, [Compared { found: all[0], comparison }], Options { force: true })
+  chosen = all_compared(edit tree, document, asked, follows)
+  update(edit tree, document, chosen, Options { force: true })
 }
 
 test "an update does just what its printed moves say" (
