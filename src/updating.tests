@@ -39,20 +39,30 @@ fn parent_of(path: Str) -> Text {
 
 fn is_cover(path: Str) -> Bool { path.ends_with("*.py") or path.ends_with("...") }
 
-// Returns the paths that are drawn or real, and the folders above them, which end in a slash.
-fn paths_in(things: [Thing], place: Place) -> List<Text> {
-  var paths: List<Text> = ["README.md"]
-  for thing in things {
-    var path = "{thing.folder.path}{thing.leaf.text}"
-    if thing.place != place and thing.place != :both { continue }
-    if place == :real and is_cover(path) { path = parent_of(path) }
+// Adds the folders above these paths, which end in a slash.
+fn with_parents(paths: [Text]) -> List<Text> {
+  var all = List<Text>()
+  for start in paths {
+    var path = copy start
     while not path.is_empty() {
-      paths.push_unique(path)
+      all.push_unique(path)
       path = parent_of(path)
     }
   }
 
-  paths
+  all
+}
+
+// Returns the paths that are drawn or real, and the folders above them.
+fn paths_in(things: [Thing], place: Place) -> List<Text> {
+  var paths: List<Text> = ["README.md"]
+  for thing in things {
+    path = "{thing.folder.path}{thing.leaf.text}"
+    if thing.place != place and thing.place != :both { continue }
+    paths.push(if place == :real and is_cover(path) { parent_of(path) } else { path })
+  }
+
+  with_parents(paths)
 }
 
 // Returns each path from top to bottom, with what's drawn to the left of it.
@@ -76,15 +86,15 @@ fn model_draw(paths: [Text], look: Look) -> Text {
   leads.map(((path, lead)) => "{lead}{name_of(path)} # on {path}\n").join("")
 }
 
-// Returns each line's path, and the path that its comment names.
-fn model_read(text: Str) -> List<(Text, Text?)> {
+// Returns each line's path, and the path that its comment names. `name_on` finds the name in what
+// follows a line's branch.
+fn model_read(text: Str, name_on: fn(Str) -> Text) -> List<(Text, Text?)> {
   var open = List<Text>(), lines = List<(Text, Text?)>()
   for line in text.lines() {
-    (left, comment) = line.cut_text("# on ")
-    (lead, name) = unicode.split_prefix_where(left, c => " │├└─|`-".char_list().has(c))
+    (lead, rest) = unicode.split_prefix_where(line, c => " │├└─|`-".char_list().has(c))
     open.truncate(lead.char_count() / 4 - 1)
-    open.push(name.trim())
-    lines.push((open.join(""), comment))
+    open.push(name_on(rest))
+    lines.push((open.join(""), rest.cut_text("# on ").1))
   }
 
   lines
@@ -103,6 +113,21 @@ fn model_unmentioned(drawn: [Text], real: [Text]) -> List<Text> {
     drawn.any(other => parent_of(other) == folder) and not drawn.has(path) and not is_covered
   })
 }
+
+// A generated project, with what the model finds in it.
+data Project { drawn: List<Text>, real: List<Text>, gone: List<Text>, unmentioned: List<Text> }
+
+fn Project.of(things: [Thing]) -> Project {
+  (drawn, real) = (paths_in(things, :drawn), paths_in(things, :real))
+  Project {
+    drawn,
+    real,
+    gone: model_gone(drawn, real),
+    unmentioned: model_unmentioned(drawn, real),
+  }
+}
+
+fn Project.kept(self) -> List<Text> { @drawn.filter(path => not @gone.has(path)) }
 
 fn all_compared(
   edit tree: Tree,
@@ -126,14 +151,34 @@ fn reported(result: Update, kind: Str) -> List<Text> {
   paths.sorted()
 }
 
+// What's gone with its folder isn't reported as missing.
+fn expect_differences(result: Update, project: Project) {
+  missing = project.gone.filter(path => not project.gone.has(parent_of(path)))
+  expect reported(result, "missing: ") == missing.sorted()
+  expect reported(result, "unmentioned: ") == project.unmentioned.sorted()
+}
+
+// Expects the comments that `model_draw` gave these paths to be shown as dropped, and no others.
+fn expect_dropped(result: Update, gone: [Text]) {
+  expect reported(result, "dropped the comment on ")
+    == gone.map(path => "{path}: # on {path}").sorted()
+}
+
+fn expect_unchanged_if_correct(result: Update, project: Project, document: Str, tidy: Bool) {
+  if project.gone.is_empty() and project.unmentioned.is_empty() and not tidy {
+    expect result.text == document
+  }
+}
+
 // Forces the update just where the model says that too little fits, once it has been refused.
-fn updated_under_title(document: Str, drawn: [Text], real: [Text], tidy: Bool) -> Update {
+fn updated_under_title(document: Str, project: Project, tidy: Bool) -> Update {
+  Project { drawn, real, unmentioned, .. } = project
   outermost = drawn.filter(path => parent_of(path) == "" and not is_cover(path))
   gone = outermost.count(path => not real.has(path))
   has_match =
     drawn.has("*.py") and real.any(path => parent_of(path) == "" and path.ends_with(".py"))
   right = outermost.size - gone + if has_match { 1 } else { 0 }
-  new = model_unmentioned(drawn, real).count(path => parent_of(path) == "")
+  new = unmentioned.count(path => parent_of(path) == "")
   result = updated(document, real, Options { tidy })
   if gone == 0 or right >= gone + new { return result }
   expect result.text == document and not result.is_complete
@@ -144,31 +189,30 @@ fn updated_under_title(document: Str, drawn: [Text], real: [Text], tidy: Bool) -
 const before = "Some *prose*.  \n\n```\nproject/\n"
 const after = "```\n\tMore prose."
 
-test "a check and an update agree with the model" (things: List<Thing>, look: Look, tidy: Bool) {
-  drawn = paths_in(things, :drawn)
-  real = paths_in(things, :real)
-  gone = model_gone(drawn, real)
-  missing = gone.filter(path => not gone.has(parent_of(path)))
-  unmentioned = model_unmentioned(drawn, real)
+// Reads the new drawing of a document that has `model_draw`'s between `before` and `after`.
+fn read_back(result: Update) -> List<(Text, Text?)> {
+  drawing = result.text[before.size..result.text.size - after.size]
+  model_read(drawing, rest => copy rest.cut_text("# on ").0.trim())
+}
 
-  document = before + model_draw(drawn, look) + after
-  result = updated_under_title(document, drawn, real, tidy)
+test "a check and an update agree with the model" (things: List<Thing>, look: Look, tidy: Bool) {
+  project = Project.of(things)
+  document = before + model_draw(project.drawn, look) + after
+  result = updated_under_title(document, project, tidy)
   expect result.is_complete
-  expect reported(result, "missing: ") == missing.sorted()
-  expect reported(result, "unmentioned: ") == unmentioned.sorted()
-  expect reported(result, "dropped the comment on ")
-    == gone.map(path => "{path}: # on {path}").sorted()
-  if missing.is_empty() and unmentioned.is_empty() and not tidy { expect result.text == document }
+  expect_differences(result, project)
+  expect_dropped(result, project.gone)
+  expect_unchanged_if_correct(result, project, document, tidy)
 
   expect result.text.starts_with(before) and result.text.ends_with(after)
-  lines = model_read(result.text[before.size..result.text.size - after.size])
-  kept = drawn.filter(path => not gone.has(path))
-  expect lines.map(line => line.0).sorted() == (kept + unmentioned).sorted()
+  lines = read_back(result)
+  kept = project.kept()
+  expect lines.map(line => line.0).sorted() == (kept + project.unmentioned).sorted()
   for (path, about) in lines {
     expect about == if kept.has(path) { path } else { none }
   }
 
-  again = updated(result.text, real, Options { tidy })
+  again = updated(result.text, project.real, Options { tidy })
   expect again.text == result.text
   expect reported(again, "missing: ").is_empty() and reported(again, "unmentioned: ").is_empty()
 }
@@ -219,21 +263,6 @@ fn squeezed(text: Str) -> Text {
   if text.has(':') or text.contains("：") { text } else { text.words().list().join(" ") }
 }
 
-// Returns the path of each line of a redrawing, which is either as it was written or a bare name.
-fn model_paths(text: Str, written: [Written]) -> List<Text> {
-  var open: List<Text> = [""], paths = List<Text>()
-  for line in text.lines() {
-    (lead, rest) = unicode.split_prefix_where(line, c => " │├└─|`-".char_list().has(c))
-    open.truncate(lead.char_count() / 4)
-    was = written.first_where(old_line => squeezed(old_line.text) == squeezed(rest))
-    path = open[open.size - 1] + if was is some(old_line) { name_of(old_line.path) } else { rest }
-    open.push(path)
-    paths.push(path)
-  }
-
-  paths
-}
-
 fn without_slashes(paths: [Text]) -> List<Text> {
   trimmed: List<Text> = paths.map(path => copy path.trim_suffix("/"))
   trimmed.sorted()
@@ -245,32 +274,34 @@ test "a drawing means the same however its lines are written" (
   manners: Manners,
   tidy: Bool,
 ) {
-  drawn = paths_in(things, :drawn)
-  real = paths_in(things, :real)
-  gone = model_gone(drawn, real)
-  unmentioned = model_unmentioned(drawn, real)
-  written = model_write(drawn, look, manners)
+  project = Project.of(things)
+  written = model_write(project.drawn, look, manners)
   top = "```tree\nproject/\n"
   document = top + written.map(line => "{line.lead}{line.text}\n").join("") + after
-  result = updated_under_title(document, drawn, real, tidy)
+  result = updated_under_title(document, project, tidy)
   expect result.is_complete
-  expect reported(result, "unmentioned: ") == unmentioned.sorted()
-  if gone.is_empty() and unmentioned.is_empty() and not tidy { expect result.text == document }
+  expect reported(result, "unmentioned: ") == project.unmentioned.sorted()
+  expect_unchanged_if_correct(result, project, document, tidy)
 
   // A line stays, with its comment, unless its path is gone, and then the comment is shown.
   for at, line in written {
     said = result.messages.filter(message => message.line == at + 3).map(message => message.text)
-    is_gone = gone.has(line.path)
+    is_gone = project.gone.has(line.path)
     expect said.any(text => text.starts_with("missing: "))
-      == (is_gone and not gone.has(parent_of(line.path)))
+      == (is_gone and not project.gone.has(parent_of(line.path)))
     expect said.any(text => text.contains(line.comment)) == is_gone
     expect result.text.contains(line.comment) == not is_gone
   }
 
-  paths = model_paths(result.text[top.size..result.text.size - after.size], written)
-  kept = drawn.filter(path => not gone.has(path))
-  expect without_slashes(paths) == without_slashes(kept + unmentioned)
-  expect updated(result.text, real, Options { tidy }).text == result.text
+  // Each line of the redrawing is either as it was written or a bare name.
+  lines = model_read(result.text[top.size..result.text.size - after.size], rest => {
+    was = written.first_where(line => squeezed(line.text) == squeezed(rest)) else return copy rest
+    name_of(was.path)
+  })
+
+  kept = project.kept()
+  expect without_slashes(lines.map(line => line.0)) == without_slashes(kept + project.unmentioned)
+  expect updated(result.text, project.real, Options { tidy }).text == result.text
 }
 
 test "a correct drawing with no root is read from its first line to its last" (
@@ -662,22 +693,17 @@ test "a comment of several lines stays with its path, however it's laid out" (
   wrappings: Wrappings,
   tidy: Bool,
 ) {
-  drawn = paths_in(things, :drawn)
-  real = paths_in(things, :real)
-  gone = model_gone(drawn, real)
-  unmentioned = model_unmentioned(drawn, real)
-  (drawing, comments) = model_wrap(drawn, look, wrappings)
+  project = Project.of(things)
+  (drawing, comments) = model_wrap(project.drawn, look, wrappings)
   document = "```tree\nproject/\n{drawing}{after}"
-  result = updated_under_title(document, drawn, real, tidy)
+  result = updated_under_title(document, project, tidy)
   expect result.is_complete
-  expect reported(result, "missing: ")
-    == gone.filter(path => not gone.has(parent_of(path))).sorted()
-  expect reported(result, "unmentioned: ") == unmentioned.sorted()
-  if gone.is_empty() and unmentioned.is_empty() and not tidy { expect result.text == document }
+  expect_differences(result, project)
+  expect_unchanged_if_correct(result, project, document, tidy)
 
   new_lines = result.text.lines()
   for (path, lines) in comments {
-    if gone.has(path) {
+    if project.gone.has(path) {
       shown = reported(result, "dropped the comment on {path}: ")
       expect shown.map(line => copy line.trim_prefix("<- ")).sorted() == lines.sorted()
       continue
@@ -971,19 +997,6 @@ fn model_displaced(drawn: [Text], made: [(Text, Text)]) -> List<Text> {
   )
 }
 
-fn with_parents(paths: [Text]) -> List<Text> {
-  var all = List<Text>()
-  for start in paths {
-    var path = copy start
-    while not path.is_empty() {
-      all.push_unique(path)
-      path = parent_of(path)
-    }
-  }
-
-  all
-}
-
 fn updated_with_moves(
   document: Str,
   real: [Text],
@@ -1036,8 +1049,7 @@ test "an update does just what its printed moves say" (
     is_displaced or not model_gone([model_destination(path, printed)], real).is_empty()
   })
 
-  expect reported(result, "dropped the comment on ")
-    == gone.map(path => "{path}: # on {path}").sorted()
+  expect_dropped(result, gone)
 
   // New names are spelled out only in folders whose contents the author drew.
   kept = drawn.filter(path => not gone.has(path))
@@ -1051,7 +1063,7 @@ test "an update does just what its printed moves say" (
   }
 
   expect reported(result, "unmentioned: ") == spelled.sorted()
-  lines = model_read(result.text[before.size..result.text.size - after.size])
+  lines = read_back(result)
   expect lines.map(line => line.0).sorted() == (placed + spelled + dots).sorted()
   for (path, about) in lines {
     expect about == kept.first_where(was => model_destination(was, printed) == path)
@@ -1130,14 +1142,12 @@ test "ignored names are noted and kept, and all others are reported as before" (
   noted = drawn.filter(path => model_is_noted(rules, real, path))
   gone = model_gone(drawn, real).filter(path => not noted.any(outer => is_at_or_in(path, outer)))
   unmentioned = model_unmentioned(drawn, real).filter(path => not model_ignores(rules, path))
+  project = Project { drawn, real, gone, unmentioned }
 
   document = before + model_draw(drawn, look) + after
   result = updated(document, real, Options { tidy, force: true }, gitignore_of(rules))
-  expect reported(result, "missing: ")
-    == gone.filter(path => not gone.has(parent_of(path))).sorted()
-  expect reported(result, "unmentioned: ") == unmentioned.sorted()
-  expect reported(result, "dropped the comment on ")
-    == gone.map(path => "{path}: # on {path}").sorted()
+  expect_differences(result, project)
+  expect_dropped(result, gone)
 
   // In an ignored folder, the shortest reading is the first word.
   notes = noted.map(path => {
@@ -1146,10 +1156,10 @@ test "ignored names are noted and kept, and all others are reported as before" (
   })
 
   expect reported(result, "note: ").filter(note => note.ends_with("absent")) == notes.sorted()
-  if gone.is_empty() and unmentioned.is_empty() and not tidy { expect result.text == document }
+  expect_unchanged_if_correct(result, project, document, tidy)
 
-  lines = model_read(result.text[before.size..result.text.size - after.size])
-  kept = drawn.filter(path => not gone.has(path))
+  lines = read_back(result)
+  kept = project.kept()
   expect lines.map(line => squeezed(line.0)).sorted() == (kept + unmentioned).sorted()
   expect lines.all(((path, about)) => about == kept.first_where(was => was == squeezed(path)))
 }
@@ -1275,14 +1285,11 @@ test "what's drawn in a folder is checked wherever it begins, if any of it exist
 ) {
   // Each folder ends with a name that exists.
   sure = things.map(thing => Thing { ..thing, leaf: :license, place: :both })
-  drawn = paths_in(things + sure, :drawn)
-  real = paths_in(things + sure, :real)
+  project = Project.of(things + sure)
   aside = each("", "  # about it", " - about it", ": about it")
-  drawing = model_unbranched(drawn, if has_branches { "└───" } else { "" }, step, aside)
-  result = updated("```\n{drawing}```\n", real, Options { tidy: true, force: true })
-  gone = model_gone(drawn, real)
-  expect reported(result, "missing: ") == gone.sorted()
-  expect reported(result, "unmentioned: ") == model_unmentioned(drawn, real).sorted()
+  drawing = model_unbranched(project.drawn, if has_branches { "└───" } else { "" }, step, aside)
+  result = updated("```\n{drawing}```\n", project.real, Options { tidy: true, force: true })
+  expect_differences(result, project)
   expect result.text.count("about it") + reported(result, "dropped the comment on ").size
     == drawing.count("about it")
 }
