@@ -199,13 +199,13 @@ test "a Makefile's rule isn't a drawing, even if a folder has its target's name"
   expect texts_found("{fence}{rule}\n\t{recipe}\n", real) == []
 }
 
-test "nor is a rule whose tab became spaces, or whose command is in that folder" {
+test "a rule isn't a drawing if its tab became spaces, or its command is in that folder" {
   indent = each("\t", "  ", "    ")
   real = each("run_tests.sh", "test/run_tests.sh")
   expect texts_found("```\ntest: build\n{indent}./run_tests.sh\n```", ["test/", real]) == []
 }
 
-test "nor is a sentence over a command, or a list of commands" {
+test "a sentence over a command isn't a drawing, and nor is a list of commands" {
   text = each("test it with\n    run.sh", "Run these\n  ./run.sh\n  ./b.sh", "./run.sh\n./b.sh")
   expect texts_found("```\n{text}\n```", ["run.sh", "test/a.py"]) == []
 }

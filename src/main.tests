@@ -29,6 +29,10 @@ fn trouble(message: Str) -> CommandResult {
   CommandResult { exit_code: 2, stderr: "treecheck: {message}\n" }
 }
 
+fn no_drawing_in(document: Str) -> CommandResult {
+  trouble("{document}: {Trouble.no_drawing.message()}")
+}
+
 test "check is silent about a correct drawing" with scenarios {
   with_project(readme, ["src/main.py", "src/old.py"], () => {
     expect run_command("check demo/README.md") == CommandResult {}
@@ -37,12 +41,8 @@ test "check is silent about a correct drawing" with scenarios {
 
 test "check reports each difference at its line" with scenarios {
   with_project(readme, ["src/main.py", "src/new.py", "docs/a.md"], () => {
-    stdout = """
-      demo/README.md:7: missing: src/old.py
-      demo/README.md:4: unmentioned: docs/
-      demo/README.md:5: unmentioned: src/new.py
-
-      """
+    stdout =
+      report_of(["7: missing: src/old.py", "4: unmentioned: docs/", "5: unmentioned: src/new.py"])
 
     expect run_command("check demo/README.md") == CommandResult { exit_code: 1, stdout }
   })
@@ -64,15 +64,13 @@ test "what can't be read is trouble, and never a pass" with scenarios {
     expect run_command("check demo/README.md -d nowhere")
       == trouble("nowhere: no such file or folder")
     expect run_command("check latin.md").exit_code == 2
-    expect run_command("check demo/empty.md")
-      == trouble("demo/empty.md: {Trouble.no_drawing.message()}")
+    expect run_command("check demo/empty.md") == no_drawing_in("demo/empty.md")
   })
 }
 
 test "a name can't send control characters to the terminal" with scenarios {
   with_project(".\n└── README.md", ["a\u{1b}[2J"], () => {
-    expect run_command("check demo/README.md").stdout
-      == "demo/README.md:1: unmentioned: a\u{fffd}[2J\n"
+    expect run_command("check demo/README.md").stdout == report_of(["1: unmentioned: a\u{fffd}[2J"])
   })
 }
 
@@ -89,11 +87,12 @@ test "hidden and ignored names needn't be drawn, unless --all is given" with sce
   })
 }
 
-test "a hidden or ignored name that's drawn is checked like any other" with scenarios {
+test "a drawn name that exists may be hidden or ignored, and a hidden one can be missing"
+    with scenarios {
   with_project(".\n├── .env\n├── .gone\n└── out/\n", ["out/a"], () => {
     write_file("demo/.env", "")
     write_file("demo/.gitignore", "out/\nREADME.md\n")
-    expect run_command("check demo/README.md").stdout == "demo/README.md:3: missing: .gone\n"
+    expect run_command("check demo/README.md").stdout == report_of(["3: missing: .gone"])
   })
 }
 
@@ -112,17 +111,16 @@ const updated_readme = """
 
   """
 
-const stale_report = """
-  demo/README.md:7: missing: src/old.py
-  demo/README.md:5: unmentioned: src/dates/
-  demo/README.md:7: dropped the comment on src/old.py: # parses dates
-
-  """
+const stale_report = report_of([
+  "7: missing: src/old.py",
+  "5: unmentioned: src/dates/",
+  "7: dropped the comment on src/old.py: # parses dates",
+])
 
 test "update redraws the tree, and shows the comments that it drops" with scenarios {
   with_project(readme, stale_paths, () => {
     expect run_command("update demo/README.md")
-      == CommandResult { stdout: "{stale_report}demo/README.md: updated\n" }
+      == CommandResult { stdout: stale_report + saved_line }
     expect read_file("demo/README.md") == updated_readme
     expect run_command("check demo/README.md") == CommandResult {}
     expect run_command("update demo/README.md --tidy") == CommandResult {}
@@ -140,7 +138,7 @@ test "a dry run prints the new document and saves nothing" with scenarios {
 test "a ragged drawing with the right paths changes only with --tidy" with scenarios {
   ragged = "\u{feff}.  \r\n└── a # one\r\n├── README.md    # two"
   with_project(ragged, ["a"], () => {
-    note = "demo/README.md:1: note: the paths are right, but --tidy would straighten the layout\n"
+    note = report_of(["1: note: the paths are right, but --tidy would straighten the layout"])
     expect run_command("update demo/README.md") == CommandResult { stdout: note }
     expect read_file("demo/README.md") == ragged
     expect run_command("update demo/README.md --tidy").exit_code == 0
@@ -150,12 +148,13 @@ test "a ragged drawing with the right paths changes only with --tidy" with scena
 }
 
 test "a drawing of some other folder is left alone, unless it's forced" with scenarios {
-  other = "app/\n└── b  # precious\n"
-  with_project(other, [], () => {
-    result = run_command("update demo/README.md")
-    expect result.exit_code == 1 and result.stdout.contains(":1: left alone: it seems to show")
-    expect read_file("demo/README.md") == other
-    expect run_command("update demo/README.md --force").exit_code == 0
+  with_project("app/\n└── b  # precious\n", [], () => {
+    expect_refused([
+      "2: missing: b",
+      "1: unmentioned: README.md",
+      "1: left alone: {other_folder_refusal}",
+    ])
+    expect_forced()
     expect read_file("demo/README.md") == "app/\n└── README.md\n"
   })
 }
@@ -256,13 +255,11 @@ test "a drawing with comments after colons is correct" with scenarios {
 
 test "a comment after a colon stays against its name, or is shown without it" with scenarios {
   with_project(fenced(with_colons), ["src/main.py", "src/web.py", "setup.py"], () => {
-    stdout = """
-      demo/README.md:5: missing: src/util.py
-      demo/README.md:3: unmentioned: src/web.py
-      demo/README.md:5: dropped the comment on src/util.py: shared helpers
-      demo/README.md: updated
-
-      """
+    stdout = report_of([
+      "5: missing: src/util.py",
+      "3: unmentioned: src/web.py",
+      "5: dropped the comment on src/util.py: shared helpers",
+    ]) + saved_line
 
     expect run_command("update demo/README.md") == CommandResult { stdout }
     expect run_command("update -n --tidy demo/README.md")
@@ -281,7 +278,7 @@ test "a plainly indented drawing may have comments after colons" with scenarios 
 
   with_project(fenced(drawing), ["src/main.py", "src/web.py", "setup.py"], () => {
     expect run_command("check demo/README.md")
-      == CommandResult { exit_code: 1, stdout: "demo/README.md:3: unmentioned: src/web.py\n" }
+      == CommandResult { exit_code: 1, stdout: report_of(["3: unmentioned: src/web.py"]) }
   })
 }
 
@@ -304,19 +301,15 @@ test "a drawing with comments one space from their names is correct" with scenar
 test "a line isn't shortened to a name that another line draws" with scenarios {
   with_project(fenced(with_close_comments), close_paths, () => {
     expect run_command("check demo/README.md")
-      == CommandResult { exit_code: 1, stdout: "demo/README.md:4: missing: docs old\n" }
+      == CommandResult { exit_code: 1, stdout: report_of(["4: missing: docs old"]) }
   })
 }
 
 test "a line that may hold a comment is shown when it leaves with its folder" with scenarios {
   drawing = ".\n├── old/\n│   ├── Makefile builds it\n│   └── My Notes.txt\n└── README.md"
   with_project(drawing, [], () => {
-    stdout = """
-      demo/README.md:2: missing: old/
-      demo/README.md:3: dropped with its folder: old/Makefile builds it
-      demo/README.md: updated
-
-      """
+    stdout = report_of(["2: missing: old/", "3: dropped with its folder: old/Makefile builds it"])
+      + saved_line
 
     expect run_command("update demo/README.md") == CommandResult { stdout }
   })
@@ -337,12 +330,11 @@ test "a drawing with icons is correct" with scenarios {
 
 test "an icon stays on its line, and is no part of its path" with scenarios {
   with_project(fenced(with_icons), ["src/a.py", "src/b.py", "src/d.py"], () => {
-    stderr = """
-      demo/README.md:5: missing: src/c.py
-      demo/README.md:3: unmentioned: src/b.py
-      demo/README.md:5: dropped the comment on src/c.py: # C
-
-      """
+    stderr = report_of([
+      "5: missing: src/c.py",
+      "3: unmentioned: src/b.py",
+      "5: dropped the comment on src/c.py: # C",
+    ])
 
     expect run_command("update -n demo/README.md")
       == CommandResult { stdout: fenced(with_icons.replace("📄 c.py   # C", "b.py")), stderr }
@@ -361,8 +353,7 @@ test "a Makefile's rule beside a drawing is left as it is" with scenarios {
     expect read_file("demo/README.md")
       == rule + fenced(".\n├── README.md\n├── run_tests.sh\n└── test/")
     write_file("demo/README.md", rule)
-    expect run_command("update demo/README.md")
-      == trouble("demo/README.md: {Trouble.no_drawing.message()}")
+    expect run_command("update demo/README.md") == no_drawing_in("demo/README.md")
   })
 }
 
@@ -374,12 +365,11 @@ test "a drawing with comments after full-width colons is correct" with scenarios
 
 test "a comment after a full-width colon stays against its name, or is shown" with scenarios {
   with_project(fenced(with_wide_colons), ["src/b：c.py"], () => {
-    stderr = """
-      demo/README.md:4: missing: src/a.py
-      demo/README.md:3: unmentioned: src/b：c.py
-      demo/README.md:4: dropped the comment on src/a.py: 入口
-
-      """
+    stderr = report_of([
+      "4: missing: src/a.py",
+      "3: unmentioned: src/b：c.py",
+      "4: dropped the comment on src/a.py: 入口",
+    ])
 
     stdout = fenced(with_wide_colons.replace("a.py：入口", "\"b：c.py\""))
     expect run_command("update -n demo/README.md") == CommandResult { stdout, stderr }
@@ -393,42 +383,31 @@ test "a real name wins over a full-width colon" with scenarios {
 test "a line that leaves with its folder is shown even if it's misread as all name" with scenarios {
   drawing = ".\n├── old/\n│   ├── a.py（入口）\n│   ├── b.py#start\n│   └── c.py\n└── README.md"
   with_project(drawing, [], () => {
-    stdout = """
-      demo/README.md:2: missing: old/
-      demo/README.md:3: dropped the line: a.py（入口）
-      demo/README.md:4: dropped the line: b.py#start
-      demo/README.md: updated
-
-      """
+    stdout = report_of([
+      "2: missing: old/",
+      "3: dropped the line: a.py（入口）",
+      "4: dropped the line: b.py#start",
+    ]) + saved_line
 
     expect run_command("update demo/README.md") == CommandResult { stdout }
   })
 }
 
 test "a drawing is left alone if a missing name may be a real one with a comment" with scenarios {
-  (line, real) = each(
-    ("src/（代码）\n│   └── a.py", "src"),
-    ("src/#code\n│   └── a.py", "src"),
-    ("src/\n│   └── a.py入口", "src/a.py"),
-    ("src/\n│   ├── ...\n│   └── a.py//start", "src/a.py"),
+  (line, reason) = each(
+    ("src/（代码）\n│   └── a.py", "src/（代码） may be src"),
+    ("src/#code\n│   └── a.py", "src/#code may be src"),
+    ("src/\n│   └── a.py入口", "src/a.py入口 may be src/a.py"),
+    ("src/\n│   ├── ...\n│   └── a.py//start", "src/a.py/start may be src/a.py"),
   )
 
-  document = ".\n├── {line}\n└── README.md\n"
-  with_project(document, ["src/a.py"], () => {
-    result = run_command("update demo/README.md")
-    expect result.exit_code == 1 and result.stdout.contains(" may be {real} with a comment")
-    expect read_file("demo/README.md") == document
-    expect run_command("update demo/README.md --force").exit_code == 0
-    expect run_command("check demo/README.md") == CommandResult {}
-  })
+  expect_left_alone(".\n├── {line}\n└── README.md\n", ["src/a.py"], "{reason} with a comment")
 }
 
 test "a name that only begins like another is removed as usual" with scenarios {
   gone = each("a-old", "a.py", "a(1).txt", "b(1)", "\"a#1\"")
-  with_project(".\n├── {gone}\n├── b\n└── README.md\n", ["a", "b"], () => {
-    expect run_command("update demo/README.md").exit_code == 0
-    expect read_file("demo/README.md") == ".\n├── a\n├── b\n└── README.md\n"
-  })
+  was = ".\n├── {gone}\n├── b\n└── README.md\n"
+  expect_updated(was, ["a", "b"], ".\n├── a\n├── b\n└── README.md\n")
 }
 
 // Expects `update` to succeed, and to leave the document as `expected`.
@@ -483,14 +462,27 @@ test "a sentence after a finished tree isn't part of it" with scenarios {
   expect_correct(document, ["src/a.py"])
 }
 
+// In a scene, expects `update` to print just `report`, and to leave the document as it is.
+fn expect_refused(report: [Text], command: Str = "update") {
+  document = read_file("demo/README.md")
+  expect run_command("{command} demo/README.md")
+    == CommandResult { exit_code: 1, stdout: report_of(report) }
+  expect read_file("demo/README.md") == document
+}
+
+// In a scene, expects --force to make the drawing correct.
+fn expect_forced(command: Str = "update") {
+  expect run_command("{command} --force demo/README.md").exit_code == 0
+  expect run_command("check demo/README.md") == CommandResult {}
+}
+
 // Expects `update` to leave the document as it is, for this reason, unless it's forced.
 fn expect_left_alone(document: Str, paths: [Text], reason: Str) {
   with_project(document, paths, () => {
     result = run_command("update demo/README.md")
     expect result.exit_code == 1 and result.stdout.contains("left alone: {reason}")
     expect read_file("demo/README.md") == document
-    expect run_command("update demo/README.md --force").exit_code == 0
-    expect run_command("check demo/README.md") == CommandResult {}
+    expect_forced()
   })
 }
 
@@ -511,7 +503,7 @@ test "a sample .gitignore isn't made into a list of the folder" with scenarios {
   expect_left_alone(sample, paths, flat_list_refusal)
 }
 
-test "nor is a drawing of a folder that hasn't been built" with scenarios {
+test "a drawing of a folder that hasn't been built is left alone" with scenarios {
   project = fenced(".\n├── index.html\n├── README.md\n└── src/")
   built = fenced("dist/\n├── index.html  # the built page\n└── assets/")
   expect_left_alone(project + built, ["index.html", "src/a.js"], "it seems to show some other")
@@ -536,7 +528,7 @@ test "where files are drawn without branches, one that's gone isn't a comment" w
   drawing = ".\n│   README.md\n└───music\n        My Old Song.mp3\n"
   with_project(drawing, ["music/.keep"], () => {
     expect run_command("check demo/README.md").stdout
-      == "demo/README.md:4: missing: music/My Old Song.mp3\n"
+      == report_of(["4: missing: music/My Old Song.mp3"])
   })
 }
 
@@ -595,19 +587,19 @@ test "a drawing outside a fence keeps the spaces that break its lines" with scen
 
 const flat_list_refusal = "it's a flat list (mark its fence as tree, or see --force)"
 
+const other_folder_refusal = "it seems to show some other folder (see --dir, --drawing and --force)"
+
 test "a list of files to copy isn't made into a list of the folder" with scenarios {
   caption = "Copy these to the server:\n\n"
   document = caption + fenced("app.py\nconfig.yml\nrequirements.txt")
   with_project(document, ["app.py", "config.yml", "requirements.txt", "test/t.py"], () => {
-    stdout = """
-      demo/README.md:4: unmentioned: README.md
-      demo/README.md:4: unmentioned: test/
-      demo/README.md:4: left alone: {flat_list_refusal}
+    report: List<Text> = [
+      "4: unmentioned: README.md",
+      "4: unmentioned: test/",
+      "4: left alone: {flat_list_refusal}",
+    ]
 
-      """
-
-    expect run_command("update demo/README.md") == CommandResult { exit_code: 1, stdout }
-    expect read_file("demo/README.md") == document
+    expect_refused(report)
 
     forced = run_command("update -n --force demo/README.md")
     expect forced.exit_code == 0 and forced.stderr.contains("unmentioned: test/")
@@ -619,16 +611,14 @@ test "a list of files to copy isn't made into a list of the folder" with scenari
 test "the comments of a folder that's gone don't pass to the project's files" with scenarios {
   document = fenced("docs/\n├── README.md  # how the docs are built\n└── guide.md   # the guide")
   with_project(document, ["src/a.py", "setup.py"], () => {
-    stdout = """
-      demo/README.md:4: missing: guide.md
-      demo/README.md:2: unmentioned: setup.py
-      demo/README.md:2: unmentioned: src/
-      demo/README.md:2: left alone: it seems to show some other folder (see --dir, --drawing and --force)
+    report: List<Text> = [
+      "4: missing: guide.md",
+      "2: unmentioned: setup.py",
+      "2: unmentioned: src/",
+      "2: left alone: {other_folder_refusal}",
+    ]
 
-      """
-
-    expect run_command("update demo/README.md") == CommandResult { exit_code: 1, stdout }
-    expect read_file("demo/README.md") == document
+    expect_refused(report)
   })
 }
 
@@ -657,7 +647,7 @@ test "wildcards on one line each cover what they match" with scenarios {
   paths = omitted_paths + ["src/a.py", "src/b.md", "src/c.txt"]
   with_project(fenced(with_omissions), paths, () => {
     expect run_command("check demo/README.md")
-      == CommandResult { exit_code: 1, stdout: "demo/README.md:7: unmentioned: src/c.txt\n" }
+      == CommandResult { exit_code: 1, stdout: report_of(["7: unmentioned: src/c.txt"]) }
   })
 }
 
@@ -665,7 +655,7 @@ test "dots after a folder, or before other words, are still a comment" with scen
   drawing = ".\n├── src ...\n├── README.md\n└── setup.py ... builds it"
   with_project(fenced(drawing), ["src/a.py", "setup.py", "x.py"], () => {
     expect run_command("check demo/README.md")
-      == CommandResult { exit_code: 1, stdout: "demo/README.md:2: unmentioned: x.py\n" }
+      == CommandResult { exit_code: 1, stdout: report_of(["2: unmentioned: x.py"]) }
   })
 }
 
@@ -684,17 +674,13 @@ const with_breaks = """
 
 test "a line that ends in <br> can be missing, and a new line gets one" with scenarios {
   with_project(with_breaks, ["src/a.py", "src/c.py", "setup.py"], () => {
-    report = """
-      demo/README.md:6: missing: src/b.py
-      demo/README.md:7: missing: src/gone.py
-      demo/README.md:4: unmentioned: src/c.py
-
-      """
+    report =
+      report_of(["6: missing: src/b.py", "7: missing: src/gone.py", "4: unmentioned: src/c.py"])
 
     expect run_command("check demo/README.md") == CommandResult { exit_code: 1, stdout: report }
 
     stdout = with_breaks.replace("│   ├── b.py  # B<br>\n", "").replace("gone.py", "c.py")
-    stderr = "{report}demo/README.md:6: dropped the comment on src/b.py: # B\n"
+    stderr = report + report_of(["6: dropped the comment on src/b.py: # B"])
     expect run_command("update -n demo/README.md") == CommandResult { stdout, stderr }
   })
 }
@@ -723,6 +709,8 @@ const after_named_moves: List<Text> = ["src/db.py", "src/cli.py", "tools/ship.sh
 
 // Each line is a message, after its line number.
 fn report_of(lines: [Text]) -> Text { lines.map(line => "demo/README.md:{line}\n").join("") }
+
+const saved_line = "demo/README.md: updated\n"
 
 // Expects `check` to print `report`, apart from what's dropped, and `update` to draw `now`.
 fn expect_moved(options: Str, was: Str, paths: [Text], report: [Text], now: Str) {
@@ -927,16 +915,14 @@ test "a name isn't followed if it's in two places, covered or hidden" with scena
 test "a guess lifts no refusal, though --force does" with scenarios {
   document = fenced("docs/\n├── README.md  # how the docs are built\n└── guide.md   # the guide")
   with_project(document, ["src/a.py", "src/guide.md", "setup.py"], () => {
-    stdout = report_of([
+    report: List<Text> = [
       "4: moved: guide.md -> src/guide.md",
       "2: unmentioned: setup.py",
-      "2: left alone: it seems to show some other folder (see --dir, --drawing and --force)",
-    ])
+      "2: left alone: {other_folder_refusal}",
+    ]
 
-    expect run_command("update --follow demo/README.md") == CommandResult { exit_code: 1, stdout }
-    expect read_file("demo/README.md") == document
-    expect run_command("update --follow --force demo/README.md").exit_code == 0
-    expect run_command("check demo/README.md") == CommandResult {}
+    expect_refused(report, "update --follow")
+    expect_forced("update --follow")
   })
 }
 
@@ -1098,8 +1084,7 @@ test "ignored names say nothing about which folder a drawing shows" with scenari
       "7: dropped the comment on old.js: # legacy",
     ])
 
-    expect run_command("update demo/README.md")
-      == CommandResult { stdout: "{report}demo/README.md: updated\n" }
+    expect run_command("update demo/README.md") == CommandResult { stdout: report + saved_line }
 
     write_file("demo/README.md", fenced(".\n├── dist/\n├── .env\n└── old.js"))
     expect run_command("update demo/README.md").stdout.contains("some other folder")
@@ -1272,18 +1257,17 @@ test "a drawing is left alone if a line has two names" with scenarios {
 
 test "an absent folder's drawing doesn't gain the project's names" with scenarios {
   document = fenced("checkpoints/\n├── best.pt\n└── last.pt")
-  stdout = report_of([
+  report: List<Text> = [
     "3: note: best.pt is ignored and absent",
     "4: note: last.pt is ignored and absent",
     "2: unmentioned: README.md",
     "2: unmentioned: src/",
-    "2: left alone: it seems to show some other folder (see --dir, --drawing and --force)",
-  ])
+    "2: left alone: {other_folder_refusal}",
+  ]
 
   with_project(document, ["src/a.py"], () => {
     write_file("demo/.gitignore", "*.pt\n")
-    expect run_command("update demo/README.md") == CommandResult { exit_code: 1, stdout }
-    expect read_file("demo/README.md") == document
+    expect_refused(report)
   })
 }
 
@@ -1425,7 +1409,7 @@ test "each drawing that's left alone is given its own reason" with scenarios {
     + fenced("Output\nc/\n└── x.py")
     + fenced("d/\n└── gone.py")
 
-  stdout = report_of([
+  report: List<Text> = [
     "3: missing: a/x.py（入口）",
     "2: unmentioned: a/x.py",
     "2: left alone: a/x.py（入口） may be a/x.py with a comment"
@@ -1441,11 +1425,10 @@ test "each drawing that's left alone is given its own reason" with scenarios {
     "12: left alone: Output may be text, and not a name (move or remove it, or see --force)",
     "18: missing: d/gone.py",
     "17: left alone: nothing would be left of it",
-  ])
+  ]
 
   with_project(document, ["a/x.py", "a/y.py", "b/x.py", "b/y.py", "c/x.py", "d/.keep"], () => {
-    expect run_command("update demo/README.md") == CommandResult { exit_code: 1, stdout }
-    expect read_file("demo/README.md") == document
+    expect_refused(report)
   })
 }
 
@@ -1467,7 +1450,6 @@ test "a move renames a root that's a subfolder, but not a title of the same name
 test "a table and a Makefile's rule are no drawings" with scenarios {
   document = "| file | use |\n|---|---|\n| a.py | starts it |\n\n" + fenced("test: build\n\t./a.py")
   with_project(document, ["a.py", "test/t.py"], () => {
-    expect run_command("check demo/README.md")
-      == trouble("demo/README.md: {Trouble.no_drawing.message()}")
+    expect run_command("check demo/README.md") == no_drawing_in("demo/README.md")
   })
 }

@@ -1,7 +1,14 @@
 #!/bin/sh
-# Updates a drawing of 50,000 lines, in which every folder has lost a file and gained one.
+# Runs the built program on six kinds of large drawing, each within a time limit:
+# 1. 50,000 lines with branches and marked comments.
+# 2. The same size, with icons and unmarked comments.
+# 3. 20,000 outermost lines that could each be prose.
+# 4. 50,000 lines in AsciiDoc, with line breaks, ranges and lists of wildcards.
+# 5. 50,000 names that are ignored and absent, with a named move.
+# 6. 50,000 lines of a subfolder in Windows' style, inside <pre>.
 set -eu
 
+# 1. Every folder has lost a file and gained one.
 mkdir big
 echo 'big/' > tree.txt
 for folder in $(seq 100 599); do
@@ -17,7 +24,7 @@ timeout 60 "$PROGRAM" update tree.txt --dir big > out
 [ "$(grep -c '# a comment' tree.txt)" = 49500 ]
 timeout 60 "$PROGRAM" check tree.txt --dir big
 
-# The same size again, with icons, and comments that only the folder can tell from their names.
+# 2. Only the folder can tell these comments from their names.
 mkdir bare
 echo '📦 bare' > close.txt
 for folder in $(seq 100 599); do
@@ -32,7 +39,7 @@ timeout 60 "$PROGRAM" update close.txt --dir bare > out
 [ "$(grep -c '📄 f[0-9]*  has a comment' close.txt)" = 49500 ]
 timeout 60 "$PROGRAM" check close.txt --dir bare
 
-# And with no root or indent, where each line could be prose until the folder shows that it's not.
+# 3. With no root or indent, each line could be prose until the folder shows that it's not.
 mkdir flat flat/src
 (cd flat && touch src/a.py b.py $(seq -f 'f%g' 1 20000))
 for line in 'f%g has a comment' 'f%g: has a comment' '📄 f%g' 'f%g  # a comment'; do
@@ -44,7 +51,7 @@ for line in 'f%g has a comment' 'f%g: has a comment' '📄 f%g' 'f%g  # a commen
   done
 done
 
-# And between four dots, with a line break on each line, and ranges and lists of wildcards.
+# 4. This draws the first trial's folder, between four dots.
 {
   printf '....\nbig/<br>\n'
   for folder in $(seq 100 599); do
@@ -62,7 +69,7 @@ timeout 120 "$PROGRAM" update marks.adoc --dir big > out
 [ "$(grep -c '<br>$' marks.adoc)" = 50001 ]
 timeout 60 "$PROGRAM" check marks.adoc --dir big
 
-# And on a fresh clone, where every file that's drawn is ignored by its folder's own .gitignore.
+# 5. On a fresh clone, every file that's drawn is ignored by its folder's own .gitignore.
 mkdir fresh
 echo '.' > fresh.txt
 for folder in $(seq 100 599); do
@@ -81,7 +88,7 @@ timeout 120 "$PROGRAM" update fresh.txt --dir fresh --move d100=moved > out
 [ "$(grep -c ' a comment' fresh.txt)" = 50000 ]
 timeout 60 "$PROGRAM" check fresh.txt --dir fresh > out
 
-# And a subfolder in Windows' style, in a page. The top has one more of its folders than it has.
+# 6. The top holds one more of the drawn folders than the subfolder does.
 mkdir page page/web
 printf '<pre>\nweb/\n' > page.html
 for folder in $(seq 100 599); do
