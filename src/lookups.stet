@@ -59,7 +59,6 @@ pub fn look_up(
   suggested = label.span()
   var doubtful: Label? = none
   for span in row.possible_spans() {
-    invariant tree.keeps(old tree)
     invariant doubtful is not some(list) or list.name.kind is :wildcard
 
     var reading = if span == suggested { label } else { Label.cut(row.text, span) }

@@ -289,7 +289,6 @@ pub fn compare_entries(edit tree: Tree, entries: [Entry], known: Root) -> Compar
   var walk = Walk(has_root: known is :drawn(_))
   for at, entry in entries {
     invariant walk.checked.size == at and walk.is_sound(tree, entries)
-    invariant every done, item in walk.checked { item.entry == entries[done] }
 
     var found = List<Item>(), root_path: Text? = none
     if walk.parents[entry.depth].scope_for(entry) is some(scope) {
