@@ -4,7 +4,9 @@ import ./helpers { drawing_of, tree_of }
 
 with Fs, Disk, FileInfo, FileControl = FakeDisk.new()
 
-fn differences(text: Str, paths: [Text]) -> List<Text> { differences_from(tree_of(paths), text) }
+pub fn differences(text: Str, paths: [Text]) -> List<Text> {
+  differences_from(tree_of(paths), text)
+}
 
 fn differences_from(take tree: Tree, text: Str) -> List<Text> {
   comparison = compare(edit tree, drawing_of(text))
@@ -518,33 +520,4 @@ test "a real name is contents in a wildcard folder, and further in than a commen
   expect differences(".\n└───*/  # each\n        a\n        old", ["p/a"]) == ["missing */old"]
   expect differences(".\n└── db/\n      the schema\n        a", ["db/a", "db/b"])
     == ["unmentioned db/b"]
-}
-
-// How each spelling of dots reads in each place: as a mark, or else as a name.
-table Spelling | text: Str | alone: Bool | in_range: Bool | against_word: Bool | in_path: Bool {
-  periods      | "..."     | true        | true           | true               | true
-  ellipsis     | "…"       | true        | true           | true               | true
-  raised       | "⋯"       | true        | true           | true               | true
-  upright      | "⋮"       | true        | true           | false              | true
-  middle       | "···"     | true        | true           | true               | false
-  two_middle   | "··"      | false       | false          | false              | false
-}
-
-test "each spelling of dots counts just where it should" {
-  dots = each(Spelling.all)
-  (line, covers) = each(
-    (copy dots.text, dots.alone),
-    ("a.py {dots.text} z.py", dots.in_range),
-    ("more{dots.text}", dots.against_word),
-    ("{dots.text}/*.md", dots.in_path),
-  )
-
-  expect differences(".\n├── a.py\n└── {line}", ["a.py", "b.md"]).has("unmentioned b.md")
-    == not covers
-}
-
-test "only the two usual spellings of dots win over a real name" {
-  dots = each(Spelling.all)
-  found = differences(".\n└── more{dots.text}", ["more{dots.text}", "b.md"])
-  expect found.is_empty() == (dots is :periods | :ellipsis)
 }
